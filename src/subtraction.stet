@@ -1,0 +1,218 @@
+// What a reader can work out by repeatedly solving totals that have one unknown. Cells are numbers
+// here, and a set of cells is a list with a Bool for each. Their figures don't matter.
+
+// A whole and its parts. Any one of these cells follows from all the others.
+pub type Total = List<Size>
+
+// A reader solves the total at this position for this cell.
+pub data Step { total: Size, cell: Size }
+
+// ## What it means to recover a figure
+
+pub spec fn is_in(set: [Bool], cell: Int) -> Bool { 0 <= cell < set.size and set[cell] }
+
+// Each step solves a total whose other cells were known at the start, or found by an earlier step.
+pub spec fn is_chain(totals: [Total], known: [Bool], steps: [Step]) -> Bool {
+  every at in 0..steps.size {
+    steps[at].total < totals.size
+      and totals[steps[at].total].has(steps[at].cell)
+      and every other in totals[steps[at].total] {
+        other == steps[at].cell or is_in(known, other) or finds(steps[..at], other)
+      }
+  }
+}
+
+pub spec fn finds(steps: [Step], cell: Int) -> Bool {
+  any step in steps { step.cell == cell }
+}
+
+// The cell is known, or a chain of any length finds it.
+pub spec fn is_recoverable(totals: [Total], known: [Bool], cell: Int) -> Bool {
+  is_in(known, cell)
+    or any steps: List<Step> { is_chain(totals, known, steps) and finds(steps, cell) }
+}
+
+spec fn is_sole_unknown(total: [Size], known: [Bool], cell: Size) -> Bool {
+  total.has(cell)
+    and not is_in(known, cell)
+    and every other in total { other == cell or is_in(known, other) }
+}
+
+spec fn is_solvable(total: [Size], known: [Bool]) -> Bool {
+  any cell in total { is_sole_unknown(total, known, cell) }
+}
+
+// There's nothing more to work out.
+pub spec fn is_settled(totals: [Total], known: [Bool]) -> Bool {
+  every at in 0..totals.size { not is_solvable(totals[at], known) }
+}
+
+pub spec fn includes(larger: [Bool], smaller: [Bool]) -> Bool {
+  every cell in 0..smaller.size {
+    if smaller[cell] { is_in(larger, cell) }
+  }
+}
+
+// No chain leads out of a settled set.
+pub proof fn settled_is_final(totals: [Total], known: [Bool], settled: [Bool]) {
+  require is_settled(totals, settled), includes(settled, known)
+  claim every cell: Int {
+    if is_recoverable(totals, known, cell) { is_in(settled, cell) }
+  }
+
+  prove every steps: List<Step> {
+    if is_chain(totals, known, steps) {
+      every step in steps { is_in(settled, step.cell) }
+    }
+  } by {
+    chain_stays_inside(totals, known, settled, steps, steps.size)
+  }
+}
+
+proof fn chain_stays_inside(
+  totals: [Total],
+  known: [Bool],
+  settled: [Bool],
+  steps: [Step],
+  count: Int,
+) {
+  require is_settled(totals, settled), includes(settled, known), 0 <= count <= steps.size
+  claim if is_chain(totals, known, steps) {
+    every at in 0..count { is_in(settled, steps[at].cell) }
+  }
+
+  if count > 0 and is_chain(totals, known, steps) {
+    chain_stays_inside(totals, known, settled, steps, count - 1)
+    last = steps[count - 1]
+    prove not is_sole_unknown(totals[last.total], settled, last.cell)
+  }
+}
+
+// ## Following the chains
+
+// The totals of a table, with the positions of those that each cell is in.
+pub type Totals { pub readonly all: List<Total>, by_cell: List<List<Size>> }
+  claim every at in 0..@all.size {
+    every cell in @all[at] { cell < @by_cell.size and @by_cell[cell].has(at) }
+  }
+
+pub fn Totals.new(cell_count: Size, take all: List<Total>) -> Totals {
+  claim result.all == all
+
+  var by_cell = List.filled(cell_count, List<Size>())
+  for at, total in all {
+    invariant every done in 0..at {
+      every cell in all[done] { cell < by_cell.size and by_cell[cell].has(done) }
+    }
+
+    for count, cell in total {
+      invariant every done in 0..at {
+        every other in all[done] { other < by_cell.size and by_cell[other].has(done) }
+      }
+
+      invariant every other in total[..count] { other < by_cell.size and by_cell[other].has(at) }
+
+      by_cell[cell].push(at)
+    }
+  }
+
+  Totals { all, by_cell }
+}
+
+// All that a reader ends up knowing, and a step for each cell that they had to work out.
+pub data Recovery { known: List<Bool>, steps: List<Step> }
+
+pub fn Totals.recover(self, start: [Bool]) -> Recovery {
+  claim result.known.size == start.size
+  claim every cell: Int {
+    is_in(result.known, cell) == is_recoverable(@all, start, cell)
+  }
+
+  claim is_chain(@all, start, result.steps)
+  claim every cell: Int {
+    is_in(result.known, cell) == (is_in(start, cell) or finds(result.steps, cell))
+  }
+
+  claim is_settled(@all, result.known)
+
+  var known = copy start, steps = List<Step>()
+  var waiting = Deque.of(List.filled_by(@all.size, at => Size(at)))
+  loop {
+    invariant known.size == start.size
+    invariant is_waiting_on_all(@all, known, waiting)
+    invariant is_chain(@all, start, steps)
+    invariant every cell: Int {
+      is_in(known, cell) == (is_in(start, cell) or finds(steps, cell))
+    }
+
+    step = @solve_next(edit known, edit waiting) else break
+    steps.push(step)
+  }
+
+  proof settled_is_final(@all, start, known)
+  Recovery { known, steps }
+}
+
+// Every total that can be solved is waiting to be looked at.
+spec fn is_waiting_on_all(totals: [Total], known: [Bool], waiting: Deque<Size>) -> Bool {
+  every at in 0..totals.size {
+    if is_solvable(totals[at], known) { waiting.has(at) }
+  }
+}
+
+// Solves the total that has waited longest, so that short chains are found before long ones.
+fn Totals.solve_next(self, edit known: List<Bool>, edit waiting: Deque<Size>) -> Step? {
+  proved require is_waiting_on_all(@all, known, waiting)
+  claim is_waiting_on_all(@all, known, waiting)
+  claim known.size == old known.size
+  claim if result is some(step) {
+    step.total < @all.size
+      and is_sole_unknown(@all[step.total], old known, step.cell)
+      and every cell: Int {
+        is_in(known, cell) == (is_in(old known, cell) or cell == step.cell)
+      }
+  } else {
+    known == old known and is_settled(@all, known)
+  }
+
+  while waiting.pop_front() is some(total) {
+    invariant known == old known and is_waiting_on_all(@all, known, waiting)
+
+    cell = sole_unknown(@all[total], known) else continue
+    @learn(cell, edit known, edit waiting)
+    return Step { total, cell }
+  }
+
+  none
+}
+
+fn Totals.learn(self, cell: Size, edit known: List<Bool>, edit waiting: Deque<Size>) {
+  claim known.size == old known.size
+  claim every other: Int {
+    is_in(known, other) == (is_in(old known, other) or other == cell)
+  }
+
+  claim every at in 0..@all.size {
+    if (old waiting).has(at) or @all[at].has(cell) { waiting.has(at) }
+  }
+
+  known[cell] = true
+  for count, total in @by_cell[cell] {
+    invariant every at: Size {
+      if (old waiting).has(at) or @by_cell[cell][..count].has(at) { waiting.has(at) }
+    }
+
+    waiting.push_back(total)
+  }
+}
+
+fn sole_unknown(total: [Size], known: [Bool]) -> Size? {
+  claim if result is some(cell) {
+    is_sole_unknown(total, known, cell)
+  } else {
+    not is_solvable(total, known)
+  }
+
+  unknown = try total.first_where(cell => not known[cell])
+  if total.all(cell => cell == unknown or known[cell]) { unknown } else { none }
+}
