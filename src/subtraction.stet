@@ -53,6 +53,21 @@ pub spec fn includes(larger: [Bool], smaller: [Bool]) -> Bool {
   }
 }
 
+pub spec fn overlaps(one: [Bool], other: [Bool]) -> Bool {
+  any cell in 0..one.size { one[cell] and is_in(other, cell) }
+}
+
+// A reader who starts with `known`, and perhaps more, could end up knowing just this.
+pub spec fn is_outcome(totals: [Total], known: [Bool], end: [Bool]) -> Bool {
+  is_settled(totals, end) and includes(end, known)
+}
+
+pub spec fn is_safe(totals: [Total], known: [Bool], confidential: [Bool]) -> Bool {
+  every cell in 0..confidential.size {
+    if confidential[cell] { not is_recoverable(totals, known, cell) }
+  }
+}
+
 // No chain leads out of a settled set.
 pub proof fn settled_is_final(totals: [Total], known: [Bool], settled: [Bool]) {
   require is_settled(totals, settled), includes(settled, known)
@@ -151,6 +166,59 @@ pub fn Totals.recover(self, start: [Bool]) -> Recovery {
 
   proof settled_is_final(@all, start, known)
   Recovery { known, steps }
+}
+
+// Adds the cell to `known`, with all that follows from it, unless that would reach a secret.
+pub fn Totals.try_to_show(self, cell: Size, secret: [Bool], edit known: List<Bool>) -> Bool {
+  proved require is_settled(@all, known), not overlaps(known, secret)
+  claim is_settled(@all, known) and not overlaps(known, secret)
+  claim if result { includes(known, old known) and is_in(known, cell) } else { known == old known }
+
+  // It only adds what follows, and only refuses if a secret does.
+  claim every end: List<Bool> {
+    if is_outcome(@all, old known, end) and is_in(end, cell) {
+      if result { includes(end, known) } else { overlaps(end, secret) }
+    }
+  }
+
+  if known[cell] { return true }
+
+  var waiting = Deque<Size>(), learned: List<Size> = [cell], latest = cell
+  @learn(cell, edit known, edit waiting)
+  while not secret[latest] {
+    invariant known.size == old known.size and is_waiting_on_all(@all, known, waiting)
+    invariant learned.has(cell) and learned.has(latest)
+    invariant every other in learned { not is_in(old known, other) }
+    invariant every other in learned { other == latest or not is_in(secret, other) }
+    invariant every other: Size {
+      is_in(known, other) == (is_in(old known, other) or learned.has(other))
+    }
+
+    invariant every end: List<Bool> {
+      if is_outcome(@all, old known, end) and is_in(end, cell) { includes(end, known) }
+    }
+
+    spec before = known
+    step = @solve_next(edit known, edit waiting) else return true
+    prove every end: List<Bool> {
+      if is_outcome(@all, before, end) { is_in(end, step.cell) }
+    } by {
+      prove if is_settled(@all, end) { not is_sole_unknown(@all[step.total], end, step.cell) }
+    }
+
+    latest = step.cell
+    learned.push(latest)
+  }
+
+  forget(learned, edit known)
+  false
+}
+
+fn forget(cells: [Size], edit known: List<Bool>) {
+  claim known.size == old known.size
+  claim every cell in 0..known.size { known[cell] == ((old known)[cell] and not cells.has(cell)) }
+
+  for cell in cells { known[cell] = false }
 }
 
 // Every total that can be solved is waiting to be looked at.
