@@ -1,0 +1,51 @@
+// The nested regions, or the nested industries, of a table. A category goes by its position.
+import error
+import json { Json }
+
+const max_categories = 5_000
+
+pub type Code = Text where 1 <= it.char_count() <= 40
+pub type Name = Text where 1 <= it.char_count() <= 200
+
+pub data Category { code: Code, name: Name, parent: Code? = none }
+pub Category is Json { is_saved = true }
+
+// The first category is the overall total, and each of the others comes after its parent.
+pub type Classification {
+  pub readonly categories: List<Category>,
+  pub readonly children: List<List<Size>>,
+  positions: Map<Text, Size>,
+}
+
+// Fails with a 400 about `field` unless the categories form one tree.
+pub fn Classification.new(field: Str, take categories: List<Category>) -> Classification {
+  if not 1 <= categories.size <= max_categories {
+    fail invalid(field, "must have 1 to {max_categories} categories")
+  }
+
+  var children = List.filled(categories.size, List<Size>()), positions = Map<Text, Size>()
+  for at, category in categories {
+    if positions.has(category.code) { fail invalid("{field}[{at}].code", "is used twice") }
+
+    if category.parent is some(code) {
+      parent = positions.get(code)
+        else fail invalid("{field}[{at}].parent", "must be the code of an earlier category")
+      children[parent].push(at)
+    } else if at > 0 {
+      fail invalid("{field}[{at}].parent", "is needed, since only the first category has none")
+    }
+
+    positions[category.code] = at
+  }
+
+  Classification { categories, children, positions }
+}
+
+pub fn Classification.count(self) -> Size { @categories.size }
+
+pub fn Classification.find(self, code: Str) -> Size? { @positions.get(code) }
+
+// Returns a 400 that names the request's field.
+pub fn invalid(field: Str, take reason: error.Sentence) -> error.Error {
+  error.with_field(error.bad_request(reason), field)
+}
