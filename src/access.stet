@@ -1,12 +1,14 @@
 // Who is calling, and which rows they may reach. A statement takes each SQL table from one of these
 // functions, so a handler can't reach one without the right kind of caller.
 
+import error
 import json { Json }
 import keys
 import sql { Row }
 import server/auth
-import server/http { Staff }
-import server/tables
+import server/http { SignedIn, Staff }
+import server/tables as sql_tables
+import server/verbs
 
 // ## Callers
 
@@ -36,15 +38,50 @@ pub fn sign_in(request: http.SignInRequest, admin_token: keys.Key) -> auth.SignI
   })
 }
 
+// Someone who may see confidential figures: a statistician or an officer, but not an admin.
+pub check Insider {}
+
+pub Insider is verbs.Caller<Text> {
+  checks = ["statistician or officer"]
+  fn admit(take by: SignedIn<Text>, _given: (), edit _tx: verbs.NoDatabase) -> Insider {
+    _ = account_id(by, [:statistician, :officer])
+    Insider {}
+  }
+}
+
+pub check Statistician { pub id: Int }
+
+pub Statistician is verbs.Caller<Text> {
+  checks = ["statistician"]
+  fn admit(take by: SignedIn<Text>, _given: (), edit _tx: verbs.NoDatabase) -> Statistician {
+    Statistician { id: account_id(by, [:statistician]) }
+  }
+}
+
+// Fails with 403 unless the caller has one of these roles. An account's role never changes.
+fn account_id(caller: SignedIn<Text>, allowed: [Role]) -> Int {
+  if not allowed.any(role => Int(role) == caller.role) { fail error.forbidden() }
+  caller.id.to_int() else panic("sign_in returns an account's number")
+}
+
 // ## SQL tables
 
 pub type Accounts {}
 
-Accounts is tables.OfMember {
+Accounts is sql_tables.OfMember {
   name = "account"
   member_column = "id"
 }
 
 pub fn accounts(admin: Staff<Text>) -> sql.Writable<Accounts, sql.Everyone> {
   Accounts.whole().for_staff(admin)
+}
+
+pub type StatTables {}
+StatTables is sql_tables.Shared { name = "stat_table" }
+
+pub fn tables(_: Insider) -> sql.Rows<StatTables> { StatTables.rows().read_only() }
+
+pub fn writable_tables(_: Statistician) -> sql.Writable<StatTables, sql.Everyone> {
+  StatTables.rows()
 }

@@ -1,5 +1,6 @@
 // The SQL tables.
 import server/db
+import server/db_rules
 import server/idempotency_sql
 
 pub type Migrations {}
@@ -21,5 +22,21 @@ pub Migrations is db.Schema {
         insert into account (name, role) values ('admin', 'admin')
         """,
     ),
+    // `figures` and `businesses` have an item for each cell, in the order that grid.stet gives.
+    db.step(
+      "create_stat_table",
+      """
+        create table stat_table (
+          id bigserial primary key,
+          name text not null unique,
+          min_businesses bigint not null,
+          regions jsonb not null,
+          industries jsonb not null,
+          figures bigint[] not null,
+          businesses bigint[] not null,
+          loaded_by bigint not null references account)
+        """,
+    ),
+    db_rules.on_update("stat_table_never_changes", "stat_table", "false"),
   ]
 }

@@ -129,8 +129,10 @@ pub fn Grid.find(self, region: Str, industry: Str) -> Size? {
 
 pub fn Grid.is_empty(self, cell: Size) -> Bool { @businesses[cell] == 0 }
 
-pub fn Grid.is_confidential(self, cell: Size) -> Bool {
-  claim result == (1 <= @businesses[cell] < @min_businesses)
+// The cells that describe some businesses, but too few.
+pub fn Grid.confidential(self) -> List<Bool> {
+  claim result.size == @businesses.size
+  claim every cell in 0..result.size { result[cell] == (1 <= @businesses[cell] < @min_businesses) }
 
-  not @is_empty(cell) and @businesses[cell] < @min_businesses
+  @businesses.map(count => count != 0 and count < @min_businesses)
 }

@@ -22,10 +22,10 @@ test "totals are added up through both nestings" {
 
 test "a cell with too few businesses is confidential, even if it's a total" {
   grid = grid_of([figure("Hull", "Mining", 0, 2), figure("South", "Mining", 5, 1)])
-  expect grid.is_confidential(grid.at("Hull", "Mining"))
-  expect grid.is_confidential(grid.at("North", "All"))
-  expect not grid.is_confidential(grid.at("UK", "Mining"))
-  expect not grid.is_confidential(grid.at("York", "Mining"))
+  expect grid.confidential()[grid.at("Hull", "Mining")]
+  expect grid.confidential()[grid.at("North", "All")]
+  expect not grid.confidential()[grid.at("UK", "Mining")]
+  expect not grid.confidential()[grid.at("York", "Mining")]
 }
 
 test "a total may be given, but only if it's right" {

@@ -2,8 +2,10 @@
 import json
 import keys { FakeKeys }
 import server/db { Schema }
-import server/scenarios { TestClient, anonymous, as_user }
+import server/scenarios { TestClient, anonymous, as_user, kill, start }
 import server/test_db
+import ./grid { Figure }
+import ./samples { categories, figure }
 
 with scenarios
 
@@ -27,6 +29,25 @@ fn hire(name: Str, role: Role) -> TestClient {
   with_token(name, admin().post("/accounts/{id}/token", "").text_at("token"))
 }
 
+fn table_body(name: Str, figures: List<Figure> = samples.figures()) -> Text {
+  json.object()
+    .put("name", name)
+    .put("min_businesses", 3)
+    .put("regions", categories(samples.regions))
+    .put("industries", categories(samples.industries))
+    .put("figures", figures)
+    .finish()
+}
+
+// Runs the scene with a statistician and an officer, once the sample is loaded as table 1.
+fn with_table(scene: fn(TestClient, TestClient)) {
+  with_server(() => {
+    (sam, olga) = (hire("sam", :statistician), hire("olga", :officer))
+    expect sam.post("/tables", table_body("Turnover")).int_at("id") == 1
+    scene(sam, olga)
+  })
+}
+
 test "only an admin hands out tokens, and a new token ends the last one" {
   with_server(() => {
     sam = hire("sam", each(Role.statistician, Role.officer))
@@ -35,5 +56,42 @@ test "only an admin hands out tokens, and a new token ends the last one" {
     expect sam.post("/accounts", `{"name":"me","role":"officer"}`).status() == 403
     expect admin().post("/accounts/2/token", "").status() == 201
     expect sam.post("/accounts/2/token", "").status() == 401
+  })
+}
+
+// ## Tables
+
+test "a loaded table has its totals, and outlasts a restart" {
+  with_table((sam, olga) => {
+    expect sam.post("/tables", table_body("Wages")).int_at("confidential_cells") == 1
+    kill()
+    start([])
+    expect olga.get("/tables").text_at("items.1.name") == "Wages"
+    shown = olga.get("/tables/1")
+    expect shown.text_at("regions.3.parent") == "North"
+    expect shown.json_at("values.0") == "[4430,460,3300,670]"
+    expect shown.json_at("businesses.3") == "[22,2,10,10]"
+  })
+}
+
+test "a bad table is refused, and the reply says where" {
+  with_table((sam, _) => {
+    expect sam.post("/tables", table_body("Turnover")).text_at("code") == "name_taken"
+    wrong_total = sam.post("/tables", table_body("Wages", [figure("UK", "All", 1)]))
+    expect wrong_total.status() == 400 and wrong_total.text_at("field") == "figures[0]"
+    for (good, bad) in [(":70,", ":70.5,"), (`ses":2`, `ses":-2`), (`ses":3`, `ses":1`)] {
+      expect sam.post("/tables", table_body("Wages").replace(good, bad)).status() == 400
+    }
+
+    expect sam.post("/tables", table_body("a\u{0}b")).status() == 400
+    expect sam.get("/tables").int_at("items.size") == 1
+  })
+}
+
+test "a table that was loaded by mistake can be deleted" {
+  with_table((sam, olga) => {
+    expect olga.delete("/tables/1").status() == 403
+    expect sam.delete("/tables/1").status() == 204
+    expect sam.get("/tables/1").status() == 404 and sam.delete("/tables/1").status() == 404
   })
 }

@@ -1,0 +1,102 @@
+// The routes that load statistical tables and show them to staff. A table never changes, and it's
+// always needed whole, so it's kept in one row.
+import error
+import json { Json }
+import sql { Row }
+import server/db { Page, Tx }
+import server/http { Created }
+import server/owned
+import server/verbs { Verbs }
+import ./access { Insider, Statistician }
+import ./classification { Category, Classification, Name }
+import ./grid { Figure, Grid, MinBusinesses }
+
+pub fn add_routes(edit router: http.Router<Text>) {
+  router.with(http.Options { max_body: 64 << 20 }, group => group.change("POST /tables", load))
+  router.read("GET /tables", list)
+  router.query("GET /tables/:id", show)
+  router.change("DELETE /tables/:id", remove)
+}
+
+data NewTable is Json {
+  name: Name,
+  min_businesses: MinBusinesses,
+  regions: List<Category>,
+  industries: List<Category>,
+  figures: List<Figure>,
+}
+
+data Loaded is Json { id: Int, cells: Int, confidential_cells: Int }
+
+fn load(statistician: Statistician, edit tx: Tx, new: NewTable) -> Created<Loaded> {
+  loaded = grid.load(new.regions, new.industries, new.min_businesses, new.figures)
+  (regions, industries) = (json.AsText(new.regions), json.AsText(new.industries))
+  id = tx.execute_one<Int>("""
+    insert into {access.writable_tables(statistician)}
+      (name, min_businesses, regions, industries, figures, businesses, loaded_by)
+    values ({new.name}, {new.min_businesses}, {regions}, {industries},
+      {loaded.values}::int8[], {loaded.businesses}::int8[], {statistician.id})
+    on conflict (name) do nothing returning id
+    """)
+    else fail error.conflict("a table with that name is already loaded", code: "name_taken")
+
+  confidential_cells = loaded.confidential().count(is_confidential => is_confidential)
+  Created(Loaded { id, cells: loaded.cell_count(), confidential_cells })
+}
+
+data Summary is Json, Row { id: Int, name: Text, min_businesses: Int, loaded_by: Int }
+
+fn list(insider: Insider, paging: owned.Wanted<100>) -> Page<Summary> {
+  db.page<Summary>(access.tables(insider), "id", paging.page())
+}
+
+// `values` and `businesses` have a row for each region, and a column for each industry.
+data Shown is Json {
+  id: Int,
+  name: Text,
+  min_businesses: Int,
+  regions: List<Category>,
+  industries: List<Category>,
+  values: List<List<Int>>,
+  businesses: List<List<Size>>,
+}
+
+fn show(insider: Insider, edit tx: Tx, id: Int) -> Shown {
+  summary = error.found(tx.find<Summary>(access.tables(insider), id))
+  found = fetch(edit tx, insider, id)
+  width = found.industries.count()
+  Shown {
+    id,
+    name: summary.name,
+    min_businesses: found.min_businesses,
+    regions: found.regions.categories,
+    industries: found.industries.categories,
+    values: found.values.chunks(width).map(row => copy row),
+    businesses: found.businesses.chunks(width).map(row => copy row),
+  }
+}
+
+fn remove(statistician: Statistician, edit tx: Tx, id: Int) {
+  tx.must_change("delete from {access.writable_tables(statistician)} where id = {id}")
+}
+
+data Stored is Row {
+  id: Int,
+  min_businesses: MinBusinesses,
+  regions: json.AsText<List<Category>>,
+  industries: json.AsText<List<Category>>,
+  figures: List<Int>,
+  businesses: List<Size>,
+}
+
+// Fails with 404 if there's no such table.
+pub fn fetch(edit tx: Tx, insider: Insider, id: Int) -> Grid {
+  stored = error.found(tx.find<Stored>(access.tables(insider), id))
+  Grid {
+    regions: Classification("regions", stored.regions.value),
+    industries: Classification("industries", stored.industries.value),
+    min_businesses: stored.min_businesses,
+    values: stored.figures,
+    businesses: stored.businesses,
+  }
+}
