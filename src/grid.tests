@@ -1,9 +1,5 @@
 import error
-import ./samples { figure, grid_of }
-
-fn Grid.at(self, region: Str, industry: Str) -> Size {
-  @find(region, industry) else panic("the sample has no such cell")
-}
+import ./samples { cell, figure, grid_of }
 
 fn refusal(figures: [Figure]) -> Text {
   _ = grid_of(figures) catch e { return e.public_message() }
@@ -12,9 +8,9 @@ fn refusal(figures: [Figure]) -> Text {
 
 test "totals are added up through both nestings" {
   grid = grid_of(samples.figures())
-  expect grid.values[grid.at("North", "Mining")] == 160
-  expect grid.values[grid.at("Hull", "All")] == 610
-  expect grid.values[grid.at("UK", "All")] == 4430 and grid.businesses[grid.at("UK", "All")] == 82
+  expect grid.values[cell(grid, "North", "Mining")] == 160
+  expect grid.values[cell(grid, "Hull", "All")] == 610
+  expect grid.values[cell(grid, "UK", "All")] == 4430 and grid.businesses[cell(grid, "UK", "All")] == 82
   expect grid.totals().all.all(total => {
     grid.values[total[0]] == total[1..].sum(part => grid.values[part])
   })
@@ -22,10 +18,10 @@ test "totals are added up through both nestings" {
 
 test "a cell with too few businesses is confidential, even if it's a total" {
   grid = grid_of([figure("Hull", "Mining", 0, 2), figure("South", "Mining", 5, 1)])
-  expect grid.confidential()[grid.at("Hull", "Mining")]
-  expect grid.confidential()[grid.at("North", "All")]
-  expect not grid.confidential()[grid.at("UK", "Mining")]
-  expect not grid.confidential()[grid.at("York", "Mining")]
+  expect grid.confidential()[cell(grid, "Hull", "Mining")]
+  expect grid.confidential()[cell(grid, "North", "All")]
+  expect not grid.confidential()[cell(grid, "UK", "Mining")]
+  expect not grid.confidential()[cell(grid, "York", "Mining")]
 }
 
 test "a total may be given, but only if it's right" {

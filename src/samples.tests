@@ -1,6 +1,7 @@
 // Helpers that build small tables for tests.
 import ./classification { Category }
 import ./grid { Figure, Grid }
+import ./proposal { Layout, Proposal }
 
 // Reads words such as "UK N<UK S<UK", where N and S are inside UK. A category's name is its code.
 pub fn categories(words: Str) -> List<Category> {
@@ -34,4 +35,31 @@ pub fn figures() -> List<Figure> {
 
 pub fn grid_of(given: [Figure]) -> Grid {
   grid.load(categories(regions), categories(industries), 3, given)
+}
+
+pub fn cell(table: Grid, region: Str, industry: Str) -> Size {
+  table.find(region, industry) else panic("the sample has no such cell")
+}
+
+// A draft of every industry in these regions. The other two lists have words such as "York/Mining".
+pub fn draft(
+  rows: Str,
+  blanks: Str = "",
+  released: Str = "",
+  given: [Figure] = figures(),
+) -> Proposal {
+  table = grid_of(given)
+  layout = Layout {
+    regions: rows.words().map(code => table.regions.find(code) else panic("no such region")),
+    industries: [0, 1, 2, 3],
+  }
+  released_in = Map.of(cells(table, released), each_cell => (each_cell, 1))
+  Proposal(table, released_in, layout, cells(table, blanks))
+}
+
+pub fn cells(table: Grid, words: Str) -> List<Size> {
+  words.words().map(word => {
+    (region, industry) = word.cut('/')
+    cell(table, region, industry else panic("a cell needs a slash"))
+  })
 }

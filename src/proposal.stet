@@ -1,0 +1,91 @@
+// A draft, set beside its table and all that has been released from it. This decides what the draft
+// shows, and whether that leaks.
+import ./grid { Grid }
+import ./subtraction { Totals, is_in, is_recoverable }
+
+// The positions of the regions and the industries that a draft has a row or a column for.
+pub data Layout { regions: List<Size>, industries: List<Size> }
+
+pub fn Layout.cells(self, grid: Grid) -> List<Size> {
+  @regions.flat_map(region => @industries.map(industry => grid.cell(region, industry)))
+}
+
+// Why a cell is blank. An `extra` one isn't confidential itself, but protects one that is.
+pub type Reason = confidential | extra
+
+pub type Proposal {
+  pub readonly grid: Grid,
+  pub readonly totals: Totals,
+  pub readonly confidential: List<Bool>,
+  pub readonly released_in: Map<Size, Int>,  // The release that first showed each cell.
+  pub readonly cells: List<Size>,            // The draft's, row by row.
+  pub readonly extra_blanks: Set<Size>,
+}
+  claim @confidential.size == @grid.businesses.size
+  claim every cell in 0..@confidential.size {
+    @confidential[cell] == (1 <= @grid.businesses[cell] < @grid.min_businesses)
+  }
+
+pub fn Proposal.new(
+  take grid: Grid,
+  take released_in: Map<Size, Int>,
+  layout: Layout,
+  extra_blanks: [Size],
+) -> Proposal {
+  (totals, confidential, cells) = (grid.totals(), grid.confidential(), layout.cells(grid))
+  Proposal { grid, totals, confidential, released_in, cells, extra_blanks: Set.of(extra_blanks) }
+}
+
+// A reader has these without the draft, so blanking one would hide nothing.
+pub fn Proposal.is_already_known(self, cell: Size) -> Bool {
+  @released_in.has(cell) or @grid.is_empty(cell)
+}
+
+// Returns none if the figure is shown. An extra blank lapses once another release shows its figure.
+pub fn Proposal.reason_to_blank(self, cell: Size) -> Reason? {
+  claim if @released_in.has(cell) { result is none }
+
+  if @is_already_known(cell) { return none }
+  if @confidential[cell] { return :confidential }
+  if @extra_blanks.has(cell) { :extra } else { none }
+}
+
+// The draft as the public would see it, with none for a blank.
+pub fn Proposal.figures(self) -> List<Int?> {
+  claim result.size == @cells.size
+  claim every at in 0..result.size {
+    if result[at] is some(value) {
+      value == @grid.values[@cells[at]]
+    } else {
+      not @released_in.has(@cells[at])
+    }
+  }
+
+  @cells.map(cell => if @reason_to_blank(cell) is none { some(@grid.values[cell]) } else { none })
+}
+
+// The cells that a reader would have, before any subtraction, if the draft were published.
+pub fn Proposal.public(self) -> List<Bool> {
+  claim result.size == @confidential.size
+  claim every cell in 0..result.size {
+    result[cell]
+      == (@is_already_known(cell) or (@cells.has(cell) and @reason_to_blank(cell) is none))
+  }
+
+  in_draft = Set.of(@cells)
+  List.filled_by(@confidential.size, cell => {
+    @is_already_known(cell) or (in_draft.has(cell) and @reason_to_blank(cell) is none)
+  })
+}
+
+// The confidential cells that a reader could work out, whether or not they're in the draft.
+pub fn Proposal.leaks(self) -> List<Size> {
+  claim every cell in 0..@confidential.size {
+    result.has(cell) == (@confidential[cell] and is_recoverable(@totals.all, @public(), cell))
+  }
+
+  claim every cell in result { cell < @confidential.size }
+
+  known = @totals.recover(@public()).known
+  List.filled_by(known.size, cell => Size(cell)).filter(cell => known[cell] and @confidential[cell])
+}

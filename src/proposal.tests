@@ -1,0 +1,30 @@
+import ./samples { cells, draft, figure }
+
+const rectangle: Str = "Hull/Farming York/Mining York/Farming"
+
+test "a confidential figure is blank, and leaks through its row's total" {
+  hull = draft("Hull")
+  expect hull.figures() == [610, none, 500, 40]
+  expect hull.leaks() == cells(hull.grid, "Hull/Mining")
+}
+
+test "a figure leaks through totals that the draft doesn't have" {
+  others = draft("UK South York")
+  expect others.leaks() == cells(others.grid, "Hull/Mining")
+  expect draft("UK York").leaks().is_empty()
+}
+
+test "a rectangle of blanks holds, until one of its corners has been released" {
+  expect draft("North Hull York", rectangle).leaks().is_empty()
+
+  later = draft("North Hull York", rectangle, released: "York/Farming")
+  expect later.leaks().size == 1
+  expect later.figures()[8..] == [920, none, 800, 30]
+}
+
+test "a cell with no businesses is a known zero, and protects nothing" {
+  given = [figure("Hull", "Mining", 70, businesses: 2), figure("Hull", "Retail", 500)]
+  hull = draft("Hull", "Hull/Farming", given: given)
+  expect hull.figures() == [570, none, 500, 0]
+  expect hull.leaks().has(samples.cell(hull.grid, "Hull", "Mining"))
+}
