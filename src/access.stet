@@ -49,12 +49,12 @@ pub Insider is verbs.Caller<Text> {
   }
 }
 
-pub check Statistician { pub id: Int }
+pub check Statistician { pub id: Int, pub insider: Insider }
 
 pub Statistician is verbs.Caller<Text> {
   checks = ["statistician"]
   fn admit(take by: SignedIn<Text>, _given: (), edit _tx: verbs.NoDatabase) -> Statistician {
-    Statistician { id: account_id(by, [:statistician]) }
+    Statistician { id: account_id(by, [:statistician]), insider: Insider {} }
   }
 }
 
@@ -85,3 +85,10 @@ pub fn tables(_: Insider) -> sql.Rows<StatTables> { StatTables.rows().read_only(
 pub fn writable_tables(_: Statistician) -> sql.Writable<StatTables, sql.Everyone> {
   StatTables.rows()
 }
+
+pub type Drafts {}
+Drafts is sql_tables.Shared { name = "draft" }
+
+pub fn drafts(_: Insider) -> sql.Rows<Drafts> { Drafts.rows().read_only() }
+
+pub fn writable_drafts(_: Statistician) -> sql.Writable<Drafts, sql.Everyone> { Drafts.rows() }

@@ -45,6 +45,21 @@ pub fn Classification.count(self) -> Size { @categories.size }
 
 pub fn Classification.find(self, code: Str) -> Size? { @positions.get(code) }
 
+// Returns the positions of these codes, or of every category if there's no list. Fails with a 400
+// about `field` unless they're some of the codes, once each.
+pub fn Classification.select(self, field: Str, codes: List<Code>?) -> List<Size> {
+  wanted = codes else return @positions.values()
+  if wanted.is_empty() { fail invalid(field, "can't be empty") }
+
+  var selected = Set<Size>()
+  for at, code in wanted {
+    position = @find(code) else fail invalid("{field}[{at}]", "isn't in the table")
+    if not selected.add(position) { fail invalid("{field}[{at}]", "is listed twice") }
+  }
+
+  selected.keys()
+}
+
 // Returns a 400 that names the request's field.
 pub fn invalid(field: Str, take reason: error.Sentence) -> error.Error {
   error.with_field(error.bad_request(reason), field)

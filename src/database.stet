@@ -38,5 +38,21 @@ pub Migrations is db.Schema {
         """,
     ),
     db_rules.on_update("stat_table_never_changes", "stat_table", "false"),
+    // `regions` and `industries` are positions in the table's lists, and `blanks` are its cells.
+    db.step(
+      "create_draft",
+      """
+        create table draft (
+          id bigserial primary key,
+          table_id bigint not null references stat_table on delete cascade,
+          title text not null,
+          regions bigint[] not null,
+          industries bigint[] not null,
+          blanks bigint[] not null default array[]::bigint[],
+          revision bigint not null default 1,
+          drafted_by bigint not null references account);
+        create index draft_by_table on draft (table_id)
+        """,
+    ),
   ]
 }

@@ -5,11 +5,12 @@ import ./classification { Category, Classification, Code, invalid }
 import ./subtraction { Total, Totals }
 
 const max_cells = 250_000
+const max_businesses = 1_000_000_000  // In a cell that's loaded. It keeps the totals in range.
 
 // With a minimum of 1, nothing would be confidential.
 pub type MinBusinesses = Int where it >= 2
 
-pub data Figure is Json { region: Code, industry: Code, value: Int, businesses: u32 }
+pub data Figure is Json { region: Code, industry: Code, value: Int, businesses: Size }
 
 pub data Grid {
   regions: Classification,
@@ -61,6 +62,10 @@ fn Grid.place(edit self, figures: [Figure]) -> List<Size> {
       else fail invalid("figures[{at}]", "names a region or an industry that isn't listed")
     if is_given[cell] {
       fail invalid("figures[{at}]", "repeats an earlier figure's cell")
+    }
+
+    if figure.businesses > max_businesses {
+      fail invalid("figures[{at}]", "has more than {max_businesses} businesses")
     }
 
     if figure.businesses == 0 and figure.value != 0 {
@@ -125,6 +130,16 @@ fn Grid.place_of(self, cell: Size) -> (Size, Size) {
 
 pub fn Grid.find(self, region: Str, industry: Str) -> Size? {
   @cell(try @regions.find(region), try @industries.find(industry))
+}
+
+pub fn Grid.figure(self, cell: Size) -> Figure {
+  (region, industry) = @place_of(cell)
+  Figure {
+    region: @regions.categories[region].code,
+    industry: @industries.categories[industry].code,
+    value: @values[cell],
+    businesses: @businesses[cell],
+  }
 }
 
 pub fn Grid.is_empty(self, cell: Size) -> Bool { @businesses[cell] == 0 }

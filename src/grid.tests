@@ -10,7 +10,8 @@ test "totals are added up through both nestings" {
   grid = grid_of(samples.figures())
   expect grid.values[cell(grid, "North", "Mining")] == 160
   expect grid.values[cell(grid, "Hull", "All")] == 610
-  expect grid.values[cell(grid, "UK", "All")] == 4430 and grid.businesses[cell(grid, "UK", "All")] == 82
+  expect grid.values[cell(grid, "UK", "All")] == 4430
+    and grid.businesses[cell(grid, "UK", "All")] == 82
   expect grid.totals().all.all(total => {
     grid.values[total[0]] == total[1..].sum(part => grid.values[part])
   })
@@ -33,6 +34,7 @@ test "a total may be given, but only if it's right" {
 test "figures that make no sense are refused" {
   hull = figure("Hull", "Mining", 1)
   expect refusal([figure("Paris", "Mining", 1)]).contains("isn't listed")
+  expect refusal([figure("Hull", "Mining", 1, 1 << 56)]).contains("more than")
   expect refusal([hull, hull]).contains("repeats")
   expect refusal([figure("Hull", "Mining", 1, businesses: 0)]).contains("no businesses")
 }

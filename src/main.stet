@@ -12,13 +12,17 @@ import server/http
 import ./access { Role }
 import ./accounts
 import ./database
+import ./drafts
 import ./stat_tables
 
 fn add_routes(edit router: http.Router<Text>) {
   accounts.add_routes(edit router)
 
   // These work on a whole table at a time, and a large one takes longer than the usual limit.
-  router.with(http.Options { cpu: 10s }, group => { stat_tables.add_routes(edit group) })
+  router.with(http.Options { cpu: 10s }, group => {
+    stat_tables.add_routes(edit group)
+    drafts.add_routes(edit group)
+  })
 
   router.health("/healthz", () => true)
 }

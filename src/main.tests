@@ -2,7 +2,7 @@
 import json
 import keys { FakeKeys }
 import server/db { Schema }
-import server/scenarios { TestClient, anonymous, as_user, kill, start }
+import server/scenarios { Reply, TestClient, anonymous, as_user, kill, start }
 import server/test_db
 import ./grid { Figure }
 import ./samples { categories, figure }
@@ -46,6 +46,23 @@ fn with_table(scene: fn(TestClient, TestClient)) {
     expect sam.post("/tables", table_body("Turnover")).int_at("id") == 1
     scene(sam, olga)
   })
+}
+
+// Drafts every industry in these regions of table 1, and returns the draft's id.
+fn add_draft(client: TestClient, regions: Str) -> Int {
+  codes = regions.words().map(code => copy code)
+  body = json.object().put("table_id", 1).put("title", regions).put("regions", codes).finish()
+  client.post("/drafts", body).int_at("id")
+}
+
+// The cells are words such as "York/Mining".
+fn set_blanks(client: TestClient, draft: Int, cells: Str) -> Reply {
+  names = cells.words().map(word => {
+    (region, industry) = word.cut('/')
+    json.object().put("region", region).put("industry", industry else "").finish()
+  })
+
+  client.put("/drafts/{draft}/blanks", "\{\"cells\":[{names.join(",")}]}")
 }
 
 test "only an admin hands out tokens, and a new token ends the last one" {
@@ -93,5 +110,52 @@ test "a table that was loaded by mistake can be deleted" {
     expect olga.delete("/tables/1").status() == 403
     expect sam.delete("/tables/1").status() == 204
     expect sam.get("/tables/1").status() == 404 and sam.delete("/tables/1").status() == 404
+  })
+}
+
+// ## Drafts
+
+test "a draft starts with just its confidential figures blank" {
+  with_table((sam, olga) => {
+    draft = olga.get("/drafts/{add_draft(sam, "York Hull")}")
+    expect draft.json_at("sheet.figures") == "[[920,90,800,30],[610,null,500,40]]"
+    expect draft.json_at("blanks")
+      == `[{"region":"Hull","industry":"Mining","value":70,"businesses":2,"reason":"confidential"}]`
+    expect olga.get("/drafts").text_at("items.0.title") == "York Hull"
+  })
+}
+
+test "a statistician can blank more cells by hand, and take that back" {
+  with_table((sam, _) => {
+    id = add_draft(sam, "Hull")
+    expect set_blanks(sam, id, "Hull/Retail Hull/Mining").int_at("revision") == 2
+    expect sam.get("/drafts/{id}").json_at("sheet.figures") == "[[610,null,null,40]]"
+    expect sam.get("/drafts/{id}").text_at("blanks.1.reason") == "extra"
+    expect set_blanks(sam, id, "York/Retail").status() == 400
+    expect set_blanks(sam, id, "Hull/Fishing").status() == 400
+    expect set_blanks(sam, id, "").int_at("revision") == 3
+    expect sam.get("/drafts/{id}").json_at("sheet.figures") == "[[610,null,500,40]]"
+  })
+}
+
+test "a draft has to pick some of its table's categories, once each" {
+  with_table((sam, _) => {
+    for regions in ["[]", "null", `["Paris"]`, `["Hull","Hull"]`] {
+      expect sam.post("/drafts", `{"table_id":1,"title":"t","regions":` + regions + "}").status()
+        == 400
+    }
+
+    expect sam.post("/drafts", `{"table_id":2,"title":"t"}`).status() == 404
+  })
+}
+
+test "a draft can be deleted, and goes with its table" {
+  with_table((sam, _) => {
+    (first, second) = (add_draft(sam, "Hull"), add_draft(sam, "York"))
+    expect sam.delete("/drafts/{first}").status() == 204
+    expect sam.get("/drafts/{first}").status() == 404
+      and sam.get("/drafts/{second}").status() == 200
+    expect sam.delete("/tables/1").status() == 204
+    expect sam.get("/drafts").int_at("items.size") == 0
   })
 }

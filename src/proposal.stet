@@ -1,5 +1,6 @@
 // A draft, set beside its table and all that has been released from it. This decides what the draft
 // shows, and whether that leaks.
+import json { Json }
 import ./grid { Grid }
 import ./subtraction { Totals, is_in, is_recoverable }
 
@@ -12,6 +13,7 @@ pub fn Layout.cells(self, grid: Grid) -> List<Size> {
 
 // Why a cell is blank. An `extra` one isn't confidential itself, but protects one that is.
 pub type Reason = confidential | extra
+pub Reason is Json
 
 pub type Proposal {
   pub readonly grid: Grid,

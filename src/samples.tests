@@ -11,7 +11,7 @@ pub fn categories(words: Str) -> List<Category> {
   })
 }
 
-pub fn figure(region: Str, industry: Str, value: Int, businesses: u32 = 10) -> Figure {
+pub fn figure(region: Str, industry: Str, value: Int, businesses: Size = 10) -> Figure {
   Figure { region, industry, value, businesses }
 }
 
@@ -53,6 +53,7 @@ pub fn draft(
     regions: rows.words().map(code => table.regions.find(code) else panic("no such region")),
     industries: [0, 1, 2, 3],
   }
+
   released_in = Map.of(cells(table, released), each_cell => (each_cell, 1))
   Proposal(table, released_in, layout, cells(table, blanks))
 }
