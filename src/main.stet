@@ -13,6 +13,7 @@ import ./access { Role }
 import ./accounts
 import ./database
 import ./drafts
+import ./review
 import ./stat_tables
 
 fn add_routes(edit router: http.Router<Text>) {
@@ -22,6 +23,7 @@ fn add_routes(edit router: http.Router<Text>) {
   router.with(http.Options { cpu: 10s }, group => {
     stat_tables.add_routes(edit group)
     drafts.add_routes(edit group)
+    review.add_routes(edit group)
   })
 
   router.health("/healthz", () => true)

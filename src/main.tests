@@ -159,3 +159,31 @@ test "a draft can be deleted, and goes with its table" {
     expect sam.get("/drafts").int_at("items.size") == 0
   })
 }
+
+// ## Leaks
+
+fn steps_to_hull_mining(client: TestClient, draft: Int) -> Reply {
+  client.get("/drafts/{draft}/steps?region=Hull&industry=Mining")
+}
+
+test "a leak is listed, and shown step by step" {
+  with_table((sam, olga) => {
+    id = add_draft(sam, "UK South York")
+    expect olga.get("/drafts/{id}/leaks").json_at("leaks")
+      == `[{"region":"Hull","industry":"Mining","value":70,"businesses":2}]`
+
+    chain = steps_to_hull_mining(olga, id)
+    expect chain.int_at("steps.size") == 2 and chain.int_at("steps.1.value") == 70
+    expect chain.json_at("steps.1.terms.0")
+      == `{"region":"North","industry":"Mining","value":160,"source":"earlier_step","step":1}`
+  })
+}
+
+test "a draft that doesn't leak has no steps to show" {
+  with_table((sam, _) => {
+    id = add_draft(sam, "UK York")
+    expect sam.get("/drafts/{id}/leaks").int_at("leaks.size") == 0
+    expect steps_to_hull_mining(sam, id).status() == 404
+    expect sam.get("/drafts/{id}/steps?region=Paris&industry=All").status() == 404
+  })
+}
