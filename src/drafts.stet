@@ -117,7 +117,7 @@ fn set_blanks(statistician: Statistician, edit tx: Tx, id: Int, new: NewBlanks) 
 }
 
 // Returns the draft's new revision.
-fn save_blanks(edit tx: Tx, statistician: Statistician, id: Int, blanks: [Size]) -> Int {
+pub fn save_blanks(edit tx: Tx, statistician: Statistician, id: Int, blanks: [Size]) -> Int {
   error.found(tx.execute_one<Int>("""
     update {access.writable_drafts(statistician)}
     set blanks = {blanks}::int8[], revision = revision + 1

@@ -1,6 +1,7 @@
 // These tests run the real server beside an empty database, on a simulated network and clock.
 import json
 import keys { FakeKeys }
+import tasks
 import server/db { Schema }
 import server/scenarios { Reply, TestClient, anonymous, as_user, kill, start }
 import server/test_db
@@ -185,5 +186,34 @@ test "a draft that doesn't leak has no steps to show" {
     expect sam.get("/drafts/{id}/leaks").int_at("leaks.size") == 0
     expect steps_to_hull_mining(sam, id).status() == 404
     expect sam.get("/drafts/{id}/steps?region=Paris&industry=All").status() == 404
+  })
+}
+
+// ## Protection
+
+fn protect(client: TestClient, draft: Int) -> Reply {
+  client.post("/drafts/{draft}/protection", "")
+}
+
+test "protection stops the leaks, and then has nothing to add" {
+  with_table((sam, _) => {
+    id = add_draft(sam, "North Hull York")
+    expect protect(sam, id).body == `{"id":1,"revision":2,"blanks_added":3}`
+    expect sam.get("/drafts/{id}").json_at("sheet.figures")
+      == "[[1530,160,1300,70],[610,null,500,null],[920,null,800,null]]"
+    expect sam.get("/drafts/{id}/leaks").int_at("leaks.size") == 0
+    expect protect(sam, id).body == `{"id":1,"revision":2,"blanks_added":0}`
+  })
+}
+
+test "protection doesn't undo an edit that's made at the same time" {
+  with_table((sam, _) => {
+    id = add_draft(sam, "Hull")
+    statuses = simulate(only: [], () => tasks.map_index(2, at => {
+      if at == 0 { protect(sam, id).status() } else { set_blanks(sam, id, "Hull/Retail").status() }
+    }))
+
+    expect statuses == [200, 200] or statuses == [409, 200]
+    expect sam.get("/drafts/{id}").json_at("sheet.figures") == "[[610,null,null,40]]"
   })
 }

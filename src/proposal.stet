@@ -2,7 +2,8 @@
 // shows, and whether that leaks.
 import json { Json }
 import ./grid { Grid }
-import ./subtraction { Totals, is_in, is_recoverable }
+import ./protection
+import ./subtraction { Totals, is_in, is_recoverable, is_safe }
 
 // The positions of the regions and the industries that a draft has a row or a column for.
 pub data Layout { regions: List<Size>, industries: List<Size> }
@@ -90,4 +91,41 @@ pub fn Proposal.leaks(self) -> List<Size> {
 
   known = @totals.recover(@public()).known
   List.filled_by(known.size, cell => Size(cell)).filter(cell => known[cell] and @confidential[cell])
+}
+
+// Blanks small figures until nothing leaks, and returns their cells. It keeps the blanks that are
+// there. Returns none, and changes nothing, if what's already known leaks by itself.
+pub fn Proposal.protect(edit self) -> List<Size>? {
+  claim (result is not none) == is_safe(@totals.all, (old self).already_known(), @confidential)
+  claim if result is not none { is_safe(@totals.all, @public(), @confidential) }
+  claim if result is some(added) {
+    every cell in added { @cells.has(cell) and not @released_in.has(cell) }
+  }
+
+  claim identical(self, Proposal { ..old self, extra_blanks: @extra_blanks })
+
+  (known, candidates) = (@already_known(), @shown_by_size())
+  added = try protection.choose_blanks(@totals, known, @confidential, candidates)
+  @extra_blanks.extend(added)
+  prove protection.is_shown_without(@public(), known, candidates, added)
+  added
+}
+
+fn Proposal.already_known(self) -> List<Bool> {
+  claim result.size == @confidential.size
+  claim every cell in 0..result.size { result[cell] == @is_already_known(cell) }
+
+  List.filled_by(@confidential.size, cell => @is_already_known(cell))
+}
+
+// The cells that aren't blank, largest first. Among equals, a total comes before its parts.
+fn Proposal.shown_by_size(self) -> List<Size> {
+  claim every cell in result { @cells.has(cell) }
+  claim every cell in @cells {
+    if @reason_to_blank(cell) is none { result.has(cell) }
+  }
+
+  @cells
+    .filter(cell => @reason_to_blank(cell) is none)
+    .sorted_by(cell => (-@grid.values[cell].abs(), cell))
 }

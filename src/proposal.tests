@@ -28,3 +28,30 @@ test "a cell with no businesses is a known zero, and protects nothing" {
   expect hull.figures() == [570, none, 500, 0]
   expect hull.leaks().has(samples.cell(hull.grid, "Hull", "Mining"))
 }
+
+test "protection blanks the smallest figures that will do" {
+  var north = draft("North Hull York")
+  expect north.protect() == cells(north.grid, "York/Mining Hull/Farming York/Farming")
+  expect north.leaks().is_empty() and north.protect() == []
+}
+
+test "protection goes around a figure that has been released" {
+  var north = draft("North Hull York", released: "York/Farming")
+  expect north.protect() == cells(north.grid, "North/Mining North/Farming Hull/Farming")
+}
+
+test "protection builds on the blanks that were set by hand" {
+  var hull = draft("Hull", "Hull/Retail")
+  expect hull.protect() == [] and hull.figures() == [610, none, none, 40]
+}
+
+test "a large loss isn't a small figure" {
+  given = [
+    figure("Hull", "Mining", 70, businesses: 2),
+    figure("Hull", "Retail", -900),
+    figure("Hull", "Farming", 40),
+  ]
+
+  var hull = draft("Hull", given: given)
+  expect hull.protect() == cells(hull.grid, "Hull/Farming")
+}

@@ -1,11 +1,11 @@
-// The routes that look for leaks in a draft. Each reads the database first, and lets go of it
-// before following the chains.
+// The routes that look for leaks in a draft, and stop them. Each reads the database first, and lets
+// go of it before following the chains.
 import error
 import json { Json }
-import server/db
+import server/db { Tx }
 import server/http
 import server/verbs { Verbs }
-import ./access { Insider }
+import ./access { Insider, Statistician }
 import ./classification { Code }
 import ./drafts
 import ./explanation { Working }
@@ -14,6 +14,7 @@ import ./grid { Figure }
 pub fn add_routes(edit router: http.Router<Text>) {
   router.read("GET /drafts/:id/leaks", list_leaks)
   router.read("GET /drafts/:id/steps", show_steps)
+  router.change_after("POST /drafts/:id/protection", choose_protection, save_protection)
 }
 
 data Leaks is Json { revision: Int, leaks: List<Figure> }
@@ -38,4 +39,38 @@ fn show_steps(insider: Insider, request: http.Request, id: Int, which: WhichCell
   steps = request.compute(() => explanation.explain(draft.proposal, cell))
     else fail error.not_found("that cell is public, or can't be worked out")
   Steps { revision: draft.summary.revision, steps }
+}
+
+// `blanks` has the draft's earlier ones too.
+data Protection { draft: drafts.Summary, blanks: List<Size>, added: Int }
+
+fn choose_protection(
+  statistician: Statistician,
+  take _key: http.CallKey,
+  request: http.Request,
+  id: Int,
+) -> Protection {
+  draft = db.snapshot(tx => drafts.fetch(edit tx, statistician.insider, id))
+  request.compute(() => {
+    var protected = copy draft.proposal
+    added = protected.protect() else panic("the approved releases leak by themselves")
+    Protection { draft: draft.summary, blanks: protected.extra_blanks.keys(), added: added.size }
+  })
+}
+
+data Protected is Json { id: Int, revision: Int, blanks_added: Int }
+
+fn save_protection(statistician: Statistician, edit tx: Tx, chosen: Protection) -> Protected {
+  id = chosen.draft.id
+  current = error.found(tx.find<drafts.Summary>(access.drafts(statistician.insider), id))
+  if current.revision != chosen.draft.revision {
+    fail error.conflict("the draft changed meanwhile, so try again", code: "draft_changed")
+  }
+
+  if chosen.added == 0 {
+    return Protected { id, revision: current.revision, blanks_added: 0 }
+  }
+
+  revision = drafts.save_blanks(edit tx, statistician, id, chosen.blanks)
+  Protected { id, revision, blanks_added: chosen.added }
 }
