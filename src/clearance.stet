@@ -1,0 +1,61 @@
+// The last check before publication. A release can only be saved from a Clearance, and only this
+// module can make one.
+import ./proposal { Proposal }
+import ./subtraction { is_in, is_safe }
+
+pub check Clearance {
+  pub figures: List<Int?>,    // One for each of the draft's cells, with none for a blank.
+  pub new_cells: List<Size>,  // Those that it shows, and no earlier release did.
+}
+
+// Returns none if the draft leaks.
+pub fn clear(draft: Proposal) -> Clearance? {
+  claim (result is not none) == is_safe(draft.totals.all, draft.public(), draft.confidential)
+
+  // Each figure is the table's own, isn't confidential, and will count as released from now on. No
+  // blank is of a figure that has been released.
+  claim if result is some(cleared) {
+    cleared.figures.size == draft.cells.size and every at, cell in draft.cells {
+      if cleared.figures[at] is some(value) {
+        value == draft.grid.values[cell]
+          and not 1 <= draft.grid.businesses[cell] < draft.grid.min_businesses
+          and (draft.released_in.has(cell) or cleared.new_cells.has(cell))
+      } else {
+        not draft.released_in.has(cell) and not cleared.new_cells.has(cell)
+      }
+    }
+  }
+
+  // Whichever of the releases a reader has, no chain gives them a confidential figure.
+  claim if result is some(cleared) {
+    every reader: List<Bool> {
+      if has_only_published(reader, draft, cleared.new_cells) {
+        is_safe(draft.totals.all, reader, draft.confidential)
+      }
+    }
+  }
+
+  public = draft.public()
+  known = draft.totals.recover(public).known
+  if any cell in 0..known.size { known[cell] and draft.confidential[cell] } { return none }
+
+  new_cells = draft.cells.filter(cell => public[cell] and not draft.released_in.has(cell))
+  prove every reader: List<Bool> {
+    if has_only_published(reader, draft, new_cells) {
+      is_safe(draft.totals.all, reader, draft.confidential)
+    }
+  } by {
+    subtraction.settled_is_final(draft.totals.all, reader, known)
+  }
+
+  Clearance { figures: draft.figures(), new_cells }
+}
+
+// The reader's cells are from earlier releases or the new one, or have no businesses.
+spec fn has_only_published(reader: [Bool], draft: Proposal, new_cells: [Size]) -> Bool {
+  reader.size == draft.grid.businesses.size and every cell in 0..reader.size {
+    if reader[cell] {
+      draft.released_in.has(cell) or new_cells.has(cell) or draft.grid.businesses[cell] == 0
+    }
+  }
+}
