@@ -9,6 +9,7 @@ import server/auth
 import server/http { SignedIn, Staff }
 import server/tables as sql_tables
 import server/verbs
+import ./sheet { Sheet }
 
 // ## Callers
 
@@ -58,6 +59,15 @@ pub Statistician is verbs.Caller<Text> {
   }
 }
 
+pub check Officer { pub id: Int, pub insider: Insider }
+
+pub Officer is verbs.Caller<Text> {
+  checks = ["officer"]
+  fn admit(take by: SignedIn<Text>, _given: (), edit _tx: verbs.NoDatabase) -> Officer {
+    Officer { id: account_id(by, [:officer]), insider: Insider {} }
+  }
+}
+
 // Fails with 403 unless the caller has one of these roles. An account's role never changes.
 fn account_id(caller: SignedIn<Text>, allowed: [Role]) -> Int {
   if not allowed.any(role => Int(role) == caller.role) { fail error.forbidden() }
@@ -92,3 +102,25 @@ Drafts is sql_tables.Shared { name = "draft" }
 pub fn drafts(_: Insider) -> sql.Rows<Drafts> { Drafts.rows().read_only() }
 
 pub fn writable_drafts(_: Statistician) -> sql.Writable<Drafts, sql.Everyone> { Drafts.rows() }
+
+pub fn drafts_to_approve(_: Officer) -> sql.Writable<Drafts, sql.Everyone> { Drafts.rows() }
+
+pub type Releases {}
+Releases is sql_tables.Shared { name = "release" }
+
+pub fn releases(_: Insider) -> sql.Rows<Releases> { Releases.rows().read_only() }
+
+pub fn writable_releases(_: Officer) -> sql.Writable<Releases, sql.Everyone> { Releases.rows() }
+
+// This is all that can be read without signing in.
+pub data PublicRelease is Json, Row {
+  id: Int,
+  table_id: Int,
+  title: Text,
+  approved_at: Moment,
+  sheet: json.AsText<Sheet>,
+}
+
+pub fn public_releases() -> sql.Rows<PublicRelease> {
+  "select id, table_id, title, approved_at, sheet from {Releases.rows()}"
+}

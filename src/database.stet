@@ -54,5 +54,26 @@ pub Migrations is db.Schema {
         create index draft_by_table on draft (table_id)
         """,
     ),
+    // `sheet` is what was published. `new_cells` are those that no earlier release had shown.
+    db.step(
+      "create_release",
+      """
+        create table release (
+          id bigserial primary key,
+          table_id bigint not null references stat_table,
+          number bigint not null,
+          title text not null,
+          sheet jsonb not null,
+          new_cells bigint[] not null,
+          draft_id bigint not null unique,
+          drafted_by bigint not null references account,
+          approved_by bigint not null references account,
+          approved_at timestamptz not null default now(),
+          constraint releases_take_turns unique (table_id, number),
+          constraint approved_by_another check (approved_by <> drafted_by))
+        """,
+    ),
+    db_rules.on_update("release_never_changes", "release", "false"),
+    db_rules.on_delete("release_is_never_forgotten", "release", "false"),
   ]
 }

@@ -31,7 +31,7 @@ pub data Summary { id: Int, table_id: Int, title: Text, revision: Int, drafted_b
 pub Summary is Json
 pub Summary is Row
 
-pub data Draft { summary: Summary, layout: Layout, proposal: Proposal }
+pub data Draft { summary: Summary, layout: Layout, proposal: Proposal, earlier_releases: Size }
 
 data Stored is Row {
   summary: Summary,
@@ -40,12 +40,25 @@ data Stored is Row {
   blanks: List<Size>,
 }
 
-// Fails with 404 if there's no such draft.
+data Release is Row { id: Int, new_cells: List<Size> }
+
+// Returns a draft with its table, and all that has been released from that. Fails with 404 if
+// there's no such draft.
 pub fn fetch(edit tx: Tx, insider: Insider, id: Int) -> Draft {
   stored = error.found(tx.find<Stored>(access.drafts(insider), id))
   table = stat_tables.fetch(edit tx, insider, stored.summary.table_id)
+  releases = tx.all<Release>(
+    "select id, new_cells from {access.releases(insider)} where table_id = {stored.summary.table_id}"
+  )
+
+  var released_in = Map<Size, Int>()
+  for release in releases {
+    for cell in release.new_cells { released_in[cell] = release.id }
+  }
+
   layout = Layout { regions: stored.regions, industries: stored.industries }
-  Draft { summary: stored.summary, layout, proposal: Proposal(table, Map(), layout, stored.blanks) }
+  proposed = Proposal(table, released_in, layout, stored.blanks)
+  Draft { summary: stored.summary, layout, proposal: proposed, earlier_releases: releases.size }
 }
 
 // Leave out `regions` or `industries` to have all of them.
@@ -80,7 +93,7 @@ data Shown is Json {
 }
 
 fn show(insider: Insider, edit tx: Tx, id: Int) -> Shown {
-  Draft { summary, layout, proposal: proposed } = fetch(edit tx, insider, id)
+  Draft { summary, layout, proposal: proposed, .. } = fetch(edit tx, insider, id)
   Shown {
     summary: format.Flat(summary),
     min_businesses: proposed.grid.min_businesses,

@@ -13,6 +13,7 @@ import ./access { Role }
 import ./accounts
 import ./database
 import ./drafts
+import ./releases
 import ./review
 import ./stat_tables
 
@@ -24,6 +25,7 @@ fn add_routes(edit router: http.Router<Text>) {
     stat_tables.add_routes(edit group)
     drafts.add_routes(edit group)
     review.add_routes(edit group)
+    releases.add_routes(edit group)
   })
 
   router.health("/healthz", () => true)

@@ -217,3 +217,92 @@ test "protection doesn't undo an edit that's made at the same time" {
     expect sam.get("/drafts/{id}").json_at("sheet.figures") == "[[610,null,null,40]]"
   })
 }
+
+// ## Approval and releases
+
+fn approve(client: TestClient, draft: Int, revision: Int = 1) -> Reply {
+  client.post("/drafts/{draft}/approval", json.object().put("revision", revision).finish())
+}
+
+test "a draft is published once it's safe and an officer approves it" {
+  with_table((sam, olga) => {
+    id = add_draft(sam, "Hull")
+    expect approve(olga, id).text_at("code") == "leaks"
+    revision = protect(sam, id).int_at("revision")
+    expect approve(sam, id, revision).status() == 403
+    expect anonymous().get("/releases").int_at("items.size") == 0
+
+    expect approve(olga, id, revision).int_at("release_id") == 1
+    expect approve(olga, id, revision).status() == 404
+    expect sam.get("/approvals").json_at("items")
+      == `[{"id":1,"draft_id":1,"drafted_by":2,"approved_by":3}]`
+
+    // This is the whole reply, so it has no count of businesses and no reason for a blank.
+    release = anonymous().get("/releases/1")
+    expect release.body
+      == `{"id":1,"table_id":1,"title":"Hull","approved_at":`
+        + release.json_at("approved_at")
+        + `,"sheet":{"regions":[{"code":"Hull","name":"Hull","parent":"North"}],"industries":`
+        + json.encode(categories(samples.industries))
+        + `,"figures":[[610,null,500,null]]}}`
+  })
+}
+
+test "an approval is refused if the draft was edited after its review" {
+  with_table((sam, olga) => {
+    id = add_draft(sam, "York")
+    _ = set_blanks(sam, id, "York/All")
+    expect approve(olga, id, 1).text_at("code") == "draft_changed"
+    expect approve(olga, id, 2).status() == 201
+  })
+}
+
+test "a chain runs through earlier releases, whose figures can't be blanked" {
+  with_table((sam, olga) => {
+    for regions in ["UK", "South"] {
+      expect approve(olga, add_draft(sam, regions)).status() == 201
+    }
+
+    id = add_draft(sam, "UK York")
+    expect approve(olga, id).text_at("code") == "leaks"
+    chain = steps_to_hull_mining(olga, id)
+    expect chain.int_at("steps.0.terms.0.release") == 1
+    expect chain.int_at("steps.0.terms.1.release") == 2
+    expect set_blanks(sam, id, "UK/Mining").text_at("code") == "already_known"
+
+    expect approve(olga, id, protect(sam, id).int_at("revision")).status() == 201
+    expect anonymous().get("/releases/3").json_at("sheet.figures")
+      == "[[4430,460,3300,670],[920,null,800,null]]"
+  })
+}
+
+test "a blank lapses when another release shows its figure" {
+  with_table((sam, olga) => {
+    id = add_draft(sam, "Hull")
+    revision = protect(sam, id).int_at("revision")
+    farming = `{"table_id":1,"title":"Farms","industries":["Farming"]}`
+    expect approve(olga, sam.post("/drafts", farming).int_at("id")).status() == 201
+
+    expect sam.get("/drafts/{id}").json_at("sheet.figures") == "[[610,null,500,40]]"
+    expect approve(olga, id, revision).text_at("code") == "leaks"
+    expect approve(olga, id, protect(sam, id).int_at("revision")).status() == 201
+    expect anonymous().get("/releases/2").json_at("sheet.figures") == "[[610,null,null,40]]"
+  })
+}
+
+test "a whole number is published exactly, even one that a float would round" {
+  with_server(() => {
+    (sam, olga) = (hire("sam", :statistician), hire("olga", :officer))
+    given = [figure("Hull", "Mining", 9_007_199_254_740_993), figure("Hull", "Retail", -2)]
+    _ = sam.post("/tables", table_body("Profit", given))
+    _ = approve(olga, add_draft(sam, "Hull"))
+    expect anonymous().get("/releases/1").contains("[[9007199254740991,9007199254740993,-2,0]]")
+  })
+}
+
+test "a table that has a release can't be deleted" {
+  with_table((sam, olga) => {
+    _ = approve(olga, add_draft(sam, "York"))
+    expect sam.delete("/tables/1").text_at("code") == "has_releases"
+  })
+}

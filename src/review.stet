@@ -10,6 +10,7 @@ import ./classification { Code }
 import ./drafts
 import ./explanation { Working }
 import ./grid { Figure }
+import ./stat_tables
 
 pub fn add_routes(edit router: http.Router<Text>) {
   router.read("GET /drafts/:id/leaks", list_leaks)
@@ -42,7 +43,7 @@ fn show_steps(insider: Insider, request: http.Request, id: Int, which: WhichCell
 }
 
 // `blanks` has the draft's earlier ones too.
-data Protection { draft: drafts.Summary, blanks: List<Size>, added: Int }
+data Protection { draft: drafts.Summary, earlier_releases: Size, blanks: List<Size>, added: Int }
 
 fn choose_protection(
   statistician: Statistician,
@@ -54,7 +55,12 @@ fn choose_protection(
   request.compute(() => {
     var protected = copy draft.proposal
     added = protected.protect() else panic("the approved releases leak by themselves")
-    Protection { draft: draft.summary, blanks: protected.extra_blanks.keys(), added: added.size }
+    Protection {
+      draft: draft.summary,
+      earlier_releases: draft.earlier_releases,
+      blanks: protected.extra_blanks.keys(),
+      added: added.size,
+    }
   })
 }
 
@@ -63,8 +69,14 @@ data Protected is Json { id: Int, revision: Int, blanks_added: Int }
 fn save_protection(statistician: Statistician, edit tx: Tx, chosen: Protection) -> Protected {
   id = chosen.draft.id
   current = error.found(tx.find<drafts.Summary>(access.drafts(statistician.insider), id))
-  if current.revision != chosen.draft.revision {
-    fail error.conflict("the draft changed meanwhile, so try again", code: "draft_changed")
+
+  // A release that was approved meanwhile may have shown one of the chosen cells.
+  releases = stat_tables.count_releases(edit tx, statistician.insider, current.table_id)
+  if current.revision != chosen.draft.revision or releases != chosen.earlier_releases {
+    fail error.conflict(
+      "the draft or the releases changed meanwhile, so try again",
+      code: "draft_changed",
+    )
   }
 
   if chosen.added == 0 {

@@ -6,6 +6,7 @@ import sql { Row }
 import server/db { Page, Tx }
 import server/http { Created }
 import server/owned
+import server/row
 import server/verbs { Verbs }
 import ./access { Insider, Statistician }
 import ./classification { Category, Classification, Name }
@@ -77,7 +78,15 @@ fn show(insider: Insider, edit tx: Tx, id: Int) -> Shown {
 }
 
 fn remove(statistician: Statistician, edit tx: Tx, id: Int) {
+  if count_releases(edit tx, statistician.insider, id) > 0 {
+    fail error.conflict("a table that has a release has to be kept", code: "has_releases")
+  }
+
   tx.must_change("delete from {access.writable_tables(statistician)} where id = {id}")
+}
+
+pub fn count_releases(edit tx: Tx, insider: Insider, id: Int) -> Int {
+  row.required(tx.one<Int>("select count(*) from {access.releases(insider)} where table_id = {id}"))
 }
 
 data Stored is Row {
