@@ -8,3 +8,7 @@ limits src/main.stet
   // One file says which rows a statement can reach. Plain SQL can reach any (stet doc POSTGRES).
   only src/access may use server/tables
   nobody may use db.unchecked
+
+  // Only releases are public, and only an approval writes one.
+  only src/releases may use http.Anyone.admit
+  only src/releases may use src/access.writable_releases

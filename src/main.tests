@@ -1,4 +1,5 @@
 // These tests run the real server beside an empty database, on a simulated network and clock.
+import error
 import json
 import keys { FakeKeys }
 import tasks
@@ -304,5 +305,103 @@ test "a table that has a release can't be deleted" {
   with_table((sam, olga) => {
     _ = approve(olga, add_draft(sam, "York"))
     expect sam.delete("/tables/1").text_at("code") == "has_releases"
+  })
+}
+
+// ## Several callers at once, and failures
+
+test "of two drafts that leak together, only one is published" {
+  with_table((sam, olga) => {
+    officers = [olga, hire("omar", :officer)]
+    ids = [add_draft(sam, "North"), add_draft(sam, "York")]
+    for id in ids {
+      expect sam.get("/drafts/{id}/leaks").int_at("leaks.size") == 0
+    }
+
+    replies = simulate(only: [], () => tasks.map_index(2, at => approve(officers[at], ids[at])))
+    expect replies.map(reply => reply.status()).sorted() == [201, 409]
+    expect replies.any(reply => reply.contains(`"code":"leaks"`))
+    expect anonymous().get("/releases").int_at("items.size") == 1
+  })
+}
+
+test "an edit that races with an approval is never published unseen" {
+  with_table((sam, olga) => {
+    id = add_draft(sam, "York")
+    statuses = simulate(only: [], () => tasks.map_index(2, at => {
+      if at == 0 { approve(olga, id).status() } else { set_blanks(sam, id, "York/All").status() }
+    }))
+
+    if statuses == [201, 404] {
+      expect anonymous().get("/releases/1").json_at("sheet.figures") == "[[920,90,800,30]]"
+    } else {
+      expect statuses == [409, 200] and anonymous().get("/releases").int_at("items.size") == 0
+    }
+  })
+}
+
+test "protection that races with a release doesn't choose one of its figures" {
+  with_table((sam, olga) => {
+    hull = add_draft(sam, "Hull")
+    farms =
+      sam.post("/drafts", `{"table_id":1,"title":"Farms","industries":["Farming"]}`).int_at("id")
+    statuses = simulate(only: [], () => tasks.map_index(2, at => {
+      if at == 0 { approve(olga, farms).status() } else { protect(sam, hull).status() }
+    }))
+
+    expect statuses == [201, 200] or statuses == [201, 409]
+
+    expect approve(olga, hull, protect(sam, hull).int_at("revision")).status() == 201
+    expect anonymous().get("/releases/2").json_at("sheet.figures") == "[[610,null,null,40]]"
+  })
+}
+
+test "whatever fails during an approval, it's published once and then counts as known" {
+  set_time_limit(5m)
+  with_table((sam, olga) => {
+    (north, retrying) = (add_draft(sam, "North"), olga.with_header("idempotency-key", "k"))
+    _ = simulate(() => approve(retrying, north))
+    expect approve(retrying, north).status() == 201
+    expect anonymous().get("/releases").int_at("items.size") == 1
+    expect approve(olga, add_draft(sam, "York")).text_at("code") == "leaks"
+  })
+}
+
+test "the database refuses to alter a table or a release" {
+  with_table((sam, olga) => {
+    _ = approve(olga, add_draft(sam, "York"))
+    with db.Pool = db.new_pool(), db.Db = test_db.of_scene() {
+      expect db.execute("update stat_table set figures[1] = 0") fails error.Error { .. }
+      expect db.execute("update release set sheet = 'null'") fails error.Error { .. }
+      expect db.execute("delete from release") fails error.Error { .. }
+      expect db.execute("delete from stat_table") fails error.Error { .. }
+      expect db.execute("update account set name = name") == 3
+    }
+  })
+}
+
+// ## Who may call what
+
+test "each route refuses everyone that it isn't for" {
+  with_table((sam, olga) => {
+    _ = add_draft(sam, "Hull")
+    for path in [
+      "/tables", "/tables/1", "/drafts", "/drafts/1", "/drafts/1/leaks",
+      "/drafts/1/steps?region=Hull&industry=Mining", "/approvals",
+    ] {
+      expect [sam, olga, admin(), anonymous()].map(client => client.get(path).status())
+        == [200, 200, 403, 401]
+    }
+
+    for (client, status) in [(olga, 403), (admin(), 403), (anonymous(), 401)] {
+      expect client.post("/tables", table_body("Wages")).status() == status
+      expect client.post("/drafts", `{"table_id":1,"title":"t"}`).status() == status
+      expect set_blanks(client, 1, "").status() == status
+      expect protect(client, 1).status() == status
+      expect client.delete("/drafts/1").status() == status
+      expect client.delete("/tables/1").status() == status
+    }
+
+    expect [sam, admin(), anonymous()].map(client => approve(client, 1).status()) == [403, 403, 401]
   })
 }
