@@ -28,6 +28,7 @@ fn add_routes(edit router: http.Router<Text>) {
     releases.add_routes(edit group)
   })
 
+  releases.add_public_routes(edit router)
   router.health("/healthz", () => true)
 }
 

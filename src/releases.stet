@@ -15,6 +15,9 @@ import ./sheet { Sheet }
 pub fn add_routes(edit router: http.Router<Text>) {
   router.change("POST /drafts/:id/approval", approve)
   router.read("GET /approvals", list_approvals)
+}
+
+pub fn add_public_routes(edit router: http.Router<Text>) {
   router.read("GET /releases", list)
   router.read("GET /releases/:id", show)
 }

@@ -14,8 +14,13 @@ import ./stat_tables
 
 pub fn add_routes(edit router: http.Router<Text>) {
   router.read("GET /drafts/:id/leaks", list_leaks)
-  router.read("GET /drafts/:id/steps", show_steps)
   router.change_after("POST /drafts/:id/protection", choose_protection, save_protection)
+
+  // One chain can pass through most of a table.
+  router.with(
+    http.Options { memory: 1 << 30 },
+    group => group.read("GET /drafts/:id/steps", show_steps),
+  )
 }
 
 data Leaks is Json { revision: Int, leaks: List<Figure> }

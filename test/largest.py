@@ -1,0 +1,172 @@
+#!/usr/bin/env python3
+"""Takes tables of the largest size, in several shapes, through every route of the built program."""
+import json
+import os
+import random
+import subprocess
+import time
+import urllib.error
+import urllib.request
+
+ADMIN_TOKEN = "the admin's token for this script"
+
+
+def call(token, method, path, body=None, expected=(200, 201, 204)):
+    request = urllib.request.Request(
+        os.environ["URL"] + path,
+        method=method,
+        data=None if body is None else json.dumps(body).encode(),
+        headers={"content-type": "application/json"}
+        | ({"authorization": f"Bearer {token}"} if token else {}),
+    )
+    began = time.monotonic()
+    try:
+        reply = urllib.request.urlopen(request, timeout=60)
+    except urllib.error.HTTPError as refusal:
+        reply = refusal
+    text = reply.read()
+    print(f"{method} {path[:50]}: {reply.status}, {len(text)} bytes, {time.monotonic() - began:.2f} s")
+    assert reply.status in expected, text[:500]
+    return json.loads(text) if text else None
+
+
+def wait_until_ready():
+    for _ in range(600):
+        try:
+            return urllib.request.urlopen(os.environ["URL"] + "/healthz", timeout=5)
+        except OSError:
+            time.sleep(0.1)
+    raise SystemExit("the server didn't start")
+
+
+def hire(role):
+    account = call(ADMIN_TOKEN, "POST", "/accounts", {"name": role, "role": role})
+    return call(ADMIN_TOKEN, "POST", f"/accounts/{account['id']}/token")["token"]
+
+
+# A tree is a list of each category's parent.
+def bushy(count, width):
+    return [None] + [(at - 1) // width for at in range(1, count)]
+
+
+def deep(count):
+    return [None] + [(at - 1) // 2 * 2 for at in range(1, count)]
+
+
+def code(at):
+    return f"{at:040}"
+
+
+def categories(tree):
+    return [
+        {"code": code(at), "name": "n" * 200, "parent": None if parent is None else code(parent)}
+        for at, parent in enumerate(tree)
+    ]
+
+
+def leaves(tree):
+    return sorted(set(range(len(tree))) - set(tree))
+
+
+def assert_nothing_follows(regions, industries, figures):
+    """Every total has no blank or several, so a reader can't take even one step."""
+    for tree, lines in [(industries, figures), (regions, zip(*figures))]:
+        for line in lines:
+            blanks = [int(value is None) for value in line]
+            for at in range(1, len(tree)):
+                blanks[tree[at]] += line[at] is None
+            assert all(blanks[parent] != 1 for parent in set(tree[1:]))
+
+
+def load(sam, name, regions, industries, figure_at):
+    """`figure_at` returns the value and the count of businesses for each of the finest cells."""
+    print(f"## {name}")
+    figures, columns = [], leaves(industries)
+    for region in leaves(regions):
+        for industry in columns:
+            value, count = figure_at(region, industry)
+            figures.append(cell(region, industry) | {"value": value, "businesses": count})
+    table = call(sam, "POST", "/tables", {
+        "name": name,
+        "min_businesses": 3,
+        "regions": categories(regions),
+        "industries": categories(industries),
+        "figures": figures,
+    })
+    assert table["cells"] == 250_000
+    return table["id"]
+
+
+def cell(region, industry):
+    return {"region": code(region), "industry": code(industry)}
+
+
+def new_draft(sam, table):
+    return f"/drafts/{call(sam, 'POST', '/drafts', {'table_id': table, 'title': 'Everything'})['id']}"
+
+
+def explain_last_leak(olga, draft):
+    leak = call(olga, "GET", draft + "/leaks")["leaks"][-1]
+    chain = call(olga, "GET", f"{draft}/steps?region={leak['region']}&industry={leak['industry']}")
+    assert chain["steps"][-1]["value"] == leak["value"]
+    return chain["steps"]
+
+
+def follow_longest_chain(sam, olga):
+    """With every subtotal blank, the one confidential figure follows from all of the others."""
+    regions, industries = deep(500), deep(500)
+    rows, columns = set(leaves(regions)), set(leaves(industries))
+    table = load(sam, "one chain", regions, industries, lambda *at: (10**9, 1 if at == (497, 497) else 20))
+    draft = new_draft(sam, table)
+    subtotals = [
+        cell(region, industry)
+        for region in range(500)
+        for industry in range(500)
+        if (region, industry) != (0, 0) and not (region in rows and industry in columns)
+    ]
+    call(sam, "PUT", draft + "/blanks", {"cells": subtotals})
+    assert len(call(olga, "GET", draft)["blanks"]) == len(subtotals) + 1
+    assert len(explain_last_leak(olga, draft)) > 60_000
+    assert call(sam, "POST", draft + "/protection")["blanks_added"] == 1
+    call(sam, "DELETE", f"/tables/{table}")
+
+
+def publish(sam, olga, name, regions, industries, value_at):
+    table = load(sam, name, regions, industries, lambda *at: (value_at(*at), 1 if random.random() < 0.002 else 20))
+    loaded = call(olga, "GET", f"/tables/{table}")
+    draft = new_draft(sam, table)
+    explain_last_leak(olga, draft)
+    assert call(olga, "POST", draft + "/approval", {"revision": 1}, [409])["code"] == "leaks"
+
+    # The second release is protected against the first, and so can show nothing more.
+    sheets = []
+    for draft in [draft, new_draft(sam, table)]:
+        protected = call(sam, "POST", draft + "/protection")
+        approved = call(olga, "POST", draft + "/approval", {"revision": protected["revision"]})
+        sheets.append(call(None, "GET", f"/releases/{approved['release_id']}")["sheet"]["figures"])
+
+    assert sheets[0] == sheets[1]
+    assert_nothing_follows(regions, industries, sheets[0])
+    for shown, values, counts in zip(sheets[0], loaded["values"], loaded["businesses"]):
+        for figure, value, count in zip(shown, values, counts):
+            assert figure is None or (figure == value and count >= 3)
+
+
+def main():
+    server = subprocess.Popen([os.environ["PROGRAM"]], env=os.environ | {"ADMIN_TOKEN": ADMIN_TOKEN})
+    try:
+        wait_until_ready()
+        random.seed(1)
+        staff = hire("statistician"), hire("officer")
+        at_random = lambda region, industry: random.randrange(10**9)
+        in_order = lambda region, industry: 10**9 - region * 100 - industry
+        publish(*staff, "bushy", bushy(500, 6), bushy(500, 4), at_random)
+        publish(*staff, "flat and sorted", bushy(5000, 5000), bushy(50, 50), in_order)
+        publish(*staff, "deep", deep(5000), deep(50), at_random)
+        follow_longest_chain(*staff)
+    finally:
+        server.terminate()
+        server.wait()
+
+
+main()
