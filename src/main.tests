@@ -3,7 +3,9 @@ import error
 import json
 import keys { FakeKeys }
 import tasks
+import server/access_test { Customer }
 import server/db { Schema }
+import server/request_search
 import server/scenarios { Reply, TestClient, anonymous, as_user, kill, start }
 import server/test_db
 import ./grid { Figure }
@@ -404,4 +406,27 @@ test "each route refuses everyone that it isn't for" {
 
     expect [sam, admin(), anonymous()].map(client => approve(client, 1).status()) == [403, 403, 401]
   })
+}
+
+fn set_up_office(name: Str) -> Customer {
+  (sam, olga) = (hire(name, :statistician), hire("{name}'s officer", :officer))
+  _ = sam.post("/tables", table_body(name))
+  (first, second) = (add_draft(sam, "North Hull"), add_draft(sam, "Hull York"))
+  _ = steps_to_hull_mining(olga, first)
+  _ = set_blanks(sam, second, "York/Retail")
+  _ = approve(olga, first, protect(sam, first).int_at("revision"))
+  Customer { people: [sam, olga] }
+}
+
+test "no generated request panics or gets a 500" (seed: request_search.Seed) {
+  set_time_limit(5m)
+
+  // Only an admin may call these two, and a new token would lock the search out.
+  request_search.run(
+    with_server,
+    seed,
+    set_up_office,
+    except: ["POST /accounts", "POST /accounts/:id/token"],
+    requests: 100,
+  )
 }
