@@ -41,12 +41,19 @@ pub fn Proposal.new(
 
 // A reader has these without the draft, so blanking one would hide nothing.
 pub fn Proposal.is_already_known(self, cell: Size) -> Bool {
+  claim result == (@released_in.has(cell) or @grid.businesses[cell] == 0)
+
   @released_in.has(cell) or @grid.is_empty(cell)
 }
 
 // Returns none if the figure is shown. An extra blank lapses once another release shows its figure.
 pub fn Proposal.reason_to_blank(self, cell: Size) -> Reason? {
   claim if @released_in.has(cell) { result is none }
+  claim if not @is_already_known(cell) {
+    (result is not none) == (@confidential[cell] or @extra_blanks.has(cell))
+  } else {
+    result is none
+  }
 
   if @is_already_known(cell) { return none }
   if @confidential[cell] { return :confidential }
