@@ -21,3 +21,27 @@
 5. Only statisticians and officers see a withheld figure, a count of businesses, or why a cell is
    blank.
 6. Every leak is shown, with steps that a reader could really take.
+
+## Other rules
+- A figure is confidential, at any level, if it has at least one business and fewer than its table's
+  `min_businesses`, which is 2 or more. There's no rule about one business dominating a cell.
+- Regions form one tree, as do industries. The overall total is listed first, and every other
+  category comes after its parent.
+- Totals are added up from the finest cells, so each business has to be counted in just one of
+  those. A finest cell that's left out has no businesses. A total that's given has to match.
+- A figure is a whole number, and may be negative. Ignoring signs, a table's finest figures have to
+  add up to less than 2^63. A figure with no businesses has to be 0.
+- A table has at most 5,000 regions, 5,000 industries and 250,000 cells, and a figure that's loaded
+  has at most a billion businesses. No two tables have the same name.
+- A chain may pass through cells that aren't in any draft or release, and may end at one.
+- Protection keeps the blanks that are there. It then shows every figure that it safely can, largest
+  first and ignoring signs, so it prefers several small blanks to one larger one. Among equal
+  figures, it keeps the one whose region, and then industry, is listed first in the table.
+- Protection gets 409 if the draft is edited, or its table gets a release, while it's choosing.
+- Blanking a released figure or an empty cell by hand gets 409.
+- Only approved releases count as known, and other drafts don't. If a release shows a figure that a
+  draft has blanked, the draft shows it too, at the same revision, and may need protecting again.
+- A figure that one release blanked to protect another may be shown in a later one, if that's safe.
+- An approved draft is gone, and only its release remains.
+- All statisticians share all tables and drafts. An admin can't read them, but is trusted, since an
+  admin can issue a token for any account.
