@@ -98,6 +98,9 @@ proof fn chain_stays_inside(
 
   if count > 0 and is_chain(totals, known, steps) {
     chain_stays_inside(totals, known, settled, steps, count - 1)
+
+    // The rest of this step's total is inside, and a settled total can't have just one cell
+    // outside.
     last = steps[count - 1]
     prove not is_sole_unknown(totals[last.total], settled, last.cell)
   }
@@ -116,19 +119,7 @@ pub fn Totals.new(cell_count: Size, take all: List<Total>) -> Totals {
 
   var by_cell = List.filled(cell_count, List<Size>())
   for at, total in all {
-    invariant every done in 0..at {
-      every cell in all[done] { cell < by_cell.size and by_cell[cell].has(done) }
-    }
-
-    for count, cell in total {
-      invariant every done in 0..at {
-        every other in all[done] { other < by_cell.size and by_cell[other].has(done) }
-      }
-
-      invariant every other in total[..count] { other < by_cell.size and by_cell[other].has(at) }
-
-      by_cell[cell].push(at)
-    }
+    for cell in total { by_cell[cell].push(at) }
   }
 
   Totals { all, by_cell }
@@ -153,8 +144,6 @@ pub fn Totals.recover(self, start: [Bool]) -> Recovery {
   var known = copy start, steps = List<Step>()
   var waiting = Deque.of(List.filled_by(@all.size, at => Size(at)))
   loop {
-    invariant known.size == start.size
-    invariant is_waiting_on_all(@all, known, waiting)
     invariant is_chain(@all, start, steps)
     invariant every cell: Int {
       is_in(known, cell) == (is_in(start, cell) or finds(steps, cell))
@@ -186,7 +175,6 @@ pub fn Totals.try_to_show(self, cell: Size, secret: [Bool], edit known: List<Boo
   var waiting = Deque<Size>(), learned: List<Size> = [cell], latest = cell
   @learn(cell, edit known, edit waiting)
   while not secret[latest] {
-    invariant known.size == old known.size and is_waiting_on_all(@all, known, waiting)
     invariant learned.has(cell) and learned.has(latest)
     invariant every other in learned { not is_in(old known, other) }
     invariant every other in learned { other == latest or not is_in(secret, other) }
@@ -244,8 +232,6 @@ fn Totals.solve_next(self, edit known: List<Bool>, edit waiting: Deque<Size>) ->
   }
 
   while waiting.pop_front() is some(total) {
-    invariant known == old known and is_waiting_on_all(@all, known, waiting)
-
     cell = sole_unknown(@all[total], known) else continue
     @learn(cell, edit known, edit waiting)
     return Step { total, cell }
