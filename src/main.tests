@@ -411,6 +411,9 @@ test "each route refuses everyone that it isn't for" {
 fn set_up_office(name: Str) -> Customer {
   (sam, olga) = (hire(name, :statistician), hire("{name}'s officer", :officer))
   _ = sam.post("/tables", table_body(name))
+
+  // This leaves a name free, so that the search has a table that it can load again.
+  _ = sam.delete("/tables/{sam.post("/tables", table_body("spare")).int_at("id")}")
   (first, second) = (add_draft(sam, "North Hull"), add_draft(sam, "Hull York"))
   _ = steps_to_hull_mining(olga, first)
   _ = set_blanks(sam, second, "York/Retail")
