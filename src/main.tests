@@ -33,10 +33,14 @@ fn hire(name: Str, role: Role) -> TestClient {
   with_token(name, admin().post("/accounts/{id}/token", "").text_at("token"))
 }
 
-fn table_body(name: Str, figures: List<Figure> = samples.figures()) -> Text {
+fn table_body(
+  name: Str,
+  figures: List<Figure> = samples.figures(),
+  min_businesses: Int = 3,
+) -> Text {
   json.object()
     .put("name", name)
-    .put("min_businesses", 3)
+    .put("min_businesses", min_businesses)
     .put("regions", categories(samples.regions))
     .put("industries", categories(samples.industries))
     .put("figures", figures)
@@ -56,6 +60,17 @@ fn with_table(scene: fn(TestClient, TestClient)) {
 fn add_draft(client: TestClient, regions: Str) -> Int {
   codes = regions.words().map(code => copy code)
   body = json.object().put("table_id", 1).put("title", regions).put("regions", codes).finish()
+  client.post("/drafts", body).int_at("id")
+}
+
+// Drafts these regions and industries of a table, in this order, and returns the draft's id.
+fn add_part(client: TestClient, regions: Str, industries: Str, table_id: Int = 1) -> Int {
+  body = json.object()
+    .put("table_id", table_id)
+    .put("title", "Part")
+    .put("regions", regions.words().map(code => copy code))
+    .put("industries", industries.words().map(code => copy code))
+    .finish()
   client.post("/drafts", body).int_at("id")
 }
 
@@ -279,6 +294,74 @@ test "a chain runs through earlier releases, whose figures can't be blanked" {
   })
 }
 
+test "a chain runs through every earlier release, however old" {
+  with_table((sam, olga) => {
+    // Ten releases of one figure each. Only the first two have anything to do with mining.
+    for (regions, industries) in [("UK South", "Mining"), ("UK South North York", "Retail All")] {
+      for region in regions.words() {
+        for industry in industries.words() {
+          expect approve(olga, add_part(sam, region, industry)).status() == 201
+        }
+      }
+    }
+
+    id = add_part(sam, "York", "Mining")
+    expect approve(olga, id).text_at("code") == "leaks"
+    chain = steps_to_hull_mining(olga, id)
+    expect chain.int_at("steps.0.terms.0.release") == 1
+    expect chain.int_at("steps.0.terms.1.release") == 2
+    expect set_blanks(sam, add_draft(sam, "UK"), "UK/Mining").text_at("code") == "already_known"
+  })
+}
+
+test "one table's releases don't count as another's" {
+  with_table((sam, olga) => {
+    _ = sam.post("/tables", table_body("Wages"))
+    expect approve(olga, add_part(sam, "North", "Mining", table_id: 2)).status() == 201
+
+    york = add_part(sam, "York", "Mining")
+    expect protect(sam, york).int_at("blanks_added") == 0
+    expect approve(olga, york).status() == 201
+    expect approve(olga, add_part(sam, "York", "Mining", table_id: 2)).text_at("code") == "leaks"
+  })
+}
+
+test "a table is published under the minimum that it was loaded with" {
+  with_server(() => {
+    (sam, olga) = (hire("sam", :statistician), hire("olga", :officer))
+
+    // Mining has 2 businesses in Hull, 10 in York and 12 in the North.
+    for (minimum, regions, figures) in [
+      (2, "Hull York", "[[70],[90]]"),
+      (10, "Hull York", "[[null],[90]]"),
+      (11, "Hull York North", "[[null],[null],[160]]"),
+      (13, "Hull York North", "[[null],[null],[null]]"),
+    ] {
+      body = table_body("At least {minimum}", min_businesses: minimum)
+      table_id = sam.post("/tables", body).int_at("id")
+      expect olga.get("/tables/{table_id}").int_at("min_businesses") == minimum
+
+      release = approve(olga, add_part(sam, regions, "Mining", table_id)).int_at("release_id")
+      expect anonymous().get("/releases/{release}").json_at("sheet.figures") == figures
+    }
+  })
+}
+
+test "figures are published under their own headings, in the order that the draft asked for" {
+  with_table((sam, olga) => {
+    id = add_part(sam, "York UK", "Farming All Retail")
+    reviewed = olga.get("/drafts/{id}").json_at("sheet")
+    expect approve(olga, id).status() == 201
+
+    release = anonymous().get("/releases/1")
+    expect release.json_at("sheet") == reviewed
+    expect release.json_at("sheet.regions") == json.encode(categories("York<North UK"))
+    expect release.json_at("sheet.industries")
+      == json.encode(categories("Farming<All All Retail<All"))
+    expect release.json_at("sheet.figures") == "[[30,920,800],[670,4430,3300]]"
+  })
+}
+
 test "a blank lapses when another release shows its figure" {
   with_table((sam, olga) => {
     id = add_draft(sam, "Hull")
@@ -378,6 +461,26 @@ test "the database refuses to alter a table or a release" {
       expect db.execute("delete from release") fails error.Error { .. }
       expect db.execute("delete from stat_table") fails error.Error { .. }
       expect db.execute("update account set name = name") == 3
+    }
+  })
+}
+
+// Saves another release like the first one, and returns how many rows were added.
+fn copy_release(number: Int, approved_by: Int) -> Int {
+  db.execute("""
+    insert into release
+      (table_id, number, title, sheet, new_cells, draft_id, drafted_by, approved_by)
+    select table_id, {number}, title, sheet, new_cells, 99, drafted_by, {approved_by} from release
+    """)
+}
+
+test "the database refuses a release that missed an earlier one, or that its drafter approved" {
+  with_table((sam, olga) => {
+    _ = approve(olga, add_draft(sam, "York"))
+    with db.Pool = db.new_pool(), db.Db = test_db.of_scene() {
+      expect copy_release(number: 1, approved_by: 3) fails error.Error { .. }
+      expect copy_release(number: 2, approved_by: 2) fails error.Error { .. }
+      expect copy_release(number: 2, approved_by: 3) == 1
     }
   })
 }
