@@ -1,0 +1,164 @@
+// A slow reader that's written from the spec, and random tables to try it on. It shares no code
+// with the program.
+import random
+import ./classification { Category }
+import ./explanation { Working }
+import ./grid { Figure, MinBusinesses }
+
+// ## The model
+
+pub type Place = (Int, Int)  // A region and an industry.
+
+// A tree is each category's parent, with -1 for the first.
+pub data World {
+  regions: List<Int>,
+  industries: List<Int>,
+  finest: Map<Place, Figure>,
+  min_businesses: MinBusinesses,
+}
+
+fn children(tree: [Int], parent: Int) -> List<Int> {
+  List.filled_by(tree.size, at => at).filter(at => tree[at] == parent)
+}
+
+fn leaves(tree: [Int], top: Int) -> List<Int> {
+  below = children(tree, top)
+  if below.is_empty() { [top] } else { below.flat_map(child => leaves(tree, child)) }
+}
+
+pub fn pairs(regions: [Int], industries: [Int]) -> List<Place> {
+  regions.flat_map(region => industries.map(industry => (region, industry)))
+}
+
+pub fn World.places(self) -> List<Place> {
+  pairs(List.filled_by(@regions.size, at => at), List.filled_by(@industries.size, at => at))
+}
+
+fn World.inside(self, place: Place) -> List<Figure> {
+  pairs(leaves(@regions, place.0), leaves(@industries, place.1))
+    .filter_map(leaf => @finest.get(leaf).map(figure => copy figure))
+}
+
+pub fn World.value(self, place: Place) -> Int { @inside(place).sum(figure => figure.value) }
+
+pub fn World.businesses(self, place: Place) -> Int {
+  @inside(place).sum(figure => figure.businesses)
+}
+
+pub fn World.empty_places(self) -> List<Place> {
+  @places().filter(place => @businesses(place) == 0)
+}
+
+// This reader also uses totals that skip levels, or split both ways at once.
+fn World.totals(self) -> List<List<Place>> {
+  var totals = List<List<Place>>()
+  for (region, industry) in @places() {
+    for rows in splits(@regions, region) {
+      for columns in splits(@industries, industry) {
+        parts = pairs(rows, columns)
+        if not parts.has((region, industry)) { totals.push([(region, industry)] + parts) }
+      }
+    }
+  }
+
+  totals
+}
+
+fn splits(tree: [Int], top: Int) -> List<List<Int>> {
+  below = children(tree, top)
+  if below.is_empty() { [[top]] } else { [[top], below, leaves(tree, top)] }
+}
+
+pub data Reader { totals: List<List<Place>>, confidential: List<Place> }
+
+pub fn World.reader(self) -> Reader {
+  Reader {
+    totals: @totals(),
+    confidential: @places().filter(place => 1 <= @businesses(place) < @min_businesses),
+  }
+}
+
+pub fn Reader.leaks(self, public: [Place]) -> List<Place> {
+  var known = Set.of(public)
+  loop {
+    before = known.size
+    for total in @totals {
+      if total.count(place => not known.has(place)) == 1 { known.extend(total) }
+    }
+
+    if known.size == before { return @confidential.filter(place => known.has(place)) }
+  }
+}
+
+// Shows each figure that it safely can, largest first, and returns the others.
+pub fn expected_blanks(
+  world: World,
+  reader: Reader,
+  known: [Place],
+  wanted: [Place],
+) -> List<Place> {
+  var shown = copy known, blanks = List<Place>()
+  for place in wanted.sorted_by(each_place => (-world.value(each_place).abs(), each_place)) {
+    if reader.leaks(shown + [place]).is_empty() { shown.push(place) } else { blanks.push(place) }
+  }
+
+  blanks
+}
+
+// Takes the steps as a reader would, with only the public figures to start from.
+pub fn expect_replay(world: World, reader: Reader, public: [Place], steps: [Working], goal: Place) {
+  var known = Map.of(public, place => (place, world.value(place)))
+  for step in steps {
+    found = place_named(step.region, step.industry)
+    used = step.terms.map(term => place_named(term.region, term.industry))
+    expect reader.totals.any(total => Set.of(total) == Set.of([found] + used))
+
+    values = used.map(place => known.get(place) else panic("a step uses a hidden figure"))
+    expect values == step.terms.map(term => term.value)
+    known[found] = match step.operation {
+      :add => values.sum()
+      :subtract => values[0] - values[1..].sum()
+    }
+
+    expect known.get(found) == step.value
+  }
+
+  expect known.get(goal) == world.value(goal)
+}
+
+// ## Random tables
+
+fn random_tree(edit rng: random.Rng) -> List<Int> {
+  List.filled_by(1 + rng.below(7), at => if at == 0 { -1 } else { rng.below(at) })
+}
+
+pub fn random_world(edit rng: random.Rng) -> World {
+  (regions, industries) = (random_tree(edit rng), random_tree(edit rng))
+  var finest = Map<Place, Figure>()
+  for place in pairs(leaves(regions, 0), leaves(industries, 0)) {
+    businesses = [0, 1, 2, 3, 3, 4, 9, 9, 9, 9][rng.below(10)]
+    if businesses == 0 { continue }
+
+    // There are few values, so that ties are common.
+    value = rng.below(12) - 2
+    finest[place] = Figure { region: "{place.0}", industry: "{place.1}", value, businesses }
+  }
+
+  World { regions, industries, finest, min_businesses: [2, 3, 3, 3, 4, 10][rng.below(6)] }
+}
+
+pub fn random_subset(edit rng: random.Rng, count: Size) -> List<Size> {
+  var all = List.filled_by(count, at => Size(at))
+  rng.shuffle(edit all)
+  copy all[..1 + rng.below(count)]
+}
+
+pub fn as_categories(tree: [Int]) -> List<Category> {
+  List.filled_by(tree.size, at => {
+    Category { code: "{at}", name: "{at}", parent: if at == 0 { none } else { "{tree[at]}" } }
+  })
+}
+
+pub fn place_named(region: Str, industry: Str) -> Place {
+  (region.to_int() else panic("a code is a number"), industry.to_int() else panic("so is this"))
+}
