@@ -2,6 +2,7 @@
 import error
 import json
 import keys { FakeKeys }
+import random
 import tasks
 import server/access_test { Customer }
 import server/db { Schema }
@@ -10,6 +11,8 @@ import server/scenarios { Reply, TestClient, anonymous, as_user, kill, start }
 import server/test_db
 import ./grid { Figure }
 import ./samples { categories, figure }
+import ./sheet { Sheet }
+import ./slow_reader { Place, Reader, World, as_categories, pairs, place_named, random_subset }
 
 with scenarios
 
@@ -390,6 +393,164 @@ test "a table that has a release can't be deleted" {
   with_table((sam, olga) => {
     _ = approve(olga, add_draft(sam, "York"))
     expect sam.delete("/tables/1").text_at("code") == "has_releases"
+  })
+}
+
+// ## The whole service, beside the slow reader
+
+// `known` has the empty cells, and those that have been released.
+data ModelTable { id: Int, world: World, reader: Reader, known: List<Place> }
+
+data ModelDraft {
+  id: Int,
+  table_at: Size,
+  rows: List<Int>,
+  columns: List<Int>,
+  blanks: List<Place> = [],
+  revision: Int = 1,
+}
+
+fn load_at_random(edit rng: random.Rng, sam: TestClient, name: Str) -> ModelTable {
+  world = slow_reader.random_world(edit rng)
+  body = json.object()
+    .put("name", name)
+    .put("min_businesses", world.min_businesses)
+    .put("regions", as_categories(world.regions))
+    .put("industries", as_categories(world.industries))
+    .put("figures", world.finest.values())
+    .finish()
+  id = sam.post("/tables", body).int_at("id")
+  ModelTable { id, world, reader: world.reader(), known: world.empty_places() }
+}
+
+fn draft_at_random(edit rng: random.Rng, sam: TestClient, tables: [ModelTable]) -> ModelDraft {
+  table_at = rng.below(tables.size)
+  table = tables[table_at]
+  rows = random_subset(edit rng, table.world.regions.size).map(at => Int(at))
+  columns = random_subset(edit rng, table.world.industries.size).map(at => Int(at))
+  id = add_part(sam, as_words(rows), as_words(columns), table.id)
+  ModelDraft { id, table_at, rows, columns }
+}
+
+fn as_words(positions: [Int]) -> Text { positions.map(at => "{at}").join(" ") }
+
+fn ModelDraft.shown(self, table: ModelTable) -> List<Place> {
+  pairs(@rows, @columns).filter(place => {
+    table.known.has(place) or not (table.reader.confidential.has(place) or @blanks.has(place))
+  })
+}
+
+fn ModelDraft.leaks(self, table: ModelTable) -> List<Place> {
+  table.reader.leaks(table.known + @shown(table))
+}
+
+fn ModelDraft.sheet(self, table: ModelTable) -> Sheet {
+  (world, shown) = (table.world, @shown(table))
+  Sheet {
+    regions: @rows.map(row => as_categories(world.regions)[row]),
+    industries: @columns.map(column => as_categories(world.industries)[column]),
+    figures: @rows.map(row => @columns.map(column => {
+      if shown.has((row, column)) { some(world.value((row, column))) } else { none }
+    })),
+  }
+}
+
+fn ModelDraft.blank_at_random(edit self, edit rng: random.Rng, sam: TestClient, table: ModelTable) {
+  chosen = pairs(@rows, @columns).filter(_ => rng.below(6) == 0)
+  reply = set_blanks(sam, @id, chosen.map(place => "{place.0}/{place.1}").join(" "))
+  if chosen.any(place => table.known.has(place)) {
+    expect reply.text_at("code") == "already_known"
+  } else {
+    (@blanks, @revision) = (chosen, @revision + 1)
+    expect reply.int_at("revision") == @revision
+  }
+}
+
+fn ModelDraft.protect(edit self, sam: TestClient, table: ModelTable) {
+  added = slow_reader.expected_blanks(table.world, table.reader, table.known, @shown(table))
+  if not added.is_empty() { (@blanks, @revision) = (@blanks + added, @revision + 1) }
+
+  reply = protect(sam, @id)
+  expect reply.int_at("blanks_added") == added.size and reply.int_at("revision") == @revision
+}
+
+fn ModelDraft.expect_as_served(self, olga: TestClient, table: ModelTable) {
+  expect json.decode<Sheet>(olga.get("/drafts/{@id}").json_at("sheet")) == @sheet(table)
+
+  listed = json.decode<List<Figure>>(olga.get("/drafts/{@id}/leaks").json_at("leaks"))
+  expect listed.map(leak => place_named(leak.region, leak.industry)) == @leaks(table)
+}
+
+// Returns each place that the sheet has a figure for, going by its headings alone.
+fn read_sheet(published: Sheet) -> List<(Place, Int)> {
+  var found = List<(Place, Int)>()
+  for row, region in published.regions {
+    for column, industry in published.industries {
+      if published.figures[row][column] is some(value) {
+        found.push((place_named(region.code, industry.code), value))
+      }
+    }
+  }
+
+  found
+}
+
+// This uses nothing that the model remembers about drafts or releases.
+fn expect_public_learns_nothing_confidential(table: ModelTable, release_count: Int) {
+  var public = table.world.empty_places()
+  for id in 1..=release_count {
+    release = anonymous().get("/releases/{id}")
+    if release.int_at("table_id") != table.id { continue }
+
+    for (place, value) in read_sheet(json.decode<Sheet>(release.json_at("sheet"))) {
+      expect value == table.world.value(place)
+      public.push(place)
+    }
+  }
+
+  expect table.reader.leaks(public).is_empty()
+}
+
+test "overlapping drafts of two random tables agree with the slow reader" (seed: u32) {
+  set_time_limit(5m)
+  with_server(() => {
+    (sam, olga) = (hire("sam", :statistician), hire("olga", :officer))
+    var rng = random.new(seed), published = List<Sheet>()
+    var tables = ["One", "Two"].map(name => load_at_random(edit rng, sam, name))
+
+    // Three drafts are always open, so releases are approved while others are being worked on.
+    var open = List.filled_by(3, _ => draft_at_random(edit rng, sam, tables))
+    for _ in 0..24 {
+      edit draft = open[rng.below(open.size)]
+      edit table = tables[draft.table_at]
+      match rng.below(4) {
+        0 => draft.blank_at_random(edit rng, sam, table)
+        1 => draft.protect(sam, table)
+        else => {
+          reply = approve(olga, draft.id, draft.revision)
+          if draft.leaks(table).is_empty() {
+            published.push(draft.sheet(table))
+            expect reply.int_at("release_id") == published.size
+            table.known += draft.shown(table)
+            draft = draft_at_random(edit rng, sam, tables)
+          } else {
+            expect reply.text_at("code") == "leaks"
+          }
+        }
+      }
+
+      draft.expect_as_served(olga, tables[draft.table_at])
+    }
+
+    kill()
+    start([])
+    for at, expected in published {
+      expect json.decode<Sheet>(anonymous().get("/releases/{at + 1}").json_at("sheet")) == expected
+    }
+
+    for table in tables {
+      expect_public_learns_nothing_confidential(table, published.size)
+    }
   })
 }
 
