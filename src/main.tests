@@ -672,6 +672,91 @@ test "each route refuses everyone that it isn't for" {
   })
 }
 
+// The North has the sample's totals, and the same retail figures. All else is different: the other
+// figures, every count of businesses, and which cell is confidential.
+fn look_alike() -> List<Figure> {
+  [
+    figure("Hull", "Mining", 115, businesses: 7),
+    figure("Hull", "Retail", 500, businesses: 8),
+    figure("Hull", "Farming", -5, businesses: 9),
+    figure("York", "Mining", 45, businesses: 11),
+    figure("York", "Retail", 800, businesses: 12),
+    figure("York", "Farming", 75, businesses: 4),
+    figure("South", "Retail", 6, businesses: 5),
+  ]
+}
+
+// Plays the scene on a new server, and returns every reply that a stranger and an admin then get.
+// server/two_worlds would choose the requests itself, but it tries each word of the scene in all
+// three inputs of the steps route at once, and that's more requests than a test may make.
+fn outsiders_view(scene: fn(TestClient, TestClient)) -> List<Text> {
+  var replies = List<Reply>()
+  with_server(() => {
+    scene(hire("sam", :statistician), hire("olga", :officer))
+    for client in [anonymous(), admin()] {
+      for path in [
+        "/releases", "/releases?limit=1", "/tables", "/drafts", "/approvals", "/healthz",
+      ] {
+        replies.push(client.get(path))
+      }
+
+      for id in 1..=3 {
+        for path in ["/releases/{id}", "/tables/{id}", "/drafts/{id}", "/drafts/{id}/leaks"] {
+          replies.push(client.get(path))
+        }
+
+        replies += [
+          steps_to_hull_mining(client, id),
+          set_blanks(client, id, "Hull/Mining"),
+          protect(client, id),
+          approve(client, id),
+          client.delete("/drafts/{id}"),
+          client.delete("/tables/{id}"),
+        ]
+      }
+    }
+  })
+
+  replies.map(without_times)
+}
+
+// The simulated network takes a random time, so no two servers' clocks agree. A time's digits also
+// count toward the content's length.
+fn without_times(reply: Reply) -> Text {
+  headers = reply.header_text.lines()
+    .filter(line => not (line.starts_with("date:") or line.starts_with("content-length:")))
+  body = reply.body.split('"').filter(part => not part.starts_with("2027-03-01T"))
+  "{headers.join("\n")}\n\n{body.join(`"`)}"
+}
+
+// Publishes the North with a rectangle of blanks, and leaves another draft open.
+fn publish_north(sam: TestClient, olga: TestClient, table: Str) {
+  _ = sam.post("/tables", table)
+  id = add_draft(sam, "North Hull York")
+  _ = set_blanks(sam, id, "Hull/Mining Hull/Farming York/Mining York/Farming")
+  expect approve(olga, id, 2).status() == 201
+  _ = add_draft(sam, "UK South Hull")
+}
+
+test "outsiders see the same, whatever the withheld figures and the counts of businesses are" {
+  other_table = table_body("Turnover", look_alike(), min_businesses: 5)
+  one = outsiders_view((sam, olga) => publish_north(sam, olga, table_body("Turnover")))
+  other = outsiders_view((sam, olga) => publish_north(sam, olga, other_table))
+  for at, reply in one { expect reply == other[at] }
+  expect one.any(reply => reply.contains("[[1530,160,1300,70],[610,null,500,null],"))
+}
+
+test "outsiders see nothing of a table or its drafts until one is approved" {
+  untouched = outsiders_view((_, _) => {})
+  drafted = outsiders_view((sam, olga) => {
+    _ = sam.post("/tables", table_body("Turnover"))
+    expect approve(olga, add_draft(sam, "Hull")).text_at("code") == "leaks"
+    expect protect(sam, add_draft(sam, "Hull")).status() == 200
+  })
+
+  for at, reply in untouched { expect reply == drafted[at] }
+}
+
 fn set_up_office(name: Str) -> Customer {
   (sam, olga) = (hire(name, :statistician), hire("{name}'s officer", :officer))
   _ = sam.post("/tables", table_body(name))
