@@ -1,7 +1,7 @@
 // A draft, set beside its table and all that has been released from it. This decides what the draft
 // shows, and whether that leaks.
 import json { Json }
-import ./grid { Grid }
+import ./grid { Grid, are_totals }
 import ./protection
 import ./subtraction { Totals, is_in, is_recoverable, is_safe }
 
@@ -24,6 +24,7 @@ pub type Proposal {
   pub readonly cells: List<Size>,            // The draft's, row by row.
   pub readonly extra_blanks: Set<Size>,
 }
+  claim are_totals(@grid, @totals.all)
   claim @confidential.size == @grid.businesses.size
   claim every cell in 0..@confidential.size {
     @confidential[cell] == (1 <= @grid.businesses[cell] < @grid.min_businesses)
