@@ -30,6 +30,15 @@ pub type Way = by_region | by_industry
 pub spec fn region_of(table: Grid, cell: Int) -> Int { cell / table.industries.categories.size }
 pub spec fn industry_of(table: Grid, cell: Int) -> Int { cell % table.industries.categories.size }
 
+// The cell is the one for the region and the industry that have these codes.
+pub spec fn is_named(table: Grid, cell: Int, region: Str, industry: Str) -> Bool {
+  0 <= cell < table.values.size
+    and table.regions.categories.get(region_of(table, cell)) is some(row)
+    and table.industries.categories.get(industry_of(table, cell)) is some(column)
+    and row.code == region
+    and column.code == industry
+}
+
 // One of the part's categories is the same as the whole's, and the other is a child of the whole's.
 pub spec fn is_part(table: Grid, way: Way, part: Int, whole: Int) -> Bool {
   0 <= part < table.values.size and 0 <= whole < table.values.size and match way {
@@ -134,6 +143,11 @@ fn Grid.place_of(self, cell: Size) -> (Size, Size) {
 }
 
 pub fn Grid.find(self, region: Str, industry: Str) -> Size? {
+  claim if result is some(cell) { is_named(self, cell, region, industry) }
+  claim every cell in 0..@values.size {
+    if is_named(self, cell, region, industry) { result is some(found) and found == cell }
+  }
+
   @cell(try @regions.find(region), try @industries.find(industry))
 }
 

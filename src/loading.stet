@@ -12,6 +12,32 @@ pub fn load(
   min_businesses: MinBusinesses,
   figures: [Figure],
 ) -> Grid {
+  claim if succeeds {
+    result.regions.categories == region_list
+      and result.industries.categories == industry_list
+      and result.min_businesses == min_businesses
+  }
+
+  // Each figure is in the cell for its region and industry.
+  claim if succeeds {
+    every figure in figures {
+      any cell in 0..result.values.size {
+        is_named(result, cell, figure.region, figure.industry)
+          and result.values[cell] == figure.value
+          and result.businesses[cell] == figure.businesses
+      }
+    }
+  }
+
+  // Nothing is made up.
+  claim if succeeds {
+    every cell in 0..result.values.size {
+      if is_finest(result, cell) and not is_given(result, figures, cell) {
+        result.values[cell] == 0 and result.businesses[cell] == 0
+      }
+    }
+  }
+
   regions = Classification("regions", region_list)
   industries = Classification("industries", industry_list)
   cell_count = regions.count() * industries.count()
@@ -30,6 +56,11 @@ pub fn load(
   cells = grid.place(figures)
   grid.add_up()
   for at, figure in figures {
+    invariant every done in 0..at {
+      grid.values[cells[done]] == figures[done].value
+        and grid.businesses[cells[done]] == figures[done].businesses
+    }
+
     if grid.values[cells[at]] != figure.value or grid.businesses[cells[at]] != figure.businesses {
       fail invalid("figures[{at}]", "is a total, and its parts don't add up to it")
     }
@@ -38,13 +69,59 @@ pub fn load(
   grid
 }
 
+spec fn is_given(table: Grid, figures: [Figure], cell: Int) -> Bool {
+  any figure in figures { is_named(table, cell, figure.region, figure.industry) }
+}
+
+// Neither of the cell's categories has children.
+spec fn is_finest(table: Grid, cell: Int) -> Bool {
+  children(table.regions, region_of(table, cell)).is_empty()
+    and children(table.industries, industry_of(table, cell)).is_empty()
+}
+
+spec fn children(nesting: Classification, parent: Int) -> [Size] {
+  if 0 <= parent < nesting.children.size { nesting.children[parent] } else { [] }
+}
+
+// The two tables differ at most in their figures and counts of businesses.
+spec fn is_same_shape(one: Grid, other: Grid) -> Bool {
+  identical(one.regions, other.regions)
+    and identical(one.industries, other.industries)
+    and one.min_businesses == other.min_businesses
+}
+
+spec fn is_same_cell(one: Grid, other: Grid, cell: Int) -> Bool {
+  one.values.get(cell) == other.values.get(cell)
+    and one.businesses.get(cell) == other.businesses.get(cell)
+}
+
 // Writes each figure in its cell, and returns those cells.
 fn Grid.place(edit self, figures: [Figure]) -> List<Size> {
-  var cells = List<Size>(), is_given = List.filled(@cell_count(), false), magnitude: i128 = 0
+  claim is_same_shape(self, old self)
+  claim if succeeds {
+    result.size == figures.size and every at, figure in figures {
+      is_named(old self, result[at], figure.region, figure.industry)
+    }
+  }
+
+  claim if succeeds {
+    every cell in 0..@values.size { result.has(cell) or is_same_cell(self, old self, cell) }
+  }
+
+  var cells = List<Size>(), is_taken = List.filled(@cell_count(), false), magnitude: i128 = 0
   for at, figure in figures {
+    invariant is_same_shape(self, old self) and cells.size == at
+    invariant every done in 0..at {
+      is_named(old self, cells[done], figures[done].region, figures[done].industry)
+    }
+
+    invariant every cell in 0..@values.size {
+      cells.has(cell) or is_same_cell(self, old self, cell)
+    }
+
     cell = @find(figure.region, figure.industry)
       else fail invalid("figures[{at}]", "names a region or an industry that isn't listed")
-    if is_given[cell] {
+    if is_taken[cell] {
       fail invalid("figures[{at}]", "repeats an earlier figure's cell")
     }
 
@@ -57,10 +134,10 @@ fn Grid.place(edit self, figures: [Figure]) -> List<Size> {
     }
 
     // If the finest figures fit when their signs are ignored, so does any sum of them.
-    if @splits(cell).is_empty() { magnitude += max(i128(figure.value), -i128(figure.value)) }
+    if @split(cell).is_empty() { magnitude += max(i128(figure.value), -i128(figure.value)) }
     if magnitude > Int.max_value() { fail invalid("figures", "add up to more than 64 bits hold") }
 
-    is_given[cell] = true
+    is_taken[cell] = true
     @values[cell] = figure.value
     @businesses[cell] = figure.businesses
     cells.push(cell)
@@ -71,17 +148,29 @@ fn Grid.place(edit self, figures: [Figure]) -> List<Size> {
 
 // A part comes after its whole, so going backward has it ready in time.
 fn Grid.add_up(edit self) {
+  claim is_same_shape(self, old self)
+  claim every cell in 0..@values.size {
+    if is_finest(old self, cell) { is_same_cell(self, old self, cell) }
+  }
+
   for cell in reverse 0..@cell_count() {
-    splits = @splits(cell)
-    parts = splits.first() else continue
+    invariant is_same_shape(self, old self)
+    invariant every other in 0..@values.size {
+      if is_finest(old self, other) { is_same_cell(self, old self, other) }
+    }
+
+    parts = @split(cell)
+    if parts.is_empty() { continue }
+
     @values[cell] = parts.sum(part => @values[part])
     @businesses[cell] = parts.sum(part => @businesses[part])
   }
 }
 
-// The ways in which a cell divides into parts one level down: by region, by industry, or both.
-fn Grid.splits(self, cell: Size) -> List<List<Size>> {
-  var splits: List<List<Size>> = [@parts(cell, :by_region), @parts(cell, :by_industry)]
-  splits.retain(parts => not parts.is_empty())
-  splits
+// The cell's parts by region, or else by industry.
+fn Grid.split(self, cell: Size) -> List<Size> {
+  claim result.is_empty() == is_finest(self, cell)
+
+  by_region = @parts(cell, :by_region)
+  if by_region.is_empty() { @parts(cell, :by_industry) } else { by_region }
 }
