@@ -1,6 +1,6 @@
 // A statistical table, with a cell for every region and industry at every level of nesting.
 // Cells are numbered row by row, and each region has a row.
-part loading
+part loading, sums
 
 import json { Json }
 import ./classification { Category, Classification, Code, invalid, is_child }

@@ -38,6 +38,8 @@ pub fn load(
     }
   }
 
+  claim if succeeds { adds_up(result, :value) and adds_up(result, :businesses) }
+
   regions = Classification("regions", region_list)
   industries = Classification("industries", industry_list)
   cell_count = regions.count() * industries.count()
@@ -80,6 +82,8 @@ spec fn is_finest(table: Grid, cell: Int) -> Bool {
 }
 
 spec fn children(nesting: Classification, parent: Int) -> [Size] {
+  claim every child in result { 0 <= parent < child < nesting.categories.size }
+
   if 0 <= parent < nesting.children.size { nesting.children[parent] } else { [] }
 }
 
@@ -153,7 +157,10 @@ fn Grid.add_up(edit self) {
     if is_finest(old self, cell) { is_same_cell(self, old self, cell) }
   }
 
+  claim adds_up(self, :value) and adds_up(self, :businesses)
+
   for cell in reverse 0..@cell_count() {
+    invariant is_added_from(self, :value, cell) and is_added_from(self, :businesses, cell)
     invariant is_same_shape(self, old self)
     invariant every other in 0..@values.size {
       if is_finest(old self, other) { is_same_cell(self, old self, other) }
@@ -162,14 +169,21 @@ fn Grid.add_up(edit self) {
     parts = @split(cell)
     if parts.is_empty() { continue }
 
+    spec before = self
     @values[cell] = parts.sum(part => @values[part])
     @businesses[cell] = parts.sum(part => @businesses[part])
+    proof adds_one_more(before, self, :value, cell, parts)
+    proof adds_one_more(before, self, :businesses, cell, parts)
   }
+
+  proof adds_up_both_ways(self, :value)
+  proof adds_up_both_ways(self, :businesses)
 }
 
 // The cell's parts by region, or else by industry.
 fn Grid.split(self, cell: Size) -> List<Size> {
   claim result.is_empty() == is_finest(self, cell)
+  claim is_split(self, cell, result)
 
   by_region = @parts(cell, :by_region)
   if by_region.is_empty() { @parts(cell, :by_industry) } else { by_region }
