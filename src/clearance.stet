@@ -1,10 +1,11 @@
 // The last check before publication. A release can only be saved from a Clearance, and only this
 // module can make one.
 import ./proposal { Proposal }
+import ./sheet { Sheet, blanks, is_faithful, shows }
 import ./subtraction { is_in, is_safe }
 
 pub check Clearance {
-  pub figures: List<Int?>,    // One for each of the draft's cells, with none for a blank.
+  pub sheet: Sheet,
   pub new_cells: List<Size>,  // Those that it shows, and no earlier release did.
 }
 
@@ -12,15 +13,25 @@ pub check Clearance {
 pub fn clear(draft: Proposal) -> Clearance? {
   claim (result is not none) == is_safe(draft.totals.all, draft.public(), draft.confidential)
 
-  // Each figure is the table's own, isn't confidential, and will count as released from now on. No
-  // blank is of a figure that has been released.
+  // It's the sheet that staff were shown, and each figure is the table's own.
   claim if result is some(cleared) {
-    cleared.figures.size == draft.cells.size and every at, cell in draft.cells {
-      if cleared.figures[at] is some(value) {
-        value == draft.grid.values[cell]
-          and not 1 <= draft.grid.businesses[cell] < draft.grid.min_businesses
+    cleared.sheet == Sheet(draft) and is_faithful(cleared.sheet, draft.grid)
+  }
+
+  // A figure that's shown isn't confidential, and will count as released from now on. No blank is
+  // of a figure that has been released.
+  claim if result is some(cleared) {
+    every cell in 0..draft.grid.values.size {
+      if shows(cleared.sheet, draft.grid, cell) {
+        not 1 <= draft.grid.businesses[cell] < draft.grid.min_businesses
           and (draft.released_in.has(cell) or cleared.new_cells.has(cell))
-      } else {
+      }
+    }
+  }
+
+  claim if result is some(cleared) {
+    every cell in 0..draft.grid.values.size {
+      if blanks(cleared.sheet, draft.grid, cell) {
         not draft.released_in.has(cell) and not cleared.new_cells.has(cell)
       }
     }
@@ -48,7 +59,7 @@ pub fn clear(draft: Proposal) -> Clearance? {
     subtraction.settled_is_final(draft.totals.all, reader, known)
   }
 
-  Clearance { figures: draft.figures(), new_cells }
+  Clearance { sheet: Sheet(draft), new_cells }
 }
 
 // The reader's cells are from earlier releases or the new one, or have no businesses.

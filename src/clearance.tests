@@ -8,6 +8,6 @@ test "a draft that leaks isn't cleared" {
 test "a clearance lists the cells that are shown for the first time" {
   hull = draft("Hull", "Hull/Farming", released: "Hull/All")
   cleared = clear(hull) else panic("two blanks protect each other")
-  expect cleared.figures == [610, none, 500, none]
+  expect cleared.sheet.figures == [[610, none, 500, none]]
   expect cleared.new_cells == cells(hull.grid, "Hull/Retail")
 }

@@ -31,7 +31,7 @@ pub data Summary { id: Int, table_id: Int, title: Text, revision: Int, drafted_b
 pub Summary is Json
 pub Summary is Row
 
-pub data Draft { summary: Summary, layout: Layout, proposal: Proposal, earlier_releases: Size }
+pub data Draft { summary: Summary, proposal: Proposal, earlier_releases: Size }
 
 data Stored is Row {
   summary: Summary,
@@ -58,7 +58,7 @@ pub fn fetch(edit tx: Tx, insider: Insider, id: Int) -> Draft {
 
   layout = Layout { regions: stored.regions, industries: stored.industries }
   proposed = Proposal(table, released_in, layout, stored.blanks)
-  Draft { summary: stored.summary, layout, proposal: proposed, earlier_releases: releases.size }
+  Draft { summary: stored.summary, proposal: proposed, earlier_releases: releases.size }
 }
 
 // Leave out `regions` or `industries` to have all of them.
@@ -93,11 +93,11 @@ data Shown is Json {
 }
 
 fn show(insider: Insider, edit tx: Tx, id: Int) -> Shown {
-  Draft { summary, layout, proposal: proposed, .. } = fetch(edit tx, insider, id)
+  Draft { summary, proposal: proposed, .. } = fetch(edit tx, insider, id)
   Shown {
     summary: format.Flat(summary),
     min_businesses: proposed.grid.min_businesses,
-    sheet: Sheet(proposed.grid, layout, proposed.figures()),
+    sheet: Sheet(proposed),
     blanks: proposed.cells.filter_map(cell => {
       reason = try proposed.reason_to_blank(cell)
       Blank { figure: format.Flat(proposed.grid.figure(cell)), reason }

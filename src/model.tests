@@ -54,7 +54,7 @@ test "leaks, steps, blanks and releases agree with a slow reader" (seed: u32) {
 
     known += wanted.filter(place => not blanks.has(place))
     cleared = clearance.clear(draft) else panic("a protected draft is safe")
-    expect cleared.figures
+    expect cleared.sheet.figures.flat_map(row => copy row)
       == places.map(place => if known.has(place) { some(world.value(place)) } else { none })
     expect reader.leaks(known).is_empty()
     for cell in cleared.new_cells { released_in[cell] = release }

@@ -1,7 +1,7 @@
 // A draft, set beside its table and all that has been released from it. This decides what the draft
 // shows, and whether that leaks.
 import json { Json }
-import ./grid { Grid, are_totals }
+import ./grid { Grid, are_totals, industry_of, region_of }
 import ./protection
 import ./subtraction { Totals, is_in, is_recoverable, is_safe }
 
@@ -9,7 +9,15 @@ import ./subtraction { Totals, is_in, is_recoverable, is_safe }
 pub data Layout { regions: List<Size>, industries: List<Size> }
 
 pub fn Layout.cells(self, grid: Grid) -> List<Size> {
+  claim every cell: Size { result.has(cell) == is_in_layout(grid, self, cell) }
+
   @regions.flat_map(region => @industries.map(industry => grid.cell(region, industry)))
+}
+
+pub spec fn is_in_layout(table: Grid, layout: Layout, cell: Int) -> Bool {
+  0 <= cell < table.values.size
+    and (any region in layout.regions { region == region_of(table, cell) })
+    and any industry in layout.industries { industry == industry_of(table, cell) }
 }
 
 // Why a cell is blank. An `extra` one isn't confidential itself, but protects one that is.
@@ -21,10 +29,12 @@ pub type Proposal {
   pub readonly totals: Totals,
   pub readonly confidential: List<Bool>,
   pub readonly released_in: Map<Size, Int>,  // The release that first showed each cell.
-  pub readonly cells: List<Size>,            // The draft's, row by row.
+  pub readonly layout: Layout,
+  pub readonly cells: List<Size>,  // The draft's, row by row.
   pub readonly extra_blanks: Set<Size>,
 }
   claim are_totals(@grid, @totals.all)
+  claim every cell: Size { @cells.has(cell) == is_in_layout(@grid, @layout, cell) }
   claim @confidential.size == @grid.businesses.size
   claim every cell in 0..@confidential.size {
     @confidential[cell] == (1 <= @grid.businesses[cell] < @grid.min_businesses)
@@ -33,11 +43,22 @@ pub type Proposal {
 pub fn Proposal.new(
   take grid: Grid,
   take released_in: Map<Size, Int>,
-  layout: Layout,
+  take layout: Layout,
   extra_blanks: [Size],
 ) -> Proposal {
+  claim identical(result.grid, grid) and identical(result.released_in, released_in)
+  claim result.layout == layout
+
   (totals, confidential, cells) = (grid.totals(), grid.confidential(), layout.cells(grid))
-  Proposal { grid, totals, confidential, released_in, cells, extra_blanks: Set.of(extra_blanks) }
+  Proposal {
+    grid,
+    totals,
+    confidential,
+    released_in,
+    layout,
+    cells,
+    extra_blanks: Set.of(extra_blanks),
+  }
 }
 
 // A reader has these without the draft, so blanking one would hide nothing.
@@ -61,18 +82,12 @@ pub fn Proposal.reason_to_blank(self, cell: Size) -> Reason? {
   if @extra_blanks.has(cell) { :extra } else { none }
 }
 
-// The draft as the public would see it, with none for a blank.
-pub fn Proposal.figures(self) -> List<Int?> {
-  claim result.size == @cells.size
-  claim every at in 0..result.size {
-    if result[at] is some(value) {
-      value == @grid.values[@cells[at]]
-    } else {
-      not @released_in.has(@cells[at])
-    }
-  }
+// The cell as the public would see it, with none for a blank.
+pub fn Proposal.figure(self, cell: Size) -> Int? {
+  claim (result is none) == (@reason_to_blank(cell) is not none)
+  claim if result is some(value) { value == @grid.values[cell] } else { not @released_in.has(cell) }
 
-  @cells.map(cell => if @reason_to_blank(cell) is none { some(@grid.values[cell]) } else { none })
+  if @reason_to_blank(cell) is none { some(@grid.values[cell]) } else { none }
 }
 
 // The cells that a reader would have, before any subtraction, if the draft were published.

@@ -1,10 +1,11 @@
 import ./samples { cells, draft, figure }
+import ./sheet { Sheet }
 
 const rectangle: Str = "Hull/Farming York/Mining York/Farming"
 
 test "a confidential figure is blank, and leaks through its row's total" {
   hull = draft("Hull")
-  expect hull.figures() == [610, none, 500, 40]
+  expect Sheet(hull).figures == [[610, none, 500, 40]]
   expect hull.leaks() == cells(hull.grid, "Hull/Mining")
 }
 
@@ -19,13 +20,13 @@ test "a rectangle of blanks holds, until one of its corners has been released" {
 
   later = draft("North Hull York", rectangle, released: "York/Farming")
   expect later.leaks().size == 1
-  expect later.figures()[8..] == [920, none, 800, 30]
+  expect Sheet(later).figures[2] == [920, none, 800, 30]
 }
 
 test "a cell with no businesses is a known zero, and protects nothing" {
   given = [figure("Hull", "Mining", 70, businesses: 2), figure("Hull", "Retail", 500)]
   hull = draft("Hull", "Hull/Farming", given: given)
-  expect hull.figures() == [570, none, 500, 0]
+  expect Sheet(hull).figures == [[570, none, 500, 0]]
   expect hull.leaks().has(samples.cell(hull.grid, "Hull", "Mining"))
 }
 
@@ -42,7 +43,7 @@ test "protection goes around a figure that has been released" {
 
 test "protection builds on the blanks that were set by hand" {
   var hull = draft("Hull", "Hull/Retail")
-  expect hull.protect() == [] and hull.figures() == [610, none, none, 40]
+  expect hull.protect() == [] and Sheet(hull).figures == [[610, none, none, 40]]
 }
 
 test "a large loss isn't a small figure" {

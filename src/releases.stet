@@ -10,7 +10,6 @@ import server/verbs { Verbs }
 import ./access { Insider, Officer }
 import ./clearance { Clearance }
 import ./drafts { Draft }
-import ./sheet { Sheet }
 
 pub fn add_routes(edit router: http.Router<Text>) {
   router.change("POST /drafts/:id/approval", approve)
@@ -45,7 +44,7 @@ fn approve(officer: Officer, edit tx: Tx, id: Int, reviewed: Reviewed) -> Create
 // `number` is unique in a table, so two approvals that didn't see each other can't both be saved.
 fn publish(edit tx: Tx, officer: Officer, draft: Draft, cleared: Clearance) -> Approved {
   summary = draft.summary
-  published = json.AsText(Sheet(draft.proposal.grid, draft.layout, cleared.figures))
+  published = json.AsText(cleared.sheet)
   row.required(tx.execute_one<Approved>("""
     insert into {access.writable_releases(officer)}
       (table_id, number, title, sheet, new_cells, draft_id, drafted_by, approved_by)

@@ -2,17 +2,99 @@
 // alike.
 import json { Json }
 import ./classification { Category }
-import ./grid { Grid }
-import ./proposal { Layout }
+import ./grid { Grid, industry_of, is_named, region_of }
+import ./proposal { Proposal }
 
 // `figures` has a row for each region and a column for each industry, with null for a blank.
 pub data Sheet { regions: List<Category>, industries: List<Category>, figures: List<List<Int?>> }
 pub Sheet is Json { is_saved = true }
 
-pub fn Sheet.new(table: Grid, layout: Layout, figures: [Int?]) -> Sheet {
-  Sheet {
+pub fn Sheet.new(draft: Proposal) -> Sheet {
+  // The headings are the ones that the draft asked for, in its order.
+  claim result.regions == draft.layout.regions.map(at => draft.grid.regions.categories[at])
+  claim result.industries == draft.layout.industries.map(at => draft.grid.industries.categories[at])
+
+  claim is_faithful(result, draft.grid)
+  claim every cell in 0..draft.grid.values.size {
+    shows(result, draft.grid, cell) == (draft.cells.has(cell) and draft.figure(cell) is not none)
+      and blanks(result, draft.grid, cell) == (draft.cells.has(cell) and draft.figure(cell) is none)
+  }
+
+  (table, layout) = (draft.grid, draft.layout)
+  sheet = Sheet {
     regions: layout.regions.map(at => table.regions.categories[at]),
     industries: layout.industries.map(at => table.industries.categories[at]),
-    figures: figures.chunks(layout.industries.size).map(row => copy row),
+    figures: layout.regions.map(region => {
+      layout.industries.map(industry => draft.figure(table.cell(region, industry)))
+    }),
   }
+
+  // No two categories have the same code, so a pair of headings names just one cell.
+  prove every row, region in layout.regions {
+    every column, industry in layout.industries {
+      every cell in 0..table.values.size {
+        is_at(sheet, table, row, column, cell)
+            == (region_of(table, cell) == region and industry_of(table, cell) == industry)
+          and if is_at(sheet, table, row, column, cell) {
+            entry(sheet, row, column) == draft.figure(cell)
+          }
+      }
+    }
+  }
+
+  prove every cell in draft.cells {
+    any row in 0..sheet.regions.size {
+      any column in 0..sheet.industries.size { is_at(sheet, table, row, column, cell) }
+    }
+  }
+
+  sheet
+}
+
+// ## What a sheet says to a reader, who goes by its headings
+
+// The headings of this row and this column name the table's cell.
+pub spec fn is_at(sheet: Sheet, table: Grid, row: Int, column: Int, cell: Int) -> Bool {
+  0 <= row < sheet.regions.size
+    and 0 <= column < sheet.industries.size
+    and is_named(table, cell, sheet.regions[row].code, sheet.industries[column].code)
+}
+
+pub spec fn entry(sheet: Sheet, row: Int, column: Int) -> Int? {
+  if 0 <= row < sheet.figures.size and 0 <= column < sheet.figures[row].size {
+    sheet.figures[row][column]
+  } else {
+    none
+  }
+}
+
+pub spec fn shows(sheet: Sheet, table: Grid, cell: Int) -> Bool {
+  any row in 0..sheet.regions.size {
+    any column in 0..sheet.industries.size {
+      is_at(sheet, table, row, column, cell) and entry(sheet, row, column) is not none
+    }
+  }
+}
+
+pub spec fn blanks(sheet: Sheet, table: Grid, cell: Int) -> Bool {
+  any row in 0..sheet.regions.size {
+    any column in 0..sheet.industries.size {
+      is_at(sheet, table, row, column, cell) and entry(sheet, row, column) is none
+    }
+  }
+}
+
+// There's one entry for each pair of headings. Those name a cell of the table, and the entry is
+// either blank or that cell's figure.
+pub spec fn is_faithful(sheet: Sheet, table: Grid) -> Bool {
+  sheet.figures.size == sheet.regions.size
+    and (every line in sheet.figures { line.size == sheet.industries.size })
+    and every row in 0..sheet.regions.size {
+      every column in 0..sheet.industries.size {
+        any cell in 0..table.values.size {
+          is_at(sheet, table, row, column, cell)
+            and if entry(sheet, row, column) is some(value) { value == table.values[cell] }
+        }
+      }
+    }
 }
