@@ -2,7 +2,7 @@
 // module can make one.
 import ./proposal { Proposal }
 import ./sheet { Sheet, blanks, is_faithful, shows }
-import ./subtraction { is_in, is_safe }
+import ./subtraction { is_in, is_safe, is_settled, overlaps }
 
 pub check Clearance {
   pub sheet: Sheet,
@@ -37,6 +37,11 @@ pub fn clear(draft: Proposal) -> Clearance? {
     }
   }
 
+  // Nothing counts as released that wasn't.
+  claim if result is some(cleared) {
+    every cell in cleared.new_cells { shows(cleared.sheet, draft.grid, cell) }
+  }
+
   // Whichever of the releases a reader has, no chain gives them a confidential figure.
   claim if result is some(cleared) {
     every reader: List<Bool> {
@@ -44,6 +49,10 @@ pub fn clear(draft: Proposal) -> Clearance? {
         is_safe(draft.totals.all, reader, draft.confidential)
       }
     }
+  }
+
+  claim if result is some(cleared) {
+    any end: List<Bool> { is_safe_end(end, draft, cleared.new_cells) }
   }
 
   public = draft.public()
@@ -59,6 +68,7 @@ pub fn clear(draft: Proposal) -> Clearance? {
     subtraction.settled_is_final(draft.totals.all, reader, known)
   }
 
+  prove is_safe_end(known, draft, new_cells)
   Clearance { sheet: Sheet(draft), new_cells }
 }
 
@@ -69,4 +79,15 @@ spec fn has_only_published(reader: [Bool], draft: Proposal, new_cells: [Size]) -
       draft.released_in.has(cell) or new_cells.has(cell) or draft.grid.businesses[cell] == 0
     }
   }
+}
+
+// It has all that's public, nothing more follows from it, and none of it is confidential.
+pub spec fn is_safe_end(end: [Bool], draft: Proposal, new_cells: [Size]) -> Bool {
+  is_settled(draft.totals.all, end)
+    and not overlaps(end, draft.confidential)
+    and every cell in 0..draft.grid.businesses.size {
+      if draft.released_in.has(cell) or new_cells.has(cell) or draft.grid.businesses[cell] == 0 {
+        is_in(end, cell)
+      }
+    }
 }

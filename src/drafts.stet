@@ -12,6 +12,7 @@ import server/verbs { Verbs }
 import ./access { Insider, Statistician }
 import ./classification { Code, Name, invalid }
 import ./grid { Figure }
+import ./history { Release }
 import ./proposal { Layout, Proposal, Reason }
 import ./sheet { Sheet }
 import ./stat_tables
@@ -40,8 +41,6 @@ data Stored is Row {
   blanks: List<Size>,
 }
 
-data Release is Row { id: Int, new_cells: List<Size> }
-
 // Returns a draft with its table, and all that has been released from that. Fails with 404 if
 // there's no such draft.
 pub fn fetch(edit tx: Tx, insider: Insider, id: Int) -> Draft {
@@ -51,13 +50,8 @@ pub fn fetch(edit tx: Tx, insider: Insider, id: Int) -> Draft {
     "select id, new_cells from {access.releases(insider)} where table_id = {stored.summary.table_id}"
   )
 
-  var released_in = Map<Size, Int>()
-  for release in releases {
-    for cell in release.new_cells { released_in[cell] = release.id }
-  }
-
   layout = Layout { regions: stored.regions, industries: stored.industries }
-  proposed = Proposal(table, released_in, layout, stored.blanks)
+  proposed = Proposal(table, history.released_in(releases), layout, stored.blanks)
   Draft { summary: stored.summary, proposal: proposed, earlier_releases: releases.size }
 }
 

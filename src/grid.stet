@@ -4,7 +4,7 @@ part loading, sums
 
 import json { Json }
 import ./classification { Category, Classification, Code, invalid, is_child }
-import ./subtraction { Total, Totals }
+import ./subtraction { Total, Totals, is_settled }
 
 // With a minimum of 1, nothing would be confidential.
 pub type MinBusinesses = Int where it >= 2
@@ -76,6 +76,30 @@ pub spec fn has_total(table: Grid, totals: [Total], way: Way, whole: Int) -> Boo
   }
 }
 
+// A reader who can do nothing more with the listed totals can do nothing with any of the table's.
+pub proof fn has_every_total(table: Grid, listed: [Total], others: [Total], known: [Bool]) {
+  require are_totals(table, listed), is_settled(listed, known)
+  require every total in others {
+    any way: Way { is_total(table, way, total) }
+  }
+
+  claim is_settled(others, known)
+
+  prove every total in others {
+    every way: Way {
+      if is_total(table, way, total) {
+        any same in listed {
+          every cell: Size { same.has(cell) == total.has(cell) }
+        }
+      }
+    }
+  } by {
+    prove if is_total(table, way, total) {
+      is_part(table, way, total[1], total[0]) and has_total(table, listed, way, total[0])
+    }
+  }
+}
+
 // ## Reading
 
 // It's empty if the cell doesn't divide that way.
@@ -90,7 +114,7 @@ fn Grid.parts(self, whole: Size, way: Way) -> List<Size> {
   }
 }
 
-// One that spans several levels needn't be listed, since a chain of these solves it too.
+// A total that spans several levels needn't be listed (`subtraction.mergers_add_nothing`).
 pub fn Grid.totals(self) -> Totals {
   claim are_totals(self, result.all)
 

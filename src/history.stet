@@ -1,0 +1,127 @@
+// A table's releases, taken together. The lemmas here hold for any number of releases, if each was
+// cleared against all of those before it. main.stet has the claims that approvals work that way.
+import sql { Row }
+import ./clearance { Clearance }
+import ./grid { Grid, Way, is_total }
+import ./proposal { Proposal }
+import ./sheet { blanks, is_faithful, shows }
+import ./subtraction { Total, follow_from, is_recoverable }
+
+// All that a later draft needs to know of a release.
+pub data Release { id: Int, new_cells: List<Size> }
+pub Release is Row
+
+// Returns the id of the release that first showed each cell.
+pub fn released_in(releases: [Release]) -> Map<Size, Int> {
+  claim every cell: Size {
+    result.has(cell) == any release in releases { release.new_cells.has(cell) }
+  }
+
+  claim every cell, id in result {
+    any release in releases { release.id == id and release.new_cells.has(cell) }
+  }
+
+  var first_shown = Map<Size, Int>()
+  for release in releases {
+    for cell in release.new_cells { first_shown[cell] = release.id }
+  }
+
+  first_shown
+}
+
+// `saved` has what was saved for each of these drafts of the table, in the order of their approval.
+// Each draft knew the `new_cells` of every earlier release.
+pub spec fn is_history(table: Grid, drafts: [Proposal], saved: [Clearance]) -> Bool {
+  drafts.size == saved.size and every at, draft in drafts {
+    identical(draft.grid, table)
+      and (clearance.clear(draft) is some(cleared) and identical(cleared, saved[at]))
+      and every cell: Size {
+        draft.released_in.has(cell) == any earlier in 0..at { saved[earlier].new_cells.has(cell) }
+      }
+  }
+}
+
+// The reader has only figures that are on the sheets, and the zeros of cells with no businesses.
+pub spec fn has_only_read(reader: [Bool], table: Grid, saved: [Clearance]) -> Bool {
+  every cell in 0..reader.size {
+    if reader[cell] {
+      cell < table.values.size
+        and (table.businesses[cell] == 0
+          or any release in saved { shows(release.sheet, table, cell) })
+    }
+  }
+}
+
+// Whichever sheets a reader has, and whichever of the table's totals they use, no chain gives them
+// a figure that has too few businesses. The totals may span any number of levels.
+pub proof fn releases_are_safe_together(
+  table: Grid,
+  drafts: [Proposal],
+  saved: [Clearance],
+  reader: [Bool],
+  basic: [Total],
+  totals: [Total],
+) {
+  require is_history(table, drafts, saved), not saved.is_empty()
+  require has_only_read(reader, table, saved)
+  require every total in basic {
+    any way: Way { is_total(table, way, total) }
+  }
+
+  require follow_from(totals, basic)
+  claim every cell in 0..table.values.size {
+    if 1 <= table.businesses[cell] < table.min_businesses {
+      not is_recoverable(totals, reader, cell)
+    }
+  }
+
+  // The last approval looked at all that has been published.
+  (last, new_cells) = (drafts[drafts.size - 1], saved[saved.size - 1].new_cells)
+  prove every at, release in saved {
+    every cell in 0..table.values.size {
+      if shows(release.sheet, table, cell) { last.released_in.has(cell) or new_cells.has(cell) }
+    }
+  } by {
+    prove if shows(release.sheet, table, cell) {
+      drafts[at].released_in.has(cell) or release.new_cells.has(cell)
+    }
+  }
+
+  prove every end: List<Bool> {
+    if clearance.is_safe_end(end, last, new_cells) {
+      every cell in 0..table.values.size {
+        if 1 <= table.businesses[cell] < table.min_businesses {
+          not is_recoverable(totals, reader, cell)
+        }
+      }
+    }
+  } by {
+    prove subtraction.includes(end, reader)
+    grid.has_every_total(table, last.totals.all, basic, end)
+    subtraction.mergers_add_nothing(totals, basic, end, totals.size)
+    subtraction.settled_is_final(totals, reader, end)
+  }
+}
+
+// Every figure on every sheet is the table's own for those headings, and once a figure has been
+// shown, no later sheet has a blank for it.
+pub proof fn releases_agree(table: Grid, drafts: [Proposal], saved: [Clearance]) {
+  require is_history(table, drafts, saved)
+  claim every release in saved { is_faithful(release.sheet, table) }
+  claim every later in 0..saved.size {
+    every earlier in 0..later {
+      every cell in 0..table.values.size {
+        if shows(saved[earlier].sheet, table, cell) { not blanks(saved[later].sheet, table, cell) }
+      }
+    }
+  }
+}
+
+// A draft counts a figure as released exactly when an earlier sheet shows it.
+pub proof fn released_means_shown(table: Grid, drafts: [Proposal], saved: [Clearance], at: Int) {
+  require is_history(table, drafts, saved), 0 <= at < drafts.size
+  claim every cell in 0..table.values.size {
+    drafts[at].released_in.has(cell)
+      == any earlier in 0..at { shows(saved[earlier].sheet, table, cell) }
+  }
+}
