@@ -44,15 +44,36 @@ data Stored is Row {
 // Returns a draft with its table, and all that has been released from that. Fails with 404 if
 // there's no such draft.
 pub fn fetch(edit tx: Tx, insider: Insider, id: Int) -> Draft {
+  claim if succeeds {
+    any stat_tables.fetch(_, _, table_id) returned table {
+      table_id == result.summary.table_id and identical(table, result.proposal.grid)
+    }
+  }
+
+  claim if succeeds {
+    any read_releases(_, _, table_id) returned releases {
+      table_id == result.summary.table_id
+        and result.earlier_releases == releases.size
+        and every cell: Size {
+          result.proposal.released_in.has(cell)
+            == any release in releases { release.new_cells.has(cell) }
+        }
+    }
+  }
+
   stored = error.found(tx.find<Stored>(access.drafts(insider), id))
   table = stat_tables.fetch(edit tx, insider, stored.summary.table_id)
-  releases = tx.all<Release>(
-    "select id, new_cells from {access.releases(insider)} where table_id = {stored.summary.table_id}"
-  )
-
+  releases = read_releases(edit tx, insider, stored.summary.table_id)
   layout = Layout { regions: stored.regions, industries: stored.industries }
   proposed = Proposal(table, history.released_in(releases), layout, stored.blanks)
   Draft { summary: stored.summary, proposal: proposed, earlier_releases: releases.size }
+}
+
+// If this missed a release, an approval would reuse a `number`, which the database refuses.
+fn read_releases(edit tx: Tx, insider: Insider, table_id: Int) -> List<Release> {
+  tx.all<Release>(
+    "select id, new_cells from {access.releases(insider)} where table_id = {table_id}"
+  )
 }
 
 // Leave out `regions` or `industries` to have all of them.

@@ -11,11 +11,23 @@ import server/db { Db, Tx }
 import server/http
 import ./access { Role }
 import ./accounts
+import ./clearance
 import ./database
 import ./drafts
 import ./releases
 import ./review
 import ./stat_tables
+
+// Whichever route publishes, it saves the clearance of a draft that it read in the same
+// transaction.
+claim before releases.publish(_, _, draft, cleared) inside db.change {
+  (last drafts.fetch returned fetched and identical(fetched, draft))
+    and any clearance.clear(checked) returned some(passed) {
+      identical(checked, draft.proposal) and identical(passed, cleared)
+    }
+}
+
+claim never uses access.writable_releases except [releases.publish]
 
 fn add_routes(edit router: http.Router<Text>) {
   accounts.add_routes(edit router)

@@ -27,6 +27,10 @@ data Approved is Json, Row { release_id: Int }
 // The leaks are looked for again here, in the transaction that publishes, since another release may
 // have been approved after the officer looked.
 fn approve(officer: Officer, edit tx: Tx, id: Int, reviewed: Reviewed) -> Created<Approved> {
+  claim before publish(_, _, draft, _) {
+    draft.summary.revision == reviewed.revision and last drafts.fetch(id: id) returned _
+  }
+
   draft = drafts.fetch(edit tx, officer.insider, id)
   if draft.summary.revision != reviewed.revision {
     fail error.conflict(

@@ -100,7 +100,18 @@ data Stored is Row {
 
 // Fails with 404 if there's no such table.
 pub fn fetch(edit tx: Tx, insider: Insider, id: Int) -> Grid {
-  stored = error.found(tx.find<Stored>(access.tables(insider), id))
+  claim if succeeds {
+    any read_row(_, _, asked) returned stored {
+      asked == id
+        and result.regions.categories == stored.regions.value
+        and result.industries.categories == stored.industries.value
+        and result.min_businesses == stored.min_businesses
+        and result.values == stored.figures
+        and result.businesses == stored.businesses
+    }
+  }
+
+  stored = read_row(edit tx, insider, id)
   Grid {
     regions: Classification("regions", stored.regions.value),
     industries: Classification("industries", stored.industries.value),
@@ -108,4 +119,8 @@ pub fn fetch(edit tx: Tx, insider: Insider, id: Int) -> Grid {
     values: stored.figures,
     businesses: stored.businesses,
   }
+}
+
+fn read_row(edit tx: Tx, insider: Insider, id: Int) -> Stored {
+  error.found(tx.find<Stored>(access.tables(insider), id))
 }
