@@ -14,6 +14,12 @@ pub fn Sheet.new(draft: Proposal) -> Sheet {
   claim result.regions == draft.layout.regions.map(at => draft.grid.regions.categories[at])
   claim result.industries == draft.layout.industries.map(at => draft.grid.industries.categories[at])
 
+  claim every row, region in draft.layout.regions {
+    every column, industry in draft.layout.industries {
+      entry(result, row, column) == draft.figure(draft.grid.cell(region, industry))
+    }
+  }
+
   claim is_faithful(result, draft.grid)
   claim every cell in 0..draft.grid.values.size {
     shows(result, draft.grid, cell) == (draft.cells.has(cell) and draft.figure(cell) is not none)
@@ -49,6 +55,40 @@ pub fn Sheet.new(draft: Proposal) -> Sheet {
   }
 
   sheet
+}
+
+// Two drafts with the same headings, the same blanks and the same figures elsewhere have the same
+// sheet. So it doesn't depend on a withheld figure, a count of businesses or the reason for a
+// blank.
+pub proof fn withheld_makes_no_difference(one: Proposal, other: Proposal) {
+  require one.grid.regions.categories == other.grid.regions.categories
+  require one.grid.industries.categories == other.grid.industries.categories
+  require one.layout == other.layout
+  claim if Sheet(one) returns first and Sheet(other) returns second {
+    if every cell in one.cells { one.figure(cell) == other.figure(cell) } { first == second }
+  }
+
+  if Sheet(one) returns first
+      and Sheet(other) returns second
+      and every cell in one.cells { one.figure(cell) == other.figure(cell) } {
+    prove first.regions == second.regions and first.industries == second.industries
+    prove every row in 0..first.regions.size {
+      every column in 0..first.industries.size {
+        entry(first, row, column) == entry(second, row, column)
+      }
+    } by {
+      spec cell = one.grid.cell(one.layout.regions[row], one.layout.industries[column])
+      prove one.cells.has(cell)
+      prove cell == other.grid.cell(one.layout.regions[row], one.layout.industries[column])
+    }
+
+    prove every row in 0..first.regions.size { first.figures[row] == second.figures[row] } by {
+      prove every column in 0..first.industries.size {
+        first.figures[row][column] == entry(first, row, column)
+          and second.figures[row][column] == entry(second, row, column)
+      }
+    }
+  }
 }
 
 // ## What a sheet says to a reader, who goes by its headings
