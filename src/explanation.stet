@@ -1,8 +1,9 @@
 // Shows how a reader would work out a figure, one total at a time.
 import json { Json }
 import ./classification { Code }
+import ./grid { Grid, is_named }
 import ./proposal { Proposal }
-import ./subtraction { Step, Totals }
+import ./subtraction { Step, Totals, finds, is_chain, is_in, is_recoverable }
 
 // Where the reader got a figure.
 pub type Source = this_draft | earlier_release | no_businesses | earlier_step
@@ -33,11 +34,25 @@ pub Working is Json
 
 // Returns the steps that end in this cell, or none unless it's hidden and can be worked out.
 pub fn explain(draft: Proposal, cell: Size) -> List<Working>? {
-  chain = steps_toward(cell, draft.totals, draft.totals.recover(draft.public()).steps)
+  claim (result is not none)
+    == (is_recoverable(draft.totals.all, draft.public(), cell) and not is_in(draft.public(), cell))
+  claim if result is some(workings) {
+    any chain: List<Step> {
+      is_chain(draft.totals.all, draft.public(), chain)
+        and (chain.last() is some(final) and final.cell == cell)
+        and workings.size == chain.size
+        and every at, step in chain { describes(workings[at], draft, step) }
+    }
+  }
+
+  chain = steps_toward(cell, draft.totals, draft.public())
   if chain.is_empty() { return none }
 
   var workings = List<Working>(), found_in = Map<Size, Int>()
   for at, step in chain {
+    invariant workings.size == at
+    invariant every done in 0..at { describes(workings[done], draft, chain[done]) }
+
     total = draft.totals.all[step.total]
     terms = total.filter(other => other != step.cell).map(other => term(draft, found_in, other))
     operation: Operation = if step.cell == total[0] { :add } else { :subtract }
@@ -59,10 +74,53 @@ pub fn explain(draft: Proposal, cell: Size) -> List<Working>? {
   workings
 }
 
+// It has the step's cell, and a term for each other cell of its total, with the table's own
+// figures.
+spec fn describes(working: Working, draft: Proposal, step: Step) -> Bool {
+  if step.total >= draft.totals.all.size { return false }
+
+  others = draft.totals.all[step.total].filter(other => other != step.cell)
+  is_figure_of(draft.grid, step.cell, working.region, working.industry, working.value)
+    and working.terms.size == others.size
+    and every at, used in working.terms {
+      is_figure_of(draft.grid, others[at], used.region, used.industry, used.value)
+    }
+}
+
+spec fn is_figure_of(table: Grid, cell: Int, region: Str, industry: Str, value: Int) -> Bool {
+  is_named(table, cell, region, industry) and table.values[cell] == value
+}
+
 // Leaves out the steps that finding the cell doesn't depend on.
-fn steps_toward(cell: Size, totals: Totals, steps: [Step]) -> List<Step> {
+fn steps_toward(cell: Size, totals: Totals, known: [Bool]) -> List<Step> {
+  claim is_chain(totals.all, known, result)
+  claim result.is_empty() == (is_in(known, cell) or not is_recoverable(totals.all, known, cell))
+  claim if result.last() is some(final) { final.cell == cell }
+
+  steps = totals.recover(known).steps
   var needed = Set.of([cell]), kept = List<Step>()
-  for _, step in reverse steps {
+  for at, step in reverse steps {
+    invariant needed.has(cell)
+    invariant if kept.is_empty() {
+      every other in needed { other == cell }
+    } else {
+      kept[0].cell == cell
+    }
+
+    invariant kept.is_empty() == not finds(steps[at..], cell)
+
+    // Each cell that a kept step uses is known, or found by one that's kept or still to be kept.
+    invariant every index, later in kept {
+      later.total < totals.all.size
+        and totals.all[later.total].has(later.cell)
+        and every other in totals.all[later.total] {
+          other == later.cell
+            or is_in(known, other)
+            or (any earlier in index + 1..kept.size { kept[earlier].cell == other })
+            or (needed.has(other) and finds(steps[..at], other))
+        }
+    }
+
     if needed.has(step.cell) {
       kept.push(step)
       needed.extend(totals.all[step.total])
@@ -73,6 +131,8 @@ fn steps_toward(cell: Size, totals: Totals, steps: [Step]) -> List<Step> {
 }
 
 fn term(draft: Proposal, found_in: Map<Size, Int>, cell: Size) -> Term {
+  claim is_figure_of(draft.grid, cell, result.region, result.industry, result.value)
+
   figure = draft.grid.figure(cell)
   plain = Term {
     region: figure.region,

@@ -176,6 +176,9 @@ pub fn Grid.find(self, region: Str, industry: Str) -> Size? {
 }
 
 pub fn Grid.figure(self, cell: Size) -> Figure {
+  claim is_named(self, cell, result.region, result.industry)
+  claim result.value == @values[cell] and result.businesses == @businesses[cell]
+
   (region, industry) = @place_of(cell)
   Figure {
     region: @regions.categories[region].code,

@@ -194,12 +194,14 @@ pub fn Totals.recover(self, start: [Bool]) -> Recovery {
     is_in(result.known, cell) == (is_in(start, cell) or finds(result.steps, cell))
   }
 
+  claim every step in result.steps { not is_in(start, step.cell) }
   claim is_settled(@all, result.known)
 
   var known = copy start, steps = List<Step>()
   var waiting = Deque.of(List.filled_by(@all.size, at => Size(at)))
   loop {
     invariant is_chain(@all, start, steps)
+    invariant every taken in steps { not is_in(start, taken.cell) }
     invariant every cell: Int {
       is_in(known, cell) == (is_in(start, cell) or finds(steps, cell))
     }
