@@ -75,12 +75,13 @@ pub fn explain(draft: Proposal, cell: Size) -> List<Working>? {
 }
 
 // It has the step's cell, and a term for each other cell of its total, with the table's own
-// figures.
+// figures. It adds if the cell is the whole, which a total lists first.
 spec fn describes(working: Working, draft: Proposal, step: Step) -> Bool {
   if step.total >= draft.totals.all.size { return false }
 
   others = draft.totals.all[step.total].filter(other => other != step.cell)
   is_figure_of(draft.grid, step.cell, working.region, working.industry, working.value)
+    and (working.operation == :add) == (draft.totals.all[step.total].first() == some(step.cell))
     and working.terms.size == others.size
     and every at, used in working.terms {
       is_figure_of(draft.grid, others[at], used.region, used.industry, used.value)

@@ -182,6 +182,17 @@ test "a draft can be deleted, and goes with its table" {
   })
 }
 
+test "deleting a draft or a table leaves the others" {
+  with_table((sam, _) => {
+    for name in ["Wages", "Profit"] { _ = sam.post("/tables", table_body(name)) }
+    for table_id in [1, 1, 1, 2, 3] { _ = add_part(sam, "UK", "All", table_id) }
+    expect sam.delete("/drafts/2").status() == 204 and sam.delete("/tables/2").status() == 204
+
+    expect [1, 2, 3].filter(id => sam.get("/tables/{id}").status() == 200) == [1, 3]
+    expect [1, 2, 3, 4, 5].filter(id => sam.get("/drafts/{id}").status() == 200) == [1, 3, 5]
+  })
+}
+
 // ## Leaks
 
 fn steps_to_hull_mining(client: TestClient, draft: Int) -> Reply {
@@ -274,6 +285,7 @@ test "an approval is refused if the draft was edited after its review" {
     id = add_draft(sam, "York")
     _ = set_blanks(sam, id, "York/All")
     expect approve(olga, id, 1).text_at("code") == "draft_changed"
+    expect approve(olga, id, 3).text_at("code") == "draft_changed"
     expect approve(olga, id, 2).status() == 201
   })
 }
@@ -475,7 +487,18 @@ fn ModelDraft.protect(edit self, sam: TestClient, table: ModelTable) {
 }
 
 fn ModelDraft.expect_as_served(self, olga: TestClient, table: ModelTable) {
-  expect json.decode<Sheet>(olga.get("/drafts/{@id}").json_at("sheet")) == @sheet(table)
+  served = olga.get("/drafts/{@id}")
+  expect json.decode<Sheet>(served.json_at("sheet")) == @sheet(table)
+
+  shown = @shown(table)
+  blanks = pairs(@rows, @columns).filter(place => not shown.has(place))
+  expect served.int_at("blanks.size") == blanks.size
+  for at, place in blanks {
+    reason = if table.reader.confidential.has(place) { "confidential" } else { "extra" }
+    expect served.text_at("blanks.{at}.reason") == reason
+    expect served.int_at("blanks.{at}.value") == table.world.value(place)
+    expect served.int_at("blanks.{at}.businesses") == table.world.businesses(place)
+  }
 
   listed = json.decode<List<Figure>>(olga.get("/drafts/{@id}/leaks").json_at("leaks"))
   expect listed.map(leak => place_named(leak.region, leak.industry)) == @leaks(table)

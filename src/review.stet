@@ -72,6 +72,13 @@ fn choose_protection(
 data Protected is Json { id: Int, revision: Int, blanks_added: Int }
 
 fn save_protection(statistician: Statistician, edit tx: Tx, chosen: Protection) -> Protected {
+  // The blanks are only saved if the table has just the releases that they were chosen against.
+  claim before drafts.save_blanks(_, _, _, blanks) {
+    blanks == chosen.blanks
+      and last stat_tables.count_releases returned count
+      and count == chosen.earlier_releases
+  }
+
   id = chosen.draft.id
   current = error.found(tx.find<drafts.Summary>(access.drafts(statistician.insider), id))
 

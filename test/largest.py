@@ -1,5 +1,6 @@
 #!/usr/bin/env python3
-"""Takes tables of the largest size, in several shapes, through every route of the built program."""
+"""Takes the largest tables, in several shapes, and a long run of releases through the built program."""
+import contextlib
 import json
 import os
 import random
@@ -152,6 +153,34 @@ def publish(sam, olga, name, regions, industries, value_at):
             assert figure is None or (figure == value and count >= 3)
 
 
+def outlast_many_releases(sam, olga):
+    """The two figures that give a third away are released with a thousand others between them."""
+    print("## many releases")
+    figures = [cell(region, 0) | {"value": 70, "businesses": count} for region, count in [(1, 1), (2, 9), (3, 9)]]
+    table = call(sam, "POST", "/tables", {
+        "name": "many releases",
+        "min_businesses": 3,
+        "regions": categories(bushy(4, 3)),
+        "industries": categories([None]),
+        "figures": figures,
+    })
+
+    def draft_of(region):
+        body = {"table_id": table["id"], "title": "One figure", "regions": [code(region)]}
+        return f"/drafts/{call(sam, 'POST', '/drafts', body)['id']}"
+
+    with contextlib.redirect_stdout(None):
+        ids = [
+            call(olga, "POST", draft_of(region) + "/approval", {"revision": 1})["release_id"]
+            for region in [0] + [1] * 1000 + [2]
+        ]
+
+    draft = draft_of(3)
+    [step] = explain_last_leak(olga, draft)
+    assert [term.get("release") for term in step["terms"]] == [ids[0], ids[-1], None]
+    assert call(olga, "POST", draft + "/approval", {"revision": 1}, [409])["code"] == "leaks"
+
+
 def main():
     server = subprocess.Popen([os.environ["PROGRAM"]], env=os.environ | {"ADMIN_TOKEN": ADMIN_TOKEN})
     try:
@@ -164,6 +193,7 @@ def main():
         publish(*staff, "flat and sorted", bushy(5000, 5000), bushy(50, 50), in_order)
         publish(*staff, "deep", deep(5000), deep(50), at_random)
         follow_longest_chain(*staff)
+        outlast_many_releases(*staff)
     finally:
         server.terminate()
         server.wait()
