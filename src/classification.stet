@@ -55,7 +55,6 @@ pub fn Classification.new(field: Str, take categories: List<Category>) -> Classi
 
   var children = List.filled(categories.size, List<Size>()), positions = Map<Text, Size>()
   for at, category in categories {
-    invariant children.size == categories.size
     invariant has_positions(categories[..at], positions)
     invariant every earlier in categories[..at] {
       if earlier.parent is some(code) { positions.has(code) }

@@ -120,10 +120,6 @@ pub fn Grid.totals(self) -> Totals {
 
   var all = List<Total>()
   for whole in 0..@cell_count() {
-    invariant every total in all {
-      any way: Way { is_total(self, way, total) }
-    }
-
     invariant every done in 0..whole {
       every way: Way { has_total(self, all, way, done) }
     }

@@ -96,7 +96,6 @@ pub proof fn releases_are_safe_together(
       }
     }
   } by {
-    prove subtraction.includes(end, reader)
     grid.has_every_total(table, last.totals.all, basic, end)
     subtraction.mergers_add_nothing(totals, basic, end, totals.size)
     subtraction.settled_is_final(totals, reader, end)

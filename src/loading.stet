@@ -58,11 +58,6 @@ pub fn load(
   cells = grid.place(figures)
   grid.add_up()
   for at, figure in figures {
-    invariant every done in 0..at {
-      grid.values[cells[done]] == figures[done].value
-        and grid.businesses[cells[done]] == figures[done].businesses
-    }
-
     if grid.values[cells[at]] != figure.value or grid.businesses[cells[at]] != figure.businesses {
       fail invalid("figures[{at}]", "is a total, and its parts don't add up to it")
     }
@@ -115,13 +110,6 @@ fn Grid.place(edit self, figures: [Figure]) -> List<Size> {
   var cells = List<Size>(), is_taken = List.filled(@cell_count(), false), magnitude: i128 = 0
   for at, figure in figures {
     invariant is_same_shape(self, old self) and cells.size == at
-    invariant every done in 0..at {
-      is_named(old self, cells[done], figures[done].region, figures[done].industry)
-    }
-
-    invariant every cell in 0..@values.size {
-      cells.has(cell) or is_same_cell(self, old self, cell)
-    }
 
     cell = @find(figure.region, figure.industry)
       else fail invalid("figures[{at}]", "names a region or an industry that isn't listed")
@@ -161,10 +149,6 @@ fn Grid.add_up(edit self) {
 
   for cell in reverse 0..@cell_count() {
     invariant is_added_from(self, :value, cell) and is_added_from(self, :businesses, cell)
-    invariant is_same_shape(self, old self)
-    invariant every other in 0..@values.size {
-      if is_finest(old self, other) { is_same_cell(self, old self, other) }
-    }
 
     parts = @split(cell)
     if parts.is_empty() { continue }
@@ -172,10 +156,13 @@ fn Grid.add_up(edit self) {
     spec before = self
     @values[cell] = parts.sum(part => @values[part])
     @businesses[cell] = parts.sum(part => @businesses[part])
+
+    // The counts of businesses add up for the same reason as the figures.
     proof adds_one_more(before, self, :value, cell, parts)
     proof adds_one_more(before, self, :businesses, cell, parts)
   }
 
+  // Each total was added in one way, and that makes it right in the other.
   proof adds_up_both_ways(self, :value)
   proof adds_up_both_ways(self, :businesses)
 }

@@ -156,9 +156,6 @@ pub proof fn mergers_add_nothing(totals: [Total], basic: [Total], known: [Bool],
 proof fn merger_is_unsolvable(total: [Size], one: [Size], other: [Size], known: [Bool]) {
   require not is_solvable(one, known), not is_solvable(other, known)
   claim if is_merger(total, one, other) { not is_solvable(total, known) }
-
-  prove every cell in one { not is_sole_unknown(one, known, cell) }
-  prove every cell in other { not is_sole_unknown(other, known, cell) }
 }
 
 // ## Following the chains
@@ -201,7 +198,6 @@ pub fn Totals.recover(self, start: [Bool]) -> Recovery {
   var waiting = Deque.of(List.filled_by(@all.size, at => Size(at)))
   loop {
     invariant is_chain(@all, start, steps)
-    invariant every taken in steps { not is_in(start, taken.cell) }
     invariant every cell: Int {
       is_in(known, cell) == (is_in(start, cell) or finds(steps, cell))
     }

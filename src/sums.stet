@@ -125,7 +125,6 @@ proof fn adds_up_both_ways(table: Grid, measure: Measure) {
     }
   } by {
     spec cell = region * table.industries.categories.size + industry
-    prove 0 <= cell < table.values.size
     prove region_of(table, cell) == region and industry_of(table, cell) == industry
   }
 
@@ -164,8 +163,6 @@ proof fn adds_up_by_industry(table: Grid, measure: Measure, region: Int, industr
 
     prove every column in columns {
       amount(table, measure, region, column) == rows.sum(row => amount(table, measure, row, column))
-    } by {
-      prove is_added(table, measure, region, column)
     }
 
     swap_sums(table, measure, rows, columns)
@@ -173,11 +170,6 @@ proof fn adds_up_by_industry(table: Grid, measure: Measure, region: Int, industr
       rows,
       row => amount(table, measure, row, industry),
       row => columns.sum(column => amount(table, measure, row, column)),
-    )
-    sum_same(
-      columns,
-      column => amount(table, measure, region, column),
-      column => rows.sum(row => amount(table, measure, row, column)),
     )
   }
 }
