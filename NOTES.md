@@ -11,6 +11,9 @@
    An older one has to be drafted and approved here, and one that leaked can't be recorded at all.
 4. **Do readers know which cells have no businesses?** We assume that they do, which is the safer
    guess. So such a cell is always a known 0, and is never blanked.
+5. **May the choice of blanks give a hint?** Protection always blanks the small figures, so a reader
+   who knows that can guess at a blank's size, or at which blank is the confidential one. We take
+   rule 5 to be about what's shown, given which cells are blank.
 
 ## Rules that must always hold
 1. Nobody can work out a confidential figure from the approved releases, taken together, by

@@ -65,26 +65,59 @@ then give it away:
 | `GET /healthz` | anyone | Says whether the server is ready |
 
 ## What's proved, and what's tested
-The proofs start from a table's list of totals and the list of its released cells. They're about a
-reader who also knows which cells are empty, and who solves one total with one unknown at a time.
-They say nothing about a cleverer one (NOTES.md).
+The proofs are about a reader who knows which cells are empty, and who solves one total with one
+unknown at a time. They say nothing about a cleverer one (NOTES.md).
 
 **Proved**
-- The check that's run at each approval passes a draft exactly when no chain, of any length, leads
-  from it and the earlier releases to a confidential figure.
-- A draft's list of leaks has every confidential figure that can be worked out, and no other.
-- Each figure that passes the check is the table's own, isn't confidential, and is listed as
-  released. A figure that has been released is never blank, and protection never chooses one.
-- Unless what's already known leaks by itself, protection leaves a draft with no leak. The routine
-  that picks its blanks picks only ones that are needed, given the cells that it's offered.
+- *Tables.* A table that's accepted has the categories and the minimum that were given. A finest
+  cell that was left out is empty, and every total, of figures or of businesses, is the sum of its
+  parts, both by region and by industry.
+- *Totals.* A draft is checked against every one-level total of its own table, and nothing else. A
+  total that spans several levels gives a reader no more than those do.
+- *Approval.* Its check passes a draft exactly when no chain, of any length, leads from it and the
+  earlier releases to a confidential figure. Whatever is published passed that check, on a draft
+  that was read in the same transaction, and the approval route only publishes the revision that
+  the officer named.
+- *Sheets.* A sheet has the headings that its draft asked for, in that order. Each entry is blank,
+  or is the table's figure for the region and the industry in its headings.
+- *All of a table's releases together,* however many there are. No chain leads from their sheets to
+  a confidential figure, a figure counts as released exactly when an earlier sheet shows it, and no
+  later sheet blanks it.
+- *What's withheld.* Two drafts with the same headings, blanks and shown figures have the same
+  sheet, whatever their other figures, counts of businesses and reasons for a blank. Which cells are
+  blank does depend on those.
+- *Leaks.* A draft's list has every confidential figure that can be worked out, and no other. Each
+  hidden figure that can be worked out has steps that end in it. A step solves one total, with the
+  table's own figures, and uses only those that are public or that an earlier step found.
+- *Protection.* Unless what's already known leaks by itself, it leaves a draft with no leak. It
+  never chooses a released figure, and its blanks aren't saved if the table's count of releases has
+  changed meanwhile. The routine that picks them picks only ones that are needed, given the cells
+  that it's offered.
+
+**Where the proofs stop**
+- They can't see what a SQL statement does. They take it that a table, a draft and a release are
+  read back as they were made, and that an approval reads all of its table's earlier releases. It's
+  proved that the check then uses the table and the releases that were read. The claims on all the
+  releases together (src/history.stet) rest on that.
+- They end at the values, and don't cover the handlers that put them in replies, or the JSON.
+- They're about calls that return. That none panics is only tested.
+
+**Checked as it runs**
+- On every load, each given figure is compared with its cell once the totals have been added up, and
+  the table is refused if one differs.
+- The database never lets a table or a release be updated, a release be deleted, or a drafter
+  approve their own draft. It also refuses a release whose number is taken, which stops an approval
+  that missed an earlier release, or that raced with one.
 
 **Only tested**
-- Adding up a table, listing its totals, the steps that are shown for a leak, and that the blanks
-  are the small ones. Random tables go through several releases beside a slow, independent reader.
-- Saving and loading, laying figures out in rows, and who may call each route. The tests include
-  approvals and edits that race, crashes during an approval, and generated requests.
+- Saving and reading back. Random tables, with various minimums, go through overlapping drafts and
+  releases on the real server, beside a slow, independent reader. That reader then attacks what the
+  public routes return. Other tests have approvals and edits that race, crashes during an approval,
+  and generated requests.
+- That a valid table or draft is accepted, that the blanks are the small ones, and a step's wording
+  and the sources that it names.
+- Who may call each route. A stranger and an admin get the same replies from two servers whose
+  withheld figures and counts differ, and can't tell that there's a draft. Times, and how long a
+  reply takes, aren't compared.
 - Size. test/largest.py takes tables of 250,000 cells through the built program, where each
-  request has taken under half a second.
-
-**Checked by the database:** a table or a release is never updated, a release is never deleted, its
-approver isn't its drafter, and two approvals that didn't see each other can't both be saved.
+  request has taken under half a second. It also follows a chain across a thousand releases.
