@@ -50,6 +50,11 @@ fn table_body(
     .finish()
 }
 
+// The sample with one figure changed, which makes it another table for each `south_retail`.
+fn other_table_body(name: Str, south_retail: Int, min_businesses: Int = 3) -> Text {
+  table_body(name, samples.figures(south_retail), min_businesses)
+}
+
 // Runs the scene with a statistician and an officer, once the sample is loaded as table 1.
 fn with_table(scene: fn(TestClient, TestClient)) {
   with_server(() => {
@@ -102,7 +107,7 @@ test "only an admin hands out tokens, and a new token ends the last one" {
 
 test "a loaded table has its totals, and outlasts a restart" {
   with_table((sam, olga) => {
-    expect sam.post("/tables", table_body("Wages")).int_at("confidential_cells") == 1
+    expect sam.post("/tables", other_table_body("Wages", 1)).int_at("confidential_cells") == 1
     kill()
     start([])
     expect olga.get("/tables").text_at("items.1.name") == "Wages"
@@ -184,7 +189,7 @@ test "a draft can be deleted, and goes with its table" {
 
 test "deleting a draft or a table leaves the others" {
   with_table((sam, _) => {
-    for name in ["Wages", "Profit"] { _ = sam.post("/tables", table_body(name)) }
+    for at, name in ["Wages", "Profit"] { _ = sam.post("/tables", other_table_body(name, at)) }
     for table_id in [1, 1, 1, 2, 3] { _ = add_part(sam, "UK", "All", table_id) }
     expect sam.delete("/drafts/2").status() == 204 and sam.delete("/tables/2").status() == 204
 
@@ -331,7 +336,7 @@ test "a chain runs through every earlier release, however old" {
 
 test "one table's releases don't count as another's" {
   with_table((sam, olga) => {
-    _ = sam.post("/tables", table_body("Wages"))
+    _ = sam.post("/tables", other_table_body("Wages", 1))
     expect approve(olga, add_part(sam, "North", "Mining", table_id: 2)).status() == 201
 
     york = add_part(sam, "York", "Mining")
@@ -352,7 +357,7 @@ test "a table is published under the minimum that it was loaded with" {
       (11, "Hull York North", "[[null],[null],[160]]"),
       (13, "Hull York North", "[[null],[null],[null]]"),
     ] {
-      body = table_body("At least {minimum}", min_businesses: minimum)
+      body = other_table_body("At least {minimum}", south_retail: minimum, min_businesses: minimum)
       table_id = sam.post("/tables", body).int_at("id")
       expect olga.get("/tables/{table_id}").int_at("min_businesses") == minimum
 
@@ -782,10 +787,12 @@ test "outsiders see nothing of a table or its drafts until one is approved" {
 
 fn set_up_office(name: Str) -> Customer {
   (sam, olga) = (hire(name, :statistician), hire("{name}'s officer", :officer))
-  _ = sam.post("/tables", table_body(name))
+  loaded = sam.get("/tables").int_at("items.size")
+  _ = sam.post("/tables", other_table_body(name, south_retail: 2000 + loaded))
 
   // This leaves a name free, so that the search has a table that it can load again.
-  _ = sam.delete("/tables/{sam.post("/tables", table_body("spare")).int_at("id")}")
+  spare = sam.post("/tables", other_table_body("spare", 1)).int_at("id")
+  _ = sam.delete("/tables/{spare}")
   (first, second) = (add_draft(sam, "North Hull"), add_draft(sam, "Hull York"))
   _ = steps_to_hull_mining(olga, first)
   _ = set_blanks(sam, second, "York/Retail")

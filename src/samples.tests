@@ -19,7 +19,7 @@ pub const regions: Str = "UK North<UK South<UK Hull<North York<North"
 pub const industries: Str = "All Mining<All Retail<All Farming<All"
 
 // Only mining in Hull has fewer than three businesses.
-pub fn figures() -> List<Figure> {
+pub fn figures(south_retail: Int = 2000) -> List<Figure> {
   [
     figure("Hull", "Mining", 70, businesses: 2),
     figure("Hull", "Retail", 500),
@@ -28,7 +28,7 @@ pub fn figures() -> List<Figure> {
     figure("York", "Retail", 800),
     figure("York", "Farming", 30),
     figure("South", "Mining", 300),
-    figure("South", "Retail", 2000),
+    figure("South", "Retail", south_retail),
     figure("South", "Farming", 600),
   ]
 }
