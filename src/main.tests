@@ -346,6 +346,18 @@ test "one table's releases don't count as another's" {
   })
 }
 
+test "loading a table again under another name doesn't get around its releases" {
+  with_table((sam, olga) => {
+    expect approve(olga, add_draft(sam, "North")).status() == 201
+
+    // As a table of its own, the copy could release York, and so give away Hull.
+    again = sam.post("/tables", table_body("Turnover (final)"))
+    expect again.status() == 409 and again.text_at("code") == "already_loaded"
+    expect again.text_at("error").contains("table 1")
+    expect sam.get("/tables").int_at("items.size") == 1
+  })
+}
+
 test "a table is published under the minimum that it was loaded with" {
   with_server(() => {
     (sam, olga) = (hire("sam", :statistician), hire("olga", :officer))
