@@ -12,7 +12,9 @@ import server/test_db
 import ./grid { Figure }
 import ./samples { categories, figure }
 import ./sheet { Sheet }
-import ./slow_reader { Place, Reader, World, as_categories, pairs, place_named, random_subset }
+import ./slow_reader {
+  Place, Reader, Upload, World, as_categories, pairs, place_named, random_subset,
+}
 
 with scenarios
 
@@ -439,16 +441,20 @@ data ModelDraft {
   revision: Int = 1,
 }
 
-fn load_at_random(edit rng: random.Rng, sam: TestClient, name: Str) -> ModelTable {
-  world = slow_reader.random_world(edit rng)
+fn load(sam: TestClient, name: Str, upload: Upload, min_businesses: Int) -> Reply {
   body = json.object()
     .put("name", name)
-    .put("min_businesses", world.min_businesses)
-    .put("regions", as_categories(world.regions))
-    .put("industries", as_categories(world.industries))
-    .put("figures", world.finest.values())
+    .put("min_businesses", min_businesses)
+    .put("regions", upload.regions)
+    .put("industries", upload.industries)
+    .put("figures", upload.figures)
     .finish()
-  id = sam.post("/tables", body).int_at("id")
+  sam.post("/tables", body)
+}
+
+fn load_at_random(edit rng: random.Rng, sam: TestClient, name: Str) -> ModelTable {
+  world = slow_reader.random_world(edit rng)
+  id = load(sam, name, world.upload(), world.min_businesses).int_at("id")
   ModelTable { id, world, reader: world.reader(), known: world.empty_places() }
 }
 
@@ -594,7 +600,62 @@ test "overlapping drafts of two random tables agree with the slow reader" (seed:
   })
 }
 
+// Returns other figures with the same overall total, or none if there aren't two to change.
+fn with_one_moved(take upload: Upload) -> Upload? {
+  from = try upload.figures.find_where(given => given.businesses > 0)
+  to = try upload.figures.find_last_where(given => given.businesses > 0)
+  if from == to { return none }
+
+  upload.figures[from].value -= 1
+  upload.figures[to].value += 1
+  upload
+}
+
+test "the same figures are never two tables, however they're laid out" (seed: u32) {
+  set_time_limit(5m)
+  with_server(() => {
+    sam = hire("sam", :statistician)
+    var rng = random.new(seed)
+    for _ in 0..10 {
+      world = slow_reader.random_world(edit rng)
+      var uploads = [world.upload(), world.rearranged(edit rng)]
+      rng.shuffle(edit uploads)
+
+      // A table that only has the same total is no copy, and mustn't hide one that is.
+      if with_one_moved(uploads[0]) is some(other) {
+        expect load(sam, "Other", other, 3).status() == 201
+      }
+
+      expect load(sam, "First", uploads[0], 2 + rng.below(3)).status() == 201
+      again = load(sam, "Again", uploads[1], 2 + rng.below(3))
+      if world.finest.is_empty() {
+        expect again.status() == 201
+      } else {
+        expect again.status() == 409 and again.text_at("code") == "already_loaded"
+      }
+
+      tables = sam.get("/tables")
+      for at in 0..tables.int_at("items.size") {
+        expect sam.delete("/tables/{tables.int_at("items.{at}.id")}").status() == 204
+      }
+    }
+  })
+}
+
 // ## Several callers at once, and failures
+
+test "of two copies of a table that are loaded at once, only one is kept" {
+  with_server(() => {
+    staff = [hire("sam", :statistician), hire("sue", :statistician)]
+    replies = simulate(only: [], () => tasks.map_index(2, at => {
+      staff[at].post("/tables", table_body("Copy {at}"))
+    }))
+
+    expect replies.map(reply => reply.status()).sorted() == [201, 409]
+    expect replies.any(reply => reply.contains(`"code":"already_loaded"`))
+    expect staff[0].get("/tables").int_at("items.size") == 1
+  })
+}
 
 test "of two drafts that leak together, only one is published" {
   with_table((sam, olga) => {

@@ -153,6 +153,51 @@ pub fn random_subset(edit rng: random.Rng, count: Size) -> List<Size> {
   copy all[..1 + rng.below(count)]
 }
 
+// What a statistician sends to load a table, apart from its name and its minimum.
+pub data Upload { regions: List<Category>, industries: List<Category>, figures: List<Figure> }
+
+pub fn World.upload(self) -> Upload {
+  Upload {
+    regions: as_categories(@regions),
+    industries: as_categories(@industries),
+    figures: @finest.values(),
+  }
+}
+
+// The same figures, as someone else might lay them out: in another order, with other headings and
+// groups, perhaps in less detail, and with the empty cells written out.
+pub fn World.rearranged(self, edit rng: random.Rng) -> Upload {
+  (rows, columns) = (random_split(edit rng, @regions), random_split(edit rng, @industries))
+  Upload {
+    regions: regrouped(edit rng, rows),
+    industries: regrouped(edit rng, columns),
+    figures: pairs(rows, columns).map(place => Figure {
+      region: "{place.0}",
+      industry: "{place.1}",
+      value: @value(place),
+      businesses: @businesses(place),
+    }),
+  }
+}
+
+fn random_split(edit rng: random.Rng, tree: [Int]) -> List<Int> {
+  choices = splits(tree, 0)
+  var chosen = copy choices[rng.below(choices.size)]
+  rng.shuffle(edit chosen)
+  chosen
+}
+
+fn regrouped(edit rng: random.Rng, finest: [Int]) -> List<Category> {
+  groups = [
+    Category { code: "all", name: "All" },
+    Category { code: "some", name: "Some", parent: "all" },
+  ]
+
+  copy groups[..] + finest.map(at => {
+    Category { code: "{at}", name: "Number {at}", parent: groups[rng.below(2)].code }
+  })
+}
+
 pub fn as_categories(tree: [Int]) -> List<Category> {
   List.filled_by(tree.size, at => {
     Category { code: "{at}", name: "{at}", parent: if at == 0 { none } else { "{tree[at]}" } }
