@@ -4,9 +4,12 @@
 1. **Is one unknown at a time enough?** The spec's reader solves totals that have one unknown, and
    that is who the service stops. A reader who combines several totals at once, who uses the fact
    that a figure can't be negative, or who is one of the businesses in a blank cell may learn more.
-2. **Can the same figures be loaded twice?** Subtractions are followed through all the releases of
-   one table. Two tables are taken to be unrelated, so figures that share totals have to be loaded
-   as one table. For the same reason a table can't be revised once it has a release.
+2. **Can two tables share figures?** Subtractions are followed through the releases of one table, so
+   a copy of a loaded table is refused (below). Any other two tables are taken to be unrelated. So
+   a table that's loaded again with one figure revised, or for just one region, can give away the
+   first one's blanks with no warning. So can a copy that was loaded before copies were refused.
+   The alternative is to have each table name those that it revises or overlaps, and count their
+   releases too.
 3. **What about releases from before this service?** It only knows those that were approved in it.
    An older one has to be drafted and approved here, and one that leaked can't be recorded at all.
 4. **Do readers know which cells have no businesses?** We assume that they do, which is the safer
@@ -36,6 +39,10 @@
   add up to less than 2^63. A figure with no businesses has to be 0.
 - A table has at most 5,000 regions, 5,000 industries and 250,000 cells, and a figure that's loaded
   has at most a billion businesses. No two tables have the same name.
+- A table gets 409 `already_loaded` if it's a copy of another: they have the same overall total and
+  count of businesses, and all the finest figures of one are in the other, under the same codes.
+  Names, order, grouping and the minimum make no difference. A table with no businesses is no copy.
+  So a table's headings and minimum can't be changed once it has a release.
 - A chain may pass through cells that aren't in any draft or release, and may end at one.
 - Protection keeps the blanks that are there. It then shows every figure that it safely can, largest
   first and ignoring signs, so it prefers several small blanks to one larger one. Among equal

@@ -49,7 +49,7 @@ then give it away:
 |-|-|-|
 | `POST /accounts` | admin | Adds `{name, role}`, where the role is `statistician`, `officer` or `admin` |
 | `POST /accounts/:id/token` | admin | Issues a token, and ends the last one |
-| `POST /tables` | statistician | Loads a table like examples/turnover.json |
+| `POST /tables` | statistician | Loads a table like examples/turnover.json, or gets 409 with the code `name_taken` or `already_loaded` |
 | `GET /tables`, `GET /tables/:id` | staff | Lists tables, or shows one with all its figures |
 | `DELETE /tables/:id` | statistician | Deletes one that has no release, and its drafts |
 | `POST /drafts` | statistician | Drafts `{table_id, title, regions, industries}`. Leave out a list to have all |
@@ -66,7 +66,8 @@ then give it away:
 
 ## What's proved, and what's tested
 The proofs are about a reader who knows which cells are empty, and who solves one total with one
-unknown at a time. They say nothing about a cleverer one (NOTES.md).
+unknown at a time, within one table. They say nothing about a cleverer one, or about two tables that
+share figures (NOTES.md).
 
 **Proved**
 - *Tables.* A table that's accepted has the categories and the minimum that were given. A finest
@@ -114,6 +115,7 @@ unknown at a time. They say nothing about a cleverer one (NOTES.md).
   releases on the real server, beside a slow, independent reader. That reader then attacks what the
   public routes return. Other tests have approvals and edits that race, crashes during an approval,
   and generated requests.
+- That a copy of a loaded table is refused, even if it's laid out differently or both arrive at once.
 - That a valid table or draft is accepted, that the blanks are the small ones, and a step's wording
   and the sources that it names.
 - Who may call each route. A stranger and an admin get the same replies from two servers whose

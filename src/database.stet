@@ -75,5 +75,12 @@ pub Migrations is db.Schema {
     ),
     db_rules.on_update("release_never_changes", "release", "false"),
     db_rules.on_delete("release_is_never_forgotten", "release", "false"),
+    db.step(
+      "index_stat_table_by_total",
+      """
+        create index concurrently if not exists stat_table_by_total
+        on stat_table ((figures[1]), (businesses[1]))
+        """,
+    ),
   ]
 }

@@ -46,6 +46,20 @@ test "figures of any size load, unless a total could overflow" {
   expect refusal([figure("Hull", "Mining", Int.min_value())]).contains("64 bits")
 }
 
+test "a table is no copy if one figure, count or code differs" {
+  mining = figure("Hull", "Mining", 70, businesses: 2)
+  original = grid_of([mining, figure("York", "Retail", 0)])
+  expect original.is_copy_of(original)
+  for other in [
+    figure("York", "Retail", 1),
+    figure("York", "Retail", 0, businesses: 9),
+    figure("York", "Farming", 0),
+    figure("South", "Retail", 0),
+  ] {
+    expect not original.is_copy_of(grid_of([mining, other]))
+  }
+}
+
 test "a table with too many cells is refused" {
   long = samples.categories("T " + List.filled_by(500, at => "c{at}<T").join(" "))
   expect load(long, long, 3, []) fails error.Error { status: 400, .. }

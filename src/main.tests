@@ -454,8 +454,12 @@ fn load(sam: TestClient, name: Str, upload: Upload, min_businesses: Int) -> Repl
 
 fn load_at_random(edit rng: random.Rng, sam: TestClient, name: Str) -> ModelTable {
   world = slow_reader.random_world(edit rng)
-  id = load(sam, name, world.upload(), world.min_businesses).int_at("id")
-  ModelTable { id, world, reader: world.reader(), known: world.empty_places() }
+  reply = load(sam, name, world.upload(), world.min_businesses)
+
+  // Now and then, a tiny table is a copy of an earlier one.
+  if reply.contains(`"code":"already_loaded"`) { return load_at_random(edit rng, sam, name) }
+
+  ModelTable { id: reply.int_at("id"), world, reader: world.reader(), known: world.empty_places() }
 }
 
 fn draft_at_random(edit rng: random.Rng, sam: TestClient, tables: [ModelTable]) -> ModelDraft {

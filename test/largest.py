@@ -87,14 +87,16 @@ def load(sam, name, regions, industries, figure_at):
         for industry in columns:
             value, count = figure_at(region, industry)
             figures.append(cell(region, industry) | {"value": value, "businesses": count})
-    table = call(sam, "POST", "/tables", {
+    body = {
         "name": name,
         "min_businesses": 3,
         "regions": categories(regions),
         "industries": categories(industries),
         "figures": figures,
-    })
+    }
+    table = call(sam, "POST", "/tables", body)
     assert table["cells"] == 250_000
+    assert call(sam, "POST", "/tables", body | {"name": "a copy"}, [409])["code"] == "already_loaded"
     return table["id"]
 
 
