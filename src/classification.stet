@@ -92,7 +92,19 @@ pub fn Classification.find(self, code: Str) -> Size? {
 // Returns the positions of these codes, or of every category if there's no list. Fails with a 400
 // about `field` unless they're some of the codes, once each.
 pub fn Classification.select(self, field: Str, codes: List<Code>?) -> List<Size> {
-  wanted = codes else return @positions.values()
+  claim if succeeds {
+    every position in result { position < @categories.size }
+  }
+
+  claim if succeeds and codes is some(asked) {
+    result.size == asked.size and every at, code in asked { @categories[result[at]].code == code }
+  }
+
+  claim if succeeds and codes is none {
+    result.size == @categories.size and every at, position in result { position == at }
+  }
+
+  wanted = codes else return List.filled_by(@count(), at => Size(at))
   if wanted.is_empty() { fail invalid(field, "can't be empty") }
 
   var selected = Set<Size>()

@@ -48,6 +48,7 @@ pub fn Proposal.new(
 ) -> Proposal {
   claim identical(result.grid, grid) and identical(result.released_in, released_in)
   claim result.layout == layout
+  claim every cell: Size { result.extra_blanks.has(cell) == extra_blanks.has(cell) }
 
   (totals, confidential, cells) = (grid.totals(), grid.confidential(), layout.cells(grid))
   Proposal {
@@ -123,6 +124,12 @@ pub fn Proposal.protect(edit self) -> List<Size>? {
   claim if result is not none { is_safe(@totals.all, @public(), @confidential) }
   claim if result is some(added) {
     every cell in added { @cells.has(cell) and not @released_in.has(cell) }
+  }
+
+  // It adds just the blanks that it returns, and drops none.
+  claim every cell: Size {
+    @extra_blanks.has(cell)
+      == ((old self).extra_blanks.has(cell) or (result is some(added) and added.has(cell)))
   }
 
   claim identical(self, Proposal { ..old self, extra_blanks: @extra_blanks })
