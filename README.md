@@ -43,7 +43,8 @@ then give it away:
 
 ## Routes
 *Staff* are statisticians and officers. A list takes `limit`, and `after` with the last reply's
-`next`. A write that's repeated with the same `Idempotency-Key` header is done once.
+`next`. A write that's repeated with the same `Idempotency-Key` header is done once, except that
+each request for a token gets a new one.
 
 | Route | Who | What it does |
 |-|-|-|
@@ -91,16 +92,17 @@ share figures (NOTES.md).
   hidden figure that can be worked out has steps that end in it. A step solves one total, with the
   table's own figures, and uses only those that are public or that an earlier step found.
 - *Protection.* Unless what's already known leaks by itself, it leaves a draft with no leak. It
-  never chooses a released figure, and its blanks aren't saved if the table's count of releases has
-  changed meanwhile. The routine that picks them picks only ones that are needed, given the cells
-  that it's offered.
+  keeps the blanks that are there and never chooses a released figure, and its blanks aren't saved
+  if the table's count of releases has changed meanwhile. The routine that picks them picks only
+  ones that are needed, given the cells that it's offered.
 
 **Where the proofs stop**
 - They can't see what a SQL statement does. They take it that a table, a draft and a release are
   read back as they were made, and that an approval reads all of its table's earlier releases. It's
   proved that the check then uses the table and the releases that were read. The claims on all the
   releases together (src/history.stet) rest on that.
-- They end at the values, and don't cover the handlers that put them in replies, or the JSON.
+- They end at the values, and don't cover the JSON, or the handlers that take values from a request
+  and then save them or put them in a reply, except as said above.
 - They're about calls that return. That none panics is only tested.
 
 **Checked as it runs**
@@ -123,3 +125,4 @@ share figures (NOTES.md).
   reply takes, aren't compared.
 - Size. test/largest.py takes tables of 250,000 cells through the built program, where each
   request has taken under half a second. It also follows a chain across a thousand releases.
+  Protecting a table whose totals have thousands of parts can take two seconds.
