@@ -1,50 +1,32 @@
 # Notes
 
 ## Open questions for the owner
-1. **Is one unknown at a time enough?** The spec's reader solves totals that have one unknown, and
-   that is who the service stops. A reader who combines several totals at once, who uses the fact
-   that a figure can't be negative, or who is one of the businesses in a blank cell may learn more.
-   Combining totals gave an exact confidential figure in 24 of 100 random, protected tables of 10
-   by 10, with a tenth of the cells confidential. And a row of `500, blank, blank, 500` shows that
-   both blanks are 0. Stopping those takes a stronger check, and more blanks.
-2. **Can two tables share figures?** Subtractions are followed through the releases of one table, so
-   a copy of a loaded table is refused (below). Any other two tables are taken to be unrelated. So
-   a table that's loaded again with one figure revised, or for just one region, can give away the
-   first one's blanks with no warning. So can a copy that was loaded before copies were refused.
-   The alternative is to have each table name those that it revises or overlaps, and count their
-   releases too.
-3. **What about releases from before this service?** It only knows those that were approved in it.
-   An older one has to be drafted and approved here, and one that leaked can't be recorded at all.
-4. **Do readers know which cells have no businesses?** We assume that they do, which is the safer
-   guess. So such a cell is always a known 0, and is never blanked.
-5. **May the choice of blanks give a hint?** Protection always blanks the small figures, so a reader
-   who knows that can guess at a blank's size, or at which blank is the confidential one. We take
-   rule 5 to be about what's shown, given which cells are blank. In `9507, blank, blank, 4, 500`
-   with one confidential figure, the other blank is at most 4, so the secret is 8999 to 9003 if none
-   is negative. The alternative is to demand a margin around each one, which means larger blanks.
-6. **May two confidential figures protect each other?** They do now. So `610, blank, blank, 500`
-   gives a sum of 110, even if that's of just two businesses, and each then knows the other's figure.
-   The alternative is to treat such a sum as confidential too.
-7. **Should a blank that's set by hand be protected?** Only figures with too few businesses are. One
-   that's blanked for another reason, as when a business dominates it, may be worked out with no
-   warning, and the next draft shows it. The alternative is to let a table mark it as confidential.
-8. **Should an officer look again when a blank lapses?** If another release shows a figure after the
-   officer saw it blank, their approval still goes through, and the sheet shows it. It's public by
-   then, and leaks are looked for again. The alternative is a 409 after any new release.
+None.
 
 ## Rules that must always hold
-1. Nobody can work out a confidential figure from the approved releases, taken together, by
-   repeatedly solving totals that have one unknown.
+1. Nobody can work out a confidential figure, whether it's marked or has too few businesses, from
+   its table's approved releases, taken together, by repeatedly solving totals that have one unknown.
 2. A published figure is exactly the whole number that was loaded, and a release never changes.
 3. A figure that has been released counts as known from then on, and is never blanked.
-4. Nothing is published until a disclosure officer approves the very draft that they reviewed.
-5. Only statisticians and officers see a withheld figure, a count of businesses, or why a cell is
-   blank.
+4. Nothing is published until a disclosure officer approves the very draft that they reviewed. But a
+   blank that they reviewed may be shown once another release has made its figure public.
+5. Only statisticians and officers see a withheld figure, a count of businesses, why a cell is
+   blank, a table's marks or its `separate_from`.
 6. Every leak is shown, with steps that a reader could really take.
+7. No table is loaded beside one that it resembles, unless it was declared separate from it, even if
+   both arrive at once. None is ever loaded beside a copy.
 
 ## Other rules
 - A figure is confidential, at any level, if it has at least one business and fewer than its table's
-  `min_businesses`, which is 2 or more. There's no rule about one business dominating a cell.
+  `min_businesses`, which is 2 or more, or if it was marked with `"confidential": true` in the load.
+  `false` is the same as leaving that out, and never lifts the minimum. Marking a total doesn't mark
+  its parts, and marking a figure with no businesses gets 400.
+- `confidential_cells` counts each confidential cell once. A table's `marked` lists its marks row by
+  row, and is empty for one that was loaded before there were marks.
+- A blank's reason is `confidential` if it has too few businesses, or else `marked` if it's marked,
+  or else `extra`. An extra blank isn't protected, even if it was set by hand.
+- Readers are taken to know which cells have no businesses. So such a cell is always a known 0, and
+  is never blanked.
 - Regions form one tree, as do industries. The overall total is listed first, and every other
   category comes after its parent.
 - Totals are added up from the finest cells, so each business has to be counted in just one of
@@ -58,8 +40,15 @@
   long and aren't ASCII.
 - A table gets 409 `already_loaded` if it's a copy of another: they have the same overall total and
   count of businesses, and all the finest figures of one are in the other, under the same codes.
-  Names, order, grouping and the minimum make no difference. A table with no businesses is no copy.
-  So a table's headings and minimum can't be changed once it has a release.
+  Names, order, grouping, marks and the minimum make no difference. A table with no businesses is no
+  copy. So a table's headings, marks and minimum can't be changed once it has a release.
+- A finest figure that has businesses *matches* if the other table has the same value and count of
+  businesses under the same codes, at any level. Two tables *resemble* each other if, for either
+  one, more than half of those figures match. Marks and releases make no difference.
+- A table that resembles a loaded one gets 409 `already_loaded` too, unless its `separate_from` has
+  that one's id and it isn't a copy. The message names the lowest id that's in the way.
+- An id in `separate_from` that's repeated, or isn't a loaded table, gets 400. The list is shown in
+  ascending order on the table and on each of its drafts, and stays as loaded if one is deleted.
 - A chain may pass through cells that aren't in any draft or release, and may end at one.
 - Protection keeps the blanks that are there. It then shows every figure that it safely can, largest
   first and ignoring signs, so it prefers several small blanks to one larger one. Among equal

@@ -5,7 +5,7 @@ loads a **table** of figures by nested region and industry, and picks some of it
 as a **draft**. The service blanks each figure that describes too few businesses, follows chains of
 subtraction through the draft and the table's earlier releases, shows each leak step by step, and
 picks small extra cells to blank. A disclosure officer's approval makes the draft a public
-**release**. NOTES.md has the open questions and the rules.
+**release**. NOTES.md has the rules.
 
 ## Running it
 It needs Postgres 14 or later. `stet build` writes the program to tmp/main, and `stet release` to
@@ -65,10 +65,25 @@ each request for a token gets a new one.
 | `GET /releases`, `GET /releases/:id` | anyone | Lists releases, or shows one. A blank is `null` |
 | `GET /healthz` | anyone | Says whether the server is ready |
 
+## Limits
+- **One unknown at a time.** A reader who combines several totals at once, who uses the fact that a
+  figure can't be negative, or who is one of the businesses in a blank cell may learn more. Combining
+  totals gave an exact confidential figure in 24 of 100 random, protected tables of 10 by 10, with a
+  tenth of the cells confidential. And a row of `500, blank, blank, 500` shows that both blanks are 0.
+- **Releases from before this service.** It only knows those that were approved in it. An older one
+  has to be drafted and approved here, and one that leaked can't be recorded at all.
+- **The choice of blanks is a hint.** Protection always blanks the small figures, so a reader can
+  guess at a blank's size, or at which one is confidential. In `9507, blank, blank, 4, 500` with one
+  confidential figure, the other blank is at most 4, so the secret is 8999 to 9003 if none is negative.
+- **Two confidential figures may protect each other.** So `610, blank, blank, 500` gives their sum,
+  110, even if that's of just two businesses, and each then knows the other's figure.
+- **A blank that's set by hand isn't protected.** It may be worked out with no warning, and the next
+  draft shows it.
+
 ## What's proved, and what's tested
 The proofs are about a reader who knows which cells are empty, and who solves one total with one
 unknown at a time, within one table. They say nothing about a cleverer one, or about two tables that
-share figures (NOTES.md).
+share figures (Limits, above).
 
 **Proved**
 - *Tables.* A table that's accepted has the categories and the minimum that were given. A finest
