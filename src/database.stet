@@ -82,5 +82,10 @@ pub Migrations is db.Schema {
         on stat_table ((figures[1]), (businesses[1]))
         """,
     ),
+    // These ids have no foreign key, since the list stays as it is if one of them is deleted.
+    db.step(
+      "add_stat_table_separate_from",
+      "alter table stat_table add column separate_from bigint[] not null default array[]::bigint[]",
+    ),
   ]
 }

@@ -103,15 +103,18 @@ data Blank is Json { figure: format.Flat<Figure>, reason: Reason }
 data Shown is Json {
   summary: format.Flat<Summary>,
   min_businesses: Int,
+  separate_from: List<Int>,
   sheet: Sheet,
   blanks: List<Blank>,
 }
 
 fn show(insider: Insider, edit tx: Tx, id: Int) -> Shown {
   Draft { summary, proposal: proposed, .. } = fetch(edit tx, insider, id)
+  separate_from = stat_tables.separate_from(edit tx, insider, summary.table_id)
   Shown {
     summary: format.Flat(summary),
     min_businesses: proposed.grid.min_businesses,
+    separate_from,
     sheet: Sheet(proposed),
     blanks: proposed.cells.filter_map(cell => {
       reason = try proposed.reason_to_blank(cell)

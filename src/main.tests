@@ -52,9 +52,20 @@ fn table_body(
     .finish()
 }
 
-// The sample with one figure changed, which makes it another table for each `south_retail`.
-fn other_table_body(name: Str, south_retail: Int, min_businesses: Int = 3) -> Text {
-  table_body(name, samples.figures(south_retail), min_businesses)
+// Adds `separate_from` to a table's body.
+fn separate(body: Str, ids: [Int]) -> Text {
+  `{"separate_from":` + "{json.encode(ids)},{body[1..]}"
+}
+
+fn table_ids(client: TestClient) -> List<Int> {
+  listed = client.get("/tables")
+  List.filled_by(listed.int_at("items.size"), at => listed.int_at("items.{at}.id"))
+}
+
+// Loads the sample with one figure changed, as different data from every table that's there.
+fn load_other(sam: TestClient, name: Str, south_retail: Int, min_businesses: Int = 3) -> Reply {
+  body = table_body(name, samples.figures(south_retail), min_businesses)
+  sam.post("/tables", separate(body, table_ids(sam)))
 }
 
 // Runs the scene with a statistician and an officer, once the sample is loaded as table 1.
@@ -109,7 +120,7 @@ test "only an admin hands out tokens, and a new token ends the last one" {
 
 test "a loaded table has its totals, and outlasts a restart" {
   with_table((sam, olga) => {
-    expect sam.post("/tables", other_table_body("Wages", 1)).int_at("confidential_cells") == 1
+    expect load_other(sam, "Wages", 1).int_at("confidential_cells") == 1
     kill()
     start([])
     expect olga.get("/tables").text_at("items.1.name") == "Wages"
@@ -139,6 +150,39 @@ test "a table that was loaded by mistake can be deleted" {
     expect olga.delete("/tables/1").status() == 403
     expect sam.delete("/tables/1").status() == 204
     expect sam.get("/tables/1").status() == 404 and sam.delete("/tables/1").status() == 404
+  })
+}
+
+test "staff see which tables one was declared separate from, even after they're deleted" {
+  with_table((sam, olga) => {
+    expect load_other(sam, "Second", 2010).int_at("id") == 2
+    third = separate(table_body("Third", samples.figures(2020)), [2, 1])
+    expect sam.post("/tables", third).int_at("id") == 3
+    for (id, expected) in [(3, "[1,2]"), (1, "[]"), (2, "[1]")] {
+      draft = add_part(sam, "York", "All", table_id: id)
+      expect olga.get("/drafts/{draft}").json_at("separate_from") == expected
+      expect olga.get("/tables/{id}").json_at("separate_from") == expected
+    }
+
+    expect sam.delete("/tables/1").status() == 204
+    expect sam.get("/tables/3").json_at("separate_from") == "[1,2]"
+    expect sam.get("/drafts/1").json_at("separate_from") == "[1,2]"
+  })
+}
+
+test "a table can only be separate from loaded tables, once each" {
+  with_table((sam, _) => {
+    body = table_body("Next quarter", samples.figures(2010))
+
+    // The new table would be number 2.
+    for (ids, at) in [("[2]", 0), ("[99]", 0), ("[-1]", 0), ("[1,1]", 1), ("[1,0]", 1)] {
+      reply = sam.post("/tables", separate(body, json.decode<List<Int>>(ids)))
+      expect reply.status() == 400 and reply.text_at("field") == "separate_from[{at}]"
+    }
+
+    expect table_ids(sam) == [1]
+    expect sam.delete("/tables/1").status() == 204
+    expect sam.post("/tables", separate(body, [1])).status() == 400
   })
 }
 
@@ -191,7 +235,7 @@ test "a draft can be deleted, and goes with its table" {
 
 test "deleting a draft or a table leaves the others" {
   with_table((sam, _) => {
-    for at, name in ["Wages", "Profit"] { _ = sam.post("/tables", other_table_body(name, at)) }
+    for at, name in ["Wages", "Profit"] { _ = load_other(sam, name, at) }
     for table_id in [1, 1, 1, 2, 3] { _ = add_part(sam, "UK", "All", table_id) }
     expect sam.delete("/drafts/2").status() == 204 and sam.delete("/tables/2").status() == 204
 
@@ -338,7 +382,7 @@ test "a chain runs through every earlier release, however old" {
 
 test "one table's releases don't count as another's" {
   with_table((sam, olga) => {
-    _ = sam.post("/tables", other_table_body("Wages", 1))
+    _ = load_other(sam, "Wages", 1)
     expect approve(olga, add_part(sam, "North", "Mining", table_id: 2)).status() == 201
 
     york = add_part(sam, "York", "Mining")
@@ -371,8 +415,8 @@ test "a table is published under the minimum that it was loaded with" {
       (11, "Hull York North", "[[null],[null],[160]]"),
       (13, "Hull York North", "[[null],[null],[null]]"),
     ] {
-      body = other_table_body("At least {minimum}", south_retail: minimum, min_businesses: minimum)
-      table_id = sam.post("/tables", body).int_at("id")
+      reply = load_other(sam, "At least {minimum}", south_retail: minimum, min_businesses: minimum)
+      table_id = reply.int_at("id")
       expect olga.get("/tables/{table_id}").int_at("min_businesses") == minimum
 
       release = approve(olga, add_part(sam, regions, "Mining", table_id)).int_at("release_id")
@@ -441,7 +485,13 @@ data ModelDraft {
   revision: Int = 1,
 }
 
-fn load(sam: TestClient, name: Str, upload: Upload, min_businesses: Int) -> Reply {
+fn load(
+  sam: TestClient,
+  name: Str,
+  upload: Upload,
+  min_businesses: Int,
+  separate_from: [Int] = [],
+) -> Reply {
   body = json.object()
     .put("name", name)
     .put("min_businesses", min_businesses)
@@ -449,12 +499,12 @@ fn load(sam: TestClient, name: Str, upload: Upload, min_businesses: Int) -> Repl
     .put("industries", upload.industries)
     .put("figures", upload.figures)
     .finish()
-  sam.post("/tables", body)
+  sam.post("/tables", separate(body, separate_from))
 }
 
 fn load_at_random(edit rng: random.Rng, sam: TestClient, name: Str) -> ModelTable {
   world = slow_reader.random_world(edit rng)
-  reply = load(sam, name, world.upload(), world.min_businesses)
+  reply = load(sam, name, world.upload(), world.min_businesses, table_ids(sam))
 
   // Now and then, a tiny table is a copy of an earlier one.
   if reply.contains(`"code":"already_loaded"`) { return load_at_random(edit rng, sam, name) }
@@ -630,18 +680,15 @@ test "the same figures are never two tables, however they're laid out" (seed: u3
         expect load(sam, "Other", other, 3).status() == 201
       }
 
-      expect load(sam, "First", uploads[0], 2 + rng.below(3)).status() == 201
-      again = load(sam, "Again", uploads[1], 2 + rng.below(3))
+      expect load(sam, "First", uploads[0], 2 + rng.below(3), table_ids(sam)).status() == 201
+      again = load(sam, "Again", uploads[1], 2 + rng.below(3), table_ids(sam))
       if world.finest.is_empty() {
         expect again.status() == 201
       } else {
         expect again.status() == 409 and again.text_at("code") == "already_loaded"
       }
 
-      tables = sam.get("/tables")
-      for at in 0..tables.int_at("items.size") {
-        expect sam.delete("/tables/{tables.int_at("items.{at}.id")}").status() == 204
-      }
+      for id in table_ids(sam) { expect sam.delete("/tables/{id}").status() == 204 }
     }
   })
 }
@@ -865,10 +912,10 @@ test "outsiders see nothing of a table or its drafts until one is approved" {
 fn set_up_office(name: Str) -> Customer {
   (sam, olga) = (hire(name, :statistician), hire("{name}'s officer", :officer))
   loaded = sam.get("/tables").int_at("items.size")
-  _ = sam.post("/tables", other_table_body(name, south_retail: 2000 + loaded))
+  _ = load_other(sam, name, south_retail: 2000 + loaded)
 
   // This leaves a name free, so that the search has a table that it can load again.
-  spare = sam.post("/tables", other_table_body("spare", 1)).int_at("id")
+  spare = load_other(sam, "spare", 1).int_at("id")
   _ = sam.delete("/tables/{spare}")
   (first, second) = (add_draft(sam, "North Hull"), add_draft(sam, "Hull York"))
   _ = steps_to_hull_mining(olga, first)

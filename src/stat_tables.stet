@@ -9,7 +9,7 @@ import server/owned
 import server/row
 import server/verbs { Verbs }
 import ./access { Insider, Statistician }
-import ./classification { Category, Classification, Name }
+import ./classification { Category, Classification, Name, invalid }
 import ./grid { Figure, Grid, MinBusinesses }
 
 pub fn add_routes(edit router: http.Router<Text>) {
@@ -25,18 +25,23 @@ data NewTable is Json {
   regions: List<Category>,
   industries: List<Category>,
   figures: List<Figure>,
+  separate_from: List<Int> = [],  // The ids of tables that may look like this one, but aren't.
 }
 
 data Loaded is Json { id: Int, cells: Int, confidential_cells: Int }
 
 fn load(statistician: Statistician, edit tx: Tx, new: NewTable) -> Created<Loaded> {
   loaded = grid.load(new.regions, new.industries, new.min_businesses, new.figures)
+  others = tx.all<Int>("select id from {access.tables(statistician.insider)} order by id")
+  check_separate_from(new.separate_from, others)
+
   (regions, industries) = (json.AsText(new.regions), json.AsText(new.industries))
   id = tx.execute_one<Int>("""
     insert into {access.writable_tables(statistician)}
-      (name, min_businesses, regions, industries, figures, businesses, loaded_by)
+      (name, min_businesses, regions, industries, figures, businesses, separate_from, loaded_by)
     values ({new.name}, {new.min_businesses}, {regions}, {industries},
-      {loaded.values}::int8[], {loaded.businesses}::int8[], {statistician.id})
+      {loaded.values}::int8[], {loaded.businesses}::int8[],
+      {new.separate_from}::int8[], {statistician.id})
     on conflict (name) do nothing returning id
     """)
     else fail error.conflict("a table with that name is already loaded", code: "name_taken")
@@ -49,6 +54,16 @@ fn load(statistician: Statistician, edit tx: Tx, new: NewTable) -> Created<Loade
 
   confidential_cells = loaded.confidential().count(is_confidential => is_confidential)
   Created(Loaded { id, cells: loaded.cell_count(), confidential_cells })
+}
+
+// Fails with a 400 unless the ids are of loaded tables, once each.
+fn check_separate_from(ids: [Int], loaded: [Int]) {
+  var unnamed = Set.of(loaded)
+  for at, id in ids {
+    if not unnamed.swap_remove(id) {
+      fail invalid("separate_from[{at}]", "is listed twice, or isn't a loaded table")
+    }
+  }
 }
 
 // Returns the id of another table that has this one's figures. A copy has the same overall total,
@@ -79,6 +94,7 @@ data Shown is Json {
   id: Int,
   name: Text,
   min_businesses: Int,
+  separate_from: List<Int>,
   regions: List<Category>,
   industries: List<Category>,
   values: List<List<Int>>,
@@ -93,11 +109,19 @@ fn show(insider: Insider, edit tx: Tx, id: Int) -> Shown {
     id,
     name: summary.name,
     min_businesses: found.min_businesses,
+    separate_from: separate_from(edit tx, insider, id),
     regions: found.regions.categories,
     industries: found.industries.categories,
     values: found.values.chunks(width).map(row => copy row),
     businesses: found.businesses.chunks(width).map(row => copy row),
   }
+}
+
+// The tables that this one was declared separate from, in ascending order.
+pub fn separate_from(edit tx: Tx, insider: Insider, id: Int) -> List<Int> {
+  tx.all<Int>(
+    "select unnest(separate_from) from {access.tables(insider)} where id = {id} order by 1"
+  )
 }
 
 fn remove(statistician: Statistician, edit tx: Tx, id: Int) {
