@@ -42,11 +42,12 @@ fn table_body(
   name: Str,
   figures: List<Figure> = samples.figures(),
   min_businesses: Int = 3,
+  regions: Str = samples.regions,
 ) -> Text {
   json.object()
     .put("name", name)
     .put("min_businesses", min_businesses)
-    .put("regions", categories(samples.regions))
+    .put("regions", categories(regions))
     .put("industries", categories(samples.industries))
     .put("figures", figures)
     .finish()
@@ -401,6 +402,34 @@ test "loading a table again under another name doesn't get around its releases" 
     expect again.status() == 409 and again.text_at("code") == "already_loaded"
     expect again.text_at("error").contains("table 1")
     expect sam.get("/tables").int_at("items.size") == 1
+  })
+}
+
+fn expect_in_the_way(reply: Reply, id: Int) {
+  expect reply.status() == 409 and reply.text_at("code") == "already_loaded"
+  expect reply.text_at("error").contains("table {id} ")
+}
+
+fn extract_body(name: Str, figures: List<Figure> = samples.figures()) -> Text {
+  table_body(name, copy figures[..6], regions: samples.north)
+}
+
+test "correcting a figure doesn't get around a table's releases" {
+  with_table((sam, olga) => {
+    expect approve(olga, add_draft(sam, "North")).status() == 201
+    expect_in_the_way(sam.post("/tables", table_body("Corrected", samples.figures(2010))), 1)
+    expect table_ids(sam) == [1]
+  })
+}
+
+test "an extract doesn't get around a table's releases, nor a table around an extract's" {
+  with_server(() => {
+    (sam, olga) = (hire("sam", :statistician), hire("olga", :officer))
+    (bodies, first) = ([table_body("Turnover"), extract_body("The North")], each(0, 1))
+    expect sam.post("/tables", bodies[first]).status() == 201
+    expect approve(olga, add_draft(sam, "North")).status() == 201
+    expect_in_the_way(sam.post("/tables", bodies[1 - first]), 1)
+    expect table_ids(sam) == [1]
   })
 }
 

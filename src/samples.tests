@@ -33,6 +33,9 @@ pub fn figures(south_retail: Int = 2000) -> List<Figure> {
   ]
 }
 
+// The first six figures are an extract for these regions.
+pub const north: Str = "North Hull<North York<North"
+
 pub fn grid_of(given: [Figure]) -> Grid {
   grid.load(categories(regions), categories(industries), 3, given)
 }
