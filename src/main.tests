@@ -722,7 +722,55 @@ test "the same figures are never two tables, however they're laid out" (seed: u3
   })
 }
 
+test "a table is refused exactly when one is in its way, and the first is named" (seed: u32) {
+  set_time_limit(5m)
+  with_server(() => {
+    sam = hire("sam", :statistician)
+    var rng = random.new(seed), loaded = List<(Int, Upload)>()
+    world = slow_reader.random_world(edit rng)
+    for turn in 0..30 {
+      upload = world.related(edit rng)
+      thirds_declared = rng.below(4)
+      var declared = loaded.map(((id, _)) => id).filter(_ => rng.below(3) < thirds_declared)
+      rng.shuffle(edit declared)
+
+      reply = load(sam, "Table {turn}", upload, 2 + rng.below(3), declared)
+      in_the_way = loaded.find_where(((id, other)) => {
+        upload.is_copy_of(other) or (upload.resembles(other) and not declared.has(id))
+      })
+
+      if in_the_way is some(at) {
+        expect_in_the_way(reply, loaded[at].0)
+      } else {
+        expect reply.status() == 201
+        loaded.push((reply.int_at("id"), upload))
+      }
+
+      if loaded.size > 4 {
+        (id, _) = loaded.remove(rng.below(loaded.size))
+        expect sam.delete("/tables/{id}").status() == 204
+      }
+    }
+
+    expect table_ids(sam) == loaded.map(((id, _)) => id)
+  })
+}
+
 // ## Several callers at once, and failures
+
+test "of a table, its correction and its extract that are loaded at once, only one is kept" {
+  set_time_limit(5m)
+  with_server(() => {
+    staff = ["sam", "sue", "sid"].map(name => hire(name, :statistician))
+    bodies = [table_body("One"), table_body("Two", samples.figures(2010)), extract_body("Three")]
+    replies =
+      simulate(only: [], () => tasks.map_index(3, at => staff[at].post("/tables", bodies[at])))
+
+    [kept] = table_ids(staff[0]) else panic("just one table is kept")
+    expect replies.count(reply => reply.status() == 201) == 1
+    for reply in replies.filter(reply => reply.status() != 201) { expect_in_the_way(reply, kept) }
+  })
+}
 
 test "of two copies of a table that are loaded at once, only one is kept" {
   with_server(() => {

@@ -126,6 +126,47 @@ pub fn expect_replay(world: World, reader: Reader, public: [Place], steps: [Work
   expect known.get(goal) == world.value(goal)
 }
 
+// ## Tables that are alike
+
+// What a statistician sends to load a table, apart from its name and its minimum. It has only
+// finest figures.
+pub data Upload { regions: List<Category>, industries: List<Category>, figures: List<Figure> }
+
+fn is_inside(categories: [Category], code: Str, top: Str) -> Bool {
+  code == top or categories.any(category => {
+    category.code == code and category.parent is some(parent) and is_inside(categories, parent, top)
+  })
+}
+
+fn Upload.inside(self, region: Str, industry: Str) -> List<Figure> {
+  @figures.filter(given => {
+    is_inside(@regions, given.region, region) and is_inside(@industries, given.industry, industry)
+  })
+}
+
+fn added_up(figures: [Figure]) -> (Int, Int) {
+  (figures.sum(given => given.value), figures.sum(given => given.businesses))
+}
+
+// For each figure that has businesses, whether the other table has it too, at any level.
+fn Upload.matches(self, other: Upload) -> List<Bool> {
+  @figures
+    .filter(given => given.businesses > 0)
+    .map(given => added_up(other.inside(given.region, given.industry)) == added_up([given]))
+}
+
+pub fn Upload.resembles(self, other: Upload) -> Bool {
+  [@matches(other), other.matches(self)].any(
+    matches => matches.count(is_match => is_match) > matches.count(is_match => not is_match)
+  )
+}
+
+pub fn Upload.is_copy_of(self, other: Upload) -> Bool {
+  added_up(@figures) == added_up(other.figures)
+    and added_up(@figures).1 > 0
+    and not (@matches(other).has(false) and other.matches(self).has(false))
+}
+
 // ## Random tables
 
 fn random_tree(edit rng: random.Rng) -> List<Int> {
@@ -152,9 +193,6 @@ pub fn random_subset(edit rng: random.Rng, count: Size) -> List<Size> {
   rng.shuffle(edit all)
   copy all[..1 + rng.below(count)]
 }
-
-// What a statistician sends to load a table, apart from its name and its minimum.
-pub data Upload { regions: List<Category>, industries: List<Category>, figures: List<Figure> }
 
 pub fn World.upload(self) -> Upload {
   Upload {
@@ -196,6 +234,38 @@ fn regrouped(edit rng: random.Rng, finest: [Int]) -> List<Category> {
   copy groups[..] + finest.map(at => {
     Category { code: "{at}", name: "Number {at}", parent: groups[rng.below(2)].code }
   })
+}
+
+// The same figures, or those of one region and one industry, with any share of them corrected.
+pub fn World.related(self, edit rng: random.Rng) -> Upload {
+  var upload = if rng.below(3) == 0 { @rearranged(edit rng) } else { @upload() }
+  if rng.below(2) == 0 { upload = upload.extract(edit rng) }
+
+  quarters_corrected = rng.below(4)
+  for edit given in upload.figures {
+    if given.businesses == 0 or rng.below(4) >= quarters_corrected { continue }
+
+    match rng.below(3) {
+      0 => given.value += 1
+      1 => given.businesses += 1
+      else => (given.value, given.businesses) = (0, 0)
+    }
+  }
+
+  upload
+}
+
+fn Upload.extract(self, edit rng: random.Rng) -> Upload {
+  (regions, industries) = (random_branch(edit rng, @regions), random_branch(edit rng, @industries))
+  figures = @inside(regions[0].code, industries[0].code)
+  Upload { regions, industries, figures }
+}
+
+fn random_branch(edit rng: random.Rng, categories: [Category]) -> List<Category> {
+  top = categories[rng.below(min(categories.size, 3))].code
+  var branch = categories.filter(category => is_inside(categories, category.code, top))
+  branch[0].parent = none
+  branch
 }
 
 pub fn as_categories(tree: [Int]) -> List<Category> {
