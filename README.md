@@ -50,11 +50,11 @@ each request for a token gets a new one.
 |-|-|-|
 | `POST /accounts` | admin | Adds `{name, role}`, where the role is `statistician`, `officer` or `admin` |
 | `POST /accounts/:id/token` | admin | Issues a token, and ends the last one |
-| `POST /tables` | statistician | Loads a table like examples/turnover.json, or gets 409 with the code `name_taken` or `already_loaded` |
-| `GET /tables`, `GET /tables/:id` | staff | Lists tables, or shows one with all its figures |
+| `POST /tables` | statistician | Loads a table like examples/turnover.json, or gets 409 with the code `name_taken` or `already_loaded`. `separate_from` lists the ids of tables that it may resemble |
+| `GET /tables`, `GET /tables/:id` | staff | Lists tables, or shows one with all its figures and its `separate_from` |
 | `DELETE /tables/:id` | statistician | Deletes one that has no release, and its drafts |
 | `POST /drafts` | statistician | Drafts `{table_id, title, regions, industries}`. Leave out a list to have all |
-| `GET /drafts`, `GET /drafts/:id` | staff | Lists drafts, or shows one's public sheet, its `revision` and the reason for each blank |
+| `GET /drafts`, `GET /drafts/:id` | staff | Lists drafts, or shows one's public sheet, its `revision`, the reason for each blank and its table's `separate_from` |
 | `GET /drafts/:id/leaks` | staff | Lists the confidential figures that a reader could work out |
 | `GET /drafts/:id/steps?region=&industry=` | staff | Shows how, with the source of every figure that's used |
 | `POST /drafts/:id/protection` | statistician | Adds blanks until nothing leaks |
@@ -66,6 +66,9 @@ each request for a token gets a new one.
 | `GET /healthz` | anyone | Says whether the server is ready |
 
 ## Limits
+- **Tables that share figures.** Chains are followed within one table, so a table that resembles a
+  loaded one is refused. A correction that changes half of the figures or more, or is wrongly
+  declared separate, isn't caught, and tables that were already loaded aren't compared with each other.
 - **One unknown at a time.** A reader who combines several totals at once, who uses the fact that a
   figure can't be negative, or who is one of the businesses in a blank cell may learn more. Combining
   totals gave an exact confidential figure in 24 of 100 random, protected tables of 10 by 10, with a
@@ -132,7 +135,8 @@ share figures (Limits, above).
   releases on the real server, beside a slow, independent reader. That reader then attacks what the
   public routes return. Other tests have approvals and edits that race, crashes during an approval,
   and generated requests.
-- That a copy of a loaded table is refused, even if it's laid out differently or both arrive at once.
+- That a copy or a near copy of a loaded table is refused, even if it's laid out differently or both
+  arrive at once. Random corrections and extracts are loaded beside a slow model of the rule.
 - That a valid table or draft is accepted, that the blanks are the small ones, and a step's wording
   and the sources that it names.
 - Who may call each route. A stranger and an admin get the same replies from two servers whose

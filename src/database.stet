@@ -87,5 +87,6 @@ pub Migrations is db.Schema {
       "add_stat_table_separate_from",
       "alter table stat_table add column separate_from bigint[] not null default array[]::bigint[]",
     ),
+    db.step("drop_stat_table_by_total", "drop index concurrently if exists stat_table_by_total"),
   ]
 }

@@ -1,6 +1,6 @@
 // A statistical table, with a cell for every region and industry at every level of nesting.
 // Cells are numbered row by row, and each region has a row.
-part loading, sums
+part likeness, loading, sums
 
 import json { Json }
 import ./classification { Category, Classification, Code, invalid, is_child }
@@ -192,23 +192,4 @@ pub fn Grid.confidential(self) -> List<Bool> {
   claim every cell in 0..result.size { result[cell] == (1 <= @businesses[cell] < @min_businesses) }
 
   @businesses.map(count => count != 0 and count < @min_businesses)
-}
-
-// ## Copies
-
-// Whether either table has all of the other's figures, under the same codes. Their headings, their
-// order and their grouping may differ, and one may go into more detail.
-pub fn Grid.is_copy_of(self, other: Grid) -> Bool { @is_within(other) or other.is_within(self) }
-
-// The totals follow from the finest figures, so only those are looked for.
-fn Grid.is_within(self, other: Grid) -> Bool {
-  for cell in 0..@cell_count() {
-    if @is_empty(cell) or not @split(cell).is_empty() { continue }
-
-    mine = @figure(cell)
-    theirs = other.find(mine.region, mine.industry) else return false
-    if other.figure(theirs) != mine { return false }
-  }
-
-  true
 }

@@ -433,6 +433,41 @@ test "an extract doesn't get around a table's releases, nor a table around an ex
   })
 }
 
+// The sample, with 1 added to each of its first values.
+fn corrected(count: Int) -> List<Figure> {
+  var figures = samples.figures()
+  for at in 0..count { figures[at].value += 1 }
+  figures
+}
+
+test "a table is refused if more than half of its figures match, and half isn't enough" {
+  with_table((sam, _) => {
+    expect_in_the_way(sam.post("/tables", table_body("5 of 9", corrected(4))), 1)
+    id = sam.post("/tables", table_body("4 of 9", corrected(5))).int_at("id")
+    expect sam.delete("/tables/{id}").status() == 204
+
+    expect_in_the_way(sam.post("/tables", extract_body("4 of 6", corrected(2))), 1)
+    expect sam.post("/tables", extract_body("3 of 6", corrected(3))).status() == 201
+  })
+}
+
+test "a table may resemble just those that it's declared separate from, and be a copy of none" {
+  with_table((sam, _) => {
+    expect_in_the_way(sam.post("/tables", separate(table_body("Copy"), [1])), 1)
+    second = load_other(sam, "Second", 2010).int_at("id")
+
+    third = table_body("Third", samples.figures(2020))
+    expect_in_the_way(sam.post("/tables", third), 1)
+    expect_in_the_way(sam.post("/tables", separate(third, [second])), 1)
+    expect_in_the_way(sam.post("/tables", separate(third, [1])), second)
+    id = sam.post("/tables", separate(third, [second, 1])).int_at("id")
+    expect sam.get("/tables/{id}").json_at("separate_from") == "[1,{second}]"
+
+    // All of its figures match, but its overall total differs, so it's no copy.
+    expect sam.post("/tables", separate(extract_body("The North"), table_ids(sam))).status() == 201
+  })
+}
+
 test "a table is published under the minimum that it was loaded with" {
   with_server(() => {
     (sam, olga) = (hire("sam", :statistician), hire("olga", :officer))

@@ -32,7 +32,8 @@ data Loaded is Json { id: Int, cells: Int, confidential_cells: Int }
 
 fn load(statistician: Statistician, edit tx: Tx, new: NewTable) -> Created<Loaded> {
   loaded = grid.load(new.regions, new.industries, new.min_businesses, new.figures)
-  others = tx.all<Int>("select id from {access.tables(statistician.insider)} order by id")
+  insider = statistician.insider
+  others = tx.all<Int>("select id from {access.tables(insider)} order by id")
   check_separate_from(new.separate_from, others)
 
   (regions, industries) = (json.AsText(new.regions), json.AsText(new.industries))
@@ -46,10 +47,14 @@ fn load(statistician: Statistician, edit tx: Tx, new: NewTable) -> Created<Loade
     """)
     else fail error.conflict("a table with that name is already loaded", code: "name_taken")
 
-  // Chains are followed within one table, so a copy's releases could give away the original's
-  // blanks.
-  if find_copy(edit tx, statistician.insider, id, loaded) is some(original) {
-    fail error.conflict("table {original} already has these figures", code: "already_loaded")
+  // The transaction is serializable, so of two tables that arrive at once, one sees the other.
+  for other in others {
+    if loaded.clashes_with(fetch(edit tx, insider, other), new.separate_from.has(other)) {
+      fail error.conflict(
+        "table {other} shares too many figures with this one",
+        code: "already_loaded",
+      )
+    }
   }
 
   confidential_cells = loaded.confidential().count(is_confidential => is_confidential)
@@ -64,23 +69,6 @@ fn check_separate_from(ids: [Int], loaded: [Int]) {
       fail invalid("separate_from[{at}]", "is listed twice, or isn't a loaded table")
     }
   }
-}
-
-// Returns the id of another table that has this one's figures. A copy has the same overall total,
-// which is a table's first cell.
-fn find_copy(edit tx: Tx, insider: Insider, id: Int, table: Grid) -> Int? {
-  if table.is_empty(0) { return none }
-
-  same_total = tx.all<Int>("""
-    select id from {access.tables(insider)}
-    where figures[1] = {table.values[0]} and businesses[1] = {table.businesses[0]} and id <> {id}
-    order by id
-    """)
-  for other in same_total {
-    if fetch(edit tx, insider, other).is_copy_of(table) { return other }
-  }
-
-  none
 }
 
 data Summary is Json, Row { id: Int, name: Text, min_businesses: Int, loaded_by: Int }
