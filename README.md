@@ -144,4 +144,6 @@ share figures (Limits, above).
   reply takes, aren't compared.
 - Size. test/largest.py takes tables of 250,000 cells through the built program, where each
   request has taken under half a second. It also follows a chain across a thousand releases.
-  Protecting a table whose totals have thousands of parts can take two seconds.
+  Protecting a table whose totals have thousands of parts can take two seconds. A load also reads
+  every other table, which adds about 50 ms for each of the largest. Beside fifty of those it has
+  taken under four seconds, and beside some five hundred it would run out of its 30 seconds.

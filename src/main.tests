@@ -820,6 +820,28 @@ test "of two copies of a table that are loaded at once, only one is kept" {
   })
 }
 
+test "tables that don't resemble each other can all be loaded at once" {
+  with_server(() => {
+    sam = hire("sam", :statistician)
+    statuses = tasks.map_index(20, at => {
+      sam.post("/tables", table_body("Table {at}", [figure("York", "Retail", at)])).status()
+    })
+
+    expect statuses.all(status => status == 201) and table_ids(sam).size == 20
+  })
+}
+
+test "a load that's repeated under its key isn't taken for a copy" {
+  with_server(() => {
+    sam = hire("sam", :statistician).with_header("idempotency-key", "k")
+    for _ in 0..2 {
+      expect sam.post("/tables", table_body("Turnover")).int_at("id") == 1
+    }
+
+    expect table_ids(sam) == [1]
+  })
+}
+
 test "of two drafts that leak together, only one is published" {
   with_table((sam, olga) => {
     officers = [olga, hire("omar", :officer)]

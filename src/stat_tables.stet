@@ -13,7 +13,10 @@ import ./classification { Category, Classification, Name, invalid }
 import ./grid { Figure, Grid, MinBusinesses }
 
 pub fn add_routes(edit router: http.Router<Text>) {
-  router.with(http.Options { max_body: 64 << 20 }, group => group.change("POST /tables", load))
+  router.with(http.Options { max_body: 64 << 20 }, group => {
+    group.change_after("POST /tables", prepare, load)
+  })
+
   router.read("GET /tables", list)
   router.query("GET /tables/:id", show)
   router.change("DELETE /tables/:id", remove)
@@ -28,37 +31,75 @@ data NewTable is Json {
   separate_from: List<Int> = [],  // The ids of tables that may look like this one, but aren't.
 }
 
+// `compared` has the ids of tables that are known not to clash with this one. That stays true,
+// since a table never changes and its id is never used again.
+data Candidate { name: Name, table: Grid, separate_from: List<Int>, compared: Set<Int> = Set() }
+
+// Comparing a table with every other can take seconds, so that starts before the transaction that
+// saves it. Loads that arrive together conflict, and would otherwise repeat it all at each try.
+fn prepare(statistician: Statistician, take _key: http.CallKey, new: NewTable) -> Candidate {
+  var candidate = Candidate {
+    name: new.name,
+    table: grid.load(new.regions, new.industries, new.min_businesses, new.figures),
+    separate_from: new.separate_from,
+  }
+
+  candidate.compared = db.snapshot(tx => {
+    others = loaded_ids(edit tx, statistician.insider)
+    clash = find_clash(edit tx, statistician.insider, candidate, others)
+    Set.of(others[..clash else others.size])
+  })
+
+  candidate
+}
+
 data Loaded is Json { id: Int, cells: Int, confidential_cells: Int }
 
-fn load(statistician: Statistician, edit tx: Tx, new: NewTable) -> Created<Loaded> {
-  loaded = grid.load(new.regions, new.industries, new.min_businesses, new.figures)
-  insider = statistician.insider
-  others = tx.all<Int>("select id from {access.tables(insider)} order by id")
+// The transaction is serializable, so of two tables that arrive at once, one sees the other here.
+fn load(statistician: Statistician, edit tx: Tx, new: Candidate) -> Created<Loaded> {
+  others = loaded_ids(edit tx, statistician.insider)
   check_separate_from(new.separate_from, others)
 
-  (regions, industries) = (json.AsText(new.regions), json.AsText(new.industries))
-  id = tx.execute_one<Int>("""
+  id = insert(edit tx, statistician, new)
+    else fail error.conflict("a table with that name is already loaded", code: "name_taken")
+  if find_clash(edit tx, statistician.insider, new, others) is some(at) {
+    fail error.conflict(
+      "table {others[at]} shares too many figures with this one",
+      code: "already_loaded",
+    )
+  }
+
+  confidential_cells = new.table.confidential().count(is_confidential => is_confidential)
+  Created(Loaded { id, cells: new.table.cell_count(), confidential_cells })
+}
+
+// Returns the new table's id, or none if its name is taken.
+fn insert(edit tx: Tx, statistician: Statistician, new: Candidate) -> Int? {
+  table = new.table
+  regions = json.AsText(table.regions.categories)
+  industries = json.AsText(table.industries.categories)
+  tx.execute_one<Int>("""
     insert into {access.writable_tables(statistician)}
       (name, min_businesses, regions, industries, figures, businesses, separate_from, loaded_by)
-    values ({new.name}, {new.min_businesses}, {regions}, {industries},
-      {loaded.values}::int8[], {loaded.businesses}::int8[],
+    values ({new.name}, {table.min_businesses}, {regions}, {industries},
+      {table.values}::int8[], {table.businesses}::int8[],
       {new.separate_from}::int8[], {statistician.id})
     on conflict (name) do nothing returning id
     """)
-    else fail error.conflict("a table with that name is already loaded", code: "name_taken")
+}
 
-  // The transaction is serializable, so of two tables that arrive at once, one sees the other.
-  for other in others {
-    if loaded.clashes_with(fetch(edit tx, insider, other), new.separate_from.has(other)) {
-      fail error.conflict(
-        "table {other} shares too many figures with this one",
-        code: "already_loaded",
-      )
-    }
+fn loaded_ids(edit tx: Tx, insider: Insider) -> List<Int> {
+  tx.all<Int>("select id from {access.tables(insider)} order by id")
+}
+
+// Returns the position of the first of these tables that's in the candidate's way.
+fn find_clash(edit tx: Tx, insider: Insider, new: Candidate, others: [Int]) -> Size? {
+  for at, id in others {
+    if new.compared.has(id) { continue }
+    if new.table.clashes_with(fetch(edit tx, insider, id), new.separate_from.has(id)) { return at }
   }
 
-  confidential_cells = loaded.confidential().count(is_confidential => is_confidential)
-  Created(Loaded { id, cells: loaded.cell_count(), confidential_cells })
+  none
 }
 
 // Fails with a 400 unless the ids are of loaded tables, once each.

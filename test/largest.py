@@ -79,21 +79,25 @@ def assert_nothing_follows(regions, industries, figures):
             assert all(blanks[parent] != 1 for parent in set(tree[1:]))
 
 
-def load(sam, name, regions, industries, figure_at):
+def table_body(name, regions, industries, figure_at):
     """`figure_at` returns the value and the count of businesses for each of the finest cells."""
-    print(f"## {name}")
     figures, columns = [], leaves(industries)
     for region in leaves(regions):
         for industry in columns:
             value, count = figure_at(region, industry)
             figures.append(cell(region, industry) | {"value": value, "businesses": count})
-    body = {
+    return {
         "name": name,
         "min_businesses": 3,
         "regions": categories(regions),
         "industries": categories(industries),
         "figures": figures,
     }
+
+
+def load(sam, name, regions, industries, figure_at):
+    print(f"## {name}")
+    body = table_body(name, regions, industries, figure_at)
     table = call(sam, "POST", "/tables", body)
     assert table["cells"] == 250_000
     assert call(sam, "POST", "/tables", body | {"name": "a copy"}, [409])["code"] == "already_loaded"
@@ -183,6 +187,29 @@ def outlast_many_releases(sam, olga):
     assert call(olga, "POST", draft + "/approval", {"revision": 1}, [409])["code"] == "leaks"
 
 
+def load_beside_fifty(sam):
+    """Every table has the same codes and the most figures that it can, so there's the most to compare."""
+    shape = bushy(5000, 5000), bushy(50, 50)
+    at_random = lambda *at: (random.randrange(10**12), random.randrange(1, 1000))
+    first = load(sam, "the first of fifty", *shape, at_random)
+
+    # Loading these one by one would take minutes.
+    subprocess.run(["psql", os.environ["DATABASE_URL"], "-c", f"""
+        insert into stat_table (name, min_businesses, regions, industries, figures, businesses, loaded_by)
+        select 'number ' || n, min_businesses, regions, industries, figures, businesses, loaded_by
+        from stat_table, generate_series(2, 50) n where id = {first}
+    """], check=True)
+
+    body = table_body("the next", *shape, at_random)
+    began = time.monotonic()
+    last = call(sam, "POST", "/tables", body)["id"]
+    assert time.monotonic() - began < 10
+
+    body["figures"][0]["value"] += 1
+    refusal = call(sam, "POST", "/tables", body | {"name": "corrected"}, [409])
+    assert f"table {last} " in refusal["error"]
+
+
 def main():
     server = subprocess.Popen([os.environ["PROGRAM"]], env=os.environ | {"ADMIN_TOKEN": ADMIN_TOKEN})
     try:
@@ -196,6 +223,7 @@ def main():
         publish(*staff, "deep", deep(5000), deep(50), at_random)
         follow_longest_chain(*staff)
         outlast_many_releases(*staff)
+        load_beside_fifty(staff[0])
     finally:
         server.terminate()
         server.wait()
