@@ -2,8 +2,8 @@
 
 An HTTP service that keeps withheld statistics from being worked out by subtraction. A statistician
 loads a **table** of figures by nested region and industry, and picks some of its rows and columns
-as a **draft**. The service blanks each figure that describes too few businesses, follows chains of
-subtraction through the draft and the table's earlier releases, shows each leak step by step, and
+as a **draft**. The service blanks each figure that describes too few businesses or was marked
+confidential, follows chains of subtraction through the draft and the table's earlier releases, shows each leak step by step, and
 picks small extra cells to blank. A disclosure officer's approval makes the draft a public
 **release**. NOTES.md has the rules.
 
@@ -50,8 +50,8 @@ each request for a token gets a new one.
 |-|-|-|
 | `POST /accounts` | admin | Adds `{name, role}`, where the role is `statistician`, `officer` or `admin` |
 | `POST /accounts/:id/token` | admin | Issues a token, and ends the last one |
-| `POST /tables` | statistician | Loads a table like examples/turnover.json, or gets 409 with the code `name_taken` or `already_loaded`. `separate_from` lists the ids of tables that it may resemble |
-| `GET /tables`, `GET /tables/:id` | staff | Lists tables, or shows one with all its figures and its `separate_from` |
+| `POST /tables` | statistician | Loads a table like examples/turnover.json, or gets 409 with the code `name_taken` or `already_loaded`. `separate_from` lists the ids of tables that it may resemble, and `"confidential": true` marks a figure |
+| `GET /tables`, `GET /tables/:id` | staff | Lists tables, or shows one with all its figures, its `marked` cells and its `separate_from` |
 | `DELETE /tables/:id` | statistician | Deletes one that has no release, and its drafts |
 | `POST /drafts` | statistician | Drafts `{table_id, title, regions, industries}`. Leave out a list to have all |
 | `GET /drafts`, `GET /drafts/:id` | staff | Lists drafts, or shows one's public sheet, its `revision`, the reason for each blank and its table's `separate_from` |
@@ -81,7 +81,7 @@ each request for a token gets a new one.
 - **Two confidential figures may protect each other.** So `610, blank, blank, 500` gives their sum,
   110, even if that's of just two businesses, and each then knows the other's figure.
 - **A blank that's set by hand isn't protected.** It may be worked out with no warning, and the next
-  draft shows it.
+  draft shows it. To keep a figure secret, mark it when the table is loaded.
 
 ## What's proved, and what's tested
 The proofs are about a reader who knows which cells are empty, and who solves one total with one

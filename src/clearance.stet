@@ -1,5 +1,6 @@
 // The last check before publication. A release can only be saved from a Clearance, and only this
 // module can make one.
+import ./grid { is_confidential }
 import ./proposal { Proposal }
 import ./sheet { Sheet, blanks, is_faithful, shows }
 import ./subtraction { is_in, is_safe, is_settled, overlaps }
@@ -23,7 +24,7 @@ pub fn clear(draft: Proposal) -> Clearance? {
   claim if result is some(cleared) {
     every cell in 0..draft.grid.values.size {
       if shows(cleared.sheet, draft.grid, cell) {
-        not 1 <= draft.grid.businesses[cell] < draft.grid.min_businesses
+        not is_confidential(draft.grid, cell)
           and (draft.released_in.has(cell) or cleared.new_cells.has(cell))
       }
     }

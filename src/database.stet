@@ -88,5 +88,10 @@ pub Migrations is db.Schema {
       "alter table stat_table add column separate_from bigint[] not null default array[]::bigint[]",
     ),
     db.step("drop_stat_table_by_total", "drop index concurrently if exists stat_table_by_total"),
+    // `marked` lists cells. An older build would publish them, so it must not start.
+    db.step(
+      "add_stat_table_marked",
+      "alter table stat_table add column marked bigint[] not null default array[]::bigint[]",
+    ).block_rollback(),
   ]
 }

@@ -11,7 +11,7 @@ import server/row
 import server/verbs { Verbs }
 import ./access { Insider, Statistician }
 import ./classification { Code, Name, invalid }
-import ./grid { Figure }
+import ./grid { CellName, Figure }
 import ./history { Release }
 import ./proposal { Layout, Proposal, Reason }
 import ./sheet { Sheet }
@@ -123,7 +123,6 @@ fn show(insider: Insider, edit tx: Tx, id: Int) -> Shown {
   }
 }
 
-data CellName is Json { region: Code, industry: Code }
 data NewBlanks is Json { cells: List<CellName> }
 
 // Replaces the extra blanks. Confidential cells are blank whether or not they're listed.

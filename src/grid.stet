@@ -10,6 +10,7 @@ import ./subtraction { Total, Totals, is_settled }
 pub type MinBusinesses = Int where it >= 2
 
 pub data Figure is Json { region: Code, industry: Code, value: Int, businesses: Size }
+pub data CellName is Json { region: Code, industry: Code }
 
 pub data Grid {
   regions: Classification,
@@ -17,6 +18,7 @@ pub data Grid {
   min_businesses: MinBusinesses,
   values: List<Int>,
   businesses: List<Size>,
+  marked: Set<Size>,  // The cells that are confidential whatever their count of businesses.
 }
   where values.size == businesses.size
     and values.size == regions.categories.size * industries.categories.size
@@ -37,6 +39,12 @@ pub spec fn is_named(table: Grid, cell: Int, region: Str, industry: Str) -> Bool
     and table.industries.categories.get(industry_of(table, cell)) is some(column)
     and row.code == region
     and column.code == industry
+}
+
+// The cell describes some businesses but too few, or it's marked.
+pub spec fn is_confidential(table: Grid, cell: Size) -> Bool {
+  cell < table.businesses.size
+    and (1 <= table.businesses[cell] < table.min_businesses or table.marked.has(cell))
 }
 
 // One of the part's categories is the same as the whole's, and the other is a child of the whole's.
@@ -186,10 +194,11 @@ pub fn Grid.figure(self, cell: Size) -> Figure {
 
 pub fn Grid.is_empty(self, cell: Size) -> Bool { @businesses[cell] == 0 }
 
-// The cells that describe some businesses, but too few.
+pub fn Grid.has_too_few(self, cell: Size) -> Bool { 1 <= @businesses[cell] < @min_businesses }
+
 pub fn Grid.confidential(self) -> List<Bool> {
   claim result.size == @businesses.size
-  claim every cell in 0..result.size { result[cell] == (1 <= @businesses[cell] < @min_businesses) }
+  claim every cell in 0..result.size { result[cell] == is_confidential(self, cell) }
 
-  @businesses.map(count => count != 0 and count < @min_businesses)
+  List.filled_by(@cell_count(), cell => @has_too_few(cell) or @marked.has(cell))
 }

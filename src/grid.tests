@@ -1,7 +1,7 @@
 import error
 import ./samples { cell, figure, grid_of }
 
-fn refusal(figures: [Figure]) -> Text {
+fn refusal(figures: [Given]) -> Text {
   _ = grid_of(figures) catch e { return e.public_message() }
   "accepted"
 }

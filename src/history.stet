@@ -2,7 +2,7 @@
 // cleared against all of those before it. main.stet has the claims that approvals work that way.
 import sql { Row }
 import ./clearance { Clearance }
-import ./grid { Grid, Way, is_total }
+import ./grid { Grid, Way, is_confidential, is_total }
 import ./proposal { Proposal }
 import ./sheet { blanks, is_faithful, shows }
 import ./subtraction { Total, follow_from, is_recoverable }
@@ -53,7 +53,7 @@ pub spec fn has_only_read(reader: [Bool], table: Grid, saved: [Clearance]) -> Bo
 }
 
 // Whichever sheets a reader has, and whichever of the table's totals they use, no chain gives them
-// a figure that has too few businesses. The totals may span any number of levels.
+// a figure that's marked or has too few businesses. The totals may span any number of levels.
 pub proof fn releases_are_safe_together(
   table: Grid,
   drafts: [Proposal],
@@ -70,9 +70,7 @@ pub proof fn releases_are_safe_together(
 
   require follow_from(totals, basic)
   claim every cell in 0..table.values.size {
-    if 1 <= table.businesses[cell] < table.min_businesses {
-      not is_recoverable(totals, reader, cell)
-    }
+    if is_confidential(table, cell) { not is_recoverable(totals, reader, cell) }
   }
 
   // The last approval looked at all that has been published.
@@ -90,9 +88,7 @@ pub proof fn releases_are_safe_together(
   prove every end: List<Bool> {
     if clearance.is_safe_end(end, last, new_cells) {
       every cell in 0..table.values.size {
-        if 1 <= table.businesses[cell] < table.min_businesses {
-          not is_recoverable(totals, reader, cell)
-        }
+        if is_confidential(table, cell) { not is_recoverable(totals, reader, cell) }
       }
     }
   } by {

@@ -4,13 +4,22 @@ part of grid
 const max_cells = 250_000
 const max_businesses = 1_000_000_000  // In a cell that's loaded. It keeps the totals in range.
 
+// A figure as it's loaded. `confidential` marks it.
+pub data Given is Json {
+  region: Code,
+  industry: Code,
+  value: Int,
+  businesses: Size,
+  confidential: Bool = false,
+}
+
 // Adds up the totals from the finest figures. A finest cell that isn't given has no businesses, and
 // a total that's given has to be right. Fails with a 400 that says what's wrong.
 pub fn load(
   take region_list: List<Category>,
   take industry_list: List<Category>,
   min_businesses: MinBusinesses,
-  figures: [Figure],
+  figures: [Given],
 ) -> Grid {
   claim if succeeds {
     result.regions.categories == region_list
@@ -53,6 +62,7 @@ pub fn load(
     min_businesses,
     values: List.filled(cell_count, 0),
     businesses: List.filled(cell_count, Size(0)),
+    marked: Set(),
   }
 
   cells = grid.place(figures)
@@ -61,12 +71,14 @@ pub fn load(
     if grid.values[cells[at]] != figure.value or grid.businesses[cells[at]] != figure.businesses {
       fail invalid("figures[{at}]", "is a total, and its parts don't add up to it")
     }
+
+    if figure.confidential { grid.marked.add(cells[at]) }
   }
 
   grid
 }
 
-spec fn is_given(table: Grid, figures: [Figure], cell: Int) -> Bool {
+spec fn is_given(table: Grid, figures: [Given], cell: Int) -> Bool {
   any figure in figures { is_named(table, cell, figure.region, figure.industry) }
 }
 
@@ -87,6 +99,7 @@ spec fn is_same_shape(one: Grid, other: Grid) -> Bool {
   identical(one.regions, other.regions)
     and identical(one.industries, other.industries)
     and one.min_businesses == other.min_businesses
+    and identical(one.marked, other.marked)
 }
 
 spec fn is_same_cell(one: Grid, other: Grid, cell: Int) -> Bool {
@@ -95,7 +108,7 @@ spec fn is_same_cell(one: Grid, other: Grid, cell: Int) -> Bool {
 }
 
 // Writes each figure in its cell, and returns those cells.
-fn Grid.place(edit self, figures: [Figure]) -> List<Size> {
+fn Grid.place(edit self, figures: [Given]) -> List<Size> {
   claim is_same_shape(self, old self)
   claim if succeeds {
     result.size == figures.size and every at, figure in figures {
@@ -123,6 +136,10 @@ fn Grid.place(edit self, figures: [Figure]) -> List<Size> {
 
     if figure.businesses == 0 and figure.value != 0 {
       fail invalid("figures[{at}]", "has a value but no businesses")
+    }
+
+    if figure.businesses == 0 and figure.confidential {
+      fail invalid("figures[{at}]", "is marked confidential but has no businesses")
     }
 
     // If the finest figures fit when their signs are ignored, so does any sum of them.

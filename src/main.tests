@@ -9,8 +9,8 @@ import server/db { Schema }
 import server/request_search
 import server/scenarios { Reply, TestClient, anonymous, as_user, kill, start }
 import server/test_db
-import ./grid { Figure }
-import ./samples { categories, figure }
+import ./grid { Figure, Given }
+import ./samples { categories, figure, marking }
 import ./sheet { Sheet }
 import ./slow_reader {
   Place, Reader, Upload, World, as_categories, pairs, place_named, random_subset,
@@ -40,7 +40,7 @@ fn hire(name: Str, role: Role) -> TestClient {
 
 fn table_body(
   name: Str,
-  figures: List<Figure> = samples.figures(),
+  figures: List<Given> = samples.figures(),
   min_businesses: Int = 3,
   regions: Str = samples.regions,
 ) -> Text {
@@ -410,7 +410,7 @@ fn expect_in_the_way(reply: Reply, id: Int) {
   expect reply.text_at("error").contains("table {id} ")
 }
 
-fn extract_body(name: Str, figures: List<Figure> = samples.figures()) -> Text {
+fn extract_body(name: Str, figures: List<Given> = samples.figures()) -> Text {
   table_body(name, copy figures[..6], regions: samples.north)
 }
 
@@ -434,7 +434,7 @@ test "an extract doesn't get around a table's releases, nor a table around an ex
 }
 
 // The sample, with 1 added to each of its first values.
-fn corrected(count: Int) -> List<Figure> {
+fn corrected(count: Int) -> List<Given> {
   var figures = samples.figures()
   for at in 0..count { figures[at].value += 1 }
   figures
@@ -532,6 +532,93 @@ test "a table that has a release can't be deleted" {
   with_table((sam, olga) => {
     _ = approve(olga, add_draft(sam, "York"))
     expect sam.delete("/tables/1").text_at("code") == "has_releases"
+  })
+}
+
+// ## Marks
+
+// Runs the scene with a statistician and an officer, once these figures are loaded as table 1.
+fn with_figures(figures: List<Given>, confidential_cells: Int, scene: fn(TestClient, TestClient)) {
+  with_server(() => {
+    (sam, olga) = (hire("sam", :statistician), hire("olga", :officer))
+    loaded = sam.post("/tables", table_body("Turnover", figures))
+    expect loaded.int_at("confidential_cells") == confidential_cells
+    scene(sam, olga)
+  })
+}
+
+test "a marked figure is blank, and is protected in every release" {
+  with_figures(marking("South/Retail"), confidential_cells: 2, (sam, olga) => {
+    leak = `[{"region":"South","industry":"Retail","value":2000,"businesses":10}]`
+    south = add_draft(sam, "South")
+    expect olga.get("/drafts/{south}").json_at("sheet.figures") == "[[2900,300,null,600]]"
+    expect olga.get("/drafts/{south}").text_at("blanks.0.reason") == "marked"
+    expect olga.get("/drafts/{south}/leaks").json_at("leaks") == leak
+    chain = olga.get("/drafts/{south}/steps?region=South&industry=Retail")
+    expect chain.int_at("steps.size") == 1
+    expect chain.text_at("steps.0.text").ends_with("2900 - 300 - 600 = 2000")
+    expect approve(olga, south).text_at("code") == "leaks"
+
+    expect protect(sam, south).int_at("blanks_added") == 1
+    expect approve(olga, south, 2).status() == 201
+    expect anonymous().get("/releases/1").json_at("sheet.figures") == "[[2900,null,null,600]]"
+
+    retail = add_part(sam, "UK North", "Retail")
+    expect olga.get("/drafts/{retail}/leaks").json_at("leaks") == leak
+    expect olga.get("/drafts/{retail}/steps?region=South&industry=Retail").contains("3300 - 1300")
+    _ = protect(sam, retail)
+    expect olga.get("/drafts/{retail}").json_at("sheet.figures") == "[[3300],[null]]"
+  })
+}
+
+test "marking a total doesn't mark its parts, but they can't all be shown" {
+  figures = samples.figures() + [figure("North", "Retail", 1300, businesses: 20)]
+  with_figures(marking("North/Retail", figures), confidential_cells: 2, (sam, _) => {
+    id = add_part(sam, "Hull York", "Retail")
+    expect sam.get("/drafts/{id}").json_at("sheet.figures") == "[[500],[800]]"
+    expect sam.get("/drafts/{id}/leaks").json_at("leaks")
+      == `[{"region":"North","industry":"Retail","value":1300,"businesses":20}]`
+    _ = protect(sam, id)
+    expect sam.get("/drafts/{id}").json_at("sheet.figures") == "[[null],[800]]"
+  })
+}
+
+test "a figure with too few businesses is confidential once, whether or not it's marked" {
+  for (words, marked) in [("Hull/Mining", `[{"region":"Hull","industry":"Mining"}]`), ("", "[]")] {
+    figures = marking(words)
+    expect json.encode(figures[0]).contains("\"confidential\":{words != ""}")
+    with_figures(figures, confidential_cells: 1, (sam, olga) => {
+      expect olga.get("/tables/1").json_at("marked") == marked
+      expect olga.get("/drafts/{add_draft(sam, "Hull")}").text_at("blanks.0.reason")
+        == "confidential"
+    })
+  }
+}
+
+test "marks are listed in the table's order" {
+  with_figures(
+    marking("Hull/Retail South/Farming South/Mining"),
+    confidential_cells: 4,
+    (sam, _) => {
+      expect sam.get("/tables/1").json_at("marked")
+        == `[{"region":"South","industry":"Mining"},{"region":"South","industry":"Farming"},`
+          + `{"region":"Hull","industry":"Retail"}]`
+    },
+  )
+}
+
+test "a mark has to be true or false, and on a figure that has businesses" {
+  with_server(() => {
+    sam = hire("sam", :statistician)
+    var figures = marking("York/Farming")
+    for unclear in ["null", "1", `"true"`] {
+      expect sam.post("/tables", table_body("T", figures).replace("true", unclear)).status() == 400
+    }
+
+    (figures[5].value, figures[5].businesses) = (0, 0)
+    reply = sam.post("/tables", table_body("T", figures))
+    expect reply.status() == 400 and reply.text_at("field") == "figures[5]"
+    expect table_ids(sam).is_empty()
   })
 }
 
@@ -960,7 +1047,7 @@ test "each route refuses everyone that it isn't for" {
 
 // The North has the sample's totals, and the same retail figures. All else is different: the other
 // figures, every count of businesses, and which cell is confidential.
-fn look_alike() -> List<Figure> {
+fn look_alike() -> List<Given> {
   [
     figure("Hull", "Mining", 115, businesses: 7),
     figure("Hull", "Retail", 500, businesses: 8),

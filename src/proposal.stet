@@ -1,7 +1,7 @@
 // A draft, set beside its table and all that has been released from it. This decides what the draft
 // shows, and whether that leaks.
 import json { Json }
-import ./grid { Grid, are_totals, industry_of, region_of }
+import ./grid { Grid, are_totals, industry_of, is_confidential, region_of }
 import ./protection
 import ./subtraction { Totals, is_in, is_recoverable, is_safe }
 
@@ -20,8 +20,9 @@ pub spec fn is_in_layout(table: Grid, layout: Layout, cell: Int) -> Bool {
     and any industry in layout.industries { industry == industry_of(table, cell) }
 }
 
-// Why a cell is blank. An `extra` one isn't confidential itself, but protects one that is.
-pub type Reason = confidential | extra
+// Why a cell is blank. A `confidential` one has too few businesses, and a `marked` one has enough
+// but is just as secret. An `extra` one isn't secret itself, but may protect one that is.
+pub type Reason = confidential | marked | extra
 pub Reason is Json
 
 pub type Proposal {
@@ -36,9 +37,7 @@ pub type Proposal {
   claim are_totals(@grid, @totals.all)
   claim every cell: Size { @cells.has(cell) == is_in_layout(@grid, @layout, cell) }
   claim @confidential.size == @grid.businesses.size
-  claim every cell in 0..@confidential.size {
-    @confidential[cell] == (1 <= @grid.businesses[cell] < @grid.min_businesses)
-  }
+  claim every cell in 0..@confidential.size { @confidential[cell] == is_confidential(@grid, cell) }
 
 pub fn Proposal.new(
   take grid: Grid,
@@ -79,7 +78,10 @@ pub fn Proposal.reason_to_blank(self, cell: Size) -> Reason? {
   }
 
   if @is_already_known(cell) { return none }
-  if @confidential[cell] { return :confidential }
+  if @confidential[cell] {
+    return if @grid.has_too_few(cell) { :confidential } else { :marked }
+  }
+
   if @extra_blanks.has(cell) { :extra } else { none }
 }
 

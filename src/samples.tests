@@ -1,6 +1,6 @@
 // Helpers that build small tables for tests.
 import ./classification { Category }
-import ./grid { Figure, Grid }
+import ./grid { Given, Grid }
 import ./proposal { Layout, Proposal }
 
 // Reads words such as "UK N<UK S<UK", where N and S are inside UK. A category's name is its code.
@@ -11,15 +11,15 @@ pub fn categories(words: Str) -> List<Category> {
   })
 }
 
-pub fn figure(region: Str, industry: Str, value: Int, businesses: Size = 10) -> Figure {
-  Figure { region, industry, value, businesses }
+pub fn figure(region: Str, industry: Str, value: Int, businesses: Size = 10) -> Given {
+  Given { region, industry, value, businesses }
 }
 
 pub const regions: Str = "UK North<UK South<UK Hull<North York<North"
 pub const industries: Str = "All Mining<All Retail<All Farming<All"
 
 // Only mining in Hull has fewer than three businesses.
-pub fn figures(south_retail: Int = 2000) -> List<Figure> {
+pub fn figures(south_retail: Int = 2000) -> List<Given> {
   [
     figure("Hull", "Mining", 70, businesses: 2),
     figure("Hull", "Retail", 500),
@@ -33,10 +33,15 @@ pub fn figures(south_retail: Int = 2000) -> List<Figure> {
   ]
 }
 
+// Marks the figures that are named by words such as "York/Mining".
+pub fn marking(words: Str, given: List<Given> = figures()) -> List<Given> {
+  given.map(one => Given { ..one, confidential: words.words().has("{one.region}/{one.industry}") })
+}
+
 // The first six figures are an extract for these regions.
 pub const north: Str = "North Hull<North York<North"
 
-pub fn grid_of(given: [Figure]) -> Grid {
+pub fn grid_of(given: [Given]) -> Grid {
   grid.load(categories(regions), categories(industries), 3, given)
 }
 
@@ -49,7 +54,7 @@ pub fn draft(
   rows: Str,
   blanks: Str = "",
   released: Str = "",
-  given: [Figure] = figures(),
+  given: [Given] = figures(),
 ) -> Proposal {
   table = grid_of(given)
   layout = Layout {

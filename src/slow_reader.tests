@@ -3,7 +3,7 @@
 import random
 import ./classification { Category }
 import ./explanation { Working }
-import ./grid { Figure, MinBusinesses }
+import ./grid { Given, MinBusinesses }
 
 // ## The model
 
@@ -13,7 +13,7 @@ pub type Place = (Int, Int)  // A region and an industry.
 pub data World {
   regions: List<Int>,
   industries: List<Int>,
-  finest: Map<Place, Figure>,
+  finest: Map<Place, Given>,
   min_businesses: MinBusinesses,
 }
 
@@ -34,7 +34,7 @@ pub fn World.places(self) -> List<Place> {
   pairs(List.filled_by(@regions.size, at => at), List.filled_by(@industries.size, at => at))
 }
 
-fn World.inside(self, place: Place) -> List<Figure> {
+fn World.inside(self, place: Place) -> List<Given> {
   pairs(leaves(@regions, place.0), leaves(@industries, place.1))
     .filter_map(leaf => @finest.get(leaf).map(figure => copy figure))
 }
@@ -130,7 +130,7 @@ pub fn expect_replay(world: World, reader: Reader, public: [Place], steps: [Work
 
 // What a statistician sends to load a table, apart from its name and its minimum. It has only
 // finest figures.
-pub data Upload { regions: List<Category>, industries: List<Category>, figures: List<Figure> }
+pub data Upload { regions: List<Category>, industries: List<Category>, figures: List<Given> }
 
 fn is_inside(categories: [Category], code: Str, top: Str) -> Bool {
   code == top or categories.any(category => {
@@ -138,13 +138,13 @@ fn is_inside(categories: [Category], code: Str, top: Str) -> Bool {
   })
 }
 
-fn Upload.inside(self, region: Str, industry: Str) -> List<Figure> {
+fn Upload.inside(self, region: Str, industry: Str) -> List<Given> {
   @figures.filter(given => {
     is_inside(@regions, given.region, region) and is_inside(@industries, given.industry, industry)
   })
 }
 
-fn added_up(figures: [Figure]) -> (Int, Int) {
+fn added_up(figures: [Given]) -> (Int, Int) {
   (figures.sum(given => given.value), figures.sum(given => given.businesses))
 }
 
@@ -175,14 +175,14 @@ fn random_tree(edit rng: random.Rng) -> List<Int> {
 
 pub fn random_world(edit rng: random.Rng) -> World {
   (regions, industries) = (random_tree(edit rng), random_tree(edit rng))
-  var finest = Map<Place, Figure>()
+  var finest = Map<Place, Given>()
   for place in pairs(leaves(regions, 0), leaves(industries, 0)) {
     businesses = [0, 1, 2, 3, 3, 4, 9, 9, 9, 9][rng.below(10)]
     if businesses == 0 { continue }
 
     // There are few values, so that ties are common.
     value = rng.below(12) - 2
-    finest[place] = Figure { region: "{place.0}", industry: "{place.1}", value, businesses }
+    finest[place] = Given { region: "{place.0}", industry: "{place.1}", value, businesses }
   }
 
   World { regions, industries, finest, min_businesses: [2, 3, 3, 3, 4, 10][rng.below(6)] }
@@ -209,7 +209,7 @@ pub fn World.rearranged(self, edit rng: random.Rng) -> Upload {
   Upload {
     regions: regrouped(edit rng, rows),
     industries: regrouped(edit rng, columns),
-    figures: pairs(rows, columns).map(place => Figure {
+    figures: pairs(rows, columns).map(place => Given {
       region: "{place.0}",
       industry: "{place.1}",
       value: @value(place),

@@ -10,7 +10,7 @@ import server/row
 import server/verbs { Verbs }
 import ./access { Insider, Statistician }
 import ./classification { Category, Classification, Name, invalid }
-import ./grid { Figure, Grid, MinBusinesses }
+import ./grid { CellName, Given, Grid, MinBusinesses }
 
 pub fn add_routes(edit router: http.Router<Text>) {
   router.with(http.Options { max_body: 64 << 20 }, group => {
@@ -27,7 +27,7 @@ data NewTable is Json {
   min_businesses: MinBusinesses,
   regions: List<Category>,
   industries: List<Category>,
-  figures: List<Figure>,
+  figures: List<Given>,
   separate_from: List<Int> = [],  // The ids of tables that may look like this one, but aren't.
 }
 
@@ -80,9 +80,10 @@ fn insert(edit tx: Tx, statistician: Statistician, new: Candidate) -> Int? {
   industries = json.AsText(table.industries.categories)
   tx.execute_one<Int>("""
     insert into {access.writable_tables(statistician)}
-      (name, min_businesses, regions, industries, figures, businesses, separate_from, loaded_by)
+      (name, min_businesses, regions, industries, figures, businesses, marked, separate_from,
+        loaded_by)
     values ({new.name}, {table.min_businesses}, {regions}, {industries},
-      {table.values}::int8[], {table.businesses}::int8[],
+      {table.values}::int8[], {table.businesses}::int8[], {table.marked.keys()}::int8[],
       {new.separate_from}::int8[], {statistician.id})
     on conflict (name) do nothing returning id
     """)
@@ -128,6 +129,7 @@ data Shown is Json {
   industries: List<Category>,
   values: List<List<Int>>,
   businesses: List<List<Size>>,
+  marked: List<CellName>,
 }
 
 fn show(insider: Insider, edit tx: Tx, id: Int) -> Shown {
@@ -143,6 +145,10 @@ fn show(insider: Insider, edit tx: Tx, id: Int) -> Shown {
     industries: found.industries.categories,
     values: found.values.chunks(width).map(row => copy row),
     businesses: found.businesses.chunks(width).map(row => copy row),
+    marked: found.marked.keys().sorted().map(cell => {
+      figure = found.figure(cell)
+      CellName { region: figure.region, industry: figure.industry }
+    }),
   }
 }
 
@@ -172,6 +178,7 @@ data Stored is Row {
   industries: json.AsText<List<Category>>,
   figures: List<Int>,
   businesses: List<Size>,
+  marked: List<Size>,
 }
 
 // Fails with 404 if there's no such table.
@@ -184,6 +191,7 @@ pub fn fetch(edit tx: Tx, insider: Insider, id: Int) -> Grid {
         and result.min_businesses == stored.min_businesses
         and result.values == stored.figures
         and result.businesses == stored.businesses
+        and every cell: Size { result.marked.has(cell) == stored.marked.has(cell) }
     }
   }
 
@@ -194,6 +202,7 @@ pub fn fetch(edit tx: Tx, insider: Insider, id: Int) -> Grid {
     min_businesses: stored.min_businesses,
     values: stored.figures,
     businesses: stored.businesses,
+    marked: Set.of(stored.marked),
   }
 }
 
