@@ -3,13 +3,14 @@ import error
 import json
 import keys { FakeKeys }
 import random
+import sql
 import tasks
 import server/access_test { Customer }
 import server/db { Schema }
 import server/request_search
 import server/scenarios { Reply, TestClient, anonymous, as_user, kill, start }
 import server/test_db
-import ./grid { Figure, Given }
+import ./grid { CellName, Figure, Given }
 import ./samples { categories, figure, marking }
 import ./sheet { Sheet }
 import ./slow_reader {
@@ -78,10 +79,11 @@ fn with_table(scene: fn(TestClient, TestClient)) {
   })
 }
 
-// Drafts every industry in these regions of table 1, and returns the draft's id.
-fn add_draft(client: TestClient, regions: Str) -> Int {
+// Drafts every industry in these regions of a table, and returns the draft's id.
+fn add_draft(client: TestClient, regions: Str, table_id: Int = 1) -> Int {
   codes = regions.words().map(code => copy code)
-  body = json.object().put("table_id", 1).put("title", regions).put("regions", codes).finish()
+  body =
+    json.object().put("table_id", table_id).put("title", regions).put("regions", codes).finish()
   client.post("/drafts", body).int_at("id")
 }
 
@@ -622,6 +624,37 @@ test "a mark has to be true or false, and on a figure that has businesses" {
   })
 }
 
+test "marks don't make a copy or a near copy into another table" {
+  with_table((sam, _) => {
+    all = samples.figures(each(2000, 2010)).map(given => Given { ..given, confidential: true })
+    expect_in_the_way(sam.post("/tables", table_body("Marked", all)), 1)
+    expect_in_the_way(
+      sam.post("/tables", separate(table_body("Marked", marking("York/Retail")), [1])),
+      1,
+    )
+  })
+}
+
+test "tables from before marks and declarations have none, and still stand in a new one's way" {
+  old_tables: Sql = `
+    insert into stat_table
+      (name, min_businesses, regions, industries, figures, businesses, loaded_by)
+    select name, 3, '[{"code":"Hull","name":"Hull"}]', '[{"code":"Mining","name":"Mining"}]',
+      array[70], array[2], 1
+    from unnest(array['Old', 'Its copy']) name
+    `
+  test_db.run(main, database.Migrations.steps[..10], inserts: [old_tables], () => {
+    sam = hire("sam", :statistician)
+    shown = sam.get("/tables/2")
+    expect shown.json_at("marked") == "[]" and shown.json_at("separate_from") == "[]"
+
+    draft = sam.get("/drafts/{add_draft(sam, "Hull")}")
+    expect draft.json_at("separate_from") == "[]"
+      and draft.text_at("blanks.0.reason") == "confidential"
+    expect_in_the_way(sam.post("/tables", table_body("Turnover")), 1)
+  })
+}
+
 // ## The whole service, beside the slow reader
 
 // `known` has the empty cells, and those that have been released.
@@ -655,12 +688,17 @@ fn load(
 
 fn load_at_random(edit rng: random.Rng, sam: TestClient, name: Str) -> ModelTable {
   world = slow_reader.random_world(edit rng)
-  reply = load(sam, name, world.upload(), world.min_businesses, table_ids(sam))
+  upload = Upload { ..world.upload(), figures: world.figures() }
+  reply = load(sam, name, upload, world.min_businesses, table_ids(sam))
 
   // Now and then, a tiny table is a copy of an earlier one.
   if reply.contains(`"code":"already_loaded"`) { return load_at_random(edit rng, sam, name) }
 
-  ModelTable { id: reply.int_at("id"), world, reader: world.reader(), known: world.empty_places() }
+  (id, reader) = (reply.int_at("id"), world.reader())
+  expect reply.int_at("confidential_cells") == reader.confidential.size
+  marked = json.decode<List<CellName>>(sam.get("/tables/{id}").json_at("marked"))
+  expect marked.map(cell => place_named(cell.region, cell.industry)) == world.marked
+  ModelTable { id, world, reader, known: world.empty_places() }
 }
 
 fn draft_at_random(edit rng: random.Rng, sam: TestClient, tables: [ModelTable]) -> ModelDraft {
@@ -722,7 +760,14 @@ fn ModelDraft.expect_as_served(self, olga: TestClient, table: ModelTable) {
   blanks = pairs(@rows, @columns).filter(place => not shown.has(place))
   expect served.int_at("blanks.size") == blanks.size
   for at, place in blanks {
-    reason = if table.reader.confidential.has(place) { "confidential" } else { "extra" }
+    reason = if table.world.has_too_few(place) {
+      "confidential"
+    } else if table.world.marked.has(place) {
+      "marked"
+    } else {
+      "extra"
+    }
+
     expect served.text_at("blanks.{at}.reason") == reason
     expect served.int_at("blanks.{at}.value") == table.world.value(place)
     expect served.int_at("blanks.{at}.businesses") == table.world.businesses(place)
@@ -1103,12 +1148,12 @@ fn without_times(reply: Reply) -> Text {
 }
 
 // Publishes the North with a rectangle of blanks, and leaves another draft open.
-fn publish_north(sam: TestClient, olga: TestClient, table: Str) {
+fn publish_north(sam: TestClient, olga: TestClient, table: Str, table_id: Int = 1) {
   _ = sam.post("/tables", table)
-  id = add_draft(sam, "North Hull York")
+  id = add_draft(sam, "North Hull York", table_id)
   _ = set_blanks(sam, id, "Hull/Mining Hull/Farming York/Mining York/Farming")
   expect approve(olga, id, 2).status() == 201
-  _ = add_draft(sam, "UK South Hull")
+  _ = add_draft(sam, "UK South Hull", table_id)
 }
 
 test "outsiders see the same, whatever the withheld figures and the counts of businesses are" {
@@ -1117,6 +1162,17 @@ test "outsiders see the same, whatever the withheld figures and the counts of bu
   other = outsiders_view((sam, olga) => publish_north(sam, olga, other_table))
   for at, reply in one { expect reply == other[at] }
   expect one.any(reply => reply.contains("[[1530,160,1300,70],[610,null,500,null],"))
+}
+
+test "outsiders see the same, whatever is marked or declared separate" {
+  views = [false, true].map(is_secret => outsiders_view((sam, olga) => {
+    _ = sam.post("/tables", table_body("Last quarter", samples.figures(1900)))
+    figures = if is_secret { marking("York/Mining South/Retail") } else { look_alike() }
+    body = separate(table_body("Turnover", figures), if is_secret { [1] } else { [] })
+    publish_north(sam, olga, body, table_id: 2)
+  }))
+
+  for at, reply in views[0] { expect reply == views[1][at] }
 }
 
 test "outsiders see nothing of a table or its drafts until one is approved" {

@@ -24,7 +24,7 @@ test "leaks, steps, blanks and releases agree with a slow reader" (seed: u32) {
     as_categories(world.regions),
     as_categories(world.industries),
     world.min_businesses,
-    world.finest.values(),
+    world.figures(),
   )
   var known = world.empty_places()
   var released_in = Map<Size, Int>()

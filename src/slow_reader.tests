@@ -15,6 +15,7 @@ pub data World {
   industries: List<Int>,
   finest: Map<Place, Given>,
   min_businesses: MinBusinesses,
+  marked: List<Place> = [],  // In the table's order.
 }
 
 fn children(tree: [Int], parent: Int) -> List<Int> {
@@ -43,6 +44,19 @@ pub fn World.value(self, place: Place) -> Int { @inside(place).sum(figure => fig
 
 pub fn World.businesses(self, place: Place) -> Int {
   @inside(place).sum(figure => figure.businesses)
+}
+
+pub fn World.has_too_few(self, place: Place) -> Bool { 1 <= @businesses(place) < @min_businesses }
+
+// The finest figures, and the totals that are marked.
+pub fn World.figures(self) -> List<Given> {
+  (@finest.keys() + @marked.filter(place => not @finest.has(place))).map(place => Given {
+    region: "{place.0}",
+    industry: "{place.1}",
+    value: @value(place),
+    businesses: @businesses(place),
+    confidential: @marked.has(place),
+  })
 }
 
 pub fn World.empty_places(self) -> List<Place> {
@@ -74,7 +88,7 @@ pub data Reader { totals: List<List<Place>>, confidential: List<Place> }
 pub fn World.reader(self) -> Reader {
   Reader {
     totals: @totals(),
-    confidential: @places().filter(place => 1 <= @businesses(place) < @min_businesses),
+    confidential: @places().filter(place => @has_too_few(place) or @marked.has(place)),
   }
 }
 
@@ -128,8 +142,8 @@ pub fn expect_replay(world: World, reader: Reader, public: [Place], steps: [Work
 
 // ## Tables that are alike
 
-// What a statistician sends to load a table, apart from its name and its minimum. It has only
-// finest figures.
+// What a statistician sends to load a table, apart from its name and its minimum. The rules below
+// are for one that gives no totals.
 pub data Upload { regions: List<Category>, industries: List<Category>, figures: List<Given> }
 
 fn is_inside(categories: [Category], code: Str, top: Str) -> Bool {
@@ -185,7 +199,18 @@ pub fn random_world(edit rng: random.Rng) -> World {
     finest[place] = Given { region: "{place.0}", industry: "{place.1}", value, businesses }
   }
 
-  World { regions, industries, finest, min_businesses: [2, 3, 3, 3, 4, 10][rng.below(6)] }
+  var world = World {
+    regions,
+    industries,
+    finest,
+    min_businesses: [2, 3, 3, 3, 4, 10][rng.below(6)],
+  }
+
+  if rng.below(2) == 0 {
+    world.marked = world.places().filter(place => world.businesses(place) > 0 and rng.below(8) == 0)
+  }
+
+  world
 }
 
 pub fn random_subset(edit rng: random.Rng, count: Size) -> List<Size> {
@@ -236,7 +261,8 @@ fn regrouped(edit rng: random.Rng, finest: [Int]) -> List<Category> {
   })
 }
 
-// The same figures, or those of one region and one industry, with any share of them corrected.
+// The same figures, or those of one region and one industry, with any share of them corrected and
+// some of them marked.
 pub fn World.related(self, edit rng: random.Rng) -> Upload {
   var upload = if rng.below(3) == 0 { @rearranged(edit rng) } else { @upload() }
   if rng.below(2) == 0 { upload = upload.extract(edit rng) }
@@ -250,6 +276,10 @@ pub fn World.related(self, edit rng: random.Rng) -> Upload {
       1 => given.businesses += 1
       else => (given.value, given.businesses) = (0, 0)
     }
+  }
+
+  for edit given in upload.figures {
+    given.confidential = given.businesses > 0 and rng.below(4) == 0
   }
 
   upload

@@ -159,6 +159,23 @@ def publish(sam, olga, name, regions, industries, value_at):
             assert figure is None or (figure == value and count >= 3)
 
 
+def mark_everything(sam, olga):
+    """Every finest figure is marked, so the load, the list of marks and the blanks are at their longest."""
+    print("## all marked")
+    regions, industries = bushy(500, 500), bushy(500, 500)
+    body = table_body("all marked", regions, industries, lambda *at: (random.randrange(10**12), 10**9))
+    for figure in body["figures"]:
+        figure["confidential"] = True
+    table = call(sam, "POST", "/tables", body)
+    assert table["confidential_cells"] == len(body["figures"])
+    assert len(call(olga, "GET", f"/tables/{table['id']}")["marked"]) == len(body["figures"])
+
+    draft = new_draft(sam, table["id"])
+    assert [blank["reason"] for blank in call(olga, "GET", draft)["blanks"]] == ["marked"] * len(body["figures"])
+    assert call(sam, "POST", draft + "/protection")["blanks_added"] == 0
+    call(olga, "POST", draft + "/approval", {"revision": 1})
+
+
 def outlast_many_releases(sam, olga):
     """The two figures that give a third away are released with a thousand others between them."""
     print("## many releases")
@@ -222,6 +239,7 @@ def main():
         publish(*staff, "flat and sorted", bushy(5000, 5000), bushy(50, 50), in_order)
         publish(*staff, "deep", deep(5000), deep(50), at_random)
         follow_longest_chain(*staff)
+        mark_everything(*staff)
         outlast_many_releases(*staff)
         load_beside_fifty(staff[0])
     finally:
