@@ -47,6 +47,21 @@ pub fn load(
     }
   }
 
+  // The marks are just those that were given, and each is on a figure that has businesses.
+  claim if succeeds {
+    every cell: Size {
+      result.marked.has(cell) == any figure in figures {
+        figure.confidential and is_named(result, cell, figure.region, figure.industry)
+      }
+    }
+  }
+
+  claim if succeeds {
+    every figure in figures {
+      if figure.confidential { figure.businesses > 0 }
+    }
+  }
+
   claim if succeeds { adds_up(result, :value) and adds_up(result, :businesses) }
 
   regions = Classification("regions", region_list)
@@ -118,6 +133,12 @@ fn Grid.place(edit self, figures: [Given]) -> List<Size> {
 
   claim if succeeds {
     every cell in 0..@values.size { result.has(cell) or is_same_cell(self, old self, cell) }
+  }
+
+  claim if succeeds {
+    every figure in figures {
+      if figure.confidential { figure.businesses > 0 }
+    }
   }
 
   var cells = List<Size>(), is_taken = List.filled(@cell_count(), false), magnitude: i128 = 0

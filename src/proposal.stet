@@ -77,6 +77,11 @@ pub fn Proposal.reason_to_blank(self, cell: Size) -> Reason? {
     result is none
   }
 
+  claim if result is some(reason) {
+    (reason is :confidential) == (1 <= @grid.businesses[cell] < @grid.min_businesses)
+      and (reason is :extra) == not is_confidential(@grid, cell)
+  }
+
   if @is_already_known(cell) { return none }
   if @confidential[cell] {
     return if @grid.has_too_few(cell) { :confidential } else { :marked }

@@ -38,6 +38,14 @@ data Candidate { name: Name, table: Grid, separate_from: List<Int>, compared: Se
 // Comparing a table with every other can take seconds, so that starts before the transaction that
 // saves it. Loads that arrive together conflict, and would otherwise repeat it all at each try.
 fn prepare(statistician: Statistician, take _key: http.CallKey, new: NewTable) -> Candidate {
+  claim if succeeds {
+    result.separate_from == new.separate_from and every id in result.compared {
+      any fetch(_, _, asked) returned other {
+        asked == id and not result.table.clashes_with(other, new.separate_from.has(id))
+      }
+    }
+  }
+
   var candidate = Candidate {
     name: new.name,
     table: grid.load(new.regions, new.industries, new.min_businesses, new.figures),
@@ -57,6 +65,14 @@ data Loaded is Json { id: Int, cells: Int, confidential_cells: Int }
 
 // The transaction is serializable, so of two tables that arrive at once, one sees the other here.
 fn load(statistician: Statistician, edit tx: Tx, new: Candidate) -> Created<Loaded> {
+  claim if succeeds {
+    any loaded_ids(_, _) returned all {
+      any find_clash(_, _, checked, others) returned none {
+        identical(checked, new) and others == all
+      }
+    }
+  }
+
   others = loaded_ids(edit tx, statistician.insider)
   check_separate_from(new.separate_from, others)
 
@@ -95,6 +111,20 @@ fn loaded_ids(edit tx: Tx, insider: Insider) -> List<Int> {
 
 // Returns the position of the first of these tables that's in the candidate's way.
 fn find_clash(edit tx: Tx, insider: Insider, new: Candidate, others: [Int]) -> Size? {
+  claim if succeeds {
+    every id in others[..result else others.size] {
+      new.compared.has(id) or any fetch(_, _, asked) returned other {
+        asked == id and not new.table.clashes_with(other, new.separate_from.has(id))
+      }
+    }
+  }
+
+  claim if succeeds and result is some(at) {
+    any fetch(_, _, asked) returned other {
+      asked == others[at] and new.table.clashes_with(other, new.separate_from.has(asked))
+    }
+  }
+
   for at, id in others {
     if new.compared.has(id) { continue }
     if new.table.clashes_with(fetch(edit tx, insider, id), new.separate_from.has(id)) { return at }
