@@ -204,35 +204,21 @@ def outlast_many_releases(sam, olga):
     assert call(olga, "POST", draft + "/approval", {"revision": 1}, [409])["code"] == "leaks"
 
 
-def load_beside_fifty(sam):
-    """Every table has the same codes and the most figures that it can, so there's the most to compare."""
-    shape = bushy(5000, 5000), bushy(50, 50)
-    at_random = lambda *at: (random.randrange(10**12), random.randrange(1, 1000))
-    first = load(sam, "the first of fifty", *shape, at_random)
-
-    # Loading these one by one would take minutes.
-    subprocess.run(["psql", os.environ["DATABASE_URL"], "-c", f"""
-        insert into stat_table (name, min_businesses, regions, industries, figures, businesses, loaded_by)
-        select 'number ' || n, min_businesses, regions, industries, figures, businesses, loaded_by
-        from stat_table, generate_series(2, 50) n where id = {first}
-    """], check=True)
-
-    body = table_body("the next", *shape, at_random)
-    began = time.monotonic()
-    last = call(sam, "POST", "/tables", body)["id"]
-    assert time.monotonic() - began < 10
-
-    body["figures"][0]["value"] += 1
-    refusal = call(sam, "POST", "/tables", body | {"name": "corrected"}, [409])
-    assert f"table {last} " in refusal["error"]
-
-
-def main():
+@contextlib.contextmanager
+def serving():
+    """Runs the program, and yields the tokens of a statistician and an officer."""
     server = subprocess.Popen([os.environ["PROGRAM"]], env=os.environ | {"ADMIN_TOKEN": ADMIN_TOKEN})
     try:
         wait_until_ready()
         random.seed(1)
-        staff = hire("statistician"), hire("officer")
+        yield hire("statistician"), hire("officer")
+    finally:
+        server.terminate()
+        server.wait()
+
+
+if __name__ == "__main__":
+    with serving() as staff:
         at_random = lambda region, industry: random.randrange(10**9)
         in_order = lambda region, industry: 10**9 - region * 100 - industry
         publish(*staff, "bushy", bushy(500, 6), bushy(500, 4), at_random)
@@ -241,10 +227,3 @@ def main():
         follow_longest_chain(*staff)
         mark_everything(*staff)
         outlast_many_releases(*staff)
-        load_beside_fifty(staff[0])
-    finally:
-        server.terminate()
-        server.wait()
-
-
-main()

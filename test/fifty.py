@@ -1,0 +1,35 @@
+#!/usr/bin/env python3
+"""With fifty of the largest tables loaded, another has to load within ten seconds."""
+import os
+import random
+import subprocess
+import time
+
+from largest import bushy, call, load, serving, table_body
+
+
+def load_beside_fifty(sam):
+    """Every table has the same codes and the most figures that it can, so there's the most to compare."""
+    shape = bushy(5000, 5000), bushy(50, 50)
+    at_random = lambda *at: (random.randrange(10**12), random.randrange(1, 1000))
+    first = load(sam, "the first of fifty", *shape, at_random)
+
+    # Loading these one by one would take minutes.
+    subprocess.run(["psql", os.environ["DATABASE_URL"], "-c", f"""
+        insert into stat_table (name, min_businesses, regions, industries, figures, businesses, loaded_by)
+        select 'number ' || n, min_businesses, regions, industries, figures, businesses, loaded_by
+        from stat_table, generate_series(2, 50) n where id = {first}
+    """], check=True)
+
+    body = table_body("the next", *shape, at_random)
+    began = time.monotonic()
+    last = call(sam, "POST", "/tables", body)["id"]
+    assert time.monotonic() - began < 10
+
+    body["figures"][0]["value"] += 1
+    refusal = call(sam, "POST", "/tables", body | {"name": "corrected"}, [409])
+    assert f"table {last} " in refusal["error"]
+
+
+with serving() as (statistician, _):
+    load_beside_fifty(statistician)
