@@ -3,9 +3,9 @@
 An HTTP service that keeps withheld statistics from being worked out by subtraction. A statistician
 loads a **table** of figures by nested region and industry, and picks some of its rows and columns
 as a **draft**. The service blanks each figure that describes too few businesses or was marked
-confidential, follows chains of subtraction through the draft and the table's earlier releases, shows each leak step by step, and
-picks small extra cells to blank. A disclosure officer's approval makes the draft a public
-**release**. NOTES.md has the rules.
+confidential, follows chains of subtraction through the draft and the table's earlier releases,
+shows each leak step by step, and picks small extra cells to blank. A disclosure officer's approval
+makes the draft a public **release**. NOTES.md has the rules.
 
 ## Running it
 It needs Postgres 14 or later. `stet build` writes the program to tmp/main, and `stet release` to
@@ -40,6 +40,9 @@ then give it away:
     api $OLGA /drafts/2/approval --json '{"revision": 2}'
     curl -s 127.0.0.1:8080/releases/2
     # "figures":[[920,null,800,null]]
+
+When upgrading from a build that has no marks, stop every old copy before anyone marks a figure,
+since it would publish that. An old build won't start once the new one has run.
 
 ## Routes
 *Staff* are statisticians and officers. A list takes `limit`, and `after` with the last reply's
@@ -89,9 +92,14 @@ unknown at a time, within one table. They say nothing about a cleverer one, or a
 share figures (Limits, above).
 
 **Proved**
-- *Tables.* A table that's accepted has the categories and the minimum that were given. A finest
-  cell that was left out is empty, and every total, of figures or of businesses, is the sum of its
-  parts, both by region and by industry.
+- *Tables.* A table that's accepted has the categories, the minimum and just the marks that were
+  given. A finest cell that was left out is empty, and every total, of figures or of businesses, is
+  the sum of its parts, both by region and by industry.
+- *Copies and near copies.* One table is found to be in another's way exactly when it's a copy, or
+  resembles it and wasn't declared separate, as NOTES.md defines those. A load only succeeds if none
+  of the tables that it listed was found to be in its way. That it lists them all is only tested.
+- *Confidential figures.* Below, those are the ones that are marked or have too few businesses. A
+  blank's reason says which, or that it's neither.
 - *Totals.* A draft is checked against every one-level total of its own table, and nothing else. A
   total that spans several levels gives a reader no more than those do.
 - *Approval.* Its check passes a draft exactly when no chain, of any length, leads from it and the
@@ -131,19 +139,21 @@ share figures (Limits, above).
   that missed an earlier release, or that raced with one.
 
 **Only tested**
-- Saving and reading back. Random tables, with various minimums, go through overlapping drafts and
-  releases on the real server, beside a slow, independent reader. That reader then attacks what the
-  public routes return. Other tests have approvals and edits that race, crashes during an approval,
-  and generated requests.
-- That a copy or a near copy of a loaded table is refused, even if it's laid out differently or both
-  arrive at once. Random corrections and extracts are loaded beside a slow model of the rule.
+- Saving and reading back. Random tables, with various minimums and marks, go through overlapping
+  drafts and releases on the real server, beside a slow, independent reader. That reader then
+  attacks what the public routes return. Other tests have approvals and edits that race, crashes
+  during an approval, and generated requests.
+- That a load is compared with every other table, even one that arrives at the same moment, and that
+  a refusal names the lowest id. Random corrections and extracts are loaded beside a slow model.
+- That `separate_from` is checked and shown, and that tables from before it and marks still open.
 - That a valid table or draft is accepted, that the blanks are the small ones, and a step's wording
   and the sources that it names.
 - Who may call each route. A stranger and an admin get the same replies from two servers whose
-  withheld figures and counts differ, and can't tell that there's a draft. Times, and how long a
-  reply takes, aren't compared.
+  withheld figures, counts, marks and `separate_from` differ, and can't tell that there's a draft.
+  Times, and how long a reply takes, aren't compared.
 - Size. test/largest.py takes tables of 250,000 cells through the built program, where each
-  request has taken under half a second. It also follows a chain across a thousand releases.
+  request has taken about a second at most. It also follows a chain across a thousand releases.
   Protecting a table whose totals have thousands of parts can take two seconds. A load also reads
-  every other table, which adds about 50 ms for each of the largest. Beside fifty of those it has
-  taken under four seconds, and beside some five hundred it would run out of its 30 seconds.
+  every other table, which adds 50 to 80 ms for each of the largest. test/fifty.py, which needs psql,
+  checks that one takes under ten seconds beside fifty of those. Beside some 400 to 600, by that
+  rate, any load would run out of its 30 seconds.

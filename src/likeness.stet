@@ -4,13 +4,14 @@ part of grid
 
 // ## The rule
 
-spec fn has_own_figure(table: Grid, cell: Int) -> Bool {
+// Only a finest cell that has businesses counts.
+spec fn is_finest_figure(table: Grid, cell: Int) -> Bool {
   0 <= cell < table.values.size and is_finest(table, cell) and table.businesses[cell] > 0
 }
 
 // The other table has the same value and count of businesses under the same codes, at any level.
 spec fn has_match(table: Grid, cell: Int, other: Grid) -> Bool {
-  has_own_figure(table, cell)
+  is_finest_figure(table, cell)
     and table.regions.categories.get(region_of(table, cell)) is some(region)
     and table.industries.categories.get(industry_of(table, cell)) is some(industry)
     and any theirs in 0..other.values.size {
@@ -21,7 +22,7 @@ spec fn has_match(table: Grid, cell: Int, other: Grid) -> Bool {
 }
 
 spec fn figure_count(table: Grid) -> Int {
-  range_list(0, table.values.size).count(cell => has_own_figure(table, cell))
+  range_list(0, table.values.size).count(cell => is_finest_figure(table, cell))
 }
 
 spec fn match_count(table: Grid, other: Grid) -> Int {
@@ -78,7 +79,7 @@ fn Grid.tally(self, other: Grid) -> Tally {
   columns = @industries.categories.map(category => other.industries.find(category.code))
   var figures: Size = 0, matches: Size = 0
   for cell in 0..@cell_count() {
-    invariant figures == range_list(0, cell).count(done => has_own_figure(self, done))
+    invariant figures == range_list(0, cell).count(done => is_finest_figure(self, done))
     invariant matches == range_list(0, cell).count(done => has_match(self, done, other))
 
     if @is_empty(cell) { continue }

@@ -76,6 +76,7 @@ fn load(statistician: Statistician, edit tx: Tx, new: Candidate) -> Created<Load
   others = loaded_ids(edit tx, statistician.insider)
   check_separate_from(new.separate_from, others)
 
+  // A name that's taken is reported first. A clash then rolls the new row back.
   id = insert(edit tx, statistician, new)
     else fail error.conflict("a table with that name is already loaded", code: "name_taken")
   if find_clash(edit tx, statistician.insider, new, others) is some(at) {
