@@ -11,10 +11,13 @@ None.
 4. Nothing is published until a disclosure officer approves the very draft that they reviewed. But a
    blank that they reviewed may be shown once another release has made its figure public.
 5. Only statisticians and officers see a withheld figure, a count of businesses, why a cell is
-   blank, a table's marks or its `separate_from`.
-6. Every leak is shown, with steps that a reader could really take.
+   blank, inside leaks, what's exposed, a table's marks, its `separate_from` or whether it's guarded.
+6. Every leak is shown, with steps that a reader could really take, and every inside leak, with steps
+   that the business could really take.
 7. No table is loaded beside one that it resembles, unless it was declared separate from it, even if
    both arrive at once. None is ever loaded beside a copy.
+8. Once a table is guarded, no release lets a lone business work out a confidential figure, other than
+   its own, that it couldn't before, even if the guard and the approval arrive at once.
 
 ## Other rules
 - A figure is confidential, at any level, if it has at least one business and fewer than its table's
@@ -50,10 +53,31 @@ None.
 - An id in `separate_from` that's repeated, or isn't a loaded table, gets 400. The list is shown in
   ascending order on the table and on each of its drafts, and stays as loaded if one is deleted.
 - A chain may pass through cells that aren't in any draft or release, and may end at one.
+- A *lone business* is the only business in a finest cell, which names it. It has what any reader has,
+  and that cell's figure, and shares nothing with other businesses. Its *own* figures are that cell,
+  and each total over it that has just one business.
+- An *inside leak* is a confidential figure that a lone business could work out once the draft is
+  published, unless it's its own or is *exposed* to it, which means that the same business can work it
+  out from the approved releases alone. The business still uses such figures in its chains, and
+  they're still protected from everyone else.
+- `inside_leaks` and `exposed` are listed on any table, guarded or not. Each has a figure once, `by`
+  the first lone business that it applies to. The lists and "first" follow the table's order, row by
+  row. A figure in `leaks` isn't in `inside_leaks`.
+- Steps get 400 if `by_region` or `by_industry` is empty, or comes without the other. They get 404 if
+  those don't name a lone business, or the figure is public, is that very cell, or can't be worked out
+  by it. Only its finest figure has the source `own_figure`, and its own totals are steps.
+- A table is guarded unless it was loaded with `"guarded": false`, or before there were guards. `null`
+  gets 400. It makes no difference to copies or resemblance. `guarded` is shown on the table and on
+  each of its drafts, but not in the lists.
+- An officer may guard a table at any time, again or after its releases, and a guard is never lifted.
+  Its drafts come under it at once, and keep their revisions and blanks.
+- On a guarded table, approval refuses a draft that has an inside leak, and protection removes those
+  too. What's already exposed stops neither. On other tables, both ignore inside leaks.
 - Protection keeps the blanks that are there. It then shows every figure that it safely can, largest
   first and ignoring signs, so it prefers several small blanks to one larger one. Among equal
   figures, it keeps the one whose region, and then industry, is listed first in the table.
-- Protection gets 409 if the draft is edited, or its table gets a release, while it's choosing.
+- Protection gets 409 `draft_changed` if the draft is edited, or its table gets a release or becomes
+  guarded, while it's choosing.
 - Blanking a released figure or an empty cell by hand gets 409.
 - Only approved releases count as known, and other drafts don't. If a release shows a figure that a
   draft has blanked, the draft shows it too, at the same revision, and may need protecting again.
