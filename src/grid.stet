@@ -192,6 +192,11 @@ pub fn Grid.figure(self, cell: Size) -> Figure {
   }
 }
 
+pub fn Grid.name(self, cell: Size) -> CellName {
+  Figure { region, industry, .. } = @figure(cell)
+  CellName { region, industry }
+}
+
 pub fn Grid.is_empty(self, cell: Size) -> Bool { @businesses[cell] == 0 }
 
 pub fn Grid.has_too_few(self, cell: Size) -> Bool { 1 <= @businesses[cell] < @min_businesses }
@@ -201,4 +206,16 @@ pub fn Grid.confidential(self) -> List<Bool> {
   claim every cell in 0..result.size { result[cell] == is_confidential(self, cell) }
 
   List.filled_by(@cell_count(), cell => @has_too_few(cell) or @marked.has(cell))
+}
+
+// The cell is a finest one, with just one business.
+pub fn Grid.is_lone_business(self, cell: Size) -> Bool {
+  (region, industry) = @place_of(cell)
+  @businesses[cell] == 1
+    and @regions.children[region].is_empty()
+    and @industries.children[industry].is_empty()
+}
+
+pub fn Grid.lone_businesses(self) -> List<Size> {
+  List.filled_by(@cell_count(), cell => Size(cell)).filter(cell => @is_lone_business(cell))
 }

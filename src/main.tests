@@ -1,6 +1,6 @@
 // These tests run the real server beside an empty database, on a simulated network and clock.
 import error
-import json
+import json { Json }
 import keys { FakeKeys }
 import random
 import sql
@@ -11,7 +11,7 @@ import server/request_search
 import server/scenarios { Reply, TestClient, anonymous, as_user, kill, start }
 import server/test_db
 import ./grid { CellName, Figure, Given }
-import ./samples { categories, figure, marking }
+import ./samples { categories, counting, figure, marking, table_a }
 import ./sheet { Sheet }
 import ./slow_reader {
   Place, Reader, Upload, World, as_categories, pairs, place_named, random_subset,
@@ -655,6 +655,83 @@ test "tables from before marks and declarations have none, and still stand in a 
   })
 }
 
+// ## Lone businesses
+
+data Inside is Json { region: Text, industry: Text, value: Int, businesses: Int, by: CellName }
+
+// Reads a list of inside leaks as words such as "York/Mining by Hull/Mining".
+fn inside_list(reply: Reply, field: Str) -> List<Text> {
+  json.decode<List<Inside>>(reply.json_at(field))
+    .map(leak => "{leak.region}/{leak.industry} by {leak.by.region}/{leak.by.industry}")
+}
+
+fn inside_leaks(client: TestClient, draft: Int) -> List<Text> {
+  inside_list(client.get("/drafts/{draft}/leaks"), "inside_leaks")
+}
+
+fn figures_of(client: TestClient, draft: Int) -> Text {
+  client.get("/drafts/{draft}").json_at("sheet.figures")
+}
+
+const york_by_hull: Str = `[{"region":"York","industry":"Mining","value":90,"businesses":2,`
+  + `"by":{"region":"Hull","industry":"Mining"}}]`
+
+test "a lone business can subtract its own blank" {
+  with_figures(table_a(), confidential_cells: 2, (sam, olga) => {
+    id = add_part(sam, "North Hull York", "Mining")
+    expect figures_of(olga, id) == "[[160],[null],[null]]"
+    listed = olga.get("/drafts/{id}/leaks")
+    expect listed.json_at("leaks") == "[]" and listed.json_at("inside_leaks") == york_by_hull
+  })
+}
+
+test "a figure that anyone can work out isn't listed as an inside leak" {
+  with_figures(table_a(), confidential_cells: 2, (sam, olga) => {
+    id = add_draft(sam, "UK North South Hull York")
+    leaks = json.decode<List<Figure>>(olga.get("/drafts/{id}/leaks").json_at("leaks"))
+    expect leaks.map(leak => "{leak.region}/{leak.industry}") == ["Hull/Mining", "York/Mining"]
+    expect inside_leaks(olga, id).is_empty()
+  })
+}
+
+test "a lone business's chain runs through earlier releases" {
+  with_figures(table_a(), confidential_cells: 2, (sam, olga) => {
+    expect approve(olga, add_part(sam, "UK", "Mining")).status() == 201
+    id = add_part(sam, "South", "Mining")
+    expect inside_leaks(olga, id) == ["York/Mining by Hull/Mining"]
+  })
+}
+
+test "two lone businesses in a total give each other away" {
+  with_figures(counting("Hull/Mining=1 Hull/Farming=1"), confidential_cells: 2, (sam, olga) => {
+    id = add_draft(sam, "Hull")
+    expect figures_of(olga, id) == "[[610,null,500,null]]"
+    expect inside_leaks(olga, id) == ["Hull/Mining by Hull/Farming", "Hull/Farming by Hull/Mining"]
+  })
+}
+
+test "three lone businesses in a total protect each other" {
+  figures = counting("Hull/Mining=1 Hull/Retail=1 Hull/Farming=1")
+  with_figures(figures, confidential_cells: 3, (sam, olga) => {
+    id = add_draft(sam, "Hull")
+    expect figures_of(olga, id) == "[[610,null,null,null]]" and inside_leaks(olga, id).is_empty()
+    expect approve(olga, id).status() == 201
+  })
+}
+
+test "a business's own total is no inside leak, but it can lead to one" {
+  var figures = marking("South/Mining", counting("Hull/Mining=1"))
+  figures.retain(given => not (given.region == "York" and given.industry == "Mining"))
+  with_figures(figures, confidential_cells: 3, (sam, olga) => {
+    north = add_part(sam, "North Hull York", "Mining")
+    expect figures_of(olga, north) == "[[null],[null],[0]]" and inside_leaks(olga, north).is_empty()
+
+    id = add_part(sam, "UK", "Mining")
+    expect figures_of(olga, id) == "[[370]]"
+    expect inside_leaks(olga, id) == ["South/Mining by Hull/Mining"]
+  })
+}
+
 // ## The whole service, beside the slow reader
 
 // `known` has the empty cells, and those that have been released.
@@ -775,6 +852,11 @@ fn ModelDraft.expect_as_served(self, olga: TestClient, table: ModelTable) {
 
   listed = json.decode<List<Figure>>(olga.get("/drafts/{@id}/leaks").json_at("leaks"))
   expect listed.map(leak => place_named(leak.region, leak.industry)) == @leaks(table)
+  expect inside_leaks(olga, @id) == as_inside_list(table.reader.inside_leaks(table.known, shown))
+}
+
+fn as_inside_list(leaks: [(Place, Place)]) -> List<Text> {
+  leaks.map(((place, by)) => "{place.0}/{place.1} by {by.0}/{by.1}")
 }
 
 // Returns each place that the sheet has a figure for, going by its headings alone.

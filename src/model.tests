@@ -3,17 +3,24 @@ import random
 import ./clearance
 import ./explanation
 import ./grid
+import ./lone_business { InsideLeak }
 import ./proposal { Layout, Proposal }
 import ./slow_reader {
   Place, as_categories, expect_replay, expected_blanks, pairs, place_named, random_subset,
   random_world,
 }
 
+fn place_of(draft: Proposal, cell: Size) -> Place {
+  name = draft.grid.name(cell)
+  place_named(name.region, name.industry)
+}
+
 fn places_of(draft: Proposal, cells: [Size]) -> List<Place> {
-  cells.map(cell => {
-    figure = draft.grid.figure(cell)
-    place_named(figure.region, figure.industry)
-  })
+  cells.map(cell => place_of(draft, cell))
+}
+
+fn inside_places(draft: Proposal, leaks: [InsideLeak]) -> List<(Place, Place)> {
+  leaks.map(leak => (place_of(draft, leak.cell), place_of(draft, leak.by)))
 }
 
 test "leaks, steps, blanks and releases agree with a slow reader" (seed: u32) {
@@ -48,11 +55,16 @@ test "leaks, steps, blanks and releases agree with a slow reader" (seed: u32) {
       expect_replay(world, reader, known + wanted, steps, leaks[at])
     }
 
+    expect inside_places(draft, draft.inside_leaks()) == reader.inside_leaks(known, wanted)
+
     blanks = expected_blanks(world, reader, known, wanted)
     added = draft.protect() else panic("the earlier releases were safe")
     expect places_of(draft, added) == blanks
 
-    known += wanted.filter(place => not blanks.has(place))
+    shown = wanted.filter(place => not blanks.has(place))
+    expect inside_places(draft, draft.inside_leaks()) == reader.inside_leaks(known, shown)
+
+    known += shown
     cleared = clearance.clear(draft) else panic("a protected draft is safe")
     expect cleared.sheet.figures.flat_map(row => copy row)
       == places.map(place => if known.has(place) { some(world.value(place)) } else { none })

@@ -2,6 +2,7 @@
 // shows, and whether that leaks.
 import json { Json }
 import ./grid { Grid, are_totals, industry_of, is_confidential, region_of }
+import ./lone_business { InsideLeak }
 import ./protection
 import ./subtraction { Totals, is_in, is_recoverable, is_safe }
 
@@ -122,6 +123,13 @@ pub fn Proposal.leaks(self) -> List<Size> {
 
   known = @totals.recover(@public()).known
   List.filled_by(known.size, cell => Size(cell)).filter(cell => known[cell] and @confidential[cell])
+}
+
+// The other confidential cells that the draft would give to a lone business. Its own figures follow
+// from its cell and the empty ones, so it has those already.
+pub fn Proposal.inside_leaks(self) -> List<InsideLeak> {
+  businesses = @grid.lone_businesses()
+  lone_business.inside_leaks(@totals, @already_known(), @public(), @confidential, businesses)
 }
 
 // Blanks small figures until nothing leaks, and returns their cells. It keeps the blanks that are

@@ -1,6 +1,7 @@
 // The routes that look for leaks in a draft, and stop them. Each reads the database first, and lets
 // go of it before following the chains.
 import error
+import format
 import json { Json }
 import server/db { Tx }
 import server/http
@@ -9,7 +10,8 @@ import ./access { Insider, Statistician }
 import ./classification { Code }
 import ./drafts
 import ./explanation { Working }
-import ./grid { Figure }
+import ./grid { CellName, Figure, Grid }
+import ./lone_business { InsideLeak }
 import ./stat_tables
 
 pub fn add_routes(edit router: http.Router<Text>) {
@@ -23,14 +25,23 @@ pub fn add_routes(edit router: http.Router<Text>) {
   )
 }
 
-data Leaks is Json { revision: Int, leaks: List<Figure> }
+data InsideFigure is Json { figure: format.Flat<Figure>, by: CellName }
+
+fn inside_figures(table: Grid, leaks: [InsideLeak]) -> List<InsideFigure> {
+  leaks.map(leak => {
+    InsideFigure { figure: format.Flat(table.figure(leak.cell)), by: table.name(leak.by) }
+  })
+}
+
+data Leaks is Json { revision: Int, leaks: List<Figure>, inside_leaks: List<InsideFigure> }
 
 fn list_leaks(insider: Insider, request: http.Request, id: Int) -> Leaks {
   draft = db.snapshot(tx => drafts.fetch(edit tx, insider, id))
-  cells = request.compute(() => draft.proposal.leaks())
+  (cells, inside) = request.compute(() => (draft.proposal.leaks(), draft.proposal.inside_leaks()))
   Leaks {
     revision: draft.summary.revision,
     leaks: cells.map(cell => draft.proposal.grid.figure(cell)),
+    inside_leaks: inside_figures(draft.proposal.grid, inside),
   }
 }
 

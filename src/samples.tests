@@ -38,6 +38,17 @@ pub fn marking(words: Str, given: List<Given> = figures()) -> List<Given> {
   given.map(one => Given { ..one, confidential: words.words().has("{one.region}/{one.industry}") })
 }
 
+// Changes the counts of businesses that are given by words such as "York/Mining=2".
+pub fn counting(words: Str, given: List<Given> = figures()) -> List<Given> {
+  given.map(one => {
+    count = words.words().filter_map(word => word.strip_prefix("{one.region}/{one.industry}="))
+    Given { ..one, businesses: Size(count.first()?.to_int() else one.businesses) }
+  })
+}
+
+// Mining in Hull is a lone business, and has two competitors in York.
+pub fn table_a() -> List<Given> { counting("Hull/Mining=1 York/Mining=2") }
+
 // The first six figures are an extract for these regions.
 pub const north: Str = "North Hull<North York<North"
 

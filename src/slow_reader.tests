@@ -83,12 +83,26 @@ fn splits(tree: [Int], top: Int) -> List<List<Int>> {
   if below.is_empty() { [[top]] } else { [[top], below, leaves(tree, top)] }
 }
 
-pub data Reader { totals: List<List<Place>>, confidential: List<Place> }
+// `place` is its finest cell, and `own` has that and the totals that describe it alone.
+pub data LoneBusiness { place: Place, own: List<Place> }
+
+fn World.lone_businesses(self) -> List<LoneBusiness> {
+  @finest.keys().sorted().filter(place => @businesses(place) == 1).map(place => LoneBusiness {
+    place,
+    own: @places().filter(over => {
+      @businesses(over) == 1
+        and pairs(leaves(@regions, over.0), leaves(@industries, over.1)).has(place)
+    }),
+  })
+}
+
+pub data Reader { totals: List<List<Place>>, confidential: List<Place>, lone: List<LoneBusiness> }
 
 pub fn World.reader(self) -> Reader {
   Reader {
     totals: @totals(),
     confidential: @places().filter(place => @has_too_few(place) or @marked.has(place)),
+    lone: @lone_businesses(),
   }
 }
 
@@ -102,6 +116,27 @@ pub fn Reader.leaks(self, public: [Place]) -> List<Place> {
 
     if known.size == before { return @confidential.filter(place => known.has(place)) }
   }
+}
+
+// The confidential figures, other than its own, that the business can work out.
+pub fn Reader.found_by(self, business: LoneBusiness, public: [Place]) -> List<Place> {
+  @leaks(public + [business.place]).filter(place => not business.own.has(place))
+}
+
+// Each figure, with the first business for which it's an inside leak.
+pub fn Reader.inside_leaks(self, released: [Place], shown: [Place]) -> List<(Place, Place)> {
+  leaks = @leaks(released + shown)
+  @with_first_business(@lone.map(business => {
+    exposed = @found_by(business, released)
+    @found_by(business, released + shown).filter(place => not (exposed + leaks).has(place))
+  }))
+}
+
+// `found` has a list for each lone business.
+fn Reader.with_first_business(self, found: [List<Place>]) -> List<(Place, Place)> {
+  @confidential.filter_map(place => {
+    (place, @lone[try found.find_where(places => places.has(place))].place)
+  })
 }
 
 // Shows each figure that it safely can, largest first, and returns the others.

@@ -176,10 +176,7 @@ fn show(insider: Insider, edit tx: Tx, id: Int) -> Shown {
     industries: found.industries.categories,
     values: found.values.chunks(width).map(row => copy row),
     businesses: found.businesses.chunks(width).map(row => copy row),
-    marked: found.marked.keys().sorted().map(cell => {
-      figure = found.figure(cell)
-      CellName { region: figure.region, industry: figure.industry }
-    }),
+    marked: found.marked.keys().sorted().map(cell => found.name(cell)),
   }
 }
 

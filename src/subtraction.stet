@@ -255,6 +255,19 @@ pub fn Totals.try_to_show(self, cell: Size, secret: [Bool], edit known: List<Boo
   false
 }
 
+// Returns what a reader who has `known` would gain by learning this cell. It takes time only for
+// those cells, since it works in `known` and then puts that back as it was.
+pub fn Totals.gained_from(self, cell: Size, edit known: List<Bool>) -> List<Size> {
+  if known[cell] { return [] }
+
+  var waiting = Deque<Size>(), gained: List<Size> = [cell]
+  @learn(cell, edit known, edit waiting)
+  while @solve_next(edit known, edit waiting) is some(step) { gained.push(step.cell) }
+
+  forget(gained, edit known)
+  gained
+}
+
 fn forget(cells: [Size], edit known: List<Bool>) {
   claim known.size == old known.size
   claim every cell in 0..known.size { known[cell] == ((old known)[cell] and not cells.has(cell)) }
