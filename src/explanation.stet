@@ -6,7 +6,7 @@ import ./proposal { Proposal }
 import ./subtraction { Step, Totals, finds, is_chain, is_in, is_recoverable }
 
 // Where the reader got a figure.
-pub type Source = this_draft | earlier_release | no_businesses | earlier_step
+pub type Source = this_draft | earlier_release | no_businesses | own_figure | earlier_step
 
 pub data Term {
   region: Code,
@@ -32,20 +32,22 @@ pub data Working {
 
 pub Working is Json
 
-// Returns the steps that end in this cell, or none unless it's hidden and can be worked out.
-pub fn explain(draft: Proposal, cell: Size) -> List<Working>? {
+// Returns the steps that end in this cell, or none unless it's hidden and can be worked out. `by`
+// is the cell of the lone business that takes the steps, or none for any reader.
+pub fn explain(draft: Proposal, cell: Size, by: Size? = none) -> List<Working>? {
   claim (result is not none)
-    == (is_recoverable(draft.totals.all, draft.public(), cell) and not is_in(draft.public(), cell))
+    == (is_recoverable(draft.totals.all, draft.known_to(by), cell)
+      and not is_in(draft.known_to(by), cell))
   claim if result is some(workings) {
     any chain: List<Step> {
-      is_chain(draft.totals.all, draft.public(), chain)
+      is_chain(draft.totals.all, draft.known_to(by), chain)
         and (chain.last() is some(final) and final.cell == cell)
         and workings.size == chain.size
         and every at, step in chain { describes(workings[at], draft, step) }
     }
   }
 
-  chain = steps_toward(cell, draft.totals, draft.public())
+  chain = steps_toward(cell, draft.totals, draft.known_to(by))
   if chain.is_empty() { return none }
 
   var workings = List<Working>(), found_in = Map<Size, Int>()
@@ -54,7 +56,7 @@ pub fn explain(draft: Proposal, cell: Size) -> List<Working>? {
     invariant every done in 0..at { describes(workings[done], draft, chain[done]) }
 
     total = draft.totals.all[step.total]
-    terms = total.filter(other => other != step.cell).map(other => term(draft, found_in, other))
+    terms = total.filter(other => other != step.cell).map(other => term(draft, by, found_in, other))
     operation: Operation = if step.cell == total[0] { :add } else { :subtract }
     found = draft.grid.figure(step.cell)
     text = "{found.region}/{found.industry} = {equation(operation, terms)} = {found.value}"
@@ -131,7 +133,7 @@ fn steps_toward(cell: Size, totals: Totals, known: [Bool]) -> List<Step> {
   kept.reversed()
 }
 
-fn term(draft: Proposal, found_in: Map<Size, Int>, cell: Size) -> Term {
+fn term(draft: Proposal, by: Size?, found_in: Map<Size, Int>, cell: Size) -> Term {
   claim is_figure_of(draft.grid, cell, result.region, result.industry, result.value)
 
   figure = draft.grid.figure(cell)
@@ -142,6 +144,7 @@ fn term(draft: Proposal, found_in: Map<Size, Int>, cell: Size) -> Term {
     source: :this_draft,
   }
 
+  if by == cell { return Term { ..plain, source: :own_figure } }
   if found_in.get(cell) is some(step) { return Term { ..plain, source: :earlier_step, step } }
   if draft.released_in.get(cell) is some(release) {
     return Term { ..plain, source: :earlier_release, release }

@@ -10,6 +10,7 @@ import server/db { Schema }
 import server/request_search
 import server/scenarios { Reply, TestClient, anonymous, as_user, kill, start }
 import server/test_db
+import ./explanation { Working }
 import ./grid { CellName, Figure, Given }
 import ./samples { categories, counting, figure, marking, table_a }
 import ./sheet { Sheet }
@@ -673,6 +674,20 @@ fn figures_of(client: TestClient, draft: Int) -> Text {
   client.get("/drafts/{draft}").json_at("sheet.figures")
 }
 
+// The cells are words such as "York/Mining".
+fn steps_by(client: TestClient, draft: Int, cell: Str, business: Str) -> Reply {
+  (which, by) = (cell.replace("/", "&industry="), business.replace("/", "&by_industry="))
+  client.get("/drafts/{draft}/steps?region={which}&by_region={by}")
+}
+
+// Each step's numbers, and then the source of each of its terms.
+fn workings(reply: Reply) -> List<Text> {
+  json.decode<List<Working>>(reply.json_at("steps")).map(step => {
+    numbers = step.text.split_text(" = ").list()[2..].join(" = ")
+    "{numbers}: {step.terms.map(term => term.source.name).join(" ")}"
+  })
+}
+
 const york_by_hull: Str = `[{"region":"York","industry":"Mining","value":90,"businesses":2,`
   + `"by":{"region":"Hull","industry":"Mining"}}]`
 
@@ -682,6 +697,29 @@ test "a lone business can subtract its own blank" {
     expect figures_of(olga, id) == "[[160],[null],[null]]"
     listed = olga.get("/drafts/{id}/leaks")
     expect listed.json_at("leaks") == "[]" and listed.json_at("inside_leaks") == york_by_hull
+    expect workings(steps_by(olga, id, "York/Mining", "Hull/Mining"))
+      == ["160 - 70 = 90: this_draft own_figure"]
+  })
+}
+
+test "steps by a business need a lone one, and a hidden figure that it has to work out" {
+  with_figures(table_a(), confidential_cells: 2, (sam, olga) => {
+    id = add_part(sam, "North Hull York", "Mining")
+    path = "/drafts/{id}/steps?region=York&industry=Mining"
+    expect olga.get(path).status() == 404
+    for half in ["by_region=Hull", "by_industry=Mining", "by_region=", "by_region=&by_industry="] {
+      expect olga.get("{path}&{half}").status() == 400
+    }
+
+    for business in ["York/Mining", "South/Retail", "Paris/Mining"] {
+      expect steps_by(olga, id, "York/Mining", business).status() == 404
+    }
+
+    // Two businesses could work this out together, but they aren't a lone one.
+    expect steps_by(olga, id, "Hull/Mining", "York/Mining").status() == 404
+    for cell in ["North/Mining", "Hull/Mining", "Hull/Retail", "Paris/Mining"] {
+      expect steps_by(olga, id, cell, "Hull/Mining").status() == 404
+    }
   })
 }
 
@@ -699,6 +737,10 @@ test "a lone business's chain runs through earlier releases" {
     expect approve(olga, add_part(sam, "UK", "Mining")).status() == 201
     id = add_part(sam, "South", "Mining")
     expect inside_leaks(olga, id) == ["York/Mining by Hull/Mining"]
+    chain = steps_by(olga, id, "York/Mining", "Hull/Mining")
+    expect chain.int_at("steps.0.terms.0.release") == 1
+    expect workings(chain)
+      == ["460 - 300 = 160: earlier_release this_draft", "160 - 70 = 90: earlier_step own_figure"]
   })
 }
 
@@ -729,6 +771,12 @@ test "a business's own total is no inside leak, but it can lead to one" {
     id = add_part(sam, "UK", "Mining")
     expect figures_of(olga, id) == "[[370]]"
     expect inside_leaks(olga, id) == ["South/Mining by Hull/Mining"]
+    expect workings(steps_by(olga, id, "South/Mining", "Hull/Mining"))
+      == ["70 + 0 = 70: own_figure no_businesses", "370 - 70 = 300: this_draft earlier_step"]
+
+    // Only its finest cell names the business.
+    expect steps_by(olga, id, "North/Mining", "Hull/Mining").int_at("steps.size") == 1
+    expect steps_by(olga, id, "South/Mining", "North/Mining").status() == 404
   })
 }
 

@@ -6,8 +6,8 @@ import ./grid
 import ./lone_business { InsideLeak }
 import ./proposal { Layout, Proposal }
 import ./slow_reader {
-  Place, as_categories, expect_replay, expected_blanks, pairs, place_named, random_subset,
-  random_world,
+  Place, Reader, World, as_categories, expect_replay, expected_blanks, pairs, place_named,
+  random_subset, random_world,
 }
 
 fn place_of(draft: Proposal, cell: Size) -> Place {
@@ -21,6 +21,22 @@ fn places_of(draft: Proposal, cells: [Size]) -> List<Place> {
 
 fn inside_places(draft: Proposal, leaks: [InsideLeak]) -> List<(Place, Place)> {
   leaks.map(leak => (place_of(draft, leak.cell), place_of(draft, leak.by)))
+}
+
+// Each lone business has steps to just the hidden, confidential figures that it can work out.
+fn expect_steps_by_each(world: World, reader: Reader, draft: Proposal, public: [Place]) {
+  places = world.places()
+  for business in reader.lone {
+    (by, start) = (places.find(business.place), public + [business.place])
+    found = reader.leaks(start)
+    for cell, place in places {
+      if not reader.confidential.has(place) { continue }
+
+      steps = explanation.explain(draft, cell, by)
+      expect (steps is not none) == (found.has(place) and place != business.place)
+      if steps is some(chain) { expect_replay(world, reader, start, chain, place) }
+    }
+  }
 }
 
 test "leaks, steps, blanks and releases agree with a slow reader" (seed: u32) {
@@ -63,6 +79,7 @@ test "leaks, steps, blanks and releases agree with a slow reader" (seed: u32) {
 
     shown = wanted.filter(place => not blanks.has(place))
     expect inside_places(draft, draft.inside_leaks()) == reader.inside_leaks(known, shown)
+    expect_steps_by_each(world, reader, draft, known + shown)
 
     known += shown
     cleared = clearance.clear(draft) else panic("a protected draft is safe")

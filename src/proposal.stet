@@ -113,6 +113,13 @@ pub fn Proposal.public(self) -> List<Bool> {
   })
 }
 
+// The public cells, and a lone business's own one if the reader is that business.
+pub fn Proposal.known_to(self, business: Size?) -> List<Bool> {
+  var known = @public()
+  if business is some(cell) { known[cell] = true }
+  known
+}
+
 // The confidential cells that a reader could work out, whether or not they're in the draft.
 pub fn Proposal.leaks(self) -> List<Size> {
   claim every cell in 0..@confidential.size {

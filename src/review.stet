@@ -45,17 +45,31 @@ fn list_leaks(insider: Insider, request: http.Request, id: Int) -> Leaks {
   }
 }
 
-data WhichCell is http.Query { region: Code, industry: Code }
+data WhichSteps { region: Code, industry: Code, by_region: Code?, by_industry: Code? }
+WhichSteps is http.Query { null_is_none = false }
+
 data Steps is Json { revision: Int, steps: List<Working> }
 
 // One leak at a time, since all of a large table's chains together could run to gigabytes.
-fn show_steps(insider: Insider, request: http.Request, id: Int, which: WhichCell) -> Steps {
+fn show_steps(insider: Insider, request: http.Request, id: Int, which: WhichSteps) -> Steps {
+  if (which.by_region is none) != (which.by_industry is none) {
+    fail error.bad_request("by_region and by_industry have to be given together")
+  }
+
   draft = db.snapshot(tx => drafts.fetch(edit tx, insider, id))
   cell = draft.proposal.grid.find(which.region, which.industry)
     else fail error.not_found("that cell isn't in the table")
-  steps = request.compute(() => explanation.explain(draft.proposal, cell))
+  by = named_business(draft.proposal.grid, which)
+  steps = request.compute(() => explanation.explain(draft.proposal, cell, by))
     else fail error.not_found("that cell is public, or can't be worked out")
   Steps { revision: draft.summary.revision, steps }
+}
+
+// Returns none if no business was asked for. Fails with 404 if the cell isn't a lone business.
+fn named_business(table: Grid, which: WhichSteps) -> Size? {
+  found = table.find(try which.by_region, try which.by_industry)
+  if found is some(cell) and table.is_lone_business(cell) { return cell }
+  fail error.not_found("by_region and by_industry don't name a lone business")
 }
 
 // `blanks` has the draft's earlier ones too.
