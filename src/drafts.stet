@@ -69,6 +69,14 @@ pub fn fetch(edit tx: Tx, insider: Insider, id: Int) -> Draft {
   Draft { summary: stored.summary, proposal: proposed, earlier_releases: releases.size }
 }
 
+// Returns a table and all that has been released from it, as a proposal to publish nothing more.
+// Fails with 404 if there's no such table.
+pub fn fetch_released(edit tx: Tx, insider: Insider, table_id: Int) -> Proposal {
+  table = stat_tables.fetch(edit tx, insider, table_id)
+  releases = read_releases(edit tx, insider, table_id)
+  Proposal(table, history.released_in(releases), Layout { regions: [], industries: [] }, [])
+}
+
 // If this missed a release, an approval would reuse a `number`, which the database refuses.
 fn read_releases(edit tx: Tx, insider: Insider, table_id: Int) -> List<Release> {
   tx.all<Release>(

@@ -670,6 +670,10 @@ fn inside_leaks(client: TestClient, draft: Int) -> List<Text> {
   inside_list(client.get("/drafts/{draft}/leaks"), "inside_leaks")
 }
 
+fn exposed(client: TestClient, table_id: Int = 1) -> List<Text> {
+  inside_list(client.get("/tables/{table_id}/exposed"), "exposed")
+}
+
 fn figures_of(client: TestClient, draft: Int) -> Text {
   client.get("/drafts/{draft}").json_at("sheet.figures")
 }
@@ -777,6 +781,31 @@ test "a business's own total is no inside leak, but it can lead to one" {
     // Only its finest cell names the business.
     expect steps_by(olga, id, "North/Mining", "Hull/Mining").int_at("steps.size") == 1
     expect steps_by(olga, id, "South/Mining", "North/Mining").status() == 404
+  })
+}
+
+test "what a release gave to a lone business is exposed, and is no inside leak of a later draft" {
+  figures = counting("York/Farming=1", table_a())
+  with_figures(figures, confidential_cells: 3, (sam, olga) => {
+    north = add_part(sam, "North", "Mining")
+    expect olga.get("/tables/1/exposed").body == `{"exposed":[]}`
+    expect approve(olga, north).status() == 201
+    expect sam.get("/tables/1/exposed").json_at("exposed") == york_by_hull
+    expect sam.get("/tables/99/exposed").status() == 404
+
+    south = add_draft(sam, "South")
+    expect inside_leaks(olga, south).is_empty() and approve(olga, south).status() == 201
+    expect not anonymous().get("/releases/2").json_at("sheet.figures").contains("null")
+
+    // The Hull business uses what's exposed to it, and that's still kept from the York one.
+    york = add_draft(sam, "York")
+    expect figures_of(olga, york) == "[[920,null,800,null]]"
+    expect olga.get("/drafts/{york}/leaks").json_at("leaks") == "[]"
+    expect inside_leaks(olga, york) == [
+      "Hull/Mining by York/Farming",
+      "York/Mining by York/Farming",
+      "York/Farming by Hull/Mining",
+    ]
   })
 }
 
@@ -921,8 +950,8 @@ fn read_sheet(published: Sheet) -> List<(Place, Int)> {
   found
 }
 
-// This uses nothing that the model remembers about drafts or releases.
-fn expect_public_learns_nothing_confidential(table: ModelTable, release_count: Int) {
+// This uses nothing that the model remembers about drafts or releases. It returns what's public.
+fn expect_public_learns_nothing_confidential(table: ModelTable, release_count: Int) -> List<Place> {
   var public = table.world.empty_places()
   for id in 1..=release_count {
     release = anonymous().get("/releases/{id}")
@@ -935,6 +964,7 @@ fn expect_public_learns_nothing_confidential(table: ModelTable, release_count: I
   }
 
   expect table.reader.leaks(public).is_empty()
+  public
 }
 
 test "overlapping drafts of two random tables agree with the slow reader" (seed: u32) {
@@ -975,7 +1005,8 @@ test "overlapping drafts of two random tables agree with the slow reader" (seed:
     }
 
     for table in tables {
-      expect_public_learns_nothing_confidential(table, published.size)
+      public = expect_public_learns_nothing_confidential(table, published.size)
+      expect exposed(olga, table.id) == as_inside_list(table.reader.exposed(public))
     }
   })
 }
@@ -1201,7 +1232,7 @@ test "each route refuses everyone that it isn't for" {
     _ = add_draft(sam, "Hull")
     for path in [
       "/tables", "/tables/1", "/drafts", "/drafts/1", "/drafts/1/leaks",
-      "/drafts/1/steps?region=Hull&industry=Mining", "/approvals",
+      "/drafts/1/steps?region=Hull&industry=Mining", "/approvals", "/tables/1/exposed",
     ] {
       expect [sam, olga, admin(), anonymous()].map(client => client.get(path).status())
         == [200, 200, 403, 401]
@@ -1236,7 +1267,7 @@ fn look_alike() -> List<Given> {
 
 // Plays the scene on a new server, and returns every reply that a stranger and an admin then get.
 // server/two_worlds would choose the requests itself, but it tries each word of the scene in all
-// three inputs of the steps route at once, and that's more requests than a test may make.
+// the inputs of the steps route at once, and that's more requests than a test may make.
 fn outsiders_view(scene: fn(TestClient, TestClient)) -> List<Text> {
   var replies = List<Reply>()
   with_server(() => {
@@ -1254,7 +1285,9 @@ fn outsiders_view(scene: fn(TestClient, TestClient)) -> List<Text> {
         }
 
         replies += [
+          client.get("/tables/{id}/exposed"),
           steps_to_hull_mining(client, id),
+          steps_by(client, id, "York/Mining", "Hull/Mining"),
           set_blanks(client, id, "Hull/Mining"),
           protect(client, id),
           approve(client, id),

@@ -72,6 +72,7 @@ test "leaks, steps, blanks and releases agree with a slow reader" (seed: u32) {
     }
 
     expect inside_places(draft, draft.inside_leaks()) == reader.inside_leaks(known, wanted)
+    expect inside_places(draft, draft.exposed()) == reader.exposed(known)
 
     blanks = expected_blanks(world, reader, known, wanted)
     added = draft.protect() else panic("the earlier releases were safe")

@@ -139,6 +139,14 @@ pub fn Proposal.inside_leaks(self) -> List<InsideLeak> {
   lone_business.inside_leaks(@totals, @already_known(), @public(), @confidential, businesses)
 }
 
+// The confidential cells that a lone business can work out without the draft. What it has from the
+// empty cells alone is just its own figures, so those are left out.
+pub fn Proposal.exposed(self) -> List<InsideLeak> {
+  empty = List.filled_by(@confidential.size, cell => @grid.is_empty(cell))
+  businesses = @grid.lone_businesses()
+  lone_business.inside_leaks(@totals, empty, @already_known(), @confidential, businesses)
+}
+
 // Blanks small figures until nothing leaks, and returns their cells. It keeps the blanks that are
 // there. Returns none, and changes nothing, if what's already known leaks by itself.
 pub fn Proposal.protect(edit self) -> List<Size>? {

@@ -1,5 +1,5 @@
-// The routes that look for leaks in a draft, and stop them. Each reads the database first, and lets
-// go of it before following the chains.
+// The routes that look for leaks, and stop them. Each reads the database first, and lets go of it
+// before following the chains.
 import error
 import format
 import json { Json }
@@ -16,6 +16,7 @@ import ./stat_tables
 
 pub fn add_routes(edit router: http.Router<Text>) {
   router.read("GET /drafts/:id/leaks", list_leaks)
+  router.read("GET /tables/:id/exposed", list_exposed)
   router.change_after("POST /drafts/:id/protection", choose_protection, save_protection)
 
   // One chain can pass through most of a table.
@@ -43,6 +44,13 @@ fn list_leaks(insider: Insider, request: http.Request, id: Int) -> Leaks {
     leaks: cells.map(cell => draft.proposal.grid.figure(cell)),
     inside_leaks: inside_figures(draft.proposal.grid, inside),
   }
+}
+
+data Exposed is Json { exposed: List<InsideFigure> }
+
+fn list_exposed(insider: Insider, request: http.Request, id: Int) -> Exposed {
+  released = db.snapshot(tx => drafts.fetch_released(edit tx, insider, id))
+  Exposed { exposed: inside_figures(released.grid, request.compute(() => released.exposed())) }
 }
 
 data WhichSteps { region: Code, industry: Code, by_region: Code?, by_industry: Code? }

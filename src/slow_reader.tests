@@ -132,6 +132,10 @@ pub fn Reader.inside_leaks(self, released: [Place], shown: [Place]) -> List<(Pla
   }))
 }
 
+pub fn Reader.exposed(self, released: [Place]) -> List<(Place, Place)> {
+  @with_first_business(@lone.map(business => @found_by(business, released)))
+}
+
 // `found` has a list for each lone business.
 fn Reader.with_first_business(self, found: [List<Place>]) -> List<(Place, Place)> {
   @confidential.filter_map(place => {
