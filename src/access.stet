@@ -96,6 +96,15 @@ pub fn writable_tables(_: Statistician) -> sql.Writable<StatTables, sql.Everyone
   StatTables.rows()
 }
 
+pub type Guards {}
+Guards is sql_tables.Shared { name = "guard" }
+
+pub fn guards(_: Insider) -> sql.Rows<Guards> { Guards.rows().read_only() }
+
+pub fn writable_guards(_: Officer) -> sql.Writable<Guards, sql.Everyone> { Guards.rows() }
+
+pub fn guards_for_loading(_: Statistician) -> sql.Writable<Guards, sql.Everyone> { Guards.rows() }
+
 pub type Drafts {}
 Drafts is sql_tables.Shared { name = "draft" }
 

@@ -93,5 +93,22 @@ pub Migrations is db.Schema {
       "add_stat_table_marked",
       "alter table stat_table add column marked bigint[] not null default array[]::bigint[]",
     ).block_rollback(),
+    // A table is guarded if it has a row here. An older build would ignore that, so it must not
+    // start.
+    db.step(
+      "create_guard",
+      """
+        create table guard (
+          table_id bigint primary key references stat_table on delete cascade,
+          earlier_releases bigint not null,
+          guarded_by bigint not null references account)
+        """,
+    ).block_rollback(),
+    db_rules.on_update("guard_never_changes", "guard", "false"),
+    db_rules.on_delete(
+      "guard_is_never_lifted",
+      "guard",
+      "not exists (select 1 from stat_table where id = old.table_id)",
+    ),
   ]
 }

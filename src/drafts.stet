@@ -64,8 +64,9 @@ pub fn fetch(edit tx: Tx, insider: Insider, id: Int) -> Draft {
   stored = error.found(tx.find<Stored>(access.drafts(insider), id))
   table = stat_tables.fetch(edit tx, insider, stored.summary.table_id)
   releases = read_releases(edit tx, insider, stored.summary.table_id)
+  is_guarded = stat_tables.is_guarded(edit tx, insider, stored.summary.table_id)
   layout = Layout { regions: stored.regions, industries: stored.industries }
-  proposed = Proposal(table, history.released_in(releases), layout, stored.blanks)
+  proposed = Proposal(table, history.released_in(releases), layout, stored.blanks, is_guarded)
   Draft { summary: stored.summary, proposal: proposed, earlier_releases: releases.size }
 }
 
@@ -74,7 +75,9 @@ pub fn fetch(edit tx: Tx, insider: Insider, id: Int) -> Draft {
 pub fn fetch_released(edit tx: Tx, insider: Insider, table_id: Int) -> Proposal {
   table = stat_tables.fetch(edit tx, insider, table_id)
   releases = read_releases(edit tx, insider, table_id)
-  Proposal(table, history.released_in(releases), Layout { regions: [], industries: [] }, [])
+  is_guarded = stat_tables.is_guarded(edit tx, insider, table_id)
+  nothing = Layout { regions: [], industries: [] }
+  Proposal(table, history.released_in(releases), nothing, [], is_guarded)
 }
 
 // If this missed a release, an approval would reuse a `number`, which the database refuses.
@@ -112,6 +115,7 @@ data Shown is Json {
   summary: format.Flat<Summary>,
   min_businesses: Int,
   separate_from: List<Int>,
+  guarded: Bool,
   sheet: Sheet,
   blanks: List<Blank>,
 }
@@ -123,6 +127,7 @@ fn show(insider: Insider, edit tx: Tx, id: Int) -> Shown {
     summary: format.Flat(summary),
     min_businesses: proposed.grid.min_businesses,
     separate_from,
+    guarded: proposed.is_guarded,
     sheet: Sheet(proposed),
     blanks: proposed.cells.filter_map(cell => {
       reason = try proposed.reason_to_blank(cell)

@@ -60,6 +60,8 @@ fn separate(body: Str, ids: [Int]) -> Text {
   `{"separate_from":` + "{json.encode(ids)},{body[1..]}"
 }
 
+fn unguarded(body: Str) -> Text { `{"guarded":false,` + body[1..] }
+
 fn table_ids(client: TestClient) -> List<Int> {
   listed = client.get("/tables")
   List.filled_by(listed.int_at("items.size"), at => listed.int_at("items.{at}.id"))
@@ -809,6 +811,116 @@ test "what a release gave to a lone business is exposed, and is no inside leak o
   })
 }
 
+// ## Guards
+
+fn guard(client: TestClient, table_id: Int = 1) -> Reply {
+  client.post("/tables/{table_id}/guard", "")
+}
+
+fn is_guarded(client: TestClient, path: Str) -> Bool {
+  json.decode<Bool>(client.get(path).json_at("guarded"))
+}
+
+// Runs the scene once these figures are loaded as table 1, with no guard.
+fn with_unguarded(figures: List<Given>, scene: fn(TestClient, TestClient)) {
+  with_server(() => {
+    (sam, olga) = (hire("sam", :statistician), hire("olga", :officer))
+    expect sam.post("/tables", unguarded(table_body("Turnover", figures))).int_at("id") == 1
+    scene(sam, olga)
+  })
+}
+
+test "a new table is guarded unless its load says otherwise, and its drafts show that" {
+  with_table((sam, olga) => {
+    body = unguarded(table_body("Wages", corrected(9)))
+    for unclear in ["null", "0", `"false"`] {
+      expect sam.post("/tables", body.replace(`"guarded":false`, `"guarded":` + unclear)).status()
+        == 400
+    }
+
+    expect sam.post("/tables", body).int_at("id") == 2
+    expect sam.post("/tables", `{"guarded":true,` + table_body("Profit", [])[1..]).int_at("id") == 3
+    for (id, expected) in [(1, true), (2, false), (3, true)] {
+      expect is_guarded(olga, "/tables/{id}") == expected
+      expect is_guarded(sam, "/drafts/{add_draft(sam, "York", id)}") == expected
+    }
+  })
+}
+
+test "leaving a table unguarded doesn't make a copy or a near copy into another table" {
+  with_table((sam, _) => {
+    body = table_body("Unguarded", samples.figures(each(2000, 2010)))
+    expect_in_the_way(sam.post("/tables", unguarded(body)), 1)
+  })
+}
+
+test "only an officer guards a table, and its drafts come under that as they are" {
+  with_unguarded(table_a(), (sam, olga) => {
+    (id, edited) = (add_part(sam, "North Hull York", "Mining"), add_draft(sam, "South"))
+    _ = set_blanks(sam, edited, "South/Retail")
+    expect [anonymous(), sam, admin()].map(client => guard(client).status()) == [401, 403, 403]
+    expect guard(olga, 99).status() == 404 and not is_guarded(olga, "/drafts/{id}")
+
+    for _ in 0..2 {
+      reply = guard(olga)
+      expect reply.status() == 200 and reply.body == `{"id":1,"guarded":true}`
+    }
+
+    expect is_guarded(olga, "/drafts/{id}") and olga.get("/drafts/{id}").int_at("revision") == 1
+    expect olga.get("/drafts/{edited}").int_at("revision") == 2
+    expect figures_of(olga, edited) == "[[2900,300,null,600]]"
+  })
+}
+
+test "several officers can guard a table at once" {
+  with_unguarded(table_a(), (_, olga) => {
+    officers = [olga, hire("omar", :officer)]
+    statuses = simulate(only: [], () => tasks.map_index(2, at => guard(officers[at]).status()))
+    expect statuses == [200, 200] and is_guarded(olga, "/tables/1")
+  })
+}
+
+test "the database refuses to lift a guard, unless its table is deleted" {
+  with_table((sam, _) => {
+    with db.Pool = db.new_pool(), db.Db = test_db.of_scene() {
+      expect db.execute("delete from guard") fails error.Error { .. }
+      expect db.execute("update guard set table_id = table_id") fails error.Error { .. }
+    }
+
+    expect is_guarded(sam, "/tables/1") and sam.delete("/tables/1").status() == 204
+  })
+}
+
+test "a table from before guards has none and keeps its releases, and a guard outlasts a restart" {
+  old_table: Sql = `
+    insert into stat_table
+      (name, min_businesses, regions, industries, figures, businesses, loaded_by)
+    values ('Old', 3,
+      '[{"code":"North","name":"North"}, {"code":"Hull","name":"Hull","parent":"North"},
+        {"code":"York","name":"York","parent":"North"}]',
+      '[{"code":"Mining","name":"Mining"}]', array[160, 70, 90], array[3, 1, 2], 1)
+    `
+  old_officer: Sql = "insert into account (name, role) values ('Otto', 'officer')"
+  old_release: Sql = `
+    insert into release
+      (table_id, number, title, sheet, new_cells, draft_id, drafted_by, approved_by)
+    select id, 1, 'North', jsonb_build_object('regions', jsonb_build_array(regions -> 0),
+      'industries', industries, 'figures', '[[160]]'::jsonb), array[0], 99, 1, 2
+    from stat_table
+    `
+  inserts = [old_table, old_officer, old_release]
+  test_db.run(main, database.Migrations.steps[..13], inserts: inserts, () => {
+    (olga, release) = (hire("olga", :officer), anonymous().get("/releases/1"))
+    expect release.json_at("sheet.figures") == "[[160]]" and not is_guarded(olga, "/tables/1")
+    expect guard(olga).status() == 200
+
+    kill()
+    start([])
+    expect is_guarded(olga, "/tables/1") and anonymous().get("/releases/1").body == release.body
+    expect olga.get("/tables/1/exposed").json_at("exposed") == york_by_hull
+  })
+}
+
 // ## The whole service, beside the slow reader
 
 // `known` has the empty cells, and those that have been released.
@@ -1290,6 +1402,7 @@ fn outsiders_view(scene: fn(TestClient, TestClient)) -> List<Text> {
           steps_by(client, id, "York/Mining", "Hull/Mining"),
           set_blanks(client, id, "Hull/Mining"),
           protect(client, id),
+          guard(client, id),
           approve(client, id),
           client.delete("/drafts/{id}"),
           client.delete("/tables/{id}"),
@@ -1333,6 +1446,17 @@ test "outsiders see the same, whatever is marked or declared separate" {
     figures = if is_secret { marking("York/Mining South/Retail") } else { look_alike() }
     body = separate(table_body("Turnover", figures), if is_secret { [1] } else { [] })
     publish_north(sam, olga, body, table_id: 2)
+  }))
+
+  for at, reply in views[0] { expect reply == views[1][at] }
+}
+
+test "outsiders see the same, whether or not a table is guarded or has anything exposed" {
+  views = [false, true].map(is_secret => outsiders_view((sam, olga) => {
+    body = unguarded(table_body("Turnover", if is_secret { table_a() } else { samples.figures() }))
+    publish_north(sam, olga, body)
+    if is_secret { expect guard(olga).status() == 200 }
+    expect exposed(olga).is_empty() != is_secret
   }))
 
   for at, reply in views[0] { expect reply == views[1][at] }

@@ -58,7 +58,7 @@ test "leaks, steps, blanks and releases agree with a slow reader" (seed: u32) {
     }
 
     by_hand = layout.cells(table).filter(_ => rng.below(10) == 0)
-    var draft = Proposal(table, released_in, layout, by_hand)
+    var draft = Proposal(table, released_in, layout, by_hand, is_guarded: false)
     places = pairs(layout.regions.map(at => Int(at)), layout.industries.map(at => Int(at)))
     hidden = reader.confidential + places_of(draft, by_hand)
     wanted = places.filter(place => not hidden.has(place))

@@ -34,6 +34,7 @@ pub type Proposal {
   pub readonly layout: Layout,
   pub readonly cells: List<Size>,  // The draft's, row by row.
   pub readonly extra_blanks: Set<Size>,
+  pub readonly is_guarded: Bool,
 }
   claim are_totals(@grid, @totals.all)
   claim every cell: Size { @cells.has(cell) == is_in_layout(@grid, @layout, cell) }
@@ -45,9 +46,10 @@ pub fn Proposal.new(
   take released_in: Map<Size, Int>,
   take layout: Layout,
   extra_blanks: [Size],
+  is_guarded: Bool,
 ) -> Proposal {
   claim identical(result.grid, grid) and identical(result.released_in, released_in)
-  claim result.layout == layout
+  claim result.layout == layout and result.is_guarded == is_guarded
   claim every cell: Size { result.extra_blanks.has(cell) == extra_blanks.has(cell) }
 
   (totals, confidential, cells) = (grid.totals(), grid.confidential(), layout.cells(grid))
@@ -59,6 +61,7 @@ pub fn Proposal.new(
     layout,
     cells,
     extra_blanks: Set.of(extra_blanks),
+    is_guarded,
   }
 }
 

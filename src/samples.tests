@@ -74,7 +74,7 @@ pub fn draft(
   }
 
   released_in = Map.of(cells(table, released), each_cell => (each_cell, 1))
-  Proposal(table, released_in, layout, cells(table, blanks))
+  Proposal(table, released_in, layout, cells(table, blanks), is_guarded: true)
 }
 
 pub fn cells(table: Grid, words: Str) -> List<Size> {

@@ -1,5 +1,5 @@
-// The routes that load statistical tables and show them to staff. A table never changes, and it's
-// always needed whole, so it's kept in one row.
+// The routes that load statistical tables, guard them and show them to staff. A table never
+// changes, and it's always needed whole, so it's kept in one row. Its guard is kept apart.
 import error
 import json { Json }
 import sql { Row }
@@ -8,7 +8,7 @@ import server/http { Created }
 import server/owned
 import server/row
 import server/verbs { Verbs }
-import ./access { Insider, Statistician }
+import ./access { Insider, Officer, Statistician }
 import ./classification { Category, Classification, Name, invalid }
 import ./grid { CellName, Given, Grid, MinBusinesses }
 
@@ -19,6 +19,7 @@ pub fn add_routes(edit router: http.Router<Text>) {
 
   router.read("GET /tables", list)
   router.query("GET /tables/:id", show)
+  router.change("POST /tables/:id/guard", guard)
   router.change("DELETE /tables/:id", remove)
 }
 
@@ -29,11 +30,18 @@ data NewTable is Json {
   industries: List<Category>,
   figures: List<Given>,
   separate_from: List<Int> = [],  // The ids of tables that may look like this one, but aren't.
+  guarded: Bool = true,
 }
 
 // `compared` has the ids of tables that are known not to clash with this one. That stays true,
 // since a table never changes and its id is never used again.
-data Candidate { name: Name, table: Grid, separate_from: List<Int>, compared: Set<Int> = Set() }
+data Candidate {
+  name: Name,
+  table: Grid,
+  separate_from: List<Int>,
+  is_guarded: Bool,
+  compared: Set<Int> = Set(),
+}
 
 // Comparing a table with every other can take seconds, so that starts before the transaction that
 // saves it. Loads that arrive together conflict, and would otherwise repeat it all at each try.
@@ -50,6 +58,7 @@ fn prepare(statistician: Statistician, take _key: http.CallKey, new: NewTable) -
     name: new.name,
     table: grid.load(new.regions, new.industries, new.min_businesses, new.figures),
     separate_from: new.separate_from,
+    is_guarded: new.guarded,
   }
 
   candidate.compared = db.snapshot(tx => {
@@ -84,6 +93,13 @@ fn load(statistician: Statistician, edit tx: Tx, new: Candidate) -> Created<Load
       "table {others[at]} shares too many figures with this one",
       code: "already_loaded",
     )
+  }
+
+  if new.is_guarded {
+    tx.execute("""
+      insert into {access.guards_for_loading(statistician)} (table_id, earlier_releases, guarded_by)
+      values ({id}, 0, {statistician.id})
+      """)
   }
 
   confidential_cells = new.table.confidential().count(is_confidential => is_confidential)
@@ -156,6 +172,7 @@ data Shown is Json {
   name: Text,
   min_businesses: Int,
   separate_from: List<Int>,
+  guarded: Bool,
   regions: List<Category>,
   industries: List<Category>,
   values: List<List<Int>>,
@@ -172,6 +189,7 @@ fn show(insider: Insider, edit tx: Tx, id: Int) -> Shown {
     name: summary.name,
     min_businesses: found.min_businesses,
     separate_from: separate_from(edit tx, insider, id),
+    guarded: is_guarded(edit tx, insider, id),
     regions: found.regions.categories,
     industries: found.industries.categories,
     values: found.values.chunks(width).map(row => copy row),
@@ -185,6 +203,23 @@ pub fn separate_from(edit tx: Tx, insider: Insider, id: Int) -> List<Int> {
   tx.all<Int>(
     "select unnest(separate_from) from {access.tables(insider)} where id = {id} order by 1"
   )
+}
+
+data Guarded is Json { id: Int, guarded: Bool }
+
+fn guard(officer: Officer, edit tx: Tx, id: Int) -> Guarded {
+  _ = error.found(tx.find<Summary>(access.tables(officer.insider), id))
+  releases = count_releases(edit tx, officer.insider, id)
+  tx.execute("""
+    insert into {access.writable_guards(officer)} (table_id, earlier_releases, guarded_by)
+    values ({id}, {releases}, {officer.id})
+    on conflict (table_id) do nothing
+    """)
+  Guarded { id, guarded: true }
+}
+
+pub fn is_guarded(edit tx: Tx, insider: Insider, id: Int) -> Bool {
+  tx.one<Int>("select table_id from {access.guards(insider)} where table_id = {id}") is not none
 }
 
 fn remove(statistician: Statistician, edit tx: Tx, id: Int) {
