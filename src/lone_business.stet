@@ -25,7 +25,7 @@ pub fn inside_leaks(
 }
 
 // The same for one business. Both sets have all that anyone can work out, and are left as they are.
-fn leaks_to(
+pub fn leaks_to(
   business: Size,
   totals: Totals,
   edit earlier: List<Bool>,

@@ -705,6 +705,9 @@ test "a lone business can subtract its own blank" {
     expect listed.json_at("leaks") == "[]" and listed.json_at("inside_leaks") == york_by_hull
     expect workings(steps_by(olga, id, "York/Mining", "Hull/Mining"))
       == ["160 - 70 = 90: this_draft own_figure"]
+
+    expect protect(sam, id).int_at("blanks_added") == 1
+    expect figures_of(olga, id) == "[[null],[null],[null]]" and approve(olga, id, 2).status() == 201
   })
 }
 
@@ -747,6 +750,9 @@ test "a lone business's chain runs through earlier releases" {
     expect chain.int_at("steps.0.terms.0.release") == 1
     expect workings(chain)
       == ["460 - 300 = 160: earlier_release this_draft", "160 - 70 = 90: earlier_step own_figure"]
+
+    _ = protect(sam, id)
+    expect figures_of(olga, id) == "[[null]]"
   })
 }
 
@@ -755,6 +761,8 @@ test "two lone businesses in a total give each other away" {
     id = add_draft(sam, "Hull")
     expect figures_of(olga, id) == "[[610,null,500,null]]"
     expect inside_leaks(olga, id) == ["Hull/Mining by Hull/Farming", "Hull/Farming by Hull/Mining"]
+    _ = protect(sam, id)
+    expect figures_of(olga, id) == "[[610,null,null,null]]"
   })
 }
 
@@ -783,15 +791,18 @@ test "a business's own total is no inside leak, but it can lead to one" {
     // Only its finest cell names the business.
     expect steps_by(olga, id, "North/Mining", "Hull/Mining").int_at("steps.size") == 1
     expect steps_by(olga, id, "South/Mining", "North/Mining").status() == 404
+
+    _ = protect(sam, id)
+    expect figures_of(olga, id) == "[[null]]"
   })
 }
 
 test "what a release gave to a lone business is exposed, and is no inside leak of a later draft" {
   figures = counting("York/Farming=1", table_a())
-  with_figures(figures, confidential_cells: 3, (sam, olga) => {
+  with_unguarded(figures, (sam, olga) => {
     north = add_part(sam, "North", "Mining")
     expect olga.get("/tables/1/exposed").body == `{"exposed":[]}`
-    expect approve(olga, north).status() == 201
+    expect approve(olga, north).status() == 201 and guard(olga).status() == 200
     expect sam.get("/tables/1/exposed").json_at("exposed") == york_by_hull
     expect sam.get("/tables/99/exposed").status() == 404
 
@@ -808,6 +819,11 @@ test "what a release gave to a lone business is exposed, and is no inside leak o
       "York/Mining by York/Farming",
       "York/Farming by Hull/Mining",
     ]
+
+    _ = protect(sam, york)
+    expect figures_of(olga, york) == "[[920,null,null,null]]"
+    expect approve(olga, york, 2).status() == 201
+    expect sam.get("/tables/1/exposed").json_at("exposed") == york_by_hull
   })
 }
 
@@ -872,6 +888,68 @@ test "only an officer guards a table, and its drafts come under that as they are
   })
 }
 
+test "protection removes the inside leaks of a guarded table" {
+  with_figures(table_a(), confidential_cells: 2, (sam, olga) => {
+    id = add_draft(sam, "UK North South Hull York")
+    expect protect(sam, id).int_at("blanks_added") == 6
+    expect figures_of(olga, id)
+      == "[[4430,460,3300,670],[1530,null,1300,null],[2900,null,2000,null],"
+        + "[610,null,500,null],[920,null,800,null]]"
+    expect approve(olga, id, 2).status() == 201 and exposed(olga).is_empty()
+  })
+}
+
+test "a table that isn't guarded has its inside leaks shown, but is published with them" {
+  with_unguarded(table_a(), (sam, olga) => {
+    id = add_draft(sam, "UK North South Hull York")
+    expect protect(sam, id).int_at("blanks_added") == 2
+    expect figures_of(olga, id)
+      == "[[4430,460,3300,670],[1530,160,1300,70],[2900,300,2000,600],"
+        + "[610,null,500,null],[920,null,800,null]]"
+    expect olga.get("/drafts/{id}/leaks").json_at("inside_leaks") == york_by_hull
+    expect approve(olga, id, 2).status() == 201
+    expect olga.get("/tables/1/exposed").json_at("exposed") == york_by_hull
+  })
+}
+
+// Makes the request, and guards table 1 while its transaction has begun but is waiting for the
+// drafts. Returns the reply, and how many releases there were once the guard had been answered.
+fn guarded_during(olga: TestClient, request: fn() -> Reply) -> (Reply, Int) {
+  until = Clock.now() + 600ms
+  (_, reply, releases) = tasks.all(
+    () => {
+      with db.Pool = db.new_pool(), db.Db = test_db.of_scene() {
+        db.transaction(tx => {
+          tx.execute("lock table draft")
+
+          // A transaction can't sleep, but each statement takes some of the test's time.
+          while Clock.now() < until { _ = tx.one<Int>("select 1") }
+        })
+      }
+    },
+    () => {
+      _ = tasks.sleep(200ms)
+      request()
+    },
+    () => {
+      _ = tasks.sleep(400ms)
+      expect guard(olga).status() == 200
+      anonymous().get("/releases").int_at("items.size")
+    },
+  )
+
+  (reply, releases)
+}
+
+test "protection is refused if the table becomes guarded while it's choosing" {
+  with_unguarded(table_a(), (sam, olga) => {
+    id = add_draft(sam, "UK North South Hull York")
+    (reply, _) = guarded_during(olga, () => protect(sam, id))
+    expect reply.status() == 409 and reply.text_at("code") == "draft_changed"
+    expect protect(sam, id).body == `{"id":1,"revision":2,"blanks_added":6}`
+  })
+}
+
 test "several officers can guard a table at once" {
   with_unguarded(table_a(), (_, olga) => {
     officers = [olga, hire("omar", :officer)]
@@ -924,7 +1002,7 @@ test "a table from before guards has none and keeps its releases, and a guard ou
 // ## The whole service, beside the slow reader
 
 // `known` has the empty cells, and those that have been released.
-data ModelTable { id: Int, world: World, reader: Reader, known: List<Place> }
+data ModelTable { id: Int, world: World, reader: Reader, known: List<Place>, is_guarded: Bool }
 
 data ModelDraft {
   id: Int,
@@ -964,7 +1042,7 @@ fn load_at_random(edit rng: random.Rng, sam: TestClient, name: Str) -> ModelTabl
   expect reply.int_at("confidential_cells") == reader.confidential.size
   marked = json.decode<List<CellName>>(sam.get("/tables/{id}").json_at("marked"))
   expect marked.map(cell => place_named(cell.region, cell.industry)) == world.marked
-  ModelTable { id, world, reader, known: world.empty_places() }
+  ModelTable { id, world, reader, known: world.empty_places(), is_guarded: true }
 }
 
 fn draft_at_random(edit rng: random.Rng, sam: TestClient, tables: [ModelTable]) -> ModelDraft {
@@ -1011,7 +1089,13 @@ fn ModelDraft.blank_at_random(edit self, edit rng: random.Rng, sam: TestClient, 
 }
 
 fn ModelDraft.protect(edit self, sam: TestClient, table: ModelTable) {
-  added = slow_reader.expected_blanks(table.world, table.reader, table.known, @shown(table))
+  added = slow_reader.expected_blanks(
+    table.world,
+    table.reader,
+    table.known,
+    @shown(table),
+    table.is_guarded,
+  )
   if not added.is_empty() { (@blanks, @revision) = (@blanks + added, @revision + 1) }
 
   reply = protect(sam, @id)

@@ -51,14 +51,16 @@ test "leaks, steps, blanks and releases agree with a slow reader" (seed: u32) {
   )
   var known = world.empty_places()
   var released_in = Map<Size, Int>()
+  first_guarded = 1 + rng.below(4)
   for release in 1..=3 {
+    is_guarded = release >= first_guarded
     layout = Layout {
       regions: random_subset(edit rng, world.regions.size),
       industries: random_subset(edit rng, world.industries.size),
     }
 
     by_hand = layout.cells(table).filter(_ => rng.below(10) == 0)
-    var draft = Proposal(table, released_in, layout, by_hand, is_guarded: false)
+    var draft = Proposal(table, released_in, layout, by_hand, is_guarded)
     places = pairs(layout.regions.map(at => Int(at)), layout.industries.map(at => Int(at)))
     hidden = reader.confidential + places_of(draft, by_hand)
     wanted = places.filter(place => not hidden.has(place))
@@ -74,7 +76,7 @@ test "leaks, steps, blanks and releases agree with a slow reader" (seed: u32) {
     expect inside_places(draft, draft.inside_leaks()) == reader.inside_leaks(known, wanted)
     expect inside_places(draft, draft.exposed()) == reader.exposed(known)
 
-    blanks = expected_blanks(world, reader, known, wanted)
+    blanks = expected_blanks(world, reader, known, wanted, is_guarded)
     added = draft.protect() else panic("the earlier releases were safe")
     expect places_of(draft, added) == blanks
 

@@ -150,8 +150,14 @@ pub fn Proposal.exposed(self) -> List<InsideLeak> {
   lone_business.inside_leaks(@totals, empty, @already_known(), @confidential, businesses)
 }
 
-// Blanks small figures until nothing leaks, and returns their cells. It keeps the blanks that are
-// there. Returns none, and changes nothing, if what's already known leaks by itself.
+// The lone businesses whose inside leaks stop the draft from being published.
+pub fn Proposal.guarded_against(self) -> List<Size> {
+  if @is_guarded { @grid.lone_businesses() } else { [] }
+}
+
+// Blanks small figures until nothing leaks, even to a lone business if the table is guarded, and
+// returns their cells. It keeps the blanks that are there. Returns none, and changes nothing, if
+// what's already known leaks by itself.
 pub fn Proposal.protect(edit self) -> List<Size>? {
   claim (result is not none) == is_safe(@totals.all, (old self).already_known(), @confidential)
   claim if result is not none { is_safe(@totals.all, @public(), @confidential) }
@@ -168,7 +174,8 @@ pub fn Proposal.protect(edit self) -> List<Size>? {
   claim identical(self, Proposal { ..old self, extra_blanks: @extra_blanks })
 
   (known, candidates) = (@already_known(), @shown_by_size())
-  added = try protection.choose_blanks(@totals, known, @confidential, candidates)
+  businesses = @guarded_against()
+  added = try protection.choose_blanks(@totals, known, @confidential, candidates, businesses)
   @extra_blanks.extend(added)
   prove protection.is_shown_without(@public(), known, candidates, added)
   added

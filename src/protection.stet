@@ -1,15 +1,18 @@
 // Chooses the extra cells to blank. It starts with every candidate blank, and shows each in turn
 // unless that would let a confidential figure be worked out. So a figure is never blanked where
 // blanking only later candidates would have done.
+import ./lookout { Lookout }
 import ./subtraction { Totals, includes, is_in, is_outcome, is_safe, overlaps }
 
 // Returns the candidates that have to be blank, or none if `known` leaks even with all of them
-// blank. List first the ones that are most worth showing.
+// blank. List first the ones that are most worth showing. `businesses` has the lone businesses that
+// mustn't be able to work out a confidential figure that they can't from `known`.
 pub fn choose_blanks(
   totals: Totals,
   known: [Bool],
   confidential: [Bool],
   candidates: [Size],
+  businesses: [Size] = [],
 ) -> List<Size>? {
   require known.size == confidential.size
   claim (result is not none) == is_safe(totals.all, known, confidential)
@@ -46,6 +49,8 @@ pub fn choose_blanks(
     subtraction.settled_is_final(totals.all, known, end)
   }
 
+  var lookout = Lookout(totals, edit worked_out, candidates, businesses)
+
   // A blank is as secret as what it protects, which lets later tries stop when they reach one.
   var secret = copy confidential, blanks = List<Size>()
   for at, cell in candidates {
@@ -59,10 +64,13 @@ pub fn choose_blanks(
       }
     }
 
-    if not totals.try_to_show(cell, secret, edit worked_out) {
-      secret[cell] = true
-      blanks.push(cell)
+    if totals.try_to_show(cell, secret, edit worked_out) is some(learned) {
+      if lookout.accepts(learned, totals, edit worked_out, confidential) { continue }
+      subtraction.forget(learned, edit worked_out)
     }
+
+    secret[cell] = true
+    blanks.push(cell)
   }
 
   prove every public: List<Bool> {

@@ -81,7 +81,13 @@ fn named_business(table: Grid, which: WhichSteps) -> Size? {
 }
 
 // `blanks` has the draft's earlier ones too.
-data Protection { draft: drafts.Summary, earlier_releases: Size, blanks: List<Size>, added: Int }
+data Protection {
+  draft: drafts.Summary,
+  earlier_releases: Size,
+  is_guarded: Bool,
+  blanks: List<Size>,
+  added: Int,
+}
 
 fn choose_protection(
   statistician: Statistician,
@@ -96,6 +102,7 @@ fn choose_protection(
     Protection {
       draft: draft.summary,
       earlier_releases: draft.earlier_releases,
+      is_guarded: draft.proposal.is_guarded,
       blanks: protected.extra_blanks.keys(),
       added: added.size,
     }
@@ -117,9 +124,12 @@ fn save_protection(statistician: Statistician, edit tx: Tx, chosen: Protection) 
 
   // A release that was approved meanwhile may have shown one of the chosen cells.
   releases = stat_tables.count_releases(edit tx, statistician.insider, current.table_id)
-  if current.revision != chosen.draft.revision or releases != chosen.earlier_releases {
+  is_guarded = stat_tables.is_guarded(edit tx, statistician.insider, current.table_id)
+  if current.revision != chosen.draft.revision
+      or releases != chosen.earlier_releases
+      or is_guarded != chosen.is_guarded {
     fail error.conflict(
-      "the draft or the releases changed meanwhile, so try again",
+      "the draft, the releases or the guard changed meanwhile, so try again",
       code: "draft_changed",
     )
   }

@@ -143,16 +143,26 @@ fn Reader.with_first_business(self, found: [List<Place>]) -> List<(Place, Place)
   })
 }
 
+pub fn Reader.is_safe(self, released: [Place], shown: [Place], is_guarded: Bool) -> Bool {
+  @leaks(released + shown).is_empty()
+    and (not is_guarded or @inside_leaks(released, shown).is_empty())
+}
+
 // Shows each figure that it safely can, largest first, and returns the others.
 pub fn expected_blanks(
   world: World,
   reader: Reader,
   known: [Place],
   wanted: [Place],
+  is_guarded: Bool,
 ) -> List<Place> {
-  var shown = copy known, blanks = List<Place>()
+  var shown = List<Place>(), blanks = List<Place>()
   for place in wanted.sorted_by(each_place => (-world.value(each_place).abs(), each_place)) {
-    if reader.leaks(shown + [place]).is_empty() { shown.push(place) } else { blanks.push(place) }
+    if reader.is_safe(known, shown + [place], is_guarded) {
+      shown.push(place)
+    } else {
+      blanks.push(place)
+    }
   }
 
   blanks

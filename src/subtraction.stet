@@ -161,7 +161,7 @@ proof fn merger_is_unsolvable(total: [Size], one: [Size], other: [Size], known: 
 // ## Following the chains
 
 // The totals of a table, with the positions of those that each cell is in.
-pub type Totals { pub readonly all: List<Total>, by_cell: List<List<Size>> }
+pub type Totals { pub readonly all: List<Total>, pub readonly by_cell: List<List<Size>> }
   claim every at in 0..@all.size {
     every cell in @all[at] { cell < @by_cell.size and @by_cell[cell].has(at) }
   }
@@ -210,20 +210,25 @@ pub fn Totals.recover(self, start: [Bool]) -> Recovery {
   Recovery { known, steps }
 }
 
-// Adds the cell to `known`, with all that follows from it, unless that would reach a secret.
-pub fn Totals.try_to_show(self, cell: Size, secret: [Bool], edit known: List<Bool>) -> Bool {
+// Adds the cell to `known`, with all that follows from it, and returns what it added. Returns
+// none, and adds nothing, if that would reach a secret.
+pub fn Totals.try_to_show(self, cell: Size, secret: [Bool], edit known: List<Bool>) -> List<Size>? {
   proved require is_settled(@all, known), not overlaps(known, secret)
   claim is_settled(@all, known) and not overlaps(known, secret)
-  claim if result { includes(known, old known) and is_in(known, cell) } else { known == old known }
+  claim if result is not none {
+    includes(known, old known) and is_in(known, cell)
+  } else {
+    known == old known
+  }
 
   // It only adds what follows, and only refuses if a secret does.
   claim every end: List<Bool> {
     if is_outcome(@all, old known, end) and is_in(end, cell) {
-      if result { includes(end, known) } else { overlaps(end, secret) }
+      if result is not none { includes(end, known) } else { overlaps(end, secret) }
     }
   }
 
-  if known[cell] { return true }
+  if known[cell] { return [] }
 
   var waiting = Deque<Size>(), learned: List<Size> = [cell], latest = cell
   @learn(cell, edit known, edit waiting)
@@ -240,7 +245,7 @@ pub fn Totals.try_to_show(self, cell: Size, secret: [Bool], edit known: List<Boo
     }
 
     spec before = known
-    step = @solve_next(edit known, edit waiting) else return true
+    step = @solve_next(edit known, edit waiting) else return learned
     prove every end: List<Bool> {
       if is_outcome(@all, before, end) { is_in(end, step.cell) }
     } by {
@@ -252,7 +257,7 @@ pub fn Totals.try_to_show(self, cell: Size, secret: [Bool], edit known: List<Boo
   }
 
   forget(learned, edit known)
-  false
+  none
 }
 
 // Returns what a reader who has `known` would gain by learning this cell. It takes time only for
@@ -268,7 +273,7 @@ pub fn Totals.gained_from(self, cell: Size, edit known: List<Bool>) -> List<Size
   gained
 }
 
-fn forget(cells: [Size], edit known: List<Bool>) {
+pub fn forget(cells: [Size], edit known: List<Bool>) {
   claim known.size == old known.size
   claim every cell in 0..known.size { known[cell] == ((old known)[cell] and not cells.has(cell)) }
 
