@@ -10,7 +10,7 @@ pub check Clearance {
   pub new_cells: List<Size>,  // Those that it shows, and no earlier release did.
 }
 
-// Returns none if the draft leaks.
+// Returns none if the draft leaks, or if its table is guarded and it has an inside leak.
 pub fn clear(draft: Proposal) -> Clearance? {
   claim (result is not none) == is_safe(draft.totals.all, draft.public(), draft.confidential)
 
@@ -59,6 +59,7 @@ pub fn clear(draft: Proposal) -> Clearance? {
   public = draft.public()
   known = draft.totals.recover(public).known
   if any cell in 0..known.size { known[cell] and draft.confidential[cell] } { return none }
+  if draft.is_guarded and not draft.inside_leaks().is_empty() { return none }
 
   new_cells = draft.cells.filter(cell => public[cell] and not draft.released_in.has(cell))
   prove every reader: List<Bool> {

@@ -706,6 +706,7 @@ test "a lone business can subtract its own blank" {
     expect workings(steps_by(olga, id, "York/Mining", "Hull/Mining"))
       == ["160 - 70 = 90: this_draft own_figure"]
 
+    expect approve(olga, id).text_at("code") == "leaks"
     expect protect(sam, id).int_at("blanks_added") == 1
     expect figures_of(olga, id) == "[[null],[null],[null]]" and approve(olga, id, 2).status() == 201
   })
@@ -883,6 +884,7 @@ test "only an officer guards a table, and its drafts come under that as they are
     }
 
     expect is_guarded(olga, "/drafts/{id}") and olga.get("/drafts/{id}").int_at("revision") == 1
+    expect approve(olga, id).text_at("code") == "leaks"
     expect olga.get("/drafts/{edited}").int_at("revision") == 2
     expect figures_of(olga, edited) == "[[2900,300,null,600]]"
   })
@@ -947,6 +949,34 @@ test "protection is refused if the table becomes guarded while it's choosing" {
     (reply, _) = guarded_during(olga, () => protect(sam, id))
     expect reply.status() == 409 and reply.text_at("code") == "draft_changed"
     expect protect(sam, id).body == `{"id":1,"revision":2,"blanks_added":6}`
+  })
+}
+
+test "an approval that has begun is checked against a guard that's answered before it" {
+  with_unguarded(table_a(), (sam, olga) => {
+    (omar, id) = (hire("omar", :officer), add_part(sam, "North", "Mining"))
+    (reply, releases) = guarded_during(olga, () => approve(omar, id))
+    expect releases == 0 and reply.status() == 409 and reply.text_at("code") == "leaks"
+    expect exposed(olga).is_empty()
+  })
+}
+
+test "nothing more is exposed once a guard is answered, even if an approval arrives with it" {
+  with_unguarded(table_a(), (sam, olga) => {
+    (omar, id) = (hire("omar", :officer), add_part(sam, "North", "Mining"))
+    (reply, when_guarded) = simulate(
+      only: [],
+      () => tasks.all(
+        () => approve(omar, id),
+        () => {
+          expect guard(olga).status() == 200
+          exposed(olga)
+        },
+      ),
+    )
+
+    expect exposed(olga) == when_guarded
+    expect reply.status() == if when_guarded.is_empty() { 409 } else { 201 }
   })
 }
 
@@ -1019,6 +1049,7 @@ fn load(
   upload: Upload,
   min_businesses: Int,
   separate_from: [Int] = [],
+  is_guarded: Bool = true,
 ) -> Reply {
   body = json.object()
     .put("name", name)
@@ -1026,6 +1057,7 @@ fn load(
     .put("regions", upload.regions)
     .put("industries", upload.industries)
     .put("figures", upload.figures)
+    .put("guarded", is_guarded)
     .finish()
   sam.post("/tables", separate(body, separate_from))
 }
@@ -1033,7 +1065,8 @@ fn load(
 fn load_at_random(edit rng: random.Rng, sam: TestClient, name: Str) -> ModelTable {
   world = slow_reader.random_world(edit rng)
   upload = Upload { ..world.upload(), figures: world.figures() }
-  reply = load(sam, name, upload, world.min_businesses, table_ids(sam))
+  is_guarded = rng.below(2) == 0
+  reply = load(sam, name, upload, world.min_businesses, table_ids(sam), is_guarded)
 
   // Now and then, a tiny table is a copy of an earlier one.
   if reply.contains(`"code":"already_loaded"`) { return load_at_random(edit rng, sam, name) }
@@ -1042,7 +1075,7 @@ fn load_at_random(edit rng: random.Rng, sam: TestClient, name: Str) -> ModelTabl
   expect reply.int_at("confidential_cells") == reader.confidential.size
   marked = json.decode<List<CellName>>(sam.get("/tables/{id}").json_at("marked"))
   expect marked.map(cell => place_named(cell.region, cell.industry)) == world.marked
-  ModelTable { id, world, reader, known: world.empty_places(), is_guarded: true }
+  ModelTable { id, world, reader, known: world.empty_places(), is_guarded }
 }
 
 fn draft_at_random(edit rng: random.Rng, sam: TestClient, tables: [ModelTable]) -> ModelDraft {
@@ -1105,6 +1138,7 @@ fn ModelDraft.protect(edit self, sam: TestClient, table: ModelTable) {
 fn ModelDraft.expect_as_served(self, olga: TestClient, table: ModelTable) {
   served = olga.get("/drafts/{@id}")
   expect json.decode<Sheet>(served.json_at("sheet")) == @sheet(table)
+  expect served.json_at("guarded") == "{table.is_guarded}"
 
   shown = @shown(table)
   blanks = pairs(@rows, @columns).filter(place => not shown.has(place))
@@ -1175,12 +1209,17 @@ test "overlapping drafts of two random tables agree with the slow reader" (seed:
     for _ in 0..24 {
       edit draft = open[rng.below(open.size)]
       edit table = tables[draft.table_at]
+      if rng.below(16) == 0 {
+        expect guard(olga, table.id).status() == 200
+        table.is_guarded = true
+      }
+
       match rng.below(4) {
         0 => draft.blank_at_random(edit rng, sam, table)
         1 => draft.protect(sam, table)
         else => {
           reply = approve(olga, draft.id, draft.revision)
-          if draft.leaks(table).is_empty() {
+          if table.reader.is_safe(table.known, draft.shown(table), table.is_guarded) {
             published.push(draft.sheet(table))
             expect reply.int_at("release_id") == published.size
             table.known += draft.shown(table)
@@ -1567,6 +1606,8 @@ fn set_up_office(name: Str) -> Customer {
   _ = sam.delete("/tables/{spare}")
   (first, second) = (add_draft(sam, "North Hull"), add_draft(sam, "Hull York"))
   _ = steps_to_hull_mining(olga, first)
+  _ = steps_by(olga, first, "York/Mining", "Hull/Mining")
+  _ = (guard(olga), olga.get("/tables/1/exposed"))
   _ = set_blanks(sam, second, "York/Retail")
   _ = approve(olga, first, protect(sam, first).int_at("revision"))
   Customer { people: [sam, olga] }

@@ -67,7 +67,7 @@ test "leaks, steps, blanks and releases agree with a slow reader" (seed: u32) {
 
     leaks = reader.leaks(known + wanted)
     expect places_of(draft, draft.leaks()) == leaks
-    expect (clearance.clear(draft) is none) == not leaks.is_empty()
+    expect (clearance.clear(draft) is not none) == reader.is_safe(known, wanted, is_guarded)
     for at, cell in draft.leaks() {
       steps = explanation.explain(draft, cell) else panic("a leak has no steps")
       expect_replay(world, reader, known + wanted, steps, leaks[at])
@@ -83,6 +83,12 @@ test "leaks, steps, blanks and releases agree with a slow reader" (seed: u32) {
     shown = wanted.filter(place => not blanks.has(place))
     expect inside_places(draft, draft.inside_leaks()) == reader.inside_leaks(known, shown)
     expect_steps_by_each(world, reader, draft, known + shown)
+
+    if is_guarded {
+      for business in reader.lone {
+        expect reader.found_by(business, known + shown) == reader.found_by(business, known)
+      }
+    }
 
     known += shown
     cleared = clearance.clear(draft) else panic("a protected draft is safe")

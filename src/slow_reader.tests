@@ -239,8 +239,10 @@ fn random_tree(edit rng: random.Rng) -> List<Int> {
 pub fn random_world(edit rng: random.Rng) -> World {
   (regions, industries) = (random_tree(edit rng), random_tree(edit rng))
   var finest = Map<Place, Given>()
+  has_many_lone = rng.below(3) == 0
   for place in pairs(leaves(regions, 0), leaves(industries, 0)) {
-    businesses = [0, 1, 2, 3, 3, 4, 9, 9, 9, 9][rng.below(10)]
+    is_lone = has_many_lone and rng.below(4) == 0
+    businesses = if is_lone { 1 } else { [0, 1, 2, 3, 3, 4, 9, 9, 9, 9][rng.below(10)] }
     if businesses == 0 { continue }
 
     // There are few values, so that ties are common.

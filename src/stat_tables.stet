@@ -207,6 +207,9 @@ pub fn separate_from(edit tx: Tx, insider: Insider, id: Int) -> List<Int> {
 
 data Guarded is Json { id: Int, guarded: Bool }
 
+// An approval reads the guard and adds a release, and this reads the releases and adds the guard,
+// so they conflict and one is run again. Without the count, an approval that had already begun
+// could be saved unchecked after this had been answered.
 fn guard(officer: Officer, edit tx: Tx, id: Int) -> Guarded {
   _ = error.found(tx.find<Summary>(access.tables(officer.insider), id))
   releases = count_releases(edit tx, officer.insider, id)
