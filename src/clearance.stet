@@ -12,7 +12,9 @@ pub check Clearance {
 
 // Returns none if the draft leaks, or if its table is guarded and it has an inside leak.
 pub fn clear(draft: Proposal) -> Clearance? {
-  claim (result is not none) == is_safe(draft.totals.all, draft.public(), draft.confidential)
+  claim (result is not none)
+    == (is_safe(draft.totals.all, draft.public(), draft.confidential)
+      and (not draft.is_guarded or draft.tells_no_business(draft.already_known(), draft.public())))
 
   // It's the sheet that staff were shown, and each figure is the table's own.
   claim if result is some(cleared) {
@@ -56,6 +58,18 @@ pub fn clear(draft: Proposal) -> Clearance? {
     any end: List<Bool> { is_safe_end(end, draft, cleared.new_cells) }
   }
 
+  // On a guarded table, it gives a lone business nothing confidential that the earlier releases
+  // didn't.
+  claim if result is some(cleared) and draft.is_guarded {
+    every before: List<Bool> {
+      every after: List<Bool> {
+        if has_all_earlier(before, draft) and has_only_published(after, draft, cleared.new_cells) {
+          draft.tells_no_business(before, after)
+        }
+      }
+    }
+  }
+
   public = draft.public()
   known = draft.totals.recover(public).known
   if any cell in 0..known.size { known[cell] and draft.confidential[cell] } { return none }
@@ -70,16 +84,36 @@ pub fn clear(draft: Proposal) -> Clearance? {
     subtraction.settled_is_final(draft.totals.all, reader, known)
   }
 
+  prove every before: List<Bool> {
+    every after: List<Bool> {
+      if draft.is_guarded
+          and has_all_earlier(before, draft)
+          and has_only_published(after, draft, new_cells) {
+        draft.tells_no_business(before, after)
+      }
+    }
+  } by {
+    subtraction.more_follows_from_more(draft.totals.all, before, draft.already_known())
+    subtraction.more_follows_from_more(draft.totals.all, public, after)
+  }
+
   prove is_safe_end(known, draft, new_cells)
   Clearance { sheet: Sheet(draft), new_cells }
 }
 
 // The reader's cells are from earlier releases or the new one, or have no businesses.
-spec fn has_only_published(reader: [Bool], draft: Proposal, new_cells: [Size]) -> Bool {
+pub spec fn has_only_published(reader: [Bool], draft: Proposal, new_cells: [Size]) -> Bool {
   reader.size == draft.grid.businesses.size and every cell in 0..reader.size {
     if reader[cell] {
       draft.released_in.has(cell) or new_cells.has(cell) or draft.grid.businesses[cell] == 0
     }
+  }
+}
+
+// The reader has every cell of the earlier releases, and those that have no businesses.
+pub spec fn has_all_earlier(reader: [Bool], draft: Proposal) -> Bool {
+  every cell in 0..draft.grid.businesses.size {
+    if draft.released_in.has(cell) or draft.grid.businesses[cell] == 0 { is_in(reader, cell) }
   }
 }
 

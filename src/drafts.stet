@@ -51,6 +51,12 @@ pub fn fetch(edit tx: Tx, insider: Insider, id: Int) -> Draft {
   }
 
   claim if succeeds {
+    any stat_tables.is_guarded(_, _, table_id) returned is_guarded {
+      table_id == result.summary.table_id and is_guarded == result.proposal.is_guarded
+    }
+  }
+
+  claim if succeeds {
     any read_releases(_, _, table_id) returned releases {
       table_id == result.summary.table_id
         and result.earlier_releases == releases.size

@@ -3,7 +3,7 @@ import json { Json }
 import ./classification { Code }
 import ./grid { Grid, is_named }
 import ./proposal { Proposal }
-import ./subtraction { Step, Totals, finds, is_chain, is_in, is_recoverable }
+import ./subtraction { Step, Totals, finds, follows, is_chain, is_in, is_recoverable }
 
 // Where the reader got a figure.
 pub type Source = this_draft | earlier_release | no_businesses | own_figure | earlier_step
@@ -45,6 +45,15 @@ pub fn explain(draft: Proposal, cell: Size, by: Size? = none) -> List<Working>? 
         and workings.size == chain.size
         and every at, step in chain { describes(workings[at], draft, step) }
     }
+  }
+
+  // So a business has steps to all that `Proposal.inside_leaks` says that it can work out.
+  claim if by is some(business) and cell != business and not is_in(draft.public(), cell) {
+    (result is not none) == follows(draft.totals.all, draft.public(), business, cell)
+  }
+
+  proof if by is some(business) {
+    subtraction.follows_by_a_chain(draft.totals, draft.public(), business, draft.known_to(by))
   }
 
   chain = steps_toward(cell, draft.totals, draft.known_to(by))

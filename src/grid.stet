@@ -47,6 +47,11 @@ pub spec fn is_confidential(table: Grid, cell: Size) -> Bool {
     and (1 <= table.businesses[cell] < table.min_businesses or table.marked.has(cell))
 }
 
+// The cell has just one business, and no parts.
+pub spec fn is_lone(table: Grid, cell: Int) -> Bool {
+  0 <= cell < table.businesses.size and table.businesses[cell] == 1 and is_finest(table, cell)
+}
+
 // One of the part's categories is the same as the whole's, and the other is a child of the whole's.
 pub spec fn is_part(table: Grid, way: Way, part: Int, whole: Int) -> Bool {
   0 <= part < table.values.size and 0 <= whole < table.values.size and match way {
@@ -193,6 +198,8 @@ pub fn Grid.figure(self, cell: Size) -> Figure {
 }
 
 pub fn Grid.name(self, cell: Size) -> CellName {
+  claim is_named(self, cell, result.region, result.industry)
+
   Figure { region, industry, .. } = @figure(cell)
   CellName { region, industry }
 }
@@ -208,8 +215,9 @@ pub fn Grid.confidential(self) -> List<Bool> {
   List.filled_by(@cell_count(), cell => @has_too_few(cell) or @marked.has(cell))
 }
 
-// The cell is a finest one, with just one business.
 pub fn Grid.is_lone_business(self, cell: Size) -> Bool {
+  claim result == is_lone(self, cell)
+
   (region, industry) = @place_of(cell)
   @businesses[cell] == 1
     and @regions.children[region].is_empty()
@@ -217,5 +225,8 @@ pub fn Grid.is_lone_business(self, cell: Size) -> Bool {
 }
 
 pub fn Grid.lone_businesses(self) -> List<Size> {
+  claim every cell: Size { result.has(cell) == is_lone(self, cell) }
+  claim result.is_sorted()
+
   List.filled_by(@cell_count(), cell => Size(cell)).filter(cell => @is_lone_business(cell))
 }

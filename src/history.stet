@@ -2,10 +2,11 @@
 // cleared against all of those before it. main.stet has the claims that approvals work that way.
 import sql { Row }
 import ./clearance { Clearance }
-import ./grid { Grid, Way, is_confidential, is_total }
+import ./grid { Grid, Way, are_totals, is_confidential, is_lone, is_total }
+import ./lone_business
 import ./proposal { Proposal }
 import ./sheet { blanks, is_faithful, shows }
-import ./subtraction { Total, follow_from, is_recoverable }
+import ./subtraction { Total, follow_from, follows, is_recoverable, is_settled }
 
 // All that a later draft needs to know of a release.
 pub data Release { id: Int, new_cells: List<Size> }
@@ -95,6 +96,60 @@ pub proof fn releases_are_safe_together(
     grid.has_every_total(table, last.totals.all, basic, end)
     subtraction.mergers_add_nothing(totals, basic, end, totals.size)
     subtraction.settled_is_final(totals, reader, end)
+  }
+}
+
+// All that the first `count` sheets show, and the zeros of cells with no businesses.
+pub spec fn published(table: Grid, saved: [Clearance], count: Int) -> [Bool] {
+  range_list(0, table.businesses.size).map(cell => {
+    table.businesses[cell] == 0
+      or any at, release in saved { at < count and shows(release.sheet, table, cell) }
+  })
+}
+
+// If the table has been guarded since its first `since` releases, then whatever confidential figure
+// a lone business can work out from the first `count`, it could work out from those.
+pub proof fn guarded_releases_expose_nothing(
+  table: Grid,
+  drafts: [Proposal],
+  saved: [Clearance],
+  totals: [Total],
+  since: Int,
+  count: Int,
+  business: Size,
+  cell: Size,
+) {
+  require is_history(table, drafts, saved), are_totals(table, totals)
+  require 0 <= since <= count <= drafts.size, every at in since..count { drafts[at].is_guarded }
+  require is_lone(table, business), is_confidential(table, cell)
+  decreases count
+  claim if follows(totals, published(table, saved, count), business, cell) {
+    follows(totals, published(table, saved, since), business, cell)
+  }
+
+  if count > since {
+    guarded_releases_expose_nothing(table, drafts, saved, totals, since, count - 1, business, cell)
+
+    last = drafts[count - 1]
+    (before, after) = (published(table, saved, count - 1), published(table, saved, count))
+    released_means_shown(table, drafts, saved, count - 1)
+    prove clearance.has_all_earlier(before, last)
+    prove clearance.has_only_published(after, last, saved[count - 1].new_cells)
+    prove last.tells_no_business(before, after)
+    prove not lone_business.is_leak_to(
+      business, cell, last.totals.all, before, after, last.confidential,
+    )
+    prove every end: List<Bool> {
+      if is_settled(totals, end) { is_settled(last.totals.all, end) }
+    } by {
+      grid.has_every_total(table, totals, last.totals.all, end)
+    }
+
+    prove every end: List<Bool> {
+      if is_settled(last.totals.all, end) { is_settled(totals, end) }
+    } by {
+      grid.has_every_total(table, last.totals.all, totals, end)
+    }
   }
 }
 

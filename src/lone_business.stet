@@ -1,8 +1,62 @@
 // What a business that's alone in its cell can work out, since it knows that blank. A business goes
 // by the number of its cell.
-import ./subtraction { Totals }
+import ./subtraction { Total, Totals, follows, is_in, is_recoverable, is_settled }
 
 pub data InsideLeak { cell: Size, by: Size }
+
+// The business can work out this confidential cell from `after`, but not from `before`.
+pub spec fn is_leak_to(
+  business: Int,
+  cell: Int,
+  totals: [Total],
+  before: [Bool],
+  after: [Bool],
+  confidential: [Bool],
+) -> Bool {
+  is_in(confidential, cell)
+    and follows(totals, after, business, cell)
+    and not follows(totals, before, business, cell)
+}
+
+pub spec fn is_safe_from(
+  businesses: [Size],
+  totals: [Total],
+  before: [Bool],
+  after: [Bool],
+  confidential: [Bool],
+) -> Bool {
+  every business in businesses {
+    every cell: Size {
+      not is_leak_to(business, cell, totals, before, after, confidential)
+    }
+  }
+}
+
+// The list has each cell that leaks to one of the businesses, unless anyone can work it out, and no
+// other. It's in order, and names the first business for each.
+pub spec fn lists_inside_leaks(
+  leaks: [InsideLeak],
+  businesses: [Size],
+  totals: [Total],
+  before: [Bool],
+  after: [Bool],
+  confidential: [Bool],
+) -> Bool {
+  (every leak in leaks {
+    businesses.has(leak.by)
+      and is_leak_to(leak.by, leak.cell, totals, before, after, confidential)
+      and not is_recoverable(totals, after, leak.cell)
+  })
+    and (every business in businesses {
+      every cell: Size {
+        if is_leak_to(business, cell, totals, before, after, confidential) {
+          is_recoverable(totals, after, cell)
+            or any leak in leaks { leak.cell == cell and leak.by <= business }
+        }
+      }
+    })
+    and every at in 1..leaks.size { leaks[at - 1].cell < leaks[at].cell }
+}
 
 // Returns, in order, the confidential cells that one of these businesses can work out from `after`
 // but not from `before`, each with the first that can. It leaves out those that anyone can.
@@ -13,18 +67,58 @@ pub fn inside_leaks(
   confidential: [Bool],
   businesses: [Size],
 ) -> List<InsideLeak> {
+  proved require businesses.is_sorted(), subtraction.includes(after, before)
+  claim lists_inside_leaks(result, businesses, totals.all, before, after, confidential)
+
   var earlier = totals.recover(before).known, later = totals.recover(after).known
+  proof subtraction.more_follows_from_more(totals.all, before, earlier)
+  proof subtraction.more_follows_from_more(totals.all, earlier, before)
+  proof subtraction.more_follows_from_more(totals.all, after, later)
+  proof subtraction.more_follows_from_more(totals.all, later, after)
+  spec first_earlier = earlier
+  spec first_later = later
+
   var first_by = Map<Size, Size>()
-  for business in businesses {
-    for cell in leaks_to(business, totals, edit earlier, edit later, confidential) {
-      if not first_by.has(cell) { first_by[cell] = business }
+  for at, business in businesses {
+    invariant earlier == first_earlier and later == first_later
+    invariant every cell, by in first_by {
+      businesses[..at].has(by)
+        and is_leak_to(by, cell, totals.all, before, after, confidential)
+        and not is_in(first_later, cell)
     }
+
+    invariant every done in businesses[..at] {
+      every cell: Size {
+        if is_leak_to(done, cell, totals.all, before, after, confidential) {
+          is_in(first_later, cell) or (first_by.get(cell) is some(by) and by <= done)
+        }
+      }
+    }
+
+    leaks = leaks_to(business, totals, edit earlier, edit later, confidential)
+    note_first(business, leaks, edit first_by)
   }
 
   first_by.map((cell, by) => InsideLeak { cell, by }).sorted_by(leak => leak.cell)
 }
 
-// The same for one business. Both sets have all that anyone can work out, and are left as they are.
+fn note_first(business: Size, cells: [Size], edit first_by: Map<Size, Size>) {
+  claim every cell: Size {
+    first_by.get(cell)
+      == if cells.has(cell) {
+        some((old first_by).get(cell) else business)
+      } else {
+        (old first_by).get(cell)
+      }
+  }
+
+  for cell in cells {
+    if not first_by.has(cell) { first_by[cell] = business }
+  }
+}
+
+// Returns one business's leaks. Both sets have all that anyone can work out, and are left as they
+// are.
 pub fn leaks_to(
   business: Size,
   totals: Totals,
@@ -32,6 +126,15 @@ pub fn leaks_to(
   edit later: List<Bool>,
   confidential: [Bool],
 ) -> List<Size> {
+  proved require is_settled(totals.all, earlier), is_settled(totals.all, later)
+  proved require subtraction.includes(later, earlier)
+  claim earlier == old earlier and later == old later
+  claim every cell: Size {
+    result.has(cell)
+      == (is_leak_to(business, cell, totals.all, earlier, later, confidential)
+        and not is_in(later, cell))
+  }
+
   had = Set.of(totals.gained_from(business, edit earlier))
   totals.gained_from(business, edit later).filter(cell => confidential[cell] and not had.has(cell))
 }

@@ -1,10 +1,10 @@
 // A draft, set beside its table and all that has been released from it. This decides what the draft
 // shows, and whether that leaks.
 import json { Json }
-import ./grid { Grid, are_totals, industry_of, is_confidential, region_of }
-import ./lone_business { InsideLeak }
+import ./grid { Grid, are_totals, industry_of, is_confidential, is_lone, region_of }
+import ./lone_business { InsideLeak, is_leak_to, lists_inside_leaks }
 import ./protection
-import ./subtraction { Totals, is_in, is_recoverable, is_safe }
+import ./subtraction { Totals, is_in, is_recoverable, is_safe, is_with }
 
 // The positions of the regions and the industries that a draft has a row or a column for.
 pub data Layout { regions: List<Size>, industries: List<Size> }
@@ -118,6 +118,8 @@ pub fn Proposal.public(self) -> List<Bool> {
 
 // The public cells, and a lone business's own one if the reader is that business.
 pub fn Proposal.known_to(self, business: Size?) -> List<Bool> {
+  claim if business is some(cell) { is_with(result, @public(), cell) } else { result == @public() }
+
   var known = @public()
   if business is some(cell) { known[cell] = true }
   known
@@ -138,21 +140,55 @@ pub fn Proposal.leaks(self) -> List<Size> {
 // The other confidential cells that the draft would give to a lone business. Its own figures follow
 // from its cell and the empty ones, so it has those already.
 pub fn Proposal.inside_leaks(self) -> List<InsideLeak> {
+  claim if is_safe(@totals.all, @public(), @confidential) {
+    result.is_empty() == @tells_no_business(@already_known(), @public())
+  }
+
+  claim lists_inside_leaks(
+    result,
+    @grid.lone_businesses(),
+    @totals.all,
+    @already_known(),
+    @public(),
+    @confidential,
+  )
+
   businesses = @grid.lone_businesses()
-  lone_business.inside_leaks(@totals, @already_known(), @public(), @confidential, businesses)
+  (before, after) = (@already_known(), @public())
+  leaks = lone_business.inside_leaks(@totals, before, after, @confidential, businesses)
+  prove if leaks.first() is some(leak) {
+    is_lone(@grid, leak.by)
+      and is_leak_to(leak.by, leak.cell, @totals.all, before, after, @confidential)
+  }
+
+  leaks
 }
 
 // The confidential cells that a lone business can work out without the draft. What it has from the
 // empty cells alone is just its own figures, so those are left out.
 pub fn Proposal.exposed(self) -> List<InsideLeak> {
-  empty = List.filled_by(@confidential.size, cell => @grid.is_empty(cell))
+  claim lists_inside_leaks(
+    result,
+    @grid.lone_businesses(),
+    @totals.all,
+    @empty(),
+    @already_known(),
+    @confidential,
+  )
+
   businesses = @grid.lone_businesses()
-  lone_business.inside_leaks(@totals, empty, @already_known(), @confidential, businesses)
+  lone_business.inside_leaks(@totals, @empty(), @already_known(), @confidential, businesses)
 }
 
-// The lone businesses whose inside leaks stop the draft from being published.
-pub fn Proposal.guarded_against(self) -> List<Size> {
-  if @is_guarded { @grid.lone_businesses() } else { [] }
+// No lone business can work out a confidential figure from `after` that it can't from `before`.
+pub spec fn Proposal.tells_no_business(self, before: [Bool], after: [Bool]) -> Bool {
+  every business: Size {
+    if is_lone(@grid, business) {
+      every cell: Size {
+        not is_leak_to(business, cell, @totals.all, before, after, @confidential)
+      }
+    }
+  }
 }
 
 // Blanks small figures until nothing leaks, even to a lone business if the table is guarded, and
@@ -161,6 +197,7 @@ pub fn Proposal.guarded_against(self) -> List<Size> {
 pub fn Proposal.protect(edit self) -> List<Size>? {
   claim (result is not none) == is_safe(@totals.all, (old self).already_known(), @confidential)
   claim if result is not none { is_safe(@totals.all, @public(), @confidential) }
+  claim if result is not none and @is_guarded { @tells_no_business(@already_known(), @public()) }
   claim if result is some(added) {
     every cell in added { @cells.has(cell) and not @released_in.has(cell) }
   }
@@ -174,14 +211,23 @@ pub fn Proposal.protect(edit self) -> List<Size>? {
   claim identical(self, Proposal { ..old self, extra_blanks: @extra_blanks })
 
   (known, candidates) = (@already_known(), @shown_by_size())
-  businesses = @guarded_against()
+  businesses: List<Size> = if @is_guarded { @grid.lone_businesses() } else { [] }
   added = try protection.choose_blanks(@totals, known, @confidential, candidates, businesses)
   @extra_blanks.extend(added)
+  prove @already_known() == known
   prove protection.is_shown_without(@public(), known, candidates, added)
+  prove lone_business.is_safe_from(businesses, @totals.all, known, @public(), @confidential)
   added
 }
 
-fn Proposal.already_known(self) -> List<Bool> {
+fn Proposal.empty(self) -> List<Bool> {
+  claim result.size == @confidential.size
+  claim every cell in 0..result.size { result[cell] == (@grid.businesses[cell] == 0) }
+
+  List.filled_by(@confidential.size, cell => @grid.is_empty(cell))
+}
+
+pub fn Proposal.already_known(self) -> List<Bool> {
   claim result.size == @confidential.size
   claim every cell in 0..result.size { result[cell] == @is_already_known(cell) }
 

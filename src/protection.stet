@@ -1,6 +1,7 @@
 // Chooses the extra cells to blank. It starts with every candidate blank, and shows each in turn
 // unless that would let a confidential figure be worked out. So a figure is never blanked where
 // blanking only later candidates would have done.
+import ./lone_business { is_safe_from }
 import ./lookout { Lookout }
 import ./subtraction { Totals, includes, is_in, is_outcome, is_safe, overlaps }
 
@@ -27,14 +28,16 @@ pub fn choose_blanks(
     every public: List<Bool> {
       if is_shown_without(public, known, candidates, blanks) {
         is_safe(totals.all, public, confidential)
+          and is_safe_from(businesses, totals.all, known, public, confidential)
       }
     }
   }
 
-  // Every blank is needed: a reader who also had that one would end up with a confidential figure.
+  // Every blank is needed: a reader who also had that one would end up with a confidential figure,
+  // or one of the businesses would.
   claim if result is some(blanks) {
     every end: List<Bool> {
-      if is_careful_outcome(totals, known, confidential, candidates, blanks, end) {
+      if is_careful_outcome(totals, known, confidential, candidates, blanks, businesses, end) {
         every blank in blanks { not is_in(end, blank) }
       }
     }
@@ -43,41 +46,49 @@ pub fn choose_blanks(
   var worked_out = totals.recover(known).known
   if any cell in 0..known.size { worked_out[cell] and confidential[cell] } { return none }
 
-  prove every end: List<Bool> {
-    if is_outcome(totals.all, known, end) { includes(end, worked_out) }
-  } by {
-    subtraction.settled_is_final(totals.all, known, end)
-  }
+  proof subtraction.more_follows_from_more(totals.all, known, worked_out)
+  proof subtraction.more_follows_from_more(totals.all, worked_out, known)
+  spec earlier = worked_out
 
-  var lookout = Lookout(totals, edit worked_out, candidates, businesses)
+  var lookout = Lookout(businesses, totals, candidates, edit worked_out)
 
   // A blank is as secret as what it protects, which lets later tries stop when they reach one.
   var secret = copy confidential, blanks = List<Size>()
   for at, cell in candidates {
     invariant is_outcome(totals.all, known, worked_out) and not overlaps(worked_out, secret)
     invariant includes(secret, confidential)
+    invariant lookout.businesses == businesses and lookout.earlier == earlier
+    invariant lookout.is_ready(totals.all, worked_out)
+    invariant is_safe_from(businesses, totals.all, earlier, worked_out, confidential)
     invariant every blank in blanks { candidates.has(blank) and is_in(secret, blank) }
     invariant every done in candidates[..at] { is_in(worked_out, done) or blanks.has(done) }
     invariant every end: List<Bool> {
-      if is_careful_outcome(totals, known, confidential, candidates[..at], blanks, end) {
+      if is_careful_outcome(
+        totals,
+        known,
+        confidential,
+        candidates[..at],
+        blanks,
+        businesses,
+        end,
+      ) {
         includes(end, worked_out) and not overlaps(end, secret)
       }
     }
 
-    if totals.try_to_show(cell, secret, edit worked_out) is some(learned) {
-      if lookout.accepts(learned, totals, edit worked_out, confidential) { continue }
-      subtraction.forget(learned, edit worked_out)
+    if not lookout.try_to_show(cell, totals, confidential, secret, edit worked_out) {
+      secret[cell] = true
+      blanks.push(cell)
     }
-
-    secret[cell] = true
-    blanks.push(cell)
   }
 
   prove every public: List<Bool> {
     if is_shown_without(public, known, candidates, blanks) {
       is_safe(totals.all, public, confidential)
+        and is_safe_from(businesses, totals.all, known, public, confidential)
     }
   } by {
+    subtraction.more_follows_from_more(totals.all, worked_out, public)
     subtraction.settled_is_final(totals.all, public, worked_out)
   }
 
@@ -99,15 +110,18 @@ pub spec fn is_shown_without(
 }
 
 // A reader who has every candidate that isn't blank ends up with this, and nothing confidential.
+// Nor does it give any of the businesses more that's confidential.
 spec fn is_careful_outcome(
   totals: Totals,
   known: [Bool],
   confidential: [Bool],
   candidates: [Size],
   blanks: [Size],
+  businesses: [Size],
   end: [Bool],
 ) -> Bool {
   is_outcome(totals.all, known, end)
     and not overlaps(end, confidential)
+    and is_safe_from(businesses, totals.all, known, end, confidential)
     and every cell in candidates { blanks.has(cell) or is_in(end, cell) }
 }

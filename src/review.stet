@@ -119,6 +119,11 @@ fn save_protection(statistician: Statistician, edit tx: Tx, chosen: Protection) 
       and count == chosen.earlier_releases
   }
 
+  // Nor are they saved if it has become guarded.
+  claim before drafts.save_blanks(_, _, _, _) {
+    last stat_tables.is_guarded returned is_guarded_now and is_guarded_now == chosen.is_guarded
+  }
+
   id = chosen.draft.id
   current = error.found(tx.find<drafts.Summary>(access.drafts(statistician.insider), id))
 

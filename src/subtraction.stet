@@ -32,7 +32,7 @@ pub spec fn is_recoverable(totals: [Total], known: [Bool], cell: Int) -> Bool {
     or any steps: List<Step> { is_chain(totals, known, steps) and finds(steps, cell) }
 }
 
-spec fn is_sole_unknown(total: [Size], known: [Bool], cell: Size) -> Bool {
+pub spec fn is_sole_unknown(total: [Size], known: [Bool], cell: Size) -> Bool {
   total.has(cell)
     and not is_in(known, cell)
     and every other in total { other == cell or is_in(known, other) }
@@ -105,6 +105,70 @@ proof fn chain_stays_inside(
     prove not is_sole_unknown(totals[last.total], settled, last.cell)
   }
 }
+
+// ## A reader who has one more cell
+
+// A reader who has `extra` as well as `known` can't help ending up with this cell. That's the same
+// as its being recoverable (`follows_by_a_chain`).
+pub spec fn follows(totals: [Total], known: [Bool], extra: Int, cell: Int) -> Bool {
+  every end: List<Bool> {
+    if is_outcome(totals, known, end) and is_in(end, extra) { is_in(end, cell) }
+  }
+}
+
+// `start` has `known` and `extra`, and nothing else.
+pub spec fn is_with(start: [Bool], known: [Bool], extra: Int) -> Bool {
+  every cell: Int { is_in(start, cell) == (is_in(known, cell) or cell == extra) }
+}
+
+pub proof fn follows_by_a_chain(totals: Totals, known: [Bool], extra: Int, start: [Bool]) {
+  require is_with(start, known, extra)
+  claim every cell: Int {
+    if is_recoverable(totals.all, start, cell) { follows(totals.all, known, extra, cell) }
+  }
+
+  claim if totals.recover(start) returns _ {
+    every cell: Int {
+      if follows(totals.all, known, extra, cell) { is_recoverable(totals.all, start, cell) }
+    }
+  }
+
+  prove every end: List<Bool> {
+    if is_outcome(totals.all, known, end) and is_in(end, extra) {
+      every cell: Int {
+        if is_recoverable(totals.all, start, cell) { is_in(end, cell) }
+      }
+    }
+  } by {
+    settled_is_final(totals.all, start, end)
+  }
+
+  if totals.recover(start) returns recovery {
+    prove is_outcome(totals.all, known, recovery.known) and is_in(recovery.known, extra)
+  }
+}
+
+// Every reader who starts with `known` ends up with all of `implied`.
+pub spec fn implies(totals: [Total], known: [Bool], implied: [Bool]) -> Bool {
+  every end: List<Bool> {
+    if is_outcome(totals, known, end) { includes(end, implied) }
+  }
+}
+
+pub proof fn more_follows_from_more(totals: [Total], more: [Bool], less: [Bool]) {
+  require implies(totals, more, less)
+  claim every extra: Int {
+    every cell: Int {
+      if follows(totals, less, extra, cell) { follows(totals, more, extra, cell) }
+    }
+  }
+
+  prove every end: List<Bool> {
+    if is_outcome(totals, more, end) { is_outcome(totals, less, end) }
+  }
+}
+
+// ## Totals that span several levels
 
 // The two totals share just one cell, and adding or subtracting them cancels it. That's how a total
 // comes to span several levels: a part is replaced with its own parts.
@@ -193,6 +257,7 @@ pub fn Totals.recover(self, start: [Bool]) -> Recovery {
 
   claim every step in result.steps { not is_in(start, step.cell) }
   claim is_settled(@all, result.known)
+  claim implies(@all, start, result.known)
 
   var known = copy start, steps = List<Step>()
   var waiting = Deque.of(List.filled_by(@all.size, at => Size(at)))
@@ -207,6 +272,12 @@ pub fn Totals.recover(self, start: [Bool]) -> Recovery {
   }
 
   proof settled_is_final(@all, start, known)
+  prove every end: List<Bool> {
+    if is_outcome(@all, start, end) { includes(end, known) }
+  } by {
+    settled_is_final(@all, start, end)
+  }
+
   Recovery { known, steps }
 }
 
@@ -219,6 +290,13 @@ pub fn Totals.try_to_show(self, cell: Size, secret: [Bool], edit known: List<Boo
     includes(known, old known) and is_in(known, cell)
   } else {
     known == old known
+  }
+
+  claim known.size == old known.size
+  claim if result is some(added) {
+    every other: Size {
+      added.has(other) == (is_in(known, other) and not is_in(old known, other))
+    }
   }
 
   // It only adds what follows, and only refuses if a secret does.
@@ -263,12 +341,41 @@ pub fn Totals.try_to_show(self, cell: Size, secret: [Bool], edit known: List<Boo
 // Returns what a reader who has `known` would gain by learning this cell. It takes time only for
 // those cells, since it works in `known` and then puts that back as it was.
 pub fn Totals.gained_from(self, cell: Size, edit known: List<Bool>) -> List<Size> {
+  proved require is_settled(@all, known)
+  claim known == old known
+  claim every other in result { other < known.size and not known[other] }
+  claim cell < known.size
+  claim every other: Size {
+    follows(@all, known, cell, other) == (is_in(known, other) or result.has(other))
+  }
+
   if known[cell] { return [] }
 
   var waiting = Deque<Size>(), gained: List<Size> = [cell]
   @learn(cell, edit known, edit waiting)
-  while @solve_next(edit known, edit waiting) is some(step) { gained.push(step.cell) }
+  loop {
+    invariant gained.has(cell)
+    invariant every other in gained { not is_in(old known, other) }
+    invariant every other: Size {
+      is_in(known, other) == (is_in(old known, other) or gained.has(other))
+    }
 
+    invariant every end: List<Bool> {
+      if is_outcome(@all, old known, end) and is_in(end, cell) { includes(end, known) }
+    }
+
+    spec before = known
+    step = @solve_next(edit known, edit waiting) else break
+    prove every end: List<Bool> {
+      if is_outcome(@all, before, end) { is_in(end, step.cell) }
+    } by {
+      prove if is_settled(@all, end) { not is_sole_unknown(@all[step.total], end, step.cell) }
+    }
+
+    gained.push(step.cell)
+  }
+
+  prove is_outcome(@all, old known, known) and is_in(known, cell)
   forget(gained, edit known)
   gained
 }
