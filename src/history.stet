@@ -135,10 +135,14 @@ pub proof fn guarded_releases_expose_nothing(
     released_means_shown(table, drafts, saved, count - 1)
     prove clearance.has_all_earlier(before, last)
     prove clearance.has_only_published(after, last, saved[count - 1].new_cells)
+
+    // The last of these releases was cleared against those before it.
     prove last.tells_no_business(before, after)
     prove not lone_business.is_leak_to(
       business, cell, last.totals.all, before, after, last.confidential,
     )
+
+    // Its list of the totals gives a reader the same as this one does.
     prove every end: List<Bool> {
       if is_settled(totals, end) { is_settled(last.totals.all, end) }
     } by {

@@ -132,15 +132,11 @@ fn has_leak(
   claim earlier == old earlier and known == old known
   claim result == not is_safe_from(businesses, totals.all, earlier, known, confidential)
 
-  for at, business in businesses {
+  for business in businesses {
     invariant earlier == old earlier and known == old known
-    invariant is_safe_from(businesses[..at], totals.all, earlier, known, confidential)
 
     leaks = leaks_to(business, totals, edit earlier, edit known, confidential)
-    if not leaks.is_empty() {
-      prove is_leak_to(business, leaks[0], totals.all, earlier, known, confidential)
-      return true
-    }
+    if not leaks.is_empty() { return true }
   }
 
   false
@@ -158,11 +154,6 @@ fn Lookout.watch_all(edit self, businesses: [Size], totals: Totals, edit known: 
   }
 
   for at, business in businesses {
-    invariant known == old known and identical(self, Lookout { ..old self, watchers: @watchers })
-    invariant every watching in @watchers {
-      every other in watching { @businesses.has(other) }
-    }
-
     invariant every other: Size {
       if businesses[..at].has(other) or is_watching(other, old @watchers, totals.all, known) {
         is_watching(other, @watchers, totals.all, known)
@@ -170,20 +161,14 @@ fn Lookout.watch_all(edit self, businesses: [Size], totals: Totals, edit known: 
     }
 
     cells = cells_to_watch(business, totals, @latest_first, edit known)
-    spec before = @watchers
     add_watcher(business, cells, edit @watchers)
-    proof watches_them(business, cells, before, @watchers, totals.all, known)
   }
 }
 
 fn add_watcher(business: Size, cells: [Size], edit watchers: List<List<Size>>) {
   claim is_added(business, cells, old watchers, watchers)
 
-  for at, cell in cells {
-    invariant is_added(business, cells[..at], old watchers, watchers)
-
-    watchers[cell].push(business)
-  }
+  for cell in cells { watchers[cell].push(business) }
 }
 
 fn cells_to_watch(

@@ -216,7 +216,6 @@ pub fn Proposal.protect(edit self) -> List<Size>? {
   @extra_blanks.extend(added)
   prove @already_known() == known
   prove protection.is_shown_without(@public(), known, candidates, added)
-  prove lone_business.is_safe_from(businesses, @totals.all, known, @public(), @confidential)
   added
 }
 

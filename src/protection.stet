@@ -57,9 +57,6 @@ pub fn choose_blanks(
   for at, cell in candidates {
     invariant is_outcome(totals.all, known, worked_out) and not overlaps(worked_out, secret)
     invariant includes(secret, confidential)
-    invariant lookout.businesses == businesses and lookout.earlier == earlier
-    invariant lookout.is_ready(totals.all, worked_out)
-    invariant is_safe_from(businesses, totals.all, earlier, worked_out, confidential)
     invariant every blank in blanks { candidates.has(blank) and is_in(secret, blank) }
     invariant every done in candidates[..at] { is_in(worked_out, done) or blanks.has(done) }
     invariant every end: List<Bool> {
@@ -75,6 +72,11 @@ pub fn choose_blanks(
         includes(end, worked_out) and not overlaps(end, secret)
       }
     }
+
+    // The lookout keeps up with what's shown, and none of that has made an inside leak.
+    invariant lookout.is_ready(totals.all, worked_out)
+    invariant lookout.businesses == businesses and lookout.earlier == earlier
+    invariant is_safe_from(businesses, totals.all, earlier, worked_out, confidential)
 
     if not lookout.try_to_show(cell, totals, confidential, secret, edit worked_out) {
       secret[cell] = true

@@ -162,10 +162,6 @@ pub proof fn more_follows_from_more(totals: [Total], more: [Bool], less: [Bool])
       if follows(totals, less, extra, cell) { follows(totals, more, extra, cell) }
     }
   }
-
-  prove every end: List<Bool> {
-    if is_outcome(totals, more, end) { is_outcome(totals, less, end) }
-  }
 }
 
 // ## Totals that span several levels
@@ -354,7 +350,6 @@ pub fn Totals.gained_from(self, cell: Size, edit known: List<Bool>) -> List<Size
   var waiting = Deque<Size>(), gained: List<Size> = [cell]
   @learn(cell, edit known, edit waiting)
   loop {
-    invariant gained.has(cell)
     invariant every other in gained { not is_in(old known, other) }
     invariant every other: Size {
       is_in(known, other) == (is_in(old known, other) or gained.has(other))
@@ -375,6 +370,7 @@ pub fn Totals.gained_from(self, cell: Size, edit known: List<Bool>) -> List<Size
     gained.push(step.cell)
   }
 
+  // A reader could end up with just these, so nothing else follows.
   prove is_outcome(@all, old known, known) and is_in(known, cell)
   forget(gained, edit known)
   gained

@@ -56,22 +56,6 @@ spec fn is_added(business: Size, cells: [Size], before: [List<Size>], after: [Li
   }
 }
 
-proof fn watches_them(
-  business: Size,
-  cells: [Size],
-  before: [List<Size>],
-  after: [List<Size>],
-  totals: [Total],
-  known: [Bool],
-) {
-  require is_added(business, cells, before, after), business < known.size
-  require every at in 0..totals.size { is_held(totals[at], cells, business, totals, known) }
-  claim is_watching(business, after, totals, known)
-  claim every other: Size {
-    if is_watching(other, before, totals, known) { is_watching(other, after, totals, known) }
-  }
-}
-
 // No total has just one cell that the business can't work out, so if there aren't two, it has all.
 proof fn two_hold(at: Size, hidden: [Size], business: Size, totals: [Total], known: [Bool]) {
   require at < totals.size
@@ -83,14 +67,6 @@ proof fn two_hold(at: Size, hidden: [Size], business: Size, totals: [Total], kno
     or (hidden.size <= 1
       and every cell in totals[at] { follows(totals, known, business, cell) or hidden.has(cell) })
   claim is_held(totals[at], hidden, business, totals, known)
-
-  prove if hidden.size == 1 {
-    every end: List<Bool> {
-      if is_settled(totals, end) { not is_sole_unknown(totals[at], end, hidden[0]) }
-    }
-  }
-
-  prove hidden.size != 1
 }
 
 // If none of the cells that it watches has become known, the business has only what it had before
@@ -123,8 +99,6 @@ proof fn learns_nothing_more(
     prove not is_sole_unknown(totals.all[at], after, cell)
   }
 
-  prove is_outcome(totals.all, after, both) and is_in(both, business)
-  subtraction.more_follows_from_more(totals.all, after, before)
   prove every cell: Size {
     follows(totals.all, after, business, cell)
       == (is_in(after, cell) or follows(totals.all, before, business, cell))
