@@ -5,7 +5,9 @@ loads a **table** of figures by nested region and industry, and picks some of it
 as a **draft**. The service blanks each figure that describes too few businesses or was marked
 confidential, follows chains of subtraction through the draft and the table's earlier releases,
 shows each leak step by step, and picks small extra cells to blank. A disclosure officer's approval
-makes the draft a public **release**. NOTES.md has the rules.
+makes the draft a public **release**. A **lone business**, the only one in its cell, knows that
+blank and can subtract it too. What a draft would give it is an **inside leak**, and a **guarded**
+table isn't published with one. NOTES.md has the rules.
 
 ## Running it
 It needs Postgres 14 or later. `stet build` writes the program to tmp/main, and `stet release` to
@@ -41,8 +43,9 @@ then give it away:
     curl -s 127.0.0.1:8080/releases/2
     # "figures":[[920,null,800,null]]
 
-When upgrading from a build that has no marks, stop every old copy before anyone marks a figure,
-since it would publish that. An old build won't start once the new one has run.
+When upgrading from a build that has no marks or no guards, stop every old copy before anyone marks
+a figure, or loads or guards a table, since it would ignore those. An old build won't start once the
+new one has run. Tables that were already loaded aren't guarded until an officer guards them.
 
 ## Routes
 *Staff* are statisticians and officers. A list takes `limit`, and `after` with the last reply's
@@ -53,14 +56,16 @@ each request for a token gets a new one.
 |-|-|-|
 | `POST /accounts` | admin | Adds `{name, role}`, where the role is `statistician`, `officer` or `admin` |
 | `POST /accounts/:id/token` | admin | Issues a token, and ends the last one |
-| `POST /tables` | statistician | Loads a table like examples/turnover.json, or gets 409 with the code `name_taken` or `already_loaded`. `separate_from` lists the ids of tables that it may resemble, and `"confidential": true` marks a figure |
-| `GET /tables`, `GET /tables/:id` | staff | Lists tables, or shows one with all its figures, its `marked` cells and its `separate_from` |
+| `POST /tables` | statistician | Loads a table like examples/turnover.json, or gets 409 with the code `name_taken` or `already_loaded`. `separate_from` lists the ids of tables that it may resemble, `"confidential": true` marks a figure, and `"guarded": false` leaves the table unguarded |
+| `GET /tables`, `GET /tables/:id` | staff | Lists tables, or shows one with all its figures, its `marked` cells, its `separate_from` and whether it's `guarded` |
+| `POST /tables/:id/guard` | officer | Guards a table for good, even one that has releases |
+| `GET /tables/:id/exposed` | staff | Lists the confidential figures that a lone business can already work out from the releases, each `by` the first that can |
 | `DELETE /tables/:id` | statistician | Deletes one that has no release, and its drafts |
 | `POST /drafts` | statistician | Drafts `{table_id, title, regions, industries}`. Leave out a list to have all |
-| `GET /drafts`, `GET /drafts/:id` | staff | Lists drafts, or shows one's public sheet, its `revision`, the reason for each blank and its table's `separate_from` |
-| `GET /drafts/:id/leaks` | staff | Lists the confidential figures that a reader could work out |
-| `GET /drafts/:id/steps?region=&industry=` | staff | Shows how, with the source of every figure that's used |
-| `POST /drafts/:id/protection` | statistician | Adds blanks until nothing leaks |
+| `GET /drafts`, `GET /drafts/:id` | staff | Lists drafts, or shows one's public sheet, its `revision`, the reason for each blank and its table's `separate_from` and `guarded` |
+| `GET /drafts/:id/leaks` | staff | Lists the confidential figures that a reader could work out as `leaks`, and those that only a lone business could as `inside_leaks` |
+| `GET /drafts/:id/steps?region=&industry=` | staff | Shows how, with the source of every figure that's used. Add `by_region` and `by_industry` to see how that lone business would |
+| `POST /drafts/:id/protection` | statistician | Adds blanks until nothing leaks, even to a lone business if the table is guarded |
 | `PUT /drafts/:id/blanks` | statistician | Replaces the extra blanks with `{cells: [{region, industry}]}` |
 | `DELETE /drafts/:id` | statistician | Discards a draft |
 | `POST /drafts/:id/approval` | officer | Publishes `{revision}`, or gets 409 with the code `leaks` or `draft_changed` |
@@ -72,24 +77,33 @@ each request for a token gets a new one.
 - **Tables that share figures.** Chains are followed within one table, so a table that resembles a
   loaded one is refused. A correction that changes half of the figures or more, or is wrongly
   declared separate, isn't caught, and tables that were already loaded aren't compared with each other.
-- **One unknown at a time.** A reader who combines several totals at once, who uses the fact that a
-  figure can't be negative, or who is one of the businesses in a blank cell may learn more. Combining
-  totals gave an exact confidential figure in 24 of 100 random, protected tables of 10 by 10, with a
-  tenth of the cells confidential. And a row of `500, blank, blank, 500` shows that both blanks are 0.
+- **Businesses that pool what they know, or that share a finest cell,** aren't guarded against. So
+  one of two businesses in a cell may still learn the other's figure, and a firm that's alone in two
+  cells counts as two businesses. A guard can't take back what's already exposed.
+- **One unknown at a time.** A reader or a lone business that combines several totals at once, or
+  uses the fact that a figure can't be negative, may learn more. Combining totals gave an exact
+  confidential figure in 24 of 100 random, protected tables of 10 by 10, with a tenth of the cells
+  confidential. And a row of `500, blank, blank, 500` shows that both blanks are 0.
 - **Releases from before this service.** It only knows those that were approved in it. An older one
   has to be drafted and approved here, and one that leaked can't be recorded at all.
 - **The choice of blanks is a hint.** Protection always blanks the small figures, so a reader can
   guess at a blank's size, or at which one is confidential. In `9507, blank, blank, 4, 500` with one
   confidential figure, the other blank is at most 4, so the secret is 8999 to 9003 if none is negative.
 - **Two confidential figures may protect each other.** So `610, blank, blank, 500` gives their sum,
-  110, even if that's of just two businesses, and each then knows the other's figure.
+  110, even if that's of just two businesses, and each then knows the other's figure. A guard stops
+  that if either is a lone business's.
 - **A blank that's set by hand isn't protected.** It may be worked out with no warning, and the next
   draft shows it. To keep a figure secret, mark it when the table is loaded.
+- **Very deep, nearly empty tables.** Each lone business's chains are followed separately, so it's
+  slow if most of them run through most of a table. With 250 levels each way, and nothing but 1,250
+  lone businesses, listing inside leaks or what's exposed took up to 21 seconds, and protection
+  under a guard ran out of its 30. Tables of up to 8 levels each way, full or nearly empty, took
+  under one.
 
 ## What's proved, and what's tested
 The proofs are about a reader who knows which cells are empty, and who solves one total with one
-unknown at a time, within one table. They say nothing about a cleverer one, or about two tables that
-share figures (Limits, above).
+unknown at a time, within one table. A lone business is such a reader, with its one cell as well.
+They say nothing about a cleverer one, or about two tables that share figures (Limits, above).
 
 **Proved**
 - *Tables.* A table that's accepted has the categories, the minimum and just the marks that were
@@ -103,30 +117,38 @@ share figures (Limits, above).
 - *Totals.* A draft is checked against every one-level total of its own table, and nothing else. A
   total that spans several levels gives a reader no more than those do.
 - *Approval.* Its check passes a draft exactly when no chain, of any length, leads from it and the
-  earlier releases to a confidential figure. Whatever is published passed that check, on a draft
-  that was read in the same transaction, and the approval route only publishes the revision that
-  the officer named.
+  earlier releases to a confidential figure, and, on a guarded table, no lone business can work out
+  one that it couldn't from the earlier releases. Whatever is published passed that check, on a
+  draft that was read in the same transaction, and the approval route only publishes the revision
+  that the officer named.
 - *Sheets.* A sheet has the headings that its draft asked for, in that order. Each entry is blank,
   or is the table's figure for the region and the industry in its headings.
 - *All of a table's releases together,* however many there are. No chain leads from their sheets to
   a confidential figure, a figure counts as released exactly when an earlier sheet shows it, and no
-  later sheet blanks it.
+  later sheet blanks it. However many were approved under a guard, a lone business can work out no
+  confidential figure from them all that it couldn't from those before the guard.
 - *What's withheld.* Two drafts with the same headings, blanks and shown figures have the same
   sheet, whatever their other figures, counts of businesses and reasons for a blank. Which cells are
   blank does depend on those.
 - *Leaks.* A draft's list has every confidential figure that can be worked out, and no other. Each
   hidden figure that can be worked out has steps that end in it. A step solves one total, with the
   table's own figures, and uses only those that are public or that an earlier step found.
-- *Protection.* Unless what's already known leaks by itself, it leaves a draft with no leak. It
-  keeps the blanks that are there and never chooses a released figure, and its blanks aren't saved
-  if the table's count of releases has changed meanwhile. The routine that picks them picks only
-  ones that are needed, given the cells that it's offered.
+- *Inside leaks.* A draft's list has every confidential figure that a lone business can work out
+  with the draft but not without it, unless anyone can, and no other. It has each once, in order,
+  with the first such business. What's exposed is the same, for the releases against the empty cells
+  alone. A business has steps, as above, to each hidden figure that it can work out, apart from its
+  own cell.
+- *Protection.* Unless what's already known leaks by itself, it leaves a draft with no leak, and on
+  a guarded table with no inside leak, whatever is exposed. It keeps the blanks that are there and
+  never chooses a released figure, and its blanks aren't saved if the table's count of releases or
+  its guard has changed meanwhile. The routine that picks them picks only ones that are needed,
+  given the cells and the businesses that it's offered.
 
 **Where the proofs stop**
-- They can't see what a SQL statement does. They take it that a table, a draft and a release are
-  read back as they were made, and that an approval reads all of its table's earlier releases. It's
-  proved that the check then uses the table and the releases that were read. The claims on all the
-  releases together (src/history.stet) rest on that.
+- They can't see what a SQL statement does. They take it that a table, its guard, a draft and a
+  release are read back as they were made, and that an approval reads all of its table's earlier
+  releases. It's proved that the check then uses the table, the guard and the releases that were
+  read. The claims on all the releases together (src/history.stet) rest on that.
 - They end at the values, and don't cover the JSON, or the handlers that take values from a request
   and then save them or put them in a reply, except as said above.
 - They're about calls that return. That none panics is only tested.
@@ -134,26 +156,33 @@ share figures (Limits, above).
 **Checked as it runs**
 - On every load, each given figure is compared with its cell once the totals have been added up, and
   the table is refused if one differs.
-- The database never lets a table or a release be updated, a release be deleted, or a drafter
-  approve their own draft. It also refuses a release whose number is taken, which stops an approval
-  that missed an earlier release, or that raced with one.
+- The database never lets a table or a release be updated, a release be deleted, a guard be lifted
+  or a drafter approve their own draft. It also refuses a release whose number is taken, which stops
+  an approval that missed an earlier release, or that raced with one.
 
 **Only tested**
 - Saving and reading back. Random tables, with various minimums and marks, go through overlapping
   drafts and releases on the real server, beside a slow, independent reader. That reader then
   attacks what the public routes return. Other tests have approvals and edits that race, crashes
   during an approval, and generated requests.
+- That what a lone business gets from its cell and the empty cells alone is just its own figures, so
+  that those, and no others, are left out of both lists. The slow reader finds them from the counts.
+- That a load or an officer guards a table, and that an approval or a protection that has already
+  begun doesn't miss a guard. The tests hold each one up while the guard arrives.
 - That a load is compared with every other table, even one that arrives at the same moment, and that
   a refusal names the lowest id. Random corrections and extracts are loaded beside a slow model.
-- That `separate_from` is checked and shown, and that tables from before it and marks still open.
+- That `separate_from` is checked and shown, and that tables from before it, marks and guards still
+  open.
 - That a valid table or draft is accepted, that the blanks are the small ones, and a step's wording
   and the sources that it names.
 - Who may call each route. A stranger and an admin get the same replies from two servers whose
-  withheld figures, counts, marks and `separate_from` differ, and can't tell that there's a draft.
-  Times, and how long a reply takes, aren't compared.
-- Size. test/largest.py takes tables of 250,000 cells through the built program, where each
-  request has taken about a second at most. It also follows a chain across a thousand releases.
-  Protecting a table whose totals have thousands of parts can take two seconds. A load also reads
-  every other table, which adds 50 to 80 ms for each of the largest. test/fifty.py, which needs psql,
-  checks that one takes under ten seconds beside fifty of those. Beside some 400 to 600, by that
-  rate, any load would run out of its 30 seconds.
+  withheld figures, counts, marks, guards and `separate_from` differ, and can't tell that there's a
+  draft. Times, and how long a reply takes, aren't compared.
+- Size. test/largest.py takes tables of 250,000 cells through the built program, where each request
+  has taken about a second at most. It also follows a chain across a thousand releases. Protecting a
+  table whose totals have thousands of parts can take two seconds. A load also reads every other
+  table, which adds 50 to 80 ms for each of the largest. test/fifty.py, which needs psql, checks
+  that one takes under ten seconds beside fifty of those. Beside some 400 to 600, by that rate, any
+  load would run out of its 30 seconds. test/lone.py has 20,000 lone businesses in 250,000 cells,
+  and plays each of them against the releases. It allows ten seconds for a request, and each has
+  taken under one.
