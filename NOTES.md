@@ -1,7 +1,15 @@
 # Notes
 
 ## Open questions for the owner
-None.
+1. **What should happen to a request to mark a figure that's already out?** The ticket would mark any
+   figure that has businesses. But marking one that a release shows would break rules 1 and 9, unless
+   rule 3 gave way, and marking one that follows from the releases would break rule 1. No blank could
+   mend either, so the table could never have another release. For now such a request gets 409
+   `already_known`, and marks nothing. The figure stays an ordinary one, which a later release may show.
+2. **And one that only a lone business can already work out?** For now it's marked, even on a guarded
+   table, and is then listed as exposed. Refusing would take nothing back from that business, and would
+   leave the figure open to everyone else. So rule 8 is read as covering a figure from when it becomes
+   confidential. The reply doesn't warn of this, so look at `exposed` before answering the business.
 
 ## Rules that must always hold
 1. Nobody can work out a confidential figure, whether it's marked or has too few businesses, from
@@ -18,14 +26,25 @@ None.
    both arrive at once. None is ever loaded beside a copy.
 8. Once a table is guarded, no release lets a lone business work out a confidential figure, other than
    its own, that it couldn't before, even if the guard and the approval arrive at once.
+9. Once a request to mark a figure has succeeded, no later release shows that figure, even if the
+   request and an approval arrive at once.
+10. No mark is lifted, or lost by a restart or by two requests that arrive at once.
 
 ## Other rules
 - A figure is confidential, at any level, if it has at least one business and fewer than its table's
-  `min_businesses`, which is 2 or more, or if it was marked with `"confidential": true` in the load.
-  `false` is the same as leaving that out, and never lifts the minimum. Marking a total doesn't mark
-  its parts, and marking a figure with no businesses gets 400.
-- `confidential_cells` counts each confidential cell once. A table's `marked` lists its marks row by
-  row, and is empty for one that was loaded before there were marks.
+  `min_businesses`, which is 2 or more, or if it was marked, either later or with `"confidential": true`
+  in the load. `false` is the same as leaving that out, and never lifts the minimum. Marking a total
+  doesn't mark its parts, and marking a figure with no businesses gets 400.
+- `confidential_cells` counts each confidential cell once. A table's `marked` lists each of its marks
+  once, row by row. A table that was loaded before there were marks starts with none.
+- A request to mark may repeat a cell, name one that's marked, or name none. If it adds a mark, even to
+  a figure with too few businesses, each of the table's drafts goes up one revision and keeps its extra
+  blanks. Otherwise nothing changes.
+- A request to mark gets 400 for its first cell that isn't in the table or has no businesses. If it has
+  none of those, it gets 409 `already_known` for the first that a release shows, or that anyone can work
+  out from the releases. `field` names that cell, and nothing is marked.
+- A request to mark that's repeated under its `Idempotency-Key` lists the marks as they are now, or gets
+  409 `already_done` if the table has been deleted.
 - A blank's reason is `confidential` if it has too few businesses, or else `marked` if it's marked,
   or else `extra`. An extra blank isn't protected, even if it was set by hand.
 - Readers are taken to know which cells have no businesses. So such a cell is always a known 0, and
@@ -39,12 +58,12 @@ None.
 - A table has at most 5,000 regions, 5,000 industries and 250,000 cells, and a figure that's loaded
   has at most a billion businesses. No two tables have the same name.
 - A code has at most 40 characters, and a table's or category's name or a title 200. A request to
-  load a table or set blanks has at most 64 MiB, which the largest table can exceed if its codes are
-  long and aren't ASCII.
+  load a table, set blanks or add marks has at most 64 MiB, which the largest table can exceed if its
+  codes are long and aren't ASCII.
 - A table gets 409 `already_loaded` if it's a copy of another: they have the same overall total and
   count of businesses, and all the finest figures of one are in the other, under the same codes.
   Names, order, grouping, marks and the minimum make no difference. A table with no businesses is no
-  copy. So a table's headings, marks and minimum can't be changed once it has a release.
+  copy. So a table's headings and minimum can't be changed once it has a release.
 - A finest figure that has businesses *matches* if the other table has the same value and count of
   businesses under the same codes, at any level. Two tables *resemble* each other if, for either
   one, more than half of those figures match. Marks and releases make no difference.
@@ -76,8 +95,8 @@ None.
 - Protection keeps the blanks that are there. It then shows every figure that it safely can, largest
   first and ignoring signs, so it prefers several small blanks to one larger one. Among equal
   figures, it keeps the one whose region, and then industry, is listed first in the table.
-- Protection gets 409 `draft_changed` if the draft is edited, or its table gets a release or becomes
-  guarded, while it's choosing.
+- Protection gets 409 `draft_changed` if the draft is edited, or its table gets a release or a mark or
+  becomes guarded, while it's choosing.
 - Blanking a released figure or an empty cell by hand gets 409.
 - Only approved releases count as known, and other drafts don't. If a release shows a figure that a
   draft has blanked, the draft shows it too, at the same revision, and may need protecting again.
