@@ -1,6 +1,6 @@
 // Helpers that build small tables for tests.
 import ./classification { Category }
-import ./grid { Given, Grid }
+import ./grid { CellName, Given, Grid }
 import ./proposal { Layout, Proposal }
 
 // Reads words such as "UK N<UK S<UK", where N and S are inside UK. A category's name is its code.
@@ -78,8 +78,13 @@ pub fn draft(
 }
 
 pub fn cells(table: Grid, words: Str) -> List<Size> {
+  names(words).map(name => cell(table, name.region, name.industry))
+}
+
+// Reads words such as "York/Mining".
+pub fn names(words: Str) -> List<CellName> {
   words.words().map(word => {
     (region, industry) = word.cut('/')
-    cell(table, region, industry else panic("a cell needs a slash"))
+    CellName { region, industry: industry else panic("a cell needs a slash") }
   })
 }
