@@ -58,6 +58,7 @@ each request for a token gets a new one.
 | `POST /accounts/:id/token` | admin | Issues a token, and ends the last one |
 | `POST /tables` | statistician | Loads a table like examples/turnover.json, or gets 409 with the code `name_taken` or `already_loaded`. `separate_from` lists the ids of tables that it may resemble, `"confidential": true` marks a figure, and `"guarded": false` leaves the table unguarded |
 | `GET /tables`, `GET /tables/:id` | staff | Lists tables, or shows one with all its figures, its `marked` cells, its `separate_from` and whether it's `guarded` |
+| `POST /tables/:id/marks` | statistician | Marks `{cells: [{region, industry}]}` as confidential for good, and lists all of the table's `marked` cells. A new mark moves each of its drafts up one revision. Gets 409 with the code `already_known` if a figure has been released, or can be worked out from the releases |
 | `POST /tables/:id/guard` | officer | Guards a table for good, even one that has releases |
 | `GET /tables/:id/exposed` | staff | Lists the confidential figures that a lone business can already work out from the releases, each `by` the first that can |
 | `DELETE /tables/:id` | statistician | Deletes one that has no release, and its drafts |

@@ -96,6 +96,13 @@ pub fn writable_tables(_: Statistician) -> sql.Writable<StatTables, sql.Everyone
   StatTables.rows()
 }
 
+pub type Marks {}
+Marks is sql_tables.Shared { name = "later_marks" }
+
+pub fn marks(_: Insider) -> sql.Rows<Marks> { Marks.rows().read_only() }
+
+pub fn writable_marks(_: Statistician) -> sql.Writable<Marks, sql.Everyone> { Marks.rows() }
+
 pub type Guards {}
 Guards is sql_tables.Shared { name = "guard" }
 

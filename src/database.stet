@@ -110,5 +110,24 @@ pub Migrations is db.Schema {
       "guard",
       "not exists (select 1 from stat_table where id = old.table_id)",
     ),
+    // Each row has the cells that one request marked after its table was loaded. An older build
+    // would publish them, so it must not start.
+    db.step(
+      "create_later_marks",
+      """
+        create table later_marks (
+          id bigserial primary key,
+          table_id bigint not null references stat_table on delete cascade,
+          cells bigint[] not null,
+          marked_by bigint not null references account);
+        create index later_marks_by_table on later_marks (table_id)
+        """,
+    ).block_rollback(),
+    db_rules.on_update("later_marks_never_change", "later_marks", "false"),
+    db_rules.on_delete(
+      "later_marks_are_never_lifted",
+      "later_marks",
+      "not exists (select 1 from stat_table where id = old.table_id)",
+    ),
   ]
 }

@@ -27,7 +27,8 @@ pub fn add_routes(edit router: http.Router<Text>) {
   })
 }
 
-// `revision` goes up whenever the blanks are edited, so that an approval can say which it's for.
+// `revision` goes up whenever the blanks are edited or the table gets a mark, so that an approval
+// can say which it's for.
 pub data Summary { id: Int, table_id: Int, title: Text, revision: Int, drafted_by: Int }
 pub Summary is Json
 pub Summary is Row

@@ -204,6 +204,11 @@ pub fn Grid.name(self, cell: Size) -> CellName {
   CellName { region, industry }
 }
 
+// The cells that are marked, row by row.
+pub fn Grid.marked_names(self) -> List<CellName> {
+  @marked.keys().sorted().map(cell => @name(cell))
+}
+
 pub fn Grid.is_empty(self, cell: Size) -> Bool { @businesses[cell] == 0 }
 
 pub fn Grid.has_too_few(self, cell: Size) -> Bool { 1 <= @businesses[cell] < @min_businesses }

@@ -14,6 +14,7 @@ import ./accounts
 import ./clearance
 import ./database
 import ./drafts
+import ./marks
 import ./releases
 import ./review
 import ./stat_tables
@@ -35,6 +36,7 @@ fn add_routes(edit router: http.Router<Text>) {
   // These work on a whole table at a time, and a large one takes longer than the usual limit.
   router.with(http.Options { cpu: 10s }, group => {
     stat_tables.add_routes(edit group)
+    marks.add_routes(edit group)
     drafts.add_routes(edit group)
     review.add_routes(edit group)
     releases.add_routes(edit group)

@@ -103,13 +103,10 @@ fn add_part(client: TestClient, regions: Str, industries: Str, table_id: Int = 1
 
 // The cells are words such as "York/Mining".
 fn set_blanks(client: TestClient, draft: Int, cells: Str) -> Reply {
-  names = cells.words().map(word => {
-    (region, industry) = word.cut('/')
-    json.object().put("region", region).put("industry", industry else "").finish()
-  })
-
-  client.put("/drafts/{draft}/blanks", "\{\"cells\":[{names.join(",")}]}")
+  client.put("/drafts/{draft}/blanks", cells_body(cells))
 }
+
+fn cells_body(cells: Str) -> Text { json.object().put("cells", samples.names(cells)).finish() }
 
 test "only an admin hands out tokens, and a new token ends the last one" {
   with_server(() => {
@@ -1029,6 +1026,175 @@ test "a table from before guards has none and keeps its releases, and a guard ou
   })
 }
 
+// ## Marks that are added after the load
+
+// The cells are words such as "York/Mining".
+fn mark(client: TestClient, cells: Str, table_id: Int = 1) -> Reply {
+  client.post("/tables/{table_id}/marks", cells_body(cells))
+}
+
+// Reads a list of cells as words such as "York/Mining".
+fn cell_list(reply: Reply, field: Str) -> Text {
+  json.decode<List<CellName>>(reply.json_at(field))
+    .map(cell => "{cell.region}/{cell.industry}")
+    .join(" ")
+}
+
+fn marks_of(client: TestClient, table_id: Int = 1) -> Text {
+  cell_list(client.get("/tables/{table_id}"), "marked")
+}
+
+fn leaks_of(client: TestClient, draft: Int) -> Text {
+  cell_list(client.get("/drafts/{draft}/leaks"), "leaks")
+}
+
+fn revision_of(client: TestClient, draft: Int) -> Int {
+  client.get("/drafts/{draft}").int_at("revision")
+}
+
+test "a later mark blanks its figure in a draft, which has to be protected and reviewed again" {
+  with_table((sam, olga) => {
+    id = add_draft(sam, "South")
+    expect figures_of(olga, id) == "[[2900,300,2000,600]]"
+    reply = mark(sam, "South/Retail")
+    expect reply.status() == 200
+    expect reply.body == `{"id":1,"marked":[{"region":"South","industry":"Retail"}]}`
+
+    expect figures_of(olga, id) == "[[2900,300,null,600]]" and revision_of(olga, id) == 2
+    expect olga.get("/drafts/{id}").text_at("blanks.0.reason") == "marked"
+    expect leaks_of(olga, id) == "South/Retail"
+    expect approve(olga, id, 1).text_at("code") == "draft_changed"
+    expect approve(olga, id, 2).text_at("code") == "leaks"
+
+    expect protect(sam, id).int_at("revision") == 3 and approve(olga, id, 3).status() == 201
+    expect anonymous().get("/releases/1").json_at("sheet.figures") == "[[2900,null,null,600]]"
+  })
+}
+
+test "a figure can be marked after a release, and is then protected from that too" {
+  with_table((sam, olga) => {
+    expect approve(olga, add_part(sam, "UK", "Retail")).status() == 201
+    first = anonymous().get("/releases/1")
+    expect first.json_at("sheet.figures") == "[[3300]]" and mark(sam, "York/Retail").status() == 200
+
+    id = add_part(sam, "South Hull", "Retail")
+    expect figures_of(olga, id) == "[[2000],[500]]" and revision_of(olga, id) == 1
+    expect leaks_of(olga, id) == "York/Retail"
+    expect approve(olga, id, protect(sam, id).int_at("revision")).status() == 201
+    expect anonymous().get("/releases/2").json_at("sheet.figures") == "[[2000],[null]]"
+    expect anonymous().get("/releases/1").body == first.body
+  })
+}
+
+test "a draft keeps its extra blanks, and only changes its revision for a new mark" {
+  with_table((sam, olga) => {
+    id = add_part(sam, "North Hull", "Mining Retail")
+    expect set_blanks(sam, id, "Hull/Retail").int_at("revision") == 2
+    expect figures_of(olga, id) == "[[160,1300],[null,null]]"
+
+    cells = "Hull/Mining North/Retail Hull/Mining"
+    for listed in [cells, cells, ""] {
+      expect cell_list(mark(sam, listed), "marked") == "North/Retail Hull/Mining"
+      expect figures_of(olga, id) == "[[160,null],[null,null]]" and revision_of(olga, id) == 3
+    }
+
+    draft = olga.get("/drafts/{id}")
+    expect [0, 1, 2].map(at => draft.text_at("blanks.{at}.reason"))
+      == ["marked", "confidential", "extra"]
+  })
+}
+
+test "a figure that was marked in the load isn't marked again" {
+  with_figures(marking("South/Retail"), confidential_cells: 2, (sam, _) => {
+    ids = [add_draft(sam, "South"), add_draft(sam, "UK")]
+    expect cell_list(mark(sam, "South/Retail"), "marked") == "South/Retail"
+    expect ids.map(id => revision_of(sam, id)) == [1, 1]
+    expect cell_list(mark(sam, "York/All South/Retail"), "marked") == "South/Retail York/All"
+    expect ids.map(id => revision_of(sam, id)) == [2, 2]
+  })
+}
+
+test "a later mark is guarded from a lone business" {
+  with_figures(counting("Hull/Mining=1"), confidential_cells: 1, (sam, olga) => {
+    id = add_part(sam, "North", "Mining")
+    expect figures_of(olga, id) == "[[160]]" and inside_leaks(olga, id).is_empty()
+    expect mark(sam, "York/Mining").status() == 200
+
+    expect figures_of(olga, id) == "[[160]]" and revision_of(olga, id) == 2
+    expect inside_leaks(olga, id) == ["York/Mining by Hull/Mining"]
+    expect approve(olga, id, 2).text_at("code") == "leaks"
+    _ = protect(sam, id)
+    expect figures_of(olga, id) == "[[null]]"
+  })
+}
+
+test "a request with a cell that isn't in the table, or has no businesses, marks nothing" {
+  figures = samples.figures().filter(given => given.region != "York" or given.industry != "Farming")
+  with_figures(figures, confidential_cells: 1, (sam, _) => {
+    id = add_draft(sam, "South")
+    for bad in ["York/Farming", "Leeds/Retail"] {
+      reply = mark(sam, "South/Retail {bad}")
+      expect reply.status() == 400 and reply.text_at("field") == "cells[1]"
+    }
+
+    expect marks_of(sam) == "" and revision_of(sam, id) == 1
+  })
+}
+
+test "a request with a figure that's already out marks nothing, and releases go on" {
+  with_table((sam, olga) => {
+    expect approve(olga, add_part(sam, "UK South", "Retail")).status() == 201
+    id = add_part(sam, "North South York", "Retail")
+
+    // One is on the sheet, and the other is 3300 - 2000.
+    for known in ["South/Retail", "North/Retail"] {
+      reply = mark(sam, "York/Retail {known}")
+      expect reply.status() == 409 and reply.text_at("code") == "already_known"
+      expect reply.text_at("field") == "cells[1]"
+    }
+
+    expect marks_of(sam) == "" and protect(sam, id).int_at("blanks_added") == 0
+    expect approve(olga, id, 1).status() == 201
+  })
+}
+
+test "a release's blank that only a lone business can work out can be marked, and is exposed" {
+  with_figures(counting("Hull/Mining=1"), confidential_cells: 1, (sam, olga) => {
+    hull = add_draft(sam, "Hull")
+    expect approve(olga, hull, protect(sam, hull).int_at("revision")).status() == 201
+    expect anonymous().get("/releases/1").json_at("sheet.figures") == "[[610,null,500,null]]"
+    expect mark(sam, "Hull/Farming").status() == 200
+    expect exposed(olga) == ["Hull/Farming by Hull/Mining"]
+
+    // It's still kept from everyone else.
+    id = add_part(sam, "North Hull York", "Farming")
+    expect approve(olga, id, protect(sam, id).int_at("revision")).status() == 201
+    expect anonymous().get("/releases/2").json_at("sheet.figures") == "[[70],[null],[null]]"
+  })
+}
+
+test "only a statistician marks a figure, and only of a table that exists" {
+  with_table((sam, olga) => {
+    expect [anonymous(), olga, admin()].map(client => mark(client, "South/Retail").status())
+      == [401, 403, 403]
+    expect mark(sam, each("South/Retail", ""), table_id: 99).status() == 404 and marks_of(sam) == ""
+  })
+}
+
+test "later marks outlast a restart, leave other tables alone and go with their table" {
+  with_figures(marking("South/Mining"), confidential_cells: 2, (sam, _) => {
+    expect sam.post("/tables", table_body("Wages", corrected(9))).int_at("id") == 2
+    ids = [1, 2].map(table_id => add_draft(sam, "South", table_id))
+    expect cell_list(mark(sam, "UK/Farming"), "marked") == "UK/Farming South/Mining"
+
+    kill()
+    start([])
+    expect marks_of(sam) == "UK/Farming South/Mining" and marks_of(sam, 2) == ""
+    expect ids.map(id => revision_of(sam, id)) == [2, 1]
+    expect sam.delete("/tables/1").status() == 204
+  })
+}
+
 // ## The whole service, beside the slow reader
 
 // `known` has the empty cells, and those that have been released.
@@ -1609,6 +1775,7 @@ fn set_up_office(name: Str) -> Customer {
   _ = steps_by(olga, first, "York/Mining", "Hull/Mining")
   _ = (guard(olga), olga.get("/tables/1/exposed"))
   _ = set_blanks(sam, second, "York/Retail")
+  _ = mark(sam, "South/Farming")
   _ = approve(olga, first, protect(sam, first).int_at("revision"))
   Customer { people: [sam, olga] }
 }

@@ -1,5 +1,6 @@
-// The routes that load statistical tables, guard them and show them to staff. A table never
-// changes, and it's always needed whole, so it's kept in one row. Its guard is kept apart.
+// The routes that load statistical tables, guard them and show them to staff. What was loaded
+// never changes, and it's always needed whole, so it's kept in one row. A table's guard and its
+// later marks are kept apart.
 import error
 import json { Json }
 import sql { Row }
@@ -34,7 +35,7 @@ data NewTable is Json {
 }
 
 // `compared` has the ids of tables that are known not to clash with this one. That stays true,
-// since a table never changes and its id is never used again.
+// since a table's figures never change and its id is never used again.
 data Candidate {
   name: Name,
   table: Grid,
@@ -194,7 +195,7 @@ fn show(insider: Insider, edit tx: Tx, id: Int) -> Shown {
     industries: found.industries.categories,
     values: found.values.chunks(width).map(row => copy row),
     businesses: found.businesses.chunks(width).map(row => copy row),
-    marked: found.marked.keys().sorted().map(cell => found.name(cell)),
+    marked: found.marked_names(),
   }
 }
 
@@ -257,21 +258,31 @@ pub fn fetch(edit tx: Tx, insider: Insider, id: Int) -> Grid {
         and result.min_businesses == stored.min_businesses
         and result.values == stored.figures
         and result.businesses == stored.businesses
-        and every cell: Size { result.marked.has(cell) == stored.marked.has(cell) }
+        and any read_later_marks(_, _, table_id) returned later {
+          table_id == id and every cell: Size {
+            result.marked.has(cell) == (stored.marked.has(cell) or later.has(cell))
+          }
+        }
     }
   }
 
   stored = read_row(edit tx, insider, id)
+  later = read_later_marks(edit tx, insider, id)
   Grid {
     regions: Classification("regions", stored.regions.value),
     industries: Classification("industries", stored.industries.value),
     min_businesses: stored.min_businesses,
     values: stored.figures,
     businesses: stored.businesses,
-    marked: Set.of(stored.marked),
+    marked: Set.of(stored.marked + later),
   }
 }
 
 fn read_row(edit tx: Tx, insider: Insider, id: Int) -> Stored {
   error.found(tx.find<Stored>(access.tables(insider), id))
+}
+
+fn read_later_marks(edit tx: Tx, insider: Insider, table_id: Int) -> List<Size> {
+  tx.all<List<Size>>("select cells from {access.marks(insider)} where table_id = {table_id}")
+    .flat_map(cells => copy cells)
 }

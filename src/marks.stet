@@ -1,0 +1,55 @@
+// The route that marks figures as confidential after their table is loaded.
+import error
+import json { Json }
+import server/db { NoNote, Tx }
+import server/http { Noted }
+import server/verbs { Verbs }
+import ./access { Statistician }
+import ./drafts
+import ./grid { CellName }
+import ./marking
+import ./stat_tables
+
+pub fn add_routes(edit router: http.Router<Text>) {
+  // The reply can be too large to keep for a repeat, so it's made afresh each time.
+  router.with(http.Options { max_body: 64 << 20 }, group => {
+    group.change_then("POST /tables/:id/marks", add, list)
+  })
+}
+
+data NewMarks is Json { cells: List<CellName> }
+
+// Returns the table's id. This updates each of its drafts and an approval deletes one, so if they
+// overlap, one is run again and sees the other.
+fn add(statistician: Statistician, edit tx: Tx, id: Int, new: NewMarks) -> Noted<NoNote, Int> {
+  released = drafts.fetch_released(edit tx, statistician.insider, id)
+  cells = marking.new_marks(released, new.cells)
+  if not cells.is_empty() { save(edit tx, statistician, id, cells) }
+  Noted { note: (), reply: id }
+}
+
+fn save(edit tx: Tx, statistician: Statistician, table_id: Int, cells: [Size]) {
+  tx.execute("""
+    insert into {access.writable_marks(statistician)} (table_id, cells, marked_by)
+    values ({table_id}, {cells}::int8[], {statistician.id})
+    """)
+  tx.execute("""
+    update {access.writable_drafts(statistician)} set revision = revision + 1
+    where table_id = {table_id}
+    """)
+}
+
+data Marked is Json { id: Int, marked: List<CellName> }
+
+// Returns none if the table has since been deleted.
+fn list(statistician: Statistician, edit tx: Tx, id: Int) -> Marked? {
+  table = stat_tables.fetch(
+    edit tx,
+    statistician.insider,
+    id,
+  ) catch error.Error { status: 404, .. } {
+    return none
+  }
+
+  Marked { id, marked: table.marked_names() }
+}
