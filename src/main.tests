@@ -911,15 +911,21 @@ test "a table that isn't guarded has its inside leaks shown, but is published wi
   })
 }
 
-// Makes the request, and guards table 1 while its transaction has begun but is waiting for the
-// drafts. Returns the reply, and how many releases there were once the guard had been answered.
-fn guarded_during(olga: TestClient, request: fn() -> Reply) -> (Reply, Int) {
+type Lock = drafts | saving_marks | deleting_guards
+
+// Makes the request, and calls `meanwhile` once its transaction has begun but is waiting for the
+// lock.
+fn held_up(lock: Lock, request: fn() -> Reply, meanwhile: fn() -> Int) -> (Reply, Int) {
   until = Clock.now() + 600ms
-  (_, reply, releases) = tasks.all(
+  (_, reply, result_meanwhile) = tasks.all(
     () => {
       with db.Pool = db.new_pool(), db.Db = test_db.of_scene() {
         db.transaction(tx => {
-          tx.execute("lock table draft")
+          match lock {
+            :drafts => tx.execute("lock table draft")
+            :saving_marks => tx.execute("lock table later_marks in share mode")
+            :deleting_guards => tx.execute("lock table guard in share mode")
+          }
 
           // A transaction can't sleep, but each statement takes some of the test's time.
           while Clock.now() < until { _ = tx.one<Int>("select 1") }
@@ -932,12 +938,20 @@ fn guarded_during(olga: TestClient, request: fn() -> Reply) -> (Reply, Int) {
     },
     () => {
       _ = tasks.sleep(400ms)
-      expect guard(olga).status() == 200
-      anonymous().get("/releases").int_at("items.size")
+      meanwhile()
     },
   )
 
-  (reply, releases)
+  (reply, result_meanwhile)
+}
+
+// Makes the request, and guards table 1 while its transaction has begun but is waiting for the
+// drafts. Returns the reply, and how many releases there were once the guard had been answered.
+fn guarded_during(olga: TestClient, request: fn() -> Reply) -> (Reply, Int) {
+  held_up(:drafts, request, () => {
+    expect guard(olga).status() == 200
+    anonymous().get("/releases").int_at("items.size")
+  })
 }
 
 test "protection is refused if the table becomes guarded while it's choosing" {
@@ -1192,6 +1206,103 @@ test "later marks outlast a restart, leave other tables alone and go with their 
     expect marks_of(sam) == "UK/Farming South/Mining" and marks_of(sam, 2) == ""
     expect ids.map(id => revision_of(sam, id)) == [2, 1]
     expect sam.delete("/tables/1").status() == 204
+  })
+}
+
+test "of a mark and an approval that arrive at once, only one succeeds" {
+  with_table((sam, olga) => {
+    // The first draft shows the figure, and the second gives it away.
+    id = add_part(sam, each("South", "UK North"), "Retail")
+    (marked, approved) =
+      simulate(only: [], () => tasks.all(() => mark(sam, "South/Retail"), () => approve(olga, id)))
+
+    if marked.status() == 200 {
+      expect approved.text_at("code") == "draft_changed" and marks_of(sam) == "South/Retail"
+      expect anonymous().get("/releases").int_at("items.size") == 0
+    } else {
+      expect marked.text_at("code") == "already_known" and marks_of(sam) == ""
+      expect approved.status() == 201
+    }
+  })
+}
+
+// Marks South/Retail, and calls `meanwhile` once that has been checked but is waiting to be saved.
+fn marked_during(sam: TestClient, meanwhile: fn() -> Int) -> (Reply, Int) {
+  held_up(:saving_marks, () => mark(sam, "South/Retail"), meanwhile)
+}
+
+test "a mark that has begun is refused if its figure is drafted and released before it's saved" {
+  with_table((sam, olga) => {
+    (reply, status) = marked_during(sam, () => approve(olga, add_draft(sam, "South")).status())
+    expect status == 201 and reply.text_at("code") == "already_known" and marks_of(sam) == ""
+  })
+}
+
+test "a draft that's made while a mark is waiting to be saved has to be reviewed again" {
+  with_table((sam, olga) => {
+    (reply, id) = marked_during(sam, () => add_part(sam, "South", "Retail"))
+    expect reply.status() == 200 and approve(olga, id, 1).text_at("code") == "draft_changed"
+  })
+}
+
+test "a mark gets 404 if its table is being deleted" {
+  with_table((sam, _) => {
+    (reply, status) =
+      held_up(:deleting_guards, () => sam.delete("/tables/1"), () => mark(sam, "York/All").status())
+    expect reply.status() == 204 and status == 404
+  })
+}
+
+test "protection is refused if the table gets a mark while it's choosing" {
+  with_table((sam, _) => {
+    id = add_draft(sam, "Hull")
+    (reply, status) =
+      held_up(:drafts, () => protect(sam, id), () => mark(sam, "Hull/Retail").status())
+    expect status == 200 and reply.text_at("code") == "draft_changed"
+    expect protect(sam, id).body == `{"id":1,"revision":2,"blanks_added":0}`
+  })
+}
+
+test "marks that arrive at once are all kept, and each is added once" {
+  set_time_limit(5m)
+  with_table((sam, _) => {
+    (id, cells) = (add_draft(sam, "South"), ["South/Retail", "York/Retail", "South/Retail"])
+    replies = simulate(only: [], () => tasks.map_index(3, at => mark(sam, cells[at])))
+    for at, reply in replies { expect cell_list(reply, "marked").contains(cells[at]) }
+    expect marks_of(sam) == "South/Retail York/Retail" and revision_of(sam, id) == 3
+  })
+}
+
+test "whatever fails during a mark, it's saved together with the drafts' revisions" {
+  set_time_limit(5m)
+  with_table((sam, _) => {
+    id = add_draft(sam, "South")
+    reply = simulate(() => mark(sam, "South/Retail"))
+    is_marked = marks_of(sam) == "South/Retail"
+    expect is_marked or reply.end is not :status(200)
+    expect revision_of(sam, id) == if is_marked { 2 } else { 1 }
+  })
+}
+
+test "a mark that's repeated under its key lists the marks as they are now" {
+  with_table((sam, _) => {
+    retrying = sam.with_header("idempotency-key", "k")
+    expect mark(retrying, "York/All").status() == 200 and mark(sam, "UK/All").status() == 200
+    expect cell_list(mark(retrying, "York/All"), "marked") == "UK/All York/All"
+    expect sam.delete("/tables/1").status() == 204
+    expect mark(retrying, "York/All").text_at("code") == "already_done"
+  })
+}
+
+test "the database refuses to lift a later mark" {
+  with_table((sam, _) => {
+    _ = mark(sam, "South/Retail")
+    with db.Pool = db.new_pool(), db.Db = test_db.of_scene() {
+      expect db.execute("delete from later_marks") fails error.Error { .. }
+      expect db.execute("update later_marks set cells = cells[:0]") fails error.Error { .. }
+    }
+
+    expect marks_of(sam) == "South/Retail"
   })
 }
 
