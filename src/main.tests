@@ -1195,6 +1195,21 @@ test "only a statistician marks a figure, and only of a table that exists" {
   })
 }
 
+test "a table from before later marks keeps those of its load, and can be given more" {
+  old_table: Sql = `
+    insert into stat_table
+      (name, min_businesses, regions, industries, figures, businesses, marked, loaded_by)
+    values ('Old', 3,
+      '[{"code":"North","name":"North"}, {"code":"Hull","name":"Hull","parent":"North"}]',
+      '[{"code":"Mining","name":"Mining"}]', array[70, 70], array[9, 9], array[1], 1)
+    `
+  test_db.run(main, database.Migrations.steps[..16], inserts: [old_table], () => {
+    sam = hire("sam", :statistician)
+    expect marks_of(sam) == "Hull/Mining"
+    expect cell_list(mark(sam, "North/Mining"), "marked") == "North/Mining Hull/Mining"
+  })
+}
+
 test "later marks outlast a restart, leave other tables alone and go with their table" {
   with_figures(marking("South/Mining"), confidential_cells: 2, (sam, _) => {
     expect sam.post("/tables", table_body("Wages", corrected(9))).int_at("id") == 2
@@ -1364,6 +1379,25 @@ fn draft_at_random(edit rng: random.Rng, sam: TestClient, tables: [ModelTable]) 
   ModelDraft { id, table_at, rows, columns }
 }
 
+// Returns whether that added a mark.
+fn ModelTable.mark_at_random(edit self, edit rng: random.Rng, sam: TestClient) -> Bool {
+  places = @world.random_places(edit rng)
+  reply = mark(sam, as_cells(places), @id)
+  if @world.refused_mark(places, @known) is some(at) {
+    expect reply.status() == if @world.businesses(places[at]) == 0 { 400 } else { 409 }
+    expect reply.text_at("field") == "cells[{at}]"
+    return false
+  }
+
+  is_added = places.any(place => not @world.marked.has(place))
+  @world = @world.with_marks(places)
+  @reader = @world.reader()
+  expect cell_list(reply, "marked") == as_cells(@world.marked)
+  is_added
+}
+
+fn as_cells(places: [Place]) -> Text { places.map(place => "{place.0}/{place.1}").join(" ") }
+
 fn as_words(positions: [Int]) -> Text { positions.map(at => "{at}").join(" ") }
 
 fn ModelDraft.shown(self, table: ModelTable) -> List<Place> {
@@ -1389,7 +1423,7 @@ fn ModelDraft.sheet(self, table: ModelTable) -> Sheet {
 
 fn ModelDraft.blank_at_random(edit self, edit rng: random.Rng, sam: TestClient, table: ModelTable) {
   chosen = pairs(@rows, @columns).filter(_ => rng.below(6) == 0)
-  reply = set_blanks(sam, @id, chosen.map(place => "{place.0}/{place.1}").join(" "))
+  reply = set_blanks(sam, @id, as_cells(chosen))
   if chosen.any(place => table.known.has(place)) {
     expect reply.text_at("code") == "already_known"
   } else {
@@ -1416,6 +1450,7 @@ fn ModelDraft.expect_as_served(self, olga: TestClient, table: ModelTable) {
   served = olga.get("/drafts/{@id}")
   expect json.decode<Sheet>(served.json_at("sheet")) == @sheet(table)
   expect served.json_at("guarded") == "{table.is_guarded}"
+    and served.int_at("revision") == @revision
 
   shown = @shown(table)
   blanks = pairs(@rows, @columns).filter(place => not shown.has(place))
@@ -1484,6 +1519,13 @@ test "overlapping drafts of two random tables agree with the slow reader" (seed:
     // Three drafts are always open, so releases are approved while others are being worked on.
     var open = List.filled_by(3, _ => draft_at_random(edit rng, sam, tables))
     for _ in 0..24 {
+      marked_at = rng.below(tables.size)
+      if rng.below(4) == 0 and tables[marked_at].mark_at_random(edit rng, sam) {
+        for edit other in open {
+          if other.table_at == marked_at { other.revision += 1 }
+        }
+      }
+
       edit draft = open[rng.below(open.size)]
       edit table = tables[draft.table_at]
       if rng.below(16) == 0 {
@@ -1517,6 +1559,7 @@ test "overlapping drafts of two random tables agree with the slow reader" (seed:
     }
 
     for table in tables {
+      expect marks_of(olga, table.id) == as_cells(table.world.marked)
       public = expect_public_learns_nothing_confidential(table, published.size)
       expect exposed(olga, table.id) == as_inside_list(table.reader.exposed(public))
     }
@@ -1803,6 +1846,7 @@ fn outsiders_view(scene: fn(TestClient, TestClient)) -> List<Text> {
           set_blanks(client, id, "Hull/Mining"),
           protect(client, id),
           guard(client, id),
+          mark(client, "North/All", id),
           approve(client, id),
           client.delete("/drafts/{id}"),
           client.delete("/tables/{id}"),
@@ -1846,6 +1890,7 @@ test "outsiders see the same, whatever is marked or declared separate" {
     figures = if is_secret { marking("York/Mining South/Retail") } else { look_alike() }
     body = separate(table_body("Turnover", figures), if is_secret { [1] } else { [] })
     publish_north(sam, olga, body, table_id: 2)
+    if is_secret { expect mark(sam, "Hull/Farming", 2).status() == 200 }
   }))
 
   for at, reply in views[0] { expect reply == views[1][at] }

@@ -2,8 +2,9 @@
 import random
 import ./clearance
 import ./explanation
-import ./grid
+import ./grid { CellName }
 import ./lone_business { InsideLeak }
+import ./marking
 import ./proposal { Layout, Proposal }
 import ./slow_reader {
   Place, Reader, World, as_categories, expect_replay, expected_blanks, pairs, place_named,
@@ -39,11 +40,32 @@ fn expect_steps_by_each(world: World, reader: Reader, draft: Proposal, public: [
   }
 }
 
-test "leaks, steps, blanks and releases agree with a slow reader" (seed: u32) {
+// Asks for some marks, and returns the table as it then is.
+fn mark_at_random(
+  edit rng: random.Rng,
+  edit world: World,
+  draft: Proposal,
+  known: [Place],
+) -> grid.Grid {
+  places = world.random_places(edit rng)
+  names = places.map(place => CellName { region: "{place.0}", industry: "{place.1}" })
+  refused = world.refused_mark(places, known)
+  added = marking.new_marks(draft, names) catch e {
+    expect refused.map(at => "cells[{at}]") == e.problems()[0].field
+    return draft.grid
+  }
+
+  expect refused is none
+  marked = world.with_marks(places)
+  expect (world.marked + places_of(draft, added)).sorted() == marked.marked
+  world = marked
+  grid.Grid { ..draft.grid, marked: draft.grid.marked.union(Set.of(added)) }
+}
+
+test "leaks, steps, blanks, releases and marks agree with a slow reader" (seed: u32) {
   var rng = random.new(seed)
-  world = random_world(edit rng)
-  reader = world.reader()
-  table = grid.load(
+  var world = random_world(edit rng)
+  var table = grid.load(
     as_categories(world.regions),
     as_categories(world.industries),
     world.min_businesses,
@@ -53,7 +75,7 @@ test "leaks, steps, blanks and releases agree with a slow reader" (seed: u32) {
   var released_in = Map<Size, Int>()
   first_guarded = 1 + rng.below(4)
   for release in 1..=3 {
-    is_guarded = release >= first_guarded
+    (reader, is_guarded) = (world.reader(), release >= first_guarded)
     layout = Layout {
       regions: random_subset(edit rng, world.regions.size),
       industries: random_subset(edit rng, world.industries.size),
@@ -96,5 +118,10 @@ test "leaks, steps, blanks and releases agree with a slow reader" (seed: u32) {
       == places.map(place => if known.has(place) { some(world.value(place)) } else { none })
     expect reader.leaks(known).is_empty()
     for cell in cleared.new_cells { released_in[cell] = release }
+
+    if rng.below(2) == 0 {
+      released = Proposal(table, released_in, layout, [], is_guarded)
+      table = mark_at_random(edit rng, edit world, released, known)
+    }
   }
 }

@@ -168,6 +168,19 @@ pub fn expected_blanks(
   blanks
 }
 
+// The same table, with these places marked as well.
+pub fn World.with_marks(self, places: [Place]) -> World {
+  World { ..self, marked: Set.of(@marked + places).keys().sorted() }
+}
+
+// The position of the first place that has no businesses, or else of the first that would leak at
+// once if it were marked.
+pub fn World.refused_mark(self, places: [Place], released: [Place]) -> Size? {
+  leaks = @with_marks(places).reader().leaks(released)
+  places.find_where(place => @businesses(place) == 0)
+    else places.find_where(place => leaks.has(place))
+}
+
 // Takes the steps as a reader would, with only the public figures to start from.
 pub fn expect_replay(world: World, reader: Reader, public: [Place], steps: [Working], goal: Place) {
   var known = Map.of(public, place => (place, world.value(place)))
@@ -268,6 +281,11 @@ pub fn random_subset(edit rng: random.Rng, count: Size) -> List<Size> {
   var all = List.filled_by(count, at => Size(at))
   rng.shuffle(edit all)
   copy all[..1 + rng.below(count)]
+}
+
+// Up to three places, which may be the same.
+pub fn World.random_places(self, edit rng: random.Rng) -> List<Place> {
+  List.filled_by(rng.below(4), _ => (rng.below(@regions.size), rng.below(@industries.size)))
 }
 
 pub fn World.upload(self) -> Upload {
