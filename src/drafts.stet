@@ -80,6 +80,20 @@ pub fn fetch(edit tx: Tx, insider: Insider, id: Int) -> Draft {
 // Returns a table and all that has been released from it, as a proposal to publish nothing more.
 // Fails with 404 if there's no such table.
 pub fn fetch_released(edit tx: Tx, insider: Insider, table_id: Int) -> Proposal {
+  claim if succeeds {
+    any stat_tables.fetch(_, _, asked) returned table {
+      asked == table_id and identical(table, result.grid)
+    }
+  }
+
+  claim if succeeds {
+    any read_releases(_, _, asked) returned releases {
+      asked == table_id and every cell: Size {
+        result.released_in.has(cell) == any release in releases { release.new_cells.has(cell) }
+      }
+    }
+  }
+
   table = stat_tables.fetch(edit tx, insider, table_id)
   releases = read_releases(edit tx, insider, table_id)
   is_guarded = stat_tables.is_guarded(edit tx, insider, table_id)

@@ -113,6 +113,15 @@ pub proof fn has_every_total(table: Grid, listed: [Total], others: [Total], know
   }
 }
 
+pub spec fn is_same_but_for_marks(one: Grid, other: Grid) -> Bool {
+  identical(one, Grid { ..other, marked: one.marked })
+}
+
+pub proof fn marks_change_no_total(one: Grid, other: Grid, totals: [Total]) {
+  require is_same_but_for_marks(one, other), are_totals(one, totals)
+  claim are_totals(other, totals)
+}
+
 // ## Reading
 
 // It's empty if the cell doesn't divide that way.

@@ -1,12 +1,14 @@
 // A table's releases, taken together. The lemmas here hold for any number of releases, if each was
-// cleared against all of those before it. main.stet has the claims that approvals work that way.
+// cleared against all of those before it, as was each later mark. main.stet has the claims that the
+// routes work that way.
 import sql { Row }
 import ./clearance { Clearance }
 import ./grid { Grid, Way, are_totals, is_confidential, is_lone, is_total }
 import ./lone_business
+import ./marking { is_out_of_reach }
 import ./proposal { Proposal }
 import ./sheet { blanks, is_faithful, shows }
-import ./subtraction { Total, follow_from, follows, is_recoverable, is_settled }
+import ./subtraction { Total, follow_from, follows, is_in, is_recoverable, is_settled }
 
 // All that a later draft needs to know of a release.
 pub data Release { id: Int, new_cells: List<Size> }
@@ -31,14 +33,18 @@ pub fn released_in(releases: [Release]) -> Map<Size, Int> {
 }
 
 // `saved` has what was saved for each of these drafts of the table, in the order of their approval.
-// Each draft knew the `new_cells` of every earlier release.
 pub spec fn is_history(table: Grid, drafts: [Proposal], saved: [Clearance]) -> Bool {
   drafts.size == saved.size and every at, draft in drafts {
-    identical(draft.grid, table)
+    is_after(at, draft, table, saved)
       and (clearance.clear(draft) is some(cleared) and identical(cleared, saved[at]))
-      and every cell: Size {
-        draft.released_in.has(cell) == any earlier in 0..at { saved[earlier].new_cells.has(cell) }
-      }
+  }
+}
+
+// It has the table, with whatever marks that had then, and the `new_cells` of its first `count`
+// releases.
+pub spec fn is_after(count: Int, view: Proposal, table: Grid, saved: [Clearance]) -> Bool {
+  0 <= count <= saved.size and grid.is_same_but_for_marks(view.grid, table) and every cell: Size {
+    view.released_in.has(cell) == any earlier in 0..count { saved[earlier].new_cells.has(cell) }
   }
 }
 
@@ -55,15 +61,23 @@ pub spec fn has_only_read(reader: [Bool], table: Grid, saved: [Clearance]) -> Bo
 
 // Whichever sheets a reader has, and whichever of the table's totals they use, no chain gives them
 // a figure that's marked or has too few businesses. The totals may span any number of levels.
+// `since_last` has what each request to mark was checked against, since the last approval.
 pub proof fn releases_are_safe_together(
   table: Grid,
   drafts: [Proposal],
   saved: [Clearance],
+  since_last: [Proposal],
   reader: [Bool],
   basic: [Total],
   totals: [Total],
 ) {
   require is_history(table, drafts, saved), not saved.is_empty()
+  require every view in since_last { is_after(saved.size, view, table, saved) }
+  require every cell in table.marked {
+    drafts[drafts.size - 1].grid.marked.has(cell)
+      or any view in since_last { is_out_of_reach(view, cell) }
+  }
+
   require has_only_read(reader, table, saved)
   require every total in basic {
     any way: Way { is_total(table, way, total) }
@@ -89,11 +103,28 @@ pub proof fn releases_are_safe_together(
   prove every end: List<Bool> {
     if clearance.is_safe_end(end, last, new_cells) {
       every cell in 0..table.values.size {
-        if is_confidential(table, cell) { not is_recoverable(totals, reader, cell) }
+        if is_confidential(last.grid, cell) { not is_recoverable(totals, reader, cell) }
       }
     }
   } by {
+    grid.marks_change_no_total(last.grid, table, last.totals.all)
     grid.has_every_total(table, last.totals.all, basic, end)
+    subtraction.mergers_add_nothing(totals, basic, end, totals.size)
+    subtraction.settled_is_final(totals, reader, end)
+  }
+
+  // So did each request since then.
+  prove every view in since_last {
+    every end: List<Bool> {
+      if is_settled(view.totals.all, end) and clearance.has_all_earlier(end, view) {
+        every cell: Size {
+          if is_recoverable(totals, reader, cell) { is_in(end, cell) }
+        }
+      }
+    }
+  } by {
+    grid.marks_change_no_total(view.grid, table, view.totals.all)
+    grid.has_every_total(table, view.totals.all, basic, end)
     subtraction.mergers_add_nothing(totals, basic, end, totals.size)
     subtraction.settled_is_final(totals, reader, end)
   }
@@ -107,8 +138,8 @@ pub spec fn published(table: Grid, saved: [Clearance], count: Int) -> [Bool] {
   })
 }
 
-// If the table has been guarded since its first `since` releases, then whatever confidential figure
-// a lone business can work out from the first `count`, it could work out from those.
+// If the table has been guarded, and a figure confidential, since its first `since` releases, then
+// a lone business that can work the figure out from the first `count` could work it out from those.
 pub proof fn guarded_releases_expose_nothing(
   table: Grid,
   drafts: [Proposal],
@@ -121,7 +152,8 @@ pub proof fn guarded_releases_expose_nothing(
 ) {
   require is_history(table, drafts, saved), are_totals(table, totals)
   require 0 <= since <= count <= drafts.size, every at in since..count { drafts[at].is_guarded }
-  require is_lone(table, business), is_confidential(table, cell)
+  require is_lone(table, business),
+    every at in since..count { is_confidential(drafts[at].grid, cell) }
   decreases count
   claim if follows(totals, published(table, saved, count), business, cell) {
     follows(totals, published(table, saved, since), business, cell)
@@ -143,6 +175,7 @@ pub proof fn guarded_releases_expose_nothing(
     )
 
     // Its list of the totals gives a reader the same as this one does.
+    grid.marks_change_no_total(last.grid, table, last.totals.all)
     prove every end: List<Bool> {
       if is_settled(totals, end) { is_settled(last.totals.all, end) }
     } by {
@@ -168,6 +201,15 @@ pub proof fn releases_agree(table: Grid, drafts: [Proposal], saved: [Clearance])
         if shows(saved[earlier].sheet, table, cell) { not blanks(saved[later].sheet, table, cell) }
       }
     }
+  }
+
+  prove every at, release in saved {
+    is_faithful(release.sheet, table) and every cell in 0..table.values.size {
+      shows(release.sheet, table, cell) == shows(release.sheet, drafts[at].grid, cell)
+        and blanks(release.sheet, table, cell) == blanks(release.sheet, drafts[at].grid, cell)
+    }
+  } by {
+    sheet.marks_change_no_reading(release.sheet, drafts[at].grid, table)
   }
 }
 

@@ -14,6 +14,7 @@ import ./accounts
 import ./clearance
 import ./database
 import ./drafts
+import ./marking { new_marks }
 import ./marks
 import ./releases
 import ./review
@@ -29,6 +30,18 @@ claim before releases.publish(_, _, draft, cleared) inside db.change {
 }
 
 claim never uses access.writable_releases except [releases.publish]
+
+// Whichever route adds marks, it checked them against releases that it read in the same
+// transaction.
+claim before marks.save(_, _, table_id, cells) inside db.change {
+  any drafts.fetch_released(_, _, asked) returned released {
+    asked == table_id and any new_marks(checked, _) returned added {
+      identical(checked, released) and added == cells
+    }
+  }
+}
+
+claim never uses access.writable_marks except [marks.save]
 
 fn add_routes(edit router: http.Router<Text>) {
   accounts.add_routes(edit router)

@@ -1,12 +1,35 @@
 // Decides which marks a request adds to a table that's already loaded.
 import error
 import ./classification { invalid }
-import ./grid { CellName, Grid }
+import ./clearance
+import ./grid { CellName, Grid, is_named }
 import ./proposal { Proposal }
+import ./subtraction { is_in, is_recoverable, is_settled }
 
 // Returns the named cells that aren't marked yet, once each. `released` has the table and all of
 // its releases. Fails with a 400 or a 409 that says which cell can't be marked.
 pub fn new_marks(released: Proposal, names: [CellName]) -> List<Size> {
+  claim succeeds == every name in names {
+    any cell in 0..released.grid.values.size {
+      is_named(released.grid, cell, name.region, name.industry)
+        and released.grid.businesses[cell] > 0
+        and not is_recoverable(released.totals.all, released.already_known(), cell)
+    }
+  }
+
+  claim if succeeds {
+    every cell: Size {
+      result.has(cell)
+        == (not released.grid.marked.has(cell)
+          and any name in names { is_named(released.grid, cell, name.region, name.industry) })
+    }
+  }
+
+  // A mark is never a promise that has already been broken.
+  claim if succeeds {
+    every cell in result { is_out_of_reach(released, cell) }
+  }
+
   cells = cells_named(released.grid, names)
 
   // No blank can take back a figure that readers have. As a mark, it would be a leak in every
@@ -23,8 +46,30 @@ pub fn new_marks(released: Proposal, names: [CellName]) -> List<Size> {
   Set.of(cells).keys().filter(cell => not released.grid.marked.has(cell))
 }
 
+// A reader who has all of the releases runs out of steps without this cell.
+pub spec fn is_out_of_reach(released: Proposal, cell: Size) -> Bool {
+  any end: List<Bool> {
+    is_settled(released.totals.all, end)
+      and clearance.has_all_earlier(end, released)
+      and not is_in(end, cell)
+  }
+}
+
 // Fails with a 400 at the first name that isn't of a figure with businesses.
 fn cells_named(table: Grid, names: [CellName]) -> List<Size> {
+  claim succeeds == every name in names {
+    any cell in 0..table.values.size {
+      is_named(table, cell, name.region, name.industry) and table.businesses[cell] > 0
+    }
+  }
+
+  claim if succeeds {
+    result.size == names.size and every at, name in names {
+      table.find(name.region, name.industry) == some(result[at])
+        and table.businesses[result[at]] > 0
+    }
+  }
+
   var cells = List<Size>()
   for at, name in names {
     cell =

@@ -23,6 +23,14 @@ data NewMarks is Json { cells: List<CellName> }
 // Returns the table's id. This updates each of its drafts and an approval deletes one, so if they
 // overlap, one is run again and sees the other.
 fn add(statistician: Statistician, edit tx: Tx, id: Int, new: NewMarks) -> Noted<NoNote, Int> {
+  // It saves the request's new marks, and changes nothing if there are none.
+  claim if succeeds {
+    any marking.new_marks(_, names) returned added {
+      names == new.cells
+        and if added.is_empty() { save never called } else { save(_, _, id, added) returned _ }
+    }
+  }
+
   released = drafts.fetch_released(edit tx, statistician.insider, id)
   cells = marking.new_marks(released, new.cells)
   if not cells.is_empty() { save(edit tx, statistician, id, cells) }

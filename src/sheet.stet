@@ -138,3 +138,20 @@ pub spec fn is_faithful(sheet: Sheet, table: Grid) -> Bool {
       }
     }
 }
+
+pub proof fn marks_change_no_reading(sheet: Sheet, one: Grid, other: Grid) {
+  require grid.is_same_but_for_marks(one, other)
+  claim is_faithful(sheet, one) == is_faithful(sheet, other)
+  claim every cell: Int {
+    shows(sheet, one, cell) == shows(sheet, other, cell)
+      and blanks(sheet, one, cell) == blanks(sheet, other, cell)
+  }
+
+  prove every row: Int {
+    every column: Int {
+      every cell: Int {
+        is_at(sheet, one, row, column, cell) == is_at(sheet, other, row, column, cell)
+      }
+    }
+  }
+}
