@@ -186,6 +186,7 @@ fn Grid.add_up(edit self) {
   claim adds_up(self, :value) and adds_up(self, :businesses)
 
   for cell in reverse 0..@cell_count() {
+    // Every cell from here on is the sum of its parts.
     invariant is_added_from(self, :value, cell) and is_added_from(self, :businesses, cell)
 
     parts = @split(cell)

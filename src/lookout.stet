@@ -133,6 +133,7 @@ fn has_leak(
   claim result == not is_safe_from(businesses, totals.all, earlier, known, confidential)
 
   for business in businesses {
+    // Each business is asked from the same start.
     invariant earlier == old earlier and known == old known
 
     leaks = leaks_to(business, totals, edit earlier, edit known, confidential)

@@ -99,9 +99,10 @@ proof fn chain_stays_inside(
   if count > 0 and is_chain(totals, known, steps) {
     chain_stays_inside(totals, known, settled, steps, count - 1)
 
+    last = steps[count - 1]
+
     // The rest of this step's total is inside, and a settled total can't have just one cell
     // outside.
-    last = steps[count - 1]
     prove not is_sole_unknown(totals[last.total], settled, last.cell)
   }
 }
@@ -308,12 +309,15 @@ pub fn Totals.try_to_show(self, cell: Size, secret: [Bool], edit known: List<Boo
   @learn(cell, edit known, edit waiting)
   while not secret[latest] {
     invariant learned.has(cell) and learned.has(latest)
+
+    // They're all new, so forgetting them restores what was known.
     invariant every other in learned { not is_in(old known, other) }
     invariant every other in learned { other == latest or not is_in(secret, other) }
     invariant every other: Size {
       is_in(known, other) == (is_in(old known, other) or learned.has(other))
     }
 
+    // Any reader who had the cell would get at least this far.
     invariant every end: List<Bool> {
       if is_outcome(@all, old known, end) and is_in(end, cell) { includes(end, known) }
     }
@@ -361,6 +365,8 @@ pub fn Totals.gained_from(self, cell: Size, edit known: List<Bool>) -> List<Size
 
     spec before = known
     step = @solve_next(edit known, edit waiting) else break
+
+    // A reader who hadn't found this cell would still have a total to solve.
     prove every end: List<Bool> {
       if is_outcome(@all, before, end) { is_in(end, step.cell) }
     } by {

@@ -99,11 +99,13 @@ proof fn learns_nothing_more(
     prove not is_sole_unknown(totals.all[at], after, cell)
   }
 
+  // So the business gains only what everyone does.
   prove every cell: Size {
     follows(totals.all, after, business, cell)
       == (is_in(after, cell) or follows(totals.all, before, business, cell))
   }
 
+  // The cells that it watches are still hidden, so they hold the same totals shut.
   prove every cells: List<Size> {
     if every cell in cells { watches(business, cell, watchers) } {
       every at in 0..totals.all.size {
