@@ -43,9 +43,9 @@ then give it away:
     curl -s 127.0.0.1:8080/releases/2
     # "figures":[[920,null,800,null]]
 
-When upgrading from a build that has no marks or no guards, stop every old copy before anyone marks
-a figure, or loads or guards a table, since it would ignore those. An old build won't start once the
-new one has run. Tables that were already loaded aren't guarded until an officer guards them.
+When upgrading from a build that lacks marks, later marks or guards, stop every old copy before anyone
+marks a figure, or loads or guards a table, since it would ignore those. An old build won't start once
+the new one has run. Tables that were already loaded aren't guarded until an officer guards them.
 
 ## Routes
 *Staff* are statisticians and officers. A list takes `limit`, and `after` with the last reply's
@@ -94,7 +94,9 @@ each request for a token gets a new one.
   110, even if that's of just two businesses, and each then knows the other's figure. A guard stops
   that if either is a lone business's.
 - **A blank that's set by hand isn't protected.** It may be worked out with no warning, and the next
-  draft shows it. To keep a figure secret, mark it when the table is loaded.
+  draft shows it. To keep a figure secret, mark it.
+- **A mark can't take a figure back.** One that a release shows, or that anyone can work out from the
+  releases, can't be marked. One that only a lone business can work out can, and is then exposed.
 - **Very deep, nearly empty tables.** Each lone business's chains are followed separately, so it's
   slow if most of them run through most of a table. With 250 levels each way, and nothing but 1,250
   lone businesses, listing inside leaks or what's exposed took up to 21 seconds, and protection
@@ -115,6 +117,11 @@ They say nothing about a cleverer one, or about two tables that share figures (L
   of the tables that it listed was found to be in its way. That it lists them all is only tested.
 - *Confidential figures.* Below, those are the ones that are marked or have too few businesses. A
   blank's reason says which, or that it's neither.
+- *Later marks.* A request passes its check exactly when each of its cells is in the table, has
+  businesses, and is neither released nor at the end of any chain from the releases. It then saves
+  just those that weren't marked, and nothing if there are none. Whatever is saved passed that check,
+  against a table and releases that were read in the same transaction. A table that's read has the
+  marks of its load and the later ones that were read with it.
 - *Totals.* A draft is checked against every one-level total of its own table, and nothing else. A
   total that spans several levels gives a reader no more than those do.
 - *Approval.* Its check passes a draft exactly when no chain, of any length, leads from it and the
@@ -125,9 +132,10 @@ They say nothing about a cleverer one, or about two tables that share figures (L
 - *Sheets.* A sheet has the headings that its draft asked for, in that order. Each entry is blank,
   or is the table's figure for the region and the industry in its headings.
 - *All of a table's releases together,* however many there are. No chain leads from their sheets to
-  a confidential figure, a figure counts as released exactly when an earlier sheet shows it, and no
-  later sheet blanks it. However many were approved under a guard, a lone business can work out no
-  confidential figure from them all that it couldn't from those before the guard.
+  a confidential figure, even one that was marked between them or after the last. A figure counts as
+  released exactly when an earlier sheet shows it, and no later sheet blanks it. However many were
+  approved under a guard, a lone business can work out no confidential figure from them all that it
+  couldn't from those before the guard, or before the figure became confidential if that was later.
 - *What's withheld.* Two drafts with the same headings, blanks and shown figures have the same
   sheet, whatever their other figures, counts of businesses and reasons for a blank. Which cells are
   blank does depend on those.
@@ -147,9 +155,10 @@ They say nothing about a cleverer one, or about two tables that share figures (L
 
 **Where the proofs stop**
 - They can't see what a SQL statement does. They take it that a table, its guard, a draft and a
-  release are read back as they were made, and that an approval reads all of its table's earlier
-  releases. It's proved that the check then uses the table, the guard and the releases that were
-  read. The claims on all the releases together (src/history.stet) rest on that.
+  release are read back as they were made, and that an approval or a request to mark reads all of its
+  table's earlier releases and marks. It's proved that the check then uses the table, the guard, the
+  marks and the releases that were read. The claims on all the releases together (src/history.stet)
+  rest on that.
 - They end at the values, and don't cover the JSON, or the handlers that take values from a request
   and then save them or put them in a reply, except as said above.
 - They're about calls that return. That none panics is only tested.
@@ -157,15 +166,18 @@ They say nothing about a cleverer one, or about two tables that share figures (L
 **Checked as it runs**
 - On every load, each given figure is compared with its cell once the totals have been added up, and
   the table is refused if one differs.
-- The database never lets a table or a release be updated, a release be deleted, a guard be lifted
-  or a drafter approve their own draft. It also refuses a release whose number is taken, which stops
-  an approval that missed an earlier release, or that raced with one.
+- The database never lets a table or a release be updated, a release be deleted, a guard or a mark
+  be lifted, or a drafter approve their own draft. It also refuses a release whose number is taken,
+  which stops an approval that missed an earlier release, or that raced with one.
 
 **Only tested**
 - Saving and reading back. Random tables, with various minimums and marks, go through overlapping
-  drafts and releases on the real server, beside a slow, independent reader. That reader then
-  attacks what the public routes return. Other tests have approvals and edits that race, crashes
+  drafts, releases and later marks on the real server, beside a slow, independent reader. That reader
+  then attacks what the public routes return. Other tests have approvals and edits that race, crashes
   during an approval, and generated requests.
+- That a later mark is never lost, moves its table's drafts up one revision, and isn't missed by an
+  approval or a protection that has already begun. The tests race marks with those and with each other,
+  and crash during one. The list in the reply, and the cell that a refusal names, are only tested too.
 - That what a lone business gets from its cell and the empty cells alone is just its own figures, so
   that those, and no others, are left out of both lists. The slow reader finds them from the counts.
 - That a load or an officer guards a table, and that an approval or a protection that has already
@@ -186,4 +198,5 @@ They say nothing about a cleverer one, or about two tables that share figures (L
   that one takes under ten seconds beside fifty of those. Beside some 400 to 600, by that rate, any
   load would run out of its 30 seconds. test/lone.py has 20,000 lone businesses in 250,000 cells,
   and plays each of them against the releases. It allows ten seconds for a request, and each has
-  taken under one.
+  taken under one. test/marks.py marks all but one of 250,000 cells in a request of 64 MiB, which has
+  taken about a second.
