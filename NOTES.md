@@ -2,8 +2,8 @@
 
 ## Open questions for the owner
 1. **What should happen to a request to mark a figure that's already out?** The ticket would mark any
-   figure that has businesses. But marking one that a release shows would break rules 1 and 9, unless
-   rule 3 gave way, and marking one that follows from the releases would break rule 1. No blank could
+   figure that has businesses. But marking one that a release shows would break rule 1, and either
+   rule 3 or rule 9. Marking one that follows from the releases would break rule 1. No blank could
    mend either, so the table could never have another release. For now such a request gets 409
    `already_known`, and marks nothing. The figure stays an ordinary one, which a later release may show.
 2. **And one that only a lone business can already work out?** For now it's marked, even on a guarded

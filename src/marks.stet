@@ -52,11 +52,8 @@ data Marked is Json { id: Int, marked: List<CellName> }
 
 // Returns none if the table has since been deleted.
 fn list(statistician: Statistician, edit tx: Tx, id: Int) -> Marked? {
-  table = stat_tables.fetch(
-    edit tx,
-    statistician.insider,
-    id,
-  ) catch error.Error { status: 404, .. } {
+  insider = statistician.insider
+  table = stat_tables.fetch(edit tx, insider, id) catch error.Error { status: 404, .. } {
     return none
   }
 
