@@ -104,54 +104,55 @@ each request for a token gets a new one.
   under one.
 
 ## What's proved, and what's tested
-The proofs are about a reader who knows which cells are empty, and who solves one total with one
-unknown at a time, within one table. A lone business is such a reader, with its one cell as well.
-They say nothing about a cleverer one, or about two tables that share figures (Limits, above).
+The proofs are about a reader who knows which cells have no businesses, and who solves one total with
+one unknown at a time, within one table. A run of such steps is a *chain*. A lone business is such a
+reader, who also knows its own cell. The proofs say nothing about a cleverer reader, or about two
+tables that share figures (Limits, above).
 
 **Proved**
 - *Tables.* A table that's accepted has the categories, the minimum and just the marks that were
   given. A finest cell that was left out is empty, and every total, of figures or of businesses, is
   the sum of its parts, both by region and by industry.
-- *Copies and near copies.* One table is found to be in another's way exactly when it's a copy, or
-  resembles it and wasn't declared separate, as NOTES.md defines those. A load only succeeds if none
-  of the tables that it listed was found to be in its way. That it lists them all is only tested.
-- *Confidential figures.* Below, those are the ones that are marked or have too few businesses. A
-  blank's reason says which, or that it's neither.
-- *Later marks.* A request passes its check exactly when each of its cells is in the table, has
-  businesses, and is neither released nor at the end of any chain from the releases. It then saves
-  just those that weren't marked, and nothing if there are none. Whatever is saved passed that check,
-  against a table and releases that were read in the same transaction. A table that's read has the
-  marks of its load and the later ones that were read with it.
+- *Copies and near copies.* Two tables clash exactly when one is a copy of the other, or they resemble
+  each other and weren't declared separate, as NOTES.md defines those. No table is loaded if it clashes
+  with one that it's compared with. That it's compared with all of them is only tested.
+- *Confidential figures.* A figure is confidential exactly when it's marked or has too few businesses.
+  A blank's reason says which, or that it's neither.
+- *Later marks.* A request to mark passes its check exactly when each of its cells is in the table,
+  has businesses, hasn't been released, and can't be worked out from the releases. It then adds just
+  the marks that are new, in the same transaction as the check. No later mark is added without that
+  check, and each counts like one from the load.
 - *Totals.* A draft is checked against every one-level total of its own table, and nothing else. A
   total that spans several levels gives a reader no more than those do.
 - *Approval.* Its check passes a draft exactly when no chain, of any length, leads from it and the
   earlier releases to a confidential figure, and, on a guarded table, no lone business can work out
   one that it couldn't from the earlier releases. Whatever is published passed that check, on a
-  draft that was read in the same transaction, and the approval route only publishes the revision
-  that the officer named.
+  draft that was read in the same transaction. Only the revision that the officer named is published.
+  That each edit moves the revision on is only tested.
 - *Sheets.* A sheet has the headings that its draft asked for, in that order. Each entry is blank,
   or is the table's figure for the region and the industry in its headings.
 - *All of a table's releases together,* however many there are. No chain leads from their sheets to
   a confidential figure, even one that was marked between them or after the last. A figure counts as
-  released exactly when an earlier sheet shows it, and no later sheet blanks it. However many were
-  approved under a guard, a lone business can work out no confidential figure from them all that it
-  couldn't from those before the guard, or before the figure became confidential if that was later.
+  released exactly when an earlier sheet shows it. Once it's shown, no later sheet blanks it. And once
+  a table is guarded and a figure is confidential, later releases never give that figure to a lone
+  business that couldn't already work it out.
 - *What's withheld.* Two drafts with the same headings, blanks and shown figures have the same
   sheet, whatever their other figures, counts of businesses and reasons for a blank. Which cells are
   blank does depend on those.
 - *Leaks.* A draft's list has every confidential figure that can be worked out, and no other. Each
   hidden figure that can be worked out has steps that end in it. A step solves one total, with the
   table's own figures, and uses only those that are public or that an earlier step found.
-- *Inside leaks.* A draft's list has every confidential figure that a lone business can work out
-  with the draft but not without it, unless anyone can, and no other. It has each once, in order,
-  with the first such business. What's exposed is the same, for the releases against the empty cells
-  alone. A business has steps, as above, to each hidden figure that it can work out, apart from its
-  own cell.
-- *Protection.* Unless what's already known leaks by itself, it leaves a draft with no leak, and on
-  a guarded table with no inside leak, whatever is exposed. It keeps the blanks that are there and
-  never chooses a released figure, and its blanks aren't saved if the table's count of releases or
-  its guard has changed meanwhile. The routine that picks them picks only ones that are needed,
-  given the cells and the businesses that it's offered.
+- *Inside leaks.* A draft's list has just the confidential figures that a lone business can work out
+  with the draft but not without it. A table's `exposed` has just those that one can work out with the
+  releases but not without them. Both leave out what anyone can work out, and have each figure once,
+  in order, with the first such business. A business has steps, as above, to each hidden figure that
+  it can work out, apart from its own cell.
+- *Protection.* The blanks that it chooses leave a draft with no leak, and on a guarded table with no
+  inside leak, unless the earlier releases leak by themselves. It keeps the blanks that are there, and
+  never chooses a released figure. The search picks only blanks that are needed, but that it's set the
+  right task, such as ignoring lone businesses on an unguarded table, is only tested. So is refusing
+  to save the blanks if the draft, the releases or the guard changed meanwhile. Approval checks the
+  draft again in any case.
 
 **Where the proofs stop**
 - They can't see what a SQL statement does. They take it that a table, its guard, a draft and a
@@ -161,14 +162,16 @@ They say nothing about a cleverer one, or about two tables that share figures (L
   rest on that.
 - They end at the values, and don't cover the JSON, or the handlers that take values from a request
   and then save them or put them in a reply, except as said above.
-- They're about calls that return. That none panics is only tested.
+- They're about requests that finish. That none panics, or runs out of time or memory, is only tested,
+  and a safe draft of a large, sparse table can run out of time at every approval (REVIEWS.md).
 
 **Checked as it runs**
 - On every load, each given figure is compared with its cell once the totals have been added up, and
   the table is refused if one differs.
-- The database never lets a table or a release be updated, a release be deleted, a guard or a mark
-  be lifted, or a drafter approve their own draft. It also refuses a release whose number is taken,
-  which stops an approval that missed an earlier release, or that raced with one.
+- The database never lets a table or a release be updated, a release be deleted, or a drafter approve
+  their own draft. A guard or a mark only goes when its table is deleted. The database also refuses a
+  release whose number is taken, which stops an approval that missed an earlier release, or that raced
+  with one.
 
 **Only tested**
 - Saving and reading back. Random tables, with various minimums and marks, go through overlapping
