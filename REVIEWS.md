@@ -1,5 +1,82 @@
 # Reviews
 
+## 2027-01-09, a second look after later marks
+No confidential figure got out by a chain within one table, and nothing was lost. The last review's bug
+(below) is still there, and it reaches further than that review found. There was no other.
+
+### Bug: a table just three levels deep also can't be published once it's guarded after a release
+**Input.** This table has three levels under each overall total, and 3,147 lone businesses among 9,334
+figures, in a request of 635 KB:
+
+    import random
+    random.seed(3)
+    parents = [None] + [0] * 8 + [1 + n * 8 // 60 for n in range(60)] + [9 + n * 60 // 431 for n in range(431)]
+    tree = [{"code": str(n), "name": "n", "parent": None if p is None else str(p)} for n, p in enumerate(parents)]
+    figures = [{"region": str(r), "industry": str(i), "value": random.randrange(10**6),
+                "businesses": random.choice([1, 1, 2, 3, 5, 9])}
+               for r in range(69, 500) for i in range(69, 500) if random.random() < 0.05]
+    table = {"name": "Shallow", "min_businesses": 3, "guarded": False,
+             "regions": tree, "industries": tree, "figures": figures}
+
+1. Load it, draft all of it, protect the draft and approve it.
+2. Guard the table.
+3. Draft just the overall total, which is already released: `"regions": ["0"], "industries": ["0"]`.
+4. Approve that draft at revision 1.
+
+**The right answer** is 201. The draft shows nothing new, its lists of leaks are empty, and NOTES.md
+says that what's already exposed doesn't stop approval. The ticket for guards asked for under ten
+seconds on a table of this size and depth, with 20,000 lone businesses.
+
+**What it did,** on 4 cores with no other requests: 503 "it can't be done now" after 4 to 10 s, at each
+try and after a restart. Protection took 12 s and added nothing. The table can't be deleted or loaded
+again. Seeds 1 and 2 got the same 503, and so did a table with 0.035 in place of 0.05.
+
+This refusal isn't the last review's 500 at the CPU limit. It came after as little as 3.1 s, and the log
+says "the transaction was idle for too long between statements". So an approval can fail well inside the
+ten seconds that the ticket and test/lone.py allow.
+
+**A table needn't be guarded to suffer.** On the last review's table, never guarded, listing the
+leaks of the first protected draft took 19 s. After its release, listing them for the overall total got
+504 after 30 s, and four more tries at once took 22 to 29 s. That route is the only list of ordinary
+leaks too. README.md still says that tables of up to 8 levels took under a second.
+
+### More gaps for the owner to decide
+Each was seen, and isn't in the last review's list. README.md's Limits doesn't name the first two.
+
+1. **The same survey in broader sectors gives a secret away.** Load the sample, and release the North,
+   `1530, 160, 1300, 70`. Load it again with Retail and Farming added together as Other. Just 3 of its 6
+   figures match, so it gets 201 with no `separate_from`. Its York is approved as `920, 90, 830` with no
+   leak listed, and Hull/Mining is 160 - 90 = 70. That keeps the rule for resemblance, but not SPEC.md's
+   promise, and it takes no mistake by anyone. Both tables have the same overall total and count.
+2. **So does an exact copy under other codes.** The sample with its industries' codes in lower case, or
+   with regions and industries swapped, got 201 beside the sample, and published York/Mining too.
+3. **A stolen `ADMIN_TOKEN` outlasts being changed.** It issued a token for account 1. Under a new
+   `ADMIN_TOKEN`, that one still issued a statistician's token, which read a table's confidential
+   figures. No route lists the accounts, so an admin can't see any that a thief has added.
+4. **A figure whose mark was refused is then printed.** After `619, 43, 503` was released, marking the
+   missing part got 409 `already_known`. The next release showed it, 73, with no warning to the officer
+   that a business had asked for it to be withheld (NOTES.md, question 1).
+5. **A guard doesn't stop a firm that's alone in two cells.** `624, blank, blank, blank, 501` was
+   approved, so a firm with two of those has the third. And with a minimum of 2, a cell of two businesses
+   was published, so each has the other's figure.
+
+### Also tried
+- Upgrading one database through the builds of three earlier tickets to this one, with drafts and
+  releases from each. Every release read as before, and none of the old builds would start afterward.
+  Restoring it from `pg_dump` worked too.
+- Two copies of the server, with 16 callers racing drafts and marks on 150 tables. For half of those,
+  the database's connections were cut every 0.4 s. No mark was lost, no figure was altered, a reader
+  written for this review found no secret, and paging listed each release once. Of 12 copies of a table
+  that were loaded at once, just one was kept.
+- 24 approvals of the largest tables at once, 32 marks on one, a large approval beside a stream of small
+  ones, 300 reads of a 10 MB release by 100 strangers at once, and an upload that took 45 s.
+- Over 300 large tables through up to four partial releases each, and over 800 guarded ones with sorted
+  or tied figures and up to 70% blanked by hand. No request on a draft took two seconds.
+- A load beside 350 of the largest tables took 15 s, and beside 50,000 small ones 4 s.
+- Tables of up to a million cells and numbers such as `1e3` and `9007199254740993.0`, which get 400.
+  Codes such as `null`, `a&b=c` and a line break in a request for steps, replies of up to 97 MB, and an
+  `Idempotency-Key` that's reused for another draft or by another caller.
+
 ## 2027-01-09, after later marks
 No confidential figure got out by a chain within one table. There's one bug.
 
