@@ -51,8 +51,8 @@ def publish(sam, olga, draft):
     }
 
 
-def attack(regions, industries, lone, shown):
-    """Plays each lone business, and returns every pair of a competitor's place and a business that finds it."""
+def attack(regions, industries, secret, shown, businesses):
+    """Plays each of these lone businesses, and returns every pair of another's secret place and one that finds it."""
     def totals_of(row, column):
         down = [("down", whole, column) for whole in (row, regions[row]) if whole in has_rows]
         return down + [("across", row, whole) for whole in (column, industries[column]) if whole in has_columns]
@@ -71,12 +71,12 @@ def attack(regions, industries, lone, shown):
     for place in {(row, column) for row in range(len(regions)) for column in range(len(industries))} - shown:
         for total in totals_of(*place):
             hidden.setdefault(total, set()).add(place)
-    assert not lone & set(learn([min(places) for places in hidden.values() if len(places) == 1]))
+    assert not secret & set(learn([min(places) for places in hidden.values() if len(places) == 1]))
 
     found = set()
-    for business in lone:
+    for business in businesses:
         learned = learn([business])
-        found |= {(place, business) for place in learned if place in lone and place != business}
+        found |= {(place, business) for place in learned if place in secret and place != business}
         for place in learned:
             for total in totals_of(*place):
                 hidden[total].add(place)
@@ -90,7 +90,7 @@ def place(entry):
 def guard_from_the_start(sam, olga, name, regions, industries):
     table, lone = load(sam, name, regions, industries, guarded=True)
     shown = publish(sam, olga, new_draft(sam, table))
-    assert attack(regions, industries, lone, shown) == set()
+    assert attack(regions, industries, lone, shown, lone) == set()
     assert call(olga, "GET", f"/tables/{table}/exposed")["exposed"] == []
 
 
@@ -101,7 +101,7 @@ def guard_after_a_release(sam, olga, regions, industries):
     revision = call(sam, "POST", draft + "/protection")["revision"]
     call(olga, "POST", f"/tables/{table}/guard")
 
-    found = attack(regions, industries, lone, shown)
+    found = attack(regions, industries, lone, shown, lone)
     first_to_find = dict(sorted(found, reverse=True))
     exposed = call(olga, "GET", f"/tables/{table}/exposed")["exposed"]
     assert found and [(place(entry), place(entry["by"])) for entry in exposed] == sorted(first_to_find.items())
@@ -110,7 +110,7 @@ def guard_after_a_release(sam, olga, regions, industries):
     query = "region={region}&industry={industry}&by_region={by[region]}&by_industry={by[industry]}".format(**leak)
     assert call(olga, "GET", f"{draft}/steps?{query}")["steps"][-1]["value"] == leak["value"]
     assert call(olga, "POST", draft + "/approval", {"revision": revision}, [409])["code"] == "leaks"
-    assert attack(regions, industries, lone, shown | publish(sam, olga, draft)) == found
+    assert attack(regions, industries, lone, shown | publish(sam, olga, draft), lone) == found
 
 
 if __name__ == "__main__":
