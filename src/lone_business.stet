@@ -1,5 +1,6 @@
 // What a business that's alone in its cell can work out, since it knows that blank. A business goes
 // by the number of its cell.
+import ./circles { Circles }
 import ./subtraction { Total, Totals, follows, is_in, is_recoverable, is_settled }
 
 pub data InsideLeak { cell: Size, by: Size }
@@ -78,25 +79,23 @@ pub fn inside_leaks(
   spec first_earlier = earlier
   spec first_later = later
 
+  var earlier_circles = Circles(earlier.size), later_circles = Circles(later.size)
   var first_by = Map<Size, Size>()
-  for at, business in businesses {
-    invariant earlier == first_earlier and later == first_later
-    invariant every cell, by in first_by {
-      businesses[..at].has(by)
-        and is_leak_to(by, cell, totals.all, before, after, confidential)
-        and not is_in(first_later, cell)
+
+  // For each of the later circles, the confidential cells that it gains, but that all of its
+  // members so far had already.
+  var unclaimed = Map<Size, List<Size>>()
+  for business in businesses {
+    // One that was already like an earlier business has just the same leaks.
+    :starts(had_list) = earlier_circles.add(business, totals, edit earlier) else continue
+    (first, cells) = match later_circles.add(business, totals, edit later) {
+      :starts(gained) => (business, gained.filter(cell => confidential[cell]))
+      :joins(first) => (first, copy unclaimed[first])
     }
 
-    invariant every done in businesses[..at] {
-      every cell: Size {
-        if is_leak_to(done, cell, totals.all, before, after, confidential) {
-          is_in(first_later, cell) or (first_by.get(cell) is some(by) and by <= done)
-        }
-      }
-    }
-
-    leaks = leaks_to(business, totals, edit earlier, edit later, confidential)
-    note_first(business, leaks, edit first_by)
+    had = Set.of(had_list)
+    note_first(business, cells.filter(cell => not had.has(cell)), edit first_by)
+    unclaimed[first] = cells.filter(cell => had.has(cell))
   }
 
   first_by.map((cell, by) => InsideLeak { cell, by }).sorted_by(leak => leak.cell)
@@ -135,6 +134,13 @@ pub fn leaks_to(
         and not is_in(later, cell))
   }
 
-  had = Set.of(totals.gained_from(business, edit earlier))
-  totals.gained_from(business, edit later).filter(cell => confidential[cell] and not had.has(cell))
+  had = Set.of(all_gained_from(business, totals, edit earlier))
+  all_gained_from(business, totals, edit later)
+    .filter(cell => confidential[cell] and not had.has(cell))
+}
+
+pub fn all_gained_from(business: Size, totals: Totals, edit known: List<Bool>) -> List<Size> {
+  proved require is_settled(totals.all, known)
+
+  totals.gained_from(business, edit known, _ => false) else panic("there's no goal")
 }

@@ -184,7 +184,7 @@ fn cells_to_watch(
     is_held(totals.all[at], result, business, totals.all, known)
   }
 
-  gained = totals.gained_from(business, edit known)
+  gained = lone_business.all_gained_from(business, totals, edit known)
   is_gained = Set.of(gained)
   touched = gained.flat_map(cell => copy totals.by_cell[cell])
   var cells = List<Size>()

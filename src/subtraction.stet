@@ -338,15 +338,23 @@ pub fn Totals.try_to_show(self, cell: Size, secret: [Bool], edit known: List<Boo
   none
 }
 
-// Returns what a reader who has `known` would gain by learning this cell. It takes time only for
-// those cells, since it works in `known` and then puts that back as it was.
-pub fn Totals.gained_from(self, cell: Size, edit known: List<Bool>) -> List<Size> {
+// Returns what a reader who has `known` would gain by learning this cell, or none as soon as they
+// work out a goal. It takes time only for those cells, since it works in `known` and then puts that
+// back as it was.
+pub fn Totals.gained_from(
+  self,
+  cell: Size,
+  edit known: List<Bool>,
+  is_goal: fn(Size) -> Bool,
+) -> List<Size>? {
   proved require is_settled(@all, known)
   claim known == old known
-  claim every other in result { other < known.size and not known[other] }
-  claim cell < known.size
-  claim every other: Size {
-    follows(@all, known, cell, other) == (is_in(known, other) or result.has(other))
+  claim if result is some(gained) {
+    (every other in gained { other < known.size and not known[other] }) and every other: Size {
+      follows(@all, known, cell, other) == (is_in(known, other) or gained.has(other))
+    }
+  } else {
+    any goal: Size { is_goal(goal) and follows(@all, known, cell, goal) }
   }
 
   if known[cell] { return [] }
@@ -374,6 +382,10 @@ pub fn Totals.gained_from(self, cell: Size, edit known: List<Bool>) -> List<Size
     }
 
     gained.push(step.cell)
+    if is_goal(step.cell) {
+      forget(gained, edit known)
+      return none
+    }
   }
 
   // A reader could end up with just these, so nothing else follows.
