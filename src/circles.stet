@@ -10,6 +10,13 @@ pub spec fn are_alike(totals: [Total], known: [Bool], one: Int, other: Int) -> B
   }
 }
 
+// These are some of the businesses, and each of the others is like one of them.
+pub spec fn stand_for(firsts: [Size], businesses: [Size], totals: [Total], known: [Bool]) -> Bool {
+  (every first in firsts { businesses.has(first) }) and every business in businesses {
+    any first in firsts { are_alike(totals, known, business, first) }
+  }
+}
+
 // A circle, by its first business, and the number of cells that it gains.
 data Reach { first: Size, size: Size }
 

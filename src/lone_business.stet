@@ -115,32 +115,3 @@ fn note_first(business: Size, cells: [Size], edit first_by: Map<Size, Size>) {
     if not first_by.has(cell) { first_by[cell] = business }
   }
 }
-
-// Returns one business's leaks. Both sets have all that anyone can work out, and are left as they
-// are.
-pub fn leaks_to(
-  business: Size,
-  totals: Totals,
-  edit earlier: List<Bool>,
-  edit later: List<Bool>,
-  confidential: [Bool],
-) -> List<Size> {
-  proved require is_settled(totals.all, earlier), is_settled(totals.all, later)
-  proved require subtraction.includes(later, earlier)
-  claim earlier == old earlier and later == old later
-  claim every cell: Size {
-    result.has(cell)
-      == (is_leak_to(business, cell, totals.all, earlier, later, confidential)
-        and not is_in(later, cell))
-  }
-
-  had = Set.of(all_gained_from(business, totals, edit earlier))
-  all_gained_from(business, totals, edit later)
-    .filter(cell => confidential[cell] and not had.has(cell))
-}
-
-pub fn all_gained_from(business: Size, totals: Totals, edit known: List<Bool>) -> List<Size> {
-  proved require is_settled(totals.all, known)
-
-  totals.gained_from(business, edit known, _ => false) else panic("there's no goal")
-}

@@ -1,32 +1,41 @@
-// Shows cells one by one, and watches for inside leaks. Asking every lone business about every cell
-// would take minutes, so each is only asked when it might have learned something.
+// Shows cells one by one, and watches for inside leaks. Following every lone business's chains
+// again for every cell would take minutes, so the lookout remembers what each has worked out, and
+// only looks at a total when that might have become solvable.
 //
 // A business can only get further than other readers through a total in which it knows more than
 // they do, and that total stays shut to it while two of its cells are hidden. So the business
 // watches two such cells in each of those totals, and is left alone until one of them is known.
 part watching
 
-import ./lone_business { is_leak_to, is_safe_from, leaks_to }
-import ./subtraction {
-  Total, Totals, follows, includes, is_in, is_outcome, is_settled, is_sole_unknown, overlaps,
-}
+import ./circles { Circles, stand_for }
+import ./lone_business { is_safe_from }
+import ./subtraction { Total, Totals, follows, includes, is_in, is_outcome, is_settled, overlaps }
+
+// The business has this cell, or can work it out.
+data Gain { business: Size, cell: Size }
+
+// The business has gained a cell of the total at this position.
+data Stake { business: Size, total: Size }
 
 pub type Lookout {
-  pub readonly businesses: List<Size>,
-  pub readonly earlier: List<Bool>,  // What anyone could work out before any cell was shown.
-  latest_first: List<Total>,         // Each total's cells, in the order that they're best to watch.
-  watchers: List<List<Size>>,        // The businesses that watch each cell.
+  pub readonly businesses: List<Size>,  // The first of each circle, which stands for the others.
+  gains: Set<Gain>,
+  latest_first: List<Total>,    // Each total's cells, in the order that they're best to watch.
+  watchers: List<List<Stake>>,  // Those to look at again once each cell is known.
 }
   claim every watching in @watchers {
-    every business in watching { @businesses.has(business) }
+    every stake in watching { @businesses.has(stake.business) }
   }
 
 // The lookout is up to date with what's known.
 pub spec fn Lookout.is_ready(self, totals: [Total], known: [Bool]) -> Bool {
-  is_settled(totals, @earlier)
-    and is_outcome(totals, @earlier, known)
+  is_settled(totals, known)
     and (@businesses.is_empty() or has_same_cells(@latest_first, totals))
-    and every business in @businesses { is_watching(business, @watchers, totals, known) }
+    and every business in @businesses {
+      has_all_gains(business, totals, known, @gains) and every total: Size {
+        is_held(Stake { business, total }, totals, known, @gains, @watchers)
+      }
+    }
 }
 
 // `known` has all that anyone can work out so far, and is left as it is. `candidates` has the cells
@@ -38,17 +47,24 @@ pub fn Lookout.new(
   edit known: List<Bool>,
 ) -> Lookout {
   proved require is_settled(totals.all, known)
-  claim known == old known and result.earlier == known and result.businesses == businesses
+  claim known == old known and stand_for(result.businesses, businesses, totals.all, known)
   claim result.is_ready(totals.all, known)
 
-  var lookout = Lookout {
-    businesses: copy businesses,
-    earlier: copy known,
-    latest_first: if businesses.is_empty() { [] } else { latest_first(totals, candidates) },
-    watchers: List.filled(known.size, List<Size>()),
+  var circles = Circles(known.size), firsts = List<Size>(), gains = Set<Gain>()
+  for business in businesses {
+    :starts(cells) = circles.add(business, totals, edit known) else continue
+    firsts.push(business)
+    gains.extend(cells.map(cell => Gain { business, cell }))
   }
 
-  lookout.watch_all(businesses, totals, edit known)
+  var lookout = Lookout {
+    businesses: firsts,
+    gains,
+    latest_first: if businesses.is_empty() { [] } else { latest_first(totals, candidates) },
+    watchers: List.filled(known.size, List<Stake>()),
+  }
+
+  lookout.watch(stakes_from(lookout.gains.keys(), totals), known)
   lookout
 }
 
@@ -61,8 +77,8 @@ fn latest_first(totals: Totals, candidates: [Size]) -> List<Total> {
   totals.all.map(total => total.sorted_by(cell => -turn[cell]))
 }
 
-// Adds the cell to `known`, with all that follows from it, unless that would reach a secret or make
-// an inside leak.
+// Adds the cell to `known`, with all that follows from it, unless that would reach a secret or give
+// one of the businesses another confidential figure.
 pub fn Lookout.try_to_show(
   edit self,
   cell: Size,
@@ -73,10 +89,9 @@ pub fn Lookout.try_to_show(
 ) -> Bool {
   proved require @is_ready(totals.all, known)
   proved require includes(secret, confidential), not overlaps(known, secret)
-  proved require is_safe_from(@businesses, totals.all, @earlier, known, confidential)
-  claim @businesses == old @businesses and @earlier == old @earlier
+  claim @businesses == old @businesses
   claim @is_ready(totals.all, known) and not overlaps(known, secret)
-  claim is_safe_from(@businesses, totals.all, @earlier, known, confidential)
+  claim is_safe_from(@businesses, totals.all, old known, known, confidential)
   claim if result { includes(known, old known) and is_in(known, cell) } else { known == old known }
 
   // It only adds what follows, and only refuses if a secret or an inside leak does.
@@ -86,137 +101,70 @@ pub fn Lookout.try_to_show(
         includes(end, known)
       } else {
         overlaps(end, secret)
-          or not is_safe_from(@businesses, totals.all, @earlier, end, confidential)
+          or not is_safe_from(@businesses, totals.all, old known, end, confidential)
       }
     }
   }
 
   learned = totals.try_to_show(cell, secret, edit known) else return false
   woken = Set.of(learned.flat_map(other => copy @watchers[other])).keys()
-  if has_leak(woken, totals, edit @earlier, edit known, confidential) {
-    prove every end: List<Bool> {
-      if includes(end, known) {
-        not is_safe_from(@businesses, totals.all, @earlier, end, confidential)
-      }
-    } by {
-      subtraction.more_follows_from_more(totals.all, end, known)
-    }
-
+  added = work_out(woken, totals, @latest_first, confidential, known, edit @gains) else {
     subtraction.forget(learned, edit known)
     return false
   }
 
-  prove every business in @businesses {
-    if not woken.has(business) {
-      is_watching(business, @watchers, totals.all, known) and every other: Size {
-        not is_leak_to(business, other, totals.all, @earlier, known, confidential)
-      }
-    }
-  } by {
-    learns_nothing_more(business, @watchers, totals, old known, known)
-  }
-
-  @watch_all(woken, totals, edit known)
+  @watch(woken + stakes_from(added, totals), known)
   true
 }
 
-fn has_leak(
-  businesses: [Size],
-  totals: Totals,
-  edit earlier: List<Bool>,
-  edit known: List<Bool>,
-  confidential: [Bool],
-) -> Bool {
-  proved require is_settled(totals.all, earlier), is_outcome(totals.all, earlier, known)
-  proved require not overlaps(known, confidential)
-  claim earlier == old earlier and known == old known
-  claim result == not is_safe_from(businesses, totals.all, earlier, known, confidential)
-
-  for business in businesses {
-    // Each business is asked from the same start.
-    invariant earlier == old earlier and known == old known
-
-    leaks = leaks_to(business, totals, edit earlier, edit known, confidential)
-    if not leaks.is_empty() { return true }
-  }
-
-  false
-}
-
-fn Lookout.watch_all(edit self, businesses: [Size], totals: Totals, edit known: List<Bool>) {
-  proved require is_settled(totals.all, known),
-    every business in businesses { @businesses.has(business) }
-  proved require businesses.is_empty() or has_same_cells(@latest_first, totals.all)
-  claim known == old known and identical(self, Lookout { ..old self, watchers: @watchers })
-  claim every business: Size {
-    if businesses.has(business) or is_watching(business, old @watchers, totals.all, known) {
-      is_watching(business, @watchers, totals.all, known)
-    }
-  }
-
-  for at, business in businesses {
-    invariant every other: Size {
-      if businesses[..at].has(other) or is_watching(other, old @watchers, totals.all, known) {
-        is_watching(other, @watchers, totals.all, known)
-      }
-    }
-
-    cells = cells_to_watch(business, totals, @latest_first, edit known)
-    add_watcher(business, cells, edit @watchers)
-  }
-}
-
-fn add_watcher(business: Size, cells: [Size], edit watchers: List<List<Size>>) {
-  claim is_added(business, cells, old watchers, watchers)
-
-  for cell in cells { watchers[cell].push(business) }
-}
-
-fn cells_to_watch(
-  business: Size,
+// Adds to `gains` all that follows from these totals, and returns what it added. Returns none, and
+// adds nothing, if that would reach a confidential cell.
+fn work_out(
+  woken: [Stake],
   totals: Totals,
   latest_first: [Total],
-  edit known: List<Bool>,
-) -> List<Size> {
-  proved require is_settled(totals.all, known), has_same_cells(latest_first, totals.all)
-  claim known == old known and business < known.size
-  claim every at in 0..totals.all.size {
-    is_held(totals.all[at], result, business, totals.all, known)
-  }
-
-  gained = lone_business.all_gained_from(business, totals, edit known)
-  is_gained = Set.of(gained)
-  touched = gained.flat_map(cell => copy totals.by_cell[cell])
-  var cells = List<Size>()
-  for count, at in touched {
-    invariant every done in touched[..count] {
-      is_held(totals.all[done], cells, business, totals.all, known)
+  confidential: [Bool],
+  known: [Bool],
+  edit gains: Set<Gain>,
+) -> List<Gain>? {
+  var waiting = copy woken, added = List<Gain>()
+  while waiting.pop() is some(stake) {
+    [cell] = two_hidden(latest_first[stake.total], stake.business, known, gains) else continue
+    if confidential[cell] {
+      for gain in added { _ = gains.swap_remove(gain) }
+      return none
     }
 
-    hidden = two_hidden(latest_first[at], known, is_gained)
-    proof two_hold(at, hidden, business, totals.all, known)
-    cells.append(hidden)
+    gain = Gain { business: stake.business, cell }
+    gains.add(gain)
+    added.push(gain)
+    waiting.append(stakes_from([gain], totals))
   }
 
-  prove every at in 0..totals.all.size {
-    touched.has(at) or every cell in totals.all[at] { not gained.has(cell) }
-  }
-
-  cells
+  added
 }
 
-// Returns the total's first two cells that are in neither set, or as many as there are.
-fn two_hidden(total: [Size], known: [Bool], gained: Set<Size>) -> List<Size> {
-  claim every cell in result {
-    total.has(cell) and not is_in(known, cell) and not gained.has(cell)
+fn stakes_from(gains: [Gain], totals: Totals) -> List<Stake> {
+  gains.flat_map(gain => {
+    totals.by_cell[gain.cell].map(total => Stake { business: gain.business, total })
+  })
+}
+
+fn Lookout.watch(edit self, stakes: [Stake], known: [Bool]) {
+  for stake in stakes {
+    hidden = two_hidden(@latest_first[stake.total], stake.business, known, @gains)
+    for cell in hidden { @watchers[cell].push(stake) }
   }
+}
 
-  claim (result.size == 2 and result[0] != result[1])
-    or (result.size <= 1
-      and every cell in total { is_in(known, cell) or gained.has(cell) or result.has(cell) })
-
-  first = total.first_where(cell => not known[cell] and not gained.has(cell)) else return []
-  second = total.first_where(cell => cell != first and not known[cell] and not gained.has(cell))
+// Returns the total's first two cells that are hidden from the business, or as many as there are.
+fn two_hidden(total: [Size], business: Size, known: [Bool], gains: Set<Gain>) -> List<Size> {
+  first = total.first_where(cell => is_hidden(business, cell, known, gains)) else return []
+  second = total.first_where(cell => cell != first and is_hidden(business, cell, known, gains))
     else return [first]
   [first, second]
+}
+
+fn is_hidden(business: Size, cell: Size, known: [Bool], gains: Set<Gain>) -> Bool {
+  not known[cell] and not gains.has(Gain { business, cell })
 }

@@ -75,7 +75,7 @@ pub fn choose_blanks(
 
     // The lookout keeps up with what's shown, and none of that has made an inside leak.
     invariant lookout.is_ready(totals.all, worked_out)
-    invariant lookout.businesses == businesses and lookout.earlier == earlier
+    invariant lookout.businesses == businesses
     invariant is_safe_from(businesses, totals.all, earlier, worked_out, confidential)
 
     if not lookout.try_to_show(cell, totals, confidential, secret, edit worked_out) {
