@@ -1,7 +1,7 @@
 // Lone businesses that can each work out the other's cell end up knowing exactly the same. They
 // form a *circle*, and only its first business has to be followed to the end of its chains. In a
 // sparse table, thousands may be in one circle, whose chains run through most of the blanks.
-import ./subtraction { Total, Totals, follows, is_in, is_outcome, is_settled }
+import ./subtraction { Total, Totals, follows, is_gained_from, is_in, is_outcome, is_settled }
 
 // A reader who starts with `known` can't end up with one of these cells but not the other.
 pub spec fn are_alike(totals: [Total], known: [Bool], one: Int, other: Int) -> Bool {
@@ -20,21 +20,46 @@ pub spec fn stand_for(firsts: [Size], businesses: [Size], totals: [Total], known
 // A circle, by its first business, and the number of cells that it gains.
 data Reach { first: Size, size: Size }
 
-// The circles of the businesses that have been added so far. Both lists have an item for each cell.
+// The circles of the businesses that have been added so far.
 pub type Circles {
-  first_of: List<Size?>,    // The circle of the cell's own business.
-  narrowest: List<Reach?>,  // Of the circles that gain the cell, the one that gains least.
+  pub readonly firsts: List<Size>,
+  first_of: List<Size?>,    // For each cell, the circle of its own business.
+  narrowest: List<Reach?>,  // For each cell, the circle that gains least, of those that gain it.
 }
 
 pub fn Circles.new(cell_count: Size) -> Circles {
-  Circles { first_of: List.filled(cell_count, none), narrowest: List.filled(cell_count, none) }
+  Circles {
+    firsts: [],
+    first_of: List.filled(cell_count, none),
+    narrowest: List.filled(cell_count, none),
+  }
+}
+
+// These are circles of businesses that all have `known`.
+pub spec fn Circles.are_of(self, totals: [Total], known: [Bool]) -> Bool {
+  (every cell, circle in @first_of {
+    if circle is some(first) { @firsts.has(first) and follows(totals, known, cell, first) }
+  })
+    and every cell, circle in @narrowest {
+      if circle is some(reach) { follows(totals, known, reach.first, cell) }
+    }
 }
 
 // A business joins the circle of an earlier one, or else starts its own, which gains these cells.
 pub type Added = joins(Size) | starts(List<Size>)
 
-// `known` has all that anyone can work out. It's the same at each call, and is left as it is.
+// `known` has all that anyone can work out, and is left as it is.
 pub fn Circles.add(edit self, business: Size, totals: Totals, edit known: List<Bool>) -> Added {
+  proved require is_settled(totals.all, known), @are_of(totals.all, known)
+  claim known == old known and @are_of(totals.all, known)
+  claim match result {
+    :joins(first) => @firsts == old @firsts
+      and @firsts.has(first)
+      and are_alike(totals.all, known, business, first)
+    :starts(gained) =>
+      @firsts == old @firsts + [business] and is_gained_from(business, gained, totals.all, known)
+  }
+
   // Any circle that gains the business's cell gains all that its own does, so only the narrowest
   // can be its own. It is, as soon as the business finds the cell of any of its members.
   likely = @narrowest[business]?.first
@@ -45,12 +70,21 @@ pub fn Circles.add(edit self, business: Size, totals: Totals, edit known: List<B
     return :joins(likely else panic("it found a member"))
   }
 
+  @firsts.push(business)
   @first_of[business] = business
-  reach = Reach { first: business, size: gained.size }
-  for cell in gained {
-    if @narrowest[cell] is some(other) and other.size <= reach.size { continue }
-    @narrowest[cell] = reach
+  @note_reach(business, gained)
+  :starts(gained)
+}
+
+fn Circles.note_reach(edit self, first: Size, gained: [Size]) {
+  claim identical(self, Circles { ..old self, narrowest: @narrowest })
+  claim @narrowest.size == old @narrowest.size and every cell, circle in @narrowest {
+    circle == (old @narrowest)[cell]
+      or (gained.has(cell) and circle is some(reach) and reach.first == first)
   }
 
-  :starts(gained)
+  for cell in gained {
+    if @narrowest[cell] is some(other) and other.size <= gained.size { continue }
+    @narrowest[cell] = Reach { first, size: gained.size }
+  }
 }

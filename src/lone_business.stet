@@ -1,7 +1,7 @@
 // What a business that's alone in its cell can work out, since it knows that blank. A business goes
 // by the number of its cell.
-import ./circles { Circles }
-import ./subtraction { Total, Totals, follows, is_in, is_recoverable, is_settled }
+import ./circles { Circles, stand_for }
+import ./subtraction { Total, Totals, follows, includes, is_in, is_recoverable, is_settled }
 
 pub data InsideLeak { cell: Size, by: Size }
 
@@ -31,6 +31,28 @@ pub spec fn is_safe_from(
       not is_leak_to(business, cell, totals, before, after, confidential)
     }
   }
+}
+
+proof fn alike_leak_alike(one: Size, other: Size, totals: [Total], before: [Bool], after: [Bool]) {
+  require circles.are_alike(totals, before, one, other), includes(after, before)
+  claim every cell: Int {
+    follows(totals, before, one, cell) == follows(totals, before, other, cell)
+      and follows(totals, after, one, cell) == follows(totals, after, other, cell)
+  }
+}
+
+// It's enough to be safe from the first business of each circle.
+pub proof fn firsts_are_enough(
+  firsts: [Size],
+  businesses: [Size],
+  totals: [Total],
+  before: [Bool],
+  after: [Bool],
+  confidential: [Bool],
+) {
+  require stand_for(firsts, businesses, totals, before), includes(after, before)
+  claim is_safe_from(firsts, totals, before, after, confidential)
+    == is_safe_from(businesses, totals, before, after, confidential)
 }
 
 // The list has each cell that leaks to one of the businesses, unless anyone can work it out, and no
@@ -68,7 +90,7 @@ pub fn inside_leaks(
   confidential: [Bool],
   businesses: [Size],
 ) -> List<InsideLeak> {
-  proved require businesses.is_sorted(), subtraction.includes(after, before)
+  proved require businesses.is_sorted(), includes(after, before)
   claim lists_inside_leaks(result, businesses, totals.all, before, after, confidential)
 
   var earlier = totals.recover(before).known, later = totals.recover(after).known
@@ -79,26 +101,139 @@ pub fn inside_leaks(
   spec first_earlier = earlier
   spec first_later = later
 
-  var earlier_circles = Circles(earlier.size), later_circles = Circles(later.size)
-  var first_by = Map<Size, Size>()
-
-  // For each of the later circles, the confidential cells that it gains, but that all of its
-  // members so far had already.
-  var unclaimed = Map<Size, List<Size>>()
-  for business in businesses {
-    // One that was already like an earlier business has just the same leaks.
-    :starts(had_list) = earlier_circles.add(business, totals, edit earlier) else continue
-    (first, cells) = match later_circles.add(business, totals, edit later) {
-      :starts(gained) => (business, gained.filter(cell => confidential[cell]))
-      :joins(first) => (first, copy unclaimed[first])
+  var earlier_circles = Circles(earlier.size), findings = Findings { circles: Circles(later.size) }
+  for at, business in businesses {
+    invariant earlier == first_earlier and later == first_later
+    invariant earlier_circles.are_of(totals.all, first_earlier)
+    invariant findings.are_of(totals.all, first_later, confidential)
+    invariant every first in earlier_circles.firsts { businesses[..at].has(first) }
+    invariant every cell, by in findings.first_by {
+      businesses[..at].has(by)
+        and is_leak_to(by, cell, totals.all, before, after, confidential)
+        and not is_in(first_later, cell)
     }
 
-    had = Set.of(had_list)
-    note_first(business, cells.filter(cell => not had.has(cell)), edit first_by)
-    unclaimed[first] = cells.filter(cell => had.has(cell))
+    invariant every done in businesses[..at] {
+      every cell: Size {
+        if is_leak_to(done, cell, totals.all, before, after, confidential) {
+          is_in(first_later, cell) or (findings.first_by.get(cell) is some(by) and by <= done)
+        }
+      }
+    }
+
+    match earlier_circles.add(business, totals, edit earlier) {
+      :starts(had) => {
+        prove every cell: Size {
+          (is_leak_to(business, cell, totals.all, before, after, confidential)
+              and not is_in(first_later, cell))
+            == (is_found(business, cell, totals.all, first_later, confidential)
+              and not had.has(cell))
+        }
+
+        findings.add(business, Set.of(had), totals, confidential, edit later)
+      }
+
+      // It was already like an earlier business, so it has just the same leaks.
+      :joins(first) => {
+        proof alike_leak_alike(business, first, totals.all, first_earlier, first_later)
+        prove every cell: Size {
+          is_leak_to(business, cell, totals.all, before, after, confidential)
+            == is_leak_to(first, cell, totals.all, before, after, confidential)
+        }
+      }
+    }
   }
 
+  in_order(findings.first_by)
+}
+
+fn in_order(first_by: Map<Size, Size>) -> List<InsideLeak> {
+  claim every leak in result { first_by.get(leak.cell) == some(leak.by) }
+  claim every cell, by in first_by { result.has(InsideLeak { cell, by }) }
+  claim every at in 1..result.size { result[at - 1].cell < result[at].cell }
+
   first_by.map((cell, by) => InsideLeak { cell, by }).sorted_by(leak => leak.cell)
+}
+
+// The confidential cells that the businesses so far can work out, but couldn't before.
+type Findings {
+  circles: Circles,
+  first_by: Map<Size, Size> = Map(),
+
+  // For each circle, the cells that it finds, but that all of its members so far had already.
+  unclaimed: Map<Size, List<Size>> = Map(),
+}
+
+// The business can work out this confidential cell, and other readers can't.
+spec fn is_found(
+  business: Size,
+  cell: Size,
+  totals: [Total],
+  known: [Bool],
+  confidential: [Bool],
+) -> Bool {
+  is_in(confidential, cell) and follows(totals, known, business, cell) and not is_in(known, cell)
+}
+
+// The business finds these cells, and any others that it finds have been noted.
+spec fn are_unclaimed(
+  cells: [Size],
+  business: Size,
+  first_by: Map<Size, Size>,
+  totals: [Total],
+  known: [Bool],
+  confidential: [Bool],
+) -> Bool {
+  every cell: Size {
+    if is_found(business, cell, totals, known, confidential) {
+      cells.has(cell) or first_by.has(cell)
+    } else {
+      not cells.has(cell)
+    }
+  }
+}
+
+spec fn Findings.are_of(self, totals: [Total], known: [Bool], confidential: [Bool]) -> Bool {
+  @circles.are_of(totals, known) and every first in @circles.firsts {
+    @unclaimed.get(first) is some(cells)
+      and are_unclaimed(cells, first, @first_by, totals, known, confidential)
+  }
+}
+
+// Notes each cell that the business is the first to find, apart from those that it had.
+fn Findings.add(
+  edit self,
+  business: Size,
+  had: Set<Size>,
+  totals: Totals,
+  confidential: [Bool],
+  edit known: List<Bool>,
+) {
+  proved require is_settled(totals.all, known), @are_of(totals.all, known, confidential)
+  claim known == old known and @are_of(totals.all, known, confidential)
+  claim every cell: Size {
+    @first_by.get(cell)
+      == if is_found(business, cell, totals.all, known, confidential) and not had.has(cell) {
+        some((old @first_by).get(cell) else business)
+      } else {
+        (old @first_by).get(cell)
+      }
+  }
+
+  (first, cells) = match @circles.add(business, totals, edit known) {
+    :starts(gained) => (business, gained.filter(cell => confidential[cell]))
+    :joins(first) => (first, copy @unclaimed[first])
+  }
+
+  prove every cell: Size {
+    follows(totals.all, known, business, cell) == follows(totals.all, known, first, cell)
+  }
+
+  prove are_unclaimed(cells, first, @first_by, totals.all, known, confidential)
+  note_first(business, cells.filter(cell => not had.has(cell)), edit @first_by)
+  left = cells.filter(cell => had.has(cell))
+  prove are_unclaimed(left, first, @first_by, totals.all, known, confidential)
+  @unclaimed[first] = left
 }
 
 fn note_first(business: Size, cells: [Size], edit first_by: Map<Size, Size>) {

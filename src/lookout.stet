@@ -8,8 +8,10 @@
 part watching
 
 import ./circles { Circles, stand_for }
-import ./lone_business { is_safe_from }
-import ./subtraction { Total, Totals, follows, includes, is_in, is_outcome, is_settled, overlaps }
+import ./lone_business { is_leak_to, is_safe_from }
+import ./subtraction {
+  Total, Totals, follows, includes, is_in, is_outcome, is_settled, is_sole_unknown, overlaps,
+}
 
 // The business has this cell, or can work it out.
 data Gain { business: Size, cell: Size }
@@ -31,11 +33,7 @@ pub type Lookout {
 pub spec fn Lookout.is_ready(self, totals: [Total], known: [Bool]) -> Bool {
   is_settled(totals, known)
     and (@businesses.is_empty() or has_same_cells(@latest_first, totals))
-    and every business in @businesses {
-      has_all_gains(business, totals, known, @gains) and every total: Size {
-        is_held(Stake { business, total }, totals, known, @gains, @watchers)
-      }
-    }
+    and every business in @businesses { is_followed(business, totals, known, @gains, @watchers) }
 }
 
 // `known` has all that anyone can work out so far, and is left as it is. `candidates` has the cells
@@ -50,21 +48,25 @@ pub fn Lookout.new(
   claim known == old known and stand_for(result.businesses, businesses, totals.all, known)
   claim result.is_ready(totals.all, known)
 
-  var circles = Circles(known.size), firsts = List<Size>(), gains = Set<Gain>()
-  for business in businesses {
+  var circles = Circles(known.size), gains = Set<Gain>()
+  for at, business in businesses {
+    invariant known == old known and circles.are_of(totals.all, known)
+    invariant stand_for(circles.firsts, businesses[..at], totals.all, known)
+    invariant every first in circles.firsts { has_all_gains(first, totals.all, known, gains) }
+    invariant every gain in gains { circles.firsts.has(gain.business) }
+
     :starts(cells) = circles.add(business, totals, edit known) else continue
-    firsts.push(business)
     gains.extend(cells.map(cell => Gain { business, cell }))
   }
 
   var lookout = Lookout {
-    businesses: firsts,
+    businesses: circles.firsts,
     gains,
     latest_first: if businesses.is_empty() { [] } else { latest_first(totals, candidates) },
     watchers: List.filled(known.size, List<Stake>()),
   }
 
-  lookout.watch(stakes_from(lookout.gains.keys(), totals), known)
+  lookout.watch(stakes_from(lookout.gains.keys(), totals), totals, known)
   lookout
 }
 
@@ -107,14 +109,102 @@ pub fn Lookout.try_to_show(
   }
 
   learned = totals.try_to_show(cell, secret, edit known) else return false
-  woken = Set.of(learned.flat_map(other => copy @watchers[other])).keys()
+  if @keep_up(learned, totals, confidential, known, proof_only(old known)) { return true }
+
+  prove every end: List<Bool> {
+    if includes(end, known) {
+      not is_safe_from(@businesses, totals.all, old known, end, confidential)
+    }
+  } by {
+    subtraction.more_follows_from_more(totals.all, end, known)
+  }
+
+  subtraction.forget(learned, edit known)
+  false
+}
+
+// Works out what follows for the businesses, now that these cells are known too. Returns false, and
+// changes nothing, if one of them would gain a confidential cell.
+fn Lookout.keep_up(
+  edit self,
+  learned: [Size],
+  totals: Totals,
+  confidential: [Bool],
+  known: [Bool],
+  before: ProofOnly<List<Bool>>,
+) -> Bool {
+  proved require @is_ready(totals.all, before), is_settled(totals.all, known)
+  proved require is_learned(learned, before, known), not overlaps(known, confidential)
+  claim @businesses == old @businesses
+  claim result == is_safe_from(@businesses, totals.all, before, known, confidential)
+  claim if result { @is_ready(totals.all, known) } else { @is_ready(totals.all, before) }
+
+  woken = @watching(learned)
+  prove if woken.first() is some(stake) { @businesses.has(stake.business) }
+  prove every business in @businesses {
+    is_held_but_for(woken, business, totals.all, known, @gains, @watchers)
+  } by {
+    others_stay_held(business, learned, woken, totals.all, before, known, @gains, @watchers)
+  }
+
   added = work_out(woken, totals, @latest_first, confidential, known, edit @gains) else {
-    subtraction.forget(learned, edit known)
+    prove every business in @businesses {
+      is_followed(business, totals.all, before, @gains, @watchers)
+    } by {
+      same_gains(business, totals.all, before, old @gains, @gains, @watchers)
+    }
+
+    prove every stake in woken {
+      every cell: Size {
+        if follows(totals.all, before, stake.business, cell) {
+          knows(stake.business, cell, known, @gains)
+        }
+      }
+    }
+
+    prove any stake in woken {
+      any cell: Size {
+        is_leak_to(stake.business, cell, totals.all, before, known, confidential)
+      }
+    }
+
     return false
   }
 
-  @watch(woken + stakes_from(added, totals), known)
+  var changed = stakes_from(added, totals)
+  changed.extend(woken)
+  prove every business in @businesses {
+    has_all_gains(business, totals.all, known, @gains)
+      and is_held_but_for(changed, business, totals.all, known, @gains, @watchers)
+  } by {
+    has_caught_up(business, woken, changed, added, totals, known, old @gains, @gains, @watchers)
+  }
+
+  prove every business in @businesses {
+    every cell: Size {
+      not is_leak_to(business, cell, totals.all, before, known, confidential)
+    }
+  } by {
+    prove has_all_gains(business, totals.all, before, old @gains)
+    prove has_all_gains(business, totals.all, known, @gains)
+  }
+
+  prove every stake in changed { @businesses.has(stake.business) }
+  prove if changed.first() is some(stake) { @businesses.has(stake.business) }
+  @watch(changed, totals, known)
   true
+}
+
+// The stakes that watch any of these cells, once each.
+fn Lookout.watching(self, cells: [Size]) -> List<Stake> {
+  claim every stake in result { @businesses.has(stake.business) }
+  claim every cell in cells {
+    every stake: Stake {
+      if watches(stake, cell, @watchers) { result.has(stake) }
+    }
+  }
+
+  Set.of(cells.flat_map(cell => copy @watchers[cell])).keys()
 }
 
 // Adds to `gains` all that follows from these totals, and returns what it added. Returns none, and
@@ -127,11 +217,54 @@ fn work_out(
   known: [Bool],
   edit gains: Set<Gain>,
 ) -> List<Gain>? {
+  proved require woken.is_empty() or has_same_cells(latest_first, totals.all)
+  proved require every stake in woken { has_true_gains(stake.business, totals.all, known, gains) }
+  claim if result is some(added) {
+    is_added(added, old gains, gains)
+      and (every gain in added {
+        not is_in(confidential, gain.cell)
+          and follows(totals.all, known, gain.business, gain.cell)
+          and any stake in woken { stake.business == gain.business }
+      })
+      and every stake: Stake {
+        if woken.has(stake) or is_stuck(stake, totals.all, known, old gains) {
+          is_stuck(stake, totals.all, known, gains)
+        }
+      }
+  } else {
+    is_added([], old gains, gains) and any stake in woken {
+      any cell: Size {
+        is_in(confidential, cell)
+          and follows(totals.all, known, stake.business, cell)
+          and not knows(stake.business, cell, known, gains)
+      }
+    }
+  }
+
   var waiting = copy woken, added = List<Gain>()
   while waiting.pop() is some(stake) {
+    invariant is_added(added, old gains, gains)
+    invariant every next in waiting {
+      any first in woken { first.business == next.business }
+    }
+
+    invariant every gain in added {
+      not (old gains).has(gain)
+        and not is_in(confidential, gain.cell)
+        and follows(totals.all, known, gain.business, gain.cell)
+        and any first in woken { first.business == gain.business }
+    }
+
+    invariant every other: Stake {
+      if woken.has(other) or is_stuck(other, totals.all, known, old gains) {
+        waiting.has(other) or is_stuck(other, totals.all, known, gains)
+      }
+    }
+
     [cell] = two_hidden(latest_first[stake.total], stake.business, known, gains) else continue
+    proof last_cell_follows(stake, cell, totals.all, known, gains)
     if confidential[cell] {
-      for gain in added { _ = gains.swap_remove(gain) }
+      forget(added, edit gains)
       return none
     }
 
@@ -144,21 +277,70 @@ fn work_out(
   added
 }
 
+fn forget(added: [Gain], edit gains: Set<Gain>) {
+  claim every gain: Gain {
+    gains.has(gain) == ((old gains).has(gain) and not added.has(gain))
+  }
+
+  for gain in added { _ = gains.swap_remove(gain) }
+}
+
 fn stakes_from(gains: [Gain], totals: Totals) -> List<Stake> {
+  claim every stake in result {
+    any gain in gains { gain.business == stake.business }
+  }
+
+  claim has_stakes_from(gains, result, totals.all)
+
   gains.flat_map(gain => {
     totals.by_cell[gain.cell].map(total => Stake { business: gain.business, total })
   })
 }
 
-fn Lookout.watch(edit self, stakes: [Stake], known: [Bool]) {
-  for stake in stakes {
-    hidden = two_hidden(@latest_first[stake.total], stake.business, known, @gains)
-    for cell in hidden { @watchers[cell].push(stake) }
+fn Lookout.watch(edit self, stakes: [Stake], totals: Totals, known: [Bool]) {
+  proved require stakes.is_empty() or has_same_cells(@latest_first, totals.all)
+  proved require every stake in stakes {
+    @businesses.has(stake.business) and has_all_gains(stake.business, totals.all, known, @gains)
   }
+
+  claim identical(self, Lookout { ..old self, watchers: @watchers })
+  claim every stake: Stake {
+    if stakes.has(stake) or is_held(stake, totals.all, known, @gains, old @watchers) {
+      is_held(stake, totals.all, known, @gains, @watchers)
+    }
+  }
+
+  for at, stake in stakes {
+    invariant every other: Stake {
+      if stakes[..at].has(other) or is_held(other, totals.all, known, @gains, old @watchers) {
+        is_held(other, totals.all, known, @gains, @watchers)
+      }
+    }
+
+    proof all_is_stuck(stake, totals.all, known, @gains)
+    hidden = two_hidden(@latest_first[stake.total], stake.business, known, @gains)
+    add_watcher(stake, hidden, edit @watchers)
+  }
+}
+
+fn add_watcher(stake: Stake, cells: [Size], edit watchers: List<List<Stake>>) {
+  claim watchers.size == old watchers.size and every cell: Size {
+    every other: Stake {
+      watches(other, cell, watchers)
+        == (watches(other, cell, old watchers) or (other == stake and cells.has(cell)))
+    }
+  }
+
+  for cell in cells { watchers[cell].push(stake) }
 }
 
 // Returns the total's first two cells that are hidden from the business, or as many as there are.
 fn two_hidden(total: [Size], business: Size, known: [Bool], gains: Set<Gain>) -> List<Size> {
+  claim every cell in result { total.has(cell) and not knows(business, cell, known, gains) }
+  claim (result.size == 2 and result[0] != result[1])
+    or (result.size <= 1
+      and every cell in total { knows(business, cell, known, gains) or result.has(cell) })
+
   first = total.first_where(cell => is_hidden(business, cell, known, gains)) else return []
   second = total.first_where(cell => cell != first and is_hidden(business, cell, known, gains))
     else return [first]

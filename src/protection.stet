@@ -51,6 +51,7 @@ pub fn choose_blanks(
   spec earlier = worked_out
 
   var lookout = Lookout(businesses, totals, candidates, edit worked_out)
+  spec firsts = lookout.businesses
 
   // A blank is as secret as what it protects, which lets later tries stop when they reach one.
   var secret = copy confidential, blanks = List<Size>()
@@ -75,15 +76,20 @@ pub fn choose_blanks(
 
     // The lookout keeps up with what's shown, and none of that has made an inside leak.
     invariant lookout.is_ready(totals.all, worked_out)
-    invariant lookout.businesses == businesses
-    invariant is_safe_from(businesses, totals.all, earlier, worked_out, confidential)
+    invariant lookout.businesses == firsts
+    invariant includes(worked_out, earlier)
+    invariant is_safe_from(firsts, totals.all, earlier, worked_out, confidential)
 
+    proof subtraction.more_follows_from_more(totals.all, worked_out, earlier)
     if not lookout.try_to_show(cell, totals, confidential, secret, edit worked_out) {
       secret[cell] = true
       blanks.push(cell)
     }
   }
 
+  proof lone_business.firsts_are_enough(
+    firsts, businesses, totals.all, earlier, worked_out, confidential,
+  )
   prove every public: List<Bool> {
     if is_shown_without(public, known, candidates, blanks) {
       is_safe(totals.all, public, confidential)

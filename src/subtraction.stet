@@ -117,6 +117,13 @@ pub spec fn follows(totals: [Total], known: [Bool], extra: Int, cell: Int) -> Bo
   }
 }
 
+// These are all the cells that follow from `extra`, apart from those that were known.
+pub spec fn is_gained_from(extra: Size, gained: [Size], totals: [Total], known: [Bool]) -> Bool {
+  (every cell in gained { cell < known.size and not known[cell] }) and every cell: Size {
+    follows(totals, known, extra, cell) == (is_in(known, cell) or gained.has(cell))
+  }
+}
+
 // `start` has `known` and `extra`, and nothing else.
 pub spec fn is_with(start: [Bool], known: [Bool], extra: Int) -> Bool {
   every cell: Int { is_in(start, cell) == (is_in(known, cell) or cell == extra) }
@@ -350,9 +357,7 @@ pub fn Totals.gained_from(
   proved require is_settled(@all, known)
   claim known == old known
   claim if result is some(gained) {
-    (every other in gained { other < known.size and not known[other] }) and every other: Size {
-      follows(@all, known, cell, other) == (is_in(known, other) or gained.has(other))
-    }
+    is_gained_from(cell, gained, @all, known)
   } else {
     any goal: Size { is_goal(goal) and follows(@all, known, cell, goal) }
   }

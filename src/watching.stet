@@ -13,7 +13,7 @@ spec fn knows(business: Size, cell: Size, known: [Bool], gains: Set<Gain>) -> Bo
 
 // The business is taken to know just what it can work out.
 spec fn has_all_gains(business: Size, totals: [Total], known: [Bool], gains: Set<Gain>) -> Bool {
-  every cell: Size {
+  business < known.size and every cell: Size {
     knows(business, cell, known, gains) == follows(totals, known, business, cell)
   }
 }
@@ -45,4 +45,240 @@ spec fn is_held(
           and not knows(business, other, known, gains)
       }
     }
+}
+
+// It can work out all that it's taken to have gained.
+spec fn has_true_gains(business: Size, totals: [Total], known: [Bool], gains: Set<Gain>) -> Bool {
+  every cell: Size {
+    if gains.has(Gain { business, cell }) { follows(totals, known, business, cell) }
+  }
+}
+
+spec fn is_added(added: [Gain], before: Set<Gain>, after: Set<Gain>) -> Bool {
+  every gain: Gain { after.has(gain) == (before.has(gain) or added.has(gain)) }
+}
+
+// This is the only cell of the total that's hidden from the business.
+spec fn is_last(
+  stake: Stake,
+  cell: Size,
+  totals: [Total],
+  known: [Bool],
+  gains: Set<Gain>,
+) -> Bool {
+  stake.total < totals.size
+    and totals[stake.total].has(cell)
+    and not knows(stake.business, cell, known, gains)
+    and every other in totals[stake.total] {
+      other == cell or knows(stake.business, other, known, gains)
+    }
+}
+
+// The business can't solve the total.
+spec fn is_stuck(stake: Stake, totals: [Total], known: [Bool], gains: Set<Gain>) -> Bool {
+  every cell: Size { not is_last(stake, cell, totals, known, gains) }
+}
+
+proof fn last_cell_follows(
+  stake: Stake,
+  cell: Size,
+  totals: [Total],
+  known: [Bool],
+  gains: Set<Gain>,
+) {
+  require has_true_gains(stake.business, totals, known, gains),
+    is_last(stake, cell, totals, known, gains)
+  claim follows(totals, known, stake.business, cell)
+
+  prove every end: List<Bool> {
+    if is_outcome(totals, known, end) and is_in(end, stake.business) { is_in(end, cell) }
+  } by {
+    prove not is_sole_unknown(totals[stake.total], end, cell)
+  }
+}
+
+proof fn all_is_stuck(stake: Stake, totals: [Total], known: [Bool], gains: Set<Gain>) {
+  require has_all_gains(stake.business, totals, known, gains)
+  claim is_stuck(stake, totals, known, gains)
+
+  prove every cell: Size {
+    if is_last(stake, cell, totals, known, gains) { follows(totals, known, stake.business, cell) }
+  } by {
+    last_cell_follows(stake, cell, totals, known, gains)
+  }
+}
+
+proof fn held_is_stuck(
+  stake: Stake,
+  totals: [Total],
+  known: [Bool],
+  gains: Set<Gain>,
+  watchers: [List<Stake>],
+) {
+  require is_settled(totals, known), is_held(stake, totals, known, gains, watchers)
+  claim is_stuck(stake, totals, known, gains)
+
+  prove every cell: Size {
+    if is_last(stake, cell, totals, known, gains) {
+      not is_sole_unknown(totals[stake.total], known, cell)
+    }
+  }
+}
+
+// A business that can't solve any total has all that it will ever get.
+proof fn stuck_has_all(business: Size, totals: Totals, known: [Bool], gains: Set<Gain>) {
+  require business < known.size, knows(business, business, known, gains)
+  require has_true_gains(business, totals.all, known, gains)
+  require every total in 0..totals.all.size {
+    is_stuck(Stake { business, total }, totals.all, known, gains)
+  }
+
+  claim has_all_gains(business, totals.all, known, gains)
+
+  end = range_list(0, max(known.size, totals.by_cell.size))
+    .map(cell => knows(business, cell, known, gains))
+  prove every total in 0..totals.all.size {
+    every cell in totals.all[total] { not is_sole_unknown(totals.all[total], end, cell) }
+  } by {
+    prove not is_last(Stake { business, total }, cell, totals.all, known, gains)
+  }
+
+  prove is_outcome(totals.all, known, end) and is_in(end, business)
+}
+
+spec fn is_followed(
+  business: Size,
+  totals: [Total],
+  known: [Bool],
+  gains: Set<Gain>,
+  watchers: [List<Stake>],
+) -> Bool {
+  has_all_gains(business, totals, known, gains) and every total: Size {
+    is_held(Stake { business, total }, totals, known, gains, watchers)
+  }
+}
+
+// The business has its own cell and only what follows from it, and all its other totals are held.
+spec fn is_held_but_for(
+  stakes: [Stake],
+  business: Size,
+  totals: [Total],
+  known: [Bool],
+  gains: Set<Gain>,
+  watchers: [List<Stake>],
+) -> Bool {
+  business < known.size
+    and knows(business, business, known, gains)
+    and has_true_gains(business, totals, known, gains)
+    and every total: Size {
+      stakes.has(Stake { business, total })
+        or is_held(Stake { business, total }, totals, known, gains, watchers)
+    }
+}
+
+spec fn is_learned(learned: [Size], before: [Bool], after: [Bool]) -> Bool {
+  after.size == before.size
+    and every cell in 0..after.size { after[cell] == (before[cell] or learned.has(cell)) }
+}
+
+spec fn has_stakes_from(gains: [Gain], stakes: [Stake], totals: [Total]) -> Bool {
+  every gain in gains {
+    every total in 0..totals.size {
+      if totals[total].has(gain.cell) { stakes.has(Stake { business: gain.business, total }) }
+    }
+  }
+}
+
+proof fn others_stay_held(
+  business: Size,
+  learned: [Size],
+  woken: [Stake],
+  totals: [Total],
+  before: [Bool],
+  after: [Bool],
+  gains: Set<Gain>,
+  watchers: [List<Stake>],
+) {
+  require is_followed(business, totals, before, gains, watchers), is_learned(learned, before, after)
+  require every cell in learned {
+    every stake: Stake {
+      if watches(stake, cell, watchers) { woken.has(stake) }
+    }
+  }
+
+  claim is_held_but_for(woken, business, totals, after, gains, watchers)
+
+  prove includes(after, before)
+
+  subtraction.more_follows_from_more(totals, after, before)
+  prove every total: Size {
+    if not woken.has(Stake { business, total }) {
+      is_held(Stake { business, total }, totals, after, gains, watchers)
+    }
+  } by {
+    prove is_held(Stake { business, total }, totals, before, gains, watchers)
+    prove every cell: Size {
+      if watches(Stake { business, total }, cell, watchers) {
+        is_in(after, cell) == is_in(before, cell)
+      }
+    }
+  }
+}
+
+proof fn same_gains(
+  business: Size,
+  totals: [Total],
+  known: [Bool],
+  one: Set<Gain>,
+  other: Set<Gain>,
+  watchers: [List<Stake>],
+) {
+  require is_followed(business, totals, known, one, watchers), is_added([], one, other)
+  claim is_followed(business, totals, known, other, watchers)
+}
+
+// Once the business can't solve any total that was woken or has changed, it can't solve any.
+proof fn has_caught_up(
+  business: Size,
+  woken: [Stake],
+  changed: [Stake],
+  added: [Gain],
+  totals: Totals,
+  known: [Bool],
+  before: Set<Gain>,
+  after: Set<Gain>,
+  watchers: [List<Stake>],
+) {
+  require is_settled(totals.all, known),
+    is_held_but_for(woken, business, totals.all, known, before, watchers)
+  require is_added(added, before, after),
+    every gain in added { follows(totals.all, known, gain.business, gain.cell) }
+  require every stake in woken { changed.has(stake) }, has_stakes_from(added, changed, totals.all)
+  require every stake: Stake {
+    if woken.has(stake) or is_stuck(stake, totals.all, known, before) {
+      is_stuck(stake, totals.all, known, after)
+    }
+  }
+
+  claim has_all_gains(business, totals.all, known, after)
+  claim is_held_but_for(changed, business, totals.all, known, after, watchers)
+
+  prove every total in 0..totals.all.size {
+    if not woken.has(Stake { business, total }) {
+      is_stuck(Stake { business, total }, totals.all, known, before)
+    }
+  } by {
+    held_is_stuck(Stake { business, total }, totals.all, known, before, watchers)
+  }
+
+  stuck_has_all(business, totals, known, after)
+  prove every total in 0..totals.all.size {
+    if not changed.has(Stake { business, total }) {
+      is_held(Stake { business, total }, totals.all, known, after, watchers)
+    }
+  } by {
+    prove every cell in totals.all[total] {
+      after.has(Gain { business, cell }) == before.has(Gain { business, cell })
+    }
+  }
 }
