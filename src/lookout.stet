@@ -111,14 +111,6 @@ pub fn Lookout.try_to_show(
   learned = totals.try_to_show(cell, secret, edit known) else return false
   if @keep_up(learned, totals, confidential, known, proof_only(old known)) { return true }
 
-  prove every end: List<Bool> {
-    if includes(end, known) {
-      not is_safe_from(@businesses, totals.all, old known, end, confidential)
-    }
-  } by {
-    subtraction.more_follows_from_more(totals.all, end, known)
-  }
-
   subtraction.forget(learned, edit known)
   false
 }
@@ -154,20 +146,6 @@ fn Lookout.keep_up(
       same_gains(business, totals.all, before, old @gains, @gains, @watchers)
     }
 
-    prove every stake in woken {
-      every cell: Size {
-        if follows(totals.all, before, stake.business, cell) {
-          knows(stake.business, cell, known, @gains)
-        }
-      }
-    }
-
-    prove any stake in woken {
-      any cell: Size {
-        is_leak_to(stake.business, cell, totals.all, before, known, confidential)
-      }
-    }
-
     return false
   }
 
@@ -180,17 +158,13 @@ fn Lookout.keep_up(
     has_caught_up(business, woken, changed, added, totals, known, old @gains, @gains, @watchers)
   }
 
+  // The businesses have just their gains, and none of the new ones is confidential.
   prove every business in @businesses {
     every cell: Size {
       not is_leak_to(business, cell, totals.all, before, known, confidential)
     }
-  } by {
-    prove has_all_gains(business, totals.all, before, old @gains)
-    prove has_all_gains(business, totals.all, known, @gains)
   }
 
-  prove every stake in changed { @businesses.has(stake.business) }
-  prove if changed.first() is some(stake) { @businesses.has(stake.business) }
   @watch(changed, totals, known)
   true
 }

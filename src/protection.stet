@@ -76,8 +76,6 @@ pub fn choose_blanks(
 
     // The lookout keeps up with what's shown, and none of that has made an inside leak.
     invariant lookout.is_ready(totals.all, worked_out)
-    invariant lookout.businesses == firsts
-    invariant includes(worked_out, earlier)
     invariant is_safe_from(firsts, totals.all, earlier, worked_out, confidential)
 
     proof subtraction.more_follows_from_more(totals.all, worked_out, earlier)

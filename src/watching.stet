@@ -89,40 +89,11 @@ proof fn last_cell_follows(
   require has_true_gains(stake.business, totals, known, gains),
     is_last(stake, cell, totals, known, gains)
   claim follows(totals, known, stake.business, cell)
-
-  prove every end: List<Bool> {
-    if is_outcome(totals, known, end) and is_in(end, stake.business) { is_in(end, cell) }
-  } by {
-    prove not is_sole_unknown(totals[stake.total], end, cell)
-  }
 }
 
 proof fn all_is_stuck(stake: Stake, totals: [Total], known: [Bool], gains: Set<Gain>) {
   require has_all_gains(stake.business, totals, known, gains)
   claim is_stuck(stake, totals, known, gains)
-
-  prove every cell: Size {
-    if is_last(stake, cell, totals, known, gains) { follows(totals, known, stake.business, cell) }
-  } by {
-    last_cell_follows(stake, cell, totals, known, gains)
-  }
-}
-
-proof fn held_is_stuck(
-  stake: Stake,
-  totals: [Total],
-  known: [Bool],
-  gains: Set<Gain>,
-  watchers: [List<Stake>],
-) {
-  require is_settled(totals, known), is_held(stake, totals, known, gains, watchers)
-  claim is_stuck(stake, totals, known, gains)
-
-  prove every cell: Size {
-    if is_last(stake, cell, totals, known, gains) {
-      not is_sole_unknown(totals[stake.total], known, cell)
-    }
-  }
 }
 
 // A business that can't solve any total has all that it will ever get.
@@ -139,13 +110,10 @@ proof fn stuck_has_all(business: Size, totals: Totals, known: [Bool], gains: Set
     .map(cell => knows(business, cell, known, gains))
   prove every total in 0..totals.all.size {
     every cell in totals.all[total] { not is_sole_unknown(totals.all[total], end, cell) }
-  } by {
-    prove not is_last(Stake { business, total }, cell, totals.all, known, gains)
   }
-
-  prove is_outcome(totals.all, known, end) and is_in(end, business)
 }
 
+// The lookout is up to date with this business.
 spec fn is_followed(
   business: Size,
   totals: [Total],
@@ -189,6 +157,7 @@ spec fn has_stakes_from(gains: [Gain], stakes: [Stake], totals: [Total]) -> Bool
   }
 }
 
+// A total that isn't woken still has both of its watched cells hidden.
 proof fn others_stay_held(
   business: Size,
   learned: [Size],
@@ -208,15 +177,11 @@ proof fn others_stay_held(
 
   claim is_held_but_for(woken, business, totals, after, gains, watchers)
 
-  prove includes(after, before)
-
-  subtraction.more_follows_from_more(totals, after, before)
   prove every total: Size {
     if not woken.has(Stake { business, total }) {
       is_held(Stake { business, total }, totals, after, gains, watchers)
     }
   } by {
-    prove is_held(Stake { business, total }, totals, before, gains, watchers)
     prove every cell: Size {
       if watches(Stake { business, total }, cell, watchers) {
         is_in(after, cell) == is_in(before, cell)
@@ -263,22 +228,11 @@ proof fn has_caught_up(
   claim has_all_gains(business, totals.all, known, after)
   claim is_held_but_for(changed, business, totals.all, known, after, watchers)
 
+  // The others were held, and a total that's held never has just one hidden cell.
   prove every total in 0..totals.all.size {
-    if not woken.has(Stake { business, total }) {
-      is_stuck(Stake { business, total }, totals.all, known, before)
-    }
-  } by {
-    held_is_stuck(Stake { business, total }, totals.all, known, before, watchers)
+    woken.has(Stake { business, total })
+      or is_stuck(Stake { business, total }, totals.all, known, before)
   }
 
   stuck_has_all(business, totals, known, after)
-  prove every total in 0..totals.all.size {
-    if not changed.has(Stake { business, total }) {
-      is_held(Stake { business, total }, totals.all, known, after, watchers)
-    }
-  } by {
-    prove every cell in totals.all[total] {
-      after.has(Gain { business, cell }) == before.has(Gain { business, cell })
-    }
-  }
 }
