@@ -1321,6 +1321,60 @@ test "the database refuses to lift a later mark" {
   })
 }
 
+// ## Deleting a table that has gained marks or a guard
+
+fn expect_safeguards(reply: Reply, has_mark: Bool, has_guard: Bool) {
+  expect reply.status() == 409 and reply.text_at("code") == "has_safeguards"
+  message = reply.text_at("error")
+  expect message.contains("mark") == has_mark and message.contains("guard") == has_guard
+}
+
+test "a table that has gained a mark is only deleted if that's to be discarded" {
+  with_table((sam, olga) => {
+    id = add_draft(sam, "South")
+    expect mark(sam, "South/Retail").status() == 200
+    expect_safeguards(sam.delete("/tables/1"), has_mark: true, has_guard: false)
+
+    kill()
+    start([])
+    for query in ["", "?discard=false"] {
+      expect_safeguards(sam.delete("/tables/1{query}"), has_mark: true, has_guard: false)
+    }
+
+    for unclear in ["maybe", "", "1", "0", "on", "yes", "TRUE", "null", "false&discard=true"] {
+      expect sam.delete("/tables/1?discard={unclear}").status() == 400
+    }
+
+    expect olga.delete("/tables/1?discard=true").status() == 403
+    expect marks_of(sam) == "South/Retail" and revision_of(sam, id) == 2
+    expect sam.delete("/tables/1?discard=true").status() == 204
+    expect sam.delete("/tables/1?discard=true").status() == 404
+    expect marks_of(sam, sam.post("/tables", table_body("Turnover")).int_at("id")) == ""
+  })
+}
+
+test "a table that an officer has guarded isn't deleted, and a release is reported first" {
+  with_unguarded(samples.figures(), (sam, olga) => {
+    expect guard(olga).status() == 200
+    expect_safeguards(sam.delete("/tables/1"), has_mark: false, has_guard: true)
+    expect approve(olga, add_draft(sam, "South")).status() == 201
+    for query in ["", "?discard=true"] {
+      reply = sam.delete("/tables/1{query}")
+      expect reply.status() == 409 and reply.text_at("code") == "has_releases"
+    }
+  })
+}
+
+test "the load's own marks and guard don't stop a deletion, even if they're asked for again" {
+  with_figures(marking("South/Retail"), confidential_cells: 2, (sam, olga) => {
+    for reply in [mark(sam, "South/Retail"), mark(sam, ""), guard(olga)] {
+      expect reply.status() == 200
+    }
+
+    expect sam.delete("/tables/1").status() == 204
+  })
+}
+
 // ## The whole service, beside the slow reader
 
 // `known` has the empty cells, and those that have been released.
