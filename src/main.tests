@@ -911,7 +911,7 @@ test "a table that isn't guarded has its inside leaks shown, but is published wi
   })
 }
 
-type Lock = drafts | saving_marks | deleting_guards
+type Lock = drafts | saving_marks | deleting_guards | deleting_tables
 
 // Makes the request, and calls `meanwhile` once its transaction has begun but is waiting for the
 // lock.
@@ -925,6 +925,7 @@ fn held_up(lock: Lock, request: fn() -> Reply, meanwhile: fn() -> Int) -> (Reply
             :drafts => tx.execute("lock table draft")
             :saving_marks => tx.execute("lock table later_marks in share mode")
             :deleting_guards => tx.execute("lock table guard in share mode")
+            :deleting_tables => tx.execute("lock table stat_table in share mode")
           }
 
           // A transaction can't sleep, but each statement takes some of the test's time.
@@ -1372,6 +1373,95 @@ test "the load's own marks and guard don't stop a deletion, even if they're aske
     }
 
     expect sam.delete("/tables/1").status() == 204
+  })
+}
+
+test "a deletion is refused exactly when loading the file again would lose something" (seed: u32) {
+  set_time_limit(5m)
+  with_server(() => {
+    (sam, sue) = (hire("sam", :statistician), hire("sue", :statistician))
+    olga = hire("olga", :officer)
+    var rng = random.new(seed)
+
+    // What another table has gained makes no difference.
+    _ = sam.post("/tables", unguarded(table_body("Wages", corrected(9))))
+    expect mark(sam, "UK/All").status() == 200 and guard(olga).status() == 200
+
+    cells = ["", "South/Retail", "Hull/Mining", "South/Retail Leeds/Retail"]
+    for _ in 0..10 {
+      body = table_body("Turnover", marking(cells[rng.below(3)]))
+      id = sam.post("/tables", if rng.below(2) == 0 { unguarded(body) } else { body }).int_at("id")
+      (loaded_marks, was_guarded) = (marks_of(sam, id), is_guarded(sam, "/tables/{id}"))
+      for _ in 0..rng.below(4) {
+        _ = if rng.below(3) == 0 { guard(olga, id) } else { mark(sue, cells[rng.below(4)], id) }
+      }
+
+      shown = sam.get("/tables/{id}").body
+      has_mark = marks_of(sam, id) != loaded_marks
+      has_guard = is_guarded(sam, "/tables/{id}") != was_guarded
+      var reply = [sam, sue][rng.below(2)].delete("/tables/{id}")
+      if has_mark or has_guard {
+        expect_safeguards(reply, has_mark, has_guard)
+        expect sam.get("/tables/{id}").body == shown
+        reply = sam.delete("/tables/{id}?discard=true")
+      }
+
+      expect reply.status() == 204 and table_ids(sam) == [1]
+    }
+  })
+}
+
+fn add_safeguard(sam: TestClient, olga: TestClient, is_mark: Bool) -> Int {
+  if is_mark { mark(sam, "South/Retail").status() } else { guard(olga).status() }
+}
+
+test "of a deletion and a mark or a guard that arrive at once, only one succeeds" {
+  set_time_limit(5m)
+  with_unguarded(samples.figures(), (sam, olga) => {
+    is_mark = each(true, false)
+    (deleted, status) = simulate(
+      only: [],
+      () => tasks.all(() => sam.delete("/tables/1"), () => add_safeguard(sam, olga, is_mark)),
+    )
+
+    if status == 200 {
+      expect_safeguards(deleted, has_mark: is_mark, has_guard: not is_mark)
+    } else {
+      expect status == 404 and deleted.status() == 204
+    }
+  })
+}
+
+test "a deletion that has begun is refused if a mark or a guard is answered before it" {
+  with_unguarded(samples.figures(), (sam, olga) => {
+    is_mark = each(true, false)
+    (deleted, status) = held_up(
+      :deleting_tables,
+      () => sam.delete("/tables/1"),
+      () => add_safeguard(sam, olga, is_mark),
+    )
+
+    expect status == 200 and table_ids(sam) == [1]
+    expect_safeguards(deleted, has_mark: is_mark, has_guard: not is_mark)
+  })
+}
+
+test "a table that's already loaded keeps what it has gained since its load" {
+  old_rows: Sql = `
+    insert into account (name, role) values ('Sid', 'statistician'), ('Otto', 'officer');
+    insert into stat_table
+      (name, min_businesses, regions, industries, figures, businesses, loaded_by)
+    select name, 3, '[{"code":"Hull","name":"Hull"}]', '[{"code":"Mining","name":"Mining"}]',
+      array[70], array[9], 2
+    from unnest(array['Guarded by its load', 'Guarded later', 'Marked later']) name;
+    insert into guard (table_id, earlier_releases, guarded_by) values (1, 0, 2), (2, 0, 3);
+    insert into later_marks (table_id, cells, marked_by) values (3, array[0], 2)
+    `
+  test_db.run(main, database.Migrations.steps[..19], inserts: [old_rows], () => {
+    sam = hire("sam", :statistician)
+    expect sam.delete("/tables/1").status() == 204
+    expect_safeguards(sam.delete("/tables/2"), has_mark: false, has_guard: true)
+    expect_safeguards(sam.delete("/tables/3"), has_mark: true, has_guard: false)
   })
 }
 
