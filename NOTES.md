@@ -29,6 +29,8 @@
 9. Once a request to mark a figure has succeeded, no later release shows that figure, even if the
    request and an approval arrive at once.
 10. No mark is lifted, or lost by a restart or by two requests that arrive at once.
+11. A mark or a guard that was added since the load only goes when its table is deleted with
+    `discard=true`, even if it and the deletion arrive at once.
 
 ## Other rules
 - A figure is confidential, at any level, if it has at least one business and fewer than its table's
@@ -90,6 +92,10 @@
   each of its drafts, but not in the lists.
 - An officer may guard a table at any time, again or after its releases, and a guard is never lifted.
   Its drafts come under it at once, and keep their revisions and blanks.
+- Deleting a table that has a release gets 409 `has_releases`. Otherwise it gets 409 `has_safeguards`
+  if the table has gained a mark or become guarded since its load, unless `discard=true`. The message
+  says which. The load's own marks and guard don't count, nor does a request that added nothing.
+  `discard=false` is the same as leaving it out, and any other value gets 400 before either 409.
 - On a guarded table, approval refuses a draft that has an inside leak, and protection removes those
   too. What's already exposed stops neither. On other tables, both ignore inside leaks.
 - Protection keeps the blanks that are there. It then shows every figure that it safely can, largest

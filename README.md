@@ -61,7 +61,7 @@ each request for a token gets a new one.
 | `POST /tables/:id/marks` | statistician | Marks `{cells: [{region, industry}]}` as confidential for good, and lists all of the table's `marked` cells. A new mark moves each of its drafts up one revision. Gets 409 with the code `already_known` if a figure has been released, or can be worked out from the releases |
 | `POST /tables/:id/guard` | officer | Guards a table for good, even one that has releases |
 | `GET /tables/:id/exposed` | staff | Lists the confidential figures that a lone business can already work out from the releases, each `by` the first that can |
-| `DELETE /tables/:id` | statistician | Deletes one that has no release, and its drafts |
+| `DELETE /tables/:id` | statistician | Deletes one that has no release, and its drafts. If it has gained a mark or a guard since its load, this gets 409 with the code `has_safeguards`, unless you add `?discard=true` |
 | `POST /drafts` | statistician | Drafts `{table_id, title, regions, industries}`. Leave out a list to have all |
 | `GET /drafts`, `GET /drafts/:id` | staff | Lists drafts, or shows one's public sheet, its `revision`, the reason for each blank and its table's `separate_from` and `guarded` |
 | `GET /drafts/:id/leaks` | staff | Lists the confidential figures that a reader could work out as `leaks`, and those that only a lone business could as `inside_leaks` |
@@ -185,6 +185,8 @@ tables that share figures (Limits, above).
   that those, and no others, are left out of both lists. The slow reader finds them from the counts.
 - That a load or an officer guards a table, and that an approval or a protection that has already
   begun doesn't miss a guard. The tests hold each one up while the guard arrives.
+- That a table isn't deleted with a mark or a guard that it has gained, unless those are discarded.
+  The tests draw its history, and race the deletion with each.
 - That a load is compared with every other table, even one that arrives at the same moment, and that
   a refusal names the lowest id. Random corrections and extracts are loaded beside a slow model.
 - That `separate_from` is checked and shown, and that tables from before it, marks and guards still

@@ -1221,7 +1221,7 @@ test "later marks outlast a restart, leave other tables alone and go with their 
     start([])
     expect marks_of(sam) == "UK/Farming South/Mining" and marks_of(sam, 2) == ""
     expect ids.map(id => revision_of(sam, id)) == [2, 1]
-    expect sam.delete("/tables/1").status() == 204
+    expect sam.delete("/tables/1?discard=true").status() == 204
   })
 }
 
@@ -1305,7 +1305,7 @@ test "a mark that's repeated under its key lists the marks as they are now" {
     retrying = sam.with_header("idempotency-key", "k")
     expect mark(retrying, "York/All").status() == 200 and mark(sam, "UK/All").status() == 200
     expect cell_list(mark(retrying, "York/All"), "marked") == "UK/All York/All"
-    expect sam.delete("/tables/1").status() == 204
+    expect sam.delete("/tables/1?discard=true").status() == 204
     expect mark(retrying, "York/All").text_at("code") == "already_done"
   })
 }
@@ -1944,6 +1944,7 @@ test "each route refuses everyone that it isn't for" {
       expect protect(client, 1).status() == status
       expect client.delete("/drafts/1").status() == status
       expect client.delete("/tables/1").status() == status
+      expect client.delete("/tables/1?discard=true").status() == status
     }
 
     expect [sam, admin(), anonymous()].map(client => approve(client, 1).status()) == [403, 403, 401]

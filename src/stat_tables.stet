@@ -226,12 +226,45 @@ pub fn is_guarded(edit tx: Tx, insider: Insider, id: Int) -> Bool {
   tx.one<Int>("select table_id from {access.guards(insider)} where table_id = {id}") is not none
 }
 
-fn remove(statistician: Statistician, edit tx: Tx, id: Int) {
+// In a query, a Bool would also take other words for true.
+type TrueOrFalse = Text where it == "true" or it == "false", "must be true or false"
+
+data Removal is http.Query { discard: TrueOrFalse = "false" }
+
+// A mark or a guard reads the table that this deletes, and this reads what they add, so if they
+// overlap, one is run again and sees the other.
+fn remove(statistician: Statistician, edit tx: Tx, id: Int, removal: Removal) {
   if count_releases(edit tx, statistician.insider, id) > 0 {
     fail error.conflict("a table that has a release has to be kept", code: "has_releases")
   }
 
+  if removal.discard != "true" { check_nothing_gained(edit tx, statistician.insider, id) }
   tx.must_change("delete from {access.writable_tables(statistician)} where id = {id}")
+}
+
+// Fails with a 409 if the table has a mark or a guard that loading it again wouldn't bring back.
+fn check_nothing_gained(edit tx: Tx, insider: Insider, id: Int) {
+  has_mark = not read_later_marks(edit tx, insider, id).is_empty()
+  gained: Literal = match (has_mark, is_guarded_since_load(edit tx, insider, id)) {
+    (true, true) => "gained a mark and become guarded"
+    (true, false) => "gained a mark"
+    (false, true) => "become guarded"
+    (false, false) => return
+  }
+
+  fail error.conflict(
+    "the table has {gained} since it was loaded, so deleting it takes discard=true",
+    code: "has_safeguards",
+  )
+}
+
+// A load's guard is by its statistician, and any other is by an officer.
+fn is_guarded_since_load(edit tx: Tx, insider: Insider, id: Int) -> Bool {
+  found = tx.one<Int>("""
+    select table_id from {access.guards(insider)} join {access.tables(insider)} on id = table_id
+    where id = {id} and guarded_by <> loaded_by
+    """)
+  found is not none
 }
 
 pub fn count_releases(edit tx: Tx, insider: Insider, id: Int) -> Int {
