@@ -119,6 +119,60 @@ test "only an admin hands out tokens, and a new token ends the last one" {
   })
 }
 
+// Restarts the server with another ADMIN_TOKEN, and returns the admin who has that.
+fn change_admin_token() -> TestClient {
+  token = "the admin's next token for tests"
+  Keys.put("ADMIN_TOKEN", token.bytes)
+  start([])
+  with_token("next admin", token)
+}
+
+test "only the current ADMIN_TOKEN signs in as account 1, and other tokens outlast a change" {
+  with_server(() => {
+    sam = hire("sam", :statistician)
+    for client in [admin(), hire("ada", :admin)] {
+      reply = client.post("/accounts/1/token", "")
+      expect reply.status() == 409 and reply.text_at("code") == "uses_admin_token"
+    }
+
+    expect sam.post("/accounts/1/token", "").status() == 403
+    next = change_admin_token()
+    expect admin().get("/accounts").status() == 401 and next.get("/accounts").status() == 200
+    expect sam.get("/tables").status() == 200
+  })
+}
+
+test "a token that an older build issued for account 1 stops working, and no other does" {
+  old_tokens: Sql = `
+    insert into account (name, role) values ('Ada', 'admin');
+    update account set token_hash = sha256(convert_to('the old token of ' || id, 'utf8'))
+    `
+  test_db.run(main, database.Migrations.steps[..19], inserts: [old_tokens], () => {
+    statuses = [1, 2].map(id => {
+      holder = with_token("account {id}", "the old token of {id}")
+      holder.post("/accounts", `{"name":"Tom","role":"statistician"}`).status()
+    })
+
+    expect statuses == [401, 201]
+  })
+}
+
+test "an admin, and nobody else, can list the accounts, without their tokens" {
+  with_server(() => {
+    (sam, olga) = (hire("Sam", :statistician), hire("Olga", :officer))
+    first_two = `{"id":1,"name":"admin","role":"admin"},{"id":2,"name":"Sam","role":"statistician"}`
+    third = `{"id":3,"name":"Olga","role":"officer"}`
+    expect admin().get("/accounts").json_at("items") == "[{first_two},{third}]"
+
+    page = admin().get("/accounts?limit=2")
+    expect page.json_at("items") == "[{first_two}]"
+    expect admin().get("/accounts?limit=2&after={page.text_at("next")}").json_at("items")
+      == "[{third}]"
+    expect [anonymous(), sam, olga, hire("Ada", :admin)].map(one => one.get("/accounts").status())
+      == [401, 403, 403, 200]
+  })
+}
+
 // ## Tables
 
 test "a loaded table has its totals, and outlasts a restart" {
