@@ -173,6 +173,60 @@ test "an admin, and nobody else, can list the accounts, without their tokens" {
   })
 }
 
+// Adds accounts and issues tokens at random, as any admin that the thief has become so far. Returns
+// every token that they've had.
+fn steal_at_random(edit rng: random.Rng) -> List<TestClient> {
+  var stolen: List<TestClient> = [admin()]
+  for turn in 0..20 {
+    (thief, role) = (stolen[rng.below(stolen.size)], Role.all[rng.below(Role.all.size)])
+    _ = thief.post("/accounts", json.object().text("name", "Tom").text("role", role.name).finish())
+    reply = thief.post("/accounts/{1 + rng.below(6)}/token", "")
+    if reply.status() == 201 {
+      stolen.push(with_token("thief {turn}", reply.text_at("token")))
+    }
+  }
+
+  stolen
+}
+
+fn account_ids(client: TestClient) -> List<Int> {
+  var ids = List<Int>(), after = ""
+  loop {
+    page = client.get("/accounts?limit=3&after={after}")
+    ids += List.filled_by(page.int_at("items.size"), at => page.int_at("items.{at}.id"))
+    after = json.parse(page.body).at("next").opt_text() else return ids
+  }
+}
+
+test "whatever a thief did with ADMIN_TOKEN, the steps in README.md shut them out" (seed: u32) {
+  set_time_limit(5m)
+  with_server(() => {
+    _ = (hire("sam", :statistician), hire("olga", :officer))
+    var rng = random.new(seed)
+    stolen = steal_at_random(edit rng)
+
+    next = change_admin_token()
+    for id in account_ids(next).filter(id => id != 1) {
+      expect next.post("/accounts/{id}/token", "").status() == 201
+    }
+
+    for thief in stolen { expect thief.get("/tables").status() == 401 }
+  })
+}
+
+test "the database refuses to keep a token for account 1" {
+  with_server(() => {
+    _ = hire("ada", :admin)
+    with db.Pool = db.new_pool(), db.Db = test_db.of_scene() {
+      expect db.execute("update account set token_hash = 'one' where id = 1") fails error.Error {
+        ..,
+      }
+
+      expect db.execute("update account set token_hash = 'two' where id = 2") == 1
+    }
+  })
+}
+
 // ## Tables
 
 test "a loaded table has its totals, and outlasts a restart" {
