@@ -31,6 +31,8 @@
 10. No mark is lifted, or lost by a restart or by two requests that arrive at once.
 11. A mark or a guard that was added since the load only goes when its table is deleted with
     `discard=true`, even if it and the deletion arrive at once.
+12. Only the current `ADMIN_TOKEN` signs in as account 1.
+13. Only an admin sees the accounts, and the list never shows a token or its hash.
 
 ## Other rules
 - A figure is confidential, at any level, if it has at least one business and fewer than its table's
@@ -110,5 +112,5 @@
 - An approved draft is gone, and only its release remains.
 - All statisticians share all tables and drafts. An admin can't read them, but is trusted, since an
   admin can issue a token for any account.
-- `ADMIN_TOKEN` is account 1, which can be issued a token as well. That doesn't end `ADMIN_TOKEN`,
-  and changing `ADMIN_TOKEN` doesn't end an issued token.
+- Issuing a token to account 1 gets 409 `uses_admin_token`, and one that an older build issued to it
+  doesn't work. Changing `ADMIN_TOKEN` doesn't end any other account's token.

@@ -47,6 +47,19 @@ When upgrading from a build that lacks marks, later marks or guards, stop every 
 marks a figure, or loads or guards a table, since it would ignore those. An old build won't start once
 the new one has run. Tables that were already loaded aren't guarded until an officer guards them.
 
+## If an admin's token is stolen
+The thief may have added accounts, and issued a token for any account but the first. Those tokens
+outlast a change of `ADMIN_TOKEN`, so take all of these steps.
+
+1. Stop every copy of the service. Start one with a new `ADMIN_TOKEN`, where only you can reach it.
+   Otherwise an admin that the thief added could undo the next two steps as you take them.
+2. List the accounts with `GET /accounts`, following `next` to the last page.
+3. Issue a new token for every account but the first, which ends its old one. Give each member of staff
+   theirs. Throw away the token of any account that you don't know, so that nobody can sign in as it.
+4. Start the other copies, with the new `ADMIN_TOKEN`.
+5. Have staff check `GET /approvals`, the tables and the drafts for anything that they didn't do or that
+   has gone. Take it that the thief has read every confidential figure.
+
 ## Routes
 *Staff* are statisticians and officers. A list takes `limit`, and `after` with the last reply's
 `next`. A write that's repeated with the same `Idempotency-Key` header is done once, except that
@@ -55,7 +68,8 @@ each request for a token gets a new one.
 | Route | Who | What it does |
 |-|-|-|
 | `POST /accounts` | admin | Adds `{name, role}`, where the role is `statistician`, `officer` or `admin` |
-| `POST /accounts/:id/token` | admin | Issues a token, and ends the last one |
+| `GET /accounts` | admin | Lists every account as `{id, name, role}`, by id |
+| `POST /accounts/:id/token` | admin | Issues a token, and ends the last one. Account 1 gets 409 with the code `uses_admin_token`, since only `ADMIN_TOKEN` signs in as that |
 | `POST /tables` | statistician | Loads a table like examples/turnover.json, or gets 409 with the code `name_taken` or `already_loaded`. `separate_from` lists the ids of tables that it may resemble, `"confidential": true` marks a figure, and `"guarded": false` leaves the table unguarded |
 | `GET /tables`, `GET /tables/:id` | staff | Lists tables, or shows one with all its figures, its `marked` cells, its `separate_from` and whether it's `guarded` |
 | `POST /tables/:id/marks` | statistician | Marks `{cells: [{region, industry}]}` as confidential for good, and lists all of the table's `marked` cells. A new mark moves each of its drafts up one revision. Gets 409 with the code `already_known` if a figure has been released, or can be worked out from the releases |
@@ -172,6 +186,7 @@ tables that share figures (Limits, above).
   their own draft. A guard or a mark only goes when its table is deleted. The database also refuses a
   release whose number is taken, which stops an approval that missed an earlier release, or that raced
   with one.
+- The database never keeps a token for account 1.
 
 **Only tested**
 - Saving and reading back. Random tables, with various minimums and marks, go through overlapping
@@ -193,6 +208,8 @@ tables that share figures (Limits, above).
   open.
 - That a valid table or draft is accepted, that the blanks are the small ones, and a step's wording
   and the sources that it names.
+- That changing `ADMIN_TOKEN` and then giving every account a new token shuts out a thief, who has
+  added accounts and issued tokens at random, and that the list of accounts shows no token.
 - Who may call each route. A stranger and an admin get the same replies from two servers whose
   withheld figures, counts, marks, guards and `separate_from` differ, and can't tell that there's a
   draft. Times, and how long a reply takes, aren't compared.

@@ -129,5 +129,14 @@ pub Migrations is db.Schema {
       "later_marks",
       "not exists (select 1 from stat_table where id = old.table_id)",
     ),
+    // Only ADMIN_TOKEN signs in as account 1, so that changing it shuts out whoever had it.
+    db.step(
+      "end_first_account_token",
+      """
+        alter table account
+          add constraint uses_admin_token check (id <> 1 or token_hash is null) not valid;
+        update account set token_hash = null where id = 1
+        """,
+    ),
   ]
 }

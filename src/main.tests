@@ -214,15 +214,16 @@ test "whatever a thief did with ADMIN_TOKEN, the steps in README.md shut them ou
   })
 }
 
+fn give_token(id: Int) -> Int {
+  db.execute("update account set token_hash = 'x' where id = {id}")
+}
+
 test "the database refuses to keep a token for account 1" {
   with_server(() => {
     _ = hire("ada", :admin)
     with db.Pool = db.new_pool(), db.Db = test_db.of_scene() {
-      expect db.execute("update account set token_hash = 'one' where id = 1") fails error.Error {
-        ..,
-      }
-
-      expect db.execute("update account set token_hash = 'two' where id = 2") == 1
+      expect give_token(1) fails error.Error { .. }
+      expect give_token(2) == 1
     }
   })
 }
@@ -2186,6 +2187,9 @@ fn set_up_office(name: Str) -> Customer {
   _ = set_blanks(sam, second, "York/Retail")
   _ = mark(sam, "South/Farming")
   _ = approve(olga, first, protect(sam, first).int_at("revision"))
+
+  // Without an example, the search would spend most of its time looking for a way to list these.
+  _ = admin().get("/accounts")
   Customer { people: [sam, olga] }
 }
 
