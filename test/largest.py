@@ -16,7 +16,7 @@ def call(token, method, path, body=None, expected=(200, 201, 204)):
     request = urllib.request.Request(
         os.environ["URL"] + path,
         method=method,
-        data=None if body is None else json.dumps(body).encode(),
+        data=body if body is None or isinstance(body, bytes) else json.dumps(body).encode(),
         headers={"content-type": "application/json"}
         | ({"authorization": f"Bearer {token}"} if token else {}),
     )
