@@ -1,5 +1,7 @@
 #!/usr/bin/env python3
 """The largest requests, filled with one short item, since those take the most memory for their size."""
+import json
+
 from largest import new_draft, serving
 from lone import call
 
@@ -26,8 +28,43 @@ def repeat_a_region(sam):
     assert len(call(sam, "GET", "/drafts")["items"]) == 1
 
 
-with serving() as (statistician, officer):
-    figure = {"region": "B", "industry": "B", "value": 5, "businesses": 9}
-    table = {"name": "Flat", "min_businesses": 3, "regions": flat(), "industries": flat(), "figures": [figure]}
-    repeat_a_blank(statistician, new_draft(statistician, call(statistician, "POST", "/tables", table)["id"]))
+def fill_every_list(sam, draft):
+    """Each list that a large request has is filled to the limit, with its shortest good item and with a bad one."""
+    total, cell = {"code": "A", "name": "A"}, {"region": "B", "industry": "B"}
+    figure = {"region": "A", "industry": "A", "value": 0, "businesses": 0}
+    table = {"name": "t", "min_businesses": 2, "regions": [total], "industries": [total], "figures": []}
+    for method, path, limit, rest, field, item, status in [
+        ("POST", "/tables", 64 << 20, table, "regions", total, 400),
+        ("POST", "/tables", 64 << 20, table, "industries", total, 400),
+        ("POST", "/tables", 64 << 20, table, "figures", figure, 400),
+        ("POST", "/tables", 64 << 20, table, "separate_from", 1, 400),
+        ("POST", "/drafts", 4 << 20, {"table_id": 1, "title": "t"}, "regions", "B", 400),
+        ("POST", "/drafts", 4 << 20, {"table_id": 1, "title": "t"}, "industries", "B", 400),
+        ("PUT", draft + "/blanks", 64 << 20, {}, "cells", cell, 200),
+        ("POST", "/tables/1/marks", 64 << 20, {}, "cells", cell, 200),
+    ]:
+        print(f"## {field}")
+        before, after = json.dumps(rest | {field: "HERE"}).split('"HERE"')
+        for text, expected in [(json.dumps(item, separators=",:"), status), ("{}", 400)]:
+            count = (limit - len(before + after) - 1) // len(text + ",")
+            call(sam, method, path, repeated(before, text, count, after), [expected])
+        call(sam, method, path, repeated(before, text, count + 1, after), [413])
+
+
+def draft_the_longest_codes(sam):
+    """JSON takes twelve bytes for each character of these, so this is the largest valid draft."""
+    codes = [chr(0x10000 + at) * 40 for at in range(5000)]
+    tree = [{"code": code, "name": "n", "parent": codes[0] if at else None} for at, code in enumerate(codes)]
+    body = {"name": "Long", "min_businesses": 2, "regions": tree, "industries": tree[:50], "figures": []}
+    table = call(sam, "POST", "/tables", body)["id"]
+    call(sam, "POST", "/drafts", {"table_id": table, "title": codes[0] * 5, "regions": codes, "industries": codes[:50]})
+
+
+with serving() as (statistician, _):
+    one_figure = [{"region": "B", "industry": "B", "value": 5, "businesses": 9}]
+    loaded = {"name": "Flat", "min_businesses": 3, "regions": flat(), "industries": flat(), "figures": one_figure}
+    everything = new_draft(statistician, call(statistician, "POST", "/tables", loaded)["id"])
+    repeat_a_blank(statistician, everything)
     repeat_a_region(statistician)
+    fill_every_list(statistician, everything)
+    draft_the_longest_codes(statistician)
