@@ -63,7 +63,8 @@
   has at most a billion businesses. No two tables have the same name.
 - A code has at most 40 characters, and a table's or category's name or a title 200. A request to
   load a table, set blanks or add marks has at most 64 MiB, which the largest table can exceed if its
-  codes are long and aren't ASCII.
+  codes are long and aren't ASCII. A request for a new draft has at most 4 MiB, which every valid one
+  fits unless it's padded with spaces. A larger request gets 413.
 - A table gets 409 `already_loaded` if it's a copy of another: they have the same overall total and
   count of businesses, and all the finest figures of one are in the other, under the same codes.
   Names, order, grouping, marks and the minimum make no difference. A table with no businesses is no

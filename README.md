@@ -76,7 +76,7 @@ each request for a token gets a new one.
 | `POST /tables/:id/guard` | officer | Guards a table for good, even one that has releases |
 | `GET /tables/:id/exposed` | staff | Lists the confidential figures that a lone business can already work out from the releases, each `by` the first that can |
 | `DELETE /tables/:id` | statistician | Deletes one that has no release, and its drafts. If it has gained a mark or a guard since its load, this gets 409 with the code `has_safeguards`, unless you add `?discard=true` |
-| `POST /drafts` | statistician | Drafts `{table_id, title, regions, industries}`. Leave out a list to have all |
+| `POST /drafts` | statistician | Drafts `{table_id, title, regions, industries}`. Leave out a list to have all. A body over 4 MiB gets 413 |
 | `GET /drafts`, `GET /drafts/:id` | staff | Lists drafts, or shows one's public sheet, its `revision`, the reason for each blank and its table's `separate_from` and `guarded` |
 | `GET /drafts/:id/leaks` | staff | Lists the confidential figures that a reader could work out as `leaks`, and those that only a lone business could as `inside_leaks` |
 | `GET /drafts/:id/steps?region=&industry=` | staff | Shows how, with the source of every figure that's used. Add `by_region` and `by_industry` to see how that lone business would |
@@ -221,4 +221,4 @@ tables that share figures (Limits, above).
   load would run out of its 30 seconds. test/lone.py has 20,000 lone businesses in 250,000 cells,
   and plays each of them against the releases. It allows ten seconds for a request, and each has
   taken under one. test/marks.py marks all but one of 250,000 cells in a request of 64 MiB, which has
-  taken about a second.
+  taken about a second. test/repeats.py fills each list of each large request with its shortest item.

@@ -21,8 +21,10 @@ pub fn add_routes(edit router: http.Router<Text>) {
   router.read("GET /drafts", list)
   router.query("GET /drafts/:id", show)
   router.change("DELETE /drafts/:id", remove)
-  router.with(http.Options { max_body: 64 << 20 }, group => {
-    group.change("POST /drafts", add)
+
+  // The largest valid draft has 5,050 codes, which JSON can write in 2.5 MB.
+  router.with(http.Options { max_body: 4 << 20 }, group => group.change("POST /drafts", add))
+  router.with(stat_tables.large_request, group => {
     group.change("PUT /drafts/:id/blanks", set_blanks)
   })
 }

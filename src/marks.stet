@@ -11,8 +11,7 @@ import ./marking
 import ./stat_tables
 
 pub fn add_routes(edit router: http.Router<Text>) {
-  // With short codes, the largest body has two million cells.
-  router.with(http.Options { max_body: 64 << 20, memory: 1 << 30 }, group => {
+  router.with(stat_tables.large_request, group => {
     // The reply can be too large to keep for a repeat, so it's made afresh each time.
     group.change_then("POST /tables/:id/marks", add, list)
   })

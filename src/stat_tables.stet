@@ -13,11 +13,12 @@ import ./access { Insider, Officer, Statistician }
 import ./classification { Category, Classification, Name, invalid }
 import ./grid { CellName, Given, Grid, MinBusinesses }
 
-pub fn add_routes(edit router: http.Router<Text>) {
-  router.with(http.Options { max_body: 64 << 20 }, group => {
-    group.change_after("POST /tables", prepare, load)
-  })
+// For a request that may name every cell. If its items are short, it can hold millions of them, and
+// they take many times its size in memory.
+pub const large_request = http.Options { max_body: 64 << 20, memory: 1 << 30 }
 
+pub fn add_routes(edit router: http.Router<Text>) {
+  router.with(large_request, group => group.change_after("POST /tables", prepare, load))
   router.read("GET /tables", list)
   router.query("GET /tables/:id", show)
   router.change("POST /tables/:id/guard", guard)
