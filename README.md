@@ -92,6 +92,13 @@ each request for a token gets a new one.
 - **Tables that share figures.** Chains are followed within one table, so a table that resembles a
   loaded one is refused. A correction that changes half of the figures or more, or is wrongly
   declared separate, isn't caught, and tables that were already loaded aren't compared with each other.
+  A mark covers only its own table.
+- **The same survey in another form gives secrets away.** It may not be taken for a near copy if it's
+  regrouped into broader categories, copied under other codes, or has its regions and industries
+  swapped. Release the sample's North, load it again with Retail and Farming added together, and York
+  is approved as `920, 90, 830`, so Hull/Mining is 160 - 90 = 70. **Load a survey once, with its broader
+  groups as levels,** such as an Other that has Retail and Farming under it, and draft the levels that
+  you want. York is then protected as `920, blank, blank`.
 - **Businesses that pool what they know, or that share a finest cell,** aren't guarded against. So
   one of two businesses in a cell may still learn the other's figure, and a firm that's alone in two
   cells counts as two businesses. A guard can't take back what's already exposed.

@@ -544,6 +544,23 @@ test "an extract doesn't get around a table's releases, nor a table around an ex
   })
 }
 
+test "broader groups that are levels of one table are protected from its finer releases" {
+  with_server(() => {
+    (sam, olga) = (hire("sam", :statistician), hire("olga", :officer))
+    levels = categories("All Mining<All Other<All Retail<Other Farming<Other")
+    body = table_body("Turnover")
+      .replace(json.encode(categories(samples.industries)), json.encode(levels))
+    expect sam.post("/tables", body).status() == 201
+    expect approve(olga, add_part(sam, "North", "All Mining Retail Farming")).status() == 201
+    expect anonymous().get("/releases/1").json_at("sheet.figures") == "[[1530,160,1300,70]]"
+
+    york = add_part(sam, "York", "All Mining Other")
+    expect figures_of(olga, york) == "[[920,90,830]]" and leaks_of(olga, york) == "Hull/Mining"
+    expect approve(olga, york, protect(sam, york).int_at("revision")).status() == 201
+    expect anonymous().get("/releases/2").json_at("sheet.figures") == "[[920,null,null]]"
+  })
+}
+
 // The sample, with 1 added to each of its first values.
 fn corrected(count: Int) -> List<Given> {
   var figures = samples.figures()
