@@ -1,16 +1,5 @@
 # Notes
 
-## Open questions for the owner
-1. **What should happen to a request to mark a figure that's already out?** The ticket would mark any
-   figure that has businesses. But marking one that a release shows would break rule 1, and either
-   rule 3 or rule 9. Marking one that follows from the releases would break rule 1. No blank could
-   mend either, so the table could never have another release. For now such a request gets 409
-   `already_known`, and marks nothing. The figure stays an ordinary one, which a later release may show.
-2. **And one that only a lone business can already work out?** For now it's marked, even on a guarded
-   table, and is then listed as exposed. Refusing would take nothing back from that business, and would
-   leave the figure open to everyone else. So rule 8 is read as covering a figure from when it becomes
-   confidential. The reply doesn't warn of this, so look at `exposed` before answering the business.
-
 ## Rules that must always hold
 1. Nobody can work out a confidential figure, whether it's marked or has too few businesses, from
    its table's approved releases, taken together, by repeatedly solving totals that have one unknown.
@@ -25,7 +14,8 @@
 7. No table is loaded beside one that it resembles, unless it was declared separate from it, even if
    both arrive at once. None is ever loaded beside a copy.
 8. Once a table is guarded, no release lets a lone business work out a confidential figure, other than
-   its own, that it couldn't before, even if the guard and the approval arrive at once.
+   its own, that it couldn't before, even if the guard and the approval arrive at once. This covers a
+   figure from when it becomes confidential.
 9. Once a request to mark a figure has succeeded, no later release shows that figure, even if the
    request and an approval arrive at once.
 10. No mark is lifted, or lost by a restart or by two requests that arrive at once.
@@ -46,7 +36,10 @@
   blanks. Otherwise nothing changes.
 - A request to mark gets 400 for its first cell that isn't in the table or has no businesses. If it has
   none of those, it gets 409 `already_known` for the first that a release shows, or that anyone can work
-  out from the releases. `field` names that cell, and nothing is marked.
+  out from the releases. `field` names that cell, and nothing is marked. That figure stays an ordinary
+  one, which a later release may show.
+- A figure that only a lone business can already work out can be marked, even on a guarded table, and
+  is then listed as exposed. The reply doesn't warn of that.
 - A request to mark that's repeated under its `Idempotency-Key` lists the marks as they are now, or gets
   409 `already_done` if the table has been deleted.
 - A blank's reason is `confidential` if it has too few businesses, or else `marked` if it's marked,
@@ -101,6 +94,8 @@
   `discard=false` is the same as leaving it out, and any other value gets 400 before either 409.
 - On a guarded table, approval refuses a draft that has an inside leak, and protection removes those
   too. What's already exposed stops neither. On other tables, both ignore inside leaks.
+- Listing leaks or what's exposed, protection and approval each have to take under ten seconds on a
+  table of up to eight levels each way, even a sparse one that was guarded after a release.
 - Protection keeps the blanks that are there. It then shows every figure that it safely can, largest
   first and ignoring signs, so it prefers several small blanks to one larger one. Among equal
   figures, it keeps the one whose region, and then industry, is listed first in the table.

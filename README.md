@@ -44,8 +44,10 @@ then give it away:
     # "figures":[[920,null,800,null]]
 
 When upgrading from a build that lacks marks, later marks or guards, stop every old copy before anyone
-marks a figure, or loads or guards a table, since it would ignore those. An old build won't start once
+marks a figure, or loads or guards a table, since it would ignore those. Such a build won't start once
 the new one has run. Tables that were already loaded aren't guarded until an officer guards them.
+Stop any copy that lacks `discard` too, since it would delete a table with its marks and its guard.
+A token that an older build issued for account 1 stops working at the upgrade.
 
 ## If an admin's token is stolen
 The thief may have added accounts, and issued a token for any account but the first. Those tokens
@@ -117,12 +119,13 @@ each request for a token gets a new one.
 - **A blank that's set by hand isn't protected.** It may be worked out with no warning, and the next
   draft shows it. To keep a figure secret, mark it.
 - **A mark can't take a figure back.** One that a release shows, or that anyone can work out from the
-  releases, can't be marked. One that only a lone business can work out can, and is then exposed.
-- **Very deep, nearly empty tables.** Each lone business's chains are followed separately, so it's
-  slow if most of them run through most of a table. With 250 levels each way, and nothing but 1,250
-  lone businesses, listing inside leaks or what's exposed took up to 21 seconds, and protection
-  under a guard ran out of its 30. Tables of up to 8 levels each way, full or nearly empty, took
-  under one.
+  releases, can't be marked. A figure whose mark was refused may be shown in a later release, with no
+  warning to the officer. One that only a lone business can work out can be marked, and is then exposed.
+- **Very deep, nearly empty tables.** Lone businesses that can work out each other's cells are followed
+  as one. If many others each have their own chains through most of a table, listing inside leaks or
+  what's exposed, and protection and approval under a guard, can run out of time or memory. Random
+  tables of up to 8 levels each way, full or nearly empty, have taken under a second. So did one with
+  250 levels each way and nothing but 1,250 lone businesses, but no time is promised past 8 levels.
 
 ## What's proved, and what's tested
 The proofs are about a reader who knows which cells have no businesses, and who solves one total with
@@ -183,8 +186,7 @@ tables that share figures (Limits, above).
   rest on that.
 - They end at the values, and don't cover the JSON, or the handlers that take values from a request
   and then save them or put them in a reply, except as said above.
-- They're about requests that finish. That none panics, or runs out of time or memory, is only tested,
-  and a safe draft of a large, sparse table can run out of time at every approval (REVIEWS.md).
+- They're about requests that finish. That none panics, or runs out of time or memory, is only tested.
 
 **Checked as it runs**
 - On every load, each given figure is compared with its cell once the totals have been added up, and
@@ -227,5 +229,7 @@ tables that share figures (Limits, above).
   that one takes under ten seconds beside fifty of those. Beside some 400 to 600, by that rate, any
   load would run out of its 30 seconds. test/lone.py has 20,000 lone businesses in 250,000 cells,
   and plays each of them against the releases. It allows ten seconds for a request, and each has
-  taken under one. test/marks.py marks all but one of 250,000 cells in a request of 64 MiB, which has
-  taken about a second. test/repeats.py fills each list of each large request with its shortest item.
+  taken under one. test/sparse.py and test/guarded_late.py allow the same on sparse tables that are
+  guarded after a release, where lone businesses' chains run through most of the blanks. test/marks.py
+  marks all but one of 250,000 cells in a request of 64 MiB, which has taken about a second.
+  test/repeats.py fills each list of each large request to its limit, with its shortest item.
