@@ -176,18 +176,6 @@ proof fn others_stay_held(
   }
 
   claim is_held_but_for(woken, business, totals, after, gains, watchers)
-
-  prove every total: Size {
-    if not woken.has(Stake { business, total }) {
-      is_held(Stake { business, total }, totals, after, gains, watchers)
-    }
-  } by {
-    prove every cell: Size {
-      if watches(Stake { business, total }, cell, watchers) {
-        is_in(after, cell) == is_in(before, cell)
-      }
-    }
-  }
 }
 
 proof fn same_gains(
