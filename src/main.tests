@@ -12,7 +12,11 @@ import server/scenarios { Reply, TestClient, anonymous, as_user, kill, start }
 import server/test_db
 import ./explanation { Working }
 import ./grid { CellName, Figure, Given }
-import ./samples { categories, counting, figure, marking, table_a }
+import ./samples { categories, corrected, counting, figure, lone_miner, marking }
+import ./scenes/loads {
+  NewTable, extract, load, load_as_separate, load_with, near_copy, table_ids, unguarded_lone_miner,
+  wages,
+}
 import ./sheet { Sheet }
 import ./slow_reader {
   Place, Reader, Upload, World, as_categories, pairs, place_named, random_subset,
@@ -40,44 +44,20 @@ fn hire(name: Str, role: Role) -> TestClient {
   with_token(name, admin().post("/accounts/{id}/token", "").text_at("token"))
 }
 
-fn table_body(
-  name: Str,
-  figures: List<Given> = samples.figures(),
-  min_businesses: Int = 3,
-  regions: Str = samples.regions,
-) -> Text {
-  json.object()
-    .put("name", name)
-    .put("min_businesses", min_businesses)
-    .put("regions", categories(regions))
-    .put("industries", categories(samples.industries))
-    .put("figures", figures)
-    .finish()
+// Runs the scene with a statistician and an officer, who are accounts 2 and 3.
+fn with_staff(scene: fn(TestClient, TestClient)) {
+  with_server(() => scene(hire("sam", :statistician), hire("olga", :officer)))
 }
 
-// Adds `separate_from` to a table's body.
-fn separate(body: Str, ids: [Int]) -> Text {
-  `{"separate_from":` + "{json.encode(ids)},{body[1..]}"
-}
-
-fn unguarded(body: Str) -> Text { `{"guarded":false,` + body[1..] }
-
-fn table_ids(client: TestClient) -> List<Int> {
-  listed = client.get("/tables")
-  List.filled_by(listed.int_at("items.size"), at => listed.int_at("items.{at}.id"))
-}
-
-// Loads the sample with one figure changed, as different data from every table that's there.
-fn load_other(sam: TestClient, name: Str, south_retail: Int, min_businesses: Int = 3) -> Reply {
-  body = table_body(name, samples.figures(south_retail), min_businesses)
-  sam.post("/tables", separate(body, table_ids(sam)))
-}
-
-// Runs the scene with a statistician and an officer, once the sample is loaded as table 1.
-fn with_table(scene: fn(TestClient, TestClient)) {
-  with_server(() => {
-    (sam, olga) = (hire("sam", :statistician), hire("olga", :officer))
-    expect sam.post("/tables", table_body("Turnover")).int_at("id") == 1
+// The same, once this is loaded as table 1.
+fn with_table(
+  table: NewTable = NewTable {},
+  confidential_cells: Int = 1,
+  scene: fn(TestClient, TestClient),
+) {
+  with_staff((sam, olga) => {
+    loaded = load(sam, table)
+    expect loaded.int_at("id") == 1 and loaded.int_at("confidential_cells") == confidential_cells
     scene(sam, olga)
   })
 }
@@ -232,7 +212,7 @@ test "the database refuses to keep a token for account 1" {
 
 test "a loaded table has its totals, and outlasts a restart" {
   with_table((sam, olga) => {
-    expect load_other(sam, "Wages", 1).int_at("confidential_cells") == 1
+    expect load_as_separate(sam, near_copy("Wages", 1)).int_at("confidential_cells") == 1
     kill()
     start([])
     expect olga.get("/tables").text_at("items.1.name") == "Wages"
@@ -245,14 +225,18 @@ test "a loaded table has its totals, and outlasts a restart" {
 
 test "a bad table is refused, and the reply says where" {
   with_table((sam, _) => {
-    expect sam.post("/tables", table_body("Turnover")).text_at("code") == "name_taken"
-    wrong_total = sam.post("/tables", table_body("Wages", [figure("UK", "All", 1)]))
+    expect load(sam, NewTable {}).text_at("code") == "name_taken"
+    wrong_total = load(sam, NewTable { name: "Wages", figures: [figure("UK", "All", 1)] })
     expect wrong_total.status() == 400 and wrong_total.text_at("field") == "figures[0]"
-    for (good, bad) in [(":70,", ":70.5,"), (`ses":2`, `ses":-2`), (`ses":3`, `ses":1`)] {
-      expect sam.post("/tables", table_body("Wages").replace(good, bad)).status() == 400
+    for (path, bad) in [
+      ("figures.0.value", "70.5"),
+      ("figures.0.businesses", "-2"),
+      ("min_businesses", "1"),
+    ] {
+      expect load_with(sam, NewTable { name: "Wages" }, path, bad).status() == 400
     }
 
-    expect sam.post("/tables", table_body("a\u{0}b")).status() == 400
+    expect load(sam, NewTable { name: "a\u{0}b" }).status() == 400
     expect sam.get("/tables").int_at("items.size") == 1
   })
 }
@@ -267,9 +251,9 @@ test "a table that was loaded by mistake can be deleted" {
 
 test "staff see which tables one was declared separate from, even after they're deleted" {
   with_table((sam, olga) => {
-    expect load_other(sam, "Second", 2010).int_at("id") == 2
-    third = separate(table_body("Third", samples.figures(2020)), [2, 1])
-    expect sam.post("/tables", third).int_at("id") == 3
+    expect load_as_separate(sam, near_copy("Second")).int_at("id") == 2
+    third = NewTable { ..near_copy("Third", 2020), separate_from: [2, 1] }
+    expect load(sam, third).int_at("id") == 3
     for (id, expected) in [(3, "[1,2]"), (1, "[]"), (2, "[1]")] {
       draft = add_part(sam, "York", "All", table_id: id)
       expect olga.get("/drafts/{draft}").json_at("separate_from") == expected
@@ -284,17 +268,17 @@ test "staff see which tables one was declared separate from, even after they're 
 
 test "a table can only be separate from loaded tables, once each" {
   with_table((sam, _) => {
-    body = table_body("Next quarter", samples.figures(2010))
+    table = near_copy("Next quarter")
 
     // The new table would be number 2.
     for (ids, at) in [("[2]", 0), ("[99]", 0), ("[-1]", 0), ("[1,1]", 1), ("[1,0]", 1)] {
-      reply = sam.post("/tables", separate(body, json.decode<List<Int>>(ids)))
+      reply = load_with(sam, table, "separate_from", ids)
       expect reply.status() == 400 and reply.text_at("field") == "separate_from[{at}]"
     }
 
     expect table_ids(sam) == [1]
     expect sam.delete("/tables/1").status() == 204
-    expect sam.post("/tables", separate(body, [1])).status() == 400
+    expect load(sam, NewTable { ..table, separate_from: [1] }).status() == 400
   })
 }
 
@@ -347,7 +331,7 @@ test "a draft can be deleted, and goes with its table" {
 
 test "deleting a draft or a table leaves the others" {
   with_table((sam, _) => {
-    for at, name in ["Wages", "Profit"] { _ = load_other(sam, name, at) }
+    for at, name in ["Wages", "Profit"] { _ = load_as_separate(sam, near_copy(name, at)) }
     for table_id in [1, 1, 1, 2, 3] { _ = add_part(sam, "UK", "All", table_id) }
     expect sam.delete("/drafts/2").status() == 204 and sam.delete("/tables/2").status() == 204
 
@@ -494,7 +478,7 @@ test "a chain runs through every earlier release, however old" {
 
 test "one table's releases don't count as another's" {
   with_table((sam, olga) => {
-    _ = load_other(sam, "Wages", 1)
+    _ = load_as_separate(sam, near_copy("Wages", 1))
     expect approve(olga, add_part(sam, "North", "Mining", table_id: 2)).status() == 201
 
     york = add_part(sam, "York", "Mining")
@@ -509,7 +493,7 @@ test "loading a table again under another name doesn't get around its releases" 
     expect approve(olga, add_draft(sam, "North")).status() == 201
 
     // As a table of its own, the copy could release York, and so give away Hull.
-    again = sam.post("/tables", table_body("Turnover (final)"))
+    again = load(sam, NewTable { name: "Turnover (final)" })
     expect again.status() == 409 and again.text_at("code") == "already_loaded"
     expect again.text_at("error").contains("table 1")
     expect sam.get("/tables").int_at("items.size") == 1
@@ -521,36 +505,28 @@ fn expect_in_the_way(reply: Reply, id: Int) {
   expect reply.text_at("error").contains("table {id} ")
 }
 
-fn extract_body(name: Str, figures: List<Given> = samples.figures()) -> Text {
-  table_body(name, copy figures[..6], regions: samples.north)
-}
-
 test "correcting a figure doesn't get around a table's releases" {
   with_table((sam, olga) => {
     expect approve(olga, add_draft(sam, "North")).status() == 201
-    expect_in_the_way(sam.post("/tables", table_body("Corrected", samples.figures(2010))), 1)
+    expect_in_the_way(load(sam, near_copy("Corrected")), 1)
     expect table_ids(sam) == [1]
   })
 }
 
 test "an extract doesn't get around a table's releases, nor a table around an extract's" {
-  with_server(() => {
-    (sam, olga) = (hire("sam", :statistician), hire("olga", :officer))
-    (bodies, first) = ([table_body("Turnover"), extract_body("The North")], each(0, 1))
-    expect sam.post("/tables", bodies[first]).status() == 201
+  with_staff((sam, olga) => {
+    (tables, first) = ([NewTable {}, extract("The North")], each(0, 1))
+    expect load(sam, tables[first]).status() == 201
     expect approve(olga, add_draft(sam, "North")).status() == 201
-    expect_in_the_way(sam.post("/tables", bodies[1 - first]), 1)
+    expect_in_the_way(load(sam, tables[1 - first]), 1)
     expect table_ids(sam) == [1]
   })
 }
 
 test "broader groups that are levels of one table are protected from its finer releases" {
-  with_server(() => {
-    (sam, olga) = (hire("sam", :statistician), hire("olga", :officer))
+  with_staff((sam, olga) => {
     levels = categories("All Mining<All Other<All Retail<Other Farming<Other")
-    body = table_body("Turnover")
-      .replace(json.encode(categories(samples.industries)), json.encode(levels))
-    expect sam.post("/tables", body).status() == 201
+    expect load(sam, NewTable { industries: levels }).status() == 201
     expect approve(olga, add_part(sam, "North", "All Mining Retail Farming")).status() == 201
     expect anonymous().get("/releases/1").json_at("sheet.figures") == "[[1530,160,1300,70]]"
 
@@ -561,45 +537,36 @@ test "broader groups that are levels of one table are protected from its finer r
   })
 }
 
-// The sample, with 1 added to each of its first values.
-fn corrected(count: Int) -> List<Given> {
-  var figures = samples.figures()
-  for at in 0..count { figures[at].value += 1 }
-  figures
-}
-
 test "a table is refused if more than half of its figures match, and half isn't enough" {
   with_table((sam, _) => {
-    expect_in_the_way(sam.post("/tables", table_body("5 of 9", corrected(4))), 1)
-    id = sam.post("/tables", table_body("4 of 9", corrected(5))).int_at("id")
+    expect_in_the_way(load(sam, NewTable { name: "5 of 9", figures: corrected(4) }), 1)
+    id = load(sam, NewTable { name: "4 of 9", figures: corrected(5) }).int_at("id")
     expect sam.delete("/tables/{id}").status() == 204
 
-    expect_in_the_way(sam.post("/tables", extract_body("4 of 6", corrected(2))), 1)
-    expect sam.post("/tables", extract_body("3 of 6", corrected(3))).status() == 201
+    expect_in_the_way(load(sam, extract("4 of 6", corrected(2))), 1)
+    expect load(sam, extract("3 of 6", corrected(3))).status() == 201
   })
 }
 
 test "a table may resemble just those that it's declared separate from, and be a copy of none" {
   with_table((sam, _) => {
-    expect_in_the_way(sam.post("/tables", separate(table_body("Copy"), [1])), 1)
-    second = load_other(sam, "Second", 2010).int_at("id")
+    expect_in_the_way(load(sam, NewTable { name: "Copy", separate_from: [1] }), 1)
+    second = load_as_separate(sam, near_copy("Second")).int_at("id")
 
-    third = table_body("Third", samples.figures(2020))
-    expect_in_the_way(sam.post("/tables", third), 1)
-    expect_in_the_way(sam.post("/tables", separate(third, [second])), 1)
-    expect_in_the_way(sam.post("/tables", separate(third, [1])), second)
-    id = sam.post("/tables", separate(third, [second, 1])).int_at("id")
+    third = near_copy("Third", 2020)
+    expect_in_the_way(load(sam, third), 1)
+    expect_in_the_way(load(sam, NewTable { ..third, separate_from: [second] }), 1)
+    expect_in_the_way(load(sam, NewTable { ..third, separate_from: [1] }), second)
+    id = load(sam, NewTable { ..third, separate_from: [second, 1] }).int_at("id")
     expect sam.get("/tables/{id}").json_at("separate_from") == "[1,{second}]"
 
     // All of its figures match, but its overall total differs, so it's no copy.
-    expect sam.post("/tables", separate(extract_body("The North"), table_ids(sam))).status() == 201
+    expect load_as_separate(sam, extract("The North")).status() == 201
   })
 }
 
 test "a table is published under the minimum that it was loaded with" {
-  with_server(() => {
-    (sam, olga) = (hire("sam", :statistician), hire("olga", :officer))
-
+  with_staff((sam, olga) => {
     // Mining has 2 businesses in Hull, 10 in York and 12 in the North.
     for (minimum, regions, figures) in [
       (2, "Hull York", "[[70],[90]]"),
@@ -607,8 +574,8 @@ test "a table is published under the minimum that it was loaded with" {
       (11, "Hull York North", "[[null],[null],[160]]"),
       (13, "Hull York North", "[[null],[null],[null]]"),
     ] {
-      reply = load_other(sam, "At least {minimum}", south_retail: minimum, min_businesses: minimum)
-      table_id = reply.int_at("id")
+      table = NewTable { ..near_copy("At least {minimum}", minimum), min_businesses: minimum }
+      table_id = load_as_separate(sam, table).int_at("id")
       expect olga.get("/tables/{table_id}").int_at("min_businesses") == minimum
 
       release = approve(olga, add_part(sam, regions, "Mining", table_id)).int_at("release_id")
@@ -647,10 +614,9 @@ test "a blank lapses when another release shows its figure" {
 }
 
 test "a whole number is published exactly, even one that a float would round" {
-  with_server(() => {
-    (sam, olga) = (hire("sam", :statistician), hire("olga", :officer))
+  with_staff((sam, olga) => {
     given = [figure("Hull", "Mining", 9_007_199_254_740_993), figure("Hull", "Retail", -2)]
-    _ = sam.post("/tables", table_body("Profit", given))
+    _ = load(sam, NewTable { name: "Profit", figures: given })
     _ = approve(olga, add_draft(sam, "Hull"))
     expect anonymous().get("/releases/1").contains("[[9007199254740991,9007199254740993,-2,0]]")
   })
@@ -665,18 +631,8 @@ test "a table that has a release can't be deleted" {
 
 // ## Marks
 
-// Runs the scene with a statistician and an officer, once these figures are loaded as table 1.
-fn with_figures(figures: List<Given>, confidential_cells: Int, scene: fn(TestClient, TestClient)) {
-  with_server(() => {
-    (sam, olga) = (hire("sam", :statistician), hire("olga", :officer))
-    loaded = sam.post("/tables", table_body("Turnover", figures))
-    expect loaded.int_at("confidential_cells") == confidential_cells
-    scene(sam, olga)
-  })
-}
-
 test "a marked figure is blank, and is protected in every release" {
-  with_figures(marking("South/Retail"), confidential_cells: 2, (sam, olga) => {
+  with_table(NewTable { figures: marking("South/Retail") }, confidential_cells: 2, (sam, olga) => {
     leak = `[{"region":"South","industry":"Retail","value":2000,"businesses":10}]`
     south = add_draft(sam, "South")
     expect olga.get("/drafts/{south}").json_at("sheet.figures") == "[[2900,300,null,600]]"
@@ -701,7 +657,8 @@ test "a marked figure is blank, and is protected in every release" {
 
 test "marking a total doesn't mark its parts, but they can't all be shown" {
   figures = samples.figures() + [figure("North", "Retail", 1300, businesses: 20)]
-  with_figures(marking("North/Retail", figures), confidential_cells: 2, (sam, _) => {
+  marked = NewTable { figures: marking("North/Retail", figures) }
+  with_table(marked, confidential_cells: 2, (sam, _) => {
     id = add_part(sam, "Hull York", "Retail")
     expect sam.get("/drafts/{id}").json_at("sheet.figures") == "[[500],[800]]"
     expect sam.get("/drafts/{id}/leaks").json_at("leaks")
@@ -715,7 +672,7 @@ test "a figure with too few businesses is confidential once, whether or not it's
   for (words, marked) in [("Hull/Mining", `[{"region":"Hull","industry":"Mining"}]`), ("", "[]")] {
     figures = marking(words)
     expect json.encode(figures[0]).contains("\"confidential\":{words != ""}")
-    with_figures(figures, confidential_cells: 1, (sam, olga) => {
+    with_table(NewTable { figures }, (sam, olga) => {
       expect olga.get("/tables/1").json_at("marked") == marked
       expect olga.get("/drafts/{add_draft(sam, "Hull")}").text_at("blanks.0.reason")
         == "confidential"
@@ -724,27 +681,24 @@ test "a figure with too few businesses is confidential once, whether or not it's
 }
 
 test "marks are listed in the table's order" {
-  with_figures(
-    marking("Hull/Retail South/Farming South/Mining"),
-    confidential_cells: 4,
-    (sam, _) => {
-      expect sam.get("/tables/1").json_at("marked")
-        == `[{"region":"South","industry":"Mining"},{"region":"South","industry":"Farming"},`
-          + `{"region":"Hull","industry":"Retail"}]`
-    },
-  )
+  figures = marking("Hull/Retail South/Farming South/Mining")
+  with_table(NewTable { figures }, confidential_cells: 4, (sam, _) => {
+    expect sam.get("/tables/1").json_at("marked")
+      == `[{"region":"South","industry":"Mining"},{"region":"South","industry":"Farming"},`
+        + `{"region":"Hull","industry":"Retail"}]`
+  })
 }
 
 test "a mark has to be true or false, and on a figure that has businesses" {
   with_server(() => {
     sam = hire("sam", :statistician)
-    var figures = marking("York/Farming")
     for unclear in ["null", "1", `"true"`] {
-      expect sam.post("/tables", table_body("T", figures).replace("true", unclear)).status() == 400
+      expect load_with(sam, NewTable {}, "figures.5.confidential", unclear).status() == 400
     }
 
+    var figures = marking("York/Farming")
     (figures[5].value, figures[5].businesses) = (0, 0)
-    reply = sam.post("/tables", table_body("T", figures))
+    reply = load(sam, NewTable { figures })
     expect reply.status() == 400 and reply.text_at("field") == "figures[5]"
     expect table_ids(sam).is_empty()
   })
@@ -753,11 +707,9 @@ test "a mark has to be true or false, and on a figure that has businesses" {
 test "marks don't make a copy or a near copy into another table" {
   with_table((sam, _) => {
     all = samples.figures(each(2000, 2010)).map(given => Given { ..given, confidential: true })
-    expect_in_the_way(sam.post("/tables", table_body("Marked", all)), 1)
-    expect_in_the_way(
-      sam.post("/tables", separate(table_body("Marked", marking("York/Retail")), [1])),
-      1,
-    )
+    expect_in_the_way(load(sam, NewTable { name: "Marked", figures: all }), 1)
+    one = NewTable { name: "Marked", figures: marking("York/Retail") }
+    expect_in_the_way(load_as_separate(sam, one), 1)
   })
 }
 
@@ -777,7 +729,7 @@ test "tables from before marks and declarations have none, and still stand in a 
     draft = sam.get("/drafts/{add_draft(sam, "Hull")}")
     expect draft.json_at("separate_from") == "[]"
       and draft.text_at("blanks.0.reason") == "confidential"
-    expect_in_the_way(sam.post("/tables", table_body("Turnover")), 1)
+    expect_in_the_way(load(sam, NewTable {}), 1)
   })
 }
 
@@ -821,7 +773,7 @@ const york_by_hull: Str = `[{"region":"York","industry":"Mining","value":90,"bus
   + `"by":{"region":"Hull","industry":"Mining"}}]`
 
 test "a lone business can subtract its own blank" {
-  with_figures(table_a(), confidential_cells: 2, (sam, olga) => {
+  with_table(NewTable { figures: lone_miner() }, confidential_cells: 2, (sam, olga) => {
     id = add_part(sam, "North Hull York", "Mining")
     expect figures_of(olga, id) == "[[160],[null],[null]]"
     listed = olga.get("/drafts/{id}/leaks")
@@ -836,7 +788,7 @@ test "a lone business can subtract its own blank" {
 }
 
 test "steps by a business need a lone one, and a hidden figure that it has to work out" {
-  with_figures(table_a(), confidential_cells: 2, (sam, olga) => {
+  with_table(NewTable { figures: lone_miner() }, confidential_cells: 2, (sam, olga) => {
     id = add_part(sam, "North Hull York", "Mining")
     path = "/drafts/{id}/steps?region=York&industry=Mining"
     expect olga.get(path).status() == 404
@@ -857,7 +809,7 @@ test "steps by a business need a lone one, and a hidden figure that it has to wo
 }
 
 test "a figure that anyone can work out isn't listed as an inside leak" {
-  with_figures(table_a(), confidential_cells: 2, (sam, olga) => {
+  with_table(NewTable { figures: lone_miner() }, confidential_cells: 2, (sam, olga) => {
     id = add_draft(sam, "UK North South Hull York")
     leaks = json.decode<List<Figure>>(olga.get("/drafts/{id}/leaks").json_at("leaks"))
     expect leaks.map(leak => "{leak.region}/{leak.industry}") == ["Hull/Mining", "York/Mining"]
@@ -866,7 +818,7 @@ test "a figure that anyone can work out isn't listed as an inside leak" {
 }
 
 test "a lone business's chain runs through earlier releases" {
-  with_figures(table_a(), confidential_cells: 2, (sam, olga) => {
+  with_table(NewTable { figures: lone_miner() }, confidential_cells: 2, (sam, olga) => {
     expect approve(olga, add_part(sam, "UK", "Mining")).status() == 201
     id = add_part(sam, "South", "Mining")
     expect inside_leaks(olga, id) == ["York/Mining by Hull/Mining"]
@@ -881,7 +833,8 @@ test "a lone business's chain runs through earlier releases" {
 }
 
 test "two lone businesses in a total give each other away" {
-  with_figures(counting("Hull/Mining=1 Hull/Farming=1"), confidential_cells: 2, (sam, olga) => {
+  figures = counting("Hull/Mining=1 Hull/Farming=1")
+  with_table(NewTable { figures }, confidential_cells: 2, (sam, olga) => {
     id = add_draft(sam, "Hull")
     expect figures_of(olga, id) == "[[610,null,500,null]]"
     expect inside_leaks(olga, id) == ["Hull/Mining by Hull/Farming", "Hull/Farming by Hull/Mining"]
@@ -892,7 +845,7 @@ test "two lone businesses in a total give each other away" {
 
 test "three lone businesses in a total protect each other" {
   figures = counting("Hull/Mining=1 Hull/Retail=1 Hull/Farming=1")
-  with_figures(figures, confidential_cells: 3, (sam, olga) => {
+  with_table(NewTable { figures }, confidential_cells: 3, (sam, olga) => {
     id = add_draft(sam, "Hull")
     expect figures_of(olga, id) == "[[610,null,null,null]]" and inside_leaks(olga, id).is_empty()
     expect approve(olga, id).status() == 201
@@ -902,7 +855,7 @@ test "three lone businesses in a total protect each other" {
 test "a business's own total is no inside leak, but it can lead to one" {
   var figures = marking("South/Mining", counting("Hull/Mining=1"))
   figures.retain(given => not (given.region == "York" and given.industry == "Mining"))
-  with_figures(figures, confidential_cells: 3, (sam, olga) => {
+  with_table(NewTable { figures }, confidential_cells: 3, (sam, olga) => {
     north = add_part(sam, "North Hull York", "Mining")
     expect figures_of(olga, north) == "[[null],[null],[0]]" and inside_leaks(olga, north).is_empty()
 
@@ -922,8 +875,8 @@ test "a business's own total is no inside leak, but it can lead to one" {
 }
 
 test "what a release gave to a lone business is exposed, and is no inside leak of a later draft" {
-  figures = counting("York/Farming=1", table_a())
-  with_unguarded(figures, (sam, olga) => {
+  figures = counting("York/Farming=1", lone_miner())
+  with_table(NewTable { figures, guarded: false }, confidential_cells: 3, (sam, olga) => {
     north = add_part(sam, "North", "Mining")
     expect olga.get("/tables/1/exposed").body == `{"exposed":[]}`
     expect approve(olga, north).status() == 201 and guard(olga).status() == 200
@@ -961,25 +914,14 @@ fn is_guarded(client: TestClient, path: Str) -> Bool {
   json.decode<Bool>(client.get(path).json_at("guarded"))
 }
 
-// Runs the scene once these figures are loaded as table 1, with no guard.
-fn with_unguarded(figures: List<Given>, scene: fn(TestClient, TestClient)) {
-  with_server(() => {
-    (sam, olga) = (hire("sam", :statistician), hire("olga", :officer))
-    expect sam.post("/tables", unguarded(table_body("Turnover", figures))).int_at("id") == 1
-    scene(sam, olga)
-  })
-}
-
 test "a new table is guarded unless its load says otherwise, and its drafts show that" {
   with_table((sam, olga) => {
-    body = unguarded(table_body("Wages", corrected(9)))
     for unclear in ["null", "0", `"false"`] {
-      expect sam.post("/tables", body.replace(`"guarded":false`, `"guarded":` + unclear)).status()
-        == 400
+      expect load_with(sam, wages(), "guarded", unclear).status() == 400
     }
 
-    expect sam.post("/tables", body).int_at("id") == 2
-    expect sam.post("/tables", `{"guarded":true,` + table_body("Profit", [])[1..]).int_at("id") == 3
+    expect load(sam, NewTable { ..wages(), guarded: false }).int_at("id") == 2
+    expect load(sam, NewTable { name: "Profit", figures: [], guarded: true }).int_at("id") == 3
     for (id, expected) in [(1, true), (2, false), (3, true)] {
       expect is_guarded(olga, "/tables/{id}") == expected
       expect is_guarded(sam, "/drafts/{add_draft(sam, "York", id)}") == expected
@@ -989,13 +931,13 @@ test "a new table is guarded unless its load says otherwise, and its drafts show
 
 test "leaving a table unguarded doesn't make a copy or a near copy into another table" {
   with_table((sam, _) => {
-    body = table_body("Unguarded", samples.figures(each(2000, 2010)))
-    expect_in_the_way(sam.post("/tables", unguarded(body)), 1)
+    table = NewTable { ..near_copy("Unguarded", each(2000, 2010)), guarded: false }
+    expect_in_the_way(load(sam, table), 1)
   })
 }
 
 test "only an officer guards a table, and its drafts come under that as they are" {
-  with_unguarded(table_a(), (sam, olga) => {
+  with_table(unguarded_lone_miner(), confidential_cells: 2, (sam, olga) => {
     (id, edited) = (add_part(sam, "North Hull York", "Mining"), add_draft(sam, "South"))
     _ = set_blanks(sam, edited, "South/Retail")
     expect [anonymous(), sam, admin()].map(client => guard(client).status()) == [401, 403, 403]
@@ -1014,7 +956,7 @@ test "only an officer guards a table, and its drafts come under that as they are
 }
 
 test "protection removes the inside leaks of a guarded table" {
-  with_figures(table_a(), confidential_cells: 2, (sam, olga) => {
+  with_table(NewTable { figures: lone_miner() }, confidential_cells: 2, (sam, olga) => {
     id = add_draft(sam, "UK North South Hull York")
     expect protect(sam, id).int_at("blanks_added") == 6
     expect figures_of(olga, id)
@@ -1025,7 +967,7 @@ test "protection removes the inside leaks of a guarded table" {
 }
 
 test "a table that isn't guarded has its inside leaks shown, but is published with them" {
-  with_unguarded(table_a(), (sam, olga) => {
+  with_table(unguarded_lone_miner(), confidential_cells: 2, (sam, olga) => {
     id = add_draft(sam, "UK North South Hull York")
     expect protect(sam, id).int_at("blanks_added") == 2
     expect figures_of(olga, id)
@@ -1082,7 +1024,7 @@ fn guarded_during(olga: TestClient, request: fn() -> Reply) -> (Reply, Int) {
 }
 
 test "protection is refused if the table becomes guarded while it's choosing" {
-  with_unguarded(table_a(), (sam, olga) => {
+  with_table(unguarded_lone_miner(), confidential_cells: 2, (sam, olga) => {
     id = add_draft(sam, "UK North South Hull York")
     (reply, _) = guarded_during(olga, () => protect(sam, id))
     expect reply.status() == 409 and reply.text_at("code") == "draft_changed"
@@ -1091,7 +1033,7 @@ test "protection is refused if the table becomes guarded while it's choosing" {
 }
 
 test "an approval that has begun is checked against a guard that's answered before it" {
-  with_unguarded(table_a(), (sam, olga) => {
+  with_table(unguarded_lone_miner(), confidential_cells: 2, (sam, olga) => {
     (omar, id) = (hire("omar", :officer), add_part(sam, "North", "Mining"))
     (reply, releases) = guarded_during(olga, () => approve(omar, id))
     expect releases == 0 and reply.status() == 409 and reply.text_at("code") == "leaks"
@@ -1100,7 +1042,7 @@ test "an approval that has begun is checked against a guard that's answered befo
 }
 
 test "nothing more is exposed once a guard is answered, even if an approval arrives with it" {
-  with_unguarded(table_a(), (sam, olga) => {
+  with_table(unguarded_lone_miner(), confidential_cells: 2, (sam, olga) => {
     (omar, id) = (hire("omar", :officer), add_part(sam, "North", "Mining"))
     (reply, when_guarded) = simulate(
       only: [],
@@ -1119,7 +1061,7 @@ test "nothing more is exposed once a guard is answered, even if an approval arri
 }
 
 test "several officers can guard a table at once" {
-  with_unguarded(table_a(), (_, olga) => {
+  with_table(unguarded_lone_miner(), confidential_cells: 2, (_, olga) => {
     officers = [olga, hire("omar", :officer)]
     statuses = simulate(only: [], () => tasks.map_index(2, at => guard(officers[at]).status()))
     expect statuses == [200, 200] and is_guarded(olga, "/tables/1")
@@ -1246,7 +1188,7 @@ test "a draft keeps its extra blanks, and only changes its revision for a new ma
 }
 
 test "a figure that was marked in the load isn't marked again" {
-  with_figures(marking("South/Retail"), confidential_cells: 2, (sam, _) => {
+  with_table(NewTable { figures: marking("South/Retail") }, confidential_cells: 2, (sam, _) => {
     ids = [add_draft(sam, "South"), add_draft(sam, "UK")]
     expect cell_list(mark(sam, "South/Retail"), "marked") == "South/Retail"
     expect ids.map(id => revision_of(sam, id)) == [1, 1]
@@ -1256,7 +1198,7 @@ test "a figure that was marked in the load isn't marked again" {
 }
 
 test "a later mark is guarded from a lone business" {
-  with_figures(counting("Hull/Mining=1"), confidential_cells: 1, (sam, olga) => {
+  with_table(NewTable { figures: counting("Hull/Mining=1") }, (sam, olga) => {
     id = add_part(sam, "North", "Mining")
     expect figures_of(olga, id) == "[[160]]" and inside_leaks(olga, id).is_empty()
     expect mark(sam, "York/Mining").status() == 200
@@ -1271,7 +1213,7 @@ test "a later mark is guarded from a lone business" {
 
 test "a request with a cell that isn't in the table, or has no businesses, marks nothing" {
   figures = samples.figures().filter(given => given.region != "York" or given.industry != "Farming")
-  with_figures(figures, confidential_cells: 1, (sam, _) => {
+  with_table(NewTable { figures }, (sam, _) => {
     id = add_draft(sam, "South")
     for bad in ["York/Farming", "Leeds/Retail"] {
       reply = mark(sam, "South/Retail {bad}")
@@ -1300,7 +1242,7 @@ test "a request with a figure that's already out marks nothing, and releases go 
 }
 
 test "a release's blank that only a lone business can work out can be marked, and is exposed" {
-  with_figures(counting("Hull/Mining=1"), confidential_cells: 1, (sam, olga) => {
+  with_table(NewTable { figures: counting("Hull/Mining=1") }, (sam, olga) => {
     hull = add_draft(sam, "Hull")
     expect approve(olga, hull, protect(sam, hull).int_at("revision")).status() == 201
     expect anonymous().get("/releases/1").json_at("sheet.figures") == "[[610,null,500,null]]"
@@ -1338,8 +1280,8 @@ test "a table from before later marks keeps those of its load, and can be given 
 }
 
 test "later marks outlast a restart, leave other tables alone and go with their table" {
-  with_figures(marking("South/Mining"), confidential_cells: 2, (sam, _) => {
-    expect sam.post("/tables", table_body("Wages", corrected(9))).int_at("id") == 2
+  with_table(NewTable { figures: marking("South/Mining") }, confidential_cells: 2, (sam, _) => {
+    expect load(sam, wages()).int_at("id") == 2
     ids = [1, 2].map(table_id => add_draft(sam, "South", table_id))
     expect cell_list(mark(sam, "UK/Farming"), "marked") == "UK/Farming South/Mining"
 
@@ -1476,12 +1418,12 @@ test "a table that has gained a mark is only deleted if that's to be discarded" 
     expect marks_of(sam) == "South/Retail" and revision_of(sam, id) == 2
     expect sam.delete("/tables/1?discard=true").status() == 204
     expect sam.delete("/tables/1?discard=true").status() == 404
-    expect marks_of(sam, sam.post("/tables", table_body("Turnover")).int_at("id")) == ""
+    expect marks_of(sam, load(sam, NewTable {}).int_at("id")) == ""
   })
 }
 
 test "a table that an officer has guarded isn't deleted, and a release is reported first" {
-  with_unguarded(samples.figures(), (sam, olga) => {
+  with_table(NewTable { guarded: false }, (sam, olga) => {
     expect guard(olga).status() == 200
     expect_safeguards(sam.delete("/tables/1"), has_mark: false, has_guard: true)
     expect approve(olga, add_draft(sam, "South")).status() == 201
@@ -1493,7 +1435,7 @@ test "a table that an officer has guarded isn't deleted, and a release is report
 }
 
 test "the load's own marks and guard don't stop a deletion, even if they're asked for again" {
-  with_figures(marking("South/Retail"), confidential_cells: 2, (sam, olga) => {
+  with_table(NewTable { figures: marking("South/Retail") }, confidential_cells: 2, (sam, olga) => {
     for reply in [mark(sam, "South/Retail"), mark(sam, ""), guard(olga)] {
       expect reply.status() == 200
     }
@@ -1510,13 +1452,14 @@ test "a deletion is refused exactly when loading the file again would lose somet
     var rng = random.new(seed)
 
     // What another table has gained makes no difference.
-    _ = sam.post("/tables", unguarded(table_body("Wages", corrected(9))))
+    _ = load(sam, NewTable { ..wages(), guarded: false })
     expect mark(sam, "UK/All").status() == 200 and guard(olga).status() == 200
 
     cells = ["", "South/Retail", "Hull/Mining", "South/Retail Leeds/Retail"]
     for _ in 0..10 {
-      body = table_body("Turnover", marking(cells[rng.below(3)]))
-      id = sam.post("/tables", if rng.below(2) == 0 { unguarded(body) } else { body }).int_at("id")
+      var table = NewTable { figures: marking(cells[rng.below(3)]) }
+      if rng.below(2) == 0 { table.guarded = false }
+      id = load(sam, table).int_at("id")
       (loaded_marks, was_guarded) = (marks_of(sam, id), is_guarded(sam, "/tables/{id}"))
       for _ in 0..rng.below(4) {
         _ = if rng.below(3) == 0 { guard(olga, id) } else { mark(sue, cells[rng.below(4)], id) }
@@ -1543,7 +1486,7 @@ fn add_safeguard(sam: TestClient, olga: TestClient, is_mark: Bool) -> Int {
 
 test "of a deletion and a mark or a guard that arrive at once, only one succeeds" {
   set_time_limit(5m)
-  with_unguarded(samples.figures(), (sam, olga) => {
+  with_table(NewTable { guarded: false }, (sam, olga) => {
     is_mark = each(true, false)
     (deleted, status) = simulate(
       only: [],
@@ -1559,7 +1502,7 @@ test "of a deletion and a mark or a guard that arrive at once, only one succeeds
 }
 
 test "a deletion that has begun is refused if a mark or a guard is answered before it" {
-  with_unguarded(samples.figures(), (sam, olga) => {
+  with_table(NewTable { guarded: false }, (sam, olga) => {
     is_mark = each(true, false)
     (deleted, status) = held_up(
       :deleting_tables,
@@ -1605,30 +1548,17 @@ data ModelDraft {
   revision: Int = 1,
 }
 
-fn load(
-  sam: TestClient,
-  name: Str,
-  upload: Upload,
-  min_businesses: Int,
-  separate_from: [Int] = [],
-  is_guarded: Bool = true,
-) -> Reply {
-  body = json.object()
-    .put("name", name)
-    .put("min_businesses", min_businesses)
-    .put("regions", upload.regions)
-    .put("industries", upload.industries)
-    .put("figures", upload.figures)
-    .put("guarded", is_guarded)
-    .finish()
-  sam.post("/tables", separate(body, separate_from))
+fn as_table(name: Str, upload: Upload, min_businesses: Int) -> NewTable {
+  Upload { regions, industries, figures } = upload
+  NewTable { name, min_businesses, regions, industries, figures }
 }
 
 fn load_at_random(edit rng: random.Rng, sam: TestClient, name: Str) -> ModelTable {
   world = slow_reader.random_world(edit rng)
   upload = Upload { ..world.upload(), figures: world.figures() }
   is_guarded = rng.below(2) == 0
-  reply = load(sam, name, upload, world.min_businesses, table_ids(sam), is_guarded)
+  table = NewTable { ..as_table(name, upload, world.min_businesses), guarded: is_guarded }
+  reply = load_as_separate(sam, table)
 
   // Now and then, a tiny table is a copy of an earlier one.
   if reply.contains(`"code":"already_loaded"`) { return load_at_random(edit rng, sam, name) }
@@ -1781,8 +1711,7 @@ fn expect_public_learns_nothing_confidential(table: ModelTable, release_count: I
 
 test "overlapping drafts of two random tables agree with the slow reader" (seed: u32) {
   set_time_limit(5m)
-  with_server(() => {
-    (sam, olga) = (hire("sam", :statistician), hire("olga", :officer))
+  with_staff((sam, olga) => {
     var rng = random.new(seed), published = List<Sheet>()
     var tables = ["One", "Two"].map(name => load_at_random(edit rng, sam, name))
 
@@ -1859,11 +1788,11 @@ test "the same figures are never two tables, however they're laid out" (seed: u3
 
       // A table that only has the same total is no copy, and mustn't hide one that is.
       if with_one_moved(uploads[0]) is some(other) {
-        expect load(sam, "Other", other, 3).status() == 201
+        expect load(sam, as_table("Other", other, 3)).status() == 201
       }
 
-      expect load(sam, "First", uploads[0], 2 + rng.below(3), table_ids(sam)).status() == 201
-      again = load(sam, "Again", uploads[1], 2 + rng.below(3), table_ids(sam))
+      expect load_as_separate(sam, as_table("First", uploads[0], 2 + rng.below(3))).status() == 201
+      again = load_as_separate(sam, as_table("Again", uploads[1], 2 + rng.below(3)))
       if world.finest.is_empty() {
         expect again.status() == 201
       } else {
@@ -1887,7 +1816,8 @@ test "a table is refused exactly when one is in its way, and the first is named"
       var declared = loaded.map(((id, _)) => id).filter(_ => rng.below(3) < thirds_declared)
       rng.shuffle(edit declared)
 
-      reply = load(sam, "Table {turn}", upload, 2 + rng.below(3), declared)
+      table = as_table("Table {turn}", upload, 2 + rng.below(3))
+      reply = load(sam, NewTable { ..table, separate_from: declared })
       in_the_way = loaded.find_where(((id, other)) => {
         upload.is_copy_of(other) or (upload.resembles(other) and not declared.has(id))
       })
@@ -1915,9 +1845,8 @@ test "of a table, its correction and its extract that are loaded at once, only o
   set_time_limit(5m)
   with_server(() => {
     staff = ["sam", "sue", "sid"].map(name => hire(name, :statistician))
-    bodies = [table_body("One"), table_body("Two", samples.figures(2010)), extract_body("Three")]
-    replies =
-      simulate(only: [], () => tasks.map_index(3, at => staff[at].post("/tables", bodies[at])))
+    tables = [NewTable { name: "One" }, near_copy("Two"), extract("Three")]
+    replies = simulate(only: [], () => tasks.map_index(3, at => load(staff[at], tables[at])))
 
     [kept] = table_ids(staff[0]) else panic("just one table is kept")
     expect replies.count(reply => reply.status() == 201) == 1
@@ -1929,7 +1858,7 @@ test "of two copies of a table that are loaded at once, only one is kept" {
   with_server(() => {
     staff = [hire("sam", :statistician), hire("sue", :statistician)]
     replies = simulate(only: [], () => tasks.map_index(2, at => {
-      staff[at].post("/tables", table_body("Copy {at}"))
+      load(staff[at], NewTable { name: "Copy {at}" })
     }))
 
     expect replies.map(reply => reply.status()).sorted() == [201, 409]
@@ -1942,7 +1871,7 @@ test "tables that don't resemble each other can all be loaded at once" {
   with_server(() => {
     sam = hire("sam", :statistician)
     statuses = tasks.map_index(20, at => {
-      sam.post("/tables", table_body("Table {at}", [figure("York", "Retail", at)])).status()
+      load(sam, NewTable { name: "Table {at}", figures: [figure("York", "Retail", at)] }).status()
     })
 
     expect statuses.all(status => status == 201) and table_ids(sam).size == 20
@@ -1952,9 +1881,7 @@ test "tables that don't resemble each other can all be loaded at once" {
 test "a load that's repeated under its key isn't taken for a copy" {
   with_server(() => {
     sam = hire("sam", :statistician).with_header("idempotency-key", "k")
-    for _ in 0..2 {
-      expect sam.post("/tables", table_body("Turnover")).int_at("id") == 1
-    }
+    for _ in 0..2 { expect load(sam, NewTable {}).int_at("id") == 1 }
 
     expect table_ids(sam) == [1]
   })
@@ -2064,7 +1991,7 @@ test "each route refuses everyone that it isn't for" {
     }
 
     for (client, status) in [(olga, 403), (admin(), 403), (anonymous(), 401)] {
-      expect client.post("/tables", table_body("Wages")).status() == status
+      expect load(client, wages()).status() == status
       expect client.post("/drafts", `{"table_id":1,"title":"t"}`).status() == status
       expect set_blanks(client, 1, "").status() == status
       expect protect(client, 1).status() == status
@@ -2139,8 +2066,8 @@ fn without_times(reply: Reply) -> Text {
 }
 
 // Publishes the North with a rectangle of blanks, and leaves another draft open.
-fn publish_north(sam: TestClient, olga: TestClient, table: Str, table_id: Int = 1) {
-  _ = sam.post("/tables", table)
+fn publish_north(sam: TestClient, olga: TestClient, table: NewTable, table_id: Int = 1) {
+  _ = load(sam, table)
   id = add_draft(sam, "North Hull York", table_id)
   _ = set_blanks(sam, id, "Hull/Mining Hull/Farming York/Mining York/Farming")
   expect approve(olga, id, 2).status() == 201
@@ -2148,8 +2075,8 @@ fn publish_north(sam: TestClient, olga: TestClient, table: Str, table_id: Int = 
 }
 
 test "outsiders see the same, whatever the withheld figures and the counts of businesses are" {
-  other_table = table_body("Turnover", look_alike(), min_businesses: 5)
-  one = outsiders_view((sam, olga) => publish_north(sam, olga, table_body("Turnover")))
+  other_table = NewTable { figures: look_alike(), min_businesses: 5 }
+  one = outsiders_view((sam, olga) => publish_north(sam, olga, NewTable {}))
   other = outsiders_view((sam, olga) => publish_north(sam, olga, other_table))
   for at, reply in one { expect reply == other[at] }
   expect one.any(reply => reply.contains("[[1530,160,1300,70],[610,null,500,null],"))
@@ -2157,10 +2084,10 @@ test "outsiders see the same, whatever the withheld figures and the counts of bu
 
 test "outsiders see the same, whatever is marked or declared separate" {
   views = [false, true].map(is_secret => outsiders_view((sam, olga) => {
-    _ = sam.post("/tables", table_body("Last quarter", samples.figures(1900)))
+    _ = load(sam, near_copy("Last quarter", 1900))
     figures = if is_secret { marking("York/Mining South/Retail") } else { look_alike() }
-    body = separate(table_body("Turnover", figures), if is_secret { [1] } else { [] })
-    publish_north(sam, olga, body, table_id: 2)
+    separate_from: List<Int> = if is_secret { [1] } else { [] }
+    publish_north(sam, olga, NewTable { figures, separate_from }, table_id: 2)
     if is_secret { expect mark(sam, "Hull/Farming", 2).status() == 200 }
   }))
 
@@ -2169,8 +2096,8 @@ test "outsiders see the same, whatever is marked or declared separate" {
 
 test "outsiders see the same, whether or not a table is guarded or has anything exposed" {
   views = [false, true].map(is_secret => outsiders_view((sam, olga) => {
-    body = unguarded(table_body("Turnover", if is_secret { table_a() } else { samples.figures() }))
-    publish_north(sam, olga, body)
+    figures = if is_secret { lone_miner() } else { samples.figures() }
+    publish_north(sam, olga, NewTable { figures, guarded: false })
     if is_secret { expect guard(olga).status() == 200 }
     expect exposed(olga).is_empty() != is_secret
   }))
@@ -2181,7 +2108,7 @@ test "outsiders see the same, whether or not a table is guarded or has anything 
 test "outsiders see nothing of a table or its drafts until one is approved" {
   untouched = outsiders_view((_, _) => {})
   drafted = outsiders_view((sam, olga) => {
-    _ = sam.post("/tables", table_body("Turnover"))
+    _ = load(sam, NewTable {})
     expect approve(olga, add_draft(sam, "Hull")).text_at("code") == "leaks"
     expect protect(sam, add_draft(sam, "Hull")).status() == 200
   })
@@ -2192,10 +2119,10 @@ test "outsiders see nothing of a table or its drafts until one is approved" {
 fn set_up_office(name: Str) -> Customer {
   (sam, olga) = (hire(name, :statistician), hire("{name}'s officer", :officer))
   loaded = sam.get("/tables").int_at("items.size")
-  _ = load_other(sam, name, south_retail: 2000 + loaded)
+  _ = load_as_separate(sam, near_copy(name, south_retail: 2000 + loaded))
 
   // This leaves a name free, so that the search has a table that it can load again.
-  spare = load_other(sam, "spare", 1).int_at("id")
+  spare = load_as_separate(sam, near_copy("spare", 1)).int_at("id")
   _ = sam.delete("/tables/{spare}")
   (first, second) = (add_draft(sam, "North Hull"), add_draft(sam, "Hull York"))
   _ = steps_to_hull_mining(olga, first)

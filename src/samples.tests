@@ -46,8 +46,15 @@ pub fn counting(words: Str, given: List<Given> = figures()) -> List<Given> {
   })
 }
 
-// Mining in Hull is a lone business, and has two competitors in York.
-pub fn table_a() -> List<Given> { counting("Hull/Mining=1 York/Mining=2") }
+// Hull has a lone miner, who can work out York's confidential mining from the North's.
+pub fn lone_miner() -> List<Given> { counting("Hull/Mining=1 York/Mining=2") }
+
+// The sample, with 1 added to each of its first values.
+pub fn corrected(count: Int) -> List<Given> {
+  var given = figures()
+  for at in 0..count { given[at].value += 1 }
+  given
+}
 
 // The first six figures are an extract for these regions.
 pub const north: Str = "North Hull<North York<North"
