@@ -1,92 +1,37 @@
 // These tests run the real server beside an empty database, on a simulated network and clock.
 import error
-import json { Json }
-import keys { FakeKeys }
+import json
 import random
 import sql
 import tasks
 import server/access_test { Customer }
-import server/db { Schema }
+import server/db
 import server/request_search
-import server/scenarios { Reply, TestClient, anonymous, as_user, kill, start }
+import server/scenarios { Reply, TestClient, anonymous, kill, start }
 import server/test_db
+import ./access { Role }
 import ./explanation { Working }
 import ./grid { CellName, Figure, Given }
 import ./samples { categories, corrected, counting, figure, lone_miner, marking }
-import ./scenes/loads {
-  NewTable, extract, load, load_as_separate, load_with, near_copy, table_ids, unguarded_lone_miner,
-  wages,
-}
 import ./sheet { Sheet }
 import ./slow_reader {
   Place, Reader, Upload, World, as_categories, pairs, place_named, random_subset,
 }
+import ./scenes/helpers/loads {
+  NewTable, extract, load, load_as_separate, load_with, near_copy, table_ids, unguarded_lone_miner,
+  wages,
+}
+import ./scenes/helpers/office {
+  admin, held_up, hire, with_server, with_staff, with_table, with_token, with_upgrade,
+}
+import ./scenes/helpers/requests {
+  add_draft, add_part, approve, cell_list, exposed, figures_of, guard, inside_leaks, is_guarded,
+  leaks_of, mark, marks_of, protect, revision_of, set_blanks, steps_by, steps_to_hull_mining,
+  york_by_hull,
+}
 
 with scenarios
-
-const admin_token: Str = "the admin's token for tests"
-
-// The test database accepts any client, so its password is empty.
-with Keys, KeyChecks =
-  FakeKeys.with_keys([("DATABASE_URL", "".bytes), ("ADMIN_TOKEN", admin_token.bytes)])
-
-fn with_server(scene: fn()) { test_db.run(main, database.Migrations.steps, scene) }
-
-fn with_token(name: Str, token: Str) -> TestClient {
-  as_user(name).with_header("authorization", "Bearer {token}")
-}
-
-fn admin() -> TestClient { with_token("admin", admin_token) }
-
-fn hire(name: Str, role: Role) -> TestClient {
-  body = json.object().text("name", name).text("role", role.name).finish()
-  id = admin().post("/accounts", body).int_at("id")
-  with_token(name, admin().post("/accounts/{id}/token", "").text_at("token"))
-}
-
-// Runs the scene with a statistician and an officer, who are accounts 2 and 3.
-fn with_staff(scene: fn(TestClient, TestClient)) {
-  with_server(() => scene(hire("sam", :statistician), hire("olga", :officer)))
-}
-
-// The same, once this is loaded as table 1.
-fn with_table(
-  table: NewTable = NewTable {},
-  confidential_cells: Int = 1,
-  scene: fn(TestClient, TestClient),
-) {
-  with_staff((sam, olga) => {
-    loaded = load(sam, table)
-    expect loaded.int_at("id") == 1 and loaded.int_at("confidential_cells") == confidential_cells
-    scene(sam, olga)
-  })
-}
-
-// Drafts every industry in these regions of a table, and returns the draft's id.
-fn add_draft(client: TestClient, regions: Str, table_id: Int = 1) -> Int {
-  codes = regions.words().map(code => copy code)
-  body =
-    json.object().put("table_id", table_id).put("title", regions).put("regions", codes).finish()
-  client.post("/drafts", body).int_at("id")
-}
-
-// Drafts these regions and industries of a table, in this order, and returns the draft's id.
-fn add_part(client: TestClient, regions: Str, industries: Str, table_id: Int = 1) -> Int {
-  body = json.object()
-    .put("table_id", table_id)
-    .put("title", "Part")
-    .put("regions", regions.words().map(code => copy code))
-    .put("industries", industries.words().map(code => copy code))
-    .finish()
-  client.post("/drafts", body).int_at("id")
-}
-
-// The cells are words such as "York/Mining".
-fn set_blanks(client: TestClient, draft: Int, cells: Str) -> Reply {
-  client.put("/drafts/{draft}/blanks", cells_body(cells))
-}
-
-fn cells_body(cells: Str) -> Text { json.object().put("cells", samples.names(cells)).finish() }
+with Keys, KeyChecks = office.fake_keys()
 
 test "only an admin hands out tokens, and a new token ends the last one" {
   with_server(() => {
@@ -127,7 +72,7 @@ test "a token that an older build issued for account 1 stops working, and no oth
     insert into account (name, role) values ('Ada', 'admin');
     update account set token_hash = sha256(convert_to('the old token of ' || id, 'utf8'))
     `
-  test_db.run(main, database.Migrations.steps[..19], inserts: [old_tokens], () => {
+  with_upgrade(:before_ending_first_token, [old_tokens], () => {
     statuses = [1, 2].map(id => {
       holder = with_token("account {id}", "the old token of {id}")
       holder.post("/accounts", `{"name":"Tom","role":"statistician"}`).status()
@@ -342,10 +287,6 @@ test "deleting a draft or a table leaves the others" {
 
 // ## Leaks
 
-fn steps_to_hull_mining(client: TestClient, draft: Int) -> Reply {
-  client.get("/drafts/{draft}/steps?region=Hull&industry=Mining")
-}
-
 test "a leak is listed, and shown step by step" {
   with_table((sam, olga) => {
     id = add_draft(sam, "UK South York")
@@ -369,10 +310,6 @@ test "a draft that doesn't leak has no steps to show" {
 }
 
 // ## Protection
-
-fn protect(client: TestClient, draft: Int) -> Reply {
-  client.post("/drafts/{draft}/protection", "")
-}
 
 test "protection stops the leaks, and then has nothing to add" {
   with_table((sam, _) => {
@@ -398,10 +335,6 @@ test "protection doesn't undo an edit that's made at the same time" {
 }
 
 // ## Approval and releases
-
-fn approve(client: TestClient, draft: Int, revision: Int = 1) -> Reply {
-  client.post("/drafts/{draft}/approval", json.object().put("revision", revision).finish())
-}
 
 test "a draft is published once it's safe and an officer approves it" {
   with_table((sam, olga) => {
@@ -721,7 +654,7 @@ test "tables from before marks and declarations have none, and still stand in a 
       array[70], array[2], 1
     from unnest(array['Old', 'Its copy']) name
     `
-  test_db.run(main, database.Migrations.steps[..10], inserts: [old_tables], () => {
+  with_upgrade(:before_separate_from, [old_tables], () => {
     sam = hire("sam", :statistician)
     shown = sam.get("/tables/2")
     expect shown.json_at("marked") == "[]" and shown.json_at("separate_from") == "[]"
@@ -735,32 +668,6 @@ test "tables from before marks and declarations have none, and still stand in a 
 
 // ## Lone businesses
 
-data Inside is Json { region: Text, industry: Text, value: Int, businesses: Int, by: CellName }
-
-// Reads a list of inside leaks as words such as "York/Mining by Hull/Mining".
-fn inside_list(reply: Reply, field: Str) -> List<Text> {
-  json.decode<List<Inside>>(reply.json_at(field))
-    .map(leak => "{leak.region}/{leak.industry} by {leak.by.region}/{leak.by.industry}")
-}
-
-fn inside_leaks(client: TestClient, draft: Int) -> List<Text> {
-  inside_list(client.get("/drafts/{draft}/leaks"), "inside_leaks")
-}
-
-fn exposed(client: TestClient, table_id: Int = 1) -> List<Text> {
-  inside_list(client.get("/tables/{table_id}/exposed"), "exposed")
-}
-
-fn figures_of(client: TestClient, draft: Int) -> Text {
-  client.get("/drafts/{draft}").json_at("sheet.figures")
-}
-
-// The cells are words such as "York/Mining".
-fn steps_by(client: TestClient, draft: Int, cell: Str, business: Str) -> Reply {
-  (which, by) = (cell.replace("/", "&industry="), business.replace("/", "&by_industry="))
-  client.get("/drafts/{draft}/steps?region={which}&by_region={by}")
-}
-
 // Each step's numbers, and then the source of each of its terms.
 fn workings(reply: Reply) -> List<Text> {
   json.decode<List<Working>>(reply.json_at("steps")).map(step => {
@@ -768,9 +675,6 @@ fn workings(reply: Reply) -> List<Text> {
     "{numbers}: {step.terms.map(term => term.source.name).join(" ")}"
   })
 }
-
-const york_by_hull: Str = `[{"region":"York","industry":"Mining","value":90,"businesses":2,`
-  + `"by":{"region":"Hull","industry":"Mining"}}]`
 
 test "a lone business can subtract its own blank" {
   with_table(NewTable { figures: lone_miner() }, confidential_cells: 2, (sam, olga) => {
@@ -906,14 +810,6 @@ test "what a release gave to a lone business is exposed, and is no inside leak o
 
 // ## Guards
 
-fn guard(client: TestClient, table_id: Int = 1) -> Reply {
-  client.post("/tables/{table_id}/guard", "")
-}
-
-fn is_guarded(client: TestClient, path: Str) -> Bool {
-  json.decode<Bool>(client.get(path).json_at("guarded"))
-}
-
 test "a new table is guarded unless its load says otherwise, and its drafts show that" {
   with_table((sam, olga) => {
     for unclear in ["null", "0", `"false"`] {
@@ -977,41 +873,6 @@ test "a table that isn't guarded has its inside leaks shown, but is published wi
     expect approve(olga, id, 2).status() == 201
     expect olga.get("/tables/1/exposed").json_at("exposed") == york_by_hull
   })
-}
-
-type Lock = drafts | saving_marks | deleting_guards | deleting_tables
-
-// Makes the request, and calls `meanwhile` once its transaction has begun but is waiting for the
-// lock.
-fn held_up(lock: Lock, request: fn() -> Reply, meanwhile: fn() -> Int) -> (Reply, Int) {
-  until = Clock.now() + 600ms
-  (_, reply, result_meanwhile) = tasks.all(
-    () => {
-      with db.Pool = db.new_pool(), db.Db = test_db.of_scene() {
-        db.transaction(tx => {
-          match lock {
-            :drafts => tx.execute("lock table draft")
-            :saving_marks => tx.execute("lock table later_marks in share mode")
-            :deleting_guards => tx.execute("lock table guard in share mode")
-            :deleting_tables => tx.execute("lock table stat_table in share mode")
-          }
-
-          // A transaction can't sleep, but each statement takes some of the test's time.
-          while Clock.now() < until { _ = tx.one<Int>("select 1") }
-        })
-      }
-    },
-    () => {
-      _ = tasks.sleep(200ms)
-      request()
-    },
-    () => {
-      _ = tasks.sleep(400ms)
-      meanwhile()
-    },
-  )
-
-  (reply, result_meanwhile)
 }
 
 // Makes the request, and guards table 1 while its transaction has begun but is waiting for the
@@ -1097,7 +958,7 @@ test "a table from before guards has none and keeps its releases, and a guard ou
     from stat_table
     `
   inserts = [old_table, old_officer, old_release]
-  test_db.run(main, database.Migrations.steps[..13], inserts: inserts, () => {
+  with_upgrade(:before_guards, inserts, () => {
     (olga, release) = (hire("olga", :officer), anonymous().get("/releases/1"))
     expect release.json_at("sheet.figures") == "[[160]]" and not is_guarded(olga, "/tables/1")
     expect guard(olga).status() == 200
@@ -1110,30 +971,6 @@ test "a table from before guards has none and keeps its releases, and a guard ou
 }
 
 // ## Marks that are added after the load
-
-// The cells are words such as "York/Mining".
-fn mark(client: TestClient, cells: Str, table_id: Int = 1) -> Reply {
-  client.post("/tables/{table_id}/marks", cells_body(cells))
-}
-
-// Reads a list of cells as words such as "York/Mining".
-fn cell_list(reply: Reply, field: Str) -> Text {
-  json.decode<List<CellName>>(reply.json_at(field))
-    .map(cell => "{cell.region}/{cell.industry}")
-    .join(" ")
-}
-
-fn marks_of(client: TestClient, table_id: Int = 1) -> Text {
-  cell_list(client.get("/tables/{table_id}"), "marked")
-}
-
-fn leaks_of(client: TestClient, draft: Int) -> Text {
-  cell_list(client.get("/drafts/{draft}/leaks"), "leaks")
-}
-
-fn revision_of(client: TestClient, draft: Int) -> Int {
-  client.get("/drafts/{draft}").int_at("revision")
-}
 
 test "a later mark blanks its figure in a draft, which has to be protected and reviewed again" {
   with_table((sam, olga) => {
@@ -1272,7 +1109,7 @@ test "a table from before later marks keeps those of its load, and can be given 
       '[{"code":"North","name":"North"}, {"code":"Hull","name":"Hull","parent":"North"}]',
       '[{"code":"Mining","name":"Mining"}]', array[70, 70], array[9, 9], array[1], 1)
     `
-  test_db.run(main, database.Migrations.steps[..16], inserts: [old_table], () => {
+  with_upgrade(:before_later_marks, [old_table], () => {
     sam = hire("sam", :statistician)
     expect marks_of(sam) == "Hull/Mining"
     expect cell_list(mark(sam, "North/Mining"), "marked") == "North/Mining Hull/Mining"
@@ -1526,7 +1363,7 @@ test "a table that's already loaded keeps what it has gained since its load" {
     insert into guard (table_id, earlier_releases, guarded_by) values (1, 0, 2), (2, 0, 3);
     insert into later_marks (table_id, cells, marked_by) values (3, array[0], 2)
     `
-  test_db.run(main, database.Migrations.steps[..19], inserts: [old_rows], () => {
+  with_upgrade(:before_ending_first_token, [old_rows], () => {
     sam = hire("sam", :statistician)
     expect sam.delete("/tables/1").status() == 204
     expect_safeguards(sam.delete("/tables/2"), has_mark: false, has_guard: true)

@@ -1,9 +1,9 @@
 // The one way that scenes build the request to load a table.
 import json { Json }
 import server/scenarios { Reply, TestClient }
-import ../classification { Category }
-import ../grid { Given }
-import ../samples { categories }
+import ../../classification { Category }
+import ../../grid { Given }
+import ../../samples { categories }
 
 // It's the sample, unless a test says otherwise. A field that's none is left out of the request.
 pub data NewTable is Json {
