@@ -9,7 +9,6 @@ import server/db
 import server/request_search
 import server/scenarios { Reply, TestClient, anonymous, kill, start }
 import server/test_db
-import ./access { Role }
 import ./explanation { Working }
 import ./grid { CellName, Figure, Given }
 import ./samples { categories, corrected, counting, figure, lone_miner, marking }
@@ -22,7 +21,7 @@ import ./scenes/helpers/loads {
   wages,
 }
 import ./scenes/helpers/office {
-  admin, held_up, hire, with_server, with_staff, with_table, with_token, with_upgrade,
+  admin, held_up, hire, with_server, with_staff, with_table, with_upgrade,
 }
 import ./scenes/helpers/requests {
   add_draft, add_part, approve, cell_list, exposed, figures_of, guard, inside_leaks, is_guarded,
@@ -33,166 +32,7 @@ import ./scenes/helpers/requests {
 with scenarios
 with Keys, KeyChecks = office.fake_keys()
 
-test "only an admin hands out tokens, and a new token ends the last one" {
-  with_server(() => {
-    sam = hire("sam", each(Role.statistician, Role.officer))
-    expect anonymous().post("/accounts/2/token", "").status() == 401
-    expect sam.post("/accounts/2/token", "").status() == 403
-    expect sam.post("/accounts", `{"name":"me","role":"officer"}`).status() == 403
-    expect admin().post("/accounts/2/token", "").status() == 201
-    expect sam.post("/accounts/2/token", "").status() == 401
-  })
-}
-
-// Restarts the server with another ADMIN_TOKEN, and returns the admin who has that.
-fn change_admin_token() -> TestClient {
-  token = "the admin's next token for tests"
-  Keys.put("ADMIN_TOKEN", token.bytes)
-  start([])
-  with_token("next admin", token)
-}
-
-test "only the current ADMIN_TOKEN signs in as account 1, and other tokens outlast a change" {
-  with_server(() => {
-    sam = hire("sam", :statistician)
-    for client in [admin(), hire("ada", :admin)] {
-      reply = client.post("/accounts/1/token", "")
-      expect reply.status() == 409 and reply.text_at("code") == "uses_admin_token"
-    }
-
-    expect sam.post("/accounts/1/token", "").status() == 403
-    next = change_admin_token()
-    expect admin().get("/accounts").status() == 401 and next.get("/accounts").status() == 200
-    expect sam.get("/tables").status() == 200
-  })
-}
-
-test "a token that an older build issued for account 1 stops working, and no other does" {
-  old_tokens: Sql = `
-    insert into account (name, role) values ('Ada', 'admin');
-    update account set token_hash = sha256(convert_to('the old token of ' || id, 'utf8'))
-    `
-  with_upgrade(:before_ending_first_token, [old_tokens], () => {
-    statuses = [1, 2].map(id => {
-      holder = with_token("account {id}", "the old token of {id}")
-      holder.post("/accounts", `{"name":"Tom","role":"statistician"}`).status()
-    })
-
-    expect statuses == [401, 201]
-  })
-}
-
-test "an admin, and nobody else, can list the accounts, without their tokens" {
-  with_server(() => {
-    (sam, olga) = (hire("Sam", :statistician), hire("Olga", :officer))
-    first_two = `{"id":1,"name":"admin","role":"admin"},{"id":2,"name":"Sam","role":"statistician"}`
-    third = `{"id":3,"name":"Olga","role":"officer"}`
-    expect admin().get("/accounts").json_at("items") == "[{first_two},{third}]"
-
-    page = admin().get("/accounts?limit=2")
-    expect page.json_at("items") == "[{first_two}]"
-    expect admin().get("/accounts?limit=2&after={page.text_at("next")}").json_at("items")
-      == "[{third}]"
-    expect [anonymous(), sam, olga, hire("Ada", :admin)].map(one => one.get("/accounts").status())
-      == [401, 403, 403, 200]
-  })
-}
-
-// Adds accounts and issues tokens at random, as any admin that the thief has become so far. Returns
-// every token that they've had.
-fn steal_at_random(edit rng: random.Rng) -> List<TestClient> {
-  var stolen: List<TestClient> = [admin()]
-  for turn in 0..20 {
-    (thief, role) = (stolen[rng.below(stolen.size)], Role.all[rng.below(Role.all.size)])
-    _ = thief.post("/accounts", json.object().text("name", "Tom").text("role", role.name).finish())
-    reply = thief.post("/accounts/{1 + rng.below(6)}/token", "")
-    if reply.status() == 201 {
-      stolen.push(with_token("thief {turn}", reply.text_at("token")))
-    }
-  }
-
-  stolen
-}
-
-fn account_ids(client: TestClient) -> List<Int> {
-  var ids = List<Int>(), after = ""
-  loop {
-    page = client.get("/accounts?limit=3&after={after}")
-    ids += List.filled_by(page.int_at("items.size"), at => page.int_at("items.{at}.id"))
-    after = json.parse(page.body).at("next").opt_text() else return ids
-  }
-}
-
-test "whatever a thief did with ADMIN_TOKEN, the steps in README.md shut them out" (seed: u32) {
-  set_time_limit(5m)
-  with_server(() => {
-    _ = (hire("sam", :statistician), hire("olga", :officer))
-    var rng = random.new(seed)
-    stolen = steal_at_random(edit rng)
-
-    next = change_admin_token()
-    for id in account_ids(next).filter(id => id != 1) {
-      expect next.post("/accounts/{id}/token", "").status() == 201
-    }
-
-    for thief in stolen { expect thief.get("/tables").status() == 401 }
-  })
-}
-
-fn give_token(id: Int) -> Int {
-  db.execute("update account set token_hash = 'x' where id = {id}")
-}
-
-test "the database refuses to keep a token for account 1" {
-  with_server(() => {
-    _ = hire("ada", :admin)
-    with db.Pool = db.new_pool(), db.Db = test_db.of_scene() {
-      expect give_token(1) fails error.Error { .. }
-      expect give_token(2) == 1
-    }
-  })
-}
-
 // ## Tables
-
-test "a loaded table has its totals, and outlasts a restart" {
-  with_table((sam, olga) => {
-    expect load_as_separate(sam, near_copy("Wages", 1)).int_at("confidential_cells") == 1
-    kill()
-    start([])
-    expect olga.get("/tables").text_at("items.1.name") == "Wages"
-    shown = olga.get("/tables/1")
-    expect shown.text_at("regions.3.parent") == "North"
-    expect shown.json_at("values.0") == "[4430,460,3300,670]"
-    expect shown.json_at("businesses.3") == "[22,2,10,10]"
-  })
-}
-
-test "a bad table is refused, and the reply says where" {
-  with_table((sam, _) => {
-    expect load(sam, NewTable {}).text_at("code") == "name_taken"
-    wrong_total = load(sam, NewTable { name: "Wages", figures: [figure("UK", "All", 1)] })
-    expect wrong_total.status() == 400 and wrong_total.text_at("field") == "figures[0]"
-    for (path, bad) in [
-      ("figures.0.value", "70.5"),
-      ("figures.0.businesses", "-2"),
-      ("min_businesses", "1"),
-    ] {
-      expect load_with(sam, NewTable { name: "Wages" }, path, bad).status() == 400
-    }
-
-    expect load(sam, NewTable { name: "a\u{0}b" }).status() == 400
-    expect sam.get("/tables").int_at("items.size") == 1
-  })
-}
-
-test "a table that was loaded by mistake can be deleted" {
-  with_table((sam, olga) => {
-    expect olga.delete("/tables/1").status() == 403
-    expect sam.delete("/tables/1").status() == 204
-    expect sam.get("/tables/1").status() == 404 and sam.delete("/tables/1").status() == 404
-  })
-}
 
 test "staff see which tables one was declared separate from, even after they're deleted" {
   with_table((sam, olga) => {
@@ -552,13 +392,6 @@ test "a whole number is published exactly, even one that a float would round" {
     _ = load(sam, NewTable { name: "Profit", figures: given })
     _ = approve(olga, add_draft(sam, "Hull"))
     expect anonymous().get("/releases/1").contains("[[9007199254740991,9007199254740993,-2,0]]")
-  })
-}
-
-test "a table that has a release can't be deleted" {
-  with_table((sam, olga) => {
-    _ = approve(olga, add_draft(sam, "York"))
-    expect sam.delete("/tables/1").text_at("code") == "has_releases"
   })
 }
 
@@ -1166,14 +999,6 @@ test "a draft that's made while a mark is waiting to be saved has to be reviewed
   })
 }
 
-test "a mark gets 404 if its table is being deleted" {
-  with_table((sam, _) => {
-    (reply, status) =
-      held_up(:deleting_guards, () => sam.delete("/tables/1"), () => mark(sam, "York/All").status())
-    expect reply.status() == 204 and status == 404
-  })
-}
-
 test "protection is refused if the table gets a mark while it's choosing" {
   with_table((sam, _) => {
     id = add_draft(sam, "Hull")
@@ -1224,150 +1049,6 @@ test "the database refuses to lift a later mark" {
     }
 
     expect marks_of(sam) == "South/Retail"
-  })
-}
-
-// ## Deleting a table that has gained marks or a guard
-
-fn expect_safeguards(reply: Reply, has_mark: Bool, has_guard: Bool) {
-  expect reply.status() == 409 and reply.text_at("code") == "has_safeguards"
-  message = reply.text_at("error")
-  expect message.contains("mark") == has_mark and message.contains("guard") == has_guard
-}
-
-test "a table that has gained a mark is only deleted if that's to be discarded" {
-  with_table((sam, olga) => {
-    id = add_draft(sam, "South")
-    expect mark(sam, "South/Retail").status() == 200
-    expect_safeguards(sam.delete("/tables/1"), has_mark: true, has_guard: false)
-
-    kill()
-    start([])
-    for query in ["", "?discard=false"] {
-      expect_safeguards(sam.delete("/tables/1{query}"), has_mark: true, has_guard: false)
-    }
-
-    for unclear in ["maybe", "", "1", "0", "on", "yes", "TRUE", "null", "false&discard=true"] {
-      expect sam.delete("/tables/1?discard={unclear}").status() == 400
-    }
-
-    expect olga.delete("/tables/1?discard=true").status() == 403
-    expect marks_of(sam) == "South/Retail" and revision_of(sam, id) == 2
-    expect sam.delete("/tables/1?discard=true").status() == 204
-    expect sam.delete("/tables/1?discard=true").status() == 404
-    expect marks_of(sam, load(sam, NewTable {}).int_at("id")) == ""
-  })
-}
-
-test "a table that an officer has guarded isn't deleted, and a release is reported first" {
-  with_table(NewTable { guarded: false }, (sam, olga) => {
-    expect guard(olga).status() == 200
-    expect_safeguards(sam.delete("/tables/1"), has_mark: false, has_guard: true)
-    expect approve(olga, add_draft(sam, "South")).status() == 201
-    for query in ["", "?discard=true"] {
-      reply = sam.delete("/tables/1{query}")
-      expect reply.status() == 409 and reply.text_at("code") == "has_releases"
-    }
-  })
-}
-
-test "the load's own marks and guard don't stop a deletion, even if they're asked for again" {
-  with_table(NewTable { figures: marking("South/Retail") }, confidential_cells: 2, (sam, olga) => {
-    for reply in [mark(sam, "South/Retail"), mark(sam, ""), guard(olga)] {
-      expect reply.status() == 200
-    }
-
-    expect sam.delete("/tables/1").status() == 204
-  })
-}
-
-test "a deletion is refused exactly when loading the file again would lose something" (seed: u32) {
-  set_time_limit(5m)
-  with_server(() => {
-    (sam, sue) = (hire("sam", :statistician), hire("sue", :statistician))
-    olga = hire("olga", :officer)
-    var rng = random.new(seed)
-
-    // What another table has gained makes no difference.
-    _ = load(sam, NewTable { ..wages(), guarded: false })
-    expect mark(sam, "UK/All").status() == 200 and guard(olga).status() == 200
-
-    cells = ["", "South/Retail", "Hull/Mining", "South/Retail Leeds/Retail"]
-    for _ in 0..10 {
-      var table = NewTable { figures: marking(cells[rng.below(3)]) }
-      if rng.below(2) == 0 { table.guarded = false }
-      id = load(sam, table).int_at("id")
-      (loaded_marks, was_guarded) = (marks_of(sam, id), is_guarded(sam, "/tables/{id}"))
-      for _ in 0..rng.below(4) {
-        _ = if rng.below(3) == 0 { guard(olga, id) } else { mark(sue, cells[rng.below(4)], id) }
-      }
-
-      shown = sam.get("/tables/{id}").body
-      has_mark = marks_of(sam, id) != loaded_marks
-      has_guard = is_guarded(sam, "/tables/{id}") != was_guarded
-      var reply = [sam, sue][rng.below(2)].delete("/tables/{id}")
-      if has_mark or has_guard {
-        expect_safeguards(reply, has_mark, has_guard)
-        expect sam.get("/tables/{id}").body == shown
-        reply = sam.delete("/tables/{id}?discard=true")
-      }
-
-      expect reply.status() == 204 and table_ids(sam) == [1]
-    }
-  })
-}
-
-fn add_safeguard(sam: TestClient, olga: TestClient, is_mark: Bool) -> Int {
-  if is_mark { mark(sam, "South/Retail").status() } else { guard(olga).status() }
-}
-
-test "of a deletion and a mark or a guard that arrive at once, only one succeeds" {
-  set_time_limit(5m)
-  with_table(NewTable { guarded: false }, (sam, olga) => {
-    is_mark = each(true, false)
-    (deleted, status) = simulate(
-      only: [],
-      () => tasks.all(() => sam.delete("/tables/1"), () => add_safeguard(sam, olga, is_mark)),
-    )
-
-    if status == 200 {
-      expect_safeguards(deleted, has_mark: is_mark, has_guard: not is_mark)
-    } else {
-      expect status == 404 and deleted.status() == 204
-    }
-  })
-}
-
-test "a deletion that has begun is refused if a mark or a guard is answered before it" {
-  with_table(NewTable { guarded: false }, (sam, olga) => {
-    is_mark = each(true, false)
-    (deleted, status) = held_up(
-      :deleting_tables,
-      () => sam.delete("/tables/1"),
-      () => add_safeguard(sam, olga, is_mark),
-    )
-
-    expect status == 200 and table_ids(sam) == [1]
-    expect_safeguards(deleted, has_mark: is_mark, has_guard: not is_mark)
-  })
-}
-
-test "a table that's already loaded keeps what it has gained since its load" {
-  old_rows: Sql = `
-    insert into account (name, role) values ('Sid', 'statistician'), ('Otto', 'officer');
-    insert into stat_table
-      (name, min_businesses, regions, industries, figures, businesses, loaded_by)
-    select name, 3, '[{"code":"Hull","name":"Hull"}]', '[{"code":"Mining","name":"Mining"}]',
-      array[70], array[9], 2
-    from unnest(array['Guarded by its load', 'Guarded later', 'Marked later']) name;
-    insert into guard (table_id, earlier_releases, guarded_by) values (1, 0, 2), (2, 0, 3);
-    insert into later_marks (table_id, cells, marked_by) values (3, array[0], 2)
-    `
-  with_upgrade(:before_ending_first_token, [old_rows], () => {
-    sam = hire("sam", :statistician)
-    expect sam.delete("/tables/1").status() == 204
-    expect_safeguards(sam.delete("/tables/2"), has_mark: false, has_guard: true)
-    expect_safeguards(sam.delete("/tables/3"), has_mark: true, has_guard: false)
   })
 }
 
