@@ -4,6 +4,7 @@ import server/scenarios { Reply, TestClient }
 import ../../classification { Category }
 import ../../grid { Given }
 import ../../samples { categories }
+import ../../slow_reader { Upload }
 
 // It's the sample, unless a test says otherwise. A field that's none is left out of the request.
 pub data NewTable is Json {
@@ -32,6 +33,11 @@ pub fn wages() -> NewTable { NewTable { name: "Wages", figures: samples.correcte
 // Until it's guarded, this can be published with an inside leak.
 pub fn unguarded_lone_miner() -> NewTable {
   NewTable { figures: samples.lone_miner(), guarded: false }
+}
+
+pub fn as_table(name: Str, upload: Upload, min_businesses: Int) -> NewTable {
+  Upload { regions, industries, figures } = upload
+  NewTable { name, min_businesses, regions, industries, figures }
 }
 
 pub fn load(client: TestClient, table: NewTable) -> Reply {
