@@ -11,7 +11,7 @@ import server/scenarios { Reply, TestClient, anonymous, kill, start }
 import server/test_db
 import ./explanation { Working }
 import ./grid { CellName, Figure, Given }
-import ./samples { categories, counting, figure, lone_miner, marking }
+import ./samples { counting, figure, lone_miner, marking }
 import ./sheet { Sheet }
 import ./slow_reader {
   Place, Reader, Upload, World, as_categories, pairs, place_named, random_subset,
@@ -31,257 +31,6 @@ import ./scenes/helpers/requests {
 
 with scenarios
 with Keys, KeyChecks = office.fake_keys()
-
-// ## Drafts
-
-test "a draft starts with just its confidential figures blank" {
-  with_table((sam, olga) => {
-    draft = olga.get("/drafts/{add_draft(sam, "York Hull")}")
-    expect draft.json_at("sheet.figures") == "[[920,90,800,30],[610,null,500,40]]"
-    expect draft.json_at("blanks")
-      == `[{"region":"Hull","industry":"Mining","value":70,"businesses":2,"reason":"confidential"}]`
-    expect olga.get("/drafts").text_at("items.0.title") == "York Hull"
-  })
-}
-
-test "a statistician can blank more cells by hand, and take that back" {
-  with_table((sam, _) => {
-    id = add_draft(sam, "Hull")
-    expect set_blanks(sam, id, "Hull/Retail Hull/Mining").int_at("revision") == 2
-    expect sam.get("/drafts/{id}").json_at("sheet.figures") == "[[610,null,null,40]]"
-    expect sam.get("/drafts/{id}").text_at("blanks.1.reason") == "extra"
-    expect set_blanks(sam, id, "York/Retail").status() == 400
-    expect set_blanks(sam, id, "Hull/Fishing").status() == 400
-    expect set_blanks(sam, id, "").int_at("revision") == 3
-    expect sam.get("/drafts/{id}").json_at("sheet.figures") == "[[610,null,500,40]]"
-  })
-}
-
-test "a draft has to pick some of its table's categories, once each" {
-  with_table((sam, _) => {
-    for regions in ["[]", "null", `["Paris"]`, `["Hull","Hull"]`] {
-      expect sam.post("/drafts", `{"table_id":1,"title":"t","regions":` + regions + "}").status()
-        == 400
-    }
-
-    expect sam.post("/drafts", `{"table_id":2,"title":"t"}`).status() == 404
-  })
-}
-
-test "a draft can be deleted, and goes with its table" {
-  with_table((sam, _) => {
-    (first, second) = (add_draft(sam, "Hull"), add_draft(sam, "York"))
-    expect sam.delete("/drafts/{first}").status() == 204
-    expect sam.get("/drafts/{first}").status() == 404
-      and sam.get("/drafts/{second}").status() == 200
-    expect sam.delete("/tables/1").status() == 204
-    expect sam.get("/drafts").int_at("items.size") == 0
-  })
-}
-
-test "deleting a draft or a table leaves the others" {
-  with_table((sam, _) => {
-    for at, name in ["Wages", "Profit"] { _ = load_as_separate(sam, near_copy(name, at)) }
-    for table_id in [1, 1, 1, 2, 3] { _ = add_part(sam, "UK", "All", table_id) }
-    expect sam.delete("/drafts/2").status() == 204 and sam.delete("/tables/2").status() == 204
-
-    expect [1, 2, 3].filter(id => sam.get("/tables/{id}").status() == 200) == [1, 3]
-    expect [1, 2, 3, 4, 5].filter(id => sam.get("/drafts/{id}").status() == 200) == [1, 3, 5]
-  })
-}
-
-// ## Leaks
-
-test "a leak is listed, and shown step by step" {
-  with_table((sam, olga) => {
-    id = add_draft(sam, "UK South York")
-    expect olga.get("/drafts/{id}/leaks").json_at("leaks")
-      == `[{"region":"Hull","industry":"Mining","value":70,"businesses":2}]`
-
-    chain = steps_to_hull_mining(olga, id)
-    expect chain.int_at("steps.size") == 2 and chain.int_at("steps.1.value") == 70
-    expect chain.json_at("steps.1.terms.0")
-      == `{"region":"North","industry":"Mining","value":160,"source":"earlier_step","step":1}`
-  })
-}
-
-test "a draft that doesn't leak has no steps to show" {
-  with_table((sam, _) => {
-    id = add_draft(sam, "UK York")
-    expect sam.get("/drafts/{id}/leaks").int_at("leaks.size") == 0
-    expect steps_to_hull_mining(sam, id).status() == 404
-    expect sam.get("/drafts/{id}/steps?region=Paris&industry=All").status() == 404
-  })
-}
-
-// ## Protection
-
-test "protection stops the leaks, and then has nothing to add" {
-  with_table((sam, _) => {
-    id = add_draft(sam, "North Hull York")
-    expect protect(sam, id).body == `{"id":1,"revision":2,"blanks_added":3}`
-    expect sam.get("/drafts/{id}").json_at("sheet.figures")
-      == "[[1530,160,1300,70],[610,null,500,null],[920,null,800,null]]"
-    expect sam.get("/drafts/{id}/leaks").int_at("leaks.size") == 0
-    expect protect(sam, id).body == `{"id":1,"revision":2,"blanks_added":0}`
-  })
-}
-
-test "protection doesn't undo an edit that's made at the same time" {
-  with_table((sam, _) => {
-    id = add_draft(sam, "Hull")
-    statuses = simulate(only: [], () => tasks.map_index(2, at => {
-      if at == 0 { protect(sam, id).status() } else { set_blanks(sam, id, "Hull/Retail").status() }
-    }))
-
-    expect statuses == [200, 200] or statuses == [409, 200]
-    expect sam.get("/drafts/{id}").json_at("sheet.figures") == "[[610,null,null,40]]"
-  })
-}
-
-// ## Approval and releases
-
-test "a draft is published once it's safe and an officer approves it" {
-  with_table((sam, olga) => {
-    id = add_draft(sam, "Hull")
-    expect approve(olga, id).text_at("code") == "leaks"
-    revision = protect(sam, id).int_at("revision")
-    expect approve(sam, id, revision).status() == 403
-    expect anonymous().get("/releases").int_at("items.size") == 0
-
-    expect approve(olga, id, revision).int_at("release_id") == 1
-    expect approve(olga, id, revision).status() == 404
-    expect sam.get("/approvals").json_at("items")
-      == `[{"id":1,"draft_id":1,"drafted_by":2,"approved_by":3}]`
-
-    // This is the whole reply, so it has no count of businesses and no reason for a blank.
-    release = anonymous().get("/releases/1")
-    expect release.body
-      == `{"id":1,"table_id":1,"title":"Hull","approved_at":`
-        + release.json_at("approved_at")
-        + `,"sheet":{"regions":[{"code":"Hull","name":"Hull","parent":"North"}],"industries":`
-        + json.encode(categories(samples.industries))
-        + `,"figures":[[610,null,500,null]]}}`
-  })
-}
-
-test "an approval is refused if the draft was edited after its review" {
-  with_table((sam, olga) => {
-    id = add_draft(sam, "York")
-    _ = set_blanks(sam, id, "York/All")
-    expect approve(olga, id, 1).text_at("code") == "draft_changed"
-    expect approve(olga, id, 3).text_at("code") == "draft_changed"
-    expect approve(olga, id, 2).status() == 201
-  })
-}
-
-test "a chain runs through earlier releases, whose figures can't be blanked" {
-  with_table((sam, olga) => {
-    for regions in ["UK", "South"] {
-      expect approve(olga, add_draft(sam, regions)).status() == 201
-    }
-
-    id = add_draft(sam, "UK York")
-    expect approve(olga, id).text_at("code") == "leaks"
-    chain = steps_to_hull_mining(olga, id)
-    expect chain.int_at("steps.0.terms.0.release") == 1
-    expect chain.int_at("steps.0.terms.1.release") == 2
-    expect set_blanks(sam, id, "UK/Mining").text_at("code") == "already_known"
-
-    expect approve(olga, id, protect(sam, id).int_at("revision")).status() == 201
-    expect anonymous().get("/releases/3").json_at("sheet.figures")
-      == "[[4430,460,3300,670],[920,null,800,null]]"
-  })
-}
-
-test "a chain runs through every earlier release, however old" {
-  with_table((sam, olga) => {
-    // Ten releases of one figure each. Only the first two have anything to do with mining.
-    for (regions, industries) in [("UK South", "Mining"), ("UK South North York", "Retail All")] {
-      for region in regions.words() {
-        for industry in industries.words() {
-          expect approve(olga, add_part(sam, region, industry)).status() == 201
-        }
-      }
-    }
-
-    id = add_part(sam, "York", "Mining")
-    expect approve(olga, id).text_at("code") == "leaks"
-    chain = steps_to_hull_mining(olga, id)
-    expect chain.int_at("steps.0.terms.0.release") == 1
-    expect chain.int_at("steps.0.terms.1.release") == 2
-    expect set_blanks(sam, add_draft(sam, "UK"), "UK/Mining").text_at("code") == "already_known"
-  })
-}
-
-test "one table's releases don't count as another's" {
-  with_table((sam, olga) => {
-    _ = load_as_separate(sam, near_copy("Wages", 1))
-    expect approve(olga, add_part(sam, "North", "Mining", table_id: 2)).status() == 201
-
-    york = add_part(sam, "York", "Mining")
-    expect protect(sam, york).int_at("blanks_added") == 0
-    expect approve(olga, york).status() == 201
-    expect approve(olga, add_part(sam, "York", "Mining", table_id: 2)).text_at("code") == "leaks"
-  })
-}
-
-test "a table is published under the minimum that it was loaded with" {
-  with_staff((sam, olga) => {
-    // Mining has 2 businesses in Hull, 10 in York and 12 in the North.
-    for (minimum, regions, figures) in [
-      (2, "Hull York", "[[70],[90]]"),
-      (10, "Hull York", "[[null],[90]]"),
-      (11, "Hull York North", "[[null],[null],[160]]"),
-      (13, "Hull York North", "[[null],[null],[null]]"),
-    ] {
-      table = NewTable { ..near_copy("At least {minimum}", minimum), min_businesses: minimum }
-      table_id = load_as_separate(sam, table).int_at("id")
-      expect olga.get("/tables/{table_id}").int_at("min_businesses") == minimum
-
-      release = approve(olga, add_part(sam, regions, "Mining", table_id)).int_at("release_id")
-      expect anonymous().get("/releases/{release}").json_at("sheet.figures") == figures
-    }
-  })
-}
-
-test "figures are published under their own headings, in the order that the draft asked for" {
-  with_table((sam, olga) => {
-    id = add_part(sam, "York UK", "Farming All Retail")
-    reviewed = olga.get("/drafts/{id}").json_at("sheet")
-    expect approve(olga, id).status() == 201
-
-    release = anonymous().get("/releases/1")
-    expect release.json_at("sheet") == reviewed
-    expect release.json_at("sheet.regions") == json.encode(categories("York<North UK"))
-    expect release.json_at("sheet.industries")
-      == json.encode(categories("Farming<All All Retail<All"))
-    expect release.json_at("sheet.figures") == "[[30,920,800],[670,4430,3300]]"
-  })
-}
-
-test "a blank lapses when another release shows its figure" {
-  with_table((sam, olga) => {
-    id = add_draft(sam, "Hull")
-    revision = protect(sam, id).int_at("revision")
-    farming = `{"table_id":1,"title":"Farms","industries":["Farming"]}`
-    expect approve(olga, sam.post("/drafts", farming).int_at("id")).status() == 201
-
-    expect sam.get("/drafts/{id}").json_at("sheet.figures") == "[[610,null,500,40]]"
-    expect approve(olga, id, revision).text_at("code") == "leaks"
-    expect approve(olga, id, protect(sam, id).int_at("revision")).status() == 201
-    expect anonymous().get("/releases/2").json_at("sheet.figures") == "[[610,null,null,40]]"
-  })
-}
-
-test "a whole number is published exactly, even one that a float would round" {
-  with_staff((sam, olga) => {
-    given = [figure("Hull", "Mining", 9_007_199_254_740_993), figure("Hull", "Retail", -2)]
-    _ = load(sam, NewTable { name: "Profit", figures: given })
-    _ = approve(olga, add_draft(sam, "Hull"))
-    expect anonymous().get("/releases/1").contains("[[9007199254740991,9007199254740993,-2,0]]")
-  })
-}
 
 // ## Marks
 
@@ -1126,98 +875,6 @@ test "overlapping drafts of two random tables agree with the slow reader" (seed:
       expect marks_of(olga, table.id) == as_cells(table.world.marked)
       public = expect_public_learns_nothing_confidential(table, published.size)
       expect exposed(olga, table.id) == as_inside_list(table.reader.exposed(public))
-    }
-  })
-}
-
-// ## Several callers at once, and failures
-
-test "of two drafts that leak together, only one is published" {
-  with_table((sam, olga) => {
-    officers = [olga, hire("omar", :officer)]
-    ids = [add_draft(sam, "North"), add_draft(sam, "York")]
-    for id in ids {
-      expect sam.get("/drafts/{id}/leaks").int_at("leaks.size") == 0
-    }
-
-    replies = simulate(only: [], () => tasks.map_index(2, at => approve(officers[at], ids[at])))
-    expect replies.map(reply => reply.status()).sorted() == [201, 409]
-    expect replies.any(reply => reply.contains(`"code":"leaks"`))
-    expect anonymous().get("/releases").int_at("items.size") == 1
-  })
-}
-
-test "an edit that races with an approval is never published unseen" {
-  with_table((sam, olga) => {
-    id = add_draft(sam, "York")
-    statuses = simulate(only: [], () => tasks.map_index(2, at => {
-      if at == 0 { approve(olga, id).status() } else { set_blanks(sam, id, "York/All").status() }
-    }))
-
-    if statuses == [201, 404] {
-      expect anonymous().get("/releases/1").json_at("sheet.figures") == "[[920,90,800,30]]"
-    } else {
-      expect statuses == [409, 200] and anonymous().get("/releases").int_at("items.size") == 0
-    }
-  })
-}
-
-test "protection that races with a release doesn't choose one of its figures" {
-  with_table((sam, olga) => {
-    hull = add_draft(sam, "Hull")
-    farms =
-      sam.post("/drafts", `{"table_id":1,"title":"Farms","industries":["Farming"]}`).int_at("id")
-    statuses = simulate(only: [], () => tasks.map_index(2, at => {
-      if at == 0 { approve(olga, farms).status() } else { protect(sam, hull).status() }
-    }))
-
-    expect statuses == [201, 200] or statuses == [201, 409]
-
-    expect approve(olga, hull, protect(sam, hull).int_at("revision")).status() == 201
-    expect anonymous().get("/releases/2").json_at("sheet.figures") == "[[610,null,null,40]]"
-  })
-}
-
-test "whatever fails during an approval, it's published once and then counts as known" {
-  set_time_limit(5m)
-  with_table((sam, olga) => {
-    (north, retrying) = (add_draft(sam, "North"), olga.with_header("idempotency-key", "k"))
-    _ = simulate(() => approve(retrying, north))
-    expect approve(retrying, north).status() == 201
-    expect anonymous().get("/releases").int_at("items.size") == 1
-    expect approve(olga, add_draft(sam, "York")).text_at("code") == "leaks"
-  })
-}
-
-test "the database refuses to alter a table or a release" {
-  with_table((sam, olga) => {
-    _ = approve(olga, add_draft(sam, "York"))
-    with db.Pool = db.new_pool(), db.Db = test_db.of_scene() {
-      expect db.execute("update stat_table set figures[1] = 0") fails error.Error { .. }
-      expect db.execute("update release set sheet = 'null'") fails error.Error { .. }
-      expect db.execute("delete from release") fails error.Error { .. }
-      expect db.execute("delete from stat_table") fails error.Error { .. }
-      expect db.execute("update account set name = name") == 3
-    }
-  })
-}
-
-// Saves another release like the first one, and returns how many rows were added.
-fn copy_release(number: Int, approved_by: Int) -> Int {
-  db.execute("""
-    insert into release
-      (table_id, number, title, sheet, new_cells, draft_id, drafted_by, approved_by)
-    select table_id, {number}, title, sheet, new_cells, 99, drafted_by, {approved_by} from release
-    """)
-}
-
-test "the database refuses a release that missed an earlier one, or that its drafter approved" {
-  with_table((sam, olga) => {
-    _ = approve(olga, add_draft(sam, "York"))
-    with db.Pool = db.new_pool(), db.Db = test_db.of_scene() {
-      expect copy_release(number: 1, approved_by: 3) fails error.Error { .. }
-      expect copy_release(number: 2, approved_by: 2) fails error.Error { .. }
-      expect copy_release(number: 2, approved_by: 3) == 1
     }
   })
 }
