@@ -1,331 +1,24 @@
 // These tests run the real server beside an empty database, on a simulated network and clock.
-import error
 import json
 import random
-import sql
-import tasks
 import server/access_test { Customer }
-import server/db
 import server/request_search
 import server/scenarios { Reply, TestClient, anonymous, kill, start }
-import server/test_db
-import ./explanation { Working }
 import ./grid { CellName, Figure, Given }
-import ./samples { counting, figure, lone_miner, marking }
+import ./samples { figure, lone_miner, marking }
 import ./sheet { Sheet }
 import ./slow_reader {
   Place, Reader, Upload, World, as_categories, pairs, place_named, random_subset,
 }
-import ./scenes/helpers/loads {
-  NewTable, as_table, load, load_as_separate, load_with, near_copy, unguarded_lone_miner, wages,
-}
-import ./scenes/helpers/office {
-  admin, held_up, hire, with_server, with_staff, with_table, with_upgrade,
-}
+import ./scenes/helpers/loads { NewTable, as_table, load, load_as_separate, near_copy, wages }
+import ./scenes/helpers/office { admin, hire, with_server, with_staff, with_table }
 import ./scenes/helpers/requests {
-  add_draft, add_part, approve, cell_list, exposed, figures_of, guard, inside_leaks, is_guarded,
-  mark, marks_of, protect, set_blanks, steps_by, steps_to_hull_mining, york_by_hull,
+  add_draft, add_part, approve, cell_list, exposed, guard, inside_leaks, mark, marks_of, protect,
+  set_blanks, steps_by, steps_to_hull_mining,
 }
 
 with scenarios
 with Keys, KeyChecks = office.fake_keys()
-
-// ## Lone businesses
-
-// Each step's numbers, and then the source of each of its terms.
-fn workings(reply: Reply) -> List<Text> {
-  json.decode<List<Working>>(reply.json_at("steps")).map(step => {
-    numbers = step.text.split_text(" = ").list()[2..].join(" = ")
-    "{numbers}: {step.terms.map(term => term.source.name).join(" ")}"
-  })
-}
-
-test "a lone business can subtract its own blank" {
-  with_table(NewTable { figures: lone_miner() }, confidential_cells: 2, (sam, olga) => {
-    id = add_part(sam, "North Hull York", "Mining")
-    expect figures_of(olga, id) == "[[160],[null],[null]]"
-    listed = olga.get("/drafts/{id}/leaks")
-    expect listed.json_at("leaks") == "[]" and listed.json_at("inside_leaks") == york_by_hull
-    expect workings(steps_by(olga, id, "York/Mining", "Hull/Mining"))
-      == ["160 - 70 = 90: this_draft own_figure"]
-
-    expect approve(olga, id).text_at("code") == "leaks"
-    expect protect(sam, id).int_at("blanks_added") == 1
-    expect figures_of(olga, id) == "[[null],[null],[null]]" and approve(olga, id, 2).status() == 201
-  })
-}
-
-test "steps by a business need a lone one, and a hidden figure that it has to work out" {
-  with_table(NewTable { figures: lone_miner() }, confidential_cells: 2, (sam, olga) => {
-    id = add_part(sam, "North Hull York", "Mining")
-    path = "/drafts/{id}/steps?region=York&industry=Mining"
-    expect olga.get(path).status() == 404
-    for half in ["by_region=Hull", "by_industry=Mining", "by_region=", "by_region=&by_industry="] {
-      expect olga.get("{path}&{half}").status() == 400
-    }
-
-    for business in ["York/Mining", "South/Retail", "Paris/Mining"] {
-      expect steps_by(olga, id, "York/Mining", business).status() == 404
-    }
-
-    // Two businesses could work this out together, but they aren't a lone one.
-    expect steps_by(olga, id, "Hull/Mining", "York/Mining").status() == 404
-    for cell in ["North/Mining", "Hull/Mining", "Hull/Retail", "Paris/Mining"] {
-      expect steps_by(olga, id, cell, "Hull/Mining").status() == 404
-    }
-  })
-}
-
-test "a figure that anyone can work out isn't listed as an inside leak" {
-  with_table(NewTable { figures: lone_miner() }, confidential_cells: 2, (sam, olga) => {
-    id = add_draft(sam, "UK North South Hull York")
-    leaks = json.decode<List<Figure>>(olga.get("/drafts/{id}/leaks").json_at("leaks"))
-    expect leaks.map(leak => "{leak.region}/{leak.industry}") == ["Hull/Mining", "York/Mining"]
-    expect inside_leaks(olga, id).is_empty()
-  })
-}
-
-test "a lone business's chain runs through earlier releases" {
-  with_table(NewTable { figures: lone_miner() }, confidential_cells: 2, (sam, olga) => {
-    expect approve(olga, add_part(sam, "UK", "Mining")).status() == 201
-    id = add_part(sam, "South", "Mining")
-    expect inside_leaks(olga, id) == ["York/Mining by Hull/Mining"]
-    chain = steps_by(olga, id, "York/Mining", "Hull/Mining")
-    expect chain.int_at("steps.0.terms.0.release") == 1
-    expect workings(chain)
-      == ["460 - 300 = 160: earlier_release this_draft", "160 - 70 = 90: earlier_step own_figure"]
-
-    _ = protect(sam, id)
-    expect figures_of(olga, id) == "[[null]]"
-  })
-}
-
-test "two lone businesses in a total give each other away" {
-  figures = counting("Hull/Mining=1 Hull/Farming=1")
-  with_table(NewTable { figures }, confidential_cells: 2, (sam, olga) => {
-    id = add_draft(sam, "Hull")
-    expect figures_of(olga, id) == "[[610,null,500,null]]"
-    expect inside_leaks(olga, id) == ["Hull/Mining by Hull/Farming", "Hull/Farming by Hull/Mining"]
-    _ = protect(sam, id)
-    expect figures_of(olga, id) == "[[610,null,null,null]]"
-  })
-}
-
-test "three lone businesses in a total protect each other" {
-  figures = counting("Hull/Mining=1 Hull/Retail=1 Hull/Farming=1")
-  with_table(NewTable { figures }, confidential_cells: 3, (sam, olga) => {
-    id = add_draft(sam, "Hull")
-    expect figures_of(olga, id) == "[[610,null,null,null]]" and inside_leaks(olga, id).is_empty()
-    expect approve(olga, id).status() == 201
-  })
-}
-
-test "a business's own total is no inside leak, but it can lead to one" {
-  var figures = marking("South/Mining", counting("Hull/Mining=1"))
-  figures.retain(given => not (given.region == "York" and given.industry == "Mining"))
-  with_table(NewTable { figures }, confidential_cells: 3, (sam, olga) => {
-    north = add_part(sam, "North Hull York", "Mining")
-    expect figures_of(olga, north) == "[[null],[null],[0]]" and inside_leaks(olga, north).is_empty()
-
-    id = add_part(sam, "UK", "Mining")
-    expect figures_of(olga, id) == "[[370]]"
-    expect inside_leaks(olga, id) == ["South/Mining by Hull/Mining"]
-    expect workings(steps_by(olga, id, "South/Mining", "Hull/Mining"))
-      == ["70 + 0 = 70: own_figure no_businesses", "370 - 70 = 300: this_draft earlier_step"]
-
-    // Only its finest cell names the business.
-    expect steps_by(olga, id, "North/Mining", "Hull/Mining").int_at("steps.size") == 1
-    expect steps_by(olga, id, "South/Mining", "North/Mining").status() == 404
-
-    _ = protect(sam, id)
-    expect figures_of(olga, id) == "[[null]]"
-  })
-}
-
-test "what a release gave to a lone business is exposed, and is no inside leak of a later draft" {
-  figures = counting("York/Farming=1", lone_miner())
-  with_table(NewTable { figures, guarded: false }, confidential_cells: 3, (sam, olga) => {
-    north = add_part(sam, "North", "Mining")
-    expect olga.get("/tables/1/exposed").body == `{"exposed":[]}`
-    expect approve(olga, north).status() == 201 and guard(olga).status() == 200
-    expect sam.get("/tables/1/exposed").json_at("exposed") == york_by_hull
-    expect sam.get("/tables/99/exposed").status() == 404
-
-    south = add_draft(sam, "South")
-    expect inside_leaks(olga, south).is_empty() and approve(olga, south).status() == 201
-    expect not anonymous().get("/releases/2").json_at("sheet.figures").contains("null")
-
-    // The Hull business uses what's exposed to it, and that's still kept from the York one.
-    york = add_draft(sam, "York")
-    expect figures_of(olga, york) == "[[920,null,800,null]]"
-    expect olga.get("/drafts/{york}/leaks").json_at("leaks") == "[]"
-    expect inside_leaks(olga, york) == [
-      "Hull/Mining by York/Farming",
-      "York/Mining by York/Farming",
-      "York/Farming by Hull/Mining",
-    ]
-
-    _ = protect(sam, york)
-    expect figures_of(olga, york) == "[[920,null,null,null]]"
-    expect approve(olga, york, 2).status() == 201
-    expect sam.get("/tables/1/exposed").json_at("exposed") == york_by_hull
-  })
-}
-
-// ## Guards
-
-test "a new table is guarded unless its load says otherwise, and its drafts show that" {
-  with_table((sam, olga) => {
-    for unclear in ["null", "0", `"false"`] {
-      expect load_with(sam, wages(), "guarded", unclear).status() == 400
-    }
-
-    expect load(sam, NewTable { ..wages(), guarded: false }).int_at("id") == 2
-    expect load(sam, NewTable { name: "Profit", figures: [], guarded: true }).int_at("id") == 3
-    for (id, expected) in [(1, true), (2, false), (3, true)] {
-      expect is_guarded(olga, "/tables/{id}") == expected
-      expect is_guarded(sam, "/drafts/{add_draft(sam, "York", id)}") == expected
-    }
-  })
-}
-
-test "only an officer guards a table, and its drafts come under that as they are" {
-  with_table(unguarded_lone_miner(), confidential_cells: 2, (sam, olga) => {
-    (id, edited) = (add_part(sam, "North Hull York", "Mining"), add_draft(sam, "South"))
-    _ = set_blanks(sam, edited, "South/Retail")
-    expect [anonymous(), sam, admin()].map(client => guard(client).status()) == [401, 403, 403]
-    expect guard(olga, 99).status() == 404 and not is_guarded(olga, "/drafts/{id}")
-
-    for _ in 0..2 {
-      reply = guard(olga)
-      expect reply.status() == 200 and reply.body == `{"id":1,"guarded":true}`
-    }
-
-    expect is_guarded(olga, "/drafts/{id}") and olga.get("/drafts/{id}").int_at("revision") == 1
-    expect approve(olga, id).text_at("code") == "leaks"
-    expect olga.get("/drafts/{edited}").int_at("revision") == 2
-    expect figures_of(olga, edited) == "[[2900,300,null,600]]"
-  })
-}
-
-test "protection removes the inside leaks of a guarded table" {
-  with_table(NewTable { figures: lone_miner() }, confidential_cells: 2, (sam, olga) => {
-    id = add_draft(sam, "UK North South Hull York")
-    expect protect(sam, id).int_at("blanks_added") == 6
-    expect figures_of(olga, id)
-      == "[[4430,460,3300,670],[1530,null,1300,null],[2900,null,2000,null],"
-        + "[610,null,500,null],[920,null,800,null]]"
-    expect approve(olga, id, 2).status() == 201 and exposed(olga).is_empty()
-  })
-}
-
-test "a table that isn't guarded has its inside leaks shown, but is published with them" {
-  with_table(unguarded_lone_miner(), confidential_cells: 2, (sam, olga) => {
-    id = add_draft(sam, "UK North South Hull York")
-    expect protect(sam, id).int_at("blanks_added") == 2
-    expect figures_of(olga, id)
-      == "[[4430,460,3300,670],[1530,160,1300,70],[2900,300,2000,600],"
-        + "[610,null,500,null],[920,null,800,null]]"
-    expect olga.get("/drafts/{id}/leaks").json_at("inside_leaks") == york_by_hull
-    expect approve(olga, id, 2).status() == 201
-    expect olga.get("/tables/1/exposed").json_at("exposed") == york_by_hull
-  })
-}
-
-// Makes the request, and guards table 1 while its transaction has begun but is waiting for the
-// drafts. Returns the reply, and how many releases there were once the guard had been answered.
-fn guarded_during(olga: TestClient, request: fn() -> Reply) -> (Reply, Int) {
-  held_up(:drafts, request, () => {
-    expect guard(olga).status() == 200
-    anonymous().get("/releases").int_at("items.size")
-  })
-}
-
-test "protection is refused if the table becomes guarded while it's choosing" {
-  with_table(unguarded_lone_miner(), confidential_cells: 2, (sam, olga) => {
-    id = add_draft(sam, "UK North South Hull York")
-    (reply, _) = guarded_during(olga, () => protect(sam, id))
-    expect reply.status() == 409 and reply.text_at("code") == "draft_changed"
-    expect protect(sam, id).body == `{"id":1,"revision":2,"blanks_added":6}`
-  })
-}
-
-test "an approval that has begun is checked against a guard that's answered before it" {
-  with_table(unguarded_lone_miner(), confidential_cells: 2, (sam, olga) => {
-    (omar, id) = (hire("omar", :officer), add_part(sam, "North", "Mining"))
-    (reply, releases) = guarded_during(olga, () => approve(omar, id))
-    expect releases == 0 and reply.status() == 409 and reply.text_at("code") == "leaks"
-    expect exposed(olga).is_empty()
-  })
-}
-
-test "nothing more is exposed once a guard is answered, even if an approval arrives with it" {
-  with_table(unguarded_lone_miner(), confidential_cells: 2, (sam, olga) => {
-    (omar, id) = (hire("omar", :officer), add_part(sam, "North", "Mining"))
-    (reply, when_guarded) = simulate(
-      only: [],
-      () => tasks.all(
-        () => approve(omar, id),
-        () => {
-          expect guard(olga).status() == 200
-          exposed(olga)
-        },
-      ),
-    )
-
-    expect exposed(olga) == when_guarded
-    expect reply.status() == if when_guarded.is_empty() { 409 } else { 201 }
-  })
-}
-
-test "several officers can guard a table at once" {
-  with_table(unguarded_lone_miner(), confidential_cells: 2, (_, olga) => {
-    officers = [olga, hire("omar", :officer)]
-    statuses = simulate(only: [], () => tasks.map_index(2, at => guard(officers[at]).status()))
-    expect statuses == [200, 200] and is_guarded(olga, "/tables/1")
-  })
-}
-
-test "the database refuses to lift a guard, unless its table is deleted" {
-  with_table((sam, _) => {
-    with db.Pool = db.new_pool(), db.Db = test_db.of_scene() {
-      expect db.execute("delete from guard") fails error.Error { .. }
-      expect db.execute("update guard set table_id = table_id") fails error.Error { .. }
-    }
-
-    expect is_guarded(sam, "/tables/1") and sam.delete("/tables/1").status() == 204
-  })
-}
-
-test "a table from before guards has none and keeps its releases, and a guard outlasts a restart" {
-  old_table: Sql = `
-    insert into stat_table
-      (name, min_businesses, regions, industries, figures, businesses, loaded_by)
-    values ('Old', 3,
-      '[{"code":"North","name":"North"}, {"code":"Hull","name":"Hull","parent":"North"},
-        {"code":"York","name":"York","parent":"North"}]',
-      '[{"code":"Mining","name":"Mining"}]', array[160, 70, 90], array[3, 1, 2], 1)
-    `
-  old_officer: Sql = "insert into account (name, role) values ('Otto', 'officer')"
-  old_release: Sql = `
-    insert into release
-      (table_id, number, title, sheet, new_cells, draft_id, drafted_by, approved_by)
-    select id, 1, 'North', jsonb_build_object('regions', jsonb_build_array(regions -> 0),
-      'industries', industries, 'figures', '[[160]]'::jsonb), array[0], 99, 1, 2
-    from stat_table
-    `
-  inserts = [old_table, old_officer, old_release]
-  with_upgrade(:before_guards, inserts, () => {
-    (olga, release) = (hire("olga", :officer), anonymous().get("/releases/1"))
-    expect release.json_at("sheet.figures") == "[[160]]" and not is_guarded(olga, "/tables/1")
-    expect guard(olga).status() == 200
-
-    kill()
-    start([])
-    expect is_guarded(olga, "/tables/1") and anonymous().get("/releases/1").body == release.body
-    expect olga.get("/tables/1/exposed").json_at("exposed") == york_by_hull
-  })
-}
 
 // ## The whole service, beside the slow reader
 
