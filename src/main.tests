@@ -11,8 +11,6 @@ import ./scenes/helpers/requests {
 with scenarios
 with Keys, KeyChecks = office.fake_keys()
 
-// ## Who may call what
-
 fn set_up_office(name: Str) -> Customer {
   (sam, olga) = (hire(name, :statistician), hire("{name}'s officer", :officer))
   loaded = sam.get("/tables").int_at("items.size")

@@ -1,12 +1,13 @@
 // Who may call each route, and what a stranger or an admin can learn from the replies.
+import json
 import keys
-import server/scenarios { Reply, TestClient, anonymous }
+import server/scenarios { Reply, TestClient, anonymous, fill_in_path, served_routes }
 import ../grid { Given }
 import ../samples { figure, lone_miner, marking }
 import ./helpers/loads { NewTable, load, near_copy, wages }
-import ./helpers/office { admin, hire, with_server, with_table }
+import ./helpers/office { admin, with_staff, with_table }
 import ./helpers/requests {
-  add_draft, approve, exposed, guard, mark, protect, set_blanks, steps_by, steps_to_hull_mining,
+  add_draft, approve, cells_body, exposed, guard, mark, protect, set_blanks,
 }
 
 with scenarios
@@ -53,12 +54,58 @@ fn look_alike() -> List<Given> {
   ]
 }
 
-// The simulated network takes a random time, so no two servers' clocks agree. A time's digits also
-// count toward the content's length.
-fn without_times(reply: Reply) -> Text {
+// The queries to try a route with.
+fn queries_for(route: Str) -> List<Text> {
+  match route {
+    "GET /releases" => ["", "?limit=1"]
+    "DELETE /tables/:id" => ["", "?discard=true"]
+    "GET /drafts/:id/steps" => [
+      "?region=Hull&industry=Mining",
+      "?region=York&industry=Mining&by_region=Hull&by_industry=Mining",
+    ]
+    else => [""]
+  }
+}
+
+// A body that the route would accept from the right caller.
+fn body_for(route: Str) -> Text {
+  match route {
+    "POST /accounts" => `{"name":"Tom","role":"statistician"}`
+    "POST /tables" => json.encode(NewTable { name: "Again" })
+    "POST /tables/:id/marks" => cells_body("North/All")
+    "POST /drafts" => `{"table_id":1,"title":"t"}`
+    "PUT /drafts/:id/blanks" => cells_body("Hull/Mining")
+    "POST /drafts/:id/approval" => `{"revision":1}`
+    else => ""
+  }
+}
+
+// Calls every route that the server has, with each of the first three ids.
+fn call_every_route(client: TestClient) -> List<Reply> {
+  var replies = List<Reply>()
+  for (method, pattern) in served_routes() {
+    route = "{method} {pattern}"
+    for path in fill_in_path(pattern, ["1", "2", "3"]) {
+      for query in queries_for(route) {
+        replies.push(client.call(method, path + query, body_for(route)))
+      }
+    }
+  }
+
+  replies
+}
+
+// Leaves out what differs between any two servers. The simulated network takes a random time, so
+// their clocks don't agree, and a time's digits count toward the content's length. A new token is
+// random too.
+fn comparable(reply: Reply) -> Text {
   headers = reply.header_text.lines()
     .filter(line => not (line.starts_with("date:") or line.starts_with("content-length:")))
-  body = reply.body.split('"').filter(part => not part.starts_with("2027-03-01T"))
+  token = if reply.body.starts_with(`{"token":`) { reply.text_at("token") } else { "" }
+  body = reply.body.split('"').filter(part => {
+    not part.starts_with("2027-03-01T") and (token.is_empty() or part != token)
+  })
+
   "{headers.join("\n")}\n\n{body.join(`"`)}"
 }
 
@@ -67,37 +114,13 @@ fn without_times(reply: Reply) -> Text {
 // the inputs of the steps route at once, and that's more requests than a test may make.
 fn outsiders_view(scene: fn(TestClient, TestClient)) -> List<Text> {
   var replies = List<Reply>()
-  with_server(() => {
-    scene(hire("sam", :statistician), hire("olga", :officer))
-    for client in [anonymous(), admin()] {
-      for path in [
-        "/releases", "/releases?limit=1", "/tables", "/drafts", "/approvals", "/healthz",
-      ] {
-        replies.push(client.get(path))
-      }
-
-      for id in 1..=3 {
-        for path in ["/releases/{id}", "/tables/{id}", "/drafts/{id}", "/drafts/{id}/leaks"] {
-          replies.push(client.get(path))
-        }
-
-        replies += [
-          client.get("/tables/{id}/exposed"),
-          steps_to_hull_mining(client, id),
-          steps_by(client, id, "York/Mining", "Hull/Mining"),
-          set_blanks(client, id, "Hull/Mining"),
-          protect(client, id),
-          guard(client, id),
-          mark(client, "North/All", id),
-          approve(client, id),
-          client.delete("/drafts/{id}"),
-          client.delete("/tables/{id}"),
-        ]
-      }
-    }
+  with_staff((sam, olga) => {
+    scene(sam, olga)
+    for client in [anonymous(), admin()] { replies += call_every_route(client) }
   })
 
-  replies.map(without_times)
+  expect replies.any(reply => reply.contains(`"role":"officer"`))  // The admin got some answers.
+  replies.map(comparable)
 }
 
 // Publishes the North with a rectangle of blanks, and leaves another draft open.

@@ -7,7 +7,7 @@ import ../../samples
 
 // ## Cells
 
-fn cells_body(cells: Str) -> Text { json.object().put("cells", samples.names(cells)).finish() }
+pub fn cells_body(cells: Str) -> Text { json.object().put("cells", samples.names(cells)).finish() }
 
 // Reads a list of cells as words such as "York/Mining".
 pub fn cell_list(reply: Reply, field: Str) -> Text {
