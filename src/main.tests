@@ -1,15 +1,30 @@
 // Tests of the server as a whole. Those of each subject have a file in scenes/.
 import server/access_test { Customer }
 import server/request_search
-import server/scenarios
+import server/scenarios { kill, start }
 import ./scenes/helpers/loads { load_as_separate, near_copy }
-import ./scenes/helpers/office { admin, hire, with_server }
+import ./scenes/helpers/office { admin, hire, with_server, with_token }
 import ./scenes/helpers/requests {
-  add_draft, approve, guard, mark, protect, set_blanks, steps_by, steps_to_hull_mining,
+  add_draft, approve, guard, listed_ids, mark, protect, set_blanks, steps_by, steps_to_hull_mining,
 }
 
 with scenarios
 with Keys, KeyChecks = office.fake_keys()
+
+test "the server only starts with an ADMIN_TOKEN of 16 bytes or more" {
+  with_server(() => {
+    kill()
+    since = scenarios.checkpoint()
+    Keys.put("ADMIN_TOKEN", "a".repeat(15).bytes)
+    start([])
+    expect since.exit_codes() == [2] and since.was_logged("ADMIN_TOKEN")
+
+    token = "a".repeat(16)
+    Keys.put("ADMIN_TOKEN", token.bytes)
+    start([])
+    expect listed_ids(with_token("admin", token).get("/accounts")) == [1]
+  })
+}
 
 fn set_up_office(name: Str) -> Customer {
   (sam, olga) = (hire(name, :statistician), hire("{name}'s officer", :officer))

@@ -5,10 +5,11 @@ import keys
 import random
 import sql
 import server/db
-import server/scenarios { TestClient, anonymous, start }
+import server/scenarios { Reply, TestClient, anonymous, start }
 import server/test_db
 import ../access { Role }
-import ./helpers/office { admin, hire, with_server, with_token, with_upgrade }
+import ./helpers/office { admin, hire, with_server, with_staff, with_token, with_upgrade }
+import ./helpers/requests { expect_bad_field, listed_ids }
 
 with scenarios
 with Keys, keys.KeyChecks = office.fake_keys()
@@ -21,6 +22,28 @@ test "only an admin hands out tokens, and a new token ends the last one" {
     expect sam.post("/accounts", `{"name":"me","role":"officer"}`).status() == 403
     expect admin().post("/accounts/2/token", "").status() == 201
     expect sam.post("/accounts/2/token", "").status() == 401
+  })
+}
+
+test "a request for a token gets a new one even under the same key, if the account exists" {
+  with_staff((_, _) => {
+    retrying = admin().with_header("idempotency-key", "k")
+    replies = List.filled_by(2, _ => retrying.post("/accounts/2/token", ""))
+    expect replies.map(reply => reply.status()) == [201, 201]
+    expect replies.map(reply => with_token("sam", reply.text_at("token")).get("/tables").status())
+      == [401, 200]
+    expect admin().post("/accounts/99/token", "").status() == 404
+  })
+}
+
+fn add_account_named(name: Str) -> Reply {
+  admin().post("/accounts", json.object().text("name", name).text("role", "officer").finish())
+}
+
+test "an account's name has 1 to 100 characters" {
+  with_server(() => {
+    expect add_account_named("é".repeat(100)).status() == 201
+    for name in ["é".repeat(101), ""] { expect_bad_field(add_account_named(name), "name") }
   })
 }
 
@@ -116,7 +139,7 @@ fn account_ids(client: TestClient) -> List<Int> {
   var ids = List<Int>(), after = ""
   loop {
     page = client.get("/accounts?limit=3&after={after}")
-    ids += List.filled_by(page.int_at("items.size"), at => page.int_at("items.{at}.id"))
+    ids += listed_ids(page)
     after = json.parse(page.body).at("next").opt_text() else return ids
   }
 }

@@ -11,7 +11,9 @@ import ./helpers/loads {
   NewTable, as_table, extract, load, load_as_separate, load_with, near_copy, table_ids,
 }
 import ./helpers/office { hire, with_server, with_staff, with_table, with_upgrade }
-import ./helpers/requests { add_draft, add_part, approve, figures_of, leaks_of, protect }
+import ./helpers/requests {
+  add_draft, add_part, approve, expect_bad_field, figures_of, leaks_of, protect,
+}
 
 with scenarios
 with Keys, keys.KeyChecks = office.fake_keys()
@@ -159,7 +161,7 @@ test "a table can only be separate from loaded tables, once each" {
     // The new table would be number 2.
     for (ids, at) in [("[2]", 0), ("[99]", 0), ("[-1]", 0), ("[1,1]", 1), ("[1,0]", 1)] {
       reply = load_with(sam, table, "separate_from", ids)
-      expect reply.status() == 400 and reply.text_at("field") == "separate_from[{at}]"
+      expect_bad_field(reply, "separate_from[{at}]")
     }
 
     expect table_ids(sam) == [1]

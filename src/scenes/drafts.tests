@@ -1,9 +1,12 @@
 // Making, editing and deleting drafts.
+import json
 import keys
 import server/scenarios
-import ./helpers/loads { load_as_separate, near_copy }
+import ./helpers/loads { example, load_as_separate, near_copy }
 import ./helpers/office { with_table }
-import ./helpers/requests { add_draft, add_part, set_blanks }
+import ./helpers/requests {
+  add_draft, add_part, expect_bad_field, figures_of, revision_of, set_blanks,
+}
 
 with scenarios
 with Keys, keys.KeyChecks = office.fake_keys()
@@ -28,6 +31,36 @@ test "a statistician can blank more cells by hand, and take that back" {
     expect set_blanks(sam, id, "Hull/Fishing").status() == 400
     expect set_blanks(sam, id, "").int_at("revision") == 3
     expect sam.get("/drafts/{id}").json_at("sheet.figures") == "[[610,null,500,40]]"
+  })
+}
+
+test "setting blanks always makes a new revision, unless one is of a cell with no businesses" {
+  var table = example()
+  table.figures.retain(given => given.region != "York" or given.industry != "Farming")
+  with_table(table, (sam, _) => {
+    id = add_draft(sam, "York")
+    for revision in [2, 3] {
+      expect set_blanks(sam, id, "York/Retail").int_at("revision") == revision
+    }
+
+    refused = set_blanks(sam, id, "York/Mining York/Farming")
+    expect refused.status() == 409 and refused.text_at("code") == "already_known"
+    expect refused.text_at("field") == "cells[1]"
+    expect figures_of(sam, id) == "[[890,90,null,0]]" and revision_of(sam, id) == 3
+  })
+}
+
+test "a title has up to 200 characters" {
+  with_table(example(), (sam, _) => {
+    replies = [200, 201].map(length => {
+      sam.post(
+        "/drafts",
+        json.object().put("table_id", 1).put("title", "é".repeat(length)).finish(),
+      )
+    })
+
+    expect replies[0].status() == 201
+    expect_bad_field(replies[1], "title")
   })
 }
 

@@ -11,8 +11,8 @@ import ../samples { counting, figure, marking }
 import ./helpers/loads { NewTable, load, load_with, table_ids, wages }
 import ./helpers/office { admin, held_up, hire, with_server, with_table, with_upgrade }
 import ./helpers/requests {
-  add_draft, add_part, approve, cell_list, exposed, figures_of, inside_leaks, leaks_of, mark,
-  marks_of, protect, revision_of, set_blanks,
+  add_draft, add_part, approve, cell_list, expect_bad_field, exposed, figures_of, inside_leaks,
+  leaks_of, mark, marks_of, protect, revision_of, set_blanks,
 }
 
 with scenarios
@@ -88,7 +88,7 @@ test "a mark has to be true or false, and on a figure that has businesses" {
     var figures = marking("York/Farming")
     (figures[5].value, figures[5].businesses) = (0, 0)
     reply = load(sam, NewTable { figures })
-    expect reply.status() == 400 and reply.text_at("field") == "figures[5]"
+    expect_bad_field(reply, "figures[5]")
     expect table_ids(sam).is_empty()
   })
 }
@@ -194,7 +194,7 @@ test "a request with a cell that isn't in the table, or has no businesses, marks
     id = add_draft(sam, "South")
     for bad in ["York/Farming", "Leeds/Retail"] {
       reply = mark(sam, "South/Retail {bad}")
-      expect reply.status() == 400 and reply.text_at("field") == "cells[1]"
+      expect_bad_field(reply, "cells[1]")
     }
 
     expect marks_of(sam) == "" and revision_of(sam, id) == 1

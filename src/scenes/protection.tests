@@ -2,8 +2,9 @@
 import keys
 import tasks
 import server/scenarios { anonymous }
+import ./helpers/loads { example }
 import ./helpers/office { with_table }
-import ./helpers/requests { add_draft, approve, protect, set_blanks }
+import ./helpers/requests { add_draft, add_part, approve, figures_of, protect, set_blanks }
 
 with scenarios
 with Keys, keys.KeyChecks = office.fake_keys()
@@ -16,6 +17,15 @@ test "protection stops the leaks, and then has nothing to add" {
       == "[[1530,160,1300,70],[610,null,500,null],[920,null,800,null]]"
     expect sam.get("/drafts/{id}/leaks").int_at("leaks.size") == 0
     expect protect(sam, id).body == `{"id":1,"revision":2,"blanks_added":0}`
+  })
+}
+
+test "of two equal figures, the one that the table lists first is shown, whatever the draft's order" {
+  var table = example()
+  table.figures[2].value = 500  // Hull/Farming now ties with Hull/Retail.
+  with_table(table, (sam, _) => {
+    id = add_part(sam, "Hull", "All Farming Retail Mining")
+    expect protect(sam, id).status() == 200 and figures_of(sam, id) == "[[1070,null,500,null]]"
   })
 }
 

@@ -7,9 +7,9 @@ import server/db
 import server/scenarios { anonymous }
 import server/test_db
 import ../samples { categories, figure }
-import ./helpers/loads { NewTable, load, load_as_separate, near_copy }
+import ./helpers/loads { NewTable, example, load, load_as_separate, near_copy }
 import ./helpers/office { hire, with_staff, with_table }
-import ./helpers/requests { add_draft, add_part, approve, protect, set_blanks }
+import ./helpers/requests { add_draft, add_part, approve, listed_ids, protect, set_blanks }
 
 with scenarios
 with Keys, keys.KeyChecks = office.fake_keys()
@@ -93,6 +93,34 @@ test "a blank lapses when another release shows its figure" {
     expect approve(olga, id, revision).text_at("code") == "leaks"
     expect approve(olga, id, protect(sam, id).int_at("revision")).status() == 201
     expect anonymous().get("/releases/2").json_at("sheet.figures") == "[[610,null,null,40]]"
+  })
+}
+
+test "an approved draft is gone, and its release keeps a blank that a later one shows" {
+  with_table(example(), (sam, olga) => {
+    id = add_part(sam, "York", "Retail")
+    expect approve(olga, id, set_blanks(sam, id, "York/Retail").int_at("revision")).status() == 201
+    expect anonymous().get("/releases/1").json_at("sheet.figures") == "[[null]]"
+    expect sam.get("/drafts/{id}").status() == 404 and sam.get("/drafts").json_at("items") == "[]"
+
+    expect approve(olga, add_part(sam, "York", "Retail")).status() == 201
+    expect anonymous().get("/releases/2").json_at("sheet.figures") == "[[800]]"
+    expect anonymous().get("/releases/1").json_at("sheet.figures") == "[[null]]"
+  })
+}
+
+test "releases and approvals are listed a page at a time" {
+  with_table(example(), (sam, olga) => {
+    for region in ["UK", "South", "North"] {
+      expect approve(olga, add_draft(sam, region)).status() == 201
+    }
+
+    for (client, path) in [(anonymous(), "/releases"), (olga, "/approvals")] {
+      first = client.get("{path}?limit=2")
+      last = client.get("{path}?limit=2&after={first.text_at("next")}")
+      expect listed_ids(first) == [1, 2] and listed_ids(last) == [3]
+      expect not last.contains(`"next"`)
+    }
   })
 }
 

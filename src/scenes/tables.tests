@@ -1,9 +1,11 @@
 // Loading a table, and showing it.
+import json
 import keys
 import server/scenarios { kill, start }
-import ../samples { figure }
-import ./helpers/loads { NewTable, load, load_as_separate, load_with, near_copy }
-import ./helpers/office { with_table }
+import ../samples { categories, figure }
+import ./helpers/loads { NewTable, example, load, load_as_separate, load_with, near_copy }
+import ./helpers/office { with_staff, with_table }
+import ./helpers/requests { expect_bad_field }
 
 with scenarios
 with Keys, keys.KeyChecks = office.fake_keys()
@@ -21,11 +23,18 @@ test "a loaded table has its totals, and outlasts a restart" {
   })
 }
 
+test "the list of tables has just each one's id, name and minimum, and who loaded it" {
+  with_table(example(), (_, olga) => {
+    expect olga.get("/tables").json_at("items")
+      == `[{"id":1,"name":"Turnover, 2026","min_businesses":3,"loaded_by":2}]`
+  })
+}
+
 test "a bad table is refused, and the reply says where" {
   with_table((sam, _) => {
     expect load(sam, NewTable {}).text_at("code") == "name_taken"
     wrong_total = load(sam, NewTable { name: "Wages", figures: [figure("UK", "All", 1)] })
-    expect wrong_total.status() == 400 and wrong_total.text_at("field") == "figures[0]"
+    expect_bad_field(wrong_total, "figures[0]")
     for (path, bad) in [
       ("figures.0.value", "70.5"),
       ("figures.0.businesses", "-2"),
@@ -36,5 +45,43 @@ test "a bad table is refused, and the reply says where" {
 
     expect load(sam, NewTable { name: "a\u{0}b" }).status() == 400
     expect sam.get("/tables").int_at("items.size") == 1
+  })
+}
+
+// ## Limits
+
+test "a code has up to 40 characters, and a name up to 200" {
+  with_staff((sam, _) => {
+    (path, field, limit) = each(
+      ("regions.5.code", "regions[5].code", 40),
+      ("regions.5.name", "regions[5].name", 200),
+      ("name", "name", 200),
+    )
+
+    // No figure names this region, so its code can change.
+    var table = example()
+    table.regions += categories("Wales<UK")
+    expect_bad_field(load_with(sam, table, path, json.quote("é".repeat(limit + 1))), field)
+    expect load_with(sam, table, path, json.quote("é".repeat(limit))).status() == 201
+  })
+}
+
+test "a figure has up to a billion businesses" {
+  with_staff((sam, _) => {
+    path = "figures.1.businesses"
+    expect_bad_field(load_with(sam, example(), path, "1000000001"), "figures[1]")
+    expect load_with(sam, example(), path, "1000000000").status() == 201
+  })
+}
+
+fn table_of_regions(count: Size) -> NewTable {
+  parts = List.filled_by(count - 1, at => "{at}<UK").join(" ")
+  NewTable { regions: categories("UK {parts}"), industries: categories("All"), figures: [] }
+}
+
+test "a table has up to 5,000 regions" {
+  with_staff((sam, _) => {
+    expect_bad_field(load(sam, table_of_regions(5_001)), "regions")
+    expect load(sam, table_of_regions(5_000)).status() == 201
   })
 }

@@ -5,6 +5,7 @@ import ../../classification { Category }
 import ../../grid { Given }
 import ../../samples { categories }
 import ../../slow_reader { Upload }
+import ./requests { listed_ids }
 
 // It's the sample, unless a test says otherwise. A field that's none is left out of the request.
 pub data NewTable is Json {
@@ -16,6 +17,11 @@ pub data NewTable is Json {
   separate_from: List<Int>? = none,
   guarded: Bool? = none,
 }
+
+const example_file: [u8] = embed "../../../examples/turnover.json"
+
+// The table that README.md loads. It has the sample's figures, with other names and counts.
+pub fn example() -> NewTable { json.decode<NewTable>(example_file) }
 
 // The sample with one figure changed, so it resembles the sample but is no copy.
 pub fn near_copy(name: Str, south_retail: Int = 2010) -> NewTable {
@@ -35,6 +41,7 @@ pub fn unguarded_lone_miner() -> NewTable {
   NewTable { figures: samples.lone_miner(), guarded: false }
 }
 
+// A table that the slow reader has drawn.
 pub fn as_table(name: Str, upload: Upload, min_businesses: Int) -> NewTable {
   Upload { regions, industries, figures } = upload
   NewTable { name, min_businesses, regions, industries, figures }
@@ -57,7 +64,4 @@ pub fn load_with(client: TestClient, table: NewTable, path: Str, value: Str) -> 
   client.post("/tables", body.json())
 }
 
-pub fn table_ids(client: TestClient) -> List<Int> {
-  listed = client.get("/tables")
-  List.filled_by(listed.int_at("items.size"), at => listed.int_at("items.{at}.id"))
-}
+pub fn table_ids(client: TestClient) -> List<Int> { listed_ids(client.get("/tables")) }

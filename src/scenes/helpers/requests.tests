@@ -5,6 +5,15 @@ import server/scenarios { Reply, TestClient }
 import ../../grid { CellName }
 import ../../samples
 
+// The ids on one page of a list.
+pub fn listed_ids(page: Reply) -> List<Int> {
+  List.filled_by(page.int_at("items.size"), at => page.int_at("items.{at}.id"))
+}
+
+pub fn expect_bad_field(reply: Reply, field: Str) {
+  expect reply.status() == 400 and reply.text_at("field") == field
+}
+
 // ## Cells
 
 pub fn cells_body(cells: Str) -> Text { json.object().put("cells", samples.names(cells)).finish() }
