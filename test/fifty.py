@@ -3,9 +3,9 @@
 import os
 import random
 import subprocess
-import time
 
-from largest import bushy, call, load, serving, table_body
+from largest import bushy, load, table_body
+from support.server import serving
 
 
 def load_beside_fifty(sam):
@@ -22,14 +22,12 @@ def load_beside_fifty(sam):
     """], check=True)
 
     body = table_body("the next", *shape, at_random)
-    began = time.monotonic()
-    last = call(sam, "POST", "/tables", body)["id"]
-    assert time.monotonic() - began < 10
+    last = sam.within(seconds=10).call("POST", "/tables", body)["id"]
 
     body["figures"][0]["value"] += 1
-    refusal = call(sam, "POST", "/tables", body | {"name": "corrected"}, [409])
+    refusal = sam.call("POST", "/tables", body | {"name": "corrected"}, [409])
     assert f"table {last} " in refusal["error"]
 
 
-with serving() as (statistician, _):
+with serving(seconds_per_request=60) as (statistician, _):
     load_beside_fifty(statistician)

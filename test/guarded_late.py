@@ -6,9 +6,10 @@ Whenever the guard arrives, each request has to take under ten seconds, and tell
 import itertools
 import random
 
-from largest import bushy, serving
-from lone import attack, call, levels, new_draft, place, publish
+from largest import bushy
+from lone import attack, levels, new_draft, place, publish
 from sparse import codes, exposed, sparse_table
+from support.server import serving
 
 
 def draw_tree():
@@ -26,8 +27,8 @@ def publish_in_parts(sam, olga, name):
     share, counts = random.uniform(0.01, 0.08), random.choice([[1], [1, 1, 2, 3, 5, 9], [1, 5, 5, 5]])
     print(f"## {name}: {share:.3f} of the finest cells, with {counts} businesses")
     body = sparse_table(name, regions, industries, share, 3, lambda: random.choice(counts))
-    table = call(sam, "POST", "/tables", body)["id"]
-    loaded = call(olga, "GET", f"/tables/{table}")["businesses"]
+    table = sam.call("POST", "/tables", body)["id"]
+    loaded = olga.call("GET", f"/tables/{table}")["businesses"]
     shown = {(row, column) for row, column in itertools.product(range(500), repeat=2) if loaded[row][column] == 0}
     secret = {place(figure) for figure in body["figures"] if figure["businesses"] < 3}
     lone = [place(figure) for figure in body["figures"] if figure["businesses"] == 1]
@@ -37,7 +38,7 @@ def publish_in_parts(sam, olga, name):
         shown |= publish(sam, olga, new_draft(sam, table, **part))
 
     # Playing every business would take minutes, so this plays a few, and a few of those that are named.
-    call(olga, "POST", f"/tables/{table}/guard")
+    olga.call("POST", f"/tables/{table}/guard")
     listed = exposed(olga, table)
     first_to_find = {cell: by for cell, by in listed if cell in secret}
     named = random.sample(sorted(first_to_find.items()), min(len(first_to_find), 5))
@@ -47,7 +48,7 @@ def publish_in_parts(sam, olga, name):
 
     for part in parts[unguarded:]:
         draft = new_draft(sam, table, **part)
-        call(olga, "GET", draft + "/leaks")
+        olga.call("GET", draft + "/leaks")
         shown |= publish(sam, olga, draft)
 
     assert exposed(olga, table) == listed
@@ -55,6 +56,6 @@ def publish_in_parts(sam, olga, name):
 
 
 if __name__ == "__main__":
-    with serving() as staff:
+    with serving(seconds_per_request=10) as staff:
         for number in range(6):
             publish_in_parts(*staff, f"Table {number}")

@@ -1,48 +1,9 @@
 #!/usr/bin/env python3
 """Takes the largest tables, in several shapes, and a long run of releases through the built program."""
 import contextlib
-import json
-import os
 import random
-import subprocess
-import time
-import urllib.error
-import urllib.request
 
-ADMIN_TOKEN = "the admin's token for this script"
-
-
-def call(token, method, path, body=None, expected=(200, 201, 204)):
-    request = urllib.request.Request(
-        os.environ["URL"] + path,
-        method=method,
-        data=body if body is None or isinstance(body, bytes) else json.dumps(body).encode(),
-        headers={"content-type": "application/json"}
-        | ({"authorization": f"Bearer {token}"} if token else {}),
-    )
-    began = time.monotonic()
-    try:
-        reply = urllib.request.urlopen(request, timeout=60)
-    except urllib.error.HTTPError as refusal:
-        reply = refusal
-    text = reply.read()
-    print(f"{method} {path[:50]}: {reply.status}, {len(text)} bytes, {time.monotonic() - began:.2f} s")
-    assert reply.status in expected, text[:500]
-    return json.loads(text) if text else None
-
-
-def wait_until_ready():
-    for _ in range(600):
-        try:
-            return urllib.request.urlopen(os.environ["URL"] + "/healthz", timeout=5)
-        except OSError:
-            time.sleep(0.1)
-    raise SystemExit("the server didn't start")
-
-
-def hire(role):
-    account = call(ADMIN_TOKEN, "POST", "/accounts", {"name": role, "role": role})
-    return call(ADMIN_TOKEN, "POST", f"/accounts/{account['id']}/token")["token"]
+from support.server import serving
 
 
 # A tree is a list of each category's parent.
@@ -98,9 +59,9 @@ def table_body(name, regions, industries, figure_at):
 def load(sam, name, regions, industries, figure_at):
     print(f"## {name}")
     body = table_body(name, regions, industries, figure_at)
-    table = call(sam, "POST", "/tables", body)
+    table = sam.call("POST", "/tables", body)
     assert table["cells"] == 250_000
-    assert call(sam, "POST", "/tables", body | {"name": "a copy"}, [409])["code"] == "already_loaded"
+    assert sam.call("POST", "/tables", body | {"name": "a copy"}, [409])["code"] == "already_loaded"
     return table["id"]
 
 
@@ -109,12 +70,12 @@ def cell(region, industry):
 
 
 def new_draft(sam, table):
-    return f"/drafts/{call(sam, 'POST', '/drafts', {'table_id': table, 'title': 'Everything'})['id']}"
+    return f"/drafts/{sam.call('POST', '/drafts', {'table_id': table, 'title': 'Everything'})['id']}"
 
 
 def explain_last_leak(olga, draft):
-    leak = call(olga, "GET", draft + "/leaks")["leaks"][-1]
-    chain = call(olga, "GET", f"{draft}/steps?region={leak['region']}&industry={leak['industry']}")
+    leak = olga.call("GET", draft + "/leaks")["leaks"][-1]
+    chain = olga.call("GET", f"{draft}/steps?region={leak['region']}&industry={leak['industry']}")
     assert chain["steps"][-1]["value"] == leak["value"]
     return chain["steps"]
 
@@ -131,26 +92,26 @@ def follow_longest_chain(sam, olga):
         for industry in range(500)
         if (region, industry) != (0, 0) and not (region in rows and industry in columns)
     ]
-    call(sam, "PUT", draft + "/blanks", {"cells": subtotals})
-    assert len(call(olga, "GET", draft)["blanks"]) == len(subtotals) + 1
+    sam.call("PUT", draft + "/blanks", {"cells": subtotals})
+    assert len(olga.call("GET", draft)["blanks"]) == len(subtotals) + 1
     assert len(explain_last_leak(olga, draft)) > 60_000
-    assert call(sam, "POST", draft + "/protection")["blanks_added"] == 1
-    call(sam, "DELETE", f"/tables/{table}")
+    assert sam.call("POST", draft + "/protection")["blanks_added"] == 1
+    sam.call("DELETE", f"/tables/{table}")
 
 
 def publish(sam, olga, name, regions, industries, value_at):
     table = load(sam, name, regions, industries, lambda *at: (value_at(*at), 1 if random.random() < 0.002 else 20))
-    loaded = call(olga, "GET", f"/tables/{table}")
+    loaded = olga.call("GET", f"/tables/{table}")
     draft = new_draft(sam, table)
     explain_last_leak(olga, draft)
-    assert call(olga, "POST", draft + "/approval", {"revision": 1}, [409])["code"] == "leaks"
+    assert olga.call("POST", draft + "/approval", {"revision": 1}, [409])["code"] == "leaks"
 
     # The second release is protected against the first, and so can show nothing more.
     sheets = []
     for draft in [draft, new_draft(sam, table)]:
-        protected = call(sam, "POST", draft + "/protection")
-        approved = call(olga, "POST", draft + "/approval", {"revision": protected["revision"]})
-        sheets.append(call(None, "GET", f"/releases/{approved['release_id']}")["sheet"]["figures"])
+        protected = sam.call("POST", draft + "/protection")
+        approved = olga.call("POST", draft + "/approval", {"revision": protected["revision"]})
+        sheets.append(olga.signed_out().call("GET", f"/releases/{approved['release_id']}")["sheet"]["figures"])
 
     assert sheets[0] == sheets[1]
     assert_nothing_follows(regions, industries, sheets[0])
@@ -166,21 +127,21 @@ def mark_everything(sam, olga):
     body = table_body("all marked", regions, industries, lambda *at: (random.randrange(10**12), 10**9))
     for figure in body["figures"]:
         figure["confidential"] = True
-    table = call(sam, "POST", "/tables", body)
+    table = sam.call("POST", "/tables", body)
     assert table["confidential_cells"] == len(body["figures"])
-    assert len(call(olga, "GET", f"/tables/{table['id']}")["marked"]) == len(body["figures"])
+    assert len(olga.call("GET", f"/tables/{table['id']}")["marked"]) == len(body["figures"])
 
     draft = new_draft(sam, table["id"])
-    assert [blank["reason"] for blank in call(olga, "GET", draft)["blanks"]] == ["marked"] * len(body["figures"])
-    assert call(sam, "POST", draft + "/protection")["blanks_added"] == 0
-    call(olga, "POST", draft + "/approval", {"revision": 1})
+    assert [blank["reason"] for blank in olga.call("GET", draft)["blanks"]] == ["marked"] * len(body["figures"])
+    assert sam.call("POST", draft + "/protection")["blanks_added"] == 0
+    olga.call("POST", draft + "/approval", {"revision": 1})
 
 
 def outlast_many_releases(sam, olga):
     """The two figures that give a third away are released with a thousand others between them."""
     print("## many releases")
     figures = [cell(region, 0) | {"value": 70, "businesses": count} for region, count in [(1, 1), (2, 9), (3, 9)]]
-    table = call(sam, "POST", "/tables", {
+    table = sam.call("POST", "/tables", {
         "name": "many releases",
         "min_businesses": 3,
         "regions": categories(bushy(4, 3)),
@@ -190,35 +151,22 @@ def outlast_many_releases(sam, olga):
 
     def draft_of(region):
         body = {"table_id": table["id"], "title": "One figure", "regions": [code(region)]}
-        return f"/drafts/{call(sam, 'POST', '/drafts', body)['id']}"
+        return f"/drafts/{sam.call('POST', '/drafts', body)['id']}"
 
     with contextlib.redirect_stdout(None):
         ids = [
-            call(olga, "POST", draft_of(region) + "/approval", {"revision": 1})["release_id"]
+            olga.call("POST", draft_of(region) + "/approval", {"revision": 1})["release_id"]
             for region in [0] + [1] * 1000 + [2]
         ]
 
     draft = draft_of(3)
     [step] = explain_last_leak(olga, draft)
     assert [term.get("release") for term in step["terms"]] == [ids[0], ids[-1], None]
-    assert call(olga, "POST", draft + "/approval", {"revision": 1}, [409])["code"] == "leaks"
-
-
-@contextlib.contextmanager
-def serving():
-    """Runs the program, and yields the tokens of a statistician and an officer."""
-    server = subprocess.Popen([os.environ["PROGRAM"]], env=os.environ | {"ADMIN_TOKEN": ADMIN_TOKEN})
-    try:
-        wait_until_ready()
-        random.seed(1)
-        yield hire("statistician"), hire("officer")
-    finally:
-        server.terminate()
-        server.wait()
+    assert olga.call("POST", draft + "/approval", {"revision": 1}, [409])["code"] == "leaks"
 
 
 if __name__ == "__main__":
-    with serving() as staff:
+    with serving(seconds_per_request=60) as staff:
         at_random = lambda region, industry: random.randrange(10**9)
         in_order = lambda region, industry: 10**9 - region * 100 - industry
         publish(*staff, "bushy", bushy(500, 6), bushy(500, 4), at_random)

@@ -1,17 +1,9 @@
 #!/usr/bin/env python3
 """With 20,000 lone businesses in a table of 250,000 cells, each request has to take under ten seconds."""
 import random
-import time
 
-import largest
-from largest import bushy, code, leaves, serving, table_body
-
-
-def call(*request):
-    began = time.monotonic()
-    reply = largest.call(*request)
-    assert time.monotonic() - began < 10
-    return reply
+from largest import bushy, code, leaves, table_body
+from support.server import serving
 
 
 def levels(*counts):
@@ -28,21 +20,21 @@ def load(sam, name, regions, industries, guarded):
     print(f"## {name}")
     lone = set(random.sample([(row, column) for row in leaves(regions) for column in leaves(industries)], 20_000))
     body = table_body(name, regions, industries, lambda *at: (random.randrange(10**9), 1 if at in lone else 20))
-    table = call(sam, "POST", "/tables", body | {"guarded": guarded})
+    table = sam.call("POST", "/tables", body | {"guarded": guarded})
     assert (table["cells"], table["confidential_cells"]) == (250_000, 20_000)
     return table["id"], lone
 
 
 def new_draft(sam, table, **part):
-    return f"/drafts/{call(sam, 'POST', '/drafts', {'table_id': table, 'title': 'Lone'} | part)['id']}"
+    return f"/drafts/{sam.call('POST', '/drafts', {'table_id': table, 'title': 'Lone'} | part)['id']}"
 
 
 def publish(sam, olga, draft):
     """Returns the places that the release shows."""
-    revision = call(sam, "POST", draft + "/protection")["revision"]
-    assert call(olga, "GET", draft + "/leaks")["leaks"] == []
-    release = call(olga, "POST", draft + "/approval", {"revision": revision})["release_id"]
-    sheet = call(None, "GET", f"/releases/{release}")["sheet"]
+    revision = sam.call("POST", draft + "/protection")["revision"]
+    assert olga.call("GET", draft + "/leaks")["leaks"] == []
+    release = olga.call("POST", draft + "/approval", {"revision": revision})["release_id"]
+    sheet = olga.signed_out().call("GET", f"/releases/{release}")["sheet"]
     return {
         (int(region["code"]), int(industry["code"]))
         for region, row in zip(sheet["regions"], sheet["figures"])
@@ -91,30 +83,30 @@ def guard_from_the_start(sam, olga, name, regions, industries):
     table, lone = load(sam, name, regions, industries, guarded=True)
     shown = publish(sam, olga, new_draft(sam, table))
     assert attack(regions, industries, lone, shown, lone) == set()
-    assert call(olga, "GET", f"/tables/{table}/exposed")["exposed"] == []
+    assert olga.call("GET", f"/tables/{table}/exposed")["exposed"] == []
 
 
 def guard_after_a_release(sam, olga, regions, industries):
     table, lone = load(sam, "guarded later", regions, industries, guarded=False)
     shown = publish(sam, olga, new_draft(sam, table, regions=[code(at) for at in range(len(regions) // 2)]))
     draft = new_draft(sam, table)
-    revision = call(sam, "POST", draft + "/protection")["revision"]
-    call(olga, "POST", f"/tables/{table}/guard")
+    revision = sam.call("POST", draft + "/protection")["revision"]
+    olga.call("POST", f"/tables/{table}/guard")
 
     found = attack(regions, industries, lone, shown, lone)
     first_to_find = dict(sorted(found, reverse=True))
-    exposed = call(olga, "GET", f"/tables/{table}/exposed")["exposed"]
+    exposed = olga.call("GET", f"/tables/{table}/exposed")["exposed"]
     assert found and [(place(entry), place(entry["by"])) for entry in exposed] == sorted(first_to_find.items())
 
-    leak = call(olga, "GET", draft + "/leaks")["inside_leaks"][-1]
+    leak = olga.call("GET", draft + "/leaks")["inside_leaks"][-1]
     query = "region={region}&industry={industry}&by_region={by[region]}&by_industry={by[industry]}".format(**leak)
-    assert call(olga, "GET", f"{draft}/steps?{query}")["steps"][-1]["value"] == leak["value"]
-    assert call(olga, "POST", draft + "/approval", {"revision": revision}, [409])["code"] == "leaks"
+    assert olga.call("GET", f"{draft}/steps?{query}")["steps"][-1]["value"] == leak["value"]
+    assert olga.call("POST", draft + "/approval", {"revision": revision}, [409])["code"] == "leaks"
     assert attack(regions, industries, lone, shown | publish(sam, olga, draft), lone) == found
 
 
 if __name__ == "__main__":
-    with serving() as staff:
+    with serving(seconds_per_request=10) as staff:
         nested = levels(7, 56, 436)
         guard_from_the_start(*staff, "nested", nested, nested)
         guard_after_a_release(*staff, nested, nested)

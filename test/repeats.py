@@ -2,8 +2,8 @@
 """The largest requests, filled with one short item, since those take the most memory for their size."""
 import json
 
-from largest import new_draft, serving
-from lone import call
+from largest import new_draft
+from support.server import serving
 
 
 def flat():
@@ -19,13 +19,13 @@ def repeated(before, item, count, after):
 
 def repeat_a_blank(sam, draft):
     body = repeated('{"cells":', '{"region":"B","industry":"B"}', 2_236_961, "}")
-    assert call(sam, "PUT", draft + "/blanks", body)["revision"] == 2
-    assert [(blank["region"], blank["industry"]) for blank in call(sam, "GET", draft)["blanks"]] == [("B", "B")]
+    assert sam.call("PUT", draft + "/blanks", body)["revision"] == 2
+    assert [(blank["region"], blank["industry"]) for blank in sam.call("GET", draft)["blanks"]] == [("B", "B")]
 
 
 def repeat_a_region(sam):
-    call(sam, "POST", "/drafts", repeated('{"table_id":1,"title":"t","regions":', '"B"', 16_000_000, "}"), [413])
-    assert len(call(sam, "GET", "/drafts")["items"]) == 1
+    sam.call("POST", "/drafts", repeated('{"table_id":1,"title":"t","regions":', '"B"', 16_000_000, "}"), [413])
+    assert len(sam.call("GET", "/drafts")["items"]) == 1
 
 
 def fill_every_list(sam, draft):
@@ -47,8 +47,8 @@ def fill_every_list(sam, draft):
         before, after = json.dumps(rest | {field: "HERE"}).split('"HERE"')
         for text, expected in [(json.dumps(item, separators=",:"), status), ("{}", 400)]:
             count = (limit - len(before + after) - 1) // len(text + ",")
-            call(sam, method, path, repeated(before, text, count, after), [expected])
-        call(sam, method, path, repeated(before, text, count + 1, after), [413])
+            sam.call(method, path, repeated(before, text, count, after), [expected])
+        sam.call(method, path, repeated(before, text, count + 1, after), [413])
 
 
 def draft_the_longest_codes(sam):
@@ -56,14 +56,14 @@ def draft_the_longest_codes(sam):
     codes = [chr(0x10000 + at) * 40 for at in range(5000)]
     tree = [{"code": code, "name": "n", "parent": codes[0] if at else None} for at, code in enumerate(codes)]
     body = {"name": "Long", "min_businesses": 2, "regions": tree, "industries": tree[:50], "figures": []}
-    table = call(sam, "POST", "/tables", body)["id"]
-    call(sam, "POST", "/drafts", {"table_id": table, "title": codes[0] * 5, "regions": codes, "industries": codes[:50]})
+    table = sam.call("POST", "/tables", body)["id"]
+    sam.call("POST", "/drafts", {"table_id": table, "title": codes[0] * 5, "regions": codes, "industries": codes[:50]})
 
 
-with serving() as (statistician, _):
+with serving(seconds_per_request=10) as (statistician, _):
     one_figure = [{"region": "B", "industry": "B", "value": 5, "businesses": 9}]
     loaded = {"name": "Flat", "min_businesses": 3, "regions": flat(), "industries": flat(), "figures": one_figure}
-    everything = new_draft(statistician, call(statistician, "POST", "/tables", loaded)["id"])
+    everything = new_draft(statistician, statistician.call("POST", "/tables", loaded)["id"])
     repeat_a_blank(statistician, everything)
     repeat_a_region(statistician)
     fill_every_list(statistician, everything)

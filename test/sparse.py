@@ -3,8 +3,9 @@
 import itertools
 import random
 
-from largest import bushy, leaves, serving
-from lone import call, levels, new_draft, place
+from largest import bushy, leaves
+from lone import levels, new_draft, place
+from support.server import serving
 
 
 def categories(tree):
@@ -46,29 +47,29 @@ def codes(positions):
 
 
 def count_leaks(olga, draft):
-    listed = call(olga, "GET", draft + "/leaks")
+    listed = olga.call("GET", draft + "/leaks")
     return len(listed["leaks"]), len(listed["inside_leaks"])
 
 
 def protect(sam, draft):
-    return call(sam, "POST", draft + "/protection")["blanks_added"]
+    return sam.call("POST", draft + "/protection")["blanks_added"]
 
 
 def approve(olga, draft, revision):
-    call(olga, "POST", draft + "/approval", {"revision": revision}, [201])
+    olga.call("POST", draft + "/approval", {"revision": revision}, [201])
 
 
 def exposed(olga, table):
-    return [(place(entry), place(entry["by"])) for entry in call(olga, "GET", f"/tables/{table}/exposed")["exposed"]]
+    return [(place(entry), place(entry["by"])) for entry in olga.call("GET", f"/tables/{table}/exposed")["exposed"]]
 
 
 def release_all_then_the_total(sam, olga, body, blanks, inside_leaks, first):
     print(f"## all of {body['name']}")
-    table = call(sam, "POST", "/tables", body)["id"]
+    table = sam.call("POST", "/tables", body)["id"]
     draft = new_draft(sam, table)
     assert protect(sam, draft) == blanks and count_leaks(olga, draft) == (0, inside_leaks)
     approve(olga, draft, 2)
-    call(olga, "POST", f"/tables/{table}/guard")
+    olga.call("POST", f"/tables/{table}/guard")
     found = exposed(olga, table)
     assert (len(found), found[0]) == (inside_leaks, first)
 
@@ -82,11 +83,11 @@ def release_most_then_the_rest(sam, olga, body, first_blanks, exposed_count, lea
 
     # Doubling each figure changes no answer, and keeps this table from being a copy.
     doubled = [figure | {"value": 2 * figure["value"]} for figure in body["figures"]]
-    table = call(sam, "POST", "/tables", body | {"name": body["name"] + " again", "figures": doubled})["id"]
+    table = sam.call("POST", "/tables", body | {"name": body["name"] + " again", "figures": doubled})["id"]
     draft = new_draft(sam, table, regions=codes(range(490)))
     assert protect(sam, draft) == first_blanks
     approve(olga, draft, 2)
-    call(olga, "POST", f"/tables/{table}/guard")
+    olga.call("POST", f"/tables/{table}/guard")
     found = exposed(olga, table)
     assert len(found) == exposed_count
 
@@ -97,7 +98,7 @@ def release_most_then_the_rest(sam, olga, body, first_blanks, exposed_count, lea
 
 
 if __name__ == "__main__":
-    with serving() as staff:
+    with serving(seconds_per_request=10) as staff:
         release_all_then_the_total(*staff, shallow(), 9_349, 12_619, ((1, 72), (70, 451)))
         release_all_then_the_total(*staff, sparse(), 5_784, 26_946, ((1, 212), (167, 176)))
         release_most_then_the_rest(*staff, shallow(), 9_193, 12_545, (12_452, 473), 166)
