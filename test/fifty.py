@@ -4,15 +4,16 @@ import os
 import random
 import subprocess
 
-from largest import bushy, load, table_body
 from support.server import serving
+from support.steps import load, load_largest
+from support.tables import bushy, table_body
 
 
 def load_beside_fifty(sam):
     """Every table has the same codes and the most figures that it can, so there's the most to compare."""
     shape = bushy(5000, 5000), bushy(50, 50)
     at_random = lambda *at: (random.randrange(10**12), random.randrange(1, 1000))
-    first = load(sam, "the first of fifty", *shape, at_random)
+    first = load_largest(sam, "the first of fifty", *shape, at_random)
 
     # Loading these one by one would take minutes.
     subprocess.run(["psql", os.environ["DATABASE_URL"], "-c", f"""
@@ -22,7 +23,7 @@ def load_beside_fifty(sam):
     """], check=True)
 
     body = table_body("the next", *shape, at_random)
-    last = sam.within(seconds=10).call("POST", "/tables", body)["id"]
+    last = load(sam.within(seconds=10), body)
 
     body["figures"][0]["value"] += 1
     refusal = sam.call("POST", "/tables", body | {"name": "corrected"}, [409])

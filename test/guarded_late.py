@@ -6,10 +6,10 @@ Whenever the guard arrives, each request has to take under ten seconds, and tell
 import itertools
 import random
 
-from largest import bushy
-from lone import attack, levels, new_draft, place, publish
-from sparse import codes, exposed, sparse_table
+from support.attackers import attack
 from support.server import serving
+from support.steps import exposed, guard, load, new_draft, publish
+from support.tables import SHORTEST, bushy, levels, place, sparse_body
 
 
 def draw_tree():
@@ -19,15 +19,15 @@ def draw_tree():
 def draw_part():
     count = random.choice([250, 400, 490, 500])
     positions = random.choice([range(count), range(500 - count, 500), random.sample(range(500), count)])
-    return {random.choice(["regions", "industries"]): codes(positions)}
+    return {random.choice(["regions", "industries"]): SHORTEST.codes(positions)}
 
 
 def publish_in_parts(sam, olga, name):
     regions, industries = draw_tree(), draw_tree()
     share, counts = random.uniform(0.01, 0.08), random.choice([[1], [1, 1, 2, 3, 5, 9], [1, 5, 5, 5]])
     print(f"## {name}: {share:.3f} of the finest cells, with {counts} businesses")
-    body = sparse_table(name, regions, industries, share, 3, lambda: random.choice(counts))
-    table = sam.call("POST", "/tables", body)["id"]
+    body = sparse_body(name, regions, industries, share, lambda: random.choice(counts))
+    table = load(sam, body)
     loaded = olga.call("GET", f"/tables/{table}")["businesses"]
     shown = {(row, column) for row, column in itertools.product(range(500), repeat=2) if loaded[row][column] == 0}
     secret = {place(figure) for figure in body["figures"] if figure["businesses"] < 3}
@@ -38,7 +38,7 @@ def publish_in_parts(sam, olga, name):
         shown |= publish(sam, olga, new_draft(sam, table, **part))
 
     # Playing every business would take minutes, so this plays a few, and a few of those that are named.
-    olga.call("POST", f"/tables/{table}/guard")
+    guard(olga, table)
     listed = exposed(olga, table)
     first_to_find = {cell: by for cell, by in listed if cell in secret}
     named = random.sample(sorted(first_to_find.items()), min(len(first_to_find), 5))
@@ -55,7 +55,6 @@ def publish_in_parts(sam, olga, name):
     assert attack(regions, industries, secret, shown, players) == found
 
 
-if __name__ == "__main__":
-    with serving(seconds_per_request=10) as staff:
-        for number in range(6):
-            publish_in_parts(*staff, f"Table {number}")
+with serving(seconds_per_request=10) as staff:
+    for number in range(6):
+        publish_in_parts(*staff, f"Table {number}")

@@ -5,8 +5,9 @@ import json
 import random
 from concurrent.futures import ThreadPoolExecutor
 
-from largest import bushy, cell, code, load, new_draft, table_body
 from support.server import Client, serving
+from support.steps import approve, load, load_largest, new_draft, protect
+from support.tables import LONGEST, bushy, table_body
 
 
 def filling(cells):
@@ -15,44 +16,43 @@ def filling(cells):
     return {"cells": (cells * (count // len(cells) + 1))[:count]}
 
 
+def draft_one_figure(sam, table, region, industry):
+    return new_draft(sam, table, regions=[LONGEST.code(region)], industries=[LONGEST.code(industry)])
+
+
 def mark_every_cell(sam, olga):
     """Every cell is checked against a release of the overall total, and then all the others are marked."""
-    table = load(sam, "marked later", bushy(500, 6), bushy(500, 4), lambda *at: (random.randrange(10**9), 20))
-    olga.call("POST", draft_of(sam, table, 0, 0) + "/approval", {"revision": 1})
+    table = load_largest(sam, "marked later", bushy(500, 6), bushy(500, 4), lambda *at: (random.randrange(10**9), 20))
+    approve(olga, draft_one_figure(sam, table, 0, 0), 1)
     draft, path = new_draft(sam, table), f"/tables/{table}/marks"
-    cells = [cell(region, industry) for region in range(500) for industry in range(500)]
+    cells = [LONGEST.cell(region, industry) for region in range(500) for industry in range(500)]
     assert sam.call("POST", path, {"cells": cells[::-1]}, [409])["field"] == "cells[249999]"
 
     for body in [filling(cells[1:]), {"cells": cells[1:]}, {"cells": []}]:
         assert sam.call("POST", path, body)["marked"] == cells[1:]
 
     assert [blank["reason"] for blank in olga.call("GET", draft)["blanks"]] == ["marked"] * len(cells[1:])
-    assert sam.call("POST", draft + "/protection")["blanks_added"] == 0
-    olga.call("POST", draft + "/approval", {"revision": 2})
+    assert protect(sam, draft)["blanks_added"] == 0
+    approve(olga, draft, 2)
 
 
 def repeat_one_cell(sam):
     """With the shortest codes, the largest request has the most cells, and so takes the most memory."""
     body = table_body("short codes", bushy(500, 6), bushy(500, 4), lambda *at: (random.randrange(10**9), 20))
-    table = sam.call("POST", "/tables", json.loads(json.dumps(body).replace(code(0), "0")))["id"]
+    table = load(sam, json.loads(json.dumps(body).replace(LONGEST.code(0), "0")))
     total = {"region": "0", "industry": "0"}
     assert sam.call("POST", f"/tables/{table}/marks", filling([total]))["marked"] == [total]
-
-
-def draft_of(sam, table, region, industry):
-    body = {"table_id": table, "title": "One figure", "regions": [code(region)], "industries": [code(industry)]}
-    return f"/drafts/{sam.call('POST', '/drafts', body)['id']}"
 
 
 def load_column(sam, name, count):
     """A table of one industry, with this many regions below the total."""
     body = table_body(name, bushy(count + 1, count), [None], lambda *at: (random.randrange(10**9), 20))
-    return sam.call("POST", "/tables", body)["id"]
+    return load(sam, body)
 
 
 def race_marks(sam, pool):
     table = load_column(sam, "many marks", 40)
-    draft, cells = new_draft(sam, table), [cell(region, 0) for region in range(1, 41)]
+    draft, cells = new_draft(sam, table), [LONGEST.cell(region, 0) for region in range(1, 41)]
     list(pool.map(lambda one: sam.call("POST", f"/tables/{table}/marks", {"cells": [one]}), cells))
     assert sam.call("GET", f"/tables/{table}")["marked"] == cells
     assert sam.call("GET", draft)["revision"] == 41
@@ -62,8 +62,8 @@ def race_approvals(sam, olga, pool):
     table = load_column(sam, "marks and approvals", 100)
     for region in range(1, 101):
         replies = pool.map(lambda request: Client.call(*request), [
-            (olga, "POST", draft_of(sam, table, region, 0) + "/approval", {"revision": 1}, [201, 409]),
-            (sam, "POST", f"/tables/{table}/marks", {"cells": [cell(region, 0)]}, [200, 409]),
+            (olga, "POST", draft_one_figure(sam, table, region, 0) + "/approval", {"revision": 1}, [201, 409]),
+            (sam, "POST", f"/tables/{table}/marks", {"cells": [LONGEST.cell(region, 0)]}, [200, 409]),
         ][:: random.choice([1, -1])])
         assert {reply.get("code") for reply in replies} in [{None, "draft_changed"}, {None, "already_known"}]
 

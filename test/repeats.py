@@ -2,8 +2,8 @@
 """The largest requests, filled with one short item, since those take the most memory for their size."""
 import json
 
-from largest import new_draft
 from support.server import serving
+from support.steps import load, new_draft
 
 
 def flat():
@@ -56,14 +56,14 @@ def draft_the_longest_codes(sam):
     codes = [chr(0x10000 + at) * 40 for at in range(5000)]
     tree = [{"code": code, "name": "n", "parent": codes[0] if at else None} for at, code in enumerate(codes)]
     body = {"name": "Long", "min_businesses": 2, "regions": tree, "industries": tree[:50], "figures": []}
-    table = sam.call("POST", "/tables", body)["id"]
+    table = load(sam, body)
     sam.call("POST", "/drafts", {"table_id": table, "title": codes[0] * 5, "regions": codes, "industries": codes[:50]})
 
 
 with serving(seconds_per_request=10) as (statistician, _):
     one_figure = [{"region": "B", "industry": "B", "value": 5, "businesses": 9}]
     loaded = {"name": "Flat", "min_businesses": 3, "regions": flat(), "industries": flat(), "figures": one_figure}
-    everything = new_draft(statistician, statistician.call("POST", "/tables", loaded)["id"])
+    everything = new_draft(statistician, load(statistician, loaded))
     repeat_a_blank(statistician, everything)
     repeat_a_region(statistician)
     fill_every_list(statistician, everything)
