@@ -5,15 +5,10 @@ import json
 import random
 from concurrent.futures import ThreadPoolExecutor
 
+from support.filling import LARGE_REQUEST, filled
 from support.server import Client, serving
 from support.steps import approve, load, load_largest, new_draft, protect
 from support.tables import LONGEST, bushy, table_body
-
-
-def filling(cells):
-    """Repeats these cells, whose codes are all of one length, up to the limit on a request."""
-    count = (64 << 20) // len(json.dumps(cells[0]) + ", ") - 1
-    return {"cells": (cells * (count // len(cells) + 1))[:count]}
 
 
 def draft_one_figure(sam, table, region, industry):
@@ -28,7 +23,7 @@ def mark_every_cell(sam, olga):
     cells = [LONGEST.cell(region, industry) for region in range(500) for industry in range(500)]
     assert sam.call("POST", path, {"cells": cells[::-1]}, [409])["field"] == "cells[249999]"
 
-    for body in [filling(cells[1:]), {"cells": cells[1:]}, {"cells": []}]:
+    for body in [filled({}, "cells", cells[1:], LARGE_REQUEST), {"cells": cells[1:]}, {"cells": []}]:
         assert sam.call("POST", path, body)["marked"] == cells[1:]
 
     assert [blank["reason"] for blank in olga.call("GET", draft)["blanks"]] == ["marked"] * len(cells[1:])
@@ -41,7 +36,8 @@ def repeat_one_cell(sam):
     body = table_body("short codes", bushy(500, 6), bushy(500, 4), lambda *at: (random.randrange(10**9), 20))
     table = load(sam, json.loads(json.dumps(body).replace(LONGEST.code(0), "0")))
     total = {"region": "0", "industry": "0"}
-    assert sam.call("POST", f"/tables/{table}/marks", filling([total]))["marked"] == [total]
+    request = filled({}, "cells", [total], LARGE_REQUEST)
+    assert sam.call("POST", f"/tables/{table}/marks", request)["marked"] == [total]
 
 
 def load_column(sam, name, count):

@@ -1,7 +1,6 @@
 #!/usr/bin/env python3
 """The largest requests, filled with one short item, since those take the most memory for their size."""
-import json
-
+from support.filling import LARGE_REQUEST, NEW_DRAFT, filled, repeated
 from support.server import serving
 from support.steps import load, new_draft
 
@@ -13,18 +12,14 @@ def flat():
     ]
 
 
-def repeated(before, item, count, after):
-    return (before + "[" + (item + ",") * (count - 1) + item + "]" + after).encode()
-
-
 def repeat_a_blank(sam, draft):
-    body = repeated('{"cells":', '{"region":"B","industry":"B"}', 2_236_961, "}")
+    body = repeated({}, "cells", [{"region": "B", "industry": "B"}], 2_236_961)
     assert sam.call("PUT", draft + "/blanks", body)["revision"] == 2
     assert [(blank["region"], blank["industry"]) for blank in sam.call("GET", draft)["blanks"]] == [("B", "B")]
 
 
 def repeat_a_region(sam):
-    sam.call("POST", "/drafts", repeated('{"table_id":1,"title":"t","regions":', '"B"', 16_000_000, "}"), [413])
+    sam.call("POST", "/drafts", repeated({"table_id": 1, "title": "t"}, "regions", ["B"], 16_000_000), [413])
     assert len(sam.call("GET", "/drafts")["items"]) == 1
 
 
@@ -34,21 +29,19 @@ def fill_every_list(sam, draft):
     figure = {"region": "A", "industry": "A", "value": 0, "businesses": 0}
     table = {"name": "t", "min_businesses": 2, "regions": [total], "industries": [total], "figures": []}
     for method, path, limit, rest, field, item, status in [
-        ("POST", "/tables", 64 << 20, table, "regions", total, 400),
-        ("POST", "/tables", 64 << 20, table, "industries", total, 400),
-        ("POST", "/tables", 64 << 20, table, "figures", figure, 400),
-        ("POST", "/tables", 64 << 20, table, "separate_from", 1, 400),
-        ("POST", "/drafts", 4 << 20, {"table_id": 1, "title": "t"}, "regions", "B", 400),
-        ("POST", "/drafts", 4 << 20, {"table_id": 1, "title": "t"}, "industries", "B", 400),
-        ("PUT", draft + "/blanks", 64 << 20, {}, "cells", cell, 200),
-        ("POST", "/tables/1/marks", 64 << 20, {}, "cells", cell, 200),
+        ("POST", "/tables", LARGE_REQUEST, table, "regions", total, 400),
+        ("POST", "/tables", LARGE_REQUEST, table, "industries", total, 400),
+        ("POST", "/tables", LARGE_REQUEST, table, "figures", figure, 400),
+        ("POST", "/tables", LARGE_REQUEST, table, "separate_from", 1, 400),
+        ("POST", "/drafts", NEW_DRAFT, {"table_id": 1, "title": "t"}, "regions", "B", 400),
+        ("POST", "/drafts", NEW_DRAFT, {"table_id": 1, "title": "t"}, "industries", "B", 400),
+        ("PUT", draft + "/blanks", LARGE_REQUEST, {}, "cells", cell, 200),
+        ("POST", "/tables/1/marks", LARGE_REQUEST, {}, "cells", cell, 200),
     ]:
         print(f"## {field}")
-        before, after = json.dumps(rest | {field: "HERE"}).split('"HERE"')
-        for text, expected in [(json.dumps(item, separators=",:"), status), ("{}", 400)]:
-            count = (limit - len(before + after) - 1) // len(text + ",")
-            sam.call(method, path, repeated(before, text, count, after), [expected])
-        sam.call(method, path, repeated(before, text, count + 1, after), [413])
+        sam.call(method, path, filled(rest, field, [item], limit), [status])
+        sam.call(method, path, filled(rest, field, [{}], limit), [400])
+        sam.call(method, path, filled(rest, field, [{}], limit, extra=1), [413])
 
 
 def draft_the_longest_codes(sam):
