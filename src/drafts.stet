@@ -14,6 +14,7 @@ import ./classification { Code, Name, invalid }
 import ./grid { CellName, Figure }
 import ./history { Release }
 import ./proposal { Layout, Proposal, Reason }
+import ./request_limits { large_request }
 import ./sheet { Sheet }
 import ./stat_tables
 
@@ -24,9 +25,7 @@ pub fn add_routes(edit router: http.Router<Text>) {
 
   // The largest valid draft has 5,050 codes, which JSON can write in 2.5 MB.
   router.with(http.Options { max_body: 4 << 20 }, group => group.change("POST /drafts", add))
-  router.with(stat_tables.large_request, group => {
-    group.change("PUT /drafts/:id/blanks", set_blanks)
-  })
+  router.with(large_request, group => group.change("PUT /drafts/:id/blanks", set_blanks))
 }
 
 // `revision` goes up whenever the blanks are edited or the table gets a mark, so that an approval

@@ -5,7 +5,7 @@ import sql { Row }
 import ./clearance { Clearance }
 import ./grid { Grid, Way, are_totals, is_confidential, is_lone, is_total }
 import ./lone_business
-import ./marking { is_out_of_reach }
+import ./mark_check { is_out_of_reach }
 import ./proposal { Proposal }
 import ./sheet { blanks, is_faithful, shows }
 import ./subtraction { Total, follow_from, follows, is_in, is_recoverable, is_settled }

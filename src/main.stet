@@ -14,8 +14,9 @@ import ./accounts
 import ./clearance
 import ./database
 import ./drafts
-import ./marking { new_marks }
-import ./marks
+import ./later_marks
+import ./mark_check { new_marks }
+import ./mark_routes
 import ./releases
 import ./review
 import ./stat_tables
@@ -33,7 +34,7 @@ claim never uses access.writable_releases except [releases.publish]
 
 // Whichever route adds marks, it checked them against releases that it read in the same
 // transaction.
-claim before marks.save(_, _, table_id, cells) inside db.change {
+claim before later_marks.save(_, _, table_id, cells) inside db.change {
   any drafts.fetch_released(_, _, asked) returned released {
     asked == table_id and any new_marks(checked, _) returned added {
       identical(checked, released) and added == cells
@@ -41,7 +42,7 @@ claim before marks.save(_, _, table_id, cells) inside db.change {
   }
 }
 
-claim never uses access.writable_marks except [marks.save]
+claim never uses access.writable_marks except [later_marks.save]
 
 fn add_routes(edit router: http.Router<Text>) {
   accounts.add_routes(edit router)
@@ -49,7 +50,7 @@ fn add_routes(edit router: http.Router<Text>) {
   // These work on a whole table at a time, and a large one takes longer than the usual limit.
   router.with(http.Options { cpu: 10s }, group => {
     stat_tables.add_routes(edit group)
-    marks.add_routes(edit group)
+    mark_routes.add_routes(edit group)
     drafts.add_routes(edit group)
     review.add_routes(edit group)
     releases.add_routes(edit group)

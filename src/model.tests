@@ -4,7 +4,7 @@ import ./clearance
 import ./explanation
 import ./grid { CellName }
 import ./lone_business { InsideLeak }
-import ./marking
+import ./mark_check
 import ./proposal { Layout, Proposal }
 import ./slow_reader {
   Place, Reader, World, as_categories, expect_replay, expected_blanks, pairs, place_named,
@@ -50,7 +50,7 @@ fn mark_at_random(
   places = world.random_places(edit rng)
   names = places.map(place => CellName { region: "{place.0}", industry: "{place.1}" })
   refused = world.refused_mark(places, known)
-  added = marking.new_marks(draft, names) catch e {
+  added = mark_check.new_marks(draft, names) catch e {
     expect refused.map(at => "cells[{at}]") == e.problems()[0].field
     return draft.grid
   }

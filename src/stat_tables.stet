@@ -12,10 +12,8 @@ import server/verbs { Verbs }
 import ./access { Insider, Officer, Statistician }
 import ./classification { Category, Classification, Name, invalid }
 import ./grid { CellName, Given, Grid, MinBusinesses }
-
-// For a request that may name every cell. If its items are short, it can hold millions of them, and
-// they take many times its size in memory.
-pub const large_request = http.Options { max_body: 64 << 20, memory: 1 << 30 }
+import ./later_marks
+import ./request_limits { large_request }
 
 pub fn add_routes(edit router: http.Router<Text>) {
   router.with(large_request, group => group.change_after("POST /tables", prepare, load))
@@ -245,7 +243,7 @@ fn remove(statistician: Statistician, edit tx: Tx, id: Int, removal: Removal) {
 
 // Fails with a 409 if the table has a mark or a guard that loading it again wouldn't bring back.
 fn check_nothing_gained(edit tx: Tx, insider: Insider, id: Int) {
-  has_mark = not read_later_marks(edit tx, insider, id).is_empty()
+  has_mark = not later_marks.fetch(edit tx, insider, id).is_empty()
   gained: Literal = match (has_mark, is_guarded_since_load(edit tx, insider, id)) {
     (true, true) => "gained a mark and become guarded"
     (true, false) => "gained a mark"
@@ -292,7 +290,7 @@ pub fn fetch(edit tx: Tx, insider: Insider, id: Int) -> Grid {
         and result.min_businesses == stored.min_businesses
         and result.values == stored.figures
         and result.businesses == stored.businesses
-        and any read_later_marks(_, _, table_id) returned later {
+        and any later_marks.fetch(_, _, table_id) returned later {
           table_id == id and every cell: Size {
             result.marked.has(cell) == (stored.marked.has(cell) or later.has(cell))
           }
@@ -301,7 +299,7 @@ pub fn fetch(edit tx: Tx, insider: Insider, id: Int) -> Grid {
   }
 
   stored = read_row(edit tx, insider, id)
-  later = read_later_marks(edit tx, insider, id)
+  later = later_marks.fetch(edit tx, insider, id)
   Grid {
     regions: Classification("regions", stored.regions.value),
     industries: Classification("industries", stored.industries.value),
@@ -314,9 +312,4 @@ pub fn fetch(edit tx: Tx, insider: Insider, id: Int) -> Grid {
 
 fn read_row(edit tx: Tx, insider: Insider, id: Int) -> Stored {
   error.found(tx.find<Stored>(access.tables(insider), id))
-}
-
-fn read_later_marks(edit tx: Tx, insider: Insider, table_id: Int) -> List<Size> {
-  tx.all<List<Size>>("select cells from {access.marks(insider)} where table_id = {table_id}")
-    .flat_map(cells => copy cells)
 }

@@ -7,11 +7,13 @@ import server/verbs { Verbs }
 import ./access { Statistician }
 import ./drafts
 import ./grid { CellName }
-import ./marking
+import ./later_marks
+import ./mark_check
+import ./request_limits { large_request }
 import ./stat_tables
 
 pub fn add_routes(edit router: http.Router<Text>) {
-  router.with(stat_tables.large_request, group => {
+  router.with(large_request, group => {
     // The reply can be too large to keep for a repeat, so it's made afresh each time.
     group.change_then("POST /tables/:id/marks", add, list)
   })
@@ -24,27 +26,20 @@ data NewMarks is Json { cells: List<CellName> }
 fn add(statistician: Statistician, edit tx: Tx, id: Int, new: NewMarks) -> Noted<NoNote, Int> {
   // It saves the request's new marks, and changes nothing if there are none.
   claim if succeeds {
-    any marking.new_marks(_, names) returned added {
+    any mark_check.new_marks(_, names) returned added {
       names == new.cells
-        and if added.is_empty() { save never called } else { save(_, _, id, added) returned _ }
+        and if added.is_empty() {
+          later_marks.save never called
+        } else {
+          later_marks.save(_, _, id, added) returned _
+        }
     }
   }
 
   released = drafts.fetch_released(edit tx, statistician.insider, id)
-  cells = marking.new_marks(released, new.cells)
-  if not cells.is_empty() { save(edit tx, statistician, id, cells) }
+  cells = mark_check.new_marks(released, new.cells)
+  if not cells.is_empty() { later_marks.save(edit tx, statistician, id, cells) }
   Noted { note: (), reply: id }
-}
-
-fn save(edit tx: Tx, statistician: Statistician, table_id: Int, cells: [Size]) {
-  tx.execute("""
-    insert into {access.writable_marks(statistician)} (table_id, cells, marked_by)
-    values ({table_id}, {cells}::int8[], {statistician.id})
-    """)
-  tx.execute("""
-    update {access.writable_drafts(statistician)} set revision = revision + 1
-    where table_id = {table_id}
-    """)
 }
 
 data Marked is Json { id: Int, marked: List<CellName> }
