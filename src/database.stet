@@ -95,6 +95,10 @@ pub Migrations is db.Schema {
     ).block_rollback(),
     // A table is guarded if it has a row here. An older build would ignore that, so it must not
     // start.
+    //
+    // Nothing reads `earlier_releases`, but it has to stay. To fill it in, a guard has to count its
+    // table's releases, and that read is what makes it conflict with an approval that has already
+    // begun (guard_routes.stet). Older builds that may still be running write it too.
     db.step(
       "create_guard",
       """

@@ -12,6 +12,7 @@ import server/verbs { Verbs }
 import ./access { Insider, Statistician }
 import ./classification { Code, Name, invalid }
 import ./grid { CellName, Figure }
+import ./guards
 import ./history { Release }
 import ./proposal { Layout, Proposal, Reason }
 import ./request_limits { large_request }
@@ -53,7 +54,7 @@ pub fn fetch(edit tx: Tx, insider: Insider, id: Int) -> Draft {
   }
 
   claim if succeeds {
-    any stat_tables.is_guarded(_, _, table_id) returned is_guarded {
+    any guards.is_guarded(_, _, table_id) returned is_guarded {
       table_id == result.summary.table_id and is_guarded == result.proposal.is_guarded
     }
   }
@@ -72,7 +73,7 @@ pub fn fetch(edit tx: Tx, insider: Insider, id: Int) -> Draft {
   stored = error.found(tx.find<Stored>(access.drafts(insider), id))
   table = stat_tables.fetch(edit tx, insider, stored.summary.table_id)
   releases = read_releases(edit tx, insider, stored.summary.table_id)
-  is_guarded = stat_tables.is_guarded(edit tx, insider, stored.summary.table_id)
+  is_guarded = guards.is_guarded(edit tx, insider, stored.summary.table_id)
   layout = Layout { regions: stored.regions, industries: stored.industries }
   proposed = Proposal(table, history.released_in(releases), layout, stored.blanks, is_guarded)
   Draft { summary: stored.summary, proposal: proposed, earlier_releases: releases.size }
@@ -97,7 +98,7 @@ pub fn fetch_released(edit tx: Tx, insider: Insider, table_id: Int) -> Proposal 
 
   table = stat_tables.fetch(edit tx, insider, table_id)
   releases = read_releases(edit tx, insider, table_id)
-  is_guarded = stat_tables.is_guarded(edit tx, insider, table_id)
+  is_guarded = guards.is_guarded(edit tx, insider, table_id)
   nothing = Layout { regions: [], industries: [] }
   Proposal(table, history.released_in(releases), nothing, [], is_guarded)
 }

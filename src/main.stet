@@ -14,6 +14,7 @@ import ./accounts
 import ./clearance
 import ./database
 import ./drafts
+import ./guard_routes
 import ./later_marks
 import ./mark_check { new_marks }
 import ./mark_routes
@@ -50,6 +51,7 @@ fn add_routes(edit router: http.Router<Text>) {
   // These work on a whole table at a time, and a large one takes longer than the usual limit.
   router.with(http.Options { cpu: 10s }, group => {
     stat_tables.add_routes(edit group)
+    guard_routes.add_routes(edit group)
     mark_routes.add_routes(edit group)
     drafts.add_routes(edit group)
     review.add_routes(edit group)

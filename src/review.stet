@@ -11,6 +11,7 @@ import ./classification { Code }
 import ./drafts
 import ./explanation { Working }
 import ./grid { CellName, Figure, Grid }
+import ./guards
 import ./lone_business { InsideLeak }
 import ./stat_tables
 
@@ -121,7 +122,7 @@ fn save_protection(statistician: Statistician, edit tx: Tx, chosen: Protection) 
 
   // Nor are they saved if it has become guarded.
   claim before drafts.save_blanks(_, _, _, _) {
-    last stat_tables.is_guarded returned is_guarded_now and is_guarded_now == chosen.is_guarded
+    last guards.is_guarded returned is_guarded_now and is_guarded_now == chosen.is_guarded
   }
 
   id = chosen.draft.id
@@ -129,7 +130,7 @@ fn save_protection(statistician: Statistician, edit tx: Tx, chosen: Protection) 
 
   // A release that was approved meanwhile may have shown one of the chosen cells.
   releases = stat_tables.count_releases(edit tx, statistician.insider, current.table_id)
-  is_guarded = stat_tables.is_guarded(edit tx, statistician.insider, current.table_id)
+  is_guarded = guards.is_guarded(edit tx, statistician.insider, current.table_id)
   if current.revision != chosen.draft.revision
       or releases != chosen.earlier_releases
       or is_guarded != chosen.is_guarded {

@@ -9,9 +9,10 @@ import server/http { Created }
 import server/owned
 import server/row
 import server/verbs { Verbs }
-import ./access { Insider, Officer, Statistician }
+import ./access { Insider, Statistician }
 import ./classification { Category, Classification, Name, invalid }
 import ./grid { CellName, Given, Grid, MinBusinesses }
+import ./guards
 import ./later_marks
 import ./request_limits { large_request }
 
@@ -19,7 +20,6 @@ pub fn add_routes(edit router: http.Router<Text>) {
   router.with(large_request, group => group.change_after("POST /tables", prepare, load))
   router.read("GET /tables", list)
   router.query("GET /tables/:id", show)
-  router.change("POST /tables/:id/guard", guard)
   router.change("DELETE /tables/:id", remove)
 }
 
@@ -95,12 +95,7 @@ fn load(statistician: Statistician, edit tx: Tx, new: Candidate) -> Created<Load
     )
   }
 
-  if new.is_guarded {
-    tx.execute("""
-      insert into {access.guards_for_loading(statistician)} (table_id, earlier_releases, guarded_by)
-      values ({id}, 0, {statistician.id})
-      """)
-  }
+  if new.is_guarded { guards.save_at_load(edit tx, statistician, id) }
 
   confidential_cells = new.table.confidential().count(is_confidential => is_confidential)
   Created(Loaded { id, cells: new.table.cell_count(), confidential_cells })
@@ -160,7 +155,14 @@ fn check_separate_from(ids: [Int], loaded: [Int]) {
   }
 }
 
-data Summary is Json, Row { id: Int, name: Text, min_businesses: Int, loaded_by: Int }
+pub data Summary { id: Int, name: Text, min_businesses: Int, loaded_by: Int }
+pub Summary is Json
+pub Summary is Row
+
+// Fails with 404 if there's no such table.
+pub fn fetch_summary(edit tx: Tx, insider: Insider, id: Int) -> Summary {
+  error.found(tx.find<Summary>(access.tables(insider), id))
+}
 
 fn list(insider: Insider, paging: owned.Wanted<100>) -> Page<Summary> {
   db.page<Summary>(access.tables(insider), "id", paging.page())
@@ -181,7 +183,7 @@ data Shown is Json {
 }
 
 fn show(insider: Insider, edit tx: Tx, id: Int) -> Shown {
-  summary = error.found(tx.find<Summary>(access.tables(insider), id))
+  summary = fetch_summary(edit tx, insider, id)
   found = fetch(edit tx, insider, id)
   width = found.industries.count()
   Shown {
@@ -189,7 +191,7 @@ fn show(insider: Insider, edit tx: Tx, id: Int) -> Shown {
     name: summary.name,
     min_businesses: found.min_businesses,
     separate_from: separate_from(edit tx, insider, id),
-    guarded: is_guarded(edit tx, insider, id),
+    guarded: guards.is_guarded(edit tx, insider, id),
     regions: found.regions.categories,
     industries: found.industries.categories,
     values: found.values.chunks(width).map(row => copy row),
@@ -203,26 +205,6 @@ pub fn separate_from(edit tx: Tx, insider: Insider, id: Int) -> List<Int> {
   tx.all<Int>(
     "select unnest(separate_from) from {access.tables(insider)} where id = {id} order by 1"
   )
-}
-
-data Guarded is Json { id: Int, guarded: Bool }
-
-// An approval reads the guard and adds a release, and this reads the releases and adds the guard,
-// so they conflict and one is run again. Without the count, an approval that had already begun
-// could be saved unchecked after this had been answered.
-fn guard(officer: Officer, edit tx: Tx, id: Int) -> Guarded {
-  _ = error.found(tx.find<Summary>(access.tables(officer.insider), id))
-  releases = count_releases(edit tx, officer.insider, id)
-  tx.execute("""
-    insert into {access.writable_guards(officer)} (table_id, earlier_releases, guarded_by)
-    values ({id}, {releases}, {officer.id})
-    on conflict (table_id) do nothing
-    """)
-  Guarded { id, guarded: true }
-}
-
-pub fn is_guarded(edit tx: Tx, insider: Insider, id: Int) -> Bool {
-  tx.one<Int>("select table_id from {access.guards(insider)} where table_id = {id}") is not none
 }
 
 // In a query, a Bool would also take other words for true.
@@ -244,7 +226,7 @@ fn remove(statistician: Statistician, edit tx: Tx, id: Int, removal: Removal) {
 // Fails with a 409 if the table has a mark or a guard that loading it again wouldn't bring back.
 fn check_nothing_gained(edit tx: Tx, insider: Insider, id: Int) {
   has_mark = not later_marks.fetch(edit tx, insider, id).is_empty()
-  gained: Literal = match (has_mark, is_guarded_since_load(edit tx, insider, id)) {
+  gained: Literal = match (has_mark, guards.is_guarded_since_load(edit tx, insider, id)) {
     (true, true) => "gained a mark and become guarded"
     (true, false) => "gained a mark"
     (false, true) => "become guarded"
@@ -255,15 +237,6 @@ fn check_nothing_gained(edit tx: Tx, insider: Insider, id: Int) {
     "the table has {gained} since it was loaded, so deleting it takes discard=true",
     code: "has_safeguards",
   )
-}
-
-// A load's guard is by its statistician, and any other is by an officer.
-fn is_guarded_since_load(edit tx: Tx, insider: Insider, id: Int) -> Bool {
-  found = tx.one<Int>("""
-    select table_id from {access.guards(insider)} join {access.tables(insider)} on id = table_id
-    where id = {id} and guarded_by <> loaded_by
-    """)
-  found is not none
 }
 
 pub fn count_releases(edit tx: Tx, insider: Insider, id: Int) -> Int {
