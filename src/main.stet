@@ -16,11 +16,12 @@ import ./database
 import ./drafts
 import ./guard_routes
 import ./later_marks
+import ./load_routes
 import ./mark_check { new_marks }
 import ./mark_routes
 import ./releases
 import ./review
-import ./stat_tables
+import ./table_routes
 
 // Whichever route publishes, it saves the clearance of a draft that it read in the same
 // transaction.
@@ -50,7 +51,8 @@ fn add_routes(edit router: http.Router<Text>) {
 
   // These work on a whole table at a time, and a large one takes longer than the usual limit.
   router.with(http.Options { cpu: 10s }, group => {
-    stat_tables.add_routes(edit group)
+    load_routes.add_routes(edit group)
+    table_routes.add_routes(edit group)
     guard_routes.add_routes(edit group)
     mark_routes.add_routes(edit group)
     drafts.add_routes(edit group)
