@@ -12,8 +12,6 @@ import server/verbs { Verbs }
 import ./access { Insider, Statistician }
 import ./classification { Code, Name, invalid }
 import ./grid { CellName, Figure }
-import ./guards
-import ./history { Release }
 import ./proposal { Layout, Proposal, Reason }
 import ./request_limits { large_request }
 import ./sheet { Sheet }
@@ -35,7 +33,7 @@ pub data Summary { id: Int, table_id: Int, title: Text, revision: Int, drafted_b
 pub Summary is Json
 pub Summary is Row
 
-pub data Draft { summary: Summary, proposal: Proposal, earlier_releases: Size }
+pub data Draft { summary: Summary, proposal: Proposal }
 
 data Stored is Row {
   summary: Summary,
@@ -48,66 +46,15 @@ data Stored is Row {
 // there's no such draft.
 pub fn fetch(edit tx: Tx, insider: Insider, id: Int) -> Draft {
   claim if succeeds {
-    any stat_tables.fetch(_, _, table_id) returned table {
-      table_id == result.summary.table_id and identical(table, result.proposal.grid)
-    }
-  }
-
-  claim if succeeds {
-    any guards.is_guarded(_, _, table_id) returned is_guarded {
-      table_id == result.summary.table_id and is_guarded == result.proposal.is_guarded
-    }
-  }
-
-  claim if succeeds {
-    any read_releases(_, _, table_id) returned releases {
-      table_id == result.summary.table_id
-        and result.earlier_releases == releases.size
-        and every cell: Size {
-          result.proposal.released_in.has(cell)
-            == any release in releases { release.new_cells.has(cell) }
-        }
+    any stat_tables.fetch_state(_, _, table_id) returned table {
+      table_id == result.summary.table_id and identical(table, result.proposal.table)
     }
   }
 
   stored = error.found(tx.find<Stored>(access.drafts(insider), id))
-  table = stat_tables.fetch(edit tx, insider, stored.summary.table_id)
-  releases = read_releases(edit tx, insider, stored.summary.table_id)
-  is_guarded = guards.is_guarded(edit tx, insider, stored.summary.table_id)
+  table = stat_tables.fetch_state(edit tx, insider, stored.summary.table_id)
   layout = Layout { regions: stored.regions, industries: stored.industries }
-  proposed = Proposal(table, history.released_in(releases), layout, stored.blanks, is_guarded)
-  Draft { summary: stored.summary, proposal: proposed, earlier_releases: releases.size }
-}
-
-// Returns a table and all that has been released from it, as a proposal to publish nothing more.
-// Fails with 404 if there's no such table.
-pub fn fetch_released(edit tx: Tx, insider: Insider, table_id: Int) -> Proposal {
-  claim if succeeds {
-    any stat_tables.fetch(_, _, asked) returned table {
-      asked == table_id and identical(table, result.grid)
-    }
-  }
-
-  claim if succeeds {
-    any read_releases(_, _, asked) returned releases {
-      asked == table_id and every cell: Size {
-        result.released_in.has(cell) == any release in releases { release.new_cells.has(cell) }
-      }
-    }
-  }
-
-  table = stat_tables.fetch(edit tx, insider, table_id)
-  releases = read_releases(edit tx, insider, table_id)
-  is_guarded = guards.is_guarded(edit tx, insider, table_id)
-  nothing = Layout { regions: [], industries: [] }
-  Proposal(table, history.released_in(releases), nothing, [], is_guarded)
-}
-
-// If this missed a release, an approval would reuse a `number`, which the database refuses.
-fn read_releases(edit tx: Tx, insider: Insider, table_id: Int) -> List<Release> {
-  tx.all<Release>(
-    "select id, new_cells from {access.releases(insider)} where table_id = {table_id}"
-  )
+  Draft { summary: stored.summary, proposal: Proposal(table, layout, stored.blanks) }
 }
 
 // Leave out `regions` or `industries` to have all of them.
@@ -144,17 +91,17 @@ data Shown is Json {
 }
 
 fn show(insider: Insider, edit tx: Tx, id: Int) -> Shown {
-  Draft { summary, proposal: proposed, .. } = fetch(edit tx, insider, id)
+  Draft { summary, proposal: proposed } = fetch(edit tx, insider, id)
   separate_from = stat_tables.separate_from(edit tx, insider, summary.table_id)
   Shown {
     summary: format.Flat(summary),
-    min_businesses: proposed.grid.min_businesses,
+    min_businesses: proposed.table.grid.min_businesses,
     separate_from,
-    guarded: proposed.is_guarded,
+    guarded: proposed.table.is_guarded,
     sheet: Sheet(proposed),
     blanks: proposed.cells.filter_map(cell => {
       reason = try proposed.reason_to_blank(cell)
-      Blank { figure: format.Flat(proposed.grid.figure(cell)), reason }
+      Blank { figure: format.Flat(proposed.table.grid.figure(cell)), reason }
     }),
   }
 }
@@ -168,10 +115,10 @@ fn set_blanks(statistician: Statistician, edit tx: Tx, id: Int, new: NewBlanks) 
   var blanks = Set<Size>()
   for at, name in new.cells {
     field = "cells[{at}]"
-    cell = draft.proposal.grid.find(name.region, name.industry)
+    cell = draft.proposal.table.grid.find(name.region, name.industry)
       else fail invalid(field, "isn't in the table")
     if not in_draft.has(cell) { fail invalid(field, "isn't in the draft") }
-    if draft.proposal.is_already_known(cell) {
+    if draft.proposal.table.is_already_known(cell) {
       reason = error.conflict("has been released, or has no businesses", code: "already_known")
       fail error.with_field(reason, field)
     }

@@ -36,11 +36,11 @@ pub Working is Json
 // is the cell of the lone business that takes the steps, or none for any reader.
 pub fn explain(draft: Proposal, cell: Size, by: Size? = none) -> List<Working>? {
   claim (result is not none)
-    == (is_recoverable(draft.totals.all, draft.known_to(by), cell)
+    == (is_recoverable(draft.table.totals.all, draft.known_to(by), cell)
       and not is_in(draft.known_to(by), cell))
   claim if result is some(workings) {
     any chain: List<Step> {
-      is_chain(draft.totals.all, draft.known_to(by), chain)
+      is_chain(draft.table.totals.all, draft.known_to(by), chain)
         and (chain.last() is some(final) and final.cell == cell)
         and workings.size == chain.size
         and every at, step in chain { describes(workings[at], draft, step) }
@@ -49,14 +49,14 @@ pub fn explain(draft: Proposal, cell: Size, by: Size? = none) -> List<Working>? 
 
   // So a business has steps to all that `Proposal.inside_leaks` says that it can work out.
   claim if by is some(business) and cell != business and not is_in(draft.public(), cell) {
-    (result is not none) == follows(draft.totals.all, draft.public(), business, cell)
+    (result is not none) == follows(draft.table.totals.all, draft.public(), business, cell)
   }
 
   proof if by is some(business) {
-    subtraction.follows_by_a_chain(draft.totals, draft.public(), business, draft.known_to(by))
+    subtraction.follows_by_a_chain(draft.table.totals, draft.public(), business, draft.known_to(by))
   }
 
-  chain = steps_toward(cell, draft.totals, draft.known_to(by))
+  chain = steps_toward(cell, draft.table.totals, draft.known_to(by))
   if chain.is_empty() { return none }
 
   var workings = List<Working>(), found_in = Map<Size, Int>()
@@ -64,10 +64,10 @@ pub fn explain(draft: Proposal, cell: Size, by: Size? = none) -> List<Working>? 
     invariant workings.size == at
     invariant every done in 0..at { describes(workings[done], draft, chain[done]) }
 
-    total = draft.totals.all[step.total]
+    total = draft.table.totals.all[step.total]
     terms = total.filter(other => other != step.cell).map(other => term(draft, by, found_in, other))
     operation: Operation = if step.cell == total[0] { :add } else { :subtract }
-    found = draft.grid.figure(step.cell)
+    found = draft.table.grid.figure(step.cell)
     text = "{found.region}/{found.industry} = {equation(operation, terms)} = {found.value}"
     workings.push(Working {
       step: at + 1,
@@ -88,14 +88,15 @@ pub fn explain(draft: Proposal, cell: Size, by: Size? = none) -> List<Working>? 
 // It has the step's cell, and a term for each other cell of its total, with the table's own
 // figures. It adds if the cell is the whole, which a total lists first.
 spec fn describes(working: Working, draft: Proposal, step: Step) -> Bool {
-  if step.total >= draft.totals.all.size { return false }
+  if step.total >= draft.table.totals.all.size { return false }
 
-  others = draft.totals.all[step.total].filter(other => other != step.cell)
-  is_figure_of(draft.grid, step.cell, working.region, working.industry, working.value)
-    and (working.operation == :add) == (draft.totals.all[step.total].first() == some(step.cell))
+  others = draft.table.totals.all[step.total].filter(other => other != step.cell)
+  is_figure_of(draft.table.grid, step.cell, working.region, working.industry, working.value)
+    and (working.operation == :add)
+      == (draft.table.totals.all[step.total].first() == some(step.cell))
     and working.terms.size == others.size
     and every at, used in working.terms {
-      is_figure_of(draft.grid, others[at], used.region, used.industry, used.value)
+      is_figure_of(draft.table.grid, others[at], used.region, used.industry, used.value)
     }
 }
 
@@ -143,9 +144,9 @@ fn steps_toward(cell: Size, totals: Totals, known: [Bool]) -> List<Step> {
 }
 
 fn term(draft: Proposal, by: Size?, found_in: Map<Size, Int>, cell: Size) -> Term {
-  claim is_figure_of(draft.grid, cell, result.region, result.industry, result.value)
+  claim is_figure_of(draft.table.grid, cell, result.region, result.industry, result.value)
 
-  figure = draft.grid.figure(cell)
+  figure = draft.table.grid.figure(cell)
   plain = Term {
     region: figure.region,
     industry: figure.industry,
@@ -155,11 +156,11 @@ fn term(draft: Proposal, by: Size?, found_in: Map<Size, Int>, cell: Size) -> Ter
 
   if by == cell { return Term { ..plain, source: :own_figure } }
   if found_in.get(cell) is some(step) { return Term { ..plain, source: :earlier_step, step } }
-  if draft.released_in.get(cell) is some(release) {
+  if draft.table.released_in.get(cell) is some(release) {
     return Term { ..plain, source: :earlier_release, release }
   }
 
-  if draft.grid.is_empty(cell) { Term { ..plain, source: :no_businesses } } else { plain }
+  if draft.table.grid.is_empty(cell) { Term { ..plain, source: :no_businesses } } else { plain }
 }
 
 // Such as "North/Mining - York/Mining = 160 - 90".

@@ -1,7 +1,7 @@
 import ./samples { cell, draft, figure }
 
 fn steps_to_hull_mining(proposed: Proposal) -> List<Working> {
-  explain(proposed, cell(proposed.grid, "Hull", "Mining")) else []
+  explain(proposed, cell(proposed.table.grid, "Hull", "Mining")) else []
 }
 
 test "a chain has the steps that it needs, in order, and no others" {
@@ -28,7 +28,7 @@ test "a step may add, and says which figures came from outside the draft" {
     == [(:this_draft, none), (:earlier_release, 1), (:no_businesses, none)]
 
   parts = draft("Hull York", given: given)
-  added = explain(parts, cell(parts.grid, "North", "Retail")) else []
+  added = explain(parts, cell(parts.table.grid, "North", "Retail")) else []
   expect added.map(step => step.text)
     == ["North/Retail = Hull/Retail + York/Retail = 500 + (-8) = 492"]
 }

@@ -1,7 +1,6 @@
 // A table's releases, taken together. The lemmas here hold for any number of releases, if each was
 // cleared against all of those before it, as was each later mark. main.stet has the claims that the
 // routes work that way.
-import sql { Row }
 import ./clearance { Clearance }
 import ./grid { Grid, Way, are_totals, is_confidential, is_lone, is_total }
 import ./lone_business
@@ -9,40 +8,19 @@ import ./mark_check { is_out_of_reach }
 import ./proposal { Proposal }
 import ./sheet { blanks, is_faithful, shows }
 import ./subtraction { Total, follow_from, follows, is_in, is_recoverable, is_settled }
-
-// All that a later draft needs to know of a release.
-pub data Release { id: Int, new_cells: List<Size> }
-pub Release is Row
-
-// Returns the id of the release that first showed each cell.
-pub fn released_in(releases: [Release]) -> Map<Size, Int> {
-  claim every cell: Size {
-    result.has(cell) == any release in releases { release.new_cells.has(cell) }
-  }
-
-  claim every cell, id in result {
-    any release in releases { release.id == id and release.new_cells.has(cell) }
-  }
-
-  var first_shown = Map<Size, Int>()
-  for release in releases {
-    for cell in release.new_cells { first_shown[cell] = release.id }
-  }
-
-  first_shown
-}
+import ./table_state { TableState, has_all_earlier }
 
 // `saved` has what was saved for each of these drafts of the table, in the order of their approval.
 pub spec fn is_history(table: Grid, drafts: [Proposal], saved: [Clearance]) -> Bool {
   drafts.size == saved.size and every at, draft in drafts {
-    is_after(at, draft, table, saved)
+    is_after(at, draft.table, table, saved)
       and (clearance.clear(draft) is some(cleared) and identical(cleared, saved[at]))
   }
 }
 
 // It has the table, with whatever marks that had then, and the `new_cells` of its first `count`
 // releases.
-pub spec fn is_after(count: Int, view: Proposal, table: Grid, saved: [Clearance]) -> Bool {
+pub spec fn is_after(count: Int, view: TableState, table: Grid, saved: [Clearance]) -> Bool {
   0 <= count <= saved.size and grid.is_same_but_for_marks(view.grid, table) and every cell: Size {
     view.released_in.has(cell) == any earlier in 0..count { saved[earlier].new_cells.has(cell) }
   }
@@ -66,7 +44,7 @@ pub proof fn releases_are_safe_together(
   table: Grid,
   drafts: [Proposal],
   saved: [Clearance],
-  since_last: [Proposal],
+  since_last: [TableState],
   reader: [Bool],
   basic: [Total],
   totals: [Total],
@@ -74,7 +52,7 @@ pub proof fn releases_are_safe_together(
   require is_history(table, drafts, saved), not saved.is_empty()
   require every view in since_last { is_after(saved.size, view, table, saved) }
   require every cell in table.marked {
-    drafts[drafts.size - 1].grid.marked.has(cell)
+    drafts[drafts.size - 1].table.grid.marked.has(cell)
       or any view in since_last { is_out_of_reach(view, cell) }
   }
 
@@ -92,23 +70,25 @@ pub proof fn releases_are_safe_together(
   (last, new_cells) = (drafts[drafts.size - 1], saved[saved.size - 1].new_cells)
   prove every at, release in saved {
     every cell in 0..table.values.size {
-      if shows(release.sheet, table, cell) { last.released_in.has(cell) or new_cells.has(cell) }
+      if shows(release.sheet, table, cell) {
+        last.table.released_in.has(cell) or new_cells.has(cell)
+      }
     }
   } by {
     prove if shows(release.sheet, table, cell) {
-      drafts[at].released_in.has(cell) or release.new_cells.has(cell)
+      drafts[at].table.released_in.has(cell) or release.new_cells.has(cell)
     }
   }
 
   prove every end: List<Bool> {
-    if clearance.is_safe_end(end, last, new_cells) {
+    if clearance.is_safe_end(end, last.table, new_cells) {
       every cell in 0..table.values.size {
-        if is_confidential(last.grid, cell) { not is_recoverable(totals, reader, cell) }
+        if is_confidential(last.table.grid, cell) { not is_recoverable(totals, reader, cell) }
       }
     }
   } by {
-    grid.marks_change_no_total(last.grid, table, last.totals.all)
-    grid.has_every_total(table, last.totals.all, basic, end)
+    grid.marks_change_no_total(last.table.grid, table, last.table.totals.all)
+    grid.has_every_total(table, last.table.totals.all, basic, end)
     subtraction.mergers_add_nothing(totals, basic, end, totals.size)
     subtraction.settled_is_final(totals, reader, end)
   }
@@ -116,7 +96,7 @@ pub proof fn releases_are_safe_together(
   // So did each request since then.
   prove every view in since_last {
     every end: List<Bool> {
-      if is_settled(view.totals.all, end) and clearance.has_all_earlier(end, view) {
+      if is_settled(view.totals.all, end) and has_all_earlier(end, view) {
         every cell: Size {
           if is_recoverable(totals, reader, cell) { is_in(end, cell) }
         }
@@ -151,9 +131,10 @@ pub proof fn guarded_releases_expose_nothing(
   cell: Size,
 ) {
   require is_history(table, drafts, saved), are_totals(table, totals)
-  require 0 <= since <= count <= drafts.size, every at in since..count { drafts[at].is_guarded }
+  require 0 <= since <= count <= drafts.size,
+    every at in since..count { drafts[at].table.is_guarded }
   require is_lone(table, business),
-    every at in since..count { is_confidential(drafts[at].grid, cell) }
+    every at in since..count { is_confidential(drafts[at].table.grid, cell) }
   decreases count
   claim if follows(totals, published(table, saved, count), business, cell) {
     follows(totals, published(table, saved, since), business, cell)
@@ -165,27 +146,27 @@ pub proof fn guarded_releases_expose_nothing(
     last = drafts[count - 1]
     (before, after) = (published(table, saved, count - 1), published(table, saved, count))
     released_means_shown(table, drafts, saved, count - 1)
-    prove clearance.has_all_earlier(before, last)
-    prove clearance.has_only_published(after, last, saved[count - 1].new_cells)
+    prove has_all_earlier(before, last.table)
+    prove clearance.has_only_published(after, last.table, saved[count - 1].new_cells)
 
     // The last of these releases was cleared against those before it.
-    prove last.tells_no_business(before, after)
+    prove last.table.tells_no_business(before, after)
     prove not lone_business.is_leak_to(
-      business, cell, last.totals.all, before, after, last.confidential,
+      business, cell, last.table.totals.all, before, after, last.table.confidential,
     )
 
     // Its list of the totals gives a reader the same as this one does.
-    grid.marks_change_no_total(last.grid, table, last.totals.all)
+    grid.marks_change_no_total(last.table.grid, table, last.table.totals.all)
     prove every end: List<Bool> {
-      if is_settled(totals, end) { is_settled(last.totals.all, end) }
+      if is_settled(totals, end) { is_settled(last.table.totals.all, end) }
     } by {
-      grid.has_every_total(table, totals, last.totals.all, end)
+      grid.has_every_total(table, totals, last.table.totals.all, end)
     }
 
     prove every end: List<Bool> {
-      if is_settled(last.totals.all, end) { is_settled(totals, end) }
+      if is_settled(last.table.totals.all, end) { is_settled(totals, end) }
     } by {
-      grid.has_every_total(table, last.totals.all, totals, end)
+      grid.has_every_total(table, last.table.totals.all, totals, end)
     }
   }
 }
@@ -205,11 +186,11 @@ pub proof fn releases_agree(table: Grid, drafts: [Proposal], saved: [Clearance])
 
   prove every at, release in saved {
     is_faithful(release.sheet, table) and every cell in 0..table.values.size {
-      shows(release.sheet, table, cell) == shows(release.sheet, drafts[at].grid, cell)
-        and blanks(release.sheet, table, cell) == blanks(release.sheet, drafts[at].grid, cell)
+      shows(release.sheet, table, cell) == shows(release.sheet, drafts[at].table.grid, cell)
+        and blanks(release.sheet, table, cell) == blanks(release.sheet, drafts[at].table.grid, cell)
     }
   } by {
-    sheet.marks_change_no_reading(release.sheet, drafts[at].grid, table)
+    sheet.marks_change_no_reading(release.sheet, drafts[at].table.grid, table)
   }
 }
 
@@ -217,7 +198,7 @@ pub proof fn releases_agree(table: Grid, drafts: [Proposal], saved: [Clearance])
 pub proof fn released_means_shown(table: Grid, drafts: [Proposal], saved: [Clearance], at: Int) {
   require is_history(table, drafts, saved), 0 <= at < drafts.size
   claim every cell in 0..table.values.size {
-    drafts[at].released_in.has(cell)
+    drafts[at].table.released_in.has(cell)
       == any earlier in 0..at { shows(saved[earlier].sheet, table, cell) }
   }
 }

@@ -21,6 +21,7 @@ import ./mark_check { new_marks }
 import ./mark_routes
 import ./releases
 import ./review
+import ./stat_tables
 import ./table_routes
 
 // Whichever route publishes, it saves the clearance of a draft that it read in the same
@@ -37,10 +38,9 @@ claim never uses access.writable_releases except [releases.publish]
 // Whichever route adds marks, it checked them against releases that it read in the same
 // transaction.
 claim before later_marks.save(_, _, table_id, cells) inside db.change {
-  any drafts.fetch_released(_, _, asked) returned released {
-    asked == table_id and any new_marks(checked, _) returned added {
-      identical(checked, released) and added == cells
-    }
+  any stat_tables.fetch_state(_, _, asked) returned table {
+    asked == table_id
+      and any new_marks(checked, _) returned added { identical(checked, table) and added == cells }
   }
 }
 

@@ -1,15 +1,15 @@
-import ./samples { cells, draft, names }
+import ./samples { cells, draft, names, state }
 
 // The status and the field of the refusal, once these cells have been released.
 fn refusal(words: Str, released: Str) -> Text {
   // The South has no farms.
-  table = draft("", released: released, given: samples.figures()[..8])
+  table = state(released, given: samples.figures()[..8])
   _ = new_marks(table, names(words)) catch e { return "{e.status} {e.problems()[0].field}" }
   "accepted"
 }
 
 test "a cell is marked once, at any level, even if it has too few businesses" {
-  table = draft("", given: samples.marking("York/Retail"))
+  table = state(given: samples.marking("York/Retail"))
   expect new_marks(table, names("UK/All Hull/Mining York/Retail UK/All"))
     == cells(table.grid, "UK/All Hull/Mining")
   expect new_marks(table, names(each("", "York/Retail"))).is_empty()
@@ -33,6 +33,6 @@ test "a figure that has been released, or follows from the releases, can't be ma
 }
 
 test "a figure that's only shown in a draft can be marked" {
-  south = draft("South")
-  expect new_marks(south, names("South/Retail")) == cells(south.grid, "South/Retail")
+  table = draft("South").table
+  expect new_marks(table, names("South/Retail")) == cells(table.grid, "South/Retail")
 }

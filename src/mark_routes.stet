@@ -5,7 +5,6 @@ import server/db { NoNote, Tx }
 import server/http { Noted }
 import server/verbs { Verbs }
 import ./access { Statistician }
-import ./drafts
 import ./grid { CellName }
 import ./later_marks
 import ./mark_check
@@ -36,8 +35,8 @@ fn add(statistician: Statistician, edit tx: Tx, id: Int, new: NewMarks) -> Noted
     }
   }
 
-  released = drafts.fetch_released(edit tx, statistician.insider, id)
-  cells = mark_check.new_marks(released, new.cells)
+  table = stat_tables.fetch_state(edit tx, statistician.insider, id)
+  cells = mark_check.new_marks(table, new.cells)
   if not cells.is_empty() { later_marks.save(edit tx, statistician, id, cells) }
   Noted { note: (), reply: id }
 }

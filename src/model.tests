@@ -2,7 +2,7 @@
 import random
 import ./clearance
 import ./explanation
-import ./grid { CellName }
+import ./grid { CellName, Grid }
 import ./lone_business { InsideLeak }
 import ./mark_check
 import ./proposal { Layout, Proposal }
@@ -10,18 +10,17 @@ import ./slow_reader {
   Place, Reader, World, as_categories, expect_replay, expected_blanks, pairs, place_named,
   random_subset, random_world,
 }
+import ./table_state { Release, TableState }
 
-fn place_of(draft: Proposal, cell: Size) -> Place {
-  name = draft.grid.name(cell)
+fn place_of(table: Grid, cell: Size) -> Place {
+  name = table.name(cell)
   place_named(name.region, name.industry)
 }
 
-fn places_of(draft: Proposal, cells: [Size]) -> List<Place> {
-  cells.map(cell => place_of(draft, cell))
-}
+fn places_of(table: Grid, cells: [Size]) -> List<Place> { cells.map(cell => place_of(table, cell)) }
 
-fn inside_places(draft: Proposal, leaks: [InsideLeak]) -> List<(Place, Place)> {
-  leaks.map(leak => (place_of(draft, leak.cell), place_of(draft, leak.by)))
+fn inside_places(table: Grid, leaks: [InsideLeak]) -> List<(Place, Place)> {
+  leaks.map(leak => (place_of(table, leak.cell), place_of(table, leak.by)))
 }
 
 // Each lone business has steps to just the hidden, confidential figures that it can work out.
@@ -44,22 +43,22 @@ fn expect_steps_by_each(world: World, reader: Reader, draft: Proposal, public: [
 fn mark_at_random(
   edit rng: random.Rng,
   edit world: World,
-  draft: Proposal,
+  table: TableState,
   known: [Place],
-) -> grid.Grid {
+) -> Grid {
   places = world.random_places(edit rng)
   names = places.map(place => CellName { region: "{place.0}", industry: "{place.1}" })
   refused = world.refused_mark(places, known)
-  added = mark_check.new_marks(draft, names) catch e {
+  added = mark_check.new_marks(table, names) catch e {
     expect refused.map(at => "cells[{at}]") == e.problems()[0].field
-    return draft.grid
+    return table.grid
   }
 
   expect refused is none
   marked = world.with_marks(places)
-  expect (world.marked + places_of(draft, added)).sorted() == marked.marked
+  expect (world.marked + places_of(table.grid, added)).sorted() == marked.marked
   world = marked
-  grid.Grid { ..draft.grid, marked: draft.grid.marked.union(Set.of(added)) }
+  Grid { ..table.grid, marked: table.grid.marked.union(Set.of(added)) }
 }
 
 test "leaks, steps, blanks, releases and marks agree with a slow reader" (seed: u32) {
@@ -72,7 +71,7 @@ test "leaks, steps, blanks, releases and marks agree with a slow reader" (seed: 
     world.figures(),
   )
   var known = world.empty_places()
-  var released_in = Map<Size, Int>()
+  var releases = List<Release>()
   first_guarded = 1 + rng.below(4)
   for release in 1..=3 {
     (reader, is_guarded) = (world.reader(), release >= first_guarded)
@@ -82,28 +81,28 @@ test "leaks, steps, blanks, releases and marks agree with a slow reader" (seed: 
     }
 
     by_hand = layout.cells(table).filter(_ => rng.below(10) == 0)
-    var draft = Proposal(table, released_in, layout, by_hand, is_guarded)
+    var draft = Proposal(TableState(table, releases, is_guarded), layout, by_hand)
     places = pairs(layout.regions.map(at => Int(at)), layout.industries.map(at => Int(at)))
-    hidden = reader.confidential + places_of(draft, by_hand)
+    hidden = reader.confidential + places_of(table, by_hand)
     wanted = places.filter(place => not hidden.has(place))
 
     leaks = reader.leaks(known + wanted)
-    expect places_of(draft, draft.leaks()) == leaks
+    expect places_of(table, draft.leaks()) == leaks
     expect (clearance.clear(draft) is not none) == reader.is_safe(known, wanted, is_guarded)
     for at, cell in draft.leaks() {
       steps = explanation.explain(draft, cell) else panic("a leak has no steps")
       expect_replay(world, reader, known + wanted, steps, leaks[at])
     }
 
-    expect inside_places(draft, draft.inside_leaks()) == reader.inside_leaks(known, wanted)
-    expect inside_places(draft, draft.exposed()) == reader.exposed(known)
+    expect inside_places(table, draft.inside_leaks()) == reader.inside_leaks(known, wanted)
+    expect inside_places(table, draft.table.exposed()) == reader.exposed(known)
 
     blanks = expected_blanks(world, reader, known, wanted, is_guarded)
     added = draft.protect() else panic("the earlier releases were safe")
-    expect places_of(draft, added) == blanks
+    expect places_of(table, added) == blanks
 
     shown = wanted.filter(place => not blanks.has(place))
-    expect inside_places(draft, draft.inside_leaks()) == reader.inside_leaks(known, shown)
+    expect inside_places(table, draft.inside_leaks()) == reader.inside_leaks(known, shown)
     expect_steps_by_each(world, reader, draft, known + shown)
 
     if is_guarded {
@@ -117,11 +116,10 @@ test "leaks, steps, blanks, releases and marks agree with a slow reader" (seed: 
     expect cleared.sheet.figures.flat_map(row => copy row)
       == places.map(place => if known.has(place) { some(world.value(place)) } else { none })
     expect reader.leaks(known).is_empty()
-    for cell in cleared.new_cells { released_in[cell] = release }
+    releases.push(Release { id: release, new_cells: cleared.new_cells })
 
     if rng.below(2) == 0 {
-      released = Proposal(table, released_in, layout, [], is_guarded)
-      table = mark_at_random(edit rng, edit world, released, known)
+      table = mark_at_random(edit rng, edit world, TableState(table, releases, is_guarded), known)
     }
   }
 }

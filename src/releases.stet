@@ -48,11 +48,12 @@ fn approve(officer: Officer, edit tx: Tx, id: Int, reviewed: Reviewed) -> Create
 // `number` is unique in a table, so two approvals that didn't see each other can't both be saved.
 fn publish(edit tx: Tx, officer: Officer, draft: Draft, cleared: Clearance) -> Approved {
   summary = draft.summary
+  number = draft.proposal.table.release_count + 1
   published = json.AsText(cleared.sheet)
   row.required(tx.execute_one<Approved>("""
     insert into {access.writable_releases(officer)}
       (table_id, number, title, sheet, new_cells, draft_id, drafted_by, approved_by)
-    values ({summary.table_id}, {draft.earlier_releases + 1}, {summary.title}, {published},
+    values ({summary.table_id}, {number}, {summary.title}, {published},
       {cleared.new_cells}::int8[], {summary.id}, {summary.drafted_by}, {officer.id})
     returning id as release_id
     """))

@@ -42,16 +42,16 @@ fn list_leaks(insider: Insider, request: http.Request, id: Int) -> Leaks {
   (cells, inside) = request.compute(() => (draft.proposal.leaks(), draft.proposal.inside_leaks()))
   Leaks {
     revision: draft.summary.revision,
-    leaks: cells.map(cell => draft.proposal.grid.figure(cell)),
-    inside_leaks: inside_figures(draft.proposal.grid, inside),
+    leaks: cells.map(cell => draft.proposal.table.grid.figure(cell)),
+    inside_leaks: inside_figures(draft.proposal.table.grid, inside),
   }
 }
 
 data Exposed is Json { exposed: List<InsideFigure> }
 
 fn list_exposed(insider: Insider, request: http.Request, id: Int) -> Exposed {
-  released = db.snapshot(tx => drafts.fetch_released(edit tx, insider, id))
-  Exposed { exposed: inside_figures(released.grid, request.compute(() => released.exposed())) }
+  table = db.snapshot(tx => stat_tables.fetch_state(edit tx, insider, id))
+  Exposed { exposed: inside_figures(table.grid, request.compute(() => table.exposed())) }
 }
 
 data WhichSteps { region: Code, industry: Code, by_region: Code?, by_industry: Code? }
@@ -66,9 +66,9 @@ fn show_steps(insider: Insider, request: http.Request, id: Int, which: WhichStep
   }
 
   draft = db.snapshot(tx => drafts.fetch(edit tx, insider, id))
-  cell = draft.proposal.grid.find(which.region, which.industry)
+  cell = draft.proposal.table.grid.find(which.region, which.industry)
     else fail error.not_found("that cell isn't in the table")
-  by = named_business(draft.proposal.grid, which)
+  by = named_business(draft.proposal.table.grid, which)
   steps = request.compute(() => explanation.explain(draft.proposal, cell, by))
     else fail error.not_found("that cell is public, or can't be worked out")
   Steps { revision: draft.summary.revision, steps }
@@ -102,8 +102,8 @@ fn choose_protection(
     added = protected.protect() else panic("the approved releases leak by themselves")
     Protection {
       draft: draft.summary,
-      earlier_releases: draft.earlier_releases,
-      is_guarded: draft.proposal.is_guarded,
+      earlier_releases: draft.proposal.table.release_count,
+      is_guarded: draft.proposal.table.is_guarded,
       blanks: protected.extra_blanks.keys(),
       added: added.size,
     }

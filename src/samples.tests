@@ -2,6 +2,7 @@
 import ./classification { Category }
 import ./grid { CellName, Given, Grid }
 import ./proposal { Layout, Proposal }
+import ./table_state { Release, TableState }
 
 // Reads words such as "UK N<UK S<UK", where N and S are inside UK. A category's name is its code.
 pub fn categories(words: Str) -> List<Category> {
@@ -67,6 +68,12 @@ pub fn cell(table: Grid, region: Str, industry: Str) -> Size {
   table.find(region, industry) else panic("the sample has no such cell")
 }
 
+// A guarded table, whose one release shows the cells in words such as "York/Mining".
+pub fn state(released: Str = "", given: [Given] = figures()) -> TableState {
+  table = grid_of(given)
+  TableState(table, [Release { id: 1, new_cells: cells(table, released) }], is_guarded: true)
+}
+
 // A draft of every industry in these regions. The other two lists have words such as "York/Mining".
 pub fn draft(
   rows: Str,
@@ -80,8 +87,7 @@ pub fn draft(
     industries: [0, 1, 2, 3],
   }
 
-  released_in = Map.of(cells(table, released), each_cell => (each_cell, 1))
-  Proposal(table, released_in, layout, cells(table, blanks), is_guarded: true)
+  Proposal(state(released, given), layout, cells(table, blanks))
 }
 
 pub fn cells(table: Grid, words: Str) -> List<Size> {

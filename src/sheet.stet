@@ -11,22 +11,25 @@ pub Sheet is Json { is_saved = true }
 
 pub fn Sheet.new(draft: Proposal) -> Sheet {
   // The headings are the ones that the draft asked for, in its order.
-  claim result.regions == draft.layout.regions.map(at => draft.grid.regions.categories[at])
-  claim result.industries == draft.layout.industries.map(at => draft.grid.industries.categories[at])
+  claim result.regions == draft.layout.regions.map(at => draft.table.grid.regions.categories[at])
+  claim result.industries
+    == draft.layout.industries.map(at => draft.table.grid.industries.categories[at])
 
   claim every row, region in draft.layout.regions {
     every column, industry in draft.layout.industries {
-      entry(result, row, column) == draft.figure(draft.grid.cell(region, industry))
+      entry(result, row, column) == draft.figure(draft.table.grid.cell(region, industry))
     }
   }
 
-  claim is_faithful(result, draft.grid)
-  claim every cell in 0..draft.grid.values.size {
-    shows(result, draft.grid, cell) == (draft.cells.has(cell) and draft.figure(cell) is not none)
-      and blanks(result, draft.grid, cell) == (draft.cells.has(cell) and draft.figure(cell) is none)
+  claim is_faithful(result, draft.table.grid)
+  claim every cell in 0..draft.table.grid.values.size {
+    shows(result, draft.table.grid, cell)
+        == (draft.cells.has(cell) and draft.figure(cell) is not none)
+      and blanks(result, draft.table.grid, cell)
+        == (draft.cells.has(cell) and draft.figure(cell) is none)
   }
 
-  (table, layout) = (draft.grid, draft.layout)
+  (table, layout) = (draft.table.grid, draft.layout)
   sheet = Sheet {
     regions: layout.regions.map(at => table.regions.categories[at]),
     industries: layout.industries.map(at => table.industries.categories[at]),
@@ -61,8 +64,8 @@ pub fn Sheet.new(draft: Proposal) -> Sheet {
 // sheet. So it doesn't depend on a withheld figure, a count of businesses or the reason for a
 // blank.
 pub proof fn withheld_makes_no_difference(one: Proposal, other: Proposal) {
-  require one.grid.regions.categories == other.grid.regions.categories
-  require one.grid.industries.categories == other.grid.industries.categories
+  require one.table.grid.regions.categories == other.table.grid.regions.categories
+  require one.table.grid.industries.categories == other.table.grid.industries.categories
   require one.layout == other.layout
   claim if Sheet(one) returns first and Sheet(other) returns second {
     if every cell in one.cells { one.figure(cell) == other.figure(cell) } { first == second }
@@ -77,9 +80,9 @@ pub proof fn withheld_makes_no_difference(one: Proposal, other: Proposal) {
         entry(first, row, column) == entry(second, row, column)
       }
     } by {
-      spec cell = one.grid.cell(one.layout.regions[row], one.layout.industries[column])
+      spec cell = one.table.grid.cell(one.layout.regions[row], one.layout.industries[column])
       prove one.cells.has(cell)
-      prove cell == other.grid.cell(one.layout.regions[row], one.layout.industries[column])
+      prove cell == other.table.grid.cell(one.layout.regions[row], one.layout.industries[column])
     }
 
     prove every row in 0..first.regions.size { first.figures[row] == second.figures[row] } by {

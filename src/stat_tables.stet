@@ -8,7 +8,9 @@ import server/row
 import ./access { Insider, Statistician }
 import ./classification { Category, Classification }
 import ./grid { Grid, MinBusinesses }
+import ./guards
 import ./later_marks
+import ./table_state { Release, TableState }
 
 // Returns the new table's id, or none if its name is taken.
 pub fn insert(
@@ -49,10 +51,6 @@ pub fn separate_from(edit tx: Tx, insider: Insider, id: Int) -> List<Int> {
   tx.all<Int>(
     "select unnest(separate_from) from {access.tables(insider)} where id = {id} order by 1"
   )
-}
-
-pub fn count_releases(edit tx: Tx, insider: Insider, id: Int) -> Int {
-  row.required(tx.one<Int>("select count(*) from {access.releases(insider)} where table_id = {id}"))
 }
 
 data Stored is Row {
@@ -97,4 +95,38 @@ pub fn fetch(edit tx: Tx, insider: Insider, id: Int) -> Grid {
 
 fn read_row(edit tx: Tx, insider: Insider, id: Int) -> Stored {
   error.found(tx.find<Stored>(access.tables(insider), id))
+}
+
+// Returns a table with its guard and all of its releases. Fails with 404 if there's no such table.
+pub fn fetch_state(edit tx: Tx, insider: Insider, id: Int) -> TableState {
+  claim if succeeds {
+    any fetch(_, _, asked) returned table { asked == id and identical(table, result.grid) }
+  }
+
+  claim if succeeds {
+    any guards.is_guarded(_, _, asked) returned is_guarded {
+      asked == id and is_guarded == result.is_guarded
+    }
+  }
+
+  claim if succeeds {
+    any read_releases(_, _, asked) returned releases {
+      asked == id and result.release_count == releases.size and every cell: Size {
+        result.released_in.has(cell) == any release in releases { release.new_cells.has(cell) }
+      }
+    }
+  }
+
+  table = fetch(edit tx, insider, id)
+  releases = read_releases(edit tx, insider, id)
+  TableState(table, releases, guards.is_guarded(edit tx, insider, id))
+}
+
+// If this missed a release, an approval would reuse a `number`, which the database refuses.
+fn read_releases(edit tx: Tx, insider: Insider, id: Int) -> List<Release> {
+  tx.all<Release>("select id, new_cells from {access.releases(insider)} where table_id = {id}")
+}
+
+pub fn count_releases(edit tx: Tx, insider: Insider, id: Int) -> Int {
+  row.required(tx.one<Int>("select count(*) from {access.releases(insider)} where table_id = {id}"))
 }
