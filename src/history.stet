@@ -7,7 +7,7 @@ import ./lone_business
 import ./mark_check { is_out_of_reach }
 import ./proposal { Proposal }
 import ./sheet { blanks, is_faithful, shows }
-import ./subtraction { Total, follow_from, follows, is_in, is_recoverable, is_settled }
+import ./subtraction { Total, are_merged_from, follows, is_in, is_recoverable, is_settled }
 import ./table_state { TableState, has_all_earlier }
 
 // `saved` has what was saved for each of these drafts of the table, in the order of their approval.
@@ -61,7 +61,7 @@ pub proof fn releases_are_safe_together(
     any way: Way { is_total(table, way, total) }
   }
 
-  require follow_from(totals, basic)
+  require are_merged_from(totals, basic)
   claim every cell in 0..table.values.size {
     if is_confidential(table, cell) { not is_recoverable(totals, reader, cell) }
   }
