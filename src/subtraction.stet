@@ -92,43 +92,11 @@ pub fn Totals.try_to_show(self, cell: Size, secret: [Bool], edit known: List<Boo
     }
   }
 
-  if known[cell] { return [] }
-
-  var waiting = Deque<Size>(), learned: List<Size> = [cell], latest = cell
-  @learn(cell, edit known, edit waiting)
-  while not secret[latest] {
-    invariant learned.has(cell) and learned.has(latest)
-
-    // They're all new, so forgetting them restores what was known.
-    invariant every other in learned { not is_in(old known, other) }
-    invariant every other in learned { other == latest or not is_in(secret, other) }
-    invariant every other: Size {
-      is_in(known, other) == (is_in(old known, other) or learned.has(other))
-    }
-
-    // Any reader who had the cell would get at least this far.
-    invariant every end: List<Bool> {
-      if is_outcome(@all, old known, end) and is_in(end, cell) { includes(end, known) }
-    }
-
-    spec before = known
-    step = @solve_next(edit known, edit waiting) else return learned
-    prove every end: List<Bool> {
-      if is_outcome(@all, before, end) { is_in(end, step.cell) }
-    } by {
-      prove if is_settled(@all, end) { not is_sole_unknown(@all[step.total], end, step.cell) }
-    }
-
-    latest = step.cell
-    learned.push(latest)
-  }
-
-  forget(learned, edit known)
-  none
+  @walk_from(cell, edit known, stops_at: other => secret[other])
 }
 
 // Returns what a reader who has `known` would gain by learning this cell, or none as soon as they
-// work out a goal. It takes time only for those cells, since it works in `known` and then puts that
+// have a goal. It takes time only for those cells, since it works in `known` and then puts that
 // back as it was.
 pub fn Totals.gained_from(
   self,
@@ -144,22 +112,59 @@ pub fn Totals.gained_from(
     any goal: Size { is_goal(goal) and follows(@all, known, cell, goal) }
   }
 
+  gained = try @walk_from(cell, edit known, stops_at: is_goal)
+
+  // A reader could end up with just these, so nothing else follows.
+  prove is_outcome(@all, old known, known) and is_in(known, cell)
+  forget(gained, edit known)
+  gained
+}
+
+// Learns the cell and follows its chains, and returns all that it added to `known`. If one of those
+// is a cell to stop at, it forgets them again and returns none.
+fn Totals.walk_from(
+  self,
+  cell: Size,
+  edit known: List<Bool>,
+  stops_at: fn(Size) -> Bool,
+) -> List<Size>? {
+  proved require is_settled(@all, known)
+  claim is_settled(@all, known) and known.size == old known.size
+  claim if result is some(learned) {
+    is_in(known, cell)
+      and (every other in learned { not is_in(old known, other) and not stops_at(other) })
+      and (every other: Size {
+        is_in(known, other) == (is_in(old known, other) or learned.has(other))
+      })
+      and every end: List<Bool> {
+        if is_outcome(@all, old known, end) and is_in(end, cell) { includes(end, known) }
+      }
+  } else {
+    known == old known
+      and any stop in 0..known.size { stops_at(stop) and follows(@all, known, cell, stop) }
+  }
+
   if known[cell] { return [] }
 
-  var waiting = Deque<Size>(), gained: List<Size> = [cell]
+  var waiting = Deque<Size>(), learned: List<Size> = [cell], latest = cell
   @learn(cell, edit known, edit waiting)
-  loop {
-    invariant every other in gained { not is_in(old known, other) }
+  while not stops_at(latest) {
+    invariant learned.has(cell) and learned.has(latest)
+
+    // They're all new, so forgetting them restores what was known.
+    invariant every other in learned { not is_in(old known, other) }
+    invariant every other in learned { other == latest or not stops_at(other) }
     invariant every other: Size {
-      is_in(known, other) == (is_in(old known, other) or gained.has(other))
+      is_in(known, other) == (is_in(old known, other) or learned.has(other))
     }
 
+    // Any reader who had the cell would get at least this far.
     invariant every end: List<Bool> {
       if is_outcome(@all, old known, end) and is_in(end, cell) { includes(end, known) }
     }
 
     spec before = known
-    step = @solve_next(edit known, edit waiting) else break
+    step = @solve_next(edit known, edit waiting) else return learned
 
     // A reader who hadn't found this cell would still have a total to solve.
     prove every end: List<Bool> {
@@ -168,17 +173,12 @@ pub fn Totals.gained_from(
       prove if is_settled(@all, end) { not is_sole_unknown(@all[step.total], end, step.cell) }
     }
 
-    gained.push(step.cell)
-    if is_goal(step.cell) {
-      forget(gained, edit known)
-      return none
-    }
+    latest = step.cell
+    learned.push(latest)
   }
 
-  // A reader could end up with just these, so nothing else follows.
-  prove is_outcome(@all, old known, known) and is_in(known, cell)
-  forget(gained, edit known)
-  gained
+  forget(learned, edit known)
+  none
 }
 
 pub fn forget(cells: [Size], edit known: List<Bool>) {
