@@ -1,5 +1,14 @@
 // What a business that's alone in its cell can work out, since it knows that blank. A business goes
 // by the number of its cell.
+//
+// Start here, since the other code on lone businesses is only there to make these answers fast.
+// - This file defines an inside leak, and lists those of a draft or of a table's releases. Approval
+//   goes by that list.
+// - circles.stet groups the businesses that end up knowing the same, so that the chains of just one
+//   in each group have to be followed. This file and the lookout both use it.
+// - lookout.stet is for protection, which shows cells one at a time, and has to know whether each
+//   would make an inside leak. It keeps up with the businesses, and doesn't list their leaks again.
+// - lookout_proofs.stet has the terms and the lemmas that prove the lookout right. None of it runs.
 import ./circles { Circles, stand_for }
 import ./subtraction { Total, Totals, follows, includes, is_in, is_recoverable, is_settled }
 
@@ -41,17 +50,17 @@ proof fn alike_leak_alike(one: Size, other: Size, totals: [Total], before: [Bool
   }
 }
 
-// It's enough to be safe from the first business of each circle.
-pub proof fn firsts_are_enough(
-  firsts: [Size],
+// It's enough to be safe from the leader of each circle.
+pub proof fn leaders_are_enough(
+  leaders: [Size],
   businesses: [Size],
   totals: [Total],
   before: [Bool],
   after: [Bool],
   confidential: [Bool],
 ) {
-  require stand_for(firsts, businesses, totals, before), includes(after, before)
-  claim is_safe_from(firsts, totals, before, after, confidential)
+  require stand_for(leaders, businesses, totals, before), includes(after, before)
+  claim is_safe_from(leaders, totals, before, after, confidential)
     == is_safe_from(businesses, totals, before, after, confidential)
 }
 
@@ -93,52 +102,55 @@ pub fn inside_leaks(
   proved require businesses.is_sorted(), includes(after, before)
   claim lists_inside_leaks(result, businesses, totals.all, before, after, confidential)
 
-  var earlier = totals.recover(before).known, later = totals.recover(after).known
-  proof subtraction.more_follows_from_more(totals.all, before, earlier)
-  proof subtraction.more_follows_from_more(totals.all, earlier, before)
-  proof subtraction.more_follows_from_more(totals.all, after, later)
-  proof subtraction.more_follows_from_more(totals.all, later, after)
-  spec first_earlier = earlier
-  spec first_later = later
+  // What anyone can work out. Following a business's chains adds to these and then puts them back,
+  // so they always end up as the settled values below.
+  var known_before = totals.recover(before).known, known_after = totals.recover(after).known
+  proof subtraction.more_follows_from_more(totals.all, before, known_before)
+  proof subtraction.more_follows_from_more(totals.all, known_before, before)
+  proof subtraction.more_follows_from_more(totals.all, after, known_after)
+  proof subtraction.more_follows_from_more(totals.all, known_after, after)
+  spec settled_before = known_before
+  spec settled_after = known_after
 
-  var earlier_circles = Circles(earlier.size), findings = Findings { circles: Circles(later.size) }
+  var circles_before = Circles(known_before.size)
+  var findings = Findings { circles: Circles(known_after.size) }
   for at, business in businesses {
-    invariant earlier == first_earlier and later == first_later
-    invariant earlier_circles.are_of(totals.all, first_earlier)
-    invariant findings.are_of(totals.all, first_later, confidential)
-    invariant every first in earlier_circles.firsts { businesses[..at].has(first) }
+    invariant known_before == settled_before and known_after == settled_after
+    invariant circles_before.are_of(totals.all, settled_before)
+    invariant findings.are_of(totals.all, settled_after, confidential)
+    invariant every leader in circles_before.leaders { businesses[..at].has(leader) }
     invariant every cell, by in findings.first_by {
       businesses[..at].has(by)
         and is_leak_to(by, cell, totals.all, before, after, confidential)
-        and not is_in(first_later, cell)
+        and not is_in(settled_after, cell)
     }
 
     invariant every done in businesses[..at] {
       every cell: Size {
         if is_leak_to(done, cell, totals.all, before, after, confidential) {
-          is_in(first_later, cell) or (findings.first_by.get(cell) is some(by) and by <= done)
+          is_in(settled_after, cell) or (findings.first_by.get(cell) is some(by) and by <= done)
         }
       }
     }
 
-    match earlier_circles.add(business, totals, edit earlier) {
+    match circles_before.add(business, totals, edit known_before) {
       :starts(had) => {
         prove every cell: Size {
           (is_leak_to(business, cell, totals.all, before, after, confidential)
-              and not is_in(first_later, cell))
-            == (is_found(business, cell, totals.all, first_later, confidential)
+              and not is_in(settled_after, cell))
+            == (is_found(business, cell, totals.all, settled_after, confidential)
               and not had.has(cell))
         }
 
-        findings.add(business, Set.of(had), totals, confidential, edit later)
+        findings.add(business, Set.of(had), totals, confidential, edit known_after)
       }
 
-      // It was already like an earlier business, so it has just the same leaks.
-      :joins(first) => {
-        proof alike_leak_alike(business, first, totals.all, first_earlier, first_later)
+      // It was already like its leader, so it has just the same leaks.
+      :joins(leader) => {
+        proof alike_leak_alike(business, leader, totals.all, settled_before, settled_after)
         prove every cell: Size {
           is_leak_to(business, cell, totals.all, before, after, confidential)
-            == is_leak_to(first, cell, totals.all, before, after, confidential)
+            == is_leak_to(leader, cell, totals.all, before, after, confidential)
         }
       }
     }
@@ -157,10 +169,11 @@ fn in_order(first_by: Map<Size, Size>) -> List<InsideLeak> {
 
 // The confidential cells that the businesses so far can work out, but couldn't before.
 type Findings {
-  circles: Circles,
-  first_by: Map<Size, Size> = Map(),
+  circles: Circles,                   // As they are afterward, when more may be alike.
+  first_by: Map<Size, Size> = Map(),  // For each cell, the first business to find it.
 
-  // For each circle, the cells that it finds, but that all of its members so far had already.
+  // For each leader, the cells that its circle finds, but that all of its members so far had
+  // already.
   unclaimed: Map<Size, List<Size>> = Map(),
 }
 
@@ -194,9 +207,9 @@ spec fn are_unclaimed(
 }
 
 spec fn Findings.are_of(self, totals: [Total], known: [Bool], confidential: [Bool]) -> Bool {
-  @circles.are_of(totals, known) and every first in @circles.firsts {
-    @unclaimed.get(first) is some(cells)
-      and are_unclaimed(cells, first, @first_by, totals, known, confidential)
+  @circles.are_of(totals, known) and every leader in @circles.leaders {
+    @unclaimed.get(leader) is some(cells)
+      and are_unclaimed(cells, leader, @first_by, totals, known, confidential)
   }
 }
 
@@ -220,20 +233,20 @@ fn Findings.add(
       }
   }
 
-  (first, cells) = match @circles.add(business, totals, edit known) {
+  (leader, cells) = match @circles.add(business, totals, edit known) {
     :starts(gained) => (business, gained.filter(cell => confidential[cell]))
-    :joins(first) => (first, copy @unclaimed[first])
+    :joins(leader) => (leader, copy @unclaimed[leader])
   }
 
   prove every cell: Size {
-    follows(totals.all, known, business, cell) == follows(totals.all, known, first, cell)
+    follows(totals.all, known, business, cell) == follows(totals.all, known, leader, cell)
   }
 
-  prove are_unclaimed(cells, first, @first_by, totals.all, known, confidential)
+  prove are_unclaimed(cells, leader, @first_by, totals.all, known, confidential)
   note_first(business, cells.filter(cell => not had.has(cell)), edit @first_by)
   left = cells.filter(cell => had.has(cell))
-  prove are_unclaimed(left, first, @first_by, totals.all, known, confidential)
-  @unclaimed[first] = left
+  prove are_unclaimed(left, leader, @first_by, totals.all, known, confidential)
+  @unclaimed[leader] = left
 }
 
 fn note_first(business: Size, cells: [Size], edit first_by: Map<Size, Size>) {

@@ -20,20 +20,20 @@ data Gain { business: Size, cell: Size }
 data Stake { business: Size, total: Size }
 
 pub type Lookout {
-  pub readonly businesses: List<Size>,  // The first of each circle, which stands for the others.
+  pub readonly leaders: List<Size>,  // One business for each circle, which stands for the others.
   gains: Set<Gain>,
   latest_first: List<Total>,    // Each total's cells, in the order that they're best to watch.
   watchers: List<List<Stake>>,  // Those to look at again once each cell is known.
 }
   claim every watching in @watchers {
-    every stake in watching { @businesses.has(stake.business) }
+    every stake in watching { @leaders.has(stake.business) }
   }
 
 // The lookout is up to date with what's known.
 pub spec fn Lookout.is_ready(self, totals: [Total], known: [Bool]) -> Bool {
   is_settled(totals, known)
-    and (@businesses.is_empty() or has_same_cells(@latest_first, totals))
-    and every business in @businesses { is_followed(business, totals, known, @gains, @watchers) }
+    and (@leaders.is_empty() or has_same_cells(@latest_first, totals))
+    and every business in @leaders { is_followed(business, totals, known, @gains, @watchers) }
 }
 
 // `known` has all that anyone can work out so far, and is left as it is. `candidates` has the cells
@@ -45,22 +45,22 @@ pub fn Lookout.new(
   edit known: List<Bool>,
 ) -> Lookout {
   proved require is_settled(totals.all, known)
-  claim known == old known and stand_for(result.businesses, businesses, totals.all, known)
+  claim known == old known and stand_for(result.leaders, businesses, totals.all, known)
   claim result.is_ready(totals.all, known)
 
   var circles = Circles(known.size), gains = Set<Gain>()
   for at, business in businesses {
     invariant known == old known and circles.are_of(totals.all, known)
-    invariant stand_for(circles.firsts, businesses[..at], totals.all, known)
-    invariant every first in circles.firsts { has_all_gains(first, totals.all, known, gains) }
-    invariant every gain in gains { circles.firsts.has(gain.business) }
+    invariant stand_for(circles.leaders, businesses[..at], totals.all, known)
+    invariant every leader in circles.leaders { has_all_gains(leader, totals.all, known, gains) }
+    invariant every gain in gains { circles.leaders.has(gain.business) }
 
     :starts(cells) = circles.add(business, totals, edit known) else continue
     gains.extend(cells.map(cell => Gain { business, cell }))
   }
 
   var lookout = Lookout {
-    businesses: circles.firsts,
+    leaders: circles.leaders,
     gains,
     latest_first: if businesses.is_empty() { [] } else { latest_first(totals, candidates) },
     watchers: List.filled(known.size, List<Stake>()),
@@ -91,9 +91,9 @@ pub fn Lookout.try_to_show(
 ) -> Bool {
   proved require @is_ready(totals.all, known)
   proved require includes(secret, confidential), not overlaps(known, secret)
-  claim @businesses == old @businesses
+  claim @leaders == old @leaders
   claim @is_ready(totals.all, known) and not overlaps(known, secret)
-  claim is_safe_from(@businesses, totals.all, old known, known, confidential)
+  claim is_safe_from(@leaders, totals.all, old known, known, confidential)
   claim if result { includes(known, old known) and is_in(known, cell) } else { known == old known }
 
   // It only adds what follows, and only refuses if a secret or an inside leak does.
@@ -103,7 +103,7 @@ pub fn Lookout.try_to_show(
         includes(end, known)
       } else {
         overlaps(end, secret)
-          or not is_safe_from(@businesses, totals.all, old known, end, confidential)
+          or not is_safe_from(@leaders, totals.all, old known, end, confidential)
       }
     }
   }
@@ -127,20 +127,20 @@ fn Lookout.keep_up(
 ) -> Bool {
   proved require @is_ready(totals.all, before), is_settled(totals.all, known)
   proved require is_learned(learned, before, known), not overlaps(known, confidential)
-  claim @businesses == old @businesses
-  claim result == is_safe_from(@businesses, totals.all, before, known, confidential)
+  claim @leaders == old @leaders
+  claim result == is_safe_from(@leaders, totals.all, before, known, confidential)
   claim if result { @is_ready(totals.all, known) } else { @is_ready(totals.all, before) }
 
   woken = @watching(learned)
-  prove if woken.first() is some(stake) { @businesses.has(stake.business) }
-  prove every business in @businesses {
+  prove if woken.first() is some(stake) { @leaders.has(stake.business) }
+  prove every business in @leaders {
     is_held_but_for(woken, business, totals.all, known, @gains, @watchers)
   } by {
     others_stay_held(business, learned, woken, totals.all, before, known, @gains, @watchers)
   }
 
   added = work_out(woken, totals, @latest_first, confidential, known, edit @gains) else {
-    prove every business in @businesses {
+    prove every business in @leaders {
       is_followed(business, totals.all, before, @gains, @watchers)
     } by {
       same_gains(business, totals.all, before, old @gains, @gains, @watchers)
@@ -151,7 +151,7 @@ fn Lookout.keep_up(
 
   var changed = stakes_from(added, totals)
   changed.extend(woken)
-  prove every business in @businesses {
+  prove every business in @leaders {
     has_all_gains(business, totals.all, known, @gains)
       and is_held_but_for(changed, business, totals.all, known, @gains, @watchers)
   } by {
@@ -159,7 +159,7 @@ fn Lookout.keep_up(
   }
 
   // The businesses have just their gains, and none of the new ones is confidential.
-  prove every business in @businesses {
+  prove every business in @leaders {
     every cell: Size {
       not is_leak_to(business, cell, totals.all, before, known, confidential)
     }
@@ -171,7 +171,7 @@ fn Lookout.keep_up(
 
 // The stakes that watch any of these cells, once each.
 fn Lookout.watching(self, cells: [Size]) -> List<Stake> {
-  claim every stake in result { @businesses.has(stake.business) }
+  claim every stake in result { @leaders.has(stake.business) }
   claim every cell in cells {
     every stake: Stake {
       if watches(stake, cell, @watchers) { result.has(stake) }
@@ -274,7 +274,7 @@ fn stakes_from(gains: [Gain], totals: Totals) -> List<Stake> {
 fn Lookout.watch(edit self, stakes: [Stake], totals: Totals, known: [Bool]) {
   proved require stakes.is_empty() or has_same_cells(@latest_first, totals.all)
   proved require every stake in stakes {
-    @businesses.has(stake.business) and has_all_gains(stake.business, totals.all, known, @gains)
+    @leaders.has(stake.business) and has_all_gains(stake.business, totals.all, known, @gains)
   }
 
   claim identical(self, Lookout { ..old self, watchers: @watchers })

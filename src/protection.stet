@@ -13,7 +13,7 @@ pub fn choose_blanks(
   known: [Bool],
   confidential: [Bool],
   candidates: [Size],
-  businesses: [Size] = [],
+  businesses: [Size],
 ) -> List<Size>? {
   require known.size == confidential.size
   claim (result is not none) == is_safe(totals.all, known, confidential)
@@ -48,10 +48,10 @@ pub fn choose_blanks(
 
   proof subtraction.more_follows_from_more(totals.all, known, worked_out)
   proof subtraction.more_follows_from_more(totals.all, worked_out, known)
-  spec earlier = worked_out
+  spec settled_before = worked_out
 
   var lookout = Lookout(businesses, totals, candidates, edit worked_out)
-  spec firsts = lookout.businesses
+  spec leaders = lookout.leaders
 
   // A blank is as secret as what it protects, which lets later tries stop when they reach one.
   var secret = copy confidential, blanks = List<Size>()
@@ -76,17 +76,17 @@ pub fn choose_blanks(
 
     // The lookout keeps up with what's shown, and none of that has made an inside leak.
     invariant lookout.is_ready(totals.all, worked_out)
-    invariant is_safe_from(firsts, totals.all, earlier, worked_out, confidential)
+    invariant is_safe_from(leaders, totals.all, settled_before, worked_out, confidential)
 
-    proof subtraction.more_follows_from_more(totals.all, worked_out, earlier)
+    proof subtraction.more_follows_from_more(totals.all, worked_out, settled_before)
     if not lookout.try_to_show(cell, totals, confidential, secret, edit worked_out) {
       secret[cell] = true
       blanks.push(cell)
     }
   }
 
-  proof lone_business.firsts_are_enough(
-    firsts, businesses, totals.all, earlier, worked_out, confidential,
+  proof lone_business.leaders_are_enough(
+    leaders, businesses, totals.all, settled_before, worked_out, confidential,
   )
   prove every public: List<Bool> {
     if is_shown_without(public, known, candidates, blanks) {
