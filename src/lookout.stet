@@ -1,11 +1,12 @@
 // Shows cells one by one, and watches for inside leaks. Following every lone business's chains
 // again for every cell would take minutes, so the lookout remembers what each has worked out, and
-// only looks at a total when that might have become solvable.
+// only looks at a total when that might have become solvable. It only follows the leader of each
+// circle (circles.stet).
 //
 // A business can only get further than other readers through a total in which it knows more than
 // they do, and that total stays shut to it while two of its cells are hidden. So the business
 // watches two such cells in each of those totals, and is left alone until one of them is known.
-part watching
+part lookout_proofs
 
 import ./circles { Circles, stand_for }
 import ./lone_business { is_leak_to, is_safe_from }
@@ -16,24 +17,25 @@ import ./subtraction {
 // The business has this cell, or can work it out.
 data Gain { business: Size, cell: Size }
 
-// The business has gained a cell of the total at this position.
-data Stake { business: Size, total: Size }
+// The lookout's watch on the total at this position, for a business that has gained one of its
+// cells. It sleeps until a cell that it's set on becomes known.
+data Watch { business: Size, total: Size }
 
 pub type Lookout {
   pub readonly leaders: List<Size>,  // One business for each circle, which stands for the others.
   gains: Set<Gain>,
   latest_first: List<Total>,    // Each total's cells, in the order that they're best to watch.
-  watchers: List<List<Stake>>,  // Those to look at again once each cell is known.
+  watchers: List<List<Watch>>,  // For each cell, the watches that it wakes.
 }
-  claim every watching in @watchers {
-    every stake in watching { @leaders.has(stake.business) }
+  claim every on_cell in @watchers {
+    every watch in on_cell { @leaders.has(watch.business) }
   }
 
 // The lookout is up to date with what's known.
 pub spec fn Lookout.is_ready(self, totals: [Total], known: [Bool]) -> Bool {
   is_settled(totals, known)
     and (@leaders.is_empty() or has_same_cells(@latest_first, totals))
-    and every business in @leaders { is_followed(business, totals, known, @gains, @watchers) }
+    and every business in @leaders { is_up_to_date(business, totals, known, @gains, @watchers) }
 }
 
 // `known` has all that anyone can work out so far, and is left as it is. `candidates` has the cells
@@ -63,10 +65,10 @@ pub fn Lookout.new(
     leaders: circles.leaders,
     gains,
     latest_first: if businesses.is_empty() { [] } else { latest_first(totals, candidates) },
-    watchers: List.filled(known.size, List<Stake>()),
+    watchers: List.filled(known.size, List<Watch>()),
   }
 
-  lookout.watch(stakes_from(lookout.gains.keys(), totals), totals, known)
+  lookout.set_watches(watches_for(lookout.gains.keys(), totals), totals, known)
   lookout
 }
 
@@ -131,17 +133,17 @@ fn Lookout.keep_up(
   claim result == is_safe_from(@leaders, totals.all, before, known, confidential)
   claim if result { @is_ready(totals.all, known) } else { @is_ready(totals.all, before) }
 
-  woken = @watching(learned)
-  prove if woken.first() is some(stake) { @leaders.has(stake.business) }
+  woken = @woken_by(learned)
+  prove if woken.first() is some(watch) { @leaders.has(watch.business) }
   prove every business in @leaders {
-    is_held_but_for(woken, business, totals.all, known, @gains, @watchers)
+    is_up_to_date_except(woken, business, totals.all, known, @gains, @watchers)
   } by {
-    others_stay_held(business, learned, woken, totals.all, before, known, @gains, @watchers)
+    others_stay_asleep(business, learned, woken, totals.all, before, known, @gains, @watchers)
   }
 
   added = work_out(woken, totals, @latest_first, confidential, known, edit @gains) else {
     prove every business in @leaders {
-      is_followed(business, totals.all, before, @gains, @watchers)
+      is_up_to_date(business, totals.all, before, @gains, @watchers)
     } by {
       same_gains(business, totals.all, before, old @gains, @gains, @watchers)
     }
@@ -149,11 +151,11 @@ fn Lookout.keep_up(
     return false
   }
 
-  var changed = stakes_from(added, totals)
+  var changed = watches_for(added, totals)
   changed.extend(woken)
   prove every business in @leaders {
     has_all_gains(business, totals.all, known, @gains)
-      and is_held_but_for(changed, business, totals.all, known, @gains, @watchers)
+      and is_up_to_date_except(changed, business, totals.all, known, @gains, @watchers)
   } by {
     has_caught_up(business, woken, changed, added, totals, known, old @gains, @gains, @watchers)
   }
@@ -165,16 +167,16 @@ fn Lookout.keep_up(
     }
   }
 
-  @watch(changed, totals, known)
+  @set_watches(changed, totals, known)
   true
 }
 
-// The stakes that watch any of these cells, once each.
-fn Lookout.watching(self, cells: [Size]) -> List<Stake> {
-  claim every stake in result { @leaders.has(stake.business) }
+// The watches that are set on any of these cells, once each.
+fn Lookout.woken_by(self, cells: [Size]) -> List<Watch> {
+  claim every watch in result { @leaders.has(watch.business) }
   claim every cell in cells {
-    every stake: Stake {
-      if watches(stake, cell, @watchers) { result.has(stake) }
+    every watch: Watch {
+      if is_woken_by(watch, cell, @watchers) { result.has(watch) }
     }
   }
 
@@ -184,7 +186,7 @@ fn Lookout.watching(self, cells: [Size]) -> List<Stake> {
 // Adds to `gains` all that follows from these totals, and returns what it added. Returns none, and
 // adds nothing, if that would reach a confidential cell.
 fn work_out(
-  woken: [Stake],
+  woken: [Watch],
   totals: Totals,
   latest_first: [Total],
   confidential: [Bool],
@@ -192,60 +194,60 @@ fn work_out(
   edit gains: Set<Gain>,
 ) -> List<Gain>? {
   proved require woken.is_empty() or has_same_cells(latest_first, totals.all)
-  proved require every stake in woken { has_true_gains(stake.business, totals.all, known, gains) }
+  proved require every watch in woken { has_true_gains(watch.business, totals.all, known, gains) }
   claim if result is some(added) {
     is_added(added, old gains, gains)
       and (every gain in added {
         not is_in(confidential, gain.cell)
           and follows(totals.all, known, gain.business, gain.cell)
-          and any stake in woken { stake.business == gain.business }
+          and any watch in woken { watch.business == gain.business }
       })
-      and every stake: Stake {
-        if woken.has(stake) or is_stuck(stake, totals.all, known, old gains) {
-          is_stuck(stake, totals.all, known, gains)
+      and every watch: Watch {
+        if woken.has(watch) or is_stuck(watch, totals.all, known, old gains) {
+          is_stuck(watch, totals.all, known, gains)
         }
       }
   } else {
-    is_added([], old gains, gains) and any stake in woken {
+    is_added([], old gains, gains) and any watch in woken {
       any cell: Size {
         is_in(confidential, cell)
-          and follows(totals.all, known, stake.business, cell)
-          and not knows(stake.business, cell, known, gains)
+          and follows(totals.all, known, watch.business, cell)
+          and not knows(watch.business, cell, known, gains)
       }
     }
   }
 
   var waiting = copy woken, added = List<Gain>()
-  while waiting.pop() is some(stake) {
+  while waiting.pop() is some(watch) {
     invariant is_added(added, old gains, gains)
     invariant every next in waiting {
-      any first in woken { first.business == next.business }
+      any start in woken { start.business == next.business }
     }
 
     invariant every gain in added {
       not (old gains).has(gain)
         and not is_in(confidential, gain.cell)
         and follows(totals.all, known, gain.business, gain.cell)
-        and any first in woken { first.business == gain.business }
+        and any start in woken { start.business == gain.business }
     }
 
-    invariant every other: Stake {
+    invariant every other: Watch {
       if woken.has(other) or is_stuck(other, totals.all, known, old gains) {
         waiting.has(other) or is_stuck(other, totals.all, known, gains)
       }
     }
 
-    [cell] = two_hidden(latest_first[stake.total], stake.business, known, gains) else continue
-    proof last_cell_follows(stake, cell, totals.all, known, gains)
+    [cell] = two_hidden(latest_first[watch.total], watch.business, known, gains) else continue
+    proof last_cell_follows(watch, cell, totals.all, known, gains)
     if confidential[cell] {
       forget(added, edit gains)
       return none
     }
 
-    gain = Gain { business: stake.business, cell }
+    gain = Gain { business: watch.business, cell }
     gains.add(gain)
     added.push(gain)
-    waiting.append(stakes_from([gain], totals))
+    waiting.append(watches_for([gain], totals))
   }
 
   added
@@ -259,53 +261,55 @@ fn forget(added: [Gain], edit gains: Set<Gain>) {
   for gain in added { _ = gains.swap_remove(gain) }
 }
 
-fn stakes_from(gains: [Gain], totals: Totals) -> List<Stake> {
-  claim every stake in result {
-    any gain in gains { gain.business == stake.business }
+// A watch on each total that one of these gains is in.
+fn watches_for(gains: [Gain], totals: Totals) -> List<Watch> {
+  claim every watch in result {
+    any gain in gains { gain.business == watch.business }
   }
 
-  claim has_stakes_from(gains, result, totals.all)
+  claim has_watches_for(gains, result, totals.all)
 
   gains.flat_map(gain => {
-    totals.by_cell[gain.cell].map(total => Stake { business: gain.business, total })
+    totals.by_cell[gain.cell].map(total => Watch { business: gain.business, total })
   })
 }
 
-fn Lookout.watch(edit self, stakes: [Stake], totals: Totals, known: [Bool]) {
-  proved require stakes.is_empty() or has_same_cells(@latest_first, totals.all)
-  proved require every stake in stakes {
-    @leaders.has(stake.business) and has_all_gains(stake.business, totals.all, known, @gains)
+// Sets each watch on two cells of its total that are still hidden from its business.
+fn Lookout.set_watches(edit self, watches: [Watch], totals: Totals, known: [Bool]) {
+  proved require watches.is_empty() or has_same_cells(@latest_first, totals.all)
+  proved require every watch in watches {
+    @leaders.has(watch.business) and has_all_gains(watch.business, totals.all, known, @gains)
   }
 
   claim identical(self, Lookout { ..old self, watchers: @watchers })
-  claim every stake: Stake {
-    if stakes.has(stake) or is_held(stake, totals.all, known, @gains, old @watchers) {
-      is_held(stake, totals.all, known, @gains, @watchers)
+  claim every watch: Watch {
+    if watches.has(watch) or can_sleep(watch, totals.all, known, @gains, old @watchers) {
+      can_sleep(watch, totals.all, known, @gains, @watchers)
     }
   }
 
-  for at, stake in stakes {
-    invariant every other: Stake {
-      if stakes[..at].has(other) or is_held(other, totals.all, known, @gains, old @watchers) {
-        is_held(other, totals.all, known, @gains, @watchers)
+  for at, watch in watches {
+    invariant every other: Watch {
+      if watches[..at].has(other) or can_sleep(other, totals.all, known, @gains, old @watchers) {
+        can_sleep(other, totals.all, known, @gains, @watchers)
       }
     }
 
-    proof all_is_stuck(stake, totals.all, known, @gains)
-    hidden = two_hidden(@latest_first[stake.total], stake.business, known, @gains)
-    add_watcher(stake, hidden, edit @watchers)
+    proof all_is_stuck(watch, totals.all, known, @gains)
+    hidden = two_hidden(@latest_first[watch.total], watch.business, known, @gains)
+    add_watch(watch, hidden, edit @watchers)
   }
 }
 
-fn add_watcher(stake: Stake, cells: [Size], edit watchers: List<List<Stake>>) {
+fn add_watch(watch: Watch, cells: [Size], edit watchers: List<List<Watch>>) {
   claim watchers.size == old watchers.size and every cell: Size {
-    every other: Stake {
-      watches(other, cell, watchers)
-        == (watches(other, cell, old watchers) or (other == stake and cells.has(cell)))
+    every other: Watch {
+      is_woken_by(other, cell, watchers)
+        == (is_woken_by(other, cell, old watchers) or (other == watch and cells.has(cell)))
     }
   }
 
-  for cell in cells { watchers[cell].push(stake) }
+  for cell in cells { watchers[cell].push(watch) }
 }
 
 // Returns the total's first two cells that are hidden from the business, or as many as there are.

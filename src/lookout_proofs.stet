@@ -1,4 +1,4 @@
-// Why it's enough for a lone business to watch a few cells.
+// Why it's enough for a lone business to watch a few cells. None of this runs.
 part of lookout
 
 spec fn has_same_cells(one: [Total], other: [Total]) -> Bool {
@@ -18,29 +18,30 @@ spec fn has_all_gains(business: Size, totals: [Total], known: [Bool], gains: Set
   }
 }
 
-spec fn watches(stake: Stake, cell: Size, watchers: [List<Stake>]) -> Bool {
-  cell < watchers.size and watchers[cell].has(stake)
+spec fn is_woken_by(watch: Watch, cell: Size, watchers: [List<Watch>]) -> Bool {
+  cell < watchers.size and watchers[cell].has(watch)
 }
 
-// The business has gained none of the total, or it knows all of it, or it watches two of its cells
-// that are hidden from it.
-spec fn is_held(
-  stake: Stake,
+// The total can't give the business anything new without waking the watch. The business has gained
+// none of it, or knows all of it, or the watch is set on two cells that are hidden from the
+// business.
+spec fn can_sleep(
+  watch: Watch,
   totals: [Total],
   known: [Bool],
   gains: Set<Gain>,
-  watchers: [List<Stake>],
+  watchers: [List<Watch>],
 ) -> Bool {
-  if stake.total >= totals.size { return true }
+  if watch.total >= totals.size { return true }
 
-  (business, total) = (stake.business, totals[stake.total])
+  (business, total) = (watch.business, totals[watch.total])
   (every cell in total { not gains.has(Gain { business, cell }) })
     or (every cell in total { knows(business, cell, known, gains) })
     or any one in total {
       any other in total {
         one != other
-          and watches(stake, one, watchers)
-          and watches(stake, other, watchers)
+          and is_woken_by(watch, one, watchers)
+          and is_woken_by(watch, other, watchers)
           and not knows(business, one, known, gains)
           and not knows(business, other, known, gains)
       }
@@ -60,40 +61,40 @@ spec fn is_added(added: [Gain], before: Set<Gain>, after: Set<Gain>) -> Bool {
 
 // This is the only cell of the total that's hidden from the business.
 spec fn is_last(
-  stake: Stake,
+  watch: Watch,
   cell: Size,
   totals: [Total],
   known: [Bool],
   gains: Set<Gain>,
 ) -> Bool {
-  stake.total < totals.size
-    and totals[stake.total].has(cell)
-    and not knows(stake.business, cell, known, gains)
-    and every other in totals[stake.total] {
-      other == cell or knows(stake.business, other, known, gains)
+  watch.total < totals.size
+    and totals[watch.total].has(cell)
+    and not knows(watch.business, cell, known, gains)
+    and every other in totals[watch.total] {
+      other == cell or knows(watch.business, other, known, gains)
     }
 }
 
 // The business can't solve the total.
-spec fn is_stuck(stake: Stake, totals: [Total], known: [Bool], gains: Set<Gain>) -> Bool {
-  every cell: Size { not is_last(stake, cell, totals, known, gains) }
+spec fn is_stuck(watch: Watch, totals: [Total], known: [Bool], gains: Set<Gain>) -> Bool {
+  every cell: Size { not is_last(watch, cell, totals, known, gains) }
 }
 
 proof fn last_cell_follows(
-  stake: Stake,
+  watch: Watch,
   cell: Size,
   totals: [Total],
   known: [Bool],
   gains: Set<Gain>,
 ) {
-  require has_true_gains(stake.business, totals, known, gains),
-    is_last(stake, cell, totals, known, gains)
-  claim follows(totals, known, stake.business, cell)
+  require has_true_gains(watch.business, totals, known, gains),
+    is_last(watch, cell, totals, known, gains)
+  claim follows(totals, known, watch.business, cell)
 }
 
-proof fn all_is_stuck(stake: Stake, totals: [Total], known: [Bool], gains: Set<Gain>) {
-  require has_all_gains(stake.business, totals, known, gains)
-  claim is_stuck(stake, totals, known, gains)
+proof fn all_is_stuck(watch: Watch, totals: [Total], known: [Bool], gains: Set<Gain>) {
+  require has_all_gains(watch.business, totals, known, gains)
+  claim is_stuck(watch, totals, known, gains)
 }
 
 // A business that can't solve any total has all that it will ever get.
@@ -101,7 +102,7 @@ proof fn stuck_has_all(business: Size, totals: Totals, known: [Bool], gains: Set
   require business < known.size, knows(business, business, known, gains)
   require has_true_gains(business, totals.all, known, gains)
   require every total in 0..totals.all.size {
-    is_stuck(Stake { business, total }, totals.all, known, gains)
+    is_stuck(Watch { business, total }, totals.all, known, gains)
   }
 
   claim has_all_gains(business, totals.all, known, gains)
@@ -113,34 +114,35 @@ proof fn stuck_has_all(business: Size, totals: Totals, known: [Bool], gains: Set
   }
 }
 
-// The lookout is up to date with this business.
-spec fn is_followed(
+// The lookout has all that this business can work out, and all of its watches can sleep.
+spec fn is_up_to_date(
   business: Size,
   totals: [Total],
   known: [Bool],
   gains: Set<Gain>,
-  watchers: [List<Stake>],
+  watchers: [List<Watch>],
 ) -> Bool {
   has_all_gains(business, totals, known, gains) and every total: Size {
-    is_held(Stake { business, total }, totals, known, gains, watchers)
+    can_sleep(Watch { business, total }, totals, known, gains, watchers)
   }
 }
 
-// The business has its own cell and only what follows from it, and all its other totals are held.
-spec fn is_held_but_for(
-  stakes: [Stake],
+// These watches may have more to give. The business has its own cell and only what follows from it,
+// and all of its other watches can sleep.
+spec fn is_up_to_date_except(
+  watches: [Watch],
   business: Size,
   totals: [Total],
   known: [Bool],
   gains: Set<Gain>,
-  watchers: [List<Stake>],
+  watchers: [List<Watch>],
 ) -> Bool {
   business < known.size
     and knows(business, business, known, gains)
     and has_true_gains(business, totals, known, gains)
     and every total: Size {
-      stakes.has(Stake { business, total })
-        or is_held(Stake { business, total }, totals, known, gains, watchers)
+      watches.has(Watch { business, total })
+        or can_sleep(Watch { business, total }, totals, known, gains, watchers)
     }
 }
 
@@ -149,33 +151,34 @@ spec fn is_learned(learned: [Size], before: [Bool], after: [Bool]) -> Bool {
     and every cell in 0..after.size { after[cell] == (before[cell] or learned.has(cell)) }
 }
 
-spec fn has_stakes_from(gains: [Gain], stakes: [Stake], totals: [Total]) -> Bool {
+spec fn has_watches_for(gains: [Gain], watches: [Watch], totals: [Total]) -> Bool {
   every gain in gains {
     every total in 0..totals.size {
-      if totals[total].has(gain.cell) { stakes.has(Stake { business: gain.business, total }) }
+      if totals[total].has(gain.cell) { watches.has(Watch { business: gain.business, total }) }
     }
   }
 }
 
-// A total that isn't woken still has both of its watched cells hidden.
-proof fn others_stay_held(
+// A watch that isn't woken still has both of its cells hidden.
+proof fn others_stay_asleep(
   business: Size,
   learned: [Size],
-  woken: [Stake],
+  woken: [Watch],
   totals: [Total],
   before: [Bool],
   after: [Bool],
   gains: Set<Gain>,
-  watchers: [List<Stake>],
+  watchers: [List<Watch>],
 ) {
-  require is_followed(business, totals, before, gains, watchers), is_learned(learned, before, after)
+  require is_up_to_date(business, totals, before, gains, watchers),
+    is_learned(learned, before, after)
   require every cell in learned {
-    every stake: Stake {
-      if watches(stake, cell, watchers) { woken.has(stake) }
+    every watch: Watch {
+      if is_woken_by(watch, cell, watchers) { woken.has(watch) }
     }
   }
 
-  claim is_held_but_for(woken, business, totals, after, gains, watchers)
+  claim is_up_to_date_except(woken, business, totals, after, gains, watchers)
 }
 
 proof fn same_gains(
@@ -184,42 +187,42 @@ proof fn same_gains(
   known: [Bool],
   one: Set<Gain>,
   other: Set<Gain>,
-  watchers: [List<Stake>],
+  watchers: [List<Watch>],
 ) {
-  require is_followed(business, totals, known, one, watchers), is_added([], one, other)
-  claim is_followed(business, totals, known, other, watchers)
+  require is_up_to_date(business, totals, known, one, watchers), is_added([], one, other)
+  claim is_up_to_date(business, totals, known, other, watchers)
 }
 
 // Once the business can't solve any total that was woken or has changed, it can't solve any.
 proof fn has_caught_up(
   business: Size,
-  woken: [Stake],
-  changed: [Stake],
+  woken: [Watch],
+  changed: [Watch],
   added: [Gain],
   totals: Totals,
   known: [Bool],
   before: Set<Gain>,
   after: Set<Gain>,
-  watchers: [List<Stake>],
+  watchers: [List<Watch>],
 ) {
   require is_settled(totals.all, known),
-    is_held_but_for(woken, business, totals.all, known, before, watchers)
+    is_up_to_date_except(woken, business, totals.all, known, before, watchers)
   require is_added(added, before, after),
     every gain in added { follows(totals.all, known, gain.business, gain.cell) }
-  require every stake in woken { changed.has(stake) }, has_stakes_from(added, changed, totals.all)
-  require every stake: Stake {
-    if woken.has(stake) or is_stuck(stake, totals.all, known, before) {
-      is_stuck(stake, totals.all, known, after)
+  require every watch in woken { changed.has(watch) }, has_watches_for(added, changed, totals.all)
+  require every watch: Watch {
+    if woken.has(watch) or is_stuck(watch, totals.all, known, before) {
+      is_stuck(watch, totals.all, known, after)
     }
   }
 
   claim has_all_gains(business, totals.all, known, after)
-  claim is_held_but_for(changed, business, totals.all, known, after, watchers)
+  claim is_up_to_date_except(changed, business, totals.all, known, after, watchers)
 
-  // The others were held, and a total that's held never has just one hidden cell.
+  // The other watches could sleep, so none of their totals has just one hidden cell.
   prove every total in 0..totals.all.size {
-    woken.has(Stake { business, total })
-      or is_stuck(Stake { business, total }, totals.all, known, before)
+    woken.has(Watch { business, total })
+      or is_stuck(Watch { business, total }, totals.all, known, before)
   }
 
   stuck_has_all(business, totals, known, after)
