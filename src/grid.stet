@@ -47,6 +47,18 @@ pub spec fn is_confidential(table: Grid, cell: Size) -> Bool {
     and (1 <= table.businesses[cell] < table.min_businesses or table.marked.has(cell))
 }
 
+// Neither of the cell's categories has children.
+spec fn is_finest(table: Grid, cell: Int) -> Bool {
+  children(table.regions, region_of(table, cell)).is_empty()
+    and children(table.industries, industry_of(table, cell)).is_empty()
+}
+
+spec fn children(nesting: Classification, parent: Int) -> [Size] {
+  claim every child in result { 0 <= parent < child < nesting.categories.size }
+
+  if 0 <= parent < nesting.children.size { nesting.children[parent] } else { [] }
+}
+
 // The cell has just one business, and no parts.
 pub spec fn is_lone(table: Grid, cell: Int) -> Bool {
   0 <= cell < table.businesses.size and table.businesses[cell] == 1 and is_finest(table, cell)
@@ -229,13 +241,17 @@ pub fn Grid.confidential(self) -> List<Bool> {
   List.filled_by(@cell_count(), cell => @has_too_few(cell) or @marked.has(cell))
 }
 
+fn Grid.is_finest_cell(self, cell: Size) -> Bool {
+  claim result == is_finest(self, cell)
+
+  (region, industry) = @place_of(cell)
+  @regions.children[region].is_empty() and @industries.children[industry].is_empty()
+}
+
 pub fn Grid.is_lone_business(self, cell: Size) -> Bool {
   claim result == is_lone(self, cell)
 
-  (region, industry) = @place_of(cell)
-  @businesses[cell] == 1
-    and @regions.children[region].is_empty()
-    and @industries.children[industry].is_empty()
+  @businesses[cell] == 1 and @is_finest_cell(cell)
 }
 
 pub fn Grid.lone_businesses(self) -> List<Size> {

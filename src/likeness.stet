@@ -82,14 +82,10 @@ fn Grid.tally(self, other: Grid) -> Tally {
     invariant figures == range_list(0, cell).count(done => is_finest_figure(self, done))
     invariant matches == range_list(0, cell).count(done => has_match(self, done, other))
 
-    if @is_empty(cell) { continue }
-
-    (region, industry) = @place_of(cell)
-    if not (@regions.children[region].is_empty() and @industries.children[industry].is_empty()) {
-      continue
-    }
+    if @is_empty(cell) or not @is_finest_cell(cell) { continue }
 
     figures += 1
+    (region, industry) = @place_of(cell)
     if rows[region] is some(row)
         and columns[industry] is some(column)
         and @agrees(cell, other, other.cell(row, column)) {

@@ -97,18 +97,6 @@ spec fn is_given(table: Grid, figures: [Given], cell: Int) -> Bool {
   any figure in figures { is_named(table, cell, figure.region, figure.industry) }
 }
 
-// Neither of the cell's categories has children.
-spec fn is_finest(table: Grid, cell: Int) -> Bool {
-  children(table.regions, region_of(table, cell)).is_empty()
-    and children(table.industries, industry_of(table, cell)).is_empty()
-}
-
-spec fn children(nesting: Classification, parent: Int) -> [Size] {
-  claim every child in result { 0 <= parent < child < nesting.categories.size }
-
-  if 0 <= parent < nesting.children.size { nesting.children[parent] } else { [] }
-}
-
 // The two tables differ at most in their figures and counts of businesses.
 spec fn is_same_shape(one: Grid, other: Grid) -> Bool {
   identical(one.regions, other.regions)
@@ -164,7 +152,7 @@ fn Grid.place(edit self, figures: [Given]) -> List<Size> {
     }
 
     // If the finest figures fit when their signs are ignored, so does any sum of them.
-    if @split(cell).is_empty() { magnitude += max(i128(figure.value), -i128(figure.value)) }
+    if @is_finest_cell(cell) { magnitude += max(i128(figure.value), -i128(figure.value)) }
     if magnitude > Int.max_value() { fail invalid("figures", "add up to more than 64 bits hold") }
 
     is_taken[cell] = true
