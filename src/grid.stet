@@ -241,17 +241,18 @@ pub fn Grid.confidential(self) -> List<Bool> {
   List.filled_by(@cell_count(), cell => @has_too_few(cell) or @marked.has(cell))
 }
 
-fn Grid.is_finest_cell(self, cell: Size) -> Bool {
-  claim result == is_finest(self, cell)
+fn Grid.is_finest_at(self, region: Size, industry: Size) -> Bool {
+  require region < @regions.categories.size, industry < @industries.categories.size
+  claim result == is_finest(self, @cell(region, industry))
 
-  (region, industry) = @place_of(cell)
   @regions.children[region].is_empty() and @industries.children[industry].is_empty()
 }
 
 pub fn Grid.is_lone_business(self, cell: Size) -> Bool {
   claim result == is_lone(self, cell)
 
-  @businesses[cell] == 1 and @is_finest_cell(cell)
+  (region, industry) = @place_of(cell)
+  @businesses[cell] == 1 and @is_finest_at(region, industry)
 }
 
 pub fn Grid.lone_businesses(self) -> List<Size> {

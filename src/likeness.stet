@@ -71,25 +71,35 @@ data Tally { figures: Size, matches: Size }
 fn Tally.is_most(self) -> Bool { 2 * @matches > @figures }
 fn Tally.is_all(self) -> Bool { @matches == @figures }
 
-// A load does this for every other table, so each code is looked up just once.
+// These are the counts for the table's cells that come before `end`.
+spec fn is_tallied(table: Grid, other: Grid, end: Int, figures: Int, matches: Int) -> Bool {
+  figures == range_list(0, end).count(cell => is_finest_figure(table, cell))
+    and matches == range_list(0, end).count(cell => has_match(table, cell, other))
+}
+
+// A load does this for every other table, so each code is looked up just once, and it goes by rows
+// and columns to save a division for each cell.
 fn Grid.tally(self, other: Grid) -> Tally {
   claim result.figures == figure_count(self) and result.matches == match_count(self, other)
 
   rows = @regions.categories.map(category => other.regions.find(category.code))
   columns = @industries.categories.map(category => other.industries.find(category.code))
   var figures: Size = 0, matches: Size = 0
-  for cell in 0..@cell_count() {
-    invariant figures == range_list(0, cell).count(done => is_finest_figure(self, done))
-    invariant matches == range_list(0, cell).count(done => has_match(self, done, other))
+  for region, row in rows {
+    invariant is_tallied(self, other, region * columns.size, figures, matches)
 
-    if @is_empty(cell) or not @is_finest_cell(cell) { continue }
+    for industry, column in columns {
+      invariant is_tallied(self, other, region * columns.size + industry, figures, matches)
 
-    figures += 1
-    (region, industry) = @place_of(cell)
-    if rows[region] is some(row)
-        and columns[industry] is some(column)
-        and @agrees(cell, other, other.cell(row, column)) {
-      matches += 1
+      cell = @cell(region, industry)
+      if @is_empty(cell) or not @is_finest_at(region, industry) { continue }
+
+      figures += 1
+      if row is some(their_region)
+          and column is some(their_industry)
+          and @agrees(cell, other, other.cell(their_region, their_industry)) {
+        matches += 1
+      }
     }
   }
 

@@ -152,7 +152,8 @@ fn Grid.place(edit self, figures: [Given]) -> List<Size> {
     }
 
     // If the finest figures fit when their signs are ignored, so does any sum of them.
-    if @is_finest_cell(cell) { magnitude += max(i128(figure.value), -i128(figure.value)) }
+    (region, industry) = @place_of(cell)
+    if @is_finest_at(region, industry) { magnitude += max(i128(figure.value), -i128(figure.value)) }
     if magnitude > Int.max_value() { fail invalid("figures", "add up to more than 64 bits hold") }
 
     is_taken[cell] = true
