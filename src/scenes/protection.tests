@@ -20,7 +20,7 @@ test "protection stops the leaks, and then has nothing to add" {
   })
 }
 
-test "of two equal figures, the one that the table lists first is shown, whatever the draft's order" {
+test "of two equal figures, the one that the table lists first is shown, in any draft" {
   var table = example()
   table.figures[2].value = 500  // Hull/Farming now ties with Hull/Retail.
   with_table(table, (sam, _) => {
