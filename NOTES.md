@@ -1,9 +1,9 @@
 # Notes
 
 ## Rules that must always hold
-1. Nobody can work out a confidential figure from its table's approved releases, taken together, by
-   repeatedly solving totals that have one unknown. That covers a marked figure from when the request
-   to mark it succeeds, even if the request and an approval arrive at once.
+1. No release shows a confidential figure, and nobody can work one out from its table's releases, taken
+   together, by repeatedly solving totals that have one unknown. That covers a marked figure from when
+   the request to mark it succeeds, even if the request and an approval arrive at once.
 2. Once a table is guarded, no release lets a lone business work out a confidential figure, other than
    its own, that it couldn't before, even if the guard and the approval arrive at once. This covers a
    figure from when it becomes confidential.
@@ -76,7 +76,7 @@
 
 ### Drafts and releases
 - A blank's reason is `confidential` if it has too few businesses, or else `marked` if it's marked,
-  or else `extra`.
+  or else `extra`. An extra blank isn't itself protected, whoever chose it.
 - Readers are taken to know which cells have no businesses. So such a cell is always a known 0, and
   is never blanked. Blanking one by hand, or a released figure, gets 409 `already_known`.
 - A chain may pass through cells that aren't in any draft or release, and may end at one.
